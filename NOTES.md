@@ -1,0 +1,49 @@
+# Notes
+
+## Open questions for the owner
+
+The brief is silent on these. Each says what the app does today.
+
+1. **How much notice does a withdrawal need?** One day. It can take effect tomorrow at the earliest, since a withdrawal dated today would take a term away from loans that were made this morning. A ratification may start today.
+2. **Is the required number one for the consortium, or one for each term?** One for each term. A term binds nobody until the secretary has set its number.
+3. **May the secretary change a number?** Yes, from a date, and never for a day that has passed. Otherwise a new number would backdate a term as surely as a late ratification would.
+4. **What is "close to taking effect"?** A term that doesn't bind the two libraries on the date, but either is already due to within 90 days, or has been ratified by at least one of them and is at most two ratifications away.
+5. **Whose "today" counts?** The consortium's. The secretary chooses its time zone, which is UTC until then.
+6. **May the public look terms up?** No. Everyone is invited by the secretary.
+
+## Rules that must always hold
+
+Which terms apply:
+
+- A term binds two libraries on a date exactly when both have a ratification in effect that day, and at least the required number of libraries do.
+- Nothing is backdated, so the answer for a day that has passed never changes.
+- A term that binds two libraries this morning still binds them tonight.
+- Nothing is erased. Every ratification, notice and number stays on the record, with who entered it and when.
+- Once any library has ratified a term, its wording never changes and it can't be retracted.
+
+Who may do what:
+
+| | Visitor | Staff | Director | Secretary |
+|-|-|-|-|-|
+| See the libraries, the terms, the record and what binds any two libraries | no | yes | yes | yes |
+| Propose a term, and reword or retract it | no | no | for their own library | no |
+| Ratify, give notice of withdrawal, or take back either before its date | no | no | for their own library | no |
+| Set how many ratifications a term needs | no | no | no | yes |
+| Add and rename libraries, and set the time zone | no | no | no | yes |
+| Invite people, give them positions, and see their email addresses | no | no | no | yes |
+
+- A library has at most one director.
+- Nobody changes their own position, so a secretary can't make themselves a director.
+
+## Other rules that a user would notice
+
+- A ratification is in effect from its starting date. A withdrawal's date is the first day on which it no longer is.
+- If withdrawals take a term below its number, it stops for every library, and it comes back if the number is met again.
+- A library that has withdrawn may ratify again, from a later date.
+- A director may take back their library's latest ratification or notice until its date comes.
+- A number is at least 2. It may be lowered from today, but raised only from tomorrow. A new number replaces any that was scheduled for its date or later.
+- A decision is refused if the wording, the number or the library's own position has changed since the screen showed it.
+- A retracted proposal stays on the record, and can't be ratified.
+- Libraries are never removed, and no two have the same name. One that leaves withdraws from its terms.
+- A library's decisions stand when its director changes.
+- Once there are terms, the time zone can't be changed at an hour when that would turn the date back.
