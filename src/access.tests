@@ -4,6 +4,7 @@ import server/two_worlds
 import ./account { signed_in }
 import ./main { play }
 import ./people { invited }
+import ./roles { Position }
 
 // Everyone in the consortium works on the same data, so this is about roles. It finds each export
 // by itself, and fails if someone can use one that their role shouldn't.
@@ -21,8 +22,12 @@ test "only the secretary can tell what someone's email address is" with scenario
     _ = worlds.secretly_either(
       owner: secretary,
       outsiders: [bo, anonymous()],
-      () => secretary.post_call(Server.people.invite("Ann", "ann@example.com")),
-      () => secretary.post_call(Server.people.invite("Ann", "amy@example.com")),
+      () => secretary.post_call(Server.people.invite("Ann", "ann@example.com", Position {
+        role: :staff,
+      })),
+      () => secretary.post_call(Server.people.invite("Ann", "amy@example.com", Position {
+        role: :staff,
+      })),
     )
   })
 }

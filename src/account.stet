@@ -1,14 +1,15 @@
 // Signing in, and a user's own account. Nobody joins by themselves: the secretary invites them.
 import server/backend { Password, Session, User }
-import ./roles { secretary_rank }
+import ./access
+import ./roles { Position }
 import ./state { database, State }
 
-pub data Me { name: Text, is_secretary: Bool }
+pub data Me { name: Text, position: Position }
 
 pub fn name_of(db: State, user_id: Str) -> Text { db.names.get(user_id) else "" }
 
 export query me(user: User, db: State) -> Me {
-  Me { name: name_of(db, user.id), is_secretary: user.role >= secretary_rank }
+  Me { name: name_of(db, user.id), position: access.position_of(db, user.id, user.role) }
 }
 
 export mutation sign_in(edit session: Session, email: Text, password: Password) by anyone {

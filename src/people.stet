@@ -1,15 +1,18 @@
 // What the secretary does to other people's accounts. Nobody can change their own, so a secretary
-// is always left.
+// is always left, and can't make themselves a director.
 //
-// Nothing here sets a password or an address, since whoever can do that can sign in as anyone, and
-// read what's private to them. People choose their own passwords, by a link that's mailed to them.
+// Nothing here sets a password or an address, since whoever can do that can sign in as a director.
+// People choose their own passwords, by a link that's mailed to them.
+import calls { Edit }
 import server/backend { After, Staff, Tx }
 import server/members
 import server/password_reset
+import ./access
 import ./account
 import ./account_mail
-import ./roles { secretary_rank }
-import ./state { database, Name, State }
+import ./libraries
+import ./roles { Position, secretary_rank }
+import ./state { database, Name, Post, State }
 
 // If the role went to whoever joined first, a stranger could take over a new server. If no
 // secretary can sign in, a new ADMIN_EMAIL adds another, who can then disable the old ones.
@@ -23,50 +26,98 @@ pub fn add_first_secretary() {
   )
 }
 
+pub type AccountStatus = active | invited | disabled
+
 pub data Person {
   key id: Text,
   name: Text,
   email: Text,
-  is_invited: Bool,
-  is_disabled: Bool,
-  may_change: Bool,
+  position: Position,
+  status: AccountStatus,
+  is_me: Bool,
 }
 
 export query list(secretary: Staff) -> List<Person> {
+  db = database.state()
   database.members().list().items.map(member => Person {
     id: member.id,
-    name: account.name_of(database.state(), member.id),
+    name: account.name_of(db, member.id),
     email: member.name,
-    is_invited: member.invited,
-    is_disabled: member.disabled,
-    may_change: member.id != secretary.id,
+    position: access.position_of(db, member.id, member.role),
+    status: if member.disabled { :disabled } else if member.invited { :invited } else { :active },
+    is_me: member.id == secretary.id,
   })
 }
 
 // Adds a member, and mails them a link. Until they've used it, inviting them again sends a new one.
 // Checking the mail settings needs a port, which a transaction can't use. So this returns `After`,
 // and Invitation's `save` is the transaction.
-export mutation invite(_: Staff, name: Name, email: Text) -> After<Invitation, ()> {
+export mutation invite(
+  _: Staff,
+  name: Name,
+  email: Text,
+  position: Position,
+) -> After<Invitation, ()> {
   account_mail.check_can_send()
-  After(Invitation { name, email })
+  After(Invitation { name, email, position })
 }
 
-data Invitation { name: Name, email: Text }
+data Invitation { name: Name, email: Text, position: Position }
 
 Invitation is backend.Change {
   fn save(self, secretary: Staff, edit db: State, edit tx: Tx) {
     member = password_reset.invite(edit tx, @email, members.as_staff(secretary), database)
     db.names.put(member.id, @name)
+    appoint(secretary, edit db, edit tx, member.id, @position)
   }
 }
 
-// Removes someone who hasn't accepted, which ends their link and frees their address.
-export mutation withdraw(secretary: Staff, edit db: State, edit tx: Tx, id: Text) {
-  members.withdraw_invitation(edit tx, id, members.as_staff(secretary), database)
-  db.names.remove(id)
+export mutation set_position(
+  secretary: Staff,
+  edit db: State,
+  edit tx: Tx,
+  id: Text,
+  change: Edit<Position>,
+) -> Position {
+  member = tx.members.get(id) else fail calls.not_found("That person's invitation was canceled.")
+  position = change.over(access.position_of(db, id, member.role))
+  appoint(secretary, edit db, edit tx, id, position)
+  access.position_of(db, id, position.role.rank())
 }
 
-// For someone who has left. They're signed out and can't sign in, and their rows stay.
+fn appoint(secretary: Staff, edit db: State, edit tx: Tx, id: Str, position: Position) {
+  check_is_someone_else(tx, id)
+  members.set_role(edit tx, id, position.role.rank(), members.as_staff(secretary), database)
+  post = post_for(position) else return db.posts.remove(id)
+  library = libraries.find(db, post.library_id)
+  if db.posts.has_conflict(id, post) {
+    fail calls.invalid("{library.name} already has a director. Change their position first.")
+  }
+
+  db.posts.put(id, post)
+}
+
+fn post_for(position: Position) -> Post? {
+  match (position.role, position.library_id) {
+    (:director, none) => fail calls.invalid("Choose the library that they direct.")
+    (:secretary, _) | (:staff, none) => none
+    (role, some(library_id)) => Post { library_id, is_director: role is :director }
+  }
+}
+
+fn check_is_someone_else(tx: Tx, id: Str) {
+  if id == tx.user_id { fail calls.forbidden("You can't change your own position.") }
+}
+
+// Removes someone who hasn't accepted, which ends their link and frees their address.
+export mutation cancel_invitation(secretary: Staff, edit db: State, edit tx: Tx, id: Text) {
+  check_is_someone_else(tx, id)
+  members.withdraw_invitation(edit tx, id, members.as_staff(secretary), database)
+  db.names.remove(id)
+  db.posts.remove(id)
+}
+
+// For someone who has left. They're signed out and can't sign in, and what they recorded stays.
 export mutation set_disabled(
   secretary: Staff,
   edit _db: State,

@@ -1,28 +1,112 @@
+import test_tabs { css }
 import server/scenarios { TestClient, anonymous, checkpoint }
 import ./account { mailed_code, signed_in }
 import ./main { play }
 import ./people
 import ./reset
+import ./roles { Role }
 
 // Returns someone whom the secretary has invited, and their account's id.
-pub fn invited(name: Str) -> (TestClient, Text) {
+pub fn invited(name: Str, role: Role = :staff, library_id: Text? = none) -> (TestClient, Text) {
   (secretary, since) = (signed_in("secretary"), checkpoint())
-  secretary.send(Server.people.invite(name, "{name}@example.com"))
+  email: Text = "{name.lower_ascii()}@example.com"
+  secretary.send(Server.people.invite(name, email, Position { role, library_id }))
   anonymous().send(Server.reset.set_password(mailed_code(name, since), "a-password"))
-  (signed_in(name), person(secretary, name).id)
+  (signed_in(name), id_of(secretary, email))
 }
 
-fn person(secretary: TestClient, name: Str) -> Person {
+fn id_of(secretary: TestClient, email: Str) -> Text {
   everyone = secretary.send(Server.people.list())
-  copy (everyone.first_where(it => it.email == "{name}@example.com") else panic("not listed"))
+  copy (everyone.first_where(it => it.email == email) else panic("not listed")).id
 }
 
-test "the secretary can disable someone else, but not themselves" with scenarios {
+test "the secretary invites a director, makes them staff, and disables them"
+    with scenarios, test_tabs {
   play(() => {
-    ((ann, ann_id), secretary) = (invited("ann"), signed_in("secretary"))
-    secretary.send(Server.people.set_disabled(ann_id, true))
+    (secretary, since) = (signed_in("secretary"), checkpoint())
+    ashby = secretary.send(Server.libraries.add("Ashby"))
+    tab = secretary.open_tab("/people")
+    tab.click("Invite someone")
+    tab.type("Their name", "Ann")
+    tab.type("Their email", "ann@example.com")
+    tab.type("Their position", "Director")
+    tab.click("Invite")
+    expect tab.is_visible("Choose the library that they direct.")
+    tab.type("Their library", "Ashby")
+    tab.click("Invite")
+    expect tab.texts(css("tbody tr:first-child td"))[..5]
+      == ["Ann", "ann@example.com", "Director", "Ashby", "Invited"]
+
+    anonymous().send(Server.reset.set_password(mailed_code("ann", since), "a-password"))
+    ann = signed_in("ann")
+    expect ann.send(Server.account.me()).position == Position { role: :director, library_id: ashby }
+
+    tab.click("Change ann@example.com")
+    tab.click("Change position")
+    tab.type("Their position", "Staff")
+    tab.click("Save")
+    expect ann.send(Server.account.me()).position == Position { role: :staff, library_id: ashby }
+
+    tab.click("Change ann@example.com")
+    tab.click("Disable")
     expect ann.send(Server.account.me()) fails e and e.kind is :signed_out
-    own_id = person(secretary, "secretary").id
+  })
+}
+
+test "a library has one director, and a canceled invitation frees the post" with scenarios {
+  play(() => {
+    secretary = signed_in("secretary")
+    director = Position {
+      role: :director,
+      library_id: secretary.send(Server.libraries.add("Ashby")),
+    }
+
+    secretary.send(Server.people.invite("Ann", "ann@example.com", director))
+    inviting_bo = Server.people.invite("Bo", "bo@example.com", director)
+    expect secretary.send(inviting_bo) fails e
+      and e.message == "Ashby already has a director. Change their position first."
+    secretary.send(Server.people.cancel_invitation(id_of(secretary, "ann@example.com")))
+    secretary.send(inviting_bo)
+  })
+}
+
+test "nobody changes their own position, or disables themselves" with scenarios {
+  play(() => {
+    secretary = signed_in("secretary")
+    director = Position {
+      role: :director,
+      library_id: secretary.send(Server.libraries.add("Ashby")),
+    }
+
+    own_id = id_of(secretary, "secretary@example.com")
+    promotion = Edit.of(Position { role: :secretary }, director)
+    expect secretary.send(Server.people.set_position(own_id, promotion)) fails e
+      and e.message == "You can't change your own position."
+    expect secretary.send(Server.people.invite("Me", "secretary@example.com", director)) fails _
     expect secretary.send(Server.people.set_disabled(own_id, true)) fails e and e.kind is :forbidden
+
+    (ann, ann_id) = invited("ann")
+    expect ann.send(
+      Server.people.set_position(ann_id, Edit.of(Position { role: :staff }, director))
+    ) fails e and e.kind is :forbidden
+  })
+}
+
+test "a director who becomes secretary gives up their library, and can disable the last secretary"
+    with scenarios {
+  play(() => {
+    first = signed_in("secretary")
+    ashby = first.send(Server.libraries.add("Ashby"))
+    (ann, ann_id) = invited("ann", :director, ashby)
+    promotion = Edit.of(
+      Position { role: :director, library_id: ashby },
+      Position { role: :secretary, library_id: ashby },
+    )
+    expect first.send(Server.people.set_position(ann_id, promotion))
+      == Position { role: :secretary }
+    _ = invited("bo", :director, ashby)
+
+    ann.send(Server.people.set_disabled(id_of(ann, "secretary@example.com"), true))
+    expect first.send(Server.people.list()) fails e and e.kind is :signed_out
   })
 }

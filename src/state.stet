@@ -20,9 +20,21 @@ pub LibraryIndexes is store.Indexes<Text, Library> {
   }
 }
 
+// Where someone works.
+pub data Post { library_id: Text, is_director: Bool }
+
+pub data PostIndexes { directed: store.Index<Text> }
+
+pub PostIndexes is store.Indexes<Text, Post> {
+  fn add_keys(edit self, _user_id: Text, post: Post) {
+    if post.is_director { @directed.add_unique(post.library_id) }
+  }
+}
+
 // Everyone who is signed in may see all of these rows. Email addresses are kept with the accounts.
 pub type State {
-  pub names: store.Table<Text, Name> = store.Table(),  // by user id
+  pub names: store.Table<Text, Name> = store.Table(),                               // by user id
+  pub posts: store.Table<Text, Post, store.InMemory, PostIndexes> = store.Table(),  // by user id
   pub libraries: store.Table<Text, Library, store.InMemory, LibraryIndexes> = store.Table(),
 }
 
@@ -48,11 +60,17 @@ pub State is saved_state.Stored {
   // nothing is saved. Each `proved require` has `stet prove` show that no change can break that
   // rule.
   fn rules(before: State, after: State, edit tx: saved_state.Tx) {
-    State { names, libraries } = after
+    State { names, posts, libraries } = after
     is_secretary = tx.role >= secretary_rank
 
     only_own_name = names.all_changes(before.names, (member_id, _, _) => member_id == tx.user_id)
     tx.guard_rule("only the secretary sets someone else's name", only_own_name or is_secretary)
+
+    kept_posts = tx.keeps_rule(
+      "only the secretary gives out positions, and never to themselves",
+      posts.all_changes(before.posts, (user_id, _, _) => is_secretary and user_id != tx.user_id),
+    )
+    proved require kept_posts
 
     kept_libraries = tx.keeps_rule(
       "only the secretary adds or renames a library, and none is removed",

@@ -28,3 +28,10 @@ test "only the secretary adds or renames a library, and none is removed" {
   expect not is_allowed("ann", db => db.libraries.put(id, Library { name: "Elm" }))
   expect not is_allowed("secretary", db => db.libraries.remove("ashby"))
 }
+
+test "only the secretary gives out positions, and never to themselves" {
+  post = Post { library_id: "ashby", is_director: true }
+  expect is_allowed("secretary", db => db.posts.put("cy", post))
+  expect not is_allowed(each("ann", "cy"), db => db.posts.put("cy", post))
+  expect not is_allowed("secretary", db => db.posts.put("secretary", post))
+}

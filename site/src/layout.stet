@@ -40,7 +40,7 @@ pub view Shell(children: view()) in Layout {
         <a href="/" aria-current={if @section == "" { "page" }}>
           <Icon name={icons.landmark}/>"Libraries"
         </a>
-        if @me.is_secretary {
+        if @me.position.role is :secretary {
           <a href="/people" aria-current={if @section == "people" { "page" }}>
             <Icon name={icons.users}/>"People"
           </a>

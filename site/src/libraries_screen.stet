@@ -7,6 +7,7 @@ import ./layout { Field, FormButtons, FormDialog, Shell }
 
 view LibrariesScreen() at "/" in Shell {
   live me = await Server.account.me()
+  live is_secretary = @me.position.role is :secretary
   live all = await Server.libraries.list()
 
   <title>"Libraries"</title>
@@ -16,10 +17,10 @@ view LibrariesScreen() at "/" in Shell {
   }
   <ul class="list libraries">
     for library in @all {
-      <LibraryRow library={library} may_rename={@me.is_secretary}/>
+      <LibraryRow library={library} may_rename={@is_secretary}/>
     }
   </ul>
-  if @me.is_secretary { <NewLibraryForm/> }
+  if @is_secretary { <NewLibraryForm/> }
 }
 
 view LibraryRow(library: Library, may_rename: Bool) {
