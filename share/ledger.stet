@@ -1,0 +1,77 @@
+// Everything that's been decided about one term, and the rule for whom it binds. The server answers
+// from this, and the page uses it to show what a decision would do before it's made.
+import time { Date }
+import ./schedule { Schedule }
+
+pub type Required = Int where it >= 2, "Enter 2 or more, since a term is between two libraries."
+
+pub data Ledger {
+  ratified: Map<Text, Schedule<Bool>> = Map(),  // by library id
+  required: Schedule<Required> = Schedule {},
+}
+
+// Whether the library has a ratification in effect that day.
+pub fn Ledger.has_ratified(self, library_id: Str, day: Date) -> Bool {
+  @ratified.get(library_id) is some(schedule) and schedule.on(day) == true
+}
+
+// How many libraries have a ratification in effect that day.
+pub fn Ledger.count(self, day: Date) -> Int {
+  claim result == @ratified.keys().count(library_id => @has_ratified(library_id, day))
+
+  @ratified.count((_, schedule) => schedule.on(day) == true)
+}
+
+pub fn Ledger.is_in_force(self, day: Date) -> Bool {
+  @required.on(day) is some(required) and @count(day) >= required
+}
+
+pub fn Ledger.binds(self, first: Str, second: Str, day: Date) -> Bool {
+  claim result
+    == (@has_ratified(first, day)
+      and @has_ratified(second, day)
+      and @required.on(day) is some(required)
+      and @ratified.keys().count(library_id => @has_ratified(library_id, day)) >= required)
+
+  @has_ratified(first, day) and @has_ratified(second, day) and @is_in_force(day)
+}
+
+// Records that a library's ratification is in effect from a day on, or that it isn't.
+pub fn Ledger.set_ratified(edit self, library_id: Str, starts: Date, is_ratified: Bool) {
+  claim every day: Date {
+    @has_ratified(library_id, day)
+      == if day < starts { old @has_ratified(library_id, day) } else { is_ratified }
+  }
+
+  // No library is committed or released by what another decides.
+  claim every other: Text, day: Date {
+    other == library_id or @has_ratified(other, day) == old @has_ratified(other, day)
+  }
+
+  // No answer changes for an earlier day, and a ratification never takes a term from anyone.
+  claim every first: Text, second: Text, day: Date {
+    if day < starts { @binds(first, second, day) == old @binds(first, second, day) }
+  }
+
+  claim every first: Text, second: Text, day: Date {
+    if is_ratified and old @binds(first, second, day) { @binds(first, second, day) }
+  }
+
+  @ratified.get_or_insert(library_id, Schedule {}).set_from(starts, is_ratified)
+}
+
+// Records how many ratifications are needed from a day on.
+pub fn Ledger.set_required(edit self, starts: Date, required: Required) {
+  claim every day: Date {
+    if starts <= day { @required.on(day) == required }
+  }
+
+  claim identical(@ratified, old @ratified)
+
+  // No answer changes for an earlier day.
+  claim every first: Text, second: Text, day: Date {
+    if day < starts { @binds(first, second, day) == old @binds(first, second, day) }
+  }
+
+  @required.set_from(starts, required)
+}

@@ -1,0 +1,23 @@
+// A value that changes on given dates, such as whether a library has a ratification in effect.
+import time { Date }
+
+pub data Step<T> { starts: Date, value: T }
+
+// The steps are in the order that they were decided, which needn't be the order of their dates. A
+// later step overrides the earlier ones from its date on, which is how a notice is taken back.
+pub data Schedule<T> { steps: List<Step<T>> = [] }
+
+// Returns none if nothing had started by that day.
+pub fn Schedule.on<T: Copy>(self, day: Date) -> T? {
+  claim (result is none) == @steps.all(step => day < step.starts)
+
+  @steps.last_where(step => step.starts <= day)?.value
+}
+
+pub fn Schedule.set_from<T: Copy + Equal>(edit self, starts: Date, take value: T) {
+  claim every day: Date {
+    @on(day) == if day < starts { old @on(day) } else { some(value) }
+  }
+
+  @steps.push(Step { starts, value })
+}
