@@ -21,3 +21,18 @@ pub fn Schedule.set_from<T: Copy + Equal>(edit self, starts: Date, take value: T
 
   @steps.push(Step { starts, value })
 }
+
+pub fn Schedule.turning_days<T>(self) -> List<Date> { @steps.map(step => step.starts) }
+
+pub spec fn Schedule.has_no_step_between<T>(self, earlier: Date, later: Date) -> Bool {
+  every step in @steps { step.starts <= earlier or later < step.starts }
+}
+
+pub proof fn steady_between_steps<T: Copy + Equal>(
+  schedule: Schedule<T>,
+  earlier: Date,
+  later: Date,
+) {
+  require earlier <= later and schedule.has_no_step_between(earlier, later)
+  claim schedule.on(earlier) == schedule.on(later)
+}

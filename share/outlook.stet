@@ -1,0 +1,109 @@
+// What a term's ledger means over time: when it's in force, and how far it is from binding a pair.
+import time { Date }
+import ./ledger { Ledger }
+import ./periods { none_between, Period }
+import ./schedule
+
+// The days on which anything about the term may change, in no order. The periods below are found
+// by looking at these days alone.
+pub fn turning_days(ledger: Ledger) -> List<Date> {
+  claim every earlier: Date, later: Date {
+    if earlier <= later and none_between(result, earlier, later) {
+      is_same_on(ledger, earlier, later)
+    }
+  }
+
+  claim every day: Date {
+    if ledger.is_in_force(day) { result.any(it => it <= day) }
+  }
+
+  days = ledger.required.turning_days() + ledger.ratified.values().flat_map(it => it.turning_days())
+  prove every earlier: Date, later: Date {
+    if earlier <= later and none_between(days, earlier, later) {
+      is_same_on(ledger, earlier, later)
+    }
+  } by {
+    steady_between_steps(ledger, earlier, later)
+  }
+
+  days
+}
+
+spec fn is_same_on(ledger: Ledger, earlier: Date, later: Date) -> Bool {
+  ledger.is_in_force(earlier) == ledger.is_in_force(later) and every id: Text {
+    ledger.has_ratified(id, earlier) == ledger.has_ratified(id, later)
+  }
+}
+
+proof fn steady_between_steps(ledger: Ledger, earlier: Date, later: Date) {
+  require earlier <= later and ledger.required.has_no_step_between(earlier, later)
+  require every _, own in ledger.ratified { own.has_no_step_between(earlier, later) }
+  claim is_same_on(ledger, earlier, later)
+
+  proof schedule.steady_between_steps(ledger.required, earlier, later)
+  prove every _, own in ledger.ratified { own.on(earlier) == own.on(later) } by {
+    schedule.steady_between_steps(own, earlier, later)
+  }
+}
+
+pub fn ratified_periods(ledger: Ledger, library_id: Str) -> List<Period> {
+  claim every day: Date {
+    result.any(it => it.has(day)) == ledger.has_ratified(library_id, day)
+  }
+
+  own = ledger.ratified.get(library_id) else return []
+  periods.where_true(own.turning_days(), day => ledger.has_ratified(library_id, day))
+}
+
+pub fn in_force_periods(ledger: Ledger) -> List<Period> {
+  claim every day: Date { result.any(it => it.has(day)) == ledger.is_in_force(day) }
+
+  periods.where_true(turning_days(ledger), day => ledger.is_in_force(day))
+}
+
+pub fn binding_periods(ledger: Ledger, first: Str, second: Str) -> List<Period> {
+  claim every day: Date {
+    result.any(it => it.has(day)) == ledger.binds(first, second, day)
+  }
+
+  periods.where_true(turning_days(ledger), day => ledger.binds(first, second, day))
+}
+
+// The fewest further ratifications with which the term would bind two different libraries that day,
+// counting their own. It's none if the term has no number yet.
+pub fn shortfall(ledger: Ledger, first: Str, second: Str, day: Date) -> Int? {
+  claim (result is none) == (ledger.required.on(day) is none)
+  claim (result == 0) == ledger.binds(first, second, day)
+
+  required = try ledger.required.on(day)
+  own = [first, second].count(library_id => not ledger.has_ratified(library_id, day))
+  max(own, required - ledger.count(day))
+}
+
+pub const close_days = 90
+pub const close_shortfall = 2
+
+pub type Verdict =
+  | binds(Period)
+  | due(Date)  // What's on record will make it bind from this date, which is soon.
+  | nearly     // It needs only a few more ratifications.
+  | remote
+
+pub fn Verdict.is_close(self) -> Bool { self is :due(_) | :nearly }
+
+pub fn verdict(ledger: Ledger, first: Str, second: Str, day: Date) -> Verdict {
+  claim (result is :binds(_)) == ledger.binds(first, second, day)
+
+  match periods.standing_on(binding_periods(ledger, first, second), day) {
+    :within(period) => :binds(period)
+    :ahead(starts) if starts.day_number() - day.day_number() <= close_days => :due(starts)
+    else => if is_nearly_there(ledger, first, second, day) { :nearly } else { :remote }
+  }
+}
+
+// A term that neither library has taken up isn't close for them, however popular it is.
+fn is_nearly_there(ledger: Ledger, first: Str, second: Str, day: Date) -> Bool {
+  (ledger.has_ratified(first, day) or ledger.has_ratified(second, day))
+    and shortfall(ledger, first, second, day) is some(missing)
+    and missing <= close_shortfall
+}

@@ -1,0 +1,72 @@
+// Stretches of days, such as those on which a term binds two libraries.
+import time { Date }
+
+// `ends` is the first day that's outside the period, or none if no end is in sight.
+pub data Period { starts: Date, ends: Date? = none }
+
+pub fn Period.has(self, day: Date) -> Bool {
+  @starts <= day and (@ends is not some(ends) or day < ends)
+}
+
+// Whether none of the days comes after `earlier`, up to and including `later`.
+pub spec fn none_between(days: [Date], earlier: Date, later: Date) -> Bool {
+  every day in days { day <= earlier or later < day }
+}
+
+// Returns the periods in which `holds` is true, in order and with a gap after each. It has to be
+// false before the first of `turning_days`, and to change only on those.
+pub fn where_true(turning_days: [Date], holds: pure fn(Date) -> Bool) -> List<Period> {
+  proved require every day: Date {
+    if holds(day) { turning_days.any(it => it <= day) }
+  }
+
+  proved require every earlier: Date, later: Date {
+    if earlier <= later and none_between(turning_days, earlier, later) {
+      holds(earlier) == holds(later)
+    }
+  }
+
+  claim every day: Date { result.any(period => period.has(day)) == holds(day) }
+
+  days = turning_days.sorted()
+  var found = List<Period>(), open_since: Date? = none
+  for at, day in days {
+    invariant (open_since is not none) == (at > 0 and holds(days[at - 1]))
+    invariant if open_since is some(starts) { starts <= days[at - 1] }
+    invariant every period in found {
+      at > 0 and period.ends is some(ends) and ends <= days[at - 1]
+    }
+
+    invariant every past: Date {
+      if at == days.size or past < days[at] {
+        holds(past)
+          == (found.any(period => period.has(past))
+            or (open_since is some(starts) and starts <= past))
+      }
+    }
+
+    if holds(day) {
+      if open_since is none { open_since = day }
+    } else if open_since.take() is some(starts) {
+      found.push(Period { starts, ends: day })
+    }
+  }
+
+  if open_since is some(starts) { found.push(Period { starts }) }
+  found
+}
+
+// How a day lies among some periods.
+pub type Standing =
+  | within(Period)
+  | ahead(Date)  // The next one starts on this date.
+  | ended(Date)  // The last one ended on this date.
+  | no_periods
+
+pub fn standing_on(periods: [Period], day: Date) -> Standing {
+  claim (result is :within(_)) == periods.any(period => period.has(day))
+
+  if periods.first_where(period => period.has(day)) is some(period) { return :within(period) }
+  if periods.first_where(period => day < period.starts) is some(next) { return :ahead(next.starts) }
+  if periods.last()?.ends is some(ends) { :ended(ends) } else { :no_periods }
+}
