@@ -32,3 +32,17 @@
 .sign-in-again[open] { display: grid; gap: 1rem }
 .sign-in-again > .row { order: -1 }
 .sign-in-again::backdrop { background: var(--background) }
+
+/* A term's own words */
+.term-link { font-weight: 600; color: inherit }
+.byline { display: block; color: var(--muted-foreground) }
+.clause {
+  max-width: 46rem;
+  padding-inline-start: 1.25rem;
+  border-inline-start: 3px solid var(--primary);
+  color: inherit;
+  font: 1.1875rem / 1.6 var(--font-heading);
+  white-space: pre-line;
+  overflow-wrap: anywhere;
+}
+textarea.wording { min-height: 8rem }

@@ -1,10 +1,14 @@
+import calls { Edit, Seen }
 import server/access_test { Customer }
 import server/scenarios { anonymous }
 import server/two_worlds
 import ./account { signed_in }
+import ./fixtures { add_member, Member, worded }
 import ./main { play }
 import ./people { invited }
 import ./roles { Position }
+import ./proposals
+import ./terms
 
 // Everyone in the consortium works on the same data, so this is about roles. It finds each export
 // by itself, and fails if someone can use one that their role shouldn't.
@@ -38,18 +42,38 @@ const not_for_visitors = """
   """
 
 const not_for_staff = """
-  {not_for_visitors} /_calls/account/* /_calls/libraries/list
+  {not_for_visitors} /_calls/account/* /_calls/libraries/list /_calls/terms/*
   """
+
+const for_directors = "/_calls/proposals/*"
 
 // This is called twice, on one server.
 fn set_up_users(name: Str) -> Customer {
-  (secretary, (clerk, _), (leaver, leaver_id)) =
-    (signed_in("secretary"), invited(name), invited("left-{name}"))
+  secretary = signed_in("secretary")
+  library = add_member(secretary, "{name} library", name)
+  (clerk, _) = invited("clerk-{name}", :staff, library.id)
+  (leaver, leaver_id) = invited("left-{name}", :staff, library.id)
   secretary.send(Server.people.set_disabled(leaver_id, true))
+  use_each_route(library, name)
   Customer {
-    people: [copy clerk],
-    staff: [secretary],
+    people: [copy library.director, copy clerk],
+    staff: [copy secretary],
     staff_only: ["/_calls/people/*", "/_calls/libraries/add", "/_calls/libraries/rename"],
-    refused: [(leaver, not_for_visitors), (clerk, not_for_staff)],
+    refused: [
+      (leaver, not_for_visitors),
+      (clerk, not_for_staff),
+      (library.director, "{not_for_staff} {for_directors}"),
+      (secretary, for_directors),
+    ],
   }
+}
+
+// The test can't guess a term's number, so it copies these requests.
+fn use_each_route(library: Member, name: Str) {
+  director = library.director
+  draft = library.propose("{name} draft")
+  _ = director.send(Server.proposals.reword(draft, Edit.of(worded("{name} draft"), worded(name))))
+  director.send(
+    Server.proposals.retract(Seen.of(director.send(Server.terms.detail(draft)).summary.term))
+  )
 }

@@ -18,6 +18,11 @@ pub fn find(db: State, id: Str) -> Library {
   Library { id, name: saved.name }
 }
 
+// For an id that was saved with a row.
+pub fn name_of(db: State, id: Str) -> Text {
+  db.libraries.get(id)?.name else panic("a library is never removed")
+}
+
 export query list(_user: User, db: State) -> List<Library> { all(db) }
 
 export mutation add(_secretary: Staff, edit db: State, edit tx: Tx, name: Name) -> Text {

@@ -1,9 +1,12 @@
-// What the server saves, and the rules that it follows. Rows are held in memory, and each change is
-// synced to a log on disk before the reply is sent.
+// What the server saves. Rows are held in memory, and each change is synced to a log on disk before
+// the reply is sent. rules.stet has the rules that every change has to follow.
+part rules
+
 import unicode
 import server/members
 import server/saved_state
 import server/store
+import ../share/wording { Wording }
 import ./roles { secretary_rank }
 
 // A form shows the message that follows each `where`.
@@ -31,11 +34,27 @@ pub PostIndexes is store.Indexes<Text, Post> {
   }
 }
 
+// Who entered something, and when.
+pub data Signature { user_id: Text, at: Moment }
+
+pub fn Signature.of(tx: saved_state.Tx) -> Signature {
+  Signature { user_id: tx.user_id, at: tx.now }
+}
+
+// `library_id` is the library that proposed it.
+pub data Term {
+  wording: Wording,
+  library_id: Text,
+  proposed: Signature,
+  is_retracted: Bool = false,
+}
+
 // Everyone who is signed in may see all of these rows. Email addresses are kept with the accounts.
 pub type State {
   pub names: store.Table<Text, Name> = store.Table(),                               // by user id
   pub posts: store.Table<Text, Post, store.InMemory, PostIndexes> = store.Table(),  // by user id
   pub libraries: store.Table<Text, Library, store.InMemory, LibraryIndexes> = store.Table(),
+  pub terms: store.Table<Int, Term> = store.Table(),  // by number, from 1
 }
 
 pub State is store.Tables
@@ -51,34 +70,11 @@ pub const store_options: saved_state.Options = saved_state.Options {
   },
 }
 
-pub State is saved_state.Stored {
-  keeps_members = true
-  keeps_jobs = true
-  staff_role = secretary_rank
-
-  // This runs after every change, whichever mutation or job made it, and if a rule is broken
-  // nothing is saved. Each `proved require` has `stet prove` show that no change can break that
-  // rule.
-  fn rules(before: State, after: State, edit tx: saved_state.Tx) {
-    State { names, posts, libraries } = after
-    is_secretary = tx.role >= secretary_rank
-
-    only_own_name = names.all_changes(before.names, (member_id, _, _) => member_id == tx.user_id)
-    tx.guard_rule("only the secretary sets someone else's name", only_own_name or is_secretary)
-
-    kept_posts = tx.keeps_rule(
-      "only the secretary gives out positions, and never to themselves",
-      posts.all_changes(before.posts, (user_id, _, _) => is_secretary and user_id != tx.user_id),
-    )
-    proved require kept_posts
-
-    kept_libraries = tx.keeps_rule(
-      "only the secretary adds or renames a library, and none is removed",
-      libraries.all_changes(
-        before.libraries,
-        (_, _, library) => is_secretary and library is not none,
-      ),
-    )
-    proved require kept_libraries
+pub fn State.library_directed_by(self, user_id: Str) -> Text? {
+  // The rules and the mutations both call this, so only this claim would notice a mistake in it.
+  claim every library_id: Text {
+    (result == library_id) == (@posts.get(user_id) == Post { library_id, is_director: true })
   }
+
+  if @posts.get(user_id) is some(post) and post.is_director { post.library_id } else { none }
 }

@@ -7,6 +7,8 @@ import ./libraries_screen
 import ./people_screen
 import ./reset_screens
 import ./sign_in { Welcome }
+import ./term_screen
+import ./terms_screen
 
 const config = site.Config {}
 

@@ -37,6 +37,9 @@ pub view Shell(children: view()) in Layout {
     <header>
       <a class="brand" href="/"><Icon name={icons.handshake}/>"Terms We Both Ratified"</a>
       <nav>
+        <a href="/terms" aria-current={if @section == "terms" { "page" }}>
+          <Icon name={icons.scroll_text}/>"Terms"
+        </a>
         <a href="/" aria-current={if @section == "" { "page" }}>
           <Icon name={icons.landmark}/>"Libraries"
         </a>

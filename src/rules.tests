@@ -1,10 +1,21 @@
 // These tests break each rule in `State.rules` on purpose. The mutations never do, so nothing else
 // would notice if a rule were weakened or removed.
 
+// Ann directs Ashby, which has proposed term 1. Bo directs Brill, and Cy is on Ashby's staff.
 fn sample_state() -> State {
   var sample = State {}
   sample.libraries.insert("ashby", Library { name: "Ashby" })
+  sample.posts.insert("ann", Post { library_id: "ashby", is_director: true })
+  sample.posts.insert("bo", Post { library_id: "brill", is_director: true })
+  sample.posts.insert("cy", Post { library_id: "ashby", is_director: false })
+  sample.terms.insert(1, term_by("ashby", "Long loans"))
   sample
+}
+
+fn signed(user_id: Str) -> Signature { Signature { user_id, at: Moment.epoch() } }
+
+fn term_by(library_id: Str, title: Str) -> Term {
+  Term { wording: Wording { title, text: "Some words." }, library_id, proposed: signed("ann") }
 }
 
 // Returns whether the rules let `user_id` make this edit to the sample.
@@ -30,8 +41,16 @@ test "only the secretary adds or renames a library, and none is removed" {
 }
 
 test "only the secretary gives out positions, and never to themselves" {
-  post = Post { library_id: "ashby", is_director: true }
+  post = Post { library_id: "corfe", is_director: true }
   expect is_allowed("secretary", db => db.posts.put("cy", post))
   expect not is_allowed(each("ann", "cy"), db => db.posts.put("cy", post))
   expect not is_allowed("secretary", db => db.posts.put("secretary", post))
+}
+
+test "a director proposes and amends only their own library's terms, and none is removed" {
+  (number, other) = (each(1, 9), each("bo", "cy", "secretary"))
+  expect is_allowed("ann", db => db.terms.put(number, term_by("ashby", "New")))
+  expect not is_allowed(other, db => db.terms.put(number, term_by("ashby", "New")))
+  expect not is_allowed("bo", db => db.terms.put(1, term_by("brill", "New")))
+  expect not is_allowed("ann", db => db.terms.remove(1))
 }

@@ -1,0 +1,96 @@
+// How a director proposes a term, and rewords or retracts it.
+import calls
+import editing { Draft }
+import router
+import widgets/dialog
+import ../../share/wording { Topic, Wording }
+import ../../src/proposals
+import ../../src/terms { Term }
+import ./layout { Field, FormButtons, FormDialog }
+
+pub view ProposeDialog(on.close) {
+  var draft = Draft<Wording>.blank()
+
+  <FormDialog title="Propose a term" on.close={on.close()}>
+    <form
+      edits={edit @draft}
+      key={1}
+      on.submit={
+        number = await Server.proposals.propose(form)
+        router.push("/terms/{number}")
+      }
+    >
+      <WordingFields wording={edit @draft}/>
+      <p class="muted">
+        "Proposing doesn't commit your library. You can reword it until a library ratifies it."
+      </p>
+      <FormButtons submit="Propose" on.cancel={on.close()}/>
+    </form>
+  </FormDialog>
+}
+
+pub view AmendButtons(term: Term) {
+  live decision = calls.deciding_on(term)
+  var is_rewording = false
+
+  <div class="row">
+    <button on.click={@is_rewording = true}>"Reword"</button>
+    <button
+      on.click={
+        detail = "It stays on the record, and no library will be able to ratify it."
+        if await dialog.confirm(
+          "Retract this proposal?",
+          detail,
+          accept: "Retract it",
+          is_destructive: true,
+        ) {
+          await Server.proposals.retract(@decision.seen)
+        }
+      }
+    >
+      "Retract"
+    </button>
+  </div>
+  if @is_rewording {
+    <RewordDialog term={term} on.close={@is_rewording = false}/>
+  }
+}
+
+view RewordDialog(term: Term, on.close) {
+  var draft = Draft.of(term.wording)
+
+  <FormDialog title="Reword term {term.number}" on.close={on.close()}>
+    <form
+      edits={edit @draft}
+      key={term.number}
+      on.submit={
+        await Server.proposals.reword(term.number, form)
+        on.close()
+      }
+    >
+      <WordingFields wording={edit @draft}/>
+      <FormButtons submit="Save" on.cancel={on.close()}/>
+    </form>
+  </FormDialog>
+}
+
+view WordingFields(edit wording: Draft<Wording>) {
+  <Field label="Title" value={edit @wording.title} placeholder="Six-week loans" required autofocus/>
+  <label>
+    "Its topic"
+    <select value={edit @wording.topic}>
+      for topic in Topic.all { <option value={topic.name}>{topic.title}</option> }
+    </select>
+  </label>
+  <div>
+    <label>
+      "Wording"
+      <textarea
+        class="wording"
+        value={edit @wording.text}
+        placeholder="The exact words that each board will vote on"
+        required
+      ></textarea>
+    </label>
+  </div>
+}

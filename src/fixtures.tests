@@ -1,0 +1,33 @@
+// A small consortium for scenes to start from.
+import server/scenarios { TestClient }
+import ../share/wording { Wording }
+import ./account { signed_in }
+import ./people { invited }
+import ./proposals
+import ./libraries
+
+// A library, and its director.
+pub data Member { id: Text, director: TestClient }
+
+pub data Consortium { secretary: TestClient, ashby: Member, brill: Member, corfe: Member }
+
+pub fn add_member(secretary: TestClient, library: Str, director: Str) -> Member {
+  id = secretary.send(Server.libraries.add(library))
+  Member { id, director: invited(director, :director, id).0 }
+}
+
+pub fn found_consortium() -> Consortium {
+  secretary = signed_in("secretary")
+  Consortium {
+    secretary,
+    ashby: add_member(secretary, "Ashby", "Ann"),
+    brill: add_member(secretary, "Brill", "Bo"),
+    corfe: add_member(secretary, "Corfe", "Cy"),
+  }
+}
+
+pub fn worded(title: Str) -> Wording { Wording { title, text: "The words of {title}." } }
+
+pub fn Member.propose(self, title: Str) -> Int {
+  @director.send(Server.proposals.propose(worded(title)))
+}

@@ -1,0 +1,36 @@
+// A director proposes a term for their library, and may reword or retract it until it's ratified.
+import calls { Edit, Seen }
+import server/backend { Tx }
+import ../share/wording { Wording }
+import ./access
+import ./state { Signature, State }
+import ./terms { Term }
+
+// Returns the term's number, by which a board can cite it in its minutes.
+export mutation propose(edit db: State, edit tx: Tx, wording: Wording) -> Int {
+  library_id = access.directed_library(db, tx.user_id)
+  number = db.terms.size() + 1
+  db.terms.insert(number, state.Term { wording, library_id, proposed: Signature.of(tx) })
+  number
+}
+
+export mutation reword(edit db: State, edit tx: Tx, number: Int, change: Edit<Wording>) -> Wording {
+  var term = term_to_amend(db, tx.user_id, number)
+  term.wording = change.over(term.wording)
+  db.terms.put(number, term)
+  term.wording
+}
+
+export mutation retract(edit db: State, edit tx: Tx, seen: Seen<Term>) {
+  number = seen.value.number
+  var term = term_to_amend(db, tx.user_id, number)
+  seen.check_unchanged(terms.shown(number, term))
+  term.is_retracted = true
+  db.terms.put(number, term)
+}
+
+fn term_to_amend(db: State, user_id: Str, number: Int) -> state.Term {
+  term = terms.saved(db, number)
+  if access.amending_refusal(db, user_id, term) is some(reason) { fail calls.forbidden(reason) }
+  term
+}

@@ -1,0 +1,53 @@
+import test_tabs { css }
+import server/scenarios
+import ./fixtures { found_consortium, worded }
+import ./main { play }
+import ./people { invited }
+
+with scenarios, test_tabs
+
+test "a director proposes a term, rewords it and retracts it" {
+  play(() => {
+    tab = found_consortium().ashby.director.open_tab("/terms")
+    expect tab.is_visible("No library has proposed a term yet.")
+    tab.click("Propose a term")
+    tab.type("Title", "No fines")
+    tab.type("Its topic", "Fees")
+    tab.type("Wording", " ")
+    tab.click("Propose")
+    expect tab.is_visible("Write the term in up to 4,000 characters.")
+    tab.type("Wording", "Nobody is fined.")
+    tab.click("Propose")
+    expect tab.address() == "/terms/1" and tab.is_visible("Term 1 · Fees · Proposed by Ashby")
+
+    tab.click("Reword")
+    tab.type("Wording", "No child is fined.")
+    tab.click("Save")
+    expect tab.texts(css(".clause")) == ["No child is fined."]
+
+    tab.click("Retract")
+    tab.click("Retract it")
+    expect tab.is_visible("Ashby has retracted this proposal, so it can't be ratified.")
+    expect not tab.is_visible("Reword")
+  })
+}
+
+test "only a director proposes, and only the proposer's director amends" {
+  play(() => {
+    all = found_consortium()
+    (number, (clerk, _)) = (all.ashby.propose("Long loans"), invited("Di", :staff, all.ashby.id))
+    for other in [copy clerk, copy all.secretary] {
+      expect not other.open_tab("/terms").is_visible("Propose a term")
+      expect other.send(Server.proposals.propose(worded("Mine"))) fails e
+        and e.message == "Only a library's director can do that."
+    }
+
+    for other in [clerk, all.secretary, all.brill.director] {
+      expect not other.open_tab("/terms/{number}").is_visible("Reword")
+      seen = other.send(Server.terms.detail(number)).summary.term
+      rewording = Server.proposals.reword(number, Edit.of(seen.wording, worded("Mine")))
+      expect other.send(rewording) fails e and e.kind is :forbidden
+      expect other.send(Server.proposals.retract(Seen.of(seen))) fails e and e.kind is :forbidden
+    }
+  })
+}
