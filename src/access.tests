@@ -42,7 +42,7 @@ const not_for_visitors = """
   """
 
 const not_for_staff = """
-  {not_for_visitors} /_calls/account/* /_calls/libraries/list /_calls/terms/*
+  {not_for_visitors} /_calls/account/* /_calls/libraries/list /_calls/terms/* /_calls/calendar/today
   """
 
 const for_directors = "/_calls/proposals/*"

@@ -9,9 +9,17 @@ pub State is saved_state.Stored {
 
   fn rules(before: State, after: State, edit tx: saved_state.Tx) {
     // A new table won't compile until it's listed here.
-    State { names, posts, libraries, terms } = after
+    State { time_zone, names, posts, libraries, terms } = after
     is_secretary = tx.role >= secretary_rank
     own_library = before.library_directed_by(tx.user_id)
+
+    kept_calendar = tx.keeps_rule(
+      "only the secretary sets the time zone, and once there are terms the date never goes back",
+      time_zone == before.time_zone
+        or (is_secretary
+          and (before.terms.size() == 0 or after.date_at(tx.now) >= before.date_at(tx.now))),
+    )
+    proved require kept_calendar
 
     only_own_name = names.all_changes(before.names, (member_id, _, _) => member_id == tx.user_id)
     tx.guard_rule("only the secretary sets someone else's name", only_own_name or is_secretary)

@@ -1,5 +1,8 @@
 // These tests break each rule in `State.rules` on purpose. The mutations never do, so nothing else
 // would notice if a rule were weakened or removed.
+import ../share/ledger { day }
+
+fn now() -> Moment { day(1).start_of_day() + 9h }
 
 // Ann directs Ashby, which has proposed term 1. Bo directs Brill, and Cy is on Ashby's staff.
 fn sample_state() -> State {
@@ -12,7 +15,7 @@ fn sample_state() -> State {
   sample
 }
 
-fn signed(user_id: Str) -> Signature { Signature { user_id, at: Moment.epoch() } }
+fn signed(user_id: Str) -> Signature { Signature { user_id, at: now() } }
 
 fn term_by(library_id: Str, title: Str) -> Term {
   Term { wording: Wording { title, text: "Some words." }, library_id, proposed: signed("ann") }
@@ -22,7 +25,7 @@ fn term_by(library_id: Str, title: Str) -> Term {
 fn is_allowed(user_id: Str, make_edit: fn(edit State)) -> Bool {
   before = sample_state()
   rank = if user_id == "secretary" { secretary_rank } else { 0 }
-  var after = copy before, tx = saved_state.fake_tx(user_id, Moment.epoch(), rank)
+  var after = copy before, tx = saved_state.fake_tx(user_id, now(), rank)
   make_edit(edit after)
   saved_state.run_rules(before, after, edit tx)
   tx.broken_rule is none
@@ -53,4 +56,10 @@ test "a director proposes and amends only their own library's terms, and none is
   expect not is_allowed(other, db => db.terms.put(number, term_by("ashby", "New")))
   expect not is_allowed("bo", db => db.terms.put(1, term_by("brill", "New")))
   expect not is_allowed("ann", db => db.terms.remove(1))
+}
+
+test "only the secretary sets the time zone, and once there are terms the date never goes back" {
+  expect is_allowed("secretary", db => db.time_zone = "Asia/Tokyo")
+  expect not is_allowed("ann", db => db.time_zone = "Asia/Tokyo")
+  expect not is_allowed("secretary", db => db.time_zone = "Pacific/Honolulu")
 }

@@ -2,7 +2,10 @@
 // the reply is sent. rules.stet has the rules that every change has to follow.
 part rules
 
+import time { Date }
+import tzdata
 import unicode
+import zone { Zone }
 import server/members
 import server/saved_state
 import server/store
@@ -51,6 +54,7 @@ pub data Term {
 
 // Everyone who is signed in may see all of these rows. Email addresses are kept with the accounts.
 pub type State {
+  pub time_zone: Text = "UTC",
   pub names: store.Table<Text, Name> = store.Table(),                               // by user id
   pub posts: store.Table<Text, Post, store.InMemory, PostIndexes> = store.Table(),  // by user id
   pub libraries: store.Table<Text, Library, store.InMemory, LibraryIndexes> = store.Table(),
@@ -78,3 +82,12 @@ pub fn State.library_directed_by(self, user_id: Str) -> Text? {
 
   if @posts.get(user_id) is some(post) and post.is_director { post.library_id } else { none }
 }
+
+pub fn State.zone(self) -> Zone { zone_named(@time_zone) }
+
+// The date on the consortium's calendar.
+pub fn State.date_at(self, moment: Moment) -> Date { date_in(@time_zone, moment) }
+
+fn zone_named(name: Str) -> Zone { tzdata.load(name) else panic("only a known zone is saved") }
+
+fn date_in(zone_name: Str, moment: Moment) -> Date { zone_named(zone_name).to_local(moment).date }

@@ -6,6 +6,7 @@ import ./account_screen
 import ./libraries_screen
 import ./people_screen
 import ./reset_screens
+import ./settings_screen
 import ./sign_in { Welcome }
 import ./term_screen
 import ./terms_screen

@@ -5,6 +5,7 @@ import router
 import widgets/dialog
 import widgets/toasts
 import ../../src/account
+import ../../src/calendar
 import ./sign_in { SignInAgain }
 
 // Goes around every screen.
@@ -29,24 +30,27 @@ pub view Plain(children: view()) in Layout { <main class="flow narrow">children(
 // Goes around the screens that need an account.
 pub view Shell(children: view()) in Layout {
   live me = await Server.account.me()
-  live section = router.segments().first() else ""
+  live today = await Server.calendar.today()
 
   task live { await Server.follow_changes() }
+
+  // A desk may leave a screen open overnight, and no save announces that the date has turned.
+  task follow_the_date {
+    restart on @today
+
+    await sleep(@today.time_left + 1s)
+    Server.refresh()
+  }
 
   <div class="shell">
     <header>
       <a class="brand" href="/"><Icon name={icons.handshake}/>"Terms We Both Ratified"</a>
       <nav>
-        <a href="/terms" aria-current={if @section == "terms" { "page" }}>
-          <Icon name={icons.scroll_text}/>"Terms"
-        </a>
-        <a href="/" aria-current={if @section == "" { "page" }}>
-          <Icon name={icons.landmark}/>"Libraries"
-        </a>
+        <NavLink section="terms" icon={icons.scroll_text} label="Terms"/>
+        <NavLink section="" icon={icons.landmark} label="Libraries"/>
         if @me.position.role is :secretary {
-          <a href="/people" aria-current={if @section == "people" { "page" }}>
-            <Icon name={icons.users}/>"People"
-          </a>
+          <NavLink section="people" icon={icons.users} label="People"/>
+          <NavLink section="settings" icon={icons.settings} label="Settings"/>
         }
       </nav>
       <div class="row">
@@ -66,6 +70,14 @@ pub view Shell(children: view()) in Layout {
     </header>
     <main class="flow">children()</main>
   </div>
+}
+
+view NavLink(section: Str, icon: icons.Drawing, label: Str) {
+  live is_current = (router.segments().first() else "") == section
+
+  <a href="/{section}" aria-current={if @is_current { "page" }}>
+    <Icon name={icon}/>{label}
+  </a>
 }
 
 // An input and its label. If what's typed is refused, Stet puts the reason after the label, inside
