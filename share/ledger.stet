@@ -36,6 +36,19 @@ pub fn Ledger.binds(self, first: Str, second: Str, day: Date) -> Bool {
   @has_ratified(first, day) and @has_ratified(second, day) and @is_in_force(day)
 }
 
+// What staff rely on when a ledger changes: every answer for a day that has passed is the same, and
+// whatever bound two libraries today still does.
+spec fn honors(before: Ledger, after: Ledger, today: Date) -> Bool {
+  every first: Text, second: Text {
+    (not before.binds(first, second, today) or after.binds(first, second, today))
+      and every day: Date {
+        if day < today {
+          after.binds(first, second, day) == before.binds(first, second, day)
+        }
+      }
+  }
+}
+
 // Records that a library's ratification is in effect from a day on, or that it isn't.
 pub fn Ledger.set_ratified(edit self, library_id: Str, starts: Date, is_ratified: Bool) {
   claim every day: Date {
@@ -60,6 +73,11 @@ pub fn Ledger.set_ratified(edit self, library_id: Str, starts: Date, is_ratified
   @ratified.get_or_insert(library_id, Schedule {}).set_from(starts, is_ratified)
 }
 
+// Whether a number may be given this date. A higher one has to wait until tomorrow.
+pub fn Ledger.may_require(self, starts: Date, required: Required, today: Date) -> Bool {
+  today < starts or (starts == today and required <= (@required.on(today) else required))
+}
+
 // Records how many ratifications are needed from a day on.
 pub fn Ledger.set_required(edit self, starts: Date, required: Required) {
   claim every day: Date {
@@ -68,9 +86,9 @@ pub fn Ledger.set_required(edit self, starts: Date, required: Required) {
 
   claim identical(@ratified, old @ratified)
 
-  // No answer changes for an earlier day.
-  claim every first: Text, second: Text, day: Date {
-    if day < starts { @binds(first, second, day) == old @binds(first, second, day) }
+  // If the date is allowed, the past is as it was, and nobody loses a term that binds them today.
+  claim every today: Date {
+    if old @may_require(starts, required, today) { honors(old self, self, today) }
   }
 
   @required.set_from(starts, required)

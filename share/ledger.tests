@@ -45,4 +45,5 @@ test "a new number replaces one that was scheduled for later" {
   ledger.set_required(day(30), 5)
   ledger.set_required(day(25), 2)
   expect [24, 25, 30].map(n => ledger.required.on(day(n)) else 0) == [3, 2, 2]
+  expect ledger.required.changes_after(day(1)) == [(day(25), 2)]
 }

@@ -24,6 +24,19 @@ pub fn Schedule.set_from<T: Copy + Equal>(edit self, starts: Date, take value: T
 
 pub fn Schedule.turning_days<T>(self) -> List<Date> { @steps.map(step => step.starts) }
 
+// The later days on which the value changes, each with its new value.
+pub fn Schedule.changes_after<T: Copy + Equal + Owned>(self, day: Date) -> List<(Date, T)> {
+  var changes = List<(Date, T)>(), current = @on(day)
+  for later in @turning_days().filter(it => day < it).sorted() {
+    if @on(later) is some(value) and current != value {
+      changes.push((later, value))
+      current = value
+    }
+  }
+
+  changes
+}
+
 pub spec fn Schedule.has_no_step_between<T>(self, earlier: Date, later: Date) -> Bool {
   every step in @steps { step.starts <= earlier or later < step.starts }
 }

@@ -46,3 +46,19 @@
   overflow-wrap: anywhere;
 }
 textarea.wording { min-height: 8rem }
+
+/* Where a term stands */
+.tally { display: inline-flex; align-items: center; gap: 0.6rem; white-space: nowrap }
+.meter { width: 3.5rem; height: 0.45rem; border-radius: 1rem; background: var(--border); overflow: hidden }
+.meter > span { display: block; height: 100%; background: var(--primary) }
+.meter.met > span { background: var(--success) }
+
+/* One term, with its panels at the side */
+.with-panels { display: grid; grid-template-columns: minmax(0, 1fr) 20rem; gap: 2.5rem; align-items: start }
+.with-panels > .stack { --gap: 2.5rem }
+.with-panels > .stack > * { --gap: 0.75rem }
+.with-panels > aside.stack { --gap: 1rem }
+.with-panels .card h2 { font-size: 1.0625rem }
+@media (width < 60rem) {
+  .with-panels { grid-template-columns: minmax(0, 1fr) }
+}

@@ -1,14 +1,16 @@
 import calls { Edit, Seen }
 import server/access_test { Customer }
-import server/scenarios { anonymous }
+import server/scenarios { anonymous, TestClient }
 import server/two_worlds
+import ../share/ledger { day }
 import ./account { signed_in }
-import ./fixtures { add_member, Member, worded }
+import ./fixtures { add_member, basis, Member, worded }
 import ./main { play }
 import ./people { invited }
 import ./roles { Position }
 import ./proposals
 import ./terms
+import ./numbers
 
 // Everyone in the consortium works on the same data, so this is about roles. It finds each export
 // by itself, and fails if someone can use one that their role shouldn't.
@@ -54,11 +56,13 @@ fn set_up_users(name: Str) -> Customer {
   (clerk, _) = invited("clerk-{name}", :staff, library.id)
   (leaver, leaver_id) = invited("left-{name}", :staff, library.id)
   secretary.send(Server.people.set_disabled(leaver_id, true))
-  use_each_route(library, name)
+  use_each_route(secretary, library, name)
   Customer {
     people: [copy library.director, copy clerk],
     staff: [copy secretary],
-    staff_only: ["/_calls/people/*", "/_calls/libraries/add", "/_calls/libraries/rename"],
+    staff_only: [
+      "/_calls/people/*", "/_calls/libraries/add", "/_calls/libraries/rename", "/_calls/numbers/*",
+    ],
     refused: [
       (leaver, not_for_visitors),
       (clerk, not_for_staff),
@@ -69,8 +73,9 @@ fn set_up_users(name: Str) -> Customer {
 }
 
 // The test can't guess a term's number, so it copies these requests.
-fn use_each_route(library: Member, name: Str) {
-  director = library.director
+fn use_each_route(secretary: TestClient, library: Member, name: Str) {
+  (director, term) = (library.director, library.propose("{name} term"))
+  secretary.send(Server.numbers.set(basis(secretary, term), 2, day(5)))
   draft = library.propose("{name} draft")
   _ = director.send(Server.proposals.reword(draft, Edit.of(worded("{name} draft"), worded(name))))
   director.send(

@@ -1,9 +1,14 @@
 // A small consortium for scenes to start from.
+import calls { Seen }
+import time { Date }
 import server/scenarios { TestClient }
+import ../share/ledger { Required }
 import ../share/wording { Wording }
 import ./account { signed_in }
+import ./numbers
 import ./people { invited }
 import ./proposals
+import ./terms { Basis }
 import ./libraries
 
 // A library, and its director.
@@ -30,4 +35,13 @@ pub fn worded(title: Str) -> Wording { Wording { title, text: "The words of {tit
 
 pub fn Member.propose(self, title: Str) -> Int {
   @director.send(Server.proposals.propose(worded(title)))
+}
+
+// What a person's screen would show of a term just now.
+pub fn basis(person: TestClient, term: Int) -> Seen<Basis> {
+  Seen.of(person.send(Server.terms.detail(term)).basis)
+}
+
+pub fn Consortium.set_number(self, term: Int, required: Required, starts: Date) {
+  @secretary.send(Server.numbers.set(basis(@secretary, term), required, starts))
 }

@@ -5,6 +5,7 @@ import ./account
 import ./account_mail
 import ./calendar
 import ./libraries
+import ./numbers
 import ./people
 import ./proposals
 import ./reset
@@ -23,6 +24,7 @@ pub fn add(edit router: backend.Router) {
   account.add_routes(edit router)
   calendar.add_routes(edit router)
   libraries.add_routes(edit router)
+  numbers.add_routes(edit router)
   people.add_routes(edit router)
   proposals.add_routes(edit router)
   reset.add_routes(edit router)

@@ -9,7 +9,7 @@ pub State is saved_state.Stored {
 
   fn rules(before: State, after: State, edit tx: saved_state.Tx) {
     // A new table won't compile until it's listed here.
-    State { time_zone, names, posts, libraries, terms } = after
+    State { time_zone, names, posts, libraries, terms, requirements } = after
     is_secretary = tx.role >= secretary_rank
     own_library = before.library_directed_by(tx.user_id)
 
@@ -45,5 +45,30 @@ pub State is saved_state.Stored {
         ),
     )
     proved require kept_proposers
+
+    kept_record = tx.keeps_rule(
+      "nothing on the record is changed or erased",
+      requirements.all_old_rows(before.requirements, _ => false),
+    )
+    proved require kept_record
+
+    kept_numbers = tx.keeps_rule(
+      "only the secretary sets a number, in their own name",
+      requirements.all_new_values(
+        before.requirements,
+        row => row.signed,
+        signed => is_secretary and signed == Signature.of(tx),
+      ),
+    )
+    proved require kept_numbers
+
+    kept_number_dates = tx.keeps_rule(
+      "a number isn't backdated, or raised for today",
+      requirements.all_changes(before.requirements, ((number, _), _, new_row) => {
+        new_row is some(row)
+          and before.ledger(number).may_require(row.starts, row.required, before.date_at(tx.now))
+      }),
+    )
+    proved require kept_number_dates
   }
 }

@@ -12,10 +12,15 @@ fn sample_state() -> State {
   sample.posts.insert("bo", Post { library_id: "brill", is_director: true })
   sample.posts.insert("cy", Post { library_id: "ashby", is_director: false })
   sample.terms.insert(1, term_by("ashby", "Long loans"))
+  sample.requirements.insert((1, 0), requirement(3, 1))
   sample
 }
 
 fn signed(user_id: Str) -> Signature { Signature { user_id, at: now() } }
+
+fn requirement(required: Required, starts: Int, by: Str = "secretary") -> Requirement {
+  Requirement { required, starts: day(starts), signed: signed(by) }
+}
 
 fn term_by(library_id: Str, title: Str) -> Term {
   Term { wording: Wording { title, text: "Some words." }, library_id, proposed: signed("ann") }
@@ -62,4 +67,24 @@ test "only the secretary sets the time zone, and once there are terms the date n
   expect is_allowed("secretary", db => db.time_zone = "Asia/Tokyo")
   expect not is_allowed("ann", db => db.time_zone = "Asia/Tokyo")
   expect not is_allowed("secretary", db => db.time_zone = "Pacific/Honolulu")
+}
+
+test "nothing on the record is changed or erased" {
+  expect not is_allowed("secretary", db => db.requirements.put((1, 0), requirement(2, 5)))
+  expect not is_allowed("secretary", db => db.requirements.remove((1, 0)))
+}
+
+test "only the secretary sets a number, in their own name" {
+  expect is_allowed("secretary", db => db.requirements.put((1, 1), requirement(2, 5)))
+  expect not is_allowed(
+    each("ann", "secretary"),
+    db => db.requirements.put((1, 1), requirement(2, 5, by: "ann")),
+  )
+}
+
+test "a number isn't backdated, or raised for today" {
+  expect is_allowed("secretary", db => db.requirements.put((1, 1), requirement(2, 1)))
+  expect is_allowed("secretary", db => db.requirements.put((1, 1), requirement(4, 2)))
+  expect not is_allowed("secretary", db => db.requirements.put((1, 1), requirement(2, 0)))
+  expect not is_allowed("secretary", db => db.requirements.put((1, 1), requirement(4, 1)))
 }

@@ -9,6 +9,7 @@ import zone { Zone }
 import server/members
 import server/saved_state
 import server/store
+import ../share/ledger { Ledger, Required }
 import ../share/wording { Wording }
 import ./roles { secretary_rank }
 
@@ -52,6 +53,9 @@ pub data Term {
   is_retracted: Bool = false,
 }
 
+// How many ratifications a term needs, from a date on.
+pub data Requirement { required: Required, starts: Date, signed: Signature }
+
 // Everyone who is signed in may see all of these rows. Email addresses are kept with the accounts.
 pub type State {
   pub time_zone: Text = "UTC",
@@ -59,6 +63,9 @@ pub type State {
   pub posts: store.Table<Text, Post, store.InMemory, PostIndexes> = store.Table(),  // by user id
   pub libraries: store.Table<Text, Library, store.InMemory, LibraryIndexes> = store.Table(),
   pub terms: store.Table<Int, Term> = store.Table(),  // by number, from 1
+
+  // The record, which only grows. A key is a term's number, and then the row's place in its order.
+  pub requirements: store.Table<(Int, Int), Requirement> = store.Table(),
 }
 
 pub State is store.Tables
@@ -81,6 +88,16 @@ pub fn State.library_directed_by(self, user_id: Str) -> Text? {
   }
 
   if @posts.get(user_id) is some(post) and post.is_director { post.library_id } else { none }
+}
+
+// Replays the record of one term.
+pub fn State.ledger(self, number: Int) -> Ledger {
+  var ledger = Ledger {}
+  for row in @requirements.all().under(number).values() {
+    ledger.set_required(row.starts, row.required)
+  }
+
+  ledger
 }
 
 pub fn State.zone(self) -> Zone { zone_named(@time_zone) }

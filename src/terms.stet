@@ -1,6 +1,10 @@
 // Reading the terms. Everyone who is signed in sees all of them.
-import calls
-import server/backend { User }
+import calls { Seen }
+import time { Date }
+import server/backend { Now, User }
+import ../share/ledger { Ledger, Required }
+import ../share/schedule { Schedule }
+import ../share/status { Status }
 import ../share/wording { Wording }
 import ./access
 import ./libraries
@@ -9,9 +13,31 @@ import ./state { State }
 // A term as someone saw it. A mutation that acts on it refuses if this has changed since.
 pub data Term { key number: Int, wording: Wording, is_retracted: Bool }
 
-pub data Summary { term: Term, proposer: Text }
+// How many ratifications are in effect on a day, and how many are needed.
+pub data Tally { count: Int, required: Int? }
 
-pub data Detail { summary: Summary, may_amend: Bool }
+pub data Summary { term: Term, proposer: Text, status: Status, tally: Tally }
+
+// What someone relies on when they decide about a term.
+pub data Basis { term: Term, required: Schedule<Required> }
+
+pub data Detail { summary: Summary, ledger: Ledger, basis: Basis, today: Date, may_amend: Bool }
+
+export query list(_user: User, db: State, now: Now) -> List<Summary> {
+  today = db.date_at(now)
+  db.terms.all().map(row => summary(db, row.key(), row.value(), today))
+}
+
+export query detail(user: User, db: State, now: Now, number: Int) -> Detail {
+  (term, today) = (saved(db, number), db.date_at(now))
+  Detail {
+    summary: summary(db, number, term, today),
+    ledger: db.ledger(number),
+    basis: basis(db, user.id, number),
+    today,
+    may_amend: access.amending_refusal(db, user.id, term) is none,
+  }
+}
 
 pub fn saved(db: State, number: Int) -> state.Term {
   db.terms.get(number) else fail calls.not_found("There's no such term.")
@@ -21,18 +47,28 @@ pub fn shown(number: Int, term: state.Term) -> Term {
   Term { number, wording: term.wording, is_retracted: term.is_retracted }
 }
 
-fn summary(db: State, number: Int, term: state.Term) -> Summary {
-  Summary { term: shown(number, term), proposer: libraries.name_of(db, term.library_id) }
+pub fn tally(ledger: Ledger, day: Date) -> Tally {
+  Tally { count: ledger.count(day), required: ledger.required.on(day) }
 }
 
-export query list(_user: User, db: State) -> List<Summary> {
-  db.terms.all().map(row => summary(db, row.key(), row.value()))
-}
-
-export query detail(user: User, db: State, number: Int) -> Detail {
-  term = saved(db, number)
-  Detail {
-    summary: summary(db, number, term),
-    may_amend: access.amending_refusal(db, user.id, term) is none,
+fn summary(db: State, number: Int, term: state.Term, today: Date) -> Summary {
+  ledger = db.ledger(number)
+  Summary {
+    term: shown(number, term),
+    proposer: libraries.name_of(db, term.library_id),
+    status: status.of(ledger, term.is_retracted, today),
+    tally: tally(ledger, today),
   }
+}
+
+fn basis(db: State, _user_id: Str, number: Int) -> Basis {
+  Basis { term: shown(number, saved(db, number)), required: db.ledger(number).required }
+}
+
+// Returns the term's number, if it's still open and is as the person saw it.
+pub fn check_basis(db: State, user_id: Str, seen: Seen<Basis>) -> Int {
+  number = seen.value.term.number
+  if saved(db, number).is_retracted { fail calls.invalid("This proposal has been retracted.") }
+  seen.check_unchanged(basis(db, user_id, number))
+  number
 }

@@ -1,9 +1,14 @@
 // One term: its wording, where it stands, and what the person can do about it.
+import ../../src/account
+import ../../src/libraries
 import ../../src/terms
 import ./layout { Shell }
+import ./number_panel { NumberPanel }
 import ./proposal_forms { AmendButtons }
 
 view TermScreen(number: Int) at "/terms/{number}" in Shell {
+  live me = await Server.account.me()
+  live all_libraries = await Server.libraries.list()
   live detail = await Server.terms.detail(number)
   live term = @detail.summary.term
 
@@ -20,5 +25,18 @@ view TermScreen(number: Int) at "/terms/{number}" in Shell {
       "{@detail.summary.proposer} has retracted this proposal, so it can't be ratified."
     </p>
   }
-  <blockquote class="clause">{@term.wording.text}</blockquote>
+  <div class="with-panels">
+    <div class="stack">
+      <blockquote class="clause">{@term.wording.text}</blockquote>
+    </div>
+    if not @term.is_retracted {
+      <aside class="stack">
+        <NumberPanel
+          detail={@detail}
+          library_count={@all_libraries.size}
+          may_set={@me.position.role is :secretary}
+        />
+      </aside>
+    }
+  </div>
 }

@@ -1,0 +1,77 @@
+// The small pieces that show where a term stands, wherever it's listed.
+import locale
+import time { Date }
+import ../../share/ledger { Ledger }
+import ../../share/status { Status }
+import ../../src/terms { Tally }
+
+pub fn day_after(day: Date) -> Date { day.plus_days(1) else day }
+
+// A period's end is the first day outside it, but people ask what the last day is.
+pub fn last_day(ends: Date) -> Text { locale.date(ends.plus_days(-1) else ends) }
+
+pub table status_name(status: Status) -> Str {
+  :in_force(_)  => "In force"
+  :scheduled(_) => "Scheduled"
+  :lapsed(_)    => "Lapsed"
+  :gathering    => "Gathering"
+  :needs_number => "Needs a number"
+  :retracted    => "Retracted"
+}
+
+table tone(status: Status) -> Literal {
+  :in_force(_)             => "success"
+  :scheduled(_)            => "primary"
+  :lapsed(_)               => "danger"
+  :needs_number            => "warning"
+  :gathering or :retracted => ""
+}
+
+pub view StatusBadge(status: Status) {
+  <span class="badge {tone(status)}">{status_name(status)}</span>
+}
+
+pub fn status_dates(status: Status) -> Text {
+  match status {
+    :in_force(period) => match period.ends {
+      some(ends) => "Last day {last_day(ends)}"
+      none => "Since {locale.date(period.starts)}"
+    }
+    :scheduled(starts) => "From {locale.date(starts)}"
+    :lapsed(ended) => "Last day was {last_day(ended)}"
+    else => ""
+  }
+}
+
+pub view TallyMeter(tally: Tally) {
+  <span class="tally">
+    if tally.required is some(required) {
+      <span class="meter" class.met={tally.count >= required} aria-hidden="true">
+        <span style.width="{min(100, tally.count * 100 / max(required, 1))}%"></span>
+      </span>
+      <span>"{tally.count} ratified, {required} needed"</span>
+    } else {
+      <span>"{tally.count} ratified, no number yet"</span>
+    }
+  </span>
+}
+
+// Says what a change to a ledger would do to the term, before the person commits to it.
+pub view Effect(before: Ledger, after: Ledger) {
+  live gained = status.first_day_only_in(after, before)
+  live lost = status.first_day_only_in(before, after)
+
+  <div class="effect stack" role="status">
+    if @gained is some(day) {
+      <p class="alert success">"This puts the term in force from {locale.date(day)}."</p>
+    }
+    if @lost is some(day) {
+      <p class="alert warning">
+        "This leaves the term short of its number, so it will bind no library from {locale.date(day)}."
+      </p>
+    }
+    if @gained is none and @lost is none {
+      <p class="muted">"This doesn't change when the term is in force."</p>
+    }
+  </div>
+}

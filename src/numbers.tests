@@ -1,0 +1,62 @@
+import test_tabs { css }
+import server/scenarios { wait }
+import ../share/ledger { day }
+import ./fixtures { basis, found_consortium }
+import ./main { play }
+
+with scenarios, test_tabs
+
+test "the secretary sets a term's number, and schedules a higher one" {
+  play(() => {
+    all = found_consortium()
+    tab = all.secretary.open_tab("/terms/{all.ashby.propose("Long loans")}")
+    expect tab.is_visible("Needs a number") and tab.is_visible("0 ratified, no number yet")
+    tab.click("Set the number")
+    tab.type("Ratifications needed", "1")
+    tab.click("Save")
+    expect tab.is_visible("Enter 2 or more, since a term is between two libraries.")
+    tab.type("Ratifications needed", "2")
+    tab.click("Save")
+    expect tab.is_visible("Gathering") and tab.is_visible("0 ratified, 2 needed")
+
+    tab.click("Change the number")
+    tab.type("Ratifications needed", "4")
+    expect tab.is_visible("That can't be met until more libraries join.")
+    tab.type("Applies from", "2027-04-01")
+    tab.click("Save")
+    expect tab.texts(css("#status p.muted")) == ["From Apr 1, 2027, 4 are needed."]
+    expect tab.is_visible("0 ratified, 2 needed")
+  })
+}
+
+test "a number is never backdated, and can be lowered but not raised for today" {
+  play(() => {
+    all = found_consortium()
+    term = all.ashby.propose("Long loans")
+    expect all.set_number(term, 3, day(0)) fails e
+      and e.message.starts_with("A number can't be backdated.")
+    all.set_number(term, 3, day(1))
+    expect all.set_number(term, 4, day(1)) fails e
+      and e.message.contains("only be raised from tomorrow")
+    all.set_number(term, 2, day(1))
+    all.set_number(term, 4, day(2))
+    wait(24h)
+    expect all.set_number(term, 2, day(1)) fails e
+      and e.message.starts_with("A number can't be backdated.")
+  })
+}
+
+test "only the secretary sets a number, and not from a screen that's out of date" {
+  play(() => {
+    all = found_consortium()
+    (term, ann) = (all.ashby.propose("Long loans"), all.ashby.director)
+    expect not ann.open_tab("/terms/{term}").is_visible("Set the number")
+    expect ann.send(Server.numbers.set(basis(ann, term), 2, day(1))) fails e
+      and e.kind is :forbidden
+
+    stale = basis(all.secretary, term)
+    all.set_number(term, 3, day(5))
+    expect all.secretary.send(Server.numbers.set(stale, 2, day(1))) fails e
+      and e.code == "changed_elsewhere"
+  })
+}
