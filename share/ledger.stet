@@ -49,6 +49,12 @@ spec fn honors(before: Ledger, after: Ledger, today: Date) -> Bool {
   }
 }
 
+// Whether a decision may be given this date. One that releases a library has to wait until
+// tomorrow.
+pub fn may_decide(starts: Date, is_ratified: Bool, today: Date) -> Bool {
+  today < starts or (starts == today and is_ratified)
+}
+
 // Records that a library's ratification is in effect from a day on, or that it isn't.
 pub fn Ledger.set_ratified(edit self, library_id: Str, starts: Date, is_ratified: Bool) {
   claim every day: Date {
@@ -68,6 +74,10 @@ pub fn Ledger.set_ratified(edit self, library_id: Str, starts: Date, is_ratified
 
   claim every first: Text, second: Text, day: Date {
     if is_ratified and old @binds(first, second, day) { @binds(first, second, day) }
+  }
+
+  claim every today: Date {
+    if may_decide(starts, is_ratified, today) { honors(old self, self, today) }
   }
 
   @ratified.get_or_insert(library_id, Schedule {}).set_from(starts, is_ratified)

@@ -16,3 +16,6 @@ pub table Topic | title: Str {
 }
 
 pub data Wording { title: Title, topic: Topic = :loans, text: Clause }
+
+// What a director adds to a decision, such as the minute of their board's vote.
+pub type Note = Text where it.char_count() <= 300, "Keep the note to 300 characters."

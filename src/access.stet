@@ -18,11 +18,15 @@ pub fn directed_library(db: State, user_id: Str) -> Text {
 
 // Returns why someone may not reword or retract a term, or none if they may. The page is told this
 // too, so it offers only what the server would allow.
-pub fn amending_refusal(db: State, user_id: Str, term: Term) -> Str? {
+pub fn amending_refusal(db: State, user_id: Str, number: Int, term: Term) -> Str? {
   if db.library_directed_by(user_id) != term.library_id {
     return "Only the director of the library that proposed this term can change it."
   }
 
   if term.is_retracted { return "This proposal has been retracted." }
+  if db.decisions.count_under(number) > 0 {
+    return "A library has ratified these words, so they can't change. Propose a new term instead."
+  }
+
   none
 }

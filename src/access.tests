@@ -1,4 +1,4 @@
-import calls { Edit, Seen }
+import calls { Edit }
 import server/access_test { Customer }
 import server/scenarios { anonymous, TestClient }
 import server/two_worlds
@@ -9,7 +9,6 @@ import ./main { play }
 import ./people { invited }
 import ./roles { Position }
 import ./proposals
-import ./terms
 import ./numbers
 
 // Everyone in the consortium works on the same data, so this is about roles. It finds each export
@@ -47,7 +46,7 @@ const not_for_staff = """
   {not_for_visitors} /_calls/account/* /_calls/libraries/list /_calls/terms/* /_calls/calendar/today
   """
 
-const for_directors = "/_calls/proposals/*"
+const for_directors = "/_calls/proposals/* /_calls/decisions/*"
 
 // This is called twice, on one server.
 fn set_up_users(name: Str) -> Customer {
@@ -76,9 +75,11 @@ fn set_up_users(name: Str) -> Customer {
 fn use_each_route(secretary: TestClient, library: Member, name: Str) {
   (director, term) = (library.director, library.propose("{name} term"))
   secretary.send(Server.numbers.set(basis(secretary, term), 2, day(5)))
+  library.ratify(term, day(5))
+  library.withdraw(term, day(9))
+  library.take_back(term)
+
   draft = library.propose("{name} draft")
   _ = director.send(Server.proposals.reword(draft, Edit.of(worded("{name} draft"), worded(name))))
-  director.send(
-    Server.proposals.retract(Seen.of(director.send(Server.terms.detail(draft)).summary.term))
-  )
+  library.retract(draft)
 }

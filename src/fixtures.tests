@@ -3,12 +3,13 @@ import calls { Seen }
 import time { Date }
 import server/scenarios { TestClient }
 import ../share/ledger { Required }
-import ../share/wording { Wording }
+import ../share/wording { Note, Wording }
 import ./account { signed_in }
 import ./numbers
 import ./people { invited }
 import ./proposals
 import ./terms { Basis }
+import ./decisions
 import ./libraries
 
 // A library, and its director.
@@ -44,4 +45,20 @@ pub fn basis(person: TestClient, term: Int) -> Seen<Basis> {
 
 pub fn Consortium.set_number(self, term: Int, required: Required, starts: Date) {
   @secretary.send(Server.numbers.set(basis(@secretary, term), required, starts))
+}
+
+pub fn Member.retract(self, term: Int) {
+  @director.send(Server.proposals.retract(Seen.of(basis(@director, term).value.term)))
+}
+
+pub fn Member.ratify(self, term: Int, starts: Date, note: Note = "") {
+  @director.send(Server.decisions.ratify(basis(@director, term), starts, note))
+}
+
+pub fn Member.withdraw(self, term: Int, starts: Date, note: Note = "") {
+  @director.send(Server.decisions.withdraw(basis(@director, term), starts, note))
+}
+
+pub fn Member.take_back(self, term: Int) {
+  @director.send(Server.decisions.take_back(basis(@director, term)))
 }

@@ -31,6 +31,9 @@ export mutation retract(edit db: State, edit tx: Tx, seen: Seen<Term>) {
 
 fn term_to_amend(db: State, user_id: Str, number: Int) -> state.Term {
   term = terms.saved(db, number)
-  if access.amending_refusal(db, user_id, term) is some(reason) { fail calls.forbidden(reason) }
+  if access.amending_refusal(db, user_id, number, term) is some(reason) {
+    fail calls.forbidden(reason)
+  }
+
   term
 }

@@ -4,6 +4,7 @@ import server/http
 import ./account
 import ./account_mail
 import ./calendar
+import ./decisions
 import ./libraries
 import ./numbers
 import ./people
@@ -23,6 +24,7 @@ pub fn config() -> http.Config {
 pub fn add(edit router: backend.Router) {
   account.add_routes(edit router)
   calendar.add_routes(edit router)
+  decisions.add_routes(edit router)
   libraries.add_routes(edit router)
   numbers.add_routes(edit router)
   people.add_routes(edit router)

@@ -9,7 +9,7 @@ pub State is saved_state.Stored {
 
   fn rules(before: State, after: State, edit tx: saved_state.Tx) {
     // A new table won't compile until it's listed here.
-    State { time_zone, names, posts, libraries, terms, requirements } = after
+    State { time_zone, names, posts, libraries, terms, requirements, decisions } = after
     is_secretary = tx.role >= secretary_rank
     own_library = before.library_directed_by(tx.user_id)
 
@@ -48,7 +48,8 @@ pub State is saved_state.Stored {
 
     kept_record = tx.keeps_rule(
       "nothing on the record is changed or erased",
-      requirements.all_old_rows(before.requirements, _ => false),
+      requirements.all_old_rows(before.requirements, _ => false)
+        and decisions.all_old_rows(before.decisions, _ => false),
     )
     proved require kept_record
 
@@ -70,5 +71,34 @@ pub State is saved_state.Stored {
       }),
     )
     proved require kept_number_dates
+
+    kept_directors = tx.keeps_rule(
+      "only a library's director decides for it, in their own name",
+      decisions.all_changes(before.decisions, (_, _, new_row) => {
+        new_row is some(row) and own_library == row.library_id and row.signed == Signature.of(tx)
+      }),
+    )
+    proved require kept_directors
+
+    kept_decision_dates = tx.keeps_rule(
+      "a decision isn't backdated, and a withdrawal gives a day's notice",
+      decisions.all_changes(before.decisions, (_, _, new_row) => {
+        new_row is some(row) and may_decide(row.starts, row.act.is_ratified, before.date_at(tx.now))
+      }),
+    )
+    proved require kept_decision_dates
+
+    kept_wording = tx.keeps_rule(
+      "a term that has been ratified never changes, and a retracted one isn't ratified",
+      terms.all_changes(
+        before.terms,
+        (number, old_row, _) => old_row is none or decisions.count_under(number) == 0,
+      )
+        and decisions.all_changes(
+          before.decisions,
+          ((number, _), _, _) => terms.get(number)?.is_retracted == false,
+        ),
+    )
+    proved require kept_wording
   }
 }

@@ -4,7 +4,8 @@ import ../share/ledger { day }
 
 fn now() -> Moment { day(1).start_of_day() + 9h }
 
-// Ann directs Ashby, which has proposed term 1. Bo directs Brill, and Cy is on Ashby's staff.
+// Ann directs Ashby, which has proposed terms 1 to 3. It has ratified the second, and retracted the
+// third. Bo directs Brill, and Cy is on Ashby's staff.
 fn sample_state() -> State {
   var sample = State {}
   sample.libraries.insert("ashby", Library { name: "Ashby" })
@@ -13,6 +14,9 @@ fn sample_state() -> State {
   sample.posts.insert("cy", Post { library_id: "ashby", is_director: false })
   sample.terms.insert(1, term_by("ashby", "Long loans"))
   sample.requirements.insert((1, 0), requirement(3, 1))
+  sample.terms.insert(2, term_by("ashby", "No fines"))
+  sample.decisions.insert((2, 0), decision(:ratify, 1))
+  sample.terms.insert(3, Term { ..term_by("ashby", "Free vans"), is_retracted: true })
   sample
 }
 
@@ -20,6 +24,10 @@ fn signed(user_id: Str) -> Signature { Signature { user_id, at: now() } }
 
 fn requirement(required: Required, starts: Int, by: Str = "secretary") -> Requirement {
   Requirement { required, starts: day(starts), signed: signed(by) }
+}
+
+fn decision(act: Act, starts: Int, by: Str = "ann") -> Decision {
+  Decision { library_id: "ashby", act, starts: day(starts), note: "", signed: signed(by) }
 }
 
 fn term_by(library_id: Str, title: Str) -> Term {
@@ -72,6 +80,8 @@ test "only the secretary sets the time zone, and once there are terms the date n
 test "nothing on the record is changed or erased" {
   expect not is_allowed("secretary", db => db.requirements.put((1, 0), requirement(2, 5)))
   expect not is_allowed("secretary", db => db.requirements.remove((1, 0)))
+  expect not is_allowed("ann", db => db.decisions.put((2, 0), decision(:ratify, 5)))
+  expect not is_allowed("ann", db => db.decisions.remove((2, 0)))
 }
 
 test "only the secretary sets a number, in their own name" {
@@ -87,4 +97,24 @@ test "a number isn't backdated, or raised for today" {
   expect is_allowed("secretary", db => db.requirements.put((1, 1), requirement(4, 2)))
   expect not is_allowed("secretary", db => db.requirements.put((1, 1), requirement(2, 0)))
   expect not is_allowed("secretary", db => db.requirements.put((1, 1), requirement(4, 1)))
+}
+
+test "only a library's director decides for it, in their own name" {
+  other = each("bo", "cy", "secretary", "")
+  expect is_allowed("ann", db => db.decisions.put((1, 0), decision(:ratify, 1)))
+  expect not is_allowed(other, db => db.decisions.put((1, 0), decision(:ratify, 1, by: other)))
+  expect not is_allowed("ann", db => db.decisions.put((1, 0), decision(:ratify, 1, by: other)))
+}
+
+test "a decision isn't backdated, and a withdrawal gives a day's notice" {
+  act = each(:ratify, :withdraw, :cancel_ratification, Act.cancel_withdrawal)
+  expect not is_allowed("ann", db => db.decisions.put((2, 1), decision(act, 0)))
+  expect is_allowed("ann", db => db.decisions.put((2, 1), decision(act, 1)))
+    == (act is :ratify | :cancel_withdrawal)
+  expect is_allowed("ann", db => db.decisions.put((2, 1), decision(act, 2)))
+}
+
+test "a term that has been ratified never changes, and a retracted one isn't ratified" {
+  expect not is_allowed("ann", db => db.terms.put(2, term_by("ashby", "Some fines")))
+  expect not is_allowed("ann", db => db.decisions.put((each(3, 9), 0), decision(:ratify, 1)))
 }

@@ -9,8 +9,9 @@ import zone { Zone }
 import server/members
 import server/saved_state
 import server/store
-import ../share/ledger { Ledger, Required }
-import ../share/wording { Wording }
+import ../share/acts { Act }
+import ../share/ledger { Ledger, may_decide, Required }
+import ../share/wording { Note, Wording }
 import ./roles { secretary_rank }
 
 // A form shows the message that follows each `where`.
@@ -56,6 +57,9 @@ pub data Term {
 // How many ratifications a term needs, from a date on.
 pub data Requirement { required: Required, starts: Date, signed: Signature }
 
+// What a library has done about a term, from a date on.
+pub data Decision { library_id: Text, act: Act, starts: Date, note: Note, signed: Signature }
+
 // Everyone who is signed in may see all of these rows. Email addresses are kept with the accounts.
 pub type State {
   pub time_zone: Text = "UTC",
@@ -66,6 +70,7 @@ pub type State {
 
   // The record, which only grows. A key is a term's number, and then the row's place in its order.
   pub requirements: store.Table<(Int, Int), Requirement> = store.Table(),
+  pub decisions: store.Table<(Int, Int), Decision> = store.Table(),
 }
 
 pub State is store.Tables
@@ -95,6 +100,10 @@ pub fn State.ledger(self, number: Int) -> Ledger {
   var ledger = Ledger {}
   for row in @requirements.all().under(number).values() {
     ledger.set_required(row.starts, row.required)
+  }
+
+  for row in @decisions.all().under(number).values() {
+    ledger.set_ratified(row.library_id, row.starts, row.act.is_ratified)
   }
 
   ledger

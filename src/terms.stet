@@ -18,8 +18,9 @@ pub data Tally { count: Int, required: Int? }
 
 pub data Summary { term: Term, proposer: Text, status: Status, tally: Tally }
 
-// What someone relies on when they decide about a term.
-pub data Basis { term: Term, required: Schedule<Required> }
+// What someone relies on when they decide about a term. `library_id` is the one that they direct,
+// and `own` has its decisions.
+pub data Basis { term: Term, required: Schedule<Required>, library_id: Text?, own: Schedule<Bool> }
 
 pub data Detail { summary: Summary, ledger: Ledger, basis: Basis, today: Date, may_amend: Bool }
 
@@ -35,7 +36,7 @@ export query detail(user: User, db: State, now: Now, number: Int) -> Detail {
     ledger: db.ledger(number),
     basis: basis(db, user.id, number),
     today,
-    may_amend: access.amending_refusal(db, user.id, term) is none,
+    may_amend: access.amending_refusal(db, user.id, number, term) is none,
   }
 }
 
@@ -61,8 +62,14 @@ fn summary(db: State, number: Int, term: state.Term, today: Date) -> Summary {
   }
 }
 
-fn basis(db: State, _user_id: Str, number: Int) -> Basis {
-  Basis { term: shown(number, saved(db, number)), required: db.ledger(number).required }
+fn basis(db: State, user_id: Str, number: Int) -> Basis {
+  (ledger, library_id) = (db.ledger(number), db.library_directed_by(user_id))
+  Basis {
+    term: shown(number, saved(db, number)),
+    required: ledger.required,
+    library_id,
+    own: ledger.ratified.get(library_id else "") else Schedule {},
+  }
 }
 
 // Returns the term's number, if it's still open and is as the person saw it.

@@ -2,11 +2,12 @@
 import calls
 import locale
 import time { Date }
+import ../../share/acts { day_after }
 import ../../share/ledger { Ledger, Required }
 import ../../src/numbers
 import ../../src/terms { Detail }
 import ./layout { Field, FormButtons, FormDialog }
-import ./term_parts { day_after, Effect, status_dates, StatusBadge, TallyMeter }
+import ./term_parts { Effect, status_dates, StatusBadge, TallyMeter }
 
 pub view NumberPanel(detail: Detail, library_count: Int, may_set: Bool) {
   live summary = detail.summary

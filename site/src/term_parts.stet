@@ -5,8 +5,6 @@ import ../../share/ledger { Ledger }
 import ../../share/status { Status }
 import ../../src/terms { Tally }
 
-pub fn day_after(day: Date) -> Date { day.plus_days(1) else day }
-
 // A period's end is the first day outside it, but people ask what the last day is.
 pub fn last_day(ends: Date) -> Text { locale.date(ends.plus_days(-1) else ends) }
 

@@ -1,0 +1,61 @@
+// A director ratifies a term for their library, gives notice of withdrawal, or takes either back.
+import calls { Seen }
+import time { Date }
+import zone
+import server/backend { Tx }
+import ../share/acts { Act }
+import ../share/ledger
+import ../share/wording { Note }
+import ./access
+import ./state { Decision, Signature, State }
+import ./terms { Basis }
+
+export mutation ratify(edit db: State, edit tx: Tx, seen: Seen<Basis>, starts: Date, note: Note) {
+  decide(edit db, tx, seen, :ratify, starts, note)
+}
+
+// `starts` is the first day on which the library is no longer bound.
+export mutation withdraw(edit db: State, edit tx: Tx, seen: Seen<Basis>, starts: Date, note: Note) {
+  decide(edit db, tx, seen, :withdraw, starts, note)
+}
+
+export mutation take_back(edit db: State, edit tx: Tx, seen: Seen<Basis>) {
+  library_id = access.directed_library(db, tx.user_id)
+  number = terms.check_basis(db, tx.user_id, seen)
+  (act, starts) = acts.choices(db.ledger(number), library_id, db.date_at(tx.now)).taking_back
+    else fail calls.invalid("That has already taken effect, so it can't be taken back.")
+  record(edit db, number, Decision { library_id, act, starts, note: "", signed: Signature.of(tx) })
+}
+
+fn decide(edit db: State, tx: Tx, seen: Seen<Basis>, act: Act, starts: Date, note: Note) {
+  library_id = access.directed_library(db, tx.user_id)
+  number = terms.check_basis(db, tx.user_id, seen)
+  today = db.date_at(tx.now)
+  choices = acts.choices(db.ledger(number), library_id, today)
+  if act != choices.next { fail calls.invalid(why_out_of_turn(act)) }
+  if not ledger.may_decide(starts, act.is_ratified, today) or starts < choices.earliest {
+    advice: Text = "Choose {zone.format("%B %-d, %Y", choices.earliest.start_of_day())} or later."
+    fail calls.invalid("{why_too_early(act, starts, today)} {advice}", field: "starts")
+  }
+
+  record(edit db, number, Decision { library_id, act, starts, note, signed: Signature.of(tx) })
+}
+
+fn record(edit db: State, number: Int, take decision: Decision) {
+  db.decisions.insert((number, db.decisions.count_under(number)), decision)
+}
+
+table why_out_of_turn(act: Act) -> Str {
+  :ratify => "Your library has already ratified this term."
+  else    => "Your library has no ratification to withdraw."
+}
+
+fn why_too_early(act: Act, starts: Date, today: Date) -> Str {
+  match act {
+    :ratify if starts < today => "A ratification can't be backdated."
+    :ratify => "A new ratification has to start after your withdrawal."
+    _ if starts < today => "A withdrawal can't be backdated."
+    _ if starts == today => "A withdrawal needs at least a day's notice."
+    else => "A withdrawal has to come after your ratification starts."
+  }
+}
