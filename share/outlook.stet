@@ -1,7 +1,7 @@
 // What a term's ledger means over time: when it's in force, and how far it is from binding a pair.
 import time { Date }
 import ./ledger { Ledger }
-import ./periods { none_between, Period }
+import ./periods { none_between, Period, Standing }
 import ./schedule
 
 // The days on which anything about the term may change, in no order. The periods below are found
@@ -53,6 +53,12 @@ pub fn ratified_periods(ledger: Ledger, library_id: Str) -> List<Period> {
 
   own = ledger.ratified.get(library_id) else return []
   periods.where_true(own.turning_days(), day => ledger.has_ratified(library_id, day))
+}
+
+pub fn standing(ledger: Ledger, library_id: Str, day: Date) -> Standing {
+  claim (result is :within(_)) == ledger.has_ratified(library_id, day)
+
+  periods.standing_on(ratified_periods(ledger, library_id), day)
 }
 
 pub fn in_force_periods(ledger: Ledger) -> List<Period> {

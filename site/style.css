@@ -45,6 +45,7 @@
   white-space: pre-line;
   overflow-wrap: anywhere;
 }
+.clause.small { max-height: 11rem; overflow: auto; font-size: 1rem }
 textarea.wording { min-height: 8rem }
 
 /* Where a term stands */
@@ -62,3 +63,10 @@ textarea.wording { min-height: 8rem }
 @media (width < 60rem) {
   .with-panels { grid-template-columns: minmax(0, 1fr) }
 }
+
+/* Where a library stands */
+.standing { display: inline-flex; align-items: start; gap: 0.4rem }
+.standing svg { flex: none; width: 1.1em; height: 1lh; color: var(--muted-foreground) }
+.standing.in svg { color: var(--success) }
+.standing.leaving svg { color: var(--warning) }
+.standing.coming svg { color: var(--primary-text) }

@@ -3,6 +3,8 @@ import calls { Seen }
 import time { Date }
 import server/backend { Now, User }
 import ../share/ledger { Ledger, Required }
+import ../share/outlook
+import ../share/periods { Standing }
 import ../share/schedule { Schedule }
 import ../share/status { Status }
 import ../share/wording { Wording }
@@ -16,7 +18,8 @@ pub data Term { key number: Int, wording: Wording, is_retracted: Bool }
 // How many ratifications are in effect on a day, and how many are needed.
 pub data Tally { count: Int, required: Int? }
 
-pub data Summary { term: Term, proposer: Text, status: Status, tally: Tally }
+// `own` is where the reader's library stands, if they have one.
+pub data Summary { term: Term, proposer: Text, status: Status, tally: Tally, own: Standing? }
 
 // What someone relies on when they decide about a term. `library_id` is the one that they direct,
 // and `own` has its decisions.
@@ -24,17 +27,17 @@ pub data Basis { term: Term, required: Schedule<Required>, library_id: Text?, ow
 
 pub data Detail { summary: Summary, ledger: Ledger, basis: Basis, today: Date, may_amend: Bool }
 
-export query list(_user: User, db: State, now: Now) -> List<Summary> {
+export query list(user: User, db: State, now: Now) -> List<Summary> {
   today = db.date_at(now)
-  db.terms.all().map(row => summary(db, row.key(), row.value(), today))
+  db.terms.all().map(row => summary(db, user, row.key(), row.value(), today))
 }
 
 export query detail(user: User, db: State, now: Now, number: Int) -> Detail {
   (term, today) = (saved(db, number), db.date_at(now))
   Detail {
-    summary: summary(db, number, term, today),
+    summary: summary(db, user, number, term, today),
     ledger: db.ledger(number),
-    basis: basis(db, user.id, number),
+    basis: basis_for(db, user.id, number),
     today,
     may_amend: access.amending_refusal(db, user.id, number, term) is none,
   }
@@ -52,17 +55,18 @@ pub fn tally(ledger: Ledger, day: Date) -> Tally {
   Tally { count: ledger.count(day), required: ledger.required.on(day) }
 }
 
-fn summary(db: State, number: Int, term: state.Term, today: Date) -> Summary {
+fn summary(db: State, user: User, number: Int, term: state.Term, today: Date) -> Summary {
   ledger = db.ledger(number)
   Summary {
     term: shown(number, term),
     proposer: libraries.name_of(db, term.library_id),
     status: status.of(ledger, term.is_retracted, today),
     tally: tally(ledger, today),
+    own: db.posts.get(user.id).map(post => outlook.standing(ledger, post.library_id, today)),
   }
 }
 
-fn basis(db: State, user_id: Str, number: Int) -> Basis {
+fn basis_for(db: State, user_id: Str, number: Int) -> Basis {
   (ledger, library_id) = (db.ledger(number), db.library_directed_by(user_id))
   Basis {
     term: shown(number, saved(db, number)),
@@ -76,6 +80,6 @@ fn basis(db: State, user_id: Str, number: Int) -> Basis {
 pub fn check_basis(db: State, user_id: Str, seen: Seen<Basis>) -> Int {
   number = seen.value.term.number
   if saved(db, number).is_retracted { fail calls.invalid("This proposal has been retracted.") }
-  seen.check_unchanged(basis(db, user_id, number))
+  seen.check_unchanged(basis_for(db, user_id, number))
   number
 }

@@ -1,7 +1,9 @@
 // The small pieces that show where a term stands, wherever it's listed.
+import icons { Icon }
 import locale
 import time { Date }
 import ../../share/ledger { Ledger }
+import ../../share/periods { Standing }
 import ../../share/status { Status }
 import ../../src/terms { Tally }
 
@@ -52,6 +54,41 @@ pub view TallyMeter(tally: Tally) {
       <span>"{tally.count} ratified, no number yet"</span>
     }
   </span>
+}
+
+pub table standing_name(standing: Standing) -> Str {
+  :within(_) or :ahead(_) => "Ratified"
+  :ended(_)               => "Withdrawn"
+  :no_periods             => "Not ratified"
+}
+
+// Puts into words how a day lies among the periods of one library's ratification.
+pub fn standing_text(standing: Standing) -> Text {
+  match standing {
+    :within(period) => match period.ends {
+      some(ends) => "Withdraws on {locale.date(ends)}"
+      none => "Ratified since {locale.date(period.starts)}"
+    }
+    :ahead(starts) => "Ratified, starting {locale.date(starts)}"
+    :ended(ended) => "Withdrew on {locale.date(ended)}"
+    :no_periods => "Not ratified"
+  }
+}
+
+fn standing_look(standing: Standing) -> (Literal, icons.Drawing) {
+  match standing {
+    :within(period) if period.ends is none => ("in", icons.circle_check)
+    :within(_) => ("leaving", icons.circle_alert)
+    :ahead(_) => ("coming", icons.clock)
+    :ended(_) => ("out", icons.circle_x)
+    :no_periods => ("out", icons.circle_dashed)
+  }
+}
+
+pub view StandingLine(standing: Standing) {
+  live look = standing_look(standing)
+
+  <span class="standing {@look.0}"><Icon name={@look.1}/>{standing_text(standing)}</span>
 }
 
 // Says what a change to a ledger would do to the term, before the person commits to it.

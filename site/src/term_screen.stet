@@ -3,6 +3,7 @@ import ../../src/account
 import ../../src/libraries
 import ../../src/terms
 import ./layout { Shell }
+import ./library_panel { LibraryPanel }
 import ./number_panel { NumberPanel }
 import ./proposal_forms { AmendButtons }
 
@@ -31,6 +32,9 @@ view TermScreen(number: Int) at "/terms/{number}" in Shell {
     </div>
     if not @term.is_retracted {
       <aside class="stack">
+        if @all_libraries.first_where(it => it.id == @me.position.library_id) is some(library) {
+          <LibraryPanel detail={@detail} library={library}/>
+        }
         <NumberPanel
           detail={@detail}
           library_count={@all_libraries.size}

@@ -1,4 +1,4 @@
-// Every term that has been proposed.
+// Every term that has been proposed, and where each stands today.
 import fields
 import icons { Icon }
 import extra/data_table { DataTable }
@@ -6,8 +6,12 @@ import ../../src/account
 import ../../src/terms { Summary }
 import ./layout { Shell }
 import ./proposal_forms { ProposeDialog }
+import ./term_parts {
+  standing_name, StandingLine, status_dates, status_name, StatusBadge, TallyMeter,
+}
 
-data TermRow { number: Int, title: Text, topic: Text, proposer: Text }
+// What the table sorts, searches and filters by.
+data TermRow { number: Int, title: Text, proposer: Text, topic: Text, status: Text, own: Text }
 
 TermRow is fields.Fields
 
@@ -15,21 +19,36 @@ fn row_for(summary: Summary) -> TermRow {
   TermRow {
     number: summary.term.number,
     title: summary.term.wording.title,
-    topic: summary.term.wording.topic.title,
     proposer: summary.proposer,
+    topic: summary.term.wording.topic.title,
+    status: status_name(summary.status),
+    own: standing_name(summary.own else :no_periods),
   }
+}
+
+fn columns(has_library: Bool) -> List<data_table.Column> {
+  var all: List<data_table.Column> = [
+    data_table.column("number", "No."),
+    data_table.column("title", "Term", cell_class: "wrap", also_shows: ["proposer"]),
+    data_table.column("topic", "Topic", filter: true),
+    data_table.column("status", "Status", filter: true),
+    data_table.column("tally", "Today", has_data: false),
+  ]
+  if has_library {
+    all.push(data_table.column("own", "Your library", filter: true, cell_class: "wrap"))
+  }
+
+  all
 }
 
 view TermsScreen() at "/terms" in Shell {
   live me = await Server.account.me()
   live all = await Server.terms.list()
   live rows = @all.map(row_for)
-  live columns = [
-    data_table.column("number", "No."),
-    data_table.column("title", "Term", cell_class: "wrap", also_shows: ["proposer"]),
-    data_table.column("topic", "Topic", filter: true),
-  ]
-  live table = data_table.table(@rows, row => "{row.number}", @columns, default_sort: "-number")
+  live shown_columns = columns(@me.position.library_id is not none)
+  live table =
+    data_table.table(@rows, row => "{row.number}", @shown_columns, default_sort: "-number")
+  live waiting = @all.count(summary => summary.status is :needs_number)
   var is_proposing = false
 
   <title>"Terms"</title>
@@ -44,16 +63,37 @@ view TermsScreen() at "/terms" in Shell {
       </button>
     }
   </header>
+  if @me.position.role is :secretary and @waiting > 0 {
+    <p class="alert warning">
+      "{@waiting.with_noun("term is", "terms are")} waiting for you to set a number."
+    </p>
+  }
   <DataTable table={@table} label="Terms" empty="No library has proposed a term yet.">
     view cell(row, field) {
-      match field {
-        "title" => {
-          <a class="row-link term-link" href="/terms/{row.number}">{row.title}</a>
-          <small class="byline">"Proposed by {row.proposer}"</small>
-        }
-        else => "{@table.cell_text(row, field)}"
+      if @all.first_where(it => it.term.number == row.number) is some(summary) {
+        <TermCell summary={summary} field={field}/>
       }
     }
   </DataTable>
   if @is_proposing { <ProposeDialog on.close={@is_proposing = false}/> }
+}
+
+view TermCell(summary: Summary, field: Str) {
+  live term = summary.term
+
+  match field {
+    "number" => "{@term.number}"
+    "title" => {
+      <a class="row-link term-link" href="/terms/{@term.number}">{@term.wording.title}</a>
+      <small class="byline">"Proposed by {summary.proposer}"</small>
+    }
+    "topic" => "{@term.wording.topic.title}"
+    "status" => {
+      <StatusBadge status={summary.status}/>
+      <small class="byline">{status_dates(summary.status)}</small>
+    }
+    _ if @term.is_retracted => {}
+    "tally" => <TallyMeter tally={summary.tally}/>
+    else => <StandingLine standing={summary.own else :no_periods}/>
+  }
 }

@@ -1,0 +1,148 @@
+// Where the person's own library stands on a term. Its director decides here.
+import calls
+import locale
+import time { Date }
+import widgets/dialog
+import ../../share/acts { Act, Choices }
+import ../../share/ledger { Ledger }
+import ../../share/outlook
+import ../../src/decisions
+import ../../src/libraries { Library }
+import ../../src/terms { Detail }
+import ./layout { Field, FormButtons, FormDialog }
+import ./term_parts { Effect, last_day, StandingLine }
+
+pub view LibraryPanel(detail: Detail, library: Library) {
+  live standing = outlook.standing(detail.ledger, library.id, detail.today)
+
+  <section class="card stack" id="own-library" aria-label="Your library">
+    <h2>{library.name}</h2>
+    <p><StandingLine standing={@standing}/></p>
+    if detail.basis.library_id == library.id {
+      <DirectorButtons detail={detail} library={library}/>
+    } else {
+      <p class="muted">"Only your director can ratify or withdraw."</p>
+    }
+  </section>
+}
+
+view DirectorButtons(detail: Detail, library: Library) {
+  live choices = acts.choices(detail.ledger, library.id, detail.today)
+  live decision = calls.deciding_on(detail.basis)
+
+  // The dialog keeps the act that it was opened for, even if another screen changes what's next.
+  var opened_for: Choices? = none
+
+  fn take_back(act: Act, starts: Date) {
+    question: Text = if act is :cancel_ratification {
+      "Take back the ratification that starts on {locale.date(starts)}?"
+    } else {
+      "Take back the withdrawal that takes effect on {locale.date(starts)}?"
+    }
+
+    if await dialog.confirm(
+      question,
+      "Both steps will stay on the record.",
+      accept: "Take it back",
+    ) {
+      await Server.decisions.take_back(@decision.seen)
+    }
+  }
+
+  <button
+    class.primary={@choices.next is :ratify and @choices.taking_back is none}
+    on.click={@opened_for = @choices}
+  >
+    if @choices.next is :withdraw {
+      "Give notice of withdrawal"
+    } else if outlook.ratified_periods(detail.ledger, library.id).is_empty() {
+      "Ratify this term"
+    } else {
+      "Ratify it again"
+    }
+  </button>
+  if @choices.taking_back is some((act, starts)) {
+    <button class="ghost" on.click={await take_back(act, starts)}>
+      if act is :cancel_ratification {
+        "Take back the ratification"
+      } else {
+        "Take back the notice"
+      }
+    </button>
+  }
+  if @opened_for is some(opened) {
+    <DecisionDialog
+      detail={detail}
+      library={library}
+      choices={opened}
+      on.close={@opened_for = none}
+    />
+  }
+}
+
+fn with_decision(ledger: Ledger, library_id: Str, starts: Date, act: Act) -> Ledger {
+  var changed = copy ledger
+  changed.set_ratified(library_id, starts, act.is_ratified)
+  changed
+}
+
+view DecisionDialog(detail: Detail, library: Library, choices: Choices, on.close) {
+  live decision = calls.deciding_on(detail.basis)
+  live wording = detail.basis.term.wording
+  live is_ratifying = choices.next is :ratify
+  var starts: Date? = choices.earliest
+
+  <FormDialog
+    title={if @is_ratifying { "Ratify for {library.name}" } else { "Withdraw {library.name}" }}
+    on.close={on.close()}
+  >
+    <blockquote class="clause small">
+      <strong>{@wording.title}</strong>"\n{@wording.text}"
+    </blockquote>
+    <form
+      on.submit={
+        if @is_ratifying {
+          await Server.decisions.ratify(@decision.seen, form)
+        } else {
+          await Server.decisions.withdraw(@decision.seen, form)
+        }
+
+        on.close()
+      }
+    >
+      <Field
+        label={if @is_ratifying { "Starting date" } else { "Withdrawal takes effect on" }}
+        hint={date_hint(choices, @starts)}
+        name="starts"
+        type="date"
+        value={edit @starts}
+        required
+        autofocus
+      />
+      <Field
+        label="Note (optional)"
+        hint="Every library will see this."
+        name="note"
+        placeholder="Board meeting of May 4, minute 12"
+      />
+      if @starts is some(starts) and choices.earliest <= starts {
+        <Effect
+          before={detail.ledger}
+          after={with_decision(detail.ledger, library.id, starts, choices.next)}
+        />
+      }
+      <FormButtons
+        submit={if @is_ratifying { "Ratify" } else { "Give notice" }}
+        on.cancel={on.close()}
+      />
+    </form>
+  </FormDialog>
+}
+
+fn date_hint(choices: Choices, chosen: Date?) -> Text {
+  if choices.next is :withdraw and chosen is some(ends) and choices.earliest <= ends {
+    return "The last day of your ratification will be {last_day(ends)}."
+  }
+
+  "{locale.date(choices.earliest)} at the earliest."
+}

@@ -1,0 +1,134 @@
+// The screens that list the terms and show one, as a director uses them.
+import calls { Edit }
+import test_tabs { css }
+import server/scenarios { wait }
+import ../share/ledger { day }
+import ./fixtures { basis, found_consortium, worded }
+import ./main { play }
+import ./people { invited }
+import ./proposals
+
+with scenarios, test_tabs
+
+test "a director ratifies, sees what a withdrawal would do, gives notice and takes it back" {
+  play(() => {
+    all = found_consortium()
+    term = all.ashby.propose("Long loans")
+    all.set_number(term, 2, day(1))
+    all.brill.ratify(term, day(1))
+
+    tab = all.ashby.director.open_tab("/terms/{term}")
+    tab.click("Ratify this term")
+    tab.type("Starting date", "2027-02-28")
+    tab.click("Ratify")
+    expect tab.is_visible("A ratification can't be backdated. Choose March 1, 2027 or later.")
+    tab.type("Starting date", "2027-03-01")
+    expect tab.texts(css(".effect p")) == ["This puts the term in force from Mar 1, 2027."]
+    tab.click("Ratify")
+    expect tab.texts(css("#own-library p")) == ["Ratified since Mar 1, 2027"]
+    expect tab.is_visible("In force") and tab.is_visible("2 ratified, 2 needed")
+
+    tab.click("Give notice of withdrawal")
+    tab.type("Withdrawal takes effect on", "2027-04-01")
+    expect tab.is_visible("The last day of your ratification will be Mar 31, 2027.")
+    expect tab.texts(css(".effect p"))
+      == ["This leaves the term short of its number, so it will bind no library from Apr 1, 2027."]
+    tab.click("Give notice")
+    expect tab.texts(css("#own-library p")) == ["Withdraws on Apr 1, 2027"]
+    expect tab.is_visible("Last day Mar 31, 2027")
+
+    tab.click("Take back the notice")
+    tab.click("Take it back")
+    expect tab.texts(css("#own-library p")) == ["Ratified since Mar 1, 2027"]
+  })
+}
+
+test "staff see where their library stands, and have no buttons to change it" {
+  play(() => {
+    all = found_consortium()
+    term = all.ashby.propose("Long loans")
+    all.brill.ratify(term, day(10))
+    tab = invited("Di", :staff, all.brill.id).0.open_tab("/terms/{term}")
+    expect tab.texts(css("#own-library p"))
+      == ["Ratified, starting Mar 10, 2027", "Only your director can ratify or withdraw."]
+    expect tab.count(css("aside button")) == 0
+  })
+}
+
+test "a ratification is recorded once, whatever the network does" {
+  play(() => {
+    ashby = found_consortium().ashby
+    term = ashby.propose("Long loans")
+    tab = ashby.director.open_tab("/terms/{term}")
+    tab.click("Ratify this term")
+    tab.set_network(each(:lost_request(1), :lost_reply(1), :repeat(5s)))
+    tab.click("Ratify")
+    wait(45s)
+    expect basis(ashby.director, term).value.own.steps.size == 1
+    expect tab.count(css("dialog")) == 0 and tab.is_visible("Ratified since Mar 1, 2027")
+  })
+}
+
+test "Ratify is refused once if the wording changed while the director was deciding" {
+  play(() => {
+    all = found_consortium()
+    term = all.ashby.propose("Long loans")
+    tab = all.brill.director.open_tab("/terms/{term}")
+    tab.click("Ratify this term")
+    _ = all.ashby.director.send(
+      Server.proposals.reword(term, Edit.of(worded("Long loans"), worded("Short loans")))
+    )
+    wait(10s)
+    tab.click("Ratify")
+    expect tab.has_text(css("dialog"), "changed since")
+      and tab.has_text(css("dialog"), "Short loans")
+    expect basis(all.brill.director, term).value.own.steps.is_empty()
+    tab.click("Ratify")
+    expect tab.is_visible("Ratified since Mar 1, 2027")
+  })
+}
+
+test "the list gives each term's status, its count and the reader's own standing" {
+  play(() => {
+    all = found_consortium()
+    var terms = List<Int>()
+    for title in ["Live", "Later", "Gone", "Few", "New", "Dropped"] {
+      terms.push(all.corfe.propose(title))
+    }
+
+    for term in terms[..4] {
+      all.set_number(term, 2, day(1))
+      all.brill.ratify(term, day(1))
+    }
+
+    all.ashby.ratify(terms[0], day(1))
+    all.corfe.ratify(terms[0], day(2))
+    all.ashby.ratify(terms[1], day(9))
+    all.ashby.ratify(terms[2], day(1))
+    all.ashby.withdraw(terms[2], day(2))
+    all.corfe.retract(terms[5])
+    wait(24h)
+
+    tab = all.ashby.director.open_tab("/terms")
+    expect tab.texts(css(".term-link")) == ["Dropped", "New", "Few", "Gone", "Later", "Live"]
+    expect tab.texts(css("td .badge"))
+      == ["Retracted", "Needs a number", "Gathering", "Lapsed", "Scheduled", "In force"]
+    expect tab.texts(css(".badge + .byline")).filter(it => not it.is_empty())
+      == ["Last day was Mar 1, 2027", "From Mar 9, 2027", "Since Mar 1, 2027"]
+    expect tab.texts(css(".tally")) == [
+      "0 ratified, no number yet",
+      "1 ratified, 2 needed",
+      "1 ratified, 2 needed",
+      "1 ratified, 2 needed",
+      "3 ratified, 2 needed",
+    ]
+    expect tab.texts(css(".standing")) == [
+      "Not ratified",
+      "Not ratified",
+      "Withdrew on Mar 2, 2027",
+      "Ratified, starting Mar 9, 2027",
+      "Ratified since Mar 1, 2027",
+    ]
+    expect all.secretary.open_tab("/terms").is_visible("1 term is waiting for you to set a number.")
+  })
+}
