@@ -8,7 +8,7 @@ with scenarios, test_tabs
 
 test "the secretary adds and renames libraries, which are listed by name" {
   play(() => {
-    tab = signed_in("secretary").open_tab("/")
+    tab = signed_in("secretary").open_tab("/libraries")
     expect tab.is_visible("The secretary hasn't added any libraries yet.")
     for name in ["Corfe", "ashby", "Brill"] {
       tab.type("New library", name)
@@ -38,7 +38,7 @@ test "two libraries can't share a name, however it's typed" {
 test "staff see the libraries, but can't add or rename one" {
   play(() => {
     (ashby, (ann, _)) = (signed_in("secretary").send(Server.libraries.add("Ashby")), invited("ann"))
-    tab = ann.open_tab("/")
+    tab = ann.open_tab("/libraries")
     expect tab.is_visible("Ashby")
     expect not tab.is_visible("Add library") and not tab.is_visible("Rename Ashby")
     expect ann.send(Server.libraries.add("Brill")) fails e and e.kind is :forbidden

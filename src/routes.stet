@@ -6,6 +6,7 @@ import ./account_mail
 import ./calendar
 import ./decisions
 import ./libraries
+import ./lookup
 import ./numbers
 import ./people
 import ./proposals
@@ -26,6 +27,7 @@ pub fn add(edit router: backend.Router) {
   calendar.add_routes(edit router)
   decisions.add_routes(edit router)
   libraries.add_routes(edit router)
+  lookup.add_routes(edit router)
   numbers.add_routes(edit router)
   people.add_routes(edit router)
   proposals.add_routes(edit router)

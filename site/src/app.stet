@@ -4,6 +4,7 @@ import site
 import ./layout { Layout }
 import ./account_screen
 import ./libraries_screen
+import ./lookup_screen
 import ./people_screen
 import ./reset_screens
 import ./settings_screen

@@ -46,8 +46,9 @@ pub view Shell(children: view()) in Layout {
     <header>
       <a class="brand" href="/"><Icon name={icons.handshake}/>"Terms We Both Ratified"</a>
       <nav>
+        <NavLink section="" icon={icons.search} label="Look up"/>
         <NavLink section="terms" icon={icons.scroll_text} label="Terms"/>
-        <NavLink section="" icon={icons.landmark} label="Libraries"/>
+        <NavLink section="libraries" icon={icons.landmark} label="Libraries"/>
         if @me.position.role is :secretary {
           <NavLink section="people" icon={icons.users} label="People"/>
           <NavLink section="settings" icon={icons.settings} label="Settings"/>

@@ -5,7 +5,7 @@ import ../../src/account
 import ../../src/libraries { Library }
 import ./layout { Field, FormButtons, FormDialog, Shell }
 
-view LibrariesScreen() at "/" in Shell {
+view LibrariesScreen() at "/libraries" in Shell {
   live me = await Server.account.me()
   live is_secretary = @me.position.role is :secretary
   live all = await Server.libraries.list()

@@ -1,0 +1,83 @@
+// Which terms bind two libraries on a date, and which are close to it.
+import time { Date }
+import server/backend { Now, User }
+import ../share/outlook { Verdict }
+import ../share/periods { Standing }
+import ./libraries { Library }
+import ./state { State }
+import ./terms { Tally, Term }
+
+// One term, as it stands between two libraries on a date. `pair` is how that date lies among the
+// periods in which it binds them, and `first` and `second` are about each one's own ratification.
+pub data Finding {
+  term: Term,
+  verdict: Verdict,
+  tally: Tally,
+  shortfall: Int?,
+  pair: Standing,
+  first: Standing,
+  second: Standing,
+}
+
+pub data Answer {
+  first: Library,
+  second: Library,
+  date: Date,
+  today: Date,
+  findings: List<Finding>,
+}
+
+// Whatever is left out is filled in: the reader's own library, another one, and today. The answer
+// is none until the consortium has two libraries.
+export query between(
+  user: User,
+  db: State,
+  now: Now,
+  first_id: Text?,
+  second_id: Text?,
+  date: Date?,
+) -> Answer? {
+  own_id = db.posts.get(user.id)?.library_id
+  first = try choose(db, first_id else own_id, other_than: none)
+  second = try choose(db, second_id, other_than: first.id)
+  today = db.date_at(now)
+  day = date else today
+  Answer { findings: findings(db, first.id, second.id, day), first, second, date: day, today }
+}
+
+fn choose(db: State, id: Text?, other_than: Text?) -> Library? {
+  if id is some(chosen) and id != other_than { return libraries.find(db, chosen) }
+  libraries.all(db).first_where(library => library.id != other_than)
+}
+
+fn findings(db: State, first: Str, second: Str, day: Date) -> List<Finding> {
+  // Every term that's listed as binding does bind them, and none that binds them is left out.
+  claim every it in result {
+    (it.verdict is :binds(_)) == db.ledger(it.term.number).binds(first, second, day)
+  }
+
+  claim every number in db.terms.all().keys() {
+    if db.ledger(number).binds(first, second, day) { result.any(it => it.term.number == number) }
+  }
+
+  db.terms.all().keys().filter_map(number => finding(db, number, first, second, day))
+}
+
+// Returns none for a term that wasn't on the table that day.
+fn finding(db: State, number: Int, first: Str, second: Str, day: Date) -> Finding? {
+  (term, ledger) = (try db.terms.get(number), db.ledger(number))
+  verdict = outlook.verdict(ledger, first, second, day)
+  if verdict is not :binds(_) and (term.is_retracted or day < db.date_at(term.proposed.at)) {
+    return none
+  }
+
+  Finding {
+    term: terms.shown(number, term),
+    verdict,
+    tally: terms.tally(ledger, day),
+    shortfall: outlook.shortfall(ledger, first, second, day),
+    pair: periods.standing_on(outlook.binding_periods(ledger, first, second), day),
+    first: outlook.standing(ledger, first, day),
+    second: outlook.standing(ledger, second, day),
+  }
+}

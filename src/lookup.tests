@@ -1,0 +1,130 @@
+import test_tabs { BrowserTab, css }
+import server/scenarios { anonymous, becomes_true, kill, start, wait }
+import ../share/ledger { day }
+import ./account { signed_in }
+import ./fixtures { add_member, Consortium, found_consortium, Member }
+import ./main { play }
+import ./people { invited }
+import ./calendar
+
+with scenarios, test_tabs
+
+// Proposes a term and sets its number. Each of the members ratifies it from the given day.
+fn add_term(all: Consortium, title: Str, required: Int, ratifiers: [(Member, Int)]) -> Int {
+  term = all.ashby.propose(title)
+  all.set_number(term, required, all.secretary.send(Server.calendar.today()).date)
+  for (member, starts) in ratifiers { member.ratify(term, day(starts)) }
+  term
+}
+
+fn binding(tab: BrowserTab) -> List<Text> { tab.texts(css("#binding h3")) }
+
+fn close(tab: BrowserTab) -> List<Text> { tab.texts(css("#close h3")) }
+
+test "staff see what binds their library and another, what's close, and why" {
+  play(() => {
+    all = found_consortium()
+    (ashby, brill, corfe) = (all.ashby, all.brill, all.corfe)
+    _ = add_term(all, "Both", 2, [(ashby, 1), (brill, 1)])
+    _ = add_term(all, "Too few", 3, [(ashby, 1), (brill, 1)])
+    _ = add_term(all, "Not Brill", 2, [(ashby, 1), (corfe, 1)])
+    _ = add_term(all, "Soon", 2, [(ashby, 1), (brill, 15)])
+    _ = add_term(all, "Only Brill", 3, [(brill, 1)])
+    _ = add_term(all, "Neither", 2, [(corfe, 1)])
+    _ = ashby.propose("No number")
+    ashby.retract(ashby.propose("Retracted"))
+
+    tab = invited("Di", :staff, brill.id).0.open_tab("/")
+    expect tab.is_visible("1 term binds Brill and Ashby today, March 1, 2027.")
+    expect binding(tab) == ["Both"] and tab.is_visible("The words of Both.")
+    expect close(tab) == ["Soon", "Too few", "Not Brill", "Only Brill"]
+    expect tab.texts(css(".reason")) == [
+      "Takes effect between them on Mar 15, 2027.",
+      "Needs 1 more ratification, from elsewhere in the consortium.",
+      "Needs 1 more ratification, from Brill.",
+      "Needs 2 more ratifications, including from Ashby.",
+    ]
+    expect tab.texts(css("#close article:first-of-type dt")) == ["Brill", "Ashby", "All libraries"]
+    expect tab.texts(css("#close article:first-of-type dd"))
+      == ["Ratified, starting Mar 15, 2027", "Ratified since Mar 1, 2027", "1 ratified, 2 needed"]
+
+    tab.click("2 other terms don't apply")
+    expect tab.texts(css("#others a")) == ["Neither", "No number"]
+    expect tab.texts(css("#others small"))
+      == ["Needs 2 more ratifications, from Brill and Ashby.", "It has no number for this date."]
+
+    tab.type("on", "2027-03-15")
+    tab.press("enter")
+    expect tab.is_visible("2 terms will bind Brill and Ashby on March 15, 2027.")
+    expect binding(tab) == ["Both", "Soon"]
+
+    tab.type("Between", "Corfe")
+    expect binding(tab) == ["Not Brill"]
+    tab.reload()
+    expect tab.is_visible("1 term will bind Corfe and Ashby on March 15, 2027.")
+    tab.type("and", "Corfe")
+    tab.click("Today")
+    expect tab.is_visible("1 term binds Ashby and Corfe today, March 1, 2027.")
+  })
+}
+
+test "a third library's notice reaches an open screen, and the term ends on its date" {
+  play(() => {
+    all = found_consortium()
+    term = add_term(all, "Long loans", 3, [(all.ashby, 1), (all.brill, 1), (all.corfe, 1)])
+    tab = all.ashby.director.open_tab("/")
+    expect tab.texts(css(".dates > span")) == ["Binding since Mar 1, 2027"]
+
+    all.corfe.withdraw(term, day(2))
+    expect becomes_true(15s, () => tab.is_visible("Last day Mar 1, 2027"))
+    wait(15h)
+    expect tab.is_visible("No term binds Ashby and Brill today, March 2, 2027.")
+    expect tab.texts(css(".reason")) == [
+      "Its last day was Mar 1, 2027. Needs 1 more ratification, from elsewhere in the consortium.",
+    ]
+  })
+}
+
+test "a past day's answer survives withdrawals, new numbers, new libraries and a restart" {
+  play(() => {
+    all = found_consortium()
+    bound = add_term(all, "Bound", 2, [(all.ashby, 1), (all.brill, 1)])
+    short = add_term(all, "Short", 3, [(all.ashby, 1), (all.brill, 1)])
+    wait(24h)
+    all.set_number(short, 2, day(2))
+    all.set_number(bound, 9, day(3))
+    all.brill.withdraw(bound, day(3))
+    add_member(all.secretary, "Dent", "Di").ratify(short, day(2))
+    _ = add_term(all, "Newer", 2, [(all.ashby, 2), (all.brill, 2)])
+    wait(24h)
+    kill()
+    start([])
+
+    tab = all.ashby.director.open_tab("/?date=2027-03-01")
+    expect tab.is_visible("1 term bound Ashby and Brill on March 1, 2027.")
+    expect binding(tab) == ["Bound"] and close(tab) == ["Short"]
+    tab.click("Today")
+    expect binding(tab) == ["Short", "Newer"]
+  })
+}
+
+test "a new consortium says what to do first" {
+  play(() => {
+    secretary = signed_in("secretary")
+    expect secretary.open_tab("/").is_visible("Set up the consortium")
+    tab = add_member(secretary, "Ashby", "Ann").director.open_tab("/")
+    expect tab.has_text(css("main"), "Once the secretary has added two libraries")
+  })
+}
+
+test "a lookup needs an account, and two libraries that exist" {
+  play(() => {
+    ashby = found_consortium().ashby
+    expect anonymous().send(Server.lookup.between(none, none, none)) fails e
+      and e.kind is :signed_out
+    expect ashby.director.send(Server.lookup.between(ashby.id, "nowhere", none)) fails e
+      and e.message == "There's no such library."
+    expect ashby.director.send(Server.lookup.between(ashby.id, ashby.id, none))?.second.name
+      == "Brill"
+  })
+}
