@@ -132,3 +132,27 @@ test "the list gives each term's status, its count and the reader's own standing
     expect all.secretary.open_tab("/terms").is_visible("1 term is waiting for you to set a number.")
   })
 }
+
+test "the timeline draws each ratification, and the days on which the number is met" {
+  play(() => {
+    all = found_consortium()
+    term = all.ashby.propose("Long loans")
+    all.set_number(term, 2, day(1))
+    all.corfe.ratify(term, day(1))
+    all.ashby.ratify(term, day(32))
+    all.corfe.withdraw(term, day(62))
+
+    tab = all.secretary.open_tab("/terms/{term}")
+    expect tab.texts(css(".lane .name")) == ["Corfe", "Ashby", "Brill"]
+    expect tab.texts(css(".lane .standing"))
+      == ["Withdraws on May 1, 2027", "Ratified, starting Apr 1, 2027", "Not ratified"]
+    expect tab.texts(css(".tick")) == ["Mar 2027", "Apr 2027", "May 2027", "Jun 2027"]
+    expect tab.count(css(".bar.ratified")) == 2 and tab.count(css(".bar.bound")) == 2
+    expect tab.name_of(css(".bar.in-force")) == "In force from Apr 1, 2027 through Apr 30, 2027"
+
+    // The axis has 122 days, of which April is the 32nd to the 61st.
+    (track, bar) = (tab.bounding_box(css(".whole .track")), tab.bounding_box(css(".bar.in-force")))
+    expect ((bar.x - track.x) / track.width * 122.0).round() == 31.0
+    expect (bar.width / track.width * 122.0).round() == 30.0
+  })
+}

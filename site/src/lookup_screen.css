@@ -1,4 +1,5 @@
 .pickers { display: grid; grid-template-columns: 1fr 1fr auto auto; align-items: end; gap: 0.75rem 1rem }
+.verdict { margin-block: 1.75rem }
 .verdict > p { font: 1.5rem / 1.3 var(--font-heading) }
 .verdict > small { display: flex; align-items: center; gap: 0.4rem; margin-top: 0.4rem }
 .findings { display: grid; grid-template-columns: minmax(0, 3fr) minmax(0, 2fr); align-items: start; gap: 2rem }

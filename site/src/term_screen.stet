@@ -6,6 +6,7 @@ import ./layout { Shell }
 import ./library_panel { LibraryPanel }
 import ./number_panel { NumberPanel }
 import ./proposal_forms { AmendButtons }
+import ./timeline { Timeline }
 
 view TermScreen(number: Int) at "/terms/{number}" in Shell {
   live me = await Server.account.me()
@@ -29,6 +30,12 @@ view TermScreen(number: Int) at "/terms/{number}" in Shell {
   <div class="with-panels">
     <div class="stack">
       <blockquote class="clause">{@term.wording.text}</blockquote>
+      if not @term.is_retracted {
+        <section class="stack">
+          <h2>"Who has ratified it"</h2>
+          <Timeline ledger={@detail.ledger} all_libraries={@all_libraries} today={@detail.today}/>
+        </section>
+      }
     </div>
     if not @term.is_retracted {
       <aside class="stack">
