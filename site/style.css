@@ -46,6 +46,7 @@
   overflow-wrap: anywhere;
 }
 .clause.small { max-height: 11rem; overflow: auto; font-size: 1rem }
+.note { display: block; font: italic 1rem var(--font-heading); overflow-wrap: anywhere }
 textarea.wording { min-height: 8rem }
 
 /* Where a term stands */

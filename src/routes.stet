@@ -10,6 +10,7 @@ import ./lookup
 import ./numbers
 import ./people
 import ./proposals
+import ./record
 import ./reset
 import ./state { database }
 import ./terms
@@ -31,6 +32,7 @@ pub fn add(edit router: backend.Router) {
   numbers.add_routes(edit router)
   people.add_routes(edit router)
   proposals.add_routes(edit router)
+  record.add_routes(edit router)
   reset.add_routes(edit router)
   terms.add_routes(edit router)
   backend.add_sign_out(edit router, database)

@@ -1,17 +1,20 @@
 // One term: its wording, where it stands, and what the person can do about it.
 import ../../src/account
 import ../../src/libraries
+import ../../src/record
 import ../../src/terms
 import ./layout { Shell }
 import ./library_panel { LibraryPanel }
 import ./number_panel { NumberPanel }
 import ./proposal_forms { AmendButtons }
+import ./record_list { RecordList }
 import ./timeline { Timeline }
 
 view TermScreen(number: Int) at "/terms/{number}" in Shell {
   live me = await Server.account.me()
   live all_libraries = await Server.libraries.list()
   live detail = await Server.terms.detail(number)
+  live entries = await Server.record.of_term(number)
   live term = @detail.summary.term
 
   <title>{@term.wording.title}</title>
@@ -36,6 +39,10 @@ view TermScreen(number: Int) at "/terms/{number}" in Shell {
           <Timeline ledger={@detail.ledger} all_libraries={@all_libraries} today={@detail.today}/>
         </section>
       }
+      <section class="stack">
+        <h2>"The record"</h2>
+        <RecordList entries={@entries}/>
+      </section>
     </div>
     if not @term.is_retracted {
       <aside class="stack">
