@@ -11,6 +11,7 @@ import ./settings_screen
 import ./sign_in { Welcome }
 import ./term_screen
 import ./terms_screen
+import ./upcoming_screen
 
 const config = site.Config {}
 

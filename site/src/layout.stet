@@ -50,6 +50,7 @@ pub view Shell(children: view()) in Layout {
       <nav>
         <NavLink section="" icon={icons.search} label="Look up"/>
         <NavLink section="terms" icon={icons.scroll_text} label="Terms"/>
+        <NavLink section="coming-up" icon={icons.calendar_clock} label="Coming up"/>
         <NavLink section="libraries" icon={icons.landmark} label="Libraries"/>
         if @me.position.role is :secretary {
           <NavLink section="people" icon={icons.users} label="People"/>

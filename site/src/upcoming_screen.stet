@@ -1,0 +1,55 @@
+// What's due to change, day by day.
+import locale
+import ../../src/calendar
+import ../../src/upcoming { Change, Turn }
+import ./layout { Shell }
+
+view UpcomingScreen() at "/coming-up" in Shell {
+  live today = await Server.calendar.today()
+  live turns = await Server.upcoming.list()
+
+  <title>"Coming up"</title>
+  <header>
+    <hgroup>
+      <h1>"Coming up"</h1>
+      <p>"Ratifications, withdrawals and numbers whose dates are still to come."</p>
+    </hgroup>
+  </header>
+  if @turns.is_empty() { <p class="empty">"Nothing is due to change."</p> }
+  <ol class="days">
+    for date in Set.of(@turns.map(turn => turn.date)) key date {
+      <li>
+        <div>
+          <h2>{locale.date(date, :long)}</h2>
+          <small class="muted">{locale.relative_date(date, @today.date)}</small>
+        </div>
+        <div class="stack">
+          for turn in @turns.filter(it => it.date == date) key turn.number {
+            <TurnCard turn={turn}/>
+          }
+        </div>
+      </li>
+    }
+  </ol>
+}
+
+view TurnCard(turn: Turn) {
+  <div class="card turn">
+    <a class="term-link" href="/terms/{turn.number}">{turn.title}</a>
+    for i, change in turn.changes key i {
+      <p class.success={change is :comes_into_force} class.danger={change is :lapses}>
+        {sentence(change)}
+      </p>
+    }
+  </div>
+}
+
+fn sentence(change: Change) -> Text {
+  match change {
+    :joins(library) => "The ratification by {library} starts."
+    :withdraws(library) => "{library} withdraws."
+    :needs(required) => "The number becomes {required}."
+    :comes_into_force => "The term comes into force."
+    :lapses => "The term falls short of its number, and stops for every library."
+  }
+}
