@@ -71,3 +71,21 @@ textarea.wording { min-height: 8rem }
 .standing.in svg { color: var(--success) }
 .standing.leaving svg { color: var(--warning) }
 .standing.coming svg { color: var(--primary-text) }
+
+/* The grid of pairs */
+.pairs { max-height: 75dvh }
+.pairs th, .pairs th * { white-space: normal; vertical-align: bottom }
+.pairs th:not(:first-child) { min-width: 6rem; text-align: center }
+.pairs td.pair-cell { padding: 0.25rem }
+.library-name { display: flex; align-items: center; justify-content: space-between; gap: 0.5rem; min-width: clamp(8rem, 18vw, 15rem); white-space: normal }
+.pair {
+  display: grid;
+  place-items: center;
+  min-height: 2.75rem;
+  border-radius: var(--radius);
+  background: color-mix(in srgb, var(--primary-text) var(--depth), var(--card));
+  color: var(--foreground);
+  font-weight: 600;
+  text-decoration: none;
+}
+.pair:hover { outline: 2px solid var(--primary-text) }

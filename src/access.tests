@@ -44,7 +44,7 @@ const not_for_visitors = """
 
 const not_for_staff = """
   {not_for_visitors} /_calls/account/* /_calls/libraries/list /_calls/terms/* /_calls/calendar/today
-  /_calls/lookup/* /_calls/record/* /_calls/upcoming/*
+  /_calls/lookup/* /_calls/overview/* /_calls/record/* /_calls/upcoming/*
   """
 
 const for_directors = "/_calls/proposals/* /_calls/decisions/*"

@@ -18,7 +18,7 @@ test "the secretary adds and renames libraries, which are listed by name" {
     tab.click("Rename Brill")
     tab.type("Name", "Dent")
     tab.click("Save")
-    expect tab.texts(css(".libraries > li > div")) == ["ashby", "Corfe", "Dent"]
+    expect tab.texts(css(".library-name strong")) == ["ashby", "Corfe", "Dent"]
   })
 }
 

@@ -8,6 +8,7 @@ import ./decisions
 import ./libraries
 import ./lookup
 import ./numbers
+import ./overview
 import ./people
 import ./proposals
 import ./record
@@ -31,6 +32,7 @@ pub fn add(edit router: backend.Router) {
   libraries.add_routes(edit router)
   lookup.add_routes(edit router)
   numbers.add_routes(edit router)
+  overview.add_routes(edit router)
   people.add_routes(edit router)
   proposals.add_routes(edit router)
   record.add_routes(edit router)

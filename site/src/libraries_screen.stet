@@ -1,42 +1,101 @@
-// The consortium's libraries. The secretary adds and renames them here.
+// The consortium's libraries, and how many terms bind each pair. The secretary adds and renames
+// them here.
 import editing { Draft }
+import fields
 import icons { Icon }
+import extra/data_table
 import ../../src/account
 import ../../src/libraries { Library }
+import ../../src/overview { Line }
 import ./layout { Field, FormButtons, FormDialog, Shell }
+
+data LibraryRow { id: Text, name: Text }
+
+LibraryRow is fields.Fields
+
+// After the first, each column is a library, and has its id for a field.
+fn columns(lines: [Line]) -> List<data_table.Column> {
+  [data_table.column("name", "Library", sortable: false)] + lines.map(
+    line => data_table.column(
+      line.library.id,
+      line.library.name,
+      cell_class: "pair-cell",
+      has_data: false,
+    )
+  )
+}
 
 view LibrariesScreen() at "/libraries" in Shell {
   live me = await Server.account.me()
+  live lines = await Server.overview.lines()
   live is_secretary = @me.position.role is :secretary
-  live all = await Server.libraries.list()
+  live rows = @lines.map(line => LibraryRow { id: line.library.id, name: line.library.name })
+  live shown_columns = columns(@lines)
+  live table = data_table.table(@rows, row => row.id, @shown_columns, is_paged: false)
+  var renaming_id: Text? = none
 
   <title>"Libraries"</title>
-  <header><h1>"Libraries"</h1></header>
-  if @all.is_empty() {
-    <p class="empty">"The secretary hasn't added any libraries yet."</p>
-  }
-  <ul class="list libraries">
-    for library in @all {
-      <LibraryRow library={library} may_rename={@is_secretary}/>
+  <header>
+    <hgroup>
+      <h1>"Libraries"</h1>
+      <p>"How many terms bind each pair today. Choose a number to see them."</p>
+    </hgroup>
+    if @is_secretary { <NewLibraryForm/> }
+  </header>
+  <data_table.Table
+    table={@table}
+    label="Terms between libraries"
+    empty="The secretary hasn't added any libraries yet."
+    cards={false}
+    class="pairs pin-first"
+  >
+    view cell(row, field) {
+      line = @lines.first_where(it => it.library.id == row.id) else return
+      if field == "name" {
+        <LibraryName line={line} may_rename={@is_secretary} on.rename={@renaming_id = row.id}/>
+      } else if field != row.id
+          and @lines.first_where(it => it.library.id == field) is some(other) {
+        <PairLink line={line} other={other.library}/>
+      }
     }
-  </ul>
-  if @is_secretary { <NewLibraryForm/> }
+  </data_table.Table>
+  if @lines.first_where(it => it.library.id == @renaming_id) is some(line) {
+    <RenameDialog library={line.library} on.close={@renaming_id = none}/>
+  }
 }
 
-view LibraryRow(library: Library, may_rename: Bool) {
-  var is_renaming = false
-
-  <li>
-    <div>{library.name}</div>
+view LibraryName(line: Line, may_rename: Bool, on.rename) {
+  <div class="library-name">
+    <div>
+      <strong>{line.library.name}</strong>
+      <small class="byline">
+        if line.director is some(director) { "Director: {director}" } else { "No director yet" }
+      </small>
+    </div>
     if may_rename {
-      <button class="ghost small" aria-label="Rename {library.name}" on.click={@is_renaming = true}>
-        "Rename"
+      <button
+        class="ghost icon small"
+        aria-label="Rename {line.library.name}"
+        data-tip="Rename"
+        on.click={on.rename()}
+      >
+        <Icon name={icons.pencil}/>
       </button>
     }
-    if @is_renaming {
-      <RenameDialog library={library} on.close={@is_renaming = false}/>
-    }
-  </li>
+  </div>
+}
+
+view PairLink(line: Line, other: Library) {
+  live count = line.shared.get(other.id) else 0
+
+  <a
+    class="pair"
+    href="/?first={line.library.id}&second={other.id}"
+    aria-label="{line.library.name} and {other.name}: {@count.with_noun("term", "terms")}"
+    style.--depth="{min(@count, 5) * 9}%"
+  >
+    "{@count}"
+  </a>
 }
 
 view NewLibraryForm() {
