@@ -9,6 +9,7 @@
 
 .brand { font-family: var(--font-heading) }
 .me { display: flex; align-items: center; gap: 0.5rem; color: inherit; text-decoration: none }
+h1 { overflow-wrap: anywhere }
 .short-form { max-width: 32rem }
 
 /* Signing in */
@@ -34,7 +35,7 @@
 .sign-in-again::backdrop { background: var(--background) }
 
 /* A term's own words */
-.term-link { font-weight: 600; color: inherit }
+.term-link { font-weight: 600; color: inherit; overflow-wrap: anywhere }
 .byline { display: block; color: var(--muted-foreground) }
 .clause {
   max-width: 46rem;
@@ -50,23 +51,24 @@
 textarea.wording { min-height: 8rem }
 
 /* Where a term stands */
-.tally { display: inline-flex; align-items: center; gap: 0.6rem; white-space: nowrap }
+.tally { display: inline-flex; vertical-align: top; align-items: center; gap: 0.6rem; white-space: nowrap }
 .meter { width: 3.5rem; height: 0.45rem; border-radius: 1rem; background: var(--border); overflow: hidden }
 .meter > span { display: block; height: 100%; background: var(--primary) }
 .meter.met > span { background: var(--success) }
 
-/* One term, with its panels at the side */
-.with-panels { display: grid; grid-template-columns: minmax(0, 1fr) 20rem; gap: 2.5rem; align-items: start }
-.with-panels > .stack { --gap: 2.5rem }
-.with-panels > .stack > * { --gap: 0.75rem }
-.with-panels > aside.stack { --gap: 1rem }
+/* One term. Its panels are at the side, or on a narrow screen just under its wording. */
+.with-panels { display: grid; grid-template-columns: minmax(0, 1fr); align-items: start; gap: 2.25rem 2.5rem }
+.with-panels > * { margin: 0 }
+.with-panels section { --gap: 0.75rem }
 .with-panels .card h2 { font-size: 1.0625rem }
-@media (width < 60rem) {
-  .with-panels { grid-template-columns: minmax(0, 1fr) }
+@media (width >= 60rem) {
+  .with-panels { grid-template: auto auto 1fr / minmax(0, 1fr) 20rem }
+  .with-panels > * { grid-column: 1 }
+  .with-panels > aside { grid-area: 1 / 2 / -1 }
 }
 
 /* Where a library stands */
-.standing { display: inline-flex; align-items: start; gap: 0.4rem }
+.standing { display: inline-flex; vertical-align: top; align-items: start; gap: 0.4rem }
 .standing svg { flex: none; width: 1.1em; height: 1lh; color: var(--muted-foreground) }
 .standing.in svg { color: var(--success) }
 .standing.leaving svg { color: var(--warning) }
@@ -76,8 +78,9 @@ textarea.wording { min-height: 8rem }
 .pairs { max-height: 75dvh }
 .pairs th, .pairs th * { white-space: normal; vertical-align: bottom }
 .pairs th:not(:first-child) { min-width: 6rem; text-align: center }
+.pairs th { padding-block: 0.4rem }
 .pairs td.pair-cell { padding: 0.25rem }
-.library-name { display: flex; align-items: center; justify-content: space-between; gap: 0.5rem; min-width: clamp(8rem, 18vw, 15rem); white-space: normal }
+.library-name { display: flex; align-items: center; justify-content: space-between; gap: 0.5rem; white-space: normal }
 .pair {
   display: grid;
   place-items: center;

@@ -76,11 +76,11 @@ test "a third library's notice reaches an open screen, and the term ends on its 
     expect tab.texts(css(".dates > span")) == ["Binding since Mar 1, 2027"]
 
     all.corfe.withdraw(term, day(2))
-    expect becomes_true(15s, () => tab.is_visible("Last day Mar 1, 2027"))
+    expect becomes_true(15s, () => tab.is_visible("Stops after Mar 1, 2027"))
     wait(15h)
     expect tab.is_visible("No term binds Ashby and Brill today, March 2, 2027.")
     expect tab.texts(css(".reason")) == [
-      "Its last day was Mar 1, 2027. Needs 1 more ratification, from elsewhere in the consortium.",
+      "It stopped after Mar 1, 2027. Needs 1 more ratification, from elsewhere in the consortium.",
     ]
   })
 }

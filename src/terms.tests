@@ -35,7 +35,7 @@ test "a director ratifies, sees what a withdrawal would do, gives notice and tak
       == ["This leaves the term short of its number, so it will bind no library from Apr 1, 2027."]
     tab.click("Give notice")
     expect tab.texts(css("#own-library p")) == ["Withdraws on Apr 1, 2027"]
-    expect tab.is_visible("Last day Mar 31, 2027")
+    expect tab.is_visible("Stops after Mar 31, 2027")
 
     tab.click("Take back the notice")
     tab.click("Take it back")
@@ -114,7 +114,7 @@ test "the list gives each term's status, its count and the reader's own standing
     expect tab.texts(css("td .badge"))
       == ["Retracted", "Needs a number", "Gathering", "Lapsed", "Scheduled", "In force"]
     expect tab.texts(css(".badge + .byline")).filter(it => not it.is_empty())
-      == ["Last day was Mar 1, 2027", "From Mar 9, 2027", "Since Mar 1, 2027"]
+      == ["Stopped after Mar 1, 2027", "From Mar 9, 2027", "Since Mar 1, 2027"]
     expect tab.texts(css(".tally")) == [
       "0 ratified, no number yet",
       "1 ratified, 2 needed",

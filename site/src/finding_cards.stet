@@ -15,7 +15,7 @@ pub view BindingCard(finding: Finding) {
           <Icon name={icons.circle_check}/>"Binding since {locale.date(period.starts)}"
         </span>
         if period.ends is some(ends) {
-          <span class="badge warning">"Last day {last_day(ends)}"</span>
+          <span class="badge warning">"Stops after {last_day(ends)}"</span>
         }
       </p>
     }
@@ -57,7 +57,7 @@ view TermHeading(term: Term) {
 fn reason(finding: Finding, answer: Answer) -> Text {
   match finding.pair {
     :ahead(starts) => "Takes effect between them on {locale.date(starts)}."
-    :ended(ended) => "Its last day was {last_day(ended)}. {what_is_missing(finding, answer)}"
+    :ended(ended) => "It stopped after {last_day(ended)}. {what_is_missing(finding, answer)}"
     else => what_is_missing(finding, answer)
   }
 }

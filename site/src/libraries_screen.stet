@@ -15,7 +15,7 @@ LibraryRow is fields.Fields
 
 // After the first, each column is a library, and has its id for a field.
 fn columns(lines: [Line]) -> List<data_table.Column> {
-  [data_table.column("name", "Library", sortable: false)] + lines.map(
+  [data_table.column("name", "Library", sortable: false, width: 200)] + lines.map(
     line => data_table.column(
       line.library.id,
       line.library.name,

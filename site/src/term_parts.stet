@@ -34,11 +34,11 @@ pub view StatusBadge(status: Status) {
 pub fn status_dates(status: Status) -> Text {
   match status {
     :in_force(period) => match period.ends {
-      some(ends) => "Last day {last_day(ends)}"
+      some(ends) => "Stops after {last_day(ends)}"
       none => "Since {locale.date(period.starts)}"
     }
     :scheduled(starts) => "From {locale.date(starts)}"
-    :lapsed(ended) => "Last day was {last_day(ended)}"
+    :lapsed(ended) => "Stopped after {last_day(ended)}"
     else => ""
   }
 }

@@ -16,6 +16,7 @@ view TermScreen(number: Int) at "/terms/{number}" in Shell {
   live detail = await Server.terms.detail(number)
   live entries = await Server.record.of_term(number)
   live term = @detail.summary.term
+  live own_library = @all_libraries.first_where(it => it.id == @me.position.library_id)
 
   <title>{@term.wording.title}</title>
   <header>
@@ -31,30 +32,24 @@ view TermScreen(number: Int) at "/terms/{number}" in Shell {
     </p>
   }
   <div class="with-panels">
-    <div class="stack">
-      <blockquote class="clause">{@term.wording.text}</blockquote>
-      if not @term.is_retracted {
-        <section class="stack">
-          <h2>"Who has ratified it"</h2>
-          <Timeline ledger={@detail.ledger} all_libraries={@all_libraries} today={@detail.today}/>
-        </section>
-      }
-      <section class="stack">
-        <h2>"The record"</h2>
-        <RecordList entries={@entries}/>
-      </section>
-    </div>
+    <blockquote class="clause">{@term.wording.text}</blockquote>
     if not @term.is_retracted {
       <aside class="stack">
-        if @all_libraries.first_where(it => it.id == @me.position.library_id) is some(library) {
-          <LibraryPanel detail={@detail} library={library}/>
-        }
+        if @own_library is some(library) { <LibraryPanel detail={@detail} library={library}/> }
         <NumberPanel
           detail={@detail}
           library_count={@all_libraries.size}
           may_set={@me.position.role is :secretary}
         />
       </aside>
+      <section class="stack">
+        <h2>"Who has ratified it"</h2>
+        <Timeline ledger={@detail.ledger} all_libraries={@all_libraries} today={@detail.today}/>
+      </section>
     }
+    <section class="stack">
+      <h2>"The record"</h2>
+      <RecordList entries={@entries}/>
+    </section>
   </div>
 }

@@ -28,8 +28,8 @@ fn row_for(summary: Summary) -> TermRow {
 
 fn columns(has_library: Bool) -> List<data_table.Column> {
   var all: List<data_table.Column> = [
-    data_table.column("number", "No."),
     data_table.column("title", "Term", cell_class: "wrap", also_shows: ["proposer"]),
+    data_table.column("number", "No.", cell_class: "wide-only"),
     data_table.column("topic", "Topic", filter: true),
     data_table.column("status", "Status", filter: true),
     data_table.column("tally", "Today", has_data: false),

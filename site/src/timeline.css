@@ -31,7 +31,7 @@
 .bound { background: var(--primary-text) }
 .bar, .legend i { print-color-adjust: exact }
 
-.legend { --gap: 1.25rem; padding-top: 0.6rem; border-top: 1px solid var(--border); color: var(--muted-foreground); font-size: 0.8125rem }
+.legend { --gap: 0.25rem 1.25rem; max-width: none; padding-top: 0.6rem; border-top: 1px solid var(--border); color: var(--muted-foreground); font-size: 0.8125rem }
 .legend i { display: inline-block; width: 1.1rem; height: 0.65rem; margin-inline-end: 0.4rem; border-radius: 2px }
 .legend .now { width: 2px; height: 0.85rem; vertical-align: -2px; background: var(--foreground) }
 
