@@ -41,7 +41,7 @@ Who may do what:
 - If withdrawals take a term below its number, it stops for every library, and it comes back if the number is met again.
 - A library that has withdrawn may ratify again, from a later date.
 - A director may take back their library's latest ratification or notice until its date comes.
-- A number is at least 2. It may be lowered from today, but raised only from tomorrow. A new number replaces any that was scheduled for its date or later.
+- A number is at least 2. It may apply from today, unless it would stop a term that is in force today. A new number replaces any that was scheduled for its date or later.
 - A decision is refused if the wording, the number or the library's own position has changed since the screen showed it.
 - A retracted proposal stays on the record, and can't be ratified.
 - Libraries are never removed, and no two have the same name. One that leaves withdraws from its terms.

@@ -83,9 +83,10 @@ pub fn Ledger.set_ratified(edit self, library_id: Str, starts: Date, is_ratified
   @ratified.get_or_insert(library_id, Schedule {}).set_from(starts, is_ratified)
 }
 
-// Whether a number may be given this date. A higher one has to wait until tomorrow.
+// Whether a number may be given this date. One that would stop the term has to wait until tomorrow.
 pub fn Ledger.may_require(self, starts: Date, required: Required, today: Date) -> Bool {
-  today < starts or (starts == today and required <= (@required.on(today) else required))
+  stops_it_today = @is_in_force(today) and @count(today) < required
+  today < starts or (starts == today and not stops_it_today)
 }
 
 // Records how many ratifications are needed from a day on.

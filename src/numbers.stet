@@ -29,5 +29,5 @@ fn why_too_early(starts: Date, today: Date) -> Str {
     return "A number can't be backdated. Choose today or a later date."
   }
 
-  "A number can only be raised from tomorrow, since libraries may be lending under the term today."
+  "That would stop a term that libraries are lending under today. Choose tomorrow or later."
 }

@@ -29,16 +29,20 @@ test "the secretary sets a term's number, and schedules a higher one" {
   })
 }
 
-test "a number is never backdated, and can be lowered but not raised for today" {
+test "a number is never backdated, and can be corrected today unless that would stop the term" {
   play(() => {
     all = found_consortium()
     term = all.ashby.propose("Long loans")
     expect all.set_number(term, 3, day(0)) fails e
       and e.message.starts_with("A number can't be backdated.")
+    all.set_number(term, 2, day(1))
+    all.set_number(term, 4, day(1))
+
+    for member in [all.ashby, all.brill, all.corfe] { member.ratify(term, day(1)) }
+    all.set_number(term, 2, day(1))
     all.set_number(term, 3, day(1))
     expect all.set_number(term, 4, day(1)) fails e
-      and e.message.contains("only be raised from tomorrow")
-    all.set_number(term, 2, day(1))
+      and e.message.starts_with("That would stop a term")
     all.set_number(term, 4, day(2))
     wait(24h)
     expect all.set_number(term, 2, day(1)) fails e

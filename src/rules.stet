@@ -64,7 +64,7 @@ pub State is saved_state.Stored {
     proved require kept_numbers
 
     kept_number_dates = tx.keeps_rule(
-      "a number isn't backdated, or raised for today",
+      "a number isn't backdated, and doesn't stop a term today",
       requirements.all_changes(before.requirements, ((number, _), _, new_row) => {
         new_row is some(row)
           and before.ledger(number).may_require(row.starts, row.required, before.date_at(tx.now))

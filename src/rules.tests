@@ -4,8 +4,8 @@ import ../share/ledger { day }
 
 fn now() -> Moment { day(1).start_of_day() + 9h }
 
-// Ann directs Ashby, which has proposed terms 1 to 3. It has ratified the second, and retracted the
-// third. Bo directs Brill, and Cy is on Ashby's staff.
+// Ann directs Ashby, Bo directs Brill, and Cy is on Ashby's staff. Ashby has proposed three terms.
+// The first is open, the second is in force with two ratifications, and the third is retracted.
 fn sample_state() -> State {
   var sample = State {}
   sample.libraries.insert("ashby", Library { name: "Ashby" })
@@ -16,6 +16,12 @@ fn sample_state() -> State {
   sample.requirements.insert((1, 0), requirement(3, 1))
   sample.terms.insert(2, term_by("ashby", "No fines"))
   sample.decisions.insert((2, 0), decision(:ratify, 1))
+  sample.decisions.insert((2, 1), Decision {
+    ..decision(:ratify, 1, by: "bo"),
+    library_id: "brill",
+  })
+
+  sample.requirements.insert((2, 0), requirement(2, 1))
   sample.terms.insert(3, Term { ..term_by("ashby", "Free vans"), is_retracted: true })
   sample
 }
@@ -92,11 +98,12 @@ test "only the secretary sets a number, in their own name" {
   )
 }
 
-test "a number isn't backdated, or raised for today" {
-  expect is_allowed("secretary", db => db.requirements.put((1, 1), requirement(2, 1)))
-  expect is_allowed("secretary", db => db.requirements.put((1, 1), requirement(4, 2)))
+test "a number isn't backdated, and doesn't stop a term today" {
+  expect is_allowed("secretary", db => db.requirements.put((1, 1), requirement(4, 1)))
   expect not is_allowed("secretary", db => db.requirements.put((1, 1), requirement(2, 0)))
-  expect not is_allowed("secretary", db => db.requirements.put((1, 1), requirement(4, 1)))
+  expect is_allowed("secretary", db => db.requirements.put((2, 1), requirement(2, 1)))
+  expect not is_allowed("secretary", db => db.requirements.put((2, 1), requirement(3, 1)))
+  expect is_allowed("secretary", db => db.requirements.put((2, 1), requirement(3, 2)))
 }
 
 test "only a library's director decides for it, in their own name" {
@@ -108,10 +115,10 @@ test "only a library's director decides for it, in their own name" {
 
 test "a decision isn't backdated, and a withdrawal gives a day's notice" {
   act = each(:ratify, :withdraw, :cancel_ratification, Act.cancel_withdrawal)
-  expect not is_allowed("ann", db => db.decisions.put((2, 1), decision(act, 0)))
-  expect is_allowed("ann", db => db.decisions.put((2, 1), decision(act, 1)))
+  expect not is_allowed("ann", db => db.decisions.put((2, 2), decision(act, 0)))
+  expect is_allowed("ann", db => db.decisions.put((2, 2), decision(act, 1)))
     == (act is :ratify | :cancel_withdrawal)
-  expect is_allowed("ann", db => db.decisions.put((2, 1), decision(act, 2)))
+  expect is_allowed("ann", db => db.decisions.put((2, 2), decision(act, 2)))
 }
 
 test "a term that has been ratified never changes, and a retracted one isn't ratified" {
