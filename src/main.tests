@@ -1,6 +1,9 @@
 // Scenes run the real main on a simulated network, disk and clock.
+import test_tabs { css }
 import server/scenarios
-import ./account { signed_in }  // so that stet eval has it
+import ../share/ledger { day }
+import ./account { signed_in }
+import ./fixtures { found_consortium }
 
 // Starts the server and runs a scene.
 pub fn play(scene: fn()) {
@@ -13,4 +16,29 @@ pub fn play(scene: fn()) {
   ]
 
   scenarios.run(main, settings: settings, scene)
+}
+
+test "no screen panics, whatever a director or the secretary presses" with scenarios, test_tabs {
+  set_time_limit(5m)
+  play(() => {
+    all = found_consortium()
+    term = all.ashby.propose("Long loans")
+    all.set_number(term, 2, day(1))
+    all.brill.ratify(term, day(1))
+    person = each(copy all.ashby.director, copy all.secretary)
+    person.open_tab(each("/", "/terms/1")).run_random_steps(60)
+  })
+}
+
+test "each link in the bar leads to its screen, and is marked there" with scenarios, test_tabs {
+  play(() => {
+    tab = signed_in("secretary").open_tab("/account")
+    for (link, address) in [
+      ("Terms", "/terms"), ("Coming up", "/coming-up"), ("Libraries", "/libraries"),
+      ("People", "/people"), ("Settings", "/settings"), ("Look up", "/"),
+    ] {
+      tab.click(css("header nav a", text: link))
+      expect tab.address() == address and tab.texts(css("header [aria-current]")) == [link]
+    }
+  })
 }

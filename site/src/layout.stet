@@ -48,13 +48,13 @@ pub view Shell(children: view()) in Layout {
     <header>
       <a class="brand" href="/"><Icon name={icons.handshake}/>"Terms We Both Ratified"</a>
       <nav>
-        <NavLink section="" icon={icons.search} label="Look up"/>
-        <NavLink section="terms" icon={icons.scroll_text} label="Terms"/>
-        <NavLink section="coming-up" icon={icons.calendar_clock} label="Coming up"/>
-        <NavLink section="libraries" icon={icons.landmark} label="Libraries"/>
+        <NavLink to="/" icon={icons.search} label="Look up"/>
+        <NavLink to="/terms" icon={icons.scroll_text} label="Terms"/>
+        <NavLink to="/coming-up" icon={icons.calendar_clock} label="Coming up"/>
+        <NavLink to="/libraries" icon={icons.landmark} label="Libraries"/>
         if @me.position.role is :secretary {
-          <NavLink section="people" icon={icons.users} label="People"/>
-          <NavLink section="settings" icon={icons.settings} label="Settings"/>
+          <NavLink to="/people" icon={icons.users} label="People"/>
+          <NavLink to="/settings" icon={icons.settings} label="Settings"/>
         }
       </nav>
       <div class="row">
@@ -76,10 +76,10 @@ pub view Shell(children: view()) in Layout {
   </div>
 }
 
-view NavLink(section: Str, icon: icons.Drawing, label: Str) {
-  live is_current = (router.segments().first() else "") == section
+view NavLink(to: Href, icon: icons.Drawing, label: Str) {
+  live is_current = "/{router.segments().first() else ""}" == "{to}"
 
-  <a href="/{section}" aria-current={if @is_current { "page" }}>
+  <a href={to} aria-current={if @is_current { "page" }}>
     <Icon name={icon}/>{label}
   </a>
 }
