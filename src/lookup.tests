@@ -128,3 +128,58 @@ test "a lookup needs an account, and two libraries that exist" {
       == "Brill"
   })
 }
+
+// ## Generated histories, played against the real server
+
+const last_day = 8
+
+type Who = Int where 0 <= it < 3
+type DayNumber = Int where 0 <= it <= last_day
+type SmallNumber = Int where 2 <= it <= 3
+
+type Move =
+  | ratify(Who, DayNumber)
+  | withdraw(Who, DayNumber)
+  | take_back(Who)
+  | set_number(SmallNumber, DayNumber)
+  | next_day
+
+// The server refuses many of these, which is part of what's tested.
+fn attempt(all: Consortium, term: Int, move: Move) {
+  members = [all.ashby, all.brill, all.corfe]
+  match move {
+    :ratify(who, starts) => members[who].ratify(term, day(starts))
+    :withdraw(who, starts) => members[who].withdraw(term, day(starts))
+    :take_back(who) => members[who].take_back(term)
+    :set_number(required, starts) => all.set_number(term, required, day(starts))
+    :next_day => wait(24h)
+  }
+}
+
+// Whether the term binds Ashby and Brill, on each day from 0 to `through`.
+fn answers(all: Consortium, through: Int) -> List<Bool> {
+  var found = List<Bool>()
+  for n in 0..=through {
+    answer =
+      all.secretary.send(Server.lookup.between(all.ashby.id, all.brill.id, day(n))) else never
+    found.push(answer.findings.any(it => it.verdict is :binds(_)))
+  }
+
+  found
+}
+
+test "whatever anyone tries, the past stands and today's terms last the day" (moves: [Move; 8]) {
+  set_time_limit(5m)
+  play(() => {
+    all = found_consortium()
+    term = add_term(all, "Long loans", each(2, 3), [(all.ashby, 1), (all.brill, 2)])
+    var today = 1
+    for move in moves {
+      before = answers(all, today)
+      attempt(all, term, move) catch refusal { expect refusal.kind is :invalid }
+      after = answers(all, today)
+      expect after[..today] == before[..today] and (after[today] or not before[today])
+      if move is :next_day { today += 1 }
+    }
+  })
+}
