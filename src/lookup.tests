@@ -17,6 +17,8 @@ fn add_term(all: Consortium, title: Str, required: Int, ratifiers: [(Member, Int
   term
 }
 
+const forecast_warning = "This date is still to come, so a later decision could change the answer."
+
 fn binding(tab: BrowserTab) -> List<Text> { tab.texts(css("#binding h3")) }
 
 fn close(tab: BrowserTab) -> List<Text> { tab.texts(css("#close h3")) }
@@ -56,7 +58,7 @@ test "staff see what binds their library and another, what's close, and why" {
     tab.type("on", "2027-03-15")
     tab.press("enter")
     expect tab.is_visible("2 terms will bind Brill and Ashby on March 15, 2027.")
-    expect binding(tab) == ["Both", "Soon"]
+    expect binding(tab) == ["Both", "Soon"] and tab.is_visible(forecast_warning)
 
     tab.type("Between", "Corfe")
     expect binding(tab) == ["Not Brill"]
@@ -65,6 +67,17 @@ test "staff see what binds their library and another, what's close, and why" {
     tab.type("and", "Corfe")
     tab.click("Today")
     expect tab.is_visible("1 term binds Ashby and Corfe today, March 1, 2027.")
+  })
+}
+
+test "a close term's figures are those of the chosen date" {
+  play(() => {
+    all = found_consortium()
+    term = add_term(all, "Long loans", 2, [(all.ashby, 4), (all.brill, 1), (all.corfe, 5)])
+    all.brill.withdraw(term, day(6))
+    all.set_number(term, 3, day(6))
+    expect all.ashby.director.open_tab("/?date=2027-03-06").texts(css("#close dd"))
+      == ["Ratified since Mar 4, 2027", "Withdrew on Mar 6, 2027", "2 ratified, 3 needed"]
   })
 }
 
@@ -102,6 +115,7 @@ test "a past day's answer survives withdrawals, new numbers, new libraries and a
 
     tab = all.ashby.director.open_tab("/?date=2027-03-01")
     expect tab.is_visible("1 term bound Ashby and Brill on March 1, 2027.")
+    expect not tab.is_visible(forecast_warning)
     expect binding(tab) == ["Bound"] and close(tab) == ["Short"]
     tab.click("Today")
     expect binding(tab) == ["Short", "Newer"]

@@ -29,6 +29,26 @@ test "the secretary sets a term's number, and schedules a higher one" {
   })
 }
 
+test "the secretary is shown what a number would do, before saving it" {
+  play(() => {
+    all = found_consortium()
+    term = all.ashby.propose("Long loans")
+    all.set_number(term, 3, day(1))
+    all.ashby.ratify(term, day(1))
+    all.brill.ratify(term, day(5))
+    all.corfe.ratify(term, day(9))
+
+    tab = all.secretary.open_tab("/terms/{term}")
+    tab.click("Change the number")
+    expect tab.texts(css(".effect p")) == ["This doesn't change when the term is in force."]
+    tab.type("Ratifications needed", "2")
+    expect tab.texts(css(".effect p")) == ["This puts the term in force from Mar 5, 2027."]
+    tab.type("Ratifications needed", "4")
+    expect tab.texts(css(".effect p"))
+      == ["This leaves the term short of its number, so it will bind no library from Mar 9, 2027."]
+  })
+}
+
 test "a number is never backdated, and can be corrected today unless that would stop the term" {
   play(() => {
     all = found_consortium()

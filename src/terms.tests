@@ -24,8 +24,10 @@ test "a director ratifies, sees what a withdrawal would do, gives notice and tak
     expect tab.is_visible("A ratification can't be backdated. Choose March 1, 2027 or later.")
     tab.type("Starting date", "2027-03-01")
     expect tab.texts(css(".effect p")) == ["This puts the term in force from Mar 1, 2027."]
+    tab.type("Note (optional)", "Minute 7")
     tab.click("Ratify")
     expect tab.texts(css("#own-library p")) == ["Ratified since Mar 1, 2027"]
+    expect tab.texts(css("#record q")) == ["Minute 7"]
     expect tab.is_visible("In force") and tab.is_visible("2 ratified, 2 needed")
 
     tab.click("Give notice of withdrawal")
@@ -149,6 +151,14 @@ test "the timeline draws each ratification, and the days on which the number is 
     expect tab.texts(css(".tick")) == ["Mar 2027", "Apr 2027", "May 2027", "Jun 2027"]
     expect tab.count(css(".bar.ratified")) == 2 and tab.count(css(".bar.bound")) == 2
     expect tab.name_of(css(".bar.in-force")) == "In force from Apr 1, 2027 through Apr 30, 2027"
+    expect tab.name_of(css(".lane:nth-child(3) .bar.ratified"))
+      == "Ratified from Mar 1, 2027 through Apr 30, 2027"
+    expect tab.name_of(css(".lane:nth-child(3) .bar.bound"))
+      == "Bound from Apr 1, 2027 through Apr 30, 2027"
+
+    // One of the two ratifications that it needs is in effect.
+    filled = tab.bounding_box(css(".meter > span")).width / tab.bounding_box(css(".meter")).width
+    expect (filled * 100.0).round() == 50.0
 
     // The axis has 122 days, of which April is the 32nd to the 61st.
     (track, bar) = (tab.bounding_box(css(".whole .track")), tab.bounding_box(css(".bar.in-force")))
