@@ -44,6 +44,8 @@ Who may do what:
 - A number is at least 2. It may apply from today, unless it would stop a term that is in force today. A new number replaces any that was scheduled for its date or later.
 - A decision is refused if the wording, the number or the library's own position has changed since the screen showed it.
 - A retracted proposal stays on the record, and can't be ratified.
+- A ratification fixes a term's wording as soon as it's entered, even if it's later taken back.
+- A lookup leaves out retracted proposals, and those that hadn't been made by its date. An answer for a future date goes by what's on record now, and says that it may change.
 - Libraries are never removed, and no two have the same name. One that leaves withdraws from its terms.
 - A library's decisions stand when its director changes.
 - Once there are terms, the time zone can't be changed at an hour when that would turn the date back.

@@ -28,7 +28,7 @@ Proved about a term's *ledger*, which is its record replayed (share/ and src/loo
 - One library's decision never changes whether another's ratification is in effect.
 - The periods behind the timeline cover exactly the right days.
 
-Only tested: replaying the saved record into a ledger; working out today's date; which terms count as close, and how many ratifications they lack; that a permitted decision is accepted, and a stale one refused; that a library has one director; signing in, who is a secretary, and who may see what; and everything that the page shows.
+Only tested: replaying the saved record into a ledger, and which way each kind of entry counts; working out today's date, and the libraries and date that a lookup is about; which terms count as close, and how many ratifications they lack; that a permitted decision is accepted, and a stale one refused; that a library has one director; signing in, who is a secretary, and who may see what; and everything that the page shows.
 
 Not guarded against: a wrong clock on the server, which decides what today is, and a secretary who invites a second address of their own as a director. The record shows the name under which each entry was made.
 
