@@ -42,7 +42,7 @@ fn decide(edit db: State, tx: Tx, seen: Seen<Basis>, act: Act, starts: Date, not
 }
 
 fn record(edit db: State, number: Int, take decision: Decision) {
-  db.decisions.insert((number, db.decisions.count_under(number)), decision)
+  db.decisions.insert((number, state.next_place(db.decisions, number)), decision)
 }
 
 table why_out_of_turn(act: Act) -> Str {

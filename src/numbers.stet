@@ -20,7 +20,7 @@ export mutation set(
     fail calls.invalid(why_too_early(starts, today), field: "starts")
   }
 
-  place = (number, db.requirements.count_under(number))
+  place = (number, state.next_place(db.requirements, number))
   db.requirements.insert(place, Requirement { required, starts, signed: Signature.of(tx) })
 }
 

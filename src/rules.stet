@@ -53,6 +53,19 @@ pub State is saved_state.Stored {
     )
     proved require kept_record
 
+    kept_order = tx.keeps_rule(
+      "a new row goes at the end of its term's record",
+      requirements.all_changes(
+        before.requirements,
+        ((number, place), _, _) => place >= next_place(before.requirements, number),
+      )
+        and decisions.all_changes(
+          before.decisions,
+          ((number, place), _, _) => place >= next_place(before.decisions, number),
+        ),
+    )
+    proved require kept_order
+
     kept_numbers = tx.keeps_rule(
       "only the secretary sets a number, in their own name",
       requirements.all_new_values(

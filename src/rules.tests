@@ -90,6 +90,13 @@ test "nothing on the record is changed or erased" {
   expect not is_allowed("ann", db => db.decisions.remove((2, 0)))
 }
 
+test "a new row goes at the end of its term's record" {
+  expect is_allowed("secretary", db => db.requirements.put((1, 1), requirement(2, 5)))
+  expect not is_allowed("secretary", db => db.requirements.put((1, -1), requirement(2, 5)))
+  expect is_allowed("ann", db => db.decisions.put((2, 2), decision(:withdraw, 5)))
+  expect not is_allowed("ann", db => db.decisions.put((2, -1), decision(:withdraw, 5)))
+}
+
 test "only the secretary sets a number, in their own name" {
   expect is_allowed("secretary", db => db.requirements.put((1, 1), requirement(2, 5)))
   expect not is_allowed(
