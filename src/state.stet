@@ -1,5 +1,6 @@
 // What the server saves. Rows are held in memory, and each change is synced to a log on disk before
 // the reply is sent. rules.stet has the rules that every change has to follow.
+part replay
 part rules
 
 import time { Date }
@@ -93,30 +94,6 @@ pub fn State.library_directed_by(self, user_id: Str) -> Text? {
   }
 
   if @posts.get(user_id) is some(post) and post.is_director { post.library_id } else { none }
-}
-
-// The place for a term's next row. A later row overrides an earlier one, so it has to come last.
-pub fn next_place<Row: Copy + Owned>(record: store.Table<(Int, Int), Row>, number: Int) -> Int {
-  claim every place: Int {
-    if record.row((number, place)) is not none { place < result }
-  }
-
-  (_, last) = record.all().under(number).keys().last() else return 0
-  last + 1
-}
-
-// Replays the record of one term.
-pub fn State.ledger(self, number: Int) -> Ledger {
-  var ledger = Ledger {}
-  for row in @requirements.all().under(number).values() {
-    ledger.set_required(row.starts, row.required)
-  }
-
-  for row in @decisions.all().under(number).values() {
-    ledger.set_ratified(row.library_id, row.starts, row.act.is_ratified)
-  }
-
-  ledger
 }
 
 pub fn State.zone(self) -> Zone { zone_named(@time_zone) }

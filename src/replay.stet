@@ -1,0 +1,91 @@
+// How a term's saved rows become its ledger, from which every screen answers.
+part of state
+
+// A row of the record, with its key.
+type Filed<Row> = ((Int, Int), Row)
+
+// The place for a term's next row. A later row overrides an earlier one, so it has to come last.
+pub fn next_place<Row: Copy + Owned>(record: store.Table<(Int, Int), Row>, number: Int) -> Int {
+  claim every place: Int {
+    if record.row((number, place)) is not none { place < result }
+  }
+
+  (_, last) = record.all().under(number).keys().last() else return 0
+  last + 1
+}
+
+// All of one term's rows and no others, oldest first.
+fn rows_of<Row: Copy + Owned>(
+  record: store.Table<(Int, Int), Row>,
+  number: Int,
+) -> List<Filed<Row>> {
+  claim every (key, row) in result { key.0 == number and identical(record.row(key), some(row)) }
+  claim every place: Int {
+    if record.row((number, place)) is not none { result.any(((key, _)) => key.1 == place) }
+  }
+
+  claim result.strictly_sorted((earlier, later) => earlier.0.1 < later.0.1)
+
+  record.all().under(number).to_list()
+}
+
+// The number that applies on a day is the last one entered, of those that had started.
+spec fn required_by(rows: [Filed<Requirement>], day: Date) -> Required? {
+  (_, row) = try rows.last_where(((_, it)) => it.starts <= day)
+  row.required
+}
+
+// So is a library's position, and only its own rows count.
+spec fn is_ratified_by(rows: [Filed<Decision>], library_id: Str, day: Date) -> Bool {
+  rows.last_where(((_, it)) => it.library_id == library_id and it.starts <= day) is some((_, row))
+    and row.act is :ratify | :cancel_withdrawal
+}
+
+spec fn is_replay_of(
+  ledger: Ledger,
+  requirements: [Filed<Requirement>],
+  decisions: [Filed<Decision>],
+) -> Bool {
+  every day: Date {
+    ledger.required.on(day) == required_by(requirements, day) and every library_id: Text {
+      ledger.has_ratified(library_id, day) == is_ratified_by(decisions, library_id, day)
+    }
+  }
+}
+
+fn replay(requirements: [Filed<Requirement>], decisions: [Filed<Decision>]) -> Ledger {
+  claim is_replay_of(result, requirements, decisions)
+
+  var ledger = Ledger {}
+  for at, (_, row) in requirements {
+    invariant is_replay_of(ledger, requirements[..at], [])
+
+    ledger.set_required(row.starts, row.required)
+  }
+
+  for at, (_, row) in decisions {
+    invariant is_replay_of(ledger, requirements, decisions[..at])
+
+    ledger.set_ratified(row.library_id, row.starts, row.act.is_ratified)
+  }
+
+  ledger
+}
+
+pub fn State.ledger(self, number: Int) -> Ledger {
+  claim is_replay_of(result, rows_of(@requirements, number), rows_of(@decisions, number))
+
+  // A library counts as having ratified only through a row of its own for this term.
+  claim every library_id: Text, day: Date {
+    if result.has_ratified(library_id, day) {
+      any place: Int {
+        @decisions.row((number, place)) is some(row)
+          and row.library_id == library_id
+          and row.starts <= day
+          and row.act is :ratify | :cancel_withdrawal
+      }
+    }
+  }
+
+  replay(rows_of(@requirements, number), rows_of(@decisions, number))
+}
