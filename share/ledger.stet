@@ -36,9 +36,31 @@ pub fn Ledger.binds(self, first: Str, second: Str, day: Date) -> Bool {
   @has_ratified(first, day) and @has_ratified(second, day) and @is_in_force(day)
 }
 
+// The count doesn't fall while every library that had ratified still has.
+pub proof fn count_follows_ratifiers(before: Ledger, after: Ledger, day: Date) {
+  require every id: Text {
+    not before.has_ratified(id, day) or after.has_ratified(id, day)
+  }
+
+  claim before.count(day) <= after.count(day)
+
+  pigeonhole(
+    before.ratified.keys().filter(id => before.has_ratified(id, day)),
+    id => id,
+    after.ratified.keys().filter(id => after.has_ratified(id, day)),
+  )
+}
+
+// Whether two ledgers have the same number that day, and the same ratifications in effect.
+pub spec fn agree_on(one: Ledger, other: Ledger, day: Date) -> Bool {
+  one.required.on(day) == other.required.on(day)
+    and one.count(day) == other.count(day)
+    and every id: Text { one.has_ratified(id, day) == other.has_ratified(id, day) }
+}
+
 // What staff rely on when a ledger changes: every answer for a day that has passed is the same, and
 // whatever bound two libraries today still does.
-spec fn honors(before: Ledger, after: Ledger, today: Date) -> Bool {
+pub spec fn honors(before: Ledger, after: Ledger, today: Date) -> Bool {
   every first: Text, second: Text {
     (not before.binds(first, second, today) or after.binds(first, second, today))
       and every day: Date {

@@ -1,11 +1,12 @@
 // How a term's saved rows become its ledger, from which every screen answers.
 part of state
 
-// A row of the record, with its key.
+// A table of the record, and one of its rows with its key.
+type Record<Row: Copy + Owned> = store.Table<(Int, Int), Row>
 type Filed<Row> = ((Int, Int), Row)
 
 // The place for a term's next row. A later row overrides an earlier one, so it has to come last.
-pub fn next_place<Row: Copy + Owned>(record: store.Table<(Int, Int), Row>, number: Int) -> Int {
+pub fn next_place<Row: Copy + Owned>(record: Record<Row>, number: Int) -> Int {
   claim every place: Int {
     if record.row((number, place)) is not none { place < result }
   }
@@ -15,10 +16,7 @@ pub fn next_place<Row: Copy + Owned>(record: store.Table<(Int, Int), Row>, numbe
 }
 
 // All of one term's rows and no others, oldest first.
-fn rows_of<Row: Copy + Owned>(
-  record: store.Table<(Int, Int), Row>,
-  number: Int,
-) -> List<Filed<Row>> {
+spec fn filed_under<Row: Copy + Owned>(record: Record<Row>, number: Int) -> [Filed<Row>] {
   claim every (key, row) in result { key.0 == number and identical(record.row(key), some(row)) }
   claim every place: Int {
     if record.row((number, place)) is not none { result.any(((key, _)) => key.1 == place) }
@@ -26,7 +24,18 @@ fn rows_of<Row: Copy + Owned>(
 
   claim result.strictly_sorted((earlier, later) => earlier.0.1 < later.0.1)
 
-  record.all().under(number).to_list()
+  record.entries().filter(((key, _)) => key.0 == number)
+}
+
+fn rows_of<Row: Copy + Owned + Equal>(record: Record<Row>, number: Int) -> List<Filed<Row>> {
+  claim identical(result, filed_under(record, number))
+
+  rows = record.all().under(number).to_list()
+  prove every (key, row) in rows { identical(record.row(key), some(row)) }
+  prove every it in rows { filed_under(record, number).has(it) }
+  prove every it in filed_under(record, number) { rows.has(it) }
+  proof same_members_sorted(rows, filed_under(record, number), (a, b) => a.0.1 < b.0.1)
+  rows
 }
 
 // The number that applies on a day is the last one entered, of those that had started.
@@ -73,7 +82,7 @@ fn replay(requirements: [Filed<Requirement>], decisions: [Filed<Decision>]) -> L
 }
 
 pub fn State.ledger(self, number: Int) -> Ledger {
-  claim is_replay_of(result, rows_of(@requirements, number), rows_of(@decisions, number))
+  claim is_replay_of(result, filed_under(@requirements, number), filed_under(@decisions, number))
 
   // A library counts as having ratified only through a row of its own for this term.
   claim every library_id: Text, day: Date {

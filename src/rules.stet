@@ -12,12 +12,12 @@ pub State is saved_state.Stored {
     State { time_zone, names, posts, libraries, terms, requirements, decisions } = after
     is_secretary = tx.role >= secretary_rank
     own_library = before.library_directed_by(tx.user_id)
+    today = before.date_at(tx.now)
 
     kept_calendar = tx.keeps_rule(
       "only the secretary sets the time zone, and once there are terms the date never goes back",
       time_zone == before.time_zone
-        or (is_secretary
-          and (before.terms.size() == 0 or after.date_at(tx.now) >= before.date_at(tx.now))),
+        or (is_secretary and (before.terms.size() == 0 or after.date_at(tx.now) >= today)),
     )
     proved require kept_calendar
 
@@ -79,8 +79,7 @@ pub State is saved_state.Stored {
     kept_number_dates = tx.keeps_rule(
       "a number isn't backdated, and doesn't stop a term today",
       requirements.all_changes(before.requirements, ((number, _), _, new_row) => {
-        new_row is some(row)
-          and before.ledger(number).may_require(row.starts, row.required, before.date_at(tx.now))
+        new_row is some(row) and before.ledger(number).may_require(row.starts, row.required, today)
       }),
     )
     proved require kept_number_dates
@@ -96,7 +95,7 @@ pub State is saved_state.Stored {
     kept_decision_dates = tx.keeps_rule(
       "a decision isn't backdated, and a withdrawal gives a day's notice",
       decisions.all_changes(before.decisions, (_, _, new_row) => {
-        new_row is some(row) and may_decide(row.starts, row.act.is_ratified, before.date_at(tx.now))
+        new_row is some(row) and may_decide(row.starts, row.act.is_ratified, today)
       }),
     )
     proved require kept_decision_dates
@@ -113,5 +112,10 @@ pub State is saved_state.Stored {
         ),
     )
     proved require kept_wording
+
+    // promises.stet goes on from this to what staff are told.
+    if not tx.skips_proof {
+      proved require only_appends(before, after, tx.user_id, today)
+    }
   }
 }

@@ -1,5 +1,6 @@
 // What the server saves. Rows are held in memory, and each change is synced to a log on disk before
 // the reply is sent. rules.stet has the rules that every change has to follow.
+part promises
 part replay
 part rules
 
@@ -11,7 +12,7 @@ import server/members
 import server/saved_state
 import server/store
 import ../share/acts { Act }
-import ../share/ledger { Ledger, may_decide, Required }
+import ../share/ledger { agree_on, count_follows_ratifiers, honors, Ledger, may_decide, Required }
 import ../share/wording { Note, Wording }
 import ./roles { secretary_rank }
 

@@ -1,0 +1,149 @@
+// What the rules add up to, for the people who rely on a term. `State.rules` has every change prove
+// `only_appends`, and the public lemma here says what follows from that.
+part of state
+
+// Nothing is changed, erased or slipped in, up to and including any row that was there before.
+spec fn grows_at_end<Row: Copy + Owned>(before: Record<Row>, after: Record<Row>) -> Bool {
+  every number: Int, place: Int, earlier: Int {
+    if earlier <= place and before.row((number, place)) is not none {
+      identical(after.row((number, earlier)), before.row((number, earlier)))
+    }
+  }
+}
+
+// The record only gains rows at its end, with dates that are allowed, and any decision among them
+// is for the library that this user directs.
+spec fn only_appends(before: State, after: State, user_id: Str, today: Date) -> Bool {
+  grows_at_end(before.requirements, after.requirements)
+    and grows_at_end(before.decisions, after.decisions)
+    and (every key: (Int, Int) {
+      if before.requirements.row(key) is none and after.requirements.row(key) is some(row) {
+        before.ledger(key.0).may_require(row.starts, row.required, today)
+      }
+    })
+    and every key: (Int, Int) {
+      if before.decisions.row(key) is none and after.decisions.row(key) is some(row) {
+        may_decide(row.starts, row.act.is_ratified, today)
+          and before.library_directed_by(user_id) == row.library_id
+      }
+    }
+}
+
+pub proof fn every_change_honors_each_term(
+  before: State,
+  after: State,
+  user_id: Str,
+  today: Date,
+  number: Int,
+) {
+  require only_appends(before, after, user_id, today)
+  require before.ledger(number) returns _, after.ledger(number) returns _
+
+  spec was = before.ledger(number)
+  spec now = after.ledger(number)
+
+  // Whom it bound on an earlier day is the same, and whom it binds today it still binds.
+  claim honors(was, now, today)
+
+  // Nothing else about an earlier day changes either, even if the term bound nobody then.
+  claim every day: Date {
+    if day < today { agree_on(was, now, day) }
+  }
+
+  // No library is committed or released, for any day, except by its own director.
+  claim every id: Text, day: Date {
+    before.library_directed_by(user_id) == id
+      or now.has_ratified(id, day) == was.has_ratified(id, day)
+  }
+
+  spec numbers = added(before.requirements, after.requirements, number)
+  spec decisions = added(before.decisions, after.decisions, number)
+  old_rows_come_first(before.requirements, after.requirements, number)
+  old_rows_come_first(before.decisions, after.decisions, number)
+  prove every (_, row) in numbers { was.may_require(row.starts, row.required, today) }
+  prove every (_, row) in decisions {
+    may_decide(row.starts, row.act.is_ratified, today)
+      and before.library_directed_by(user_id) == row.library_id
+  }
+
+  added_rows_honor(
+    was,
+    now,
+    filed_under(before.requirements, number),
+    numbers,
+    filed_under(before.decisions, number),
+    decisions,
+    today,
+  )
+}
+
+// ## Lemmas
+
+spec fn added<Row: Copy + Owned>(
+  before: Record<Row>,
+  after: Record<Row>,
+  number: Int,
+) -> [Filed<Row>] {
+  filed_under(after, number).filter(((key, _)) => before.row(key) is none)
+}
+
+proof fn old_rows_come_first<Row: Copy + Owned>(
+  before: Record<Row>,
+  after: Record<Row>,
+  number: Int,
+) {
+  require grows_at_end(before, after)
+
+  spec joined = filed_under(before, number) + added(before, after, number)
+  claim identical(filed_under(after, number), joined)
+
+  same_members_sorted(filed_under(after, number), joined, (a, b) => a.0.1 < b.0.1)
+}
+
+proof fn added_rows_honor(
+  was: Ledger,
+  now: Ledger,
+  numbers: [Filed<Requirement>],
+  new_numbers: [Filed<Requirement>],
+  decisions: [Filed<Decision>],
+  new_decisions: [Filed<Decision>],
+  today: Date,
+) {
+  require is_replay_of(was, numbers, decisions)
+  require is_replay_of(now, numbers + new_numbers, decisions + new_decisions)
+  require every (_, row) in new_numbers { was.may_require(row.starts, row.required, today) }
+  require every (_, row) in new_decisions { may_decide(row.starts, row.act.is_ratified, today) }
+  claim honors(was, now, today)
+  claim every day: Date {
+    if day < today { agree_on(was, now, day) }
+  }
+
+  claim every id: Text, day: Date {
+    new_decisions.any(((_, row)) => row.library_id == id)
+      or now.has_ratified(id, day) == was.has_ratified(id, day)
+  }
+
+  prove every day: Date {
+    if day < today { now.required.on(day) == was.required.on(day) }
+  }
+
+  prove every id: Text, day: Date {
+    if day < today { now.has_ratified(id, day) == was.has_ratified(id, day) }
+  }
+
+  prove every day: Date {
+    if day < today { now.count(day) == was.count(day) }
+  } by {
+    count_follows_ratifiers(was, now, day)
+    count_follows_ratifiers(now, was, day)
+  }
+
+  prove every id: Text {
+    if was.has_ratified(id, today) { now.has_ratified(id, today) }
+  }
+
+  count_follows_ratifiers(was, now, today)
+  prove if was.is_in_force(today) {
+    now.required.on(today) is some(required) and required <= was.count(today)
+  }
+}
