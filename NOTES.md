@@ -8,7 +8,7 @@ The brief is silent on these. Each says what the app does today.
 2. **Is the required number one for the consortium, or one for each term?** One for each term. A term binds nobody until the secretary has set its number.
 3. **May the secretary change a number?** Yes, from a date, and never for a day that has passed. Otherwise a new number would backdate a term as surely as a late ratification would.
 4. **What is "close to taking effect"?** A term that doesn't bind the two libraries on the date, but either is already due to within 90 days, or has been ratified by at least one of them and is at most two ratifications away.
-5. **Whose "today" counts?** The consortium's. The secretary chooses its time zone, which is UTC until then.
+5. **Whose "today" counts?** The consortium's. The secretary chooses its time zone, which is UTC until then. Once there are terms, a new zone takes over when today ends, since an earlier midnight would take a term away from loans that were made this morning. So a move east shortens tomorrow, and a move west lengthens today.
 6. **May the public look terms up?** No. Everyone is invited by the secretary.
 
 ## Rules that must always hold
@@ -17,8 +17,8 @@ Which terms apply:
 
 - A term binds two libraries on a date exactly when both have a ratification in effect that day, and at least the required number of libraries do.
 - Nothing is backdated, so the answer for a day that has passed never changes.
-- A term that binds two libraries this morning still binds them tonight.
-- Nothing is erased. Every ratification, notice and number stays on the record, with who entered it and when.
+- A term that binds two libraries this morning still binds them tonight, even if the time zone is changed.
+- Nothing is erased. Every ratification, notice and number stays on the record, with who entered it and when. A new time zone doesn't move an entry to another day.
 - Once any library has ratified a term, its wording never changes and it can't be retracted.
 
 Who may do what:
@@ -48,4 +48,4 @@ Who may do what:
 - A lookup leaves out retracted proposals, and those that hadn't been made by its date. An answer for a future date goes by what's on record now, and says that it may change.
 - Libraries are never removed, and no two have the same name. One that leaves withdraws from its terms.
 - A library's decisions stand when its director changes.
-- Once there are terms, the time zone can't be changed at an hour when that would turn the date back.
+- Once there are terms, the time zone can't be changed to one where it's still yesterday.

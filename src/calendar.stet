@@ -8,9 +8,7 @@ import ./state { State }
 pub data Today { date: Date, time_zone: Text, time_left: time.Milliseconds }
 
 export query today(_user: User, db: State, now: Now) -> Today {
-  date = db.date_at(now)
-  tomorrow = date.plus_days(1) else panic("the year isn't 9999")
-  Today { date, time_zone: db.time_zone, time_left: db.zone().start_of_day(tomorrow) - now }
+  Today { date: db.date_at(now), time_zone: db.time_zone, time_left: db.day_ends(now) - now }
 }
 
 export query time_zones(_secretary: Staff) -> List<Text> {
@@ -26,13 +24,12 @@ export mutation set_time_zone(
   name = change.over(db.time_zone)
   if tzdata.load(name) is none { fail calls.invalid("Choose a time zone from the list.") }
 
-  today_here = db.date_at(tx.now)
-  db.time_zone = name
-  if db.terms.size() > 0 and db.date_at(tx.now) < today_here {
+  if db.would_reopen_a_day(name, tx.now) {
     fail calls.invalid(
       "It's still yesterday there, so this would reopen a day that has passed. Try again after midnight there."
     )
   }
 
+  db.move_to_zone(name, tx.now)
   name
 }

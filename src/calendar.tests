@@ -1,12 +1,24 @@
 import test_tabs { css }
-import server/scenarios { wait }
+import server/scenarios { kill, start, wait }
 import ../share/ledger { day }
-import ./fixtures { found_consortium }
+import ./fixtures { Consortium, found_consortium }
 import ./main { play }
+import ./lookup
+import ./record
 
 with scenarios, test_tabs
 
 // A scene starts just after 09:00 UTC, when it's still the day before in Honolulu.
+
+fn move_to(all: Consortium, name: Str) {
+  _ = all.secretary.send(Server.calendar.set_time_zone(Edit.of("UTC", name)))
+}
+
+// Today's date, and how many terms bind Ashby and Brill on it.
+fn binding_today(all: Consortium) -> (Date, Int) {
+  answer = all.secretary.send(Server.lookup.between(all.ashby.id, all.brill.id, none)) else never
+  (answer.date, answer.findings.count(it => it.verdict is :binds(_)))
+}
 
 test "the secretary chooses the time zone, and the date turns at midnight there" {
   play(() => {
@@ -33,6 +45,50 @@ test "once there are terms, a new time zone can't turn the date back" {
       and e.message.starts_with("It's still yesterday there")
     wait(1h)
     expect all.secretary.send(moving) == "Pacific/Honolulu"
+  })
+}
+
+test "a new time zone doesn't cut today short, whether a notice comes before it or after" {
+  play(() => {
+    all = found_consortium()
+    term = all.ashby.propose("Long loans")
+    all.set_number(term, 2, day(1))
+    all.ashby.ratify(term, day(1))
+    all.brill.ratify(term, day(1))
+
+    // Day 1 ends on Kiritimati at 10:00 UTC, so this tries it before and after.
+    (hour, is_notice_first) = (each(9, 11), each(true, false))
+    wait(1h * (hour - 9))
+    if is_notice_first { all.brill.withdraw(term, day(2)) }
+    move_to(all, "Pacific/Kiritimati")
+    if not is_notice_first { all.brill.withdraw(term, day(2)) }
+    expect binding_today(all) == (day(1), 1)
+    wait(1h * (23 - hour))
+    expect binding_today(all) == (day(1), 1)
+    expect all.secretary.send(Server.calendar.today()).time_left <= 1h
+
+    // The new zone takes over at midnight UTC, and ends day 2 ten hours later.
+    wait(1h)
+    expect binding_today(all) == (day(2), 0)
+    wait(10h)
+    expect binding_today(all) == (day(3), 0)
+  })
+}
+
+test "a new time zone doesn't change the day on which something was entered" {
+  play(() => {
+    all = found_consortium()
+    wait(2h)
+    term = all.ashby.propose("Long loans")
+    all.ashby.ratify(term, day(1))
+    wait(48h)
+    move_to(all, "Pacific/Kiritimati")
+    wait(48h)
+    kill()
+    start([])
+    entries = all.secretary.send(Server.record.of_term(term))
+    expect entries.map(it => it.entered_on) == [day(1), day(1)]
+    expect all.secretary.send(Server.lookup.between(none, none, day(1)))?.findings.size == 1
   })
 }
 

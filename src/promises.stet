@@ -1,5 +1,5 @@
 // What the rules add up to, for the people who rely on a term. `State.rules` has every change prove
-// `only_appends`, and the public lemma here says what follows from that.
+// `only_appends` and `keeps_zones`, and the public lemmas here say what follows from those.
 part of state
 
 // Nothing is changed, erased or slipped in, up to and including any row that was there before.
@@ -75,6 +75,18 @@ pub proof fn every_change_honors_each_term(
     decisions,
     today,
   )
+}
+
+spec fn keeps_zones(before: State, after: State, until: Moment) -> Bool {
+  every moment: Moment {
+    if moment < until { after.zone_at(moment) == before.zone_at(moment) }
+  }
+}
+
+// So today is still today until tonight, and each entry keeps the date on which it was made.
+pub proof fn no_change_moves_a_date(before: State, after: State, tonight: Moment, moment: Moment) {
+  require keeps_zones(before, after, tonight), moment < tonight
+  claim if before.date_at(moment) returns date { after.date_at(moment) == date }
 }
 
 // ## Lemmas

@@ -9,17 +9,28 @@ pub State is saved_state.Stored {
 
   fn rules(before: State, after: State, edit tx: saved_state.Tx) {
     // A new table won't compile until it's listed here.
-    State { time_zone, names, posts, libraries, terms, requirements, decisions } = after
+    State { time_zone, earlier_zones, names, posts, libraries, terms, requirements, decisions } =
+      after
     is_secretary = tx.role >= secretary_rank
     own_library = before.library_directed_by(tx.user_id)
-    today = before.date_at(tx.now)
+    (today, tonight) = (before.date_at(tx.now), before.day_ends(tx.now))
 
+    is_same_calendar = time_zone == before.time_zone and earlier_zones == before.earlier_zones
     kept_calendar = tx.keeps_rule(
       "only the secretary sets the time zone, and once there are terms the date never goes back",
-      time_zone == before.time_zone
-        or (is_secretary and (before.terms.size() == 0 or after.date_at(tx.now) >= today)),
+      is_same_calendar
+        or (is_secretary and (before.terms.size() == 0 or date_in(time_zone, tx.now) >= today)),
     )
     proved require kept_calendar
+
+    kept_today = tx.keeps_rule(
+      "once there are terms, a new time zone takes over when today ends",
+      is_same_calendar
+        or before.terms.size() == 0
+        or earlier_zones
+          == before.earlier_zones + [EarlierZone { name: before.time_zone, until: tonight }],
+    )
+    proved require kept_today
 
     only_own_name = names.all_changes(before.names, (member_id, _, _) => member_id == tx.user_id)
     tx.guard_rule("only the secretary sets someone else's name", only_own_name or is_secretary)
@@ -116,6 +127,7 @@ pub State is saved_state.Stored {
     // promises.stet goes on from this to what staff are told.
     if not tx.skips_proof {
       proved require only_appends(before, after, tx.user_id, today)
+      proved require before.terms.size() == 0 or keeps_zones(before, after, tonight)
     }
   }
 }

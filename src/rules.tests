@@ -78,9 +78,23 @@ test "a director proposes and amends only their own library's terms, and none is
 }
 
 test "only the secretary sets the time zone, and once there are terms the date never goes back" {
-  expect is_allowed("secretary", db => db.time_zone = "Asia/Tokyo")
-  expect not is_allowed("ann", db => db.time_zone = "Asia/Tokyo")
-  expect not is_allowed("secretary", db => db.time_zone = "Pacific/Honolulu")
+  expect is_allowed("secretary", db => db.move_to_zone("Asia/Tokyo", now()))
+  expect not is_allowed("ann", db => db.move_to_zone("Asia/Tokyo", now()))
+  expect not is_allowed("secretary", db => db.move_to_zone("Pacific/Honolulu", now()))
+}
+
+test "once there are terms, a new time zone takes over when today ends" {
+  expect not is_allowed("secretary", db => db.time_zone = "Asia/Tokyo")
+  expect not is_allowed(each("ann", "secretary"), db => db.earlier_zones.push(EarlierZone {
+    name: "Asia/Tokyo",
+    until: now(),
+  }))
+
+  hours_left = each(0, 14, 15, 16)
+  expect is_allowed("secretary", db => {
+    db.earlier_zones.push(EarlierZone { name: "UTC", until: now() + 1h * hours_left })
+    db.time_zone = "Asia/Tokyo"
+  }) == (hours_left == 15)
 }
 
 test "nothing on the record is changed or erased" {

@@ -1,5 +1,6 @@
 // What the server saves. Rows are held in memory, and each change is synced to a log on disk before
 // the reply is sent. rules.stet has the rules that every change has to follow.
+part days
 part promises
 part replay
 part rules
@@ -65,6 +66,7 @@ pub data Decision { library_id: Text, act: Act, starts: Date, note: Note, signed
 // Everyone who is signed in may see all of these rows. Email addresses are kept with the accounts.
 pub type State {
   pub time_zone: Text = "UTC",
+  pub earlier_zones: List<EarlierZone> = [],                                        // oldest first
   pub names: store.Table<Text, Name> = store.Table(),                               // by user id
   pub posts: store.Table<Text, Post, store.InMemory, PostIndexes> = store.Table(),  // by user id
   pub libraries: store.Table<Text, Library, store.InMemory, LibraryIndexes> = store.Table(),
@@ -96,12 +98,3 @@ pub fn State.library_directed_by(self, user_id: Str) -> Text? {
 
   if @posts.get(user_id) is some(post) and post.is_director { post.library_id } else { none }
 }
-
-pub fn State.zone(self) -> Zone { zone_named(@time_zone) }
-
-// The date on the consortium's calendar.
-pub fn State.date_at(self, moment: Moment) -> Date { date_in(@time_zone, moment) }
-
-fn zone_named(name: Str) -> Zone { tzdata.load(name) else panic("only a known zone is saved") }
-
-fn date_in(zone_name: Str, moment: Moment) -> Date { zone_named(zone_name).to_local(moment).date }

@@ -38,7 +38,7 @@ view SettingsScreen() at "/settings" in Shell {
       </combobox.Combobox>
     </label>
     <p class="muted">
-      "Type a city to find its zone. The consortium's day begins at midnight there. It's now {locale.date(@today.date, :full)}, and nothing can be dated earlier."
+      "Type a city to find its zone. The consortium's day begins at midnight there. Once there are terms, a new zone takes over when today ends. It's now {locale.date(@today.date, :full)}, and nothing can be dated earlier."
     </p>
     <footer>
       if locale.zone_name() is some(own) and own != @draft.text() and @zones.has(own) {

@@ -1,0 +1,41 @@
+// Which day a moment falls on, on the consortium's calendar. A new time zone only takes over when
+// today ends, so it can't cut today short, or move an entry to another day.
+part of state
+
+// A time zone that the calendar went by before a moment, which may be later today.
+pub data EarlierZone { name: Text, until: Moment }
+
+pub fn State.date_at(self, moment: Moment) -> Date { date_in(@zone_at(moment), moment) }
+
+fn State.zone_at(self, moment: Moment) -> Text {
+  @earlier_zones.first_where(earlier => moment < earlier.until)?.name else @time_zone
+}
+
+// The first moment of tomorrow.
+pub fn State.day_ends(self, now: Moment) -> Moment {
+  claim now < result
+
+  tomorrow = @date_at(now).plus_days(1) else panic("the year isn't 9999")
+  midnight = zone_named(@time_zone).start_of_day(tomorrow)
+  ends = max(midnight, @earlier_zones.last()?.until else midnight)
+  if ends <= now { panic("no zone's date goes back") }
+  ends
+}
+
+// Until there's a term, nothing has been dated, so the new zone takes over at once.
+pub fn State.move_to_zone(edit self, name: Str, now: Moment) {
+  if @terms.size() > 0 and name != @time_zone {
+    @earlier_zones.push(EarlierZone { name: @time_zone, until: @day_ends(now) })
+  }
+
+  @time_zone = name
+}
+
+// Whether it's still yesterday in that zone, once there's a term that this would matter to.
+pub fn State.would_reopen_a_day(self, zone_name: Str, now: Moment) -> Bool {
+  @terms.size() > 0 and date_in(zone_name, now) < @date_at(now)
+}
+
+fn zone_named(name: Str) -> Zone { tzdata.load(name) else panic("only a known zone is saved") }
+
+fn date_in(zone_name: Str, moment: Moment) -> Date { zone_named(zone_name).to_local(moment).date }
