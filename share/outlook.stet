@@ -72,6 +72,8 @@ pub fn binding_periods(ledger: Ledger, first: Str, second: Str) -> List<Period> 
     result.any(it => it.has(day)) == ledger.binds(first, second, day)
   }
 
+  claim periods.are_apart(result)
+
   periods.where_true(turning_days(ledger), day => ledger.binds(first, second, day))
 }
 
@@ -99,6 +101,38 @@ pub fn Verdict.is_close(self) -> Bool { self is :due(_) | :nearly }
 
 pub fn verdict(ledger: Ledger, first: Str, second: Str, day: Date) -> Verdict {
   claim (result is :binds(_)) == ledger.binds(first, second, day)
+
+  // It binds them throughout the period that's given, and not on the day that this ends.
+  claim if result is :binds(period) {
+    period.has(day)
+      and (every other: Date {
+        if period.has(other) { ledger.binds(first, second, other) }
+      })
+      and (period.ends is not some(ends) or not ledger.binds(first, second, ends))
+  }
+
+  // It's due if it starts to bind them within 90 days, and the date is the first on which it does.
+  claim if result is :due(starts) {
+    day < starts
+      and starts.day_number() - day.day_number() <= 90
+      and ledger.binds(first, second, starts)
+  }
+
+  claim every later: Date {
+    if day < later
+        and later.day_number() - day.day_number() <= 90
+        and ledger.binds(first, second, later) {
+      result is :binds(_) or (result is :due(starts) and starts <= later)
+    }
+  }
+
+  // Otherwise it's close if one of the two has ratified it, and it's at most two short.
+  claim if result is :nearly | :remote {
+    (result is :nearly)
+      == ((ledger.has_ratified(first, day) or ledger.has_ratified(second, day))
+        and ledger.required.on(day) is some(required)
+        and ledger.count(day) + 2 >= required)
+  }
 
   match periods.standing_on(binding_periods(ledger, first, second), day) {
     :within(period) => :binds(period)

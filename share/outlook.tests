@@ -38,13 +38,21 @@ const last_day = 12
 
 type DayNumber = Int where 1 <= it < last_day
 type LibraryNumber = Int where 0 <= it < 4
-type SmallNumber = Int where 2 <= it <= 4
+type SmallNumber = Int where 2 <= it <= 5
 type Entry = decide(LibraryNumber, DayNumber, Bool) | set_number(DayNumber, SmallNumber)
 
-data Cells { has_ratified: [Bool; 4] = [false; 4], required: Int = 99 }
+data Cells { has_ratified: [Bool; 4] = [false; 4], required: Int? = none }
 
 fn Cells.binds_first_two(self) -> Bool {
-  @has_ratified[0] and @has_ratified[1] and @has_ratified.count(it => it) >= @required
+  @has_ratified[0] and @has_ratified[1] and @has_ratified.count(it => it) >= (@required else 99)
+}
+
+// Lets the first two libraries ratify and then others, one at a time, until the term binds the two.
+fn Cells.missing(self) -> Int? {
+  required = try @required
+  var added = @has_ratified[..2].count(it => not it)
+  while @has_ratified.count(it => it) + added < required { added += 1 }
+  added
 }
 
 test "the verdict and its dates match the model" (entries: List<Entry>) {
@@ -65,14 +73,17 @@ test "the verdict and its dates match the model" (entries: List<Entry>) {
   binds = days.map(cells => cells.binds_first_two())
   for n in 0..=last_day {
     found = verdict(ledger, "0", "1", day(n))
+    expect shortfall(ledger, "0", "1", day(n)) == days[n].missing()
     next_change = binds[n..].find(not binds[n]).map(offset => day(n + offset))
     if binds[n] {
       last_without = binds[..n].find_last_where(it => not it) else panic("day 0 has nothing")
       expect found == :binds(Period { starts: day(last_without + 1), ends: next_change })
     } else if next_change is some(starts) {
       expect found == :due(starts)
+    } else if days[n].has_ratified[..2].has(true) and days[n].missing() is some(1 | 2) {
+      expect found == :nearly
     } else {
-      expect found is :nearly | :remote
+      expect found == :remote
     }
   }
 }

@@ -13,8 +13,16 @@ pub spec fn none_between(days: [Date], earlier: Date, later: Date) -> Bool {
   every day in days { day <= earlier or later < day }
 }
 
-// Returns the periods in which `holds` is true, in order and with a gap after each. It has to be
-// false before the first of `turning_days`, and to change only on those.
+// Whether the periods are in order, with a gap after each, and none is empty.
+pub spec fn are_apart(periods: [Period]) -> Bool {
+  (every period in periods { period.has(period.starts) })
+    and every i in 0..periods.size, j in 0..i {
+      periods[j].ends is some(ends) and ends < periods[i].starts
+    }
+}
+
+// Returns the periods in which `holds` is true, which has to be false before the first of
+// `turning_days`, and to change only on those.
 pub fn where_true(turning_days: [Date], holds: pure fn(Date) -> Bool) -> List<Period> {
   proved require every day: Date {
     if holds(day) { turning_days.any(it => it <= day) }
@@ -27,6 +35,7 @@ pub fn where_true(turning_days: [Date], holds: pure fn(Date) -> Bool) -> List<Pe
   }
 
   claim every day: Date { result.any(period => period.has(day)) == holds(day) }
+  claim are_apart(result)
 
   days = turning_days.sorted()
   var found = List<Period>(), open_since: Date? = none
@@ -35,6 +44,12 @@ pub fn where_true(turning_days: [Date], holds: pure fn(Date) -> Bool) -> List<Pe
     invariant if open_since is some(starts) { starts <= days[at - 1] }
     invariant every period in found {
       at > 0 and period.ends is some(ends) and ends <= days[at - 1]
+    }
+
+    invariant are_apart(found)
+    invariant every period in found { period.ends is some(ends) and not holds(ends) }
+    invariant if open_since is some(starts) {
+      holds(starts) and every period in found { period.ends is some(ends) and ends < starts }
     }
 
     invariant every past: Date {
@@ -65,6 +80,7 @@ pub type Standing =
 
 pub fn standing_on(periods: [Period], day: Date) -> Standing {
   claim (result is :within(_)) == periods.any(period => period.has(day))
+  claim if result is :within(period) { periods.has(period) and period.has(day) }
 
   if periods.first_where(period => period.has(day)) is some(period) { return :within(period) }
   if periods.first_where(period => day < period.starts) is some(next) { return :ahead(next.starts) }
