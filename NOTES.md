@@ -7,7 +7,7 @@ The brief is silent on these. Each says what the app does today.
 1. **How much notice does a withdrawal need?** One day. It can take effect tomorrow at the earliest, since a withdrawal dated today would take a term away from loans that were made this morning. A ratification may start today.
 2. **Is the required number one for the consortium, or one for each term?** One for each term. A term binds nobody until the secretary has set its number.
 3. **May the secretary change a number?** Yes, from a date, and never for a day that has passed. Otherwise a new number would backdate a term as surely as a late ratification would.
-4. **What is "close to taking effect"?** A term that doesn't bind the two libraries on the date, but either is already due to within 90 days, or has been ratified by at least one of them and is at most two ratifications away.
+4. **What is "close to taking effect"?** A term that doesn't bind the two libraries on the date, but either is already due to within 90 days, or has been ratified by at least one of them and is at most two ratifications away. For a day that has passed, "due" goes by what had been entered when it ended.
 5. **Whose "today" counts?** The consortium's. The secretary chooses its time zone, which is UTC until then. Once there are terms, a new zone takes over when today ends, since an earlier midnight would take a term away from loans that were made this morning. So a move east shortens tomorrow, and a move west lengthens today.
 6. **May the public look terms up?** No. Everyone is invited by the secretary.
 
@@ -16,7 +16,7 @@ The brief is silent on these. Each says what the app does today.
 Which terms apply:
 
 - A term binds two libraries on a date exactly when both have a ratification in effect that day, and at least the required number of libraries do.
-- Nothing is backdated, so the answer for a day that has passed never changes.
+- Nothing is backdated, so the answer for a day that has passed never changes. A lookup gives it as the record stood when that day ended. What stays fixed is which terms bind the two libraries, which are close, and all that's shown with each of those: its wording, its dates, its number, its count and each library's position. Only two things can differ later: a library's name, and the "other terms" that no library had yet ratified, since those can still be reworded or retracted.
 - A term that binds two libraries this morning still binds them tonight, even if the time zone is changed.
 - Nothing is erased. Every ratification, notice and number stays on the record, with who entered it and when. A new time zone doesn't move an entry to another day.
 - Once any library has ratified a term, its wording never changes and it can't be retracted.

@@ -5,10 +5,20 @@ part of state
 // A time zone that the calendar went by before a moment, which may be later today.
 pub data EarlierZone { name: Text, until: Moment }
 
-pub fn State.date_at(self, moment: Moment) -> Date { date_in(@zone_at(moment), moment) }
+pub fn State.date_at(self, moment: Moment) -> Date {
+  date_in(@zone_at(moment), moment) else panic("only a known zone is saved")
+}
 
 fn State.zone_at(self, moment: Moment) -> Text {
   @earlier_zones.first_where(earlier => moment < earlier.until)?.name else @time_zone
+}
+
+// Whether a moment came before a day ended.
+fn State.is_by_end_of(self, day: Date, moment: Moment) -> Bool {
+  // No zone is a whole day behind UTC, and this saves loading one for each later row.
+  moment < day.start_of_day() + 48h
+    and date_in(@zone_at(moment), moment) is some(date)
+    and date <= day
 }
 
 // The first moment of tomorrow.
@@ -16,7 +26,8 @@ pub fn State.day_ends(self, now: Moment) -> Moment {
   claim now < result
 
   tomorrow = @date_at(now).plus_days(1) else panic("the year isn't 9999")
-  midnight = zone_named(@time_zone).start_of_day(tomorrow)
+  midnight =
+    tzdata.load(@time_zone)?.start_of_day(tomorrow) else panic("only a known zone is saved")
   ends = max(midnight, @earlier_zones.last()?.until else midnight)
   if ends <= now { panic("no zone's date goes back") }
   ends
@@ -33,9 +44,10 @@ pub fn State.move_to_zone(edit self, name: Str, now: Moment) {
 
 // Whether it's still yesterday in that zone, once there's a term that this would matter to.
 pub fn State.would_reopen_a_day(self, zone_name: Str, now: Moment) -> Bool {
-  @terms.size() > 0 and date_in(zone_name, now) < @date_at(now)
+  @terms.size() > 0 and date_in(zone_name, now) is some(there) and there < @date_at(now)
 }
 
-fn zone_named(name: Str) -> Zone { tzdata.load(name) else panic("only a known zone is saved") }
-
-fn date_in(zone_name: Str, moment: Moment) -> Date { zone_named(zone_name).to_local(moment).date }
+// Returns none if there's no such zone.
+fn date_in(zone_name: Str, moment: Moment) -> Date? {
+  tzdata.load(zone_name)?.to_local(moment).date
+}

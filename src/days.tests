@@ -36,6 +36,7 @@ test "however the zone is changed, today lasts as long as was said, and the date
 
     ends = db.day_ends(now)
     expect tonight <= ends and db.date_at(ends - 1ms) == today and today < db.date_at(ends)
+    expect db.is_by_end_of(today, ends - 1ms) and not db.is_by_end_of(today, ends)
     expect seen.all(((moment, date)) => db.date_at(moment) == date and date <= today)
   }
 }
@@ -45,7 +46,7 @@ test "however the zone is changed, today lasts as long as was said, and the date
 test "in no time zone does the date go back, up to 2100" {
   last = (Date.of(2100, 1, 1) else never).start_of_day()
   for name in tzdata.names() {
-    (place, since) = (zone_named(name), day(1).start_of_day())
+    (place, since) = (tzdata.load(name) else never, day(1).start_of_day())
     var at = since
     while place.next_change(at) is some(change) and change < last {
       expect place.to_local(change - 1ms).date <= place.to_local(change).date

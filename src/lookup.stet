@@ -42,7 +42,13 @@ export query between(
   second = try choose(db, second_id, other_than: first.id)
   today = db.date_at(now)
   day = date else today
-  Answer { findings: findings(db, first.id, second.id, day), first, second, date: day, today }
+  Answer {
+    findings: findings(db, first.id, second.id, day, today),
+    first,
+    second,
+    date: day,
+    today,
+  }
 }
 
 fn choose(db: State, id: Text?, other_than: Text?) -> Library? {
@@ -50,22 +56,34 @@ fn choose(db: State, id: Text?, other_than: Text?) -> Library? {
   libraries.all(db).first_where(library => library.id != other_than)
 }
 
-fn findings(db: State, first: Str, second: Str, day: Date) -> List<Finding> {
+fn findings(db: State, first: Str, second: Str, day: Date, today: Date) -> List<Finding> {
   // Every term that's listed as binding does bind them, and none that binds them is left out.
   claim every it in result {
-    (it.verdict is :binds(_)) == db.ledger(it.term.number).binds(first, second, day)
+    if db.ledger(it.term.number) returns ledger {
+      (it.verdict is :binds(_)) == ledger.binds(first, second, day)
+    }
   }
 
   claim every number in db.terms.all().keys() {
-    if db.ledger(number).binds(first, second, day) { result.any(it => it.term.number == number) }
+    if db.ledger(number) returns ledger and ledger.binds(first, second, day) {
+      result.any(it => it.term.number == number)
+    }
   }
 
-  db.terms.all().keys().filter_map(number => finding(db, number, first, second, day))
+  db.terms.all().keys().filter_map(number => finding(db, number, first, second, day, today))
 }
 
 // Returns none for a term that wasn't on the table that day.
-fn finding(db: State, number: Int, first: Str, second: Str, day: Date) -> Finding? {
-  (term, ledger) = (try db.terms.get(number), db.ledger(number))
+fn finding(db: State, number: Int, first: Str, second: Str, day: Date, today: Date) -> Finding? {
+  claim if result is some(found) { found.term.number == number }
+  claim if db.terms.has(number) and db.ledger(number) returns ledger {
+    (result?.verdict is some(:binds(_))) == ledger.binds(first, second, day)
+  }
+
+  term = try db.terms.get(number)
+
+  // What was due on a day that has passed mustn't depend on what has been decided since.
+  ledger = if day < today { db.ledger_at_end_of(number, day) } else { db.ledger(number) }
   verdict = outlook.verdict(ledger, first, second, day)
   if verdict is not :binds(_) and (term.is_retracted or day < db.date_at(term.proposed.at)) {
     return none

@@ -19,6 +19,9 @@ fn add_term(all: Consortium, title: Str, required: Int, ratifiers: [(Member, Int
 
 const forecast_warning = "This date is still to come, so a later decision could change the answer."
 
+const past_notice =
+  "This is how things stood when that day ended. Each term's screen has what came later."
+
 fn binding(tab: BrowserTab) -> List<Text> { tab.texts(css("#binding h3")) }
 
 fn close(tab: BrowserTab) -> List<Text> { tab.texts(css("#close h3")) }
@@ -119,6 +122,32 @@ test "a past day's answer survives withdrawals, new numbers, new libraries and a
     expect binding(tab) == ["Bound"] and close(tab) == ["Short"]
     tab.click("Today")
     expect binding(tab) == ["Short", "Newer"]
+  })
+}
+
+test "what was close on a past day is what was on record by its end" {
+  play(() => {
+    all = found_consortium()
+    ignored = add_term(all, "Ignored", 2, [])
+    dropped = add_term(all, "Dropped", 2, [(all.ashby, 20), (all.brill, 20)])
+    late = add_term(all, "Late", 2, [])
+    wait(38h + 59m)  // It's a minute to midnight on day 2.
+    for member in [all.ashby, all.brill] { member.ratify(late, day(30)) }
+    wait(1m)
+    all.brill.take_back(dropped)
+    wait(24h * 8)
+    for member in [all.ashby, all.brill] { member.ratify(ignored, day(11)) }
+
+    tab = all.ashby.director.open_tab("/?date=2027-03-02")
+    expect close(tab) == ["Dropped", "Late"] and tab.is_visible(past_notice)
+    expect tab.texts(css(".reason")) == [
+      "Takes effect between them on Mar 20, 2027.",
+      "Takes effect between them on Mar 30, 2027.",
+    ]
+    expect close(all.ashby.director.open_tab("/?date=2027-03-01")) == ["Dropped"]
+    expect close(all.ashby.director.open_tab("/?date=2027-03-03")) == ["Late"]
+    tab.click("Today")
+    expect binding(tab) == ["Ignored"] and not tab.is_visible(past_notice)
   })
 }
 

@@ -98,3 +98,51 @@ pub fn State.ledger(self, number: Int) -> Ledger {
 
   replay(rows_of(@requirements, number), rows_of(@decisions, number))
 }
+
+// The ledger as it stood when a day ended, without what has been entered since for later dates.
+pub fn State.ledger_at_end_of(self, number: Int, day: Date) -> Ledger {
+  spec all_numbers = filed_under(@requirements, number)
+  spec all_decisions = filed_under(@decisions, number)
+  claim if @ledger(number) returns whole { agree_on(result, whole, day) }
+
+  numbers = rows_of(@requirements, number).filter(((_, it)) => @knew_of(it.starts, it.signed, day))
+  decisions = rows_of(@decisions, number).filter(((_, it)) => @knew_of(it.starts, it.signed, day))
+  ledger = replay(numbers, decisions)
+  proof filter_keeps_last(
+    all_numbers,
+    ((_, it)) => @knew_of(it.starts, it.signed, day),
+    ((_, it)) => it.starts <= day,
+  )
+  prove every id: Text {
+    is_ratified_by(decisions, id, day) == is_ratified_by(all_decisions, id, day)
+  } by {
+    filter_keeps_last(
+      all_decisions,
+      ((_, it)) => @knew_of(it.starts, it.signed, day),
+      ((_, it)) => it.library_id == id and it.starts <= day,
+    )
+  }
+
+  prove every whole: Ledger {
+    if is_replay_of(whole, all_numbers, all_decisions) { ledger.count(day) == whole.count(day) }
+  } by {
+    count_follows_ratifiers(ledger, whole, day)
+    count_follows_ratifiers(whole, ledger, day)
+  }
+
+  ledger
+}
+
+// Whether a row was on record when a day ended. One that had started by then must have been.
+fn State.knew_of(self, starts: Date, signed: Signature, day: Date) -> Bool {
+  starts <= day or @is_by_end_of(day, signed.at)
+}
+
+proof fn filter_keeps_last<T: Exact>(items: [T], is_kept: fn(T) -> Bool, is_sought: fn(T) -> Bool) {
+  require every item in items { is_kept(item) or not is_sought(item) }
+  claim identical(items.filter(is_kept).last_where(is_sought), items.last_where(is_sought))
+
+  if items.size > 0 {
+    filter_keeps_last(items[..items.size - 1], is_kept, is_sought)
+  }
+}

@@ -19,7 +19,9 @@ pub State is saved_state.Stored {
     kept_calendar = tx.keeps_rule(
       "only the secretary sets the time zone, and once there are terms the date never goes back",
       is_same_calendar
-        or (is_secretary and (before.terms.size() == 0 or date_in(time_zone, tx.now) >= today)),
+        or (is_secretary
+          and (before.terms.size() == 0
+            or (date_in(time_zone, tx.now) is some(there) and today <= there))),
     )
     proved require kept_calendar
 

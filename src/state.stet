@@ -8,7 +8,6 @@ part rules
 import time { Date }
 import tzdata
 import unicode
-import zone { Zone }
 import server/members
 import server/saved_state
 import server/store

@@ -80,6 +80,11 @@ view Findings(answer: Answer) {
         <Icon name={icons.clock}/>
         "This date is still to come, so a later decision could change the answer."
       </small>
+    } else if answer.date < answer.today {
+      <small class="muted">
+        <Icon name={icons.clock}/>
+        "This is how things stood when that day ended. Each term's screen has what came later."
+      </small>
     }
   </div>
   <div class="findings">
