@@ -59,6 +59,15 @@ pub State is saved_state.Stored {
     )
     proved require kept_proposers
 
+    kept_proposals = tx.keeps_rule(
+      "a proposal keeps the name and time of its making, and a retraction is final",
+      terms.all_changes(before.terms, (_, old_row, new_row) => match old_row {
+        none => new_row?.proposed == Signature.of(tx)
+        some(term) => new_row?.proposed == term.proposed and not term.is_retracted
+      }),
+    )
+    proved require kept_proposals
+
     kept_record = tx.keeps_rule(
       "nothing on the record is changed or erased",
       requirements.all_old_rows(before.requirements, _ => false)

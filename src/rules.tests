@@ -77,6 +77,14 @@ test "a director proposes and amends only their own library's terms, and none is
   expect not is_allowed("ann", db => db.terms.remove(1))
 }
 
+test "a proposal keeps the name and time of its making, and a retraction is final" {
+  (number, term) = (each(1, 9), term_by("ashby", "New"))
+  forged = each(signed("bo"), Signature { user_id: "ann", at: now() - 24h })
+  expect is_allowed("ann", db => db.terms.put(number, term))
+  expect not is_allowed("ann", db => db.terms.put(number, Term { ..term, proposed: forged }))
+  expect not is_allowed("ann", db => db.terms.put(3, term_by("ashby", "Free vans")))
+}
+
 test "only the secretary sets the time zone, and once there are terms the date never goes back" {
   expect is_allowed("secretary", db => db.move_to_zone("Asia/Tokyo", now()))
   expect not is_allowed("ann", db => db.move_to_zone("Asia/Tokyo", now()))
