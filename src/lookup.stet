@@ -4,7 +4,7 @@ import server/backend { Now, User }
 import ../share/outlook { Verdict }
 import ../share/periods { Standing }
 import ./libraries { Library }
-import ./state { State }
+import ./state { is_lawful, Signature, State }
 import ./terms { Tally, Term }
 
 // One term, as it stands between two libraries on a date. `pair` is how that date lies among the
@@ -97,5 +97,44 @@ fn finding(db: State, number: Int, first: Str, second: Str, day: Date, today: Da
     pair: periods.standing_on(outlook.binding_periods(ledger, first, second), day),
     first: outlook.standing(ledger, first, day),
     second: outlook.standing(ledger, second, day),
+  }
+}
+
+// A term that binds two libraries on a past day, or is close to it, is shown just the same after
+// any change, and no other term joins those lists.
+pub proof fn past_findings_stand(
+  before: State,
+  after: State,
+  signed: Signature,
+  today: Date,
+  tonight: Moment,
+  number: Int,
+  first: Str,
+  second: Str,
+  day: Date,
+) {
+  require is_lawful(before, after, signed, today, tonight)
+  require before.terms.has(number), before.is_signed_before(tonight), day < today
+  claim if finding(before, number, first, second, day, today) returns was
+      and finding(after, number, first, second, day, today) returns now {
+    identical(now, was)
+      or (was?.verdict is none | some(:remote) and now?.verdict is none | some(:remote))
+  }
+
+  prove before.terms.size() > 0
+
+  state.past_ledgers_stand(before, after, signed, today, tonight, number, day)
+  if before.terms.row(number) is some(term) {
+    state.no_date_moves(before, after, signed, today, tonight, term.proposed.at)
+  }
+
+  if before.ledger_at_end_of(number, day) returns ledger
+      and after.ledger_at_end_of(number, day) returns later {
+    prove identical(ledger, later)
+    if outlook.verdict(ledger, first, second, day) returns verdict and verdict is not :remote {
+      prove any id: Text, other_day: Date { ledger.has_ratified(id, other_day) }
+      prove any place: Int { before.decisions.row((number, place)) is not none }
+      prove identical(after.terms.row(number), before.terms.row(number))
+    }
   }
 }

@@ -1,6 +1,22 @@
 // What the rules add up to, for the people who rely on a term. `State.rules` has every change prove
-// `only_appends` and `keeps_zones`, and the public lemmas here say what follows from those.
+// `is_lawful`, and the public lemmas here and in lookup.stet say what follows from that.
 part of state
+
+// `signed` is who makes the change and when, `today` is that moment's date, and it ends at
+// `tonight`.
+pub spec fn is_lawful(
+  before: State,
+  after: State,
+  signed: Signature,
+  today: Date,
+  tonight: Moment,
+) -> Bool {
+  date_in(before.zone_at(signed.at), signed.at) == today
+    and signed.at < tonight
+    and only_appends(before, after, signed, today)
+    and (before.terms.size() == 0 or keeps_zones(before, after, tonight))
+    and keeps_ratified_terms(before, after)
+}
 
 // Nothing is changed, erased or slipped in, up to and including any row that was there before.
 spec fn grows_at_end<Row: Copy + Owned>(before: Record<Row>, after: Record<Row>) -> Bool {
@@ -11,32 +27,63 @@ spec fn grows_at_end<Row: Copy + Owned>(before: Record<Row>, after: Record<Row>)
   }
 }
 
-// The record only gains rows at its end, with dates that are allowed, and any decision among them
-// is for the library that this user directs.
-spec fn only_appends(before: State, after: State, user_id: Str, today: Date) -> Bool {
+// The record only gains rows at its end, with this signature and with dates that are allowed, and
+// any decision among them is for the library that this user directs.
+spec fn only_appends(before: State, after: State, signed: Signature, today: Date) -> Bool {
   grows_at_end(before.requirements, after.requirements)
     and grows_at_end(before.decisions, after.decisions)
     and (every key: (Int, Int) {
       if before.requirements.row(key) is none and after.requirements.row(key) is some(row) {
-        before.ledger(key.0).may_require(row.starts, row.required, today)
+        row.signed == signed
+          and today <= row.starts
+          and before.ledger(key.0).may_require(row.starts, row.required, today)
       }
     })
     and every key: (Int, Int) {
       if before.decisions.row(key) is none and after.decisions.row(key) is some(row) {
-        may_decide(row.starts, row.act.is_ratified, today)
-          and before.library_directed_by(user_id) == row.library_id
+        row.signed == signed
+          and may_decide(row.starts, row.act.is_ratified, today)
+          and before.library_directed_by(signed.user_id) == row.library_id
       }
     }
 }
 
-pub proof fn every_change_honors_each_term(
+spec fn keeps_zones(before: State, after: State, until: Moment) -> Bool {
+  every moment: Moment {
+    if moment < until { after.zone_at(moment) == before.zone_at(moment) }
+  }
+}
+
+spec fn keeps_ratified_terms(before: State, after: State) -> Bool {
+  every key: (Int, Int) {
+    if before.decisions.row(key) is not none and before.terms.row(key.0) is some(term) {
+      after.terms.row(key.0) == term
+    }
+  }
+}
+
+// Nothing on record was entered later than today, which is so unless the clock has been set back.
+pub spec fn State.is_signed_before(self, tonight: Moment) -> Bool {
+  (every number: Int {
+    if @terms.row(number) is some(term) { term.proposed.at < tonight }
+  })
+    and every key: (Int, Int) {
+      (if @requirements.row(key) is some(row) { row.signed.at < tonight })
+        and if @decisions.row(key) is some(row) { row.signed.at < tonight }
+    }
+}
+
+// ## What follows
+
+pub proof fn each_term_is_honored(
   before: State,
   after: State,
-  user_id: Str,
+  signed: Signature,
   today: Date,
+  tonight: Moment,
   number: Int,
 ) {
-  require only_appends(before, after, user_id, today)
+  require is_lawful(before, after, signed, today, tonight)
   require before.ledger(number) returns _, after.ledger(number) returns _
 
   spec was = before.ledger(number)
@@ -52,7 +99,7 @@ pub proof fn every_change_honors_each_term(
 
   // No library is committed or released, for any day, except by its own director.
   claim every id: Text, day: Date {
-    before.library_directed_by(user_id) == id
+    before.library_directed_by(signed.user_id) == id
       or now.has_ratified(id, day) == was.has_ratified(id, day)
   }
 
@@ -63,7 +110,7 @@ pub proof fn every_change_honors_each_term(
   prove every (_, row) in numbers { was.may_require(row.starts, row.required, today) }
   prove every (_, row) in decisions {
     may_decide(row.starts, row.act.is_ratified, today)
-      and before.library_directed_by(user_id) == row.library_id
+      and before.library_directed_by(signed.user_id) == row.library_id
   }
 
   added_rows_honor(
@@ -77,16 +124,52 @@ pub proof fn every_change_honors_each_term(
   )
 }
 
-spec fn keeps_zones(before: State, after: State, until: Moment) -> Bool {
-  every moment: Moment {
-    if moment < until { after.zone_at(moment) == before.zone_at(moment) }
-  }
+// Today is still today until tonight, and each entry keeps the date on which it was made.
+pub proof fn no_date_moves(
+  before: State,
+  after: State,
+  signed: Signature,
+  today: Date,
+  tonight: Moment,
+  moment: Moment,
+) {
+  require is_lawful(before, after, signed, today, tonight)
+  require before.terms.size() > 0, moment < tonight
+  claim if before.date_at(moment) returns date { after.date_at(moment) == date }
 }
 
-// So today is still today until tonight, and each entry keeps the date on which it was made.
-pub proof fn no_change_moves_a_date(before: State, after: State, tonight: Moment, moment: Moment) {
-  require keeps_zones(before, after, tonight), moment < tonight
-  claim if before.date_at(moment) returns date { after.date_at(moment) == date }
+// What was on record at the end of an earlier day is just what it was.
+pub proof fn past_ledgers_stand(
+  before: State,
+  after: State,
+  signed: Signature,
+  today: Date,
+  tonight: Moment,
+  number: Int,
+  day: Date,
+) {
+  require is_lawful(before, after, signed, today, tonight)
+  require before.terms.size() > 0, before.is_signed_before(tonight), day < today
+  claim if before.ledger_at_end_of(number, day) returns was
+      and after.ledger_at_end_of(number, day) returns now {
+    identical(now, was)
+  }
+
+  old_rows_come_first(before.requirements, after.requirements, number)
+  old_rows_come_first(before.decisions, after.decisions, number)
+  prove not after.is_by_end_of(day, signed.at)
+  filter_ignores_tail(
+    filed_under(before.requirements, number),
+    added(before.requirements, after.requirements, number),
+    ((_, it)) => before.knew_of(it.starts, it.signed, day),
+    ((_, it)) => after.knew_of(it.starts, it.signed, day),
+  )
+  filter_ignores_tail(
+    filed_under(before.decisions, number),
+    added(before.decisions, after.decisions, number),
+    ((_, it)) => before.knew_of(it.starts, it.signed, day),
+    ((_, it)) => after.knew_of(it.starts, it.signed, day),
+  )
 }
 
 // ## Lemmas
@@ -158,4 +241,15 @@ proof fn added_rows_honor(
   prove if was.is_in_force(today) {
     now.required.on(today) is some(required) and required <= was.count(today)
   }
+}
+
+proof fn filter_ignores_tail<T: Exact>(
+  items: [T],
+  tail: [T],
+  was_kept: fn(T) -> Bool,
+  is_kept: fn(T) -> Bool,
+) {
+  require every item in items { is_kept(item) == was_kept(item) }
+  require every item in tail { not is_kept(item) }
+  claim identical((items + tail).filter(is_kept), items.filter(was_kept))
 }

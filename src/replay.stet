@@ -104,6 +104,11 @@ pub fn State.ledger_at_end_of(self, number: Int, day: Date) -> Ledger {
   spec all_numbers = filed_under(@requirements, number)
   spec all_decisions = filed_under(@decisions, number)
   claim if @ledger(number) returns whole { agree_on(result, whole, day) }
+  claim every id: Text, other_day: Date {
+    if result.has_ratified(id, other_day) {
+      any place: Int { @decisions.row((number, place)) is not none }
+    }
+  }
 
   numbers = rows_of(@requirements, number).filter(((_, it)) => @knew_of(it.starts, it.signed, day))
   decisions = rows_of(@decisions, number).filter(((_, it)) => @knew_of(it.starts, it.signed, day))

@@ -137,8 +137,7 @@ pub State is saved_state.Stored {
 
     // promises.stet goes on from this to what staff are told.
     if not tx.skips_proof {
-      proved require only_appends(before, after, tx.user_id, today)
-      proved require before.terms.size() == 0 or keeps_zones(before, after, tonight)
+      proved require is_lawful(before, after, Signature.of(tx), today, tonight)
     }
   }
 }
