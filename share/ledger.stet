@@ -36,6 +36,18 @@ pub fn Ledger.binds(self, first: Str, second: Str, day: Date) -> Bool {
   @has_ratified(first, day) and @has_ratified(second, day) and @is_in_force(day)
 }
 
+// The libraries that the term binds to one another that day, each once.
+pub fn Ledger.parties(self, day: Date) -> List<Text> {
+  claim every first: Text, second: Text {
+    (result.has(first) and result.has(second)) == @binds(first, second, day)
+  }
+
+  claim result.all_distinct(id => id)
+
+  if not @is_in_force(day) { return [] }
+  @ratified.keys().filter(id => @has_ratified(id, day))
+}
+
 // The count doesn't fall while every library that had ratified still has.
 pub proof fn count_follows_ratifiers(before: Ledger, after: Ledger, day: Date) {
   require every id: Text {

@@ -1,5 +1,7 @@
 // Every pair of libraries at a glance.
+import time { Date }
 import server/backend { Now, User }
+import ../share/ledger { Ledger }
 import ./account
 import ./libraries { Library }
 import ./state { State }
@@ -9,23 +11,74 @@ import ./state { State }
 pub data Line { library: Library, director: Text?, shared: Map<Text, Int> }
 
 export query lines(_user: User, db: State, now: Now) -> List<Line> {
-  var lines = libraries.all(db)
-    .map(library => Line { director: director_of(db, library.id), library, shared: Map() })
-  today = db.date_at(now)
-  for number in db.terms.all().keys() {
-    ledger = db.ledger(number)
-    if not ledger.is_in_force(today) { continue }
-
-    parties = ledger.ratified.keys().filter(id => ledger.has_ratified(id, today))
-    for edit line in lines {
-      if not parties.has(line.library.id) { continue }
-      for other in parties {
-        if other != line.library.id { line.shared.get_or_insert(other, 0) += 1 }
-      }
+  // It counts the terms whose ledgers bind the pair, which are the ones that a lookup lists.
+  claim if succeeds and all_ledgers(db) returns ledgers and db.date_at(now) returns today {
+    every line in result, other: Text {
+      other == line.library.id
+        or (line.shared.get(other) else 0)
+          == ledgers.count(it => it.binds(line.library.id, other, today))
     }
   }
 
-  lines
+  lines_for(db, all_ledgers(db), db.date_at(now))
+}
+
+fn all_ledgers(db: State) -> List<Ledger> {
+  claim result.size == db.terms.size()
+  claim every i in 0..result.size { identical(result[i], db.ledger(db.terms.entries()[i].0)) }
+
+  db.terms.all().keys().map(number => db.ledger(number))
+}
+
+fn lines_for(db: State, ledgers: [Ledger], day: Date) -> List<Line> {
+  claim every line in result, other: Text {
+    other == line.library.id
+      or (line.shared.get(other) else 0)
+        == ledgers.count(it => it.binds(line.library.id, other, day))
+  }
+
+  parties_by_term = ledgers.map(ledger => ledger.parties(day))
+  prove every id: Text, other: Text {
+    parties_by_term.count(it => it.has(id) and it.has(other))
+      == ledgers.count(it => it.binds(id, other, day))
+  }
+
+  libraries.all(db).map(library => Line {
+    director: director_of(db, library.id),
+    shared: shared_with(library.id, parties_by_term),
+    library,
+  })
+}
+
+fn shared_with(id: Str, parties_by_term: [List<Text>]) -> Map<Text, Int> {
+  proved require every parties in parties_by_term { parties.all_distinct(it => it) }
+  claim every other: Text {
+    other == id
+      or (result.get(other) else 0) == parties_by_term.count(it => it.has(id) and it.has(other))
+  }
+
+  var shared = Map<Text, Int>()
+  for term, parties in parties_by_term {
+    invariant every other: Text {
+      other == id
+        or (shared.get(other) else 0)
+          == parties_by_term[..term].count(it => it.has(id) and it.has(other))
+    }
+
+    if not parties.has(id) { continue }
+    spec earlier = shared
+    for at, party in parties {
+      invariant every other: Text {
+        other == id
+          or (shared.get(other) else 0)
+            == (earlier.get(other) else 0) + if parties[..at].has(other) { 1 } else { 0 }
+      }
+
+      if party != id { shared.get_or_insert(party, 0) += 1 }
+    }
+  }
+
+  shared
 }
 
 fn director_of(db: State, library_id: Str) -> Text? {
