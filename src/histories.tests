@@ -1,0 +1,251 @@
+// Plays generated histories against the real server, and against a plain model of NOTES.md that
+// keeps a cell for each library on each day. The model calls none of the app's code.
+import calls { Edit }
+import time
+import server/scenarios { wait }
+import ../share/ledger { day }
+import ./calendar
+import ./fixtures { Consortium, found_consortium, Member }
+import ./lookup { Finding }
+import ./main { play }
+import ./overview
+import ./upcoming { Change, Turn }
+
+with scenarios
+
+const names: [Str] = ["Ashby", "Brill", "Corfe"]
+const last_day = 24
+
+type Who = Int where 0 <= it < 3
+type Which = Int where 0 <= it < 2
+type DaysAhead = Int where -1 <= it <= 3
+type SmallNumber = Int where 2 <= it <= 4
+
+// None of these has summer time.
+table Place  | zone_name: Str       | hours_ahead: Int {
+  utc        | "UTC"                | 0
+  kiritimati | "Pacific/Kiritimati" | 14
+  pitcairn   | "Pacific/Pitcairn"   | -8
+}
+
+type Move =
+  | ratify(Which, Who, DaysAhead)
+  | withdraw(Which, Who, DaysAhead)
+  | take_back(Which, Who)
+  | set_number(Which, SmallNumber, DaysAhead)
+  | move_to(Place)
+  | next_day
+
+// ## The model
+
+// One term on one day.
+data Cell { has_ratified: [Bool; 3] = [false; 3], required: Int? = none }
+
+fn Cell.count(self) -> Int { @has_ratified.count(it => it) }
+
+fn Cell.is_in_force(self) -> Bool { @count() >= (@required else 99) }
+
+fn Cell.binds(self, first: Int, second: Int) -> Bool {
+  @has_ratified[first] and @has_ratified[second] and @is_in_force()
+}
+
+data Model {
+  terms: List<List<Cell>> = List.filled(2, List.filled(last_day + 1, Cell {})),
+  today: Int = 1,
+  place: Place = :utc,
+}
+
+// The last day on which a library's position changes, or 0, and what it is from then on.
+fn Model.latest(self, term: Int, who: Int) -> (Int, Bool) {
+  own = @terms[term].map(cell => cell.has_ratified[who])
+  ((own.find_last_where(it => it != own[last_day]) else -1) + 1, own[last_day])
+}
+
+fn Model.set_ratified(edit self, term: Int, who: Int, starts: Int, has_ratified: Bool) {
+  for n in starts..=last_day { @terms[term][n].has_ratified[who] = has_ratified }
+}
+
+// Returns false if the move has to be refused.
+fn Model.apply(edit self, move: Move) -> Bool {
+  match move {
+    :ratify(term, who, ahead) => {
+      (since, has_ratified) = @latest(term, who)
+      if has_ratified or ahead < 0 or (@today < since and @today + ahead <= since) { return false }
+      @set_ratified(term, who, @today + ahead, true)
+    }
+    :withdraw(term, who, ahead) => {
+      (since, has_ratified) = @latest(term, who)
+      if not has_ratified or ahead < 1 or @today + ahead <= since { return false }
+      @set_ratified(term, who, @today + ahead, false)
+    }
+    :take_back(term, who) => {
+      (since, has_ratified) = @latest(term, who)
+      if since <= @today { return false }
+      @set_ratified(term, who, since, not has_ratified)
+    }
+    :set_number(term, required, ahead) => {
+      cell = @terms[term][@today]
+      if ahead < 0 or (ahead == 0 and cell.is_in_force() and cell.count() < required) {
+        return false
+      }
+
+      for n in @today + ahead..=last_day { @terms[term][n].required = required }
+    }
+    :move_to(place) => {
+      if place != @place and time.date(Clock.now() + 1h * place.hours_ahead) < day(@today) {
+        return false
+      }
+
+      @place = place
+    }
+    :next_day => @today += 1
+  }
+
+  true
+}
+
+// What a lookup says of a term, in brief.
+data Gist { verdict: Text, count: Int, required: Int? }
+
+fn Model.look_up(self, first: Int, second: Int, on: Int) -> List<Gist> {
+  @terms.map(cells => {
+    cell = cells[on]
+    is_taken_up = cell.has_ratified[first] or cell.has_ratified[second]
+    verdict: Text = match cells[on..].find_where(it => it.binds(first, second)) {
+      some(0) => "binds"
+      some(ahead) => "due on {day(on + ahead)}"
+      none => if is_taken_up and cell.count() + 2 >= (cell.required else 99) {
+        "nearly"
+      } else {
+        "remote"
+      }
+    }
+
+    Gist { verdict, count: cell.count(), required: cell.required }
+  })
+}
+
+fn Model.coming_up(self) -> List<Turn> {
+  var turns = List<Turn>()
+  for n in @today + 1..=last_day {
+    for term, cells in @terms {
+      changes = changes_between(cells[n - 1], cells[n])
+      if changes.is_empty() { continue }
+      turns.push(Turn { date: day(n), number: term + 1, title: "Term {term + 1}", changes })
+    }
+  }
+
+  turns
+}
+
+fn changes_between(eve: Cell, cell: Cell) -> List<Change> {
+  var changes = List<Change>()
+  for who, name in names {
+    if cell.has_ratified[who] == eve.has_ratified[who] { continue }
+    changes.push(if cell.has_ratified[who] { :joins(name) } else { :withdraws(name) })
+  }
+
+  if cell.required != eve.required { changes.push(:needs(cell.required else never)) }
+  if cell.is_in_force() != eve.is_in_force() {
+    changes.push(if cell.is_in_force() { :comes_into_force } else { :lapses })
+  }
+
+  changes
+}
+
+// ## The server
+
+fn Consortium.member(self, who: Int) -> Member { [@ashby, @brill, @corfe][who] }
+
+fn send(all: Consortium, before: Model, move: Move) {
+  match move {
+    :ratify(term, who, ahead) => all.member(who).ratify(term + 1, day(before.today + ahead))
+    :withdraw(term, who, ahead) => all.member(who).withdraw(term + 1, day(before.today + ahead))
+    :take_back(term, who) => all.member(who).take_back(term + 1)
+    :set_number(term, required, ahead) =>
+      all.set_number(term + 1, required, day(before.today + ahead))
+    :move_to(place) => _ = all.secretary.send(
+      Server.calendar.set_time_zone(Edit.of(before.place.zone_name, place.zone_name))
+    )
+
+    // The half hour keeps the clock away from any zone's midnight.
+    :next_day => wait(all.secretary.send(Server.calendar.today()).time_left + 30m)
+  }
+}
+
+fn findings(all: Consortium, first: Int, second: Int, on: Int) -> List<Finding> {
+  asking = Server.lookup.between(all.member(first).id, all.member(second).id, day(on))
+  all.secretary.send(asking)?.findings else never
+}
+
+fn gist_of(finding: Finding) -> Gist {
+  verdict: Text = match finding.verdict {
+    :binds(_) => "binds"
+    :due(starts) => "due on {starts}"
+    :nearly => "nearly"
+    :remote => "remote"
+  }
+
+  Gist { verdict, count: finding.tally.count, required: finding.tally.required }
+}
+
+fn expect_same_screens(all: Consortium, model: Model) {
+  expect all.secretary.send(Server.calendar.today()).date == day(model.today)
+  for on in model.today + 1..=model.today + 3 {
+    expect findings(all, 0, 1, on).map(gist_of) == model.look_up(0, 1, on)
+  }
+
+  lines = all.secretary.send(Server.overview.lines())
+  for (first, second) in [(0, 1), (1, 2), (2, 0)] {
+    found = findings(all, first, second, model.today)
+    expect found.map(gist_of) == model.look_up(first, second, model.today)
+    binding = found.count(it => it.verdict is :binds(_))
+    expect (lines[first].shared.get(all.member(second).id) else 0) == binding
+    expect (lines[second].shared.get(all.member(first).id) else 0) == binding
+  }
+
+  turns = all.secretary.send(Server.upcoming.list())
+  expect turns.map(with_libraries_by_name) == model.coming_up()
+}
+
+// The server lists the libraries in the order that they first decided, which no rule asks for.
+fn with_libraries_by_name(turn: Turn) -> Turn {
+  changes = turn.changes.sorted_by(change => match change {
+    :joins(name) | :withdraws(name) => names.find(name) else never
+    else => names.size
+  })
+
+  Turn { ..turn, changes }
+}
+
+// After this the first term is in force, and the second is due in three days.
+const opening: [Move] = [
+  :set_number(0, 2, 0), :ratify(0, 0, 0), :ratify(0, 1, 0), :ratify(0, 2, 1),
+  :set_number(1, 2, 1), :ratify(1, 1, 3), :ratify(1, 0, 0),
+]
+
+test "the server accepts just what the model does, and its screens agree with it" (
+  moves: [Move; 14],
+) {
+  set_time_limit(5m)
+  play(() => {
+    all = found_consortium()
+    for number in 1..=2 { _ = all.ashby.propose("Term {number}") }
+
+    // `past` has what a lookup showed at the end of each day, from day 1.
+    var model = Model {}, past = List<List<Finding>>()
+    for at, move in opening + moves {
+      if move is :next_day { past.push(findings(all, 0, 1, model.today)) }
+      before = copy model
+      if model.apply(move) {
+        send(all, before, move)
+      } else {
+        expect send(all, before, move) fails refusal and refusal.kind is :invalid
+      }
+
+      if at < opening.size - 1 { continue }
+      expect_same_screens(all, model)
+      for n, shown in past { expect findings(all, 0, 1, n + 1) == shown }
+    }
+  })
+}
