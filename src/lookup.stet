@@ -37,6 +37,20 @@ export query between(
   second_id: Text?,
   date: Date?,
 ) -> Answer? {
+  // The findings are about the libraries and the date that the answer names, which are the ones
+  // that were asked for.
+  claim if succeeds and result is some(answer) {
+    answer.first.id != answer.second.id
+      and (first_id is none or first_id == answer.first.id)
+      and (second_id is none or second_id == answer.first.id or second_id == answer.second.id)
+      and answer.today == db.date_at(now)
+      and answer.date == (date else answer.today)
+      and identical(
+        answer.findings,
+        findings(db, answer.first.id, answer.second.id, answer.date, answer.today),
+      )
+  }
+
   own_id = db.posts.get(user.id)?.library_id
   first = try choose(db, first_id else own_id, other_than: none)
   second = try choose(db, second_id, other_than: first.id)
