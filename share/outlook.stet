@@ -63,6 +63,7 @@ pub fn standing(ledger: Ledger, library_id: Str, day: Date) -> Standing {
 
 pub fn in_force_periods(ledger: Ledger) -> List<Period> {
   claim every day: Date { result.any(it => it.has(day)) == ledger.is_in_force(day) }
+  claim periods.are_apart(result)
 
   periods.where_true(turning_days(ledger), day => ledger.is_in_force(day))
 }

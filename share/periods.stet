@@ -13,12 +13,26 @@ pub spec fn none_between(days: [Date], earlier: Date, later: Date) -> Bool {
   every day in days { day <= earlier or later < day }
 }
 
+pub spec fn is_eve_of(eve: Date, day: Date) -> Bool { eve.day_number() + 1 == day.day_number() }
+
 // Whether the periods are in order, with a gap after each, and none is empty.
 pub spec fn are_apart(periods: [Period]) -> Bool {
   (every period in periods { period.has(period.starts) })
     and every i in 0..periods.size, j in 0..i {
       periods[j].ends is some(ends) and ends < periods[i].starts
     }
+}
+
+// A period starts on each day that's covered after one that isn't, and ends on the reverse.
+pub proof fn edges_are_turns(periods: [Period], eve: Date, day: Date) {
+  require are_apart(periods), is_eve_of(eve, day)
+
+  spec has_eve = periods.any(it => it.has(eve))
+  spec has_day = periods.any(it => it.has(day))
+  claim periods.any(it => it.starts == day) == (has_day and not has_eve)
+  claim periods.any(it => it.ends == day) == (has_eve and not has_day)
+
+  prove every other: Date { (other <= eve) == (other < day) }
 }
 
 // Returns the periods in which `holds` is true, which has to be false before the first of

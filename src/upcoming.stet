@@ -4,7 +4,7 @@ import time { Date }
 import server/backend { Now, User }
 import ../share/ledger { Ledger }
 import ../share/outlook
-import ../share/periods { Period }
+import ../share/periods { is_eve_of, Period }
 import ./libraries
 import ./state { State }
 
@@ -40,20 +40,56 @@ export query list(_user: User, db: State, now: Now) -> List<Turn> {
 }
 
 fn dated_changes(db: State, ledger: Ledger, today: Date) -> List<(Date, Change)> {
+  // A term is said to start or lapse on just those days on which it does.
+  claim every eve: Date, date: Date {
+    if is_eve_of(eve, date) {
+      result.has((date, :comes_into_force))
+          == (ledger.is_in_force(date) and not ledger.is_in_force(eve))
+        and result.has((date, :lapses))
+          == (ledger.is_in_force(eve) and not ledger.is_in_force(date))
+    }
+  }
+
   var found = List<(Date, Change)>()
   for id, _ in ledger.ratified {
+    invariant every (_, change) in found { change is :joins(_) | :withdraws(_) }
+
     name = libraries.name_of(db, id)
     found += edges(outlook.ratified_periods(ledger, id), :joins(name), :withdraws(name))
   }
 
   for (date, required) in ledger.required.changes_after(today) {
+    invariant every (_, change) in found { change is not :comes_into_force | :lapses }
+
     found.push((date, :needs(required)))
   }
 
-  found + edges(outlook.in_force_periods(ledger), :comes_into_force, :lapses)
+  in_force = outlook.in_force_periods(ledger)
+  prove every eve: Date, date: Date {
+    if is_eve_of(eve, date) {
+      in_force.any(it => it.starts == date)
+          == (ledger.is_in_force(date) and not ledger.is_in_force(eve))
+        and in_force.any(it => it.ends == date)
+          == (ledger.is_in_force(eve) and not ledger.is_in_force(date))
+    }
+  } by {
+    periods.edges_are_turns(in_force, eve, date)
+  }
+
+  found + edges(in_force, :comes_into_force, :lapses)
 }
 
 fn edges(spans: [Period], at_start: Change, at_end: Change) -> List<(Date, Change)> {
+  proved require at_start != at_end
+  claim every (_, change) in result { change == at_start or change == at_end }
+  claim every date: Date {
+    result.has((date, at_start)) == spans.any(it => it.starts == date)
+  }
+
+  claim every date: Date {
+    result.has((date, at_end)) == spans.any(it => it.ends == date)
+  }
+
   spans.map(it => (it.starts, copy at_start))
     + spans.filter_map(it => it.ends.map(ends => (ends, copy at_end)))
 }
