@@ -9,6 +9,8 @@ limits src/main.stet
   may edit ($DATA or data) including $MORE_DATA
   // A change that skipped its proof would be left out of what README.md calls proved.
   nobody may use saved_state.Tx.skip_proof
+  // These give email addresses. src/people is the secretary's, and the others sign people in.
+  only src/people, src/account, src/reset, src/routes may use members.Members.get, members.Members.list, members.Members.by_name, members.Members.any_by_name
 
 // The sites that the page may load from or send to. It checks each address against this as it runs (stet doc NEEDS, Pages).
 limits site
