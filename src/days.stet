@@ -15,10 +15,10 @@ fn State.zone_at(self, moment: Moment) -> Text {
 
 // Whether a moment came before a day ended.
 fn State.is_by_end_of(self, day: Date, moment: Moment) -> Bool {
-  // No zone is a whole day behind UTC, and this saves loading one for each later row.
-  moment < day.start_of_day() + 48h
-    and date_in(@zone_at(moment), moment) is some(date)
-    and date <= day
+  // No zone is a whole day from UTC, so only a moment near that day needs its zone to be loaded.
+  if moment < day.start_of_day() { return true }
+  if moment >= day.start_of_day() + 48h { return false }
+  date_in(@zone_at(moment), moment) is some(date) and date <= day
 }
 
 // The first moment of tomorrow.
@@ -49,5 +49,7 @@ pub fn State.would_reopen_a_day(self, zone_name: Str, now: Moment) -> Bool {
 
 // Returns none if there's no such zone.
 fn date_in(zone_name: Str, moment: Moment) -> Date? {
-  tzdata.load(zone_name)?.to_local(moment).date
+  date = try tzdata.load(zone_name)?.to_local(moment).date
+  if moment + 24h < date.start_of_day() { panic("no zone is a whole day ahead of UTC") }
+  date
 }
