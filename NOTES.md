@@ -10,13 +10,14 @@ The brief is silent on these. Each says what the app does today.
 4. **What is "close to taking effect"?** A term that doesn't bind the two libraries on the date, but either is already due to within 90 days, or has been ratified by at least one of them and is at most two ratifications away. For a day that has passed, "due" goes by what had been entered when it ended.
 5. **Whose "today" counts?** The consortium's. The secretary chooses its time zone, which is UTC until then. Once there are terms, a new zone takes over when today ends, since an earlier midnight would take a term away from loans that were made this morning. So a move east shortens tomorrow, and a move west lengthens today.
 6. **May the public look terms up?** No. Everyone is invited by the secretary.
+7. **Should a lookup for a past day mention what happened afterward?** No. It answers as the record stood when that day ended, so it doesn't say that a term has since stopped or started. The term's own screen does.
 
 ## Rules that must always hold
 
 Which terms apply:
 
 - A term binds two libraries on a date exactly when both have a ratification in effect that day, and at least the required number of libraries do.
-- Nothing is backdated, so the answer for a day that has passed never changes. A lookup gives it as the record stood when that day ended. What stays fixed is which terms bind the two libraries, which are close, and all that's shown with each of those: its wording, its dates, its number, its count and each library's position. Only two things can differ later: a library's name, and the "other terms" that no library had yet ratified, since those can still be reworded or retracted.
+- Nothing is backdated, so the answer for a day that has passed never changes. That fixes which terms bind the two libraries, which are close, and all that a lookup shows with each of those: its wording, its dates, its number, its count and each library's position. Only two things can differ later. A library can be renamed, and among the "other terms", one that no library has ever ratified can be reworded or retracted.
 - A term that binds two libraries this morning still binds them tonight, even if the time zone is changed.
 - Nothing is erased. Every ratification, notice and number stays on the record, with who entered it and when. A new time zone doesn't move an entry to another day.
 - Once any library has ratified a term, its wording never changes and it can't be retracted.
@@ -39,7 +40,7 @@ Who may do what:
 
 - A ratification is in effect from its starting date. A withdrawal's date is the first day on which it no longer is.
 - If withdrawals take a term below its number, it stops for every library, and it comes back if the number is met again.
-- A library that has withdrawn may ratify again, from a later date.
+- A library that has withdrawn may ratify again from today. While its notice is still to take effect, the new date has to be after the notice's.
 - A director may take back their library's latest ratification or notice until its date comes.
 - A number is at least 2. It may apply from today, unless it would stop a term that is in force today. A new number replaces any that was scheduled for its date or later.
 - A decision is refused if the wording, the number or the library's own position has changed since the screen showed it.

@@ -17,25 +17,44 @@ Open http://127.0.0.1:8081 and sign in with those, as the secretary. Choose the 
 Proved for every mutation, and checked again on every save (src/rules.stet):
 
 - Only a library's director records its ratifications and withdrawals, or proposes and amends its terms.
-- No ratification, withdrawal or number is dated before today, no withdrawal is dated today, and none is ever changed or erased.
-- A term's wording never changes once a library has ratified it, and a retracted term isn't ratified.
+- No ratification, withdrawal or number is dated before today, and no withdrawal is dated today. Each goes at the end of its term's record, and none is ever changed or erased.
+- A term's wording never changes once a library has ratified it. A proposal keeps the name and time of its making. A retraction is final, and a retracted term isn't ratified.
 - Only the secretary sets numbers, names libraries, sets the time zone or attaches someone to a library, and they never attach themselves.
 
-Proved about a term's *ledger*, which is its record replayed (share/ and src/lookup.stet):
+Proved to follow from that, for every saved change (src/promises.stet, and the end of src/lookup.stet):
 
-- The server lists a term as binding two libraries exactly when both have a ratification in effect that day and the number is met.
-- An entry with a date that those rules allow changes no answer for an earlier day, and takes away no term that binds today.
-- One library's decision never changes whether another's ratification is in effect.
+- Each earlier day keeps its number and its ratifications, and so the same terms bound the same libraries.
+- A lookup for an earlier day shows each binding or close term just as it did, and no term joins those lists. This is proved for the terms that existed before the change, and supposes that the clock hasn't been set back to a day before something was entered. A term that the change itself proposes is only tested.
+- A term that binds two libraries today still does. Once there are terms, no moment before today's end gets another date, even if the time zone is changed. Working out when today ends is only tested.
+- No library's ratification starts or stops, for any day, except by its own director's change.
+
+Proved about the answers (src/replay.stet, share/ and the queries):
+
+- A term's *ledger* says what its saved rows say. On each day, its number and each library's position are those of the last row that had started. So a library counts as having ratified only through a row of its own.
+- A lookup is about two different libraries and a date, which are the ones that were asked for. It lists a term as binding exactly when both have a ratification in effect that day and the number is met.
+- Given a ledger, a term is close exactly as NOTES.md defines it, and the date on which it's due is the first on which it binds. Choosing the rows that a past day's "due" goes by, and leaving out proposals that were retracted or not yet made, are only tested.
+- Each count in the grid is the number of terms that bind that pair today.
+- "Coming up" finds exactly the days on which a term comes into force or lapses. Sorting those into its list, and its lines about libraries and numbers, are only tested.
 - The periods behind the timeline cover exactly the right days.
 
-Only tested: replaying the saved record into a ledger, and which way each kind of entry counts; working out today's date, and the libraries and date that a lookup is about; which terms count as close, and how many ratifications they lack; that a permitted decision is accepted, and a stale one refused; that a library has one director; signing in, who is a secretary, and who may see what; and everything that the page shows.
+The proofs are about calls that return, and take the store's word for its tables. They cover this build's changes, and not rows that another release saved. They end at the values that the server sends.
+
+Checked, but not proved: on every save, that a library has one director, that no two libraries share a name, and that only the secretary sets someone else's name. When it's built, that only the people and sign-in modules look up an account, and that no change skips its proof (package.stet).
+
+Only tested:
+
+- That a permitted decision or number is accepted. src/histories.tests plays generated histories against the real server and a plain model of NOTES.md, and compares what's accepted, the lookup, the grid and "Coming up" after every move.
+- Working out a moment's date from the time zone, and that the date never goes back (src/days.tests).
+- How many ratifications a term lacks, and that a stale decision is refused.
+- Signing in, who is a secretary, who may see what, and that no reply gives away an email address (src/access.tests).
+- Everything that the page shows.
 
 Not guarded against: a wrong clock on the server, which decides what today is, and a secretary who invites a second address of their own as a director. The record shows the name under which each entry was made.
 
 ## Finding your way
 
 - share/ has the rule itself, as plain functions that the server and the page both use. Start at share/ledger.stet.
-- src/ is the server. state.stet has the saved data, rules.stet what every change must obey, and access.stet who may do what. No table is private, since everyone who is signed in may see every row.
+- src/ is the server. state.stet has the saved data, replay.stet how it becomes a ledger, days.stet the calendar, rules.stet what every change must obey, promises.stet what follows from that, and access.stet who may do what. No table is private, since everyone who is signed in may see every row.
 - site/ is the page, which starts in site/src/app.stet. It uses Stet's data table, dialogs, menus, toasts, tooltips and combobox. Libraries are chosen with a plain select and not the combobox, since the list is short. The timeline is drawn by hand, since there's no part for charts.
 
 ## Putting it online
