@@ -73,6 +73,16 @@ test "staff see what binds their library and another, what's close, and why" {
   })
 }
 
+test "a term is close while the ratifications that it has are still to start" {
+  play(() => {
+    all = found_consortium()
+    _ = add_term(all, "Next week", 3, [(all.ashby, 10), (all.brill, 10)])
+    _ = add_term(all, "In 90 days", 3, [(all.ashby, 91), (all.brill, 91)])
+    _ = add_term(all, "In 91 days", 3, [(all.ashby, 92), (all.brill, 92)])
+    expect close(all.ashby.director.open_tab("/")) == ["Next week", "In 90 days"]
+  })
+}
+
 test "a close term's figures are those of the chosen date" {
   play(() => {
     all = found_consortium()
