@@ -127,12 +127,16 @@ pub fn verdict(ledger: Ledger, first: Str, second: Str, day: Date) -> Verdict {
     }
   }
 
-  // Otherwise it's close if one of the two has ratified it, and it's at most two short.
+  // Otherwise it's close if, that day or within 90 days, one of the two has a ratification in
+  // effect and it's at most two short.
   claim if result is :nearly | :remote {
-    (result is :nearly)
-      == ((ledger.has_ratified(first, day) or ledger.has_ratified(second, day))
-        and ledger.required.on(day) is some(required)
-        and ledger.count(day) + 2 >= required)
+    (result is :nearly) == any later: Date {
+      day <= later
+        and later.day_number() - day.day_number() <= 90
+        and (ledger.has_ratified(first, later) or ledger.has_ratified(second, later))
+        and ledger.required.on(later) is some(required)
+        and ledger.count(later) + 2 >= required
+    }
   }
 
   match periods.standing_on(binding_periods(ledger, first, second), day) {

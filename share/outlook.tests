@@ -80,7 +80,7 @@ test "the verdict and its dates match the model" (entries: List<Entry>) {
       expect found == :binds(Period { starts: day(last_without + 1), ends: next_change })
     } else if next_change is some(starts) {
       expect found == :due(starts)
-    } else if days[n].has_ratified[..2].has(true) and days[n].missing() is some(1 | 2) {
+    } else if days[n..].any(it => it.has_ratified[..2].has(true) and it.missing() is some(1 | 2)) {
       expect found == :nearly
     } else {
       expect found == :remote

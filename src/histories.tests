@@ -49,6 +49,10 @@ fn Cell.binds(self, first: Int, second: Int) -> Bool {
   @has_ratified[first] and @has_ratified[second] and @is_in_force()
 }
 
+fn Cell.nearly_binds(self, first: Int, second: Int) -> Bool {
+  (@has_ratified[first] or @has_ratified[second]) and @count() + 2 >= (@required else 99)
+}
+
 data Model {
   terms: List<List<Cell>> = List.filled(2, List.filled(last_day + 1, Cell {})),
   today: Int = 1,
@@ -110,11 +114,10 @@ data Gist { verdict: Text, count: Int, required: Int? }
 fn Model.look_up(self, first: Int, second: Int, on: Int) -> List<Gist> {
   @terms.map(cells => {
     cell = cells[on]
-    is_taken_up = cell.has_ratified[first] or cell.has_ratified[second]
     verdict: Text = match cells[on..].find_where(it => it.binds(first, second)) {
       some(0) => "binds"
       some(ahead) => "due on {day(on + ahead)}"
-      none => if is_taken_up and cell.count() + 2 >= (cell.required else 99) {
+      none => if cells[on..].any(it => it.nearly_binds(first, second)) {
         "nearly"
       } else {
         "remote"
