@@ -7,7 +7,7 @@ The brief is silent on these. Each says what the app does today.
 1. **How much notice does a withdrawal need?** One day. It can take effect tomorrow at the earliest, since a withdrawal dated today would take a term away from loans that were made this morning. A ratification may start today.
 2. **Is the required number one for the consortium, or one for each term?** One for each term. A term binds nobody until the secretary has set its number.
 3. **May the secretary change a number?** Yes, from a date, and never for a day that has passed. Otherwise a new number would backdate a term as surely as a late ratification would.
-4. **What is "close to taking effect"?** A term that doesn't bind the two libraries on the date, but either is already due to within 90 days, or has been ratified by at least one of them and is at most two ratifications away. For a day that has passed, "due" goes by what had been entered when it ended.
+4. **What is "close to taking effect"?** A term that doesn't bind the two libraries on the date, but either is already due to within 90 days, or on some day in that time is at most two ratifications away and has one in effect from at least one of them. So a ratification that starts next week counts. For a day that has passed, this goes by what had been entered when it ended.
 5. **Whose "today" counts?** The consortium's. The secretary chooses its time zone, which is UTC until then. Once there are terms, a new zone takes over when today ends, since an earlier midnight would take a term away from loans that were made this morning. So a move east shortens tomorrow, and a move west lengthens today.
 6. **May the public look terms up?** No. Everyone is invited by the secretary.
 7. **Should a lookup for a past day mention what happened afterward?** No. It answers as the record stood when that day ended, so it doesn't say that a term has since stopped or started. The term's own screen does.

@@ -32,7 +32,7 @@ Proved about the answers (src/replay.stet, share/ and the queries):
 
 - A term's *ledger* says what its saved rows say. On each day, its number and each library's position are those of the last row that had started. So a library counts as having ratified only through a row of its own.
 - A lookup is about the libraries and the date that were asked for, except that one library named twice is paired with another. It lists a term as binding exactly when both have a ratification in effect that day and the number is met.
-- Given a ledger, a term is close exactly as NOTES.md defines it, and the date on which it's due is the first on which it binds. Choosing the rows that a past day's "due" goes by, and leaving out proposals that were retracted or not yet made, are only tested.
+- Given a ledger, a term is close exactly as NOTES.md defines it, and the date on which it's due is the first on which it binds. Choosing the rows that a past day's close terms go by, and leaving out proposals that were retracted or not yet made, are only tested.
 - Each count in the grid is the number of terms that bind that pair today.
 - "Coming up" finds exactly the days on which a term comes into force or lapses. Sorting those into its list, and its lines about libraries and numbers, are only tested.
 - The periods behind the timeline cover exactly the right days.

@@ -14,7 +14,7 @@ pub fn turning_days(ledger: Ledger) -> List<Date> {
   }
 
   claim every day: Date {
-    if ledger.is_in_force(day) { result.any(it => it <= day) }
+    if ledger.required.on(day) is not none { result.any(it => it <= day) }
   }
 
   days = ledger.required.turning_days() + ledger.ratified.values().flat_map(it => it.turning_days())
@@ -30,9 +30,11 @@ pub fn turning_days(ledger: Ledger) -> List<Date> {
 }
 
 spec fn is_same_on(ledger: Ledger, earlier: Date, later: Date) -> Bool {
-  ledger.is_in_force(earlier) == ledger.is_in_force(later) and every id: Text {
-    ledger.has_ratified(id, earlier) == ledger.has_ratified(id, later)
-  }
+  ledger.required.on(earlier) == ledger.required.on(later)
+    and ledger.count(earlier) == ledger.count(later)
+    and every id: Text {
+      ledger.has_ratified(id, earlier) == ledger.has_ratified(id, later)
+    }
 }
 
 proof fn steady_between_steps(ledger: Ledger, earlier: Date, later: Date) {
@@ -141,9 +143,21 @@ pub fn verdict(ledger: Ledger, first: Str, second: Str, day: Date) -> Verdict {
 
   match periods.standing_on(binding_periods(ledger, first, second), day) {
     :within(period) => :binds(period)
-    :ahead(starts) if starts.day_number() - day.day_number() <= close_days => :due(starts)
-    else => if is_nearly_there(ledger, first, second, day) { :nearly } else { :remote }
+    :ahead(starts) if is_soon(starts, day) => :due(starts)
+    else => if is_nearly_there_soon(ledger, first, second, day) { :nearly } else { :remote }
   }
+}
+
+fn is_soon(later: Date, day: Date) -> Bool { later.day_number() - day.day_number() <= close_days }
+
+// Boards often agree on one starting date, so most of a term's ratifications may be still to start.
+fn is_nearly_there_soon(ledger: Ledger, first: Str, second: Str, day: Date) -> Bool {
+  claim result == any later: Date {
+    day <= later and is_soon(later, day) and is_nearly_there(ledger, first, second, later)
+  }
+
+  spans = periods.where_true(turning_days(ledger), it => is_nearly_there(ledger, first, second, it))
+  spans.any(span => span.has(day) or (day < span.starts and is_soon(span.starts, day)))
 }
 
 // A term that neither library has taken up isn't close for them, however popular it is.

@@ -17,7 +17,13 @@ test "a term runs without a break if one library starts on the day that another 
 test "a term is due from 90 days before it starts" {
   ledger = sample_ledger()
   expect verdict(ledger, "a", "b", day(-80)) == :due(day(10))
-  expect verdict(ledger, "a", "b", day(-81)) == :remote
+  expect verdict(ledger, "a", "b", day(-81)) == :nearly
+}
+
+test "a term is nearly there from 90 days before it's two short" {
+  ledger = sample_ledger()
+  expect verdict(ledger, "a", "b", day(-89)) == :nearly
+  expect verdict(ledger, "a", "b", day(-90)) == :remote
 }
 
 test "a term is nearly there if one of the two has ratified it, and at most two more are needed" {

@@ -155,7 +155,12 @@ test "what was close on a past day is what was on record by its end" {
       "Takes effect between them on Mar 30, 2027.",
     ]
     expect close(all.ashby.director.open_tab("/?date=2027-03-01")) == ["Dropped"]
-    expect close(all.ashby.director.open_tab("/?date=2027-03-03")) == ["Late"]
+
+    // Without Brill, the dropped term is no longer due, and is one ratification short.
+    next_day = all.ashby.director.open_tab("/?date=2027-03-03")
+    expect close(next_day) == ["Late", "Dropped"]
+    expect next_day.texts(css(".reason"))[1].starts_with("Needs ")
+
     tab.click("Today")
     expect binding(tab) == ["Ignored"] and not tab.is_visible(past_notice)
   })
