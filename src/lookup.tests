@@ -83,6 +83,24 @@ test "a term is close while the ratifications that it has are still to start" {
   })
 }
 
+test "what a term still needs leaves out the ratifications that it already has" {
+  play(() => {
+    all = found_consortium()
+    _ = add_term(all, "Both have", 3, [(all.ashby, 10), (all.brill, 10)])
+    _ = add_term(all, "Brill has", 4, [(all.ashby, 1), (all.brill, 5), (all.corfe, 1)])
+    _ = add_term(all, "Far off", 3, [(all.ashby, 200)])
+
+    tab = all.ashby.director.open_tab("/")
+    expect tab.texts(css(".reason")) == [
+      "To take effect on Mar 10, 2027, it needs 1 more ratification, from elsewhere in the consortium.",
+      "To take effect on Mar 5, 2027, it needs 1 more ratification, from elsewhere in the consortium.",
+    ]
+    tab.click("1 other term doesn't apply")
+    expect tab.texts(css("#others small"))
+      == ["To take effect on Sep 16, 2027, it needs 2 more ratifications, including from Brill."]
+  })
+}
+
 test "a close term's figures are those of the chosen date" {
   play(() => {
     all = found_consortium()
