@@ -53,6 +53,14 @@ fn Cell.nearly_binds(self, first: Int, second: Int) -> Bool {
   (@has_ratified[first] or @has_ratified[second]) and @count() + 2 >= (@required else 99)
 }
 
+// Lets the two libraries ratify and then others, one at a time, until the term binds the two.
+fn Cell.missing(self, first: Int, second: Int) -> Int? {
+  required = try @required
+  var added = [first, second].count(who => not @has_ratified[who])
+  while @count() + added < required { added += 1 }
+  added
+}
+
 data Model {
   terms: List<List<Cell>> = List.filled(2, List.filled(last_day + 1, Cell {})),
   today: Int = 1,
@@ -109,7 +117,7 @@ fn Model.apply(edit self, move: Move) -> Bool {
 }
 
 // What a lookup says of a term, in brief.
-data Gist { verdict: Text, count: Int, required: Int? }
+data Gist { verdict: Text, count: Int, required: Int?, missing: Int? }
 
 fn Model.look_up(self, first: Int, second: Int, on: Int) -> List<Gist> {
   @terms.map(cells => {
@@ -124,7 +132,8 @@ fn Model.look_up(self, first: Int, second: Int, on: Int) -> List<Gist> {
       }
     }
 
-    Gist { verdict, count: cell.count(), required: cell.required }
+    missing = cells[on..].filter_map(it => it.missing(first, second)).min()
+    Gist { verdict, count: cell.count(), required: cell.required, missing }
   })
 }
 
@@ -189,7 +198,12 @@ fn gist_of(finding: Finding) -> Gist {
     :remote => "remote"
   }
 
-  Gist { verdict, count: finding.tally.count, required: finding.tally.required }
+  Gist {
+    verdict,
+    count: finding.tally.count,
+    required: finding.tally.required,
+    missing: finding.shortfall,
+  }
 }
 
 fn expect_same_screens(all: Consortium, model: Model) {
