@@ -46,6 +46,7 @@ Who may do what:
 - A decision is refused if the wording, the number or the library's own position has changed since the screen showed it.
 - A retracted proposal stays on the record, and can't be ratified.
 - A ratification fixes a term's wording as soon as it's entered, even if it's later taken back.
+- What a term still needs is counted on the day, from the chosen date on, that it lacks fewest ratifications. The lookup names that day if it's a later one.
 - A lookup leaves out retracted proposals, and those that hadn't been made by its date. An answer for a future date goes by what's on record now, and says that it may change.
 - Libraries are never removed, and no two have the same name. One that leaves withdraws from its terms.
 - A library's decisions stand when its director changes.

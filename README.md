@@ -33,6 +33,7 @@ Proved about the answers (src/replay.stet, share/ and the queries):
 - A term's *ledger* says what its saved rows say. On each day, its number and each library's position are those of the last row that had started. So a library counts as having ratified only through a row of its own.
 - A lookup is about the libraries and the date that were asked for, except that one library named twice is paired with another. It lists a term as binding exactly when both have a ratification in effect that day and the number is met.
 - Given a ledger, a term is close exactly as NOTES.md defines it, and the date on which it's due is the first on which it binds. Choosing the rows that a past day's close terms go by, and leaving out proposals that were retracted or not yet made, are only tested.
+- Given a ledger, no day from the chosen date on lacks fewer ratifications than a term is said to need. Counting what one day lacks is only tested.
 - Each count in the grid is the number of terms that bind that pair today.
 - "Coming up" finds exactly the days on which a term comes into force or lapses. Sorting those into its list, and its lines about libraries and numbers, are only tested.
 - The periods behind the timeline cover exactly the right days.
@@ -45,7 +46,7 @@ Only tested:
 
 - That a permitted decision or number is accepted. src/histories.tests plays generated histories against the real server and a plain model of NOTES.md, and compares what's accepted, the lookup, the grid and "Coming up" after every move.
 - Working out a moment's date from the time zone, and that the date never goes back (src/days.tests).
-- How many ratifications a term lacks, and that a stale decision is refused.
+- That a stale decision is refused.
 - Signing in, who is a secretary, who may see what, and that no reply gives away an email address (src/access.tests).
 - Everything that the page shows.
 

@@ -91,6 +91,50 @@ pub fn shortfall(ledger: Ledger, first: Str, second: Str, day: Date) -> Int? {
   max(own, required - ledger.count(day))
 }
 
+// What a term lacks to bind two libraries on `date`: how many ratifications, and whether each one's
+// own is among them.
+pub data Gap { date: Date, missing: Int, lacks_first: Bool, lacks_second: Bool }
+
+// The gap on the first day, from this one on, that it's at its smallest. So it doesn't ask for a
+// ratification that's only waiting for its date. It's none if the term has no number from then on.
+pub fn smallest_gap(ledger: Ledger, first: Str, second: Str, day: Date) -> Gap? {
+  claim if result is some(gap) {
+    day <= gap.date
+      and shortfall(ledger, first, second, gap.date) == gap.missing
+      and gap.lacks_first != ledger.has_ratified(first, gap.date)
+      and gap.lacks_second != ledger.has_ratified(second, gap.date)
+  }
+
+  claim every later: Date {
+    if day <= later and shortfall(ledger, first, second, later) is some(missing) {
+      result is some(gap) and gap.missing <= missing
+    }
+  }
+
+  turns = turning_days(ledger)
+  days = [day] + turns.filter(it => day < it).sorted()
+
+  // Each later day is like the last of these that comes before it.
+  prove every later: Date {
+    if day <= later { days.any(date => is_same_on(ledger, date, later)) }
+  } by {
+    if days.filter(it => it <= later).max() is some(latest) {
+      prove none_between(turns, latest, later)
+    }
+  }
+
+  days.filter_map(date => gap_on(ledger, first, second, date)).min_by(gap => gap.missing)
+}
+
+fn gap_on(ledger: Ledger, first: Str, second: Str, date: Date) -> Gap? {
+  Gap {
+    date,
+    missing: try shortfall(ledger, first, second, date),
+    lacks_first: not ledger.has_ratified(first, date),
+    lacks_second: not ledger.has_ratified(second, date),
+  }
+}
+
 pub const close_days = 90
 pub const close_shortfall = 2
 

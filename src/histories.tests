@@ -202,7 +202,7 @@ fn gist_of(finding: Finding) -> Gist {
     verdict,
     count: finding.tally.count,
     required: finding.tally.required,
-    missing: finding.shortfall,
+    missing: finding.gap?.missing,
   }
 }
 

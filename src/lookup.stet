@@ -1,7 +1,7 @@
 // Which terms bind two libraries on a date, and which are close to it.
 import time { Date }
 import server/backend { Now, User }
-import ../share/outlook { Verdict }
+import ../share/outlook { Gap, Verdict }
 import ../share/periods { Standing }
 import ./libraries { Library }
 import ./state { is_lawful, Signature, State }
@@ -13,7 +13,7 @@ pub data Finding {
   term: Term,
   verdict: Verdict,
   tally: Tally,
-  shortfall: Int?,
+  gap: Gap?,
   pair: Standing,
   first: Standing,
   second: Standing,
@@ -107,7 +107,7 @@ fn finding(db: State, number: Int, first: Str, second: Str, day: Date, today: Da
     term: terms.shown(number, term),
     verdict,
     tally: terms.tally(ledger, day),
-    shortfall: outlook.shortfall(ledger, first, second, day),
+    gap: outlook.smallest_gap(ledger, first, second, day),
     pair: periods.standing_on(outlook.binding_periods(ledger, first, second), day),
     first: outlook.standing(ledger, first, day),
     second: outlook.standing(ledger, second, day),

@@ -177,7 +177,8 @@ test "what was close on a past day is what was on record by its end" {
     // Without Brill, the dropped term is no longer due, and is one ratification short.
     next_day = all.ashby.director.open_tab("/?date=2027-03-03")
     expect close(next_day) == ["Late", "Dropped"]
-    expect next_day.texts(css(".reason"))[1].starts_with("Needs ")
+    expect next_day.texts(css(".reason"))[1]
+      == "To take effect on Mar 20, 2027, it needs 1 more ratification, from Brill."
 
     tab.click("Today")
     expect binding(tab) == ["Ignored"] and not tab.is_visible(past_notice)

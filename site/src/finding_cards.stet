@@ -63,13 +63,19 @@ fn reason(finding: Finding, answer: Answer) -> Text {
 }
 
 fn what_is_missing(finding: Finding, answer: Answer) -> Text {
-  shortfall = finding.shortfall else return "It has no number for this date."
+  gap = finding.gap else return "It has no number for this date."
   var absent = List<Text>()
-  if finding.first is not :within(_) { absent.push(answer.first.name) }
-  if finding.second is not :within(_) { absent.push(answer.second.name) }
+  if gap.lacks_first { absent.push(answer.first.name) }
+  if gap.lacks_second { absent.push(answer.second.name) }
 
-  needs: Text = "Needs {shortfall.with_noun("more ratification", "more ratifications")}"
+  lead: Text = if gap.date == answer.date {
+    "Needs"
+  } else {
+    "To take effect on {locale.date(gap.date)}, it needs"
+  }
+
+  needs: Text = "{lead} {gap.missing.with_noun("more ratification", "more ratifications")}"
   if absent.is_empty() { return "{needs}, from elsewhere in the consortium." }
-  if absent.size == shortfall { return "{needs}, from {locale.list(absent)}." }
+  if absent.size == gap.missing { return "{needs}, from {locale.list(absent)}." }
   "{needs}, including from {locale.list(absent)}."
 }

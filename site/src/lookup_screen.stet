@@ -70,7 +70,7 @@ view Findings(answer: Answer) {
   live binding = answer.findings.filter(it => it.verdict is :binds(_))
   live close = answer.findings
     .filter(it => it.verdict.is_close())
-    .sorted_by(it => (it.verdict is :nearly, it.shortfall else 0))
+    .sorted_by(it => (it.verdict is :nearly, it.gap?.missing else 0))
   live others = answer.findings.filter(it => it.verdict is :remote)
 
   <div class="verdict">
