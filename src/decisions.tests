@@ -83,6 +83,27 @@ test "a decision can be taken back until its date comes" {
   })
 }
 
+test "a director can ratify or withdraw from a term 20 times in a day, and still take those back" {
+  play(() => {
+    all = found_consortium()
+    (ashby, term) = (all.ashby, all.ashby.propose("Summer loans"))
+    for year in 1..=10 {
+      ashby.ratify(term, day(365 * year))
+      ashby.withdraw(term, day(365 * year + 90))
+    }
+
+    expect ashby.ratify(term, day(5_000)) fails e and e.message.contains("20 times in 24 hours")
+    all.brill.ratify(term, day(1))
+    ashby.ratify(ashby.propose("Long loans"), day(1))
+
+    // Taking one back doesn't make room, or the two could be repeated without end.
+    ashby.take_back(term)
+    expect ashby.withdraw(term, day(5_000)) fails e and e.message.contains("20 times in 24 hours")
+    wait(24h)
+    ashby.withdraw(term, day(5_000))
+  })
+}
+
 test "a director acts only for their own library, and nobody else acts at all" {
   play(() => {
     all = found_consortium()

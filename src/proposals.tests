@@ -1,5 +1,5 @@
 import test_tabs { css }
-import server/scenarios
+import server/scenarios { wait }
 import ./fixtures { found_consortium, worded }
 import ./main { play }
 import ./people { invited }
@@ -49,5 +49,18 @@ test "only a director proposes, and only the proposer's director amends" {
       expect other.send(rewording) fails e and e.kind is :forbidden
       expect other.send(Server.proposals.retract(Seen.of(seen))) fails e and e.kind is :forbidden
     }
+  })
+}
+
+test "a director can enter an agreement of 100 terms in a day, and the next has to wait" {
+  play(() => {
+    all = found_consortium()
+    for number in 1..=100 { _ = all.ashby.propose("Term {number}") }
+    expect all.ashby.propose("One more") fails e
+      and e.message == "You can propose up to 100 terms in 24 hours. Try again later."
+    expect all.brill.propose("Brill's own") == 101
+
+    wait(24h)
+    expect all.ashby.propose("One more") == 102
   })
 }
