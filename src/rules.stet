@@ -135,6 +135,18 @@ pub State is saved_state.Stored {
     )
     proved require kept_wording
 
+    kept_pace = tx.keeps_rule(
+      "nobody proposes or decides once they've reached the day's limit",
+      terms.all_changes(
+        before.terms,
+        (_, old_row, _) => old_row is not none or before.has_room_to_propose(Signature.of(tx)),
+      )
+        and decisions.all_changes(before.decisions, ((number, _), _, new_row) => {
+          new_row is some(row) and before.has_room_to_decide(number, row.act, Signature.of(tx))
+        }),
+    )
+    proved require kept_pace
+
     // promises.stet goes on from this to what staff are told.
     if not tx.skips_proof {
       proved require is_lawful(before, after, Signature.of(tx), today, tonight)

@@ -42,7 +42,10 @@ fn term_by(library_id: Str, title: Str) -> Term {
 
 // Returns whether the rules let `user_id` make this edit to the sample.
 fn is_allowed(user_id: Str, make_edit: fn(edit State)) -> Bool {
-  before = sample_state()
+  is_allowed_from(sample_state(), user_id, make_edit)
+}
+
+fn is_allowed_from(before: State, user_id: Str, make_edit: fn(edit State)) -> Bool {
   rank = if user_id == "secretary" { secretary_rank } else { 0 }
   var after = copy before, tx = saved_state.fake_tx(user_id, now(), rank)
   make_edit(edit after)
@@ -153,4 +156,24 @@ test "a decision isn't backdated, and a withdrawal gives a day's notice" {
 test "a term that has been ratified never changes, and a retracted one isn't ratified" {
   expect not is_allowed("ann", db => db.terms.put(2, term_by("ashby", "Some fines")))
   expect not is_allowed("ann", db => db.decisions.put((each(3, 9), 0), decision(:ratify, 1)))
+}
+
+test "nobody proposes once they've reached the day's limit" {
+  (earlier, age) = (each(99, 100), each(23h, 24h))
+  var busy = State { posts: sample_state().posts }
+  for number in 1..=earlier {
+    proposed = Signature { user_id: "ann", at: now() - age }
+    busy.terms.insert(number, Term { ..term_by("ashby", "Old"), proposed })
+  }
+
+  expect is_allowed_from(busy, "ann", db => db.terms.put(101, term_by("ashby", "New")))
+    == (earlier == 99 or age == 24h)
+}
+
+test "nobody decides once they've reached the day's limit, except to take something back" {
+  (earlier, act) = (each(19, 20), each(:ratify, :withdraw, Act.cancel_ratification))
+  var busy = sample_state()
+  for place in 0..earlier { busy.decisions.insert((1, place), decision(:ratify, 5)) }
+  expect is_allowed_from(busy, "ann", db => db.decisions.put((1, 20), decision(act, 9)))
+    == (earlier == 19 or act is :cancel_ratification)
 }

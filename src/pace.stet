@@ -1,0 +1,25 @@
+// How fast a director may add to the record. Nothing is erased, and every lookup reads it all, so a
+// flood from one account would stop the app for good. These leave time to disable that account.
+part of state
+
+pub const daily_proposals = 100
+pub const daily_decisions = 20  // on one term
+
+pub fn State.has_room_to_propose(self, signed: Signature) -> Bool {
+  @terms.all().values().count(term => term.proposed.is_recent_for(signed)) < daily_proposals
+}
+
+// Taking back isn't limited, since each one undoes a decision that was.
+pub fn State.has_room_to_decide(self, number: Int, act: Act, signed: Signature) -> Bool {
+  if is_taking_back(act) { return true }
+  rows = @decisions.all().under(number).values()
+  rows.count(row => not is_taking_back(row.act) and row.signed.is_recent_for(signed))
+    < daily_decisions
+}
+
+fn is_taking_back(act: Act) -> Bool { act is :cancel_ratification | :cancel_withdrawal }
+
+// Whether the same person made this in the 24 hours up to `latest`.
+fn Signature.is_recent_for(self, latest: Signature) -> Bool {
+  @user_id == latest.user_id and latest.at - 24h < @at <= latest.at
+}
