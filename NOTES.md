@@ -43,6 +43,7 @@ Who may do what:
 - A library that has withdrawn may ratify again from today. While its notice is still to take effect, the new date has to be after the notice's.
 - A director may take back their library's latest ratification or notice until its date comes.
 - A number is at least 2. It may apply from today, unless it would stop a term that is in force today. A new number replaces any that was scheduled for its date or later.
+- In any 24 hours, a director may propose 100 terms, and ratify or withdraw from each term 20 times. Taking back isn't limited.
 - A decision is refused if the wording, the number or the library's own position has changed since the screen showed it.
 - A retracted proposal stays on the record, and can't be ratified.
 - A ratification fixes a term's wording as soon as it's entered, even if it's later taken back.

@@ -19,6 +19,7 @@ Proved for every mutation, and checked again on every save (src/rules.stet):
 - Only a library's director records its ratifications and withdrawals, or proposes and amends its terms.
 - No ratification, withdrawal or number is dated before today, and no withdrawal is dated today. Each goes at the end of its term's record, and none is ever changed or erased.
 - A term's wording never changes once a library has ratified it. A proposal keeps the name and time of its making. A retraction is final, and a retracted term isn't ratified.
+- A director who has reached a day's limit of proposals or decisions enters no more, except to take one back. Counting what they've entered is only tested.
 - Only the secretary sets numbers, names libraries, sets the time zone or attaches someone to a library, and they never attach themselves.
 
 Proved to follow from that, for every saved change (src/promises.stet, and the end of src/lookup.stet):
@@ -55,7 +56,7 @@ Not guarded against: a wrong clock on the server, which decides what today is, a
 ## Finding your way
 
 - share/ has the rule itself, as plain functions that the server and the page both use. Start at share/ledger.stet.
-- src/ is the server. state.stet has the saved data, replay.stet how it becomes a ledger, days.stet the calendar, rules.stet what every change must obey, promises.stet what follows from that, and access.stet who may do what. No table is private, since everyone who is signed in may see every row.
+- src/ is the server. state.stet has the saved data, replay.stet how it becomes a ledger, days.stet the calendar, pace.stet the daily limits, rules.stet what every change must obey, promises.stet what follows from that, and access.stet who may do what. No table is private, since everyone who is signed in may see every row.
 - site/ is the page, which starts in site/src/app.stet. It uses Stet's data table, dialogs, menus, toasts, tooltips and combobox. Libraries are chosen with a plain select and not the combobox, since the list is short. The timeline is drawn by hand, since there's no part for charts.
 
 ## Putting it online

@@ -7,7 +7,7 @@ import ../share/acts { Act }
 import ../share/ledger
 import ../share/wording { Note }
 import ./access
-import ./state { Decision, Signature, State }
+import ./state { daily_decisions, Decision, Signature, State }
 import ./terms { Basis }
 
 export mutation ratify(edit db: State, edit tx: Tx, seen: Seen<Basis>, starts: Date, note: Note) {
@@ -42,6 +42,12 @@ fn decide(edit db: State, tx: Tx, seen: Seen<Basis>, act: Act, starts: Date, not
 }
 
 fn record(edit db: State, number: Int, take decision: Decision) {
+  if not db.has_room_to_decide(number, decision.act, decision.signed) {
+    fail calls.invalid(
+      "You can ratify or withdraw from a term up to {daily_decisions} times in 24 hours. Try again later."
+    )
+  }
+
   db.decisions.insert((number, state.next_place(db.decisions, number)), decision)
 }
 

@@ -12,8 +12,8 @@ pub fn State.has_room_to_propose(self, signed: Signature) -> Bool {
 // Taking back isn't limited, since each one undoes a decision that was.
 pub fn State.has_room_to_decide(self, number: Int, act: Act, signed: Signature) -> Bool {
   if is_taking_back(act) { return true }
-  rows = @decisions.all().under(number).values()
-  rows.count(row => not is_taking_back(row.act) and row.signed.is_recent_for(signed))
+  rows = rows_of(@decisions, number)
+  rows.count(((_, row)) => not is_taking_back(row.act) and row.signed.is_recent_for(signed))
     < daily_decisions
 }
 

@@ -3,12 +3,18 @@ import calls { Edit, Seen }
 import server/backend { Tx }
 import ../share/wording { Wording }
 import ./access
-import ./state { Signature, State }
+import ./state { daily_proposals, Signature, State }
 import ./terms { Term }
 
 // Returns the term's number, by which a board can cite it in its minutes.
 export mutation propose(edit db: State, edit tx: Tx, wording: Wording) -> Int {
   library_id = access.directed_library(db, tx.user_id)
+  if not db.has_room_to_propose(Signature.of(tx)) {
+    fail calls.invalid(
+      "You can propose up to {daily_proposals} terms in 24 hours. Try again later."
+    )
+  }
+
   number = db.terms.size() + 1
   db.terms.insert(number, state.Term { wording, library_id, proposed: Signature.of(tx) })
   number
