@@ -32,6 +32,17 @@ test "a director proposes a term, rewords it and retracts it" {
   })
 }
 
+test "a proposal that's being written survives a press of Escape" {
+  play(() => {
+    tab = found_consortium().ashby.director.open_tab("/terms")
+    tab.click("Propose a term")
+    tab.type("Wording", "An hour's careful drafting.")
+    tab.press("escape")
+    tab.click("Propose a term")
+    expect tab.value("Wording") == "An hour's careful drafting."
+  })
+}
+
 test "only a director proposes, and only the proposer's director amends" {
   play(() => {
     all = found_consortium()
