@@ -1,5 +1,6 @@
 import test_tabs { css }
 import server/scenarios { wait }
+import ../share/ledger { day }
 import ./fixtures { found_consortium, worded }
 import ./main { play }
 import ./people { invited }
@@ -40,6 +41,43 @@ test "a proposal that's being written survives a press of Escape" {
     tab.press("escape")
     tab.click("Propose a term")
     expect tab.value("Wording") == "An hour's careful drafting."
+  })
+}
+
+type Interruption = escape | reload | other_screen | ratification | cancel
+
+test "wording that hasn't been saved can be had back after anything but Cancel" (
+  interruption: Interruption,
+) {
+  play(() => {
+    all = found_consortium()
+    term = all.ashby.propose("Long loans")
+    (address, opener) = each(("/terms", "Propose a term"), ("/terms/1", "Reword"))
+    tab = all.ashby.director.open_tab(address)
+    tab.click(opener)
+    tab.type("Wording", "Careful drafting.")
+    match interruption {
+      :escape => tab.press("escape")
+      :reload => tab.reload()
+      :other_screen => {
+        tab.visit("/libraries")
+        tab.back()
+      }
+      :ratification => all.brill.ratify(term, day(1))
+      :cancel => tab.click("Cancel")
+    }
+
+    wait(15s)
+    if tab.count(css("dialog")) == 0 and tab.is_visible(opener) { tab.click(opener) }
+
+    // Once the words are ratified there's no form to put it in, so it's shown to be copied.
+    is_kept = if tab.count(css("dialog")) == 0 {
+      tab.screen().contains("Careful drafting.")
+    } else {
+      tab.value("Wording") == "Careful drafting."
+    }
+
+    expect is_kept == (interruption is not :cancel)
   })
 }
 
