@@ -45,6 +45,7 @@ Who may do what:
 - A number is at least 2. It may apply from today, unless it would stop a term that is in force today. A new number replaces any that was scheduled for its date or later.
 - In any 24 hours, a director may propose 100 terms, and ratify or withdraw from each term 20 times. Taking back isn't limited.
 - A decision is refused if the wording, the number or the library's own position has changed since the screen showed it.
+- Wording that a director has typed but not saved stays on their device until they save it or press Cancel.
 - A retracted proposal stays on the record, and can't be ratified.
 - A ratification fixes a term's wording as soon as it's entered, even if it's later taken back.
 - What a term still needs is counted on the day, from the chosen date on, that it lacks fewest ratifications. The lookup names that day if it's a later one.

@@ -57,7 +57,7 @@ Not guarded against: a wrong clock on the server, which decides what today is, a
 
 - share/ has the rule itself, as plain functions that the server and the page both use. Start at share/ledger.stet.
 - src/ is the server. state.stet has the saved data, replay.stet how it becomes a ledger, days.stet the calendar, pace.stet the daily limits, rules.stet what every change must obey, promises.stet what follows from that, and access.stet who may do what. No table is private, since everyone who is signed in may see every row.
-- site/ is the page, which starts in site/src/app.stet. It uses Stet's data table, dialogs, menus, toasts, tooltips and combobox. Libraries are chosen with a plain select and not the combobox, since the list is short. The timeline is drawn by hand, since there's no part for charts.
+- site/ is the page, which starts in site/src/app.stet. It uses Stet's data table, dialogs, menus, toasts, tooltips, drafts and combobox. Libraries are chosen with a plain select and not the combobox, since the list is short. The timeline is drawn by hand, since there's no part for charts.
 
 ## Putting it online
 

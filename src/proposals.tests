@@ -41,18 +41,25 @@ test "a proposal that's being written survives a press of Escape" {
     tab.press("escape")
     tab.click("Propose a term")
     expect tab.value("Wording") == "An hour's careful drafting."
+
+    // Once it's proposed, the next one starts blank.
+    tab.type("Title", "Long loans")
+    tab.click("Propose")
+    tab.visit("/terms")
+    tab.click("Propose a term")
+    expect tab.value("Wording") == ""
   })
 }
 
 type Interruption = escape | reload | other_screen | ratification | cancel
 
-test "wording that hasn't been saved can be had back after anything but Cancel" (
-  interruption: Interruption,
-) {
+test "wording that hasn't been saved can be had back after anything but Cancel" {
+  set_time_limit(2m)
   play(() => {
     all = found_consortium()
     term = all.ashby.propose("Long loans")
     (address, opener) = each(("/terms", "Propose a term"), ("/terms/1", "Reword"))
+    interruption = each(Interruption.all)
     tab = all.ashby.director.open_tab(address)
     tab.click(opener)
     tab.type("Wording", "Careful drafting.")

@@ -1,5 +1,6 @@
 // How a director proposes a term, and rewords or retracts it.
 import calls
+import drafts
 import editing { Draft }
 import router
 import widgets/dialog
@@ -24,6 +25,7 @@ pub view ProposeDialog(on.close) {
       <p class="muted">
         "Proposing doesn't commit your library. You can reword it until a library ratifies it."
       </p>
+      <drafts.Autosave name="proposal"/>
       <FormButtons submit="Propose" on.cancel={on.close()}/>
     </form>
   </FormDialog>
@@ -69,6 +71,7 @@ view RewordDialog(term: Term, on.close) {
       }
     >
       <WordingFields wording={edit @draft}/>
+      <drafts.Autosave name="rewording"/>
       <FormButtons submit="Save" on.cancel={on.close()}/>
     </form>
   </FormDialog>
