@@ -1,7 +1,7 @@
 // The screens that list the terms and show one, as a director uses them.
 import calls { Edit }
-import test_tabs { css }
-import server/scenarios { wait }
+import test_tabs { css, role }
+import server/scenarios { becomes_true, wait }
 import ../share/ledger { day }
 import ./fixtures { basis, found_consortium, worded }
 import ./main { play }
@@ -164,5 +164,19 @@ test "the timeline draws each ratification, and the days on which the number is 
     (track, bar) = (tab.bounding_box(css(".whole .track")), tab.bounding_box(css(".bar.in-force")))
     expect ((bar.x - track.x) / track.width * 122.0).round() == 31.0
     expect (bar.width / track.width * 122.0).round() == 30.0
+  })
+}
+
+test "the keyboard can read the dates of a bar on the timeline" {
+  play(() => {
+    all = found_consortium()
+    term = all.ashby.propose("Long loans")
+    all.set_number(term, 2, day(1))
+    all.ashby.ratify(term, day(1))
+    all.brill.ratify(term, day(10))
+
+    tab = all.secretary.open_tab("/terms/{term}")
+    tab.press_in("Change the number", "tab")
+    expect becomes_true(2s, () => tab.texts(role(:tooltip)) == ["In force from Mar 10, 2027"])
   })
 }
