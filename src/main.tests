@@ -42,3 +42,20 @@ test "each link in the bar leads to its screen, and is marked there" with scenar
     }
   })
 }
+
+test "on every screen, the keyboard can reach whatever has a tooltip" with scenarios, test_tabs {
+  play(() => {
+    all = found_consortium()
+    term = all.ashby.propose("Long loans")
+    all.set_number(term, 2, day(1))
+    all.ashby.ratify(term, day(1))
+    all.brill.ratify(term, day(10))
+
+    tab = all.secretary.open_tab("/account")
+    for address in ["/", "/terms", "/terms/1", "/coming-up", "/libraries", "/people", "/settings"] {
+      tab.visit(address)
+      expect tab.count(css("[data-tip]"))
+        == tab.count(css("button[data-tip], a[data-tip], [data-tip][tabindex='0']"))
+    }
+  })
+}
