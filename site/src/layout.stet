@@ -113,7 +113,15 @@ pub view FormDialog(title: Str, on.close, children: view()) {
 // Cancel erases the form's draft, if it keeps one. Escape only closes the dialog.
 pub view FormButtons(submit: Str, on.cancel) {
   <footer>
-    <button type="button" on.click={form.reset(); on.cancel()}>"Cancel"</button>
+    <button
+      type="button"
+      on.click={
+        form.reset()
+        on.cancel()
+      }
+    >
+      "Cancel"
+    </button>
     <button class="primary">{submit}</button>
   </footer>
 }

@@ -24,8 +24,9 @@
 }
 
 .bar { position: absolute; top: calc(50% - 0.4rem); height: 0.8rem; border-radius: 2px }
-.bar.open { mask: linear-gradient(to left, transparent, black 1.5rem) }
-.bar.ratified.open:has(+ .bound.open) { mask-image: linear-gradient(to left, transparent 1.5rem, black 1.5rem) }
+/* A mask would hide the focus ring. */
+.bar.open:not(:focus-visible) { mask: linear-gradient(to left, transparent, black 1.5rem) }
+.bar.ratified.open:not(:focus-visible):has(+ .bound.open) { mask-image: linear-gradient(to left, transparent 1.5rem, black 1.5rem) }
 .in-force { background: var(--success) }
 .ratified { background: color-mix(in srgb, var(--primary-text) 32%, var(--background)) }
 .bound { background: var(--primary-text) }

@@ -84,6 +84,7 @@ view Bars(axis: Axis, spans: List<Period>, kind: Literal, label: Str) {
       class="bar {kind}"
       class.open={period.ends is none}
       role="img"
+      tabindex="0"
       aria-label={description}
       data-tip={description}
       style.left="{left}%"
