@@ -20,7 +20,7 @@ Proved for every mutation, and checked again on every save (src/rules.stet):
 - No ratification, withdrawal or number is dated before today, and no withdrawal is dated today. Each goes at the end of its term's record, and none is ever changed or erased.
 - A term's wording never changes once a library has ratified it. A proposal keeps the name and time of its making. A retraction is final, and a retracted term isn't ratified.
 - A director who has reached a day's limit of proposals or decisions enters no more, except to take one back. Counting what they've entered is only tested.
-- Only the secretary sets numbers, names libraries, sets the time zone or attaches someone to a library, and they never attach themselves.
+- Only the secretary sets numbers, names libraries, sets the time zone or attaches someone to a library, and they never attach their own account. A new time zone is one that exists.
 
 Proved to follow from that, for every saved change (src/promises.stet, and the end of src/lookup.stet):
 
@@ -32,10 +32,10 @@ Proved to follow from that, for every saved change (src/promises.stet, and the e
 Proved about the answers (src/replay.stet, share/ and the queries):
 
 - A term's *ledger* says what its saved rows say. On each day, its number and each library's position are those of the last row that had started. So a library counts as having ratified only through a row of its own.
-- A lookup is about the libraries and the date that were asked for, except that one library named twice is paired with another. It lists a term as binding exactly when both have a ratification in effect that day and the number is met.
+- A lookup is about the libraries and the date that were asked for, except that one library named twice is paired with another. Two different libraries that exist always get an answer. It lists a term as binding exactly when both have a ratification in effect that day and the number is met, and gives each term its own saved wording.
 - Given a ledger, a term is close exactly as NOTES.md defines it, and the date on which it's due is the first on which it binds. Choosing the rows that a past day's close terms go by, and leaving out proposals that were retracted or not yet made, are only tested.
 - Given a ledger, no day from the chosen date on lacks fewer ratifications than a term is said to need. Counting what one day lacks is only tested.
-- Each count in the grid is the number of terms that bind that pair today.
+- The grid has a line for each library in the list of libraries, and each count is the number of terms that bind that pair today.
 - "Coming up" finds exactly the days on which a term comes into force or lapses. Sorting those into its list, and its lines about libraries and numbers, are only tested.
 - The periods behind the timeline cover exactly the right days.
 

@@ -51,6 +51,11 @@ export query between(
       )
   }
 
+  // Two libraries that exist always get an answer.
+  claim if first_id is some(one) and second_id is some(other) and one != other {
+    if db.libraries.has(one) and db.libraries.has(other) { succeeds and result is not none }
+  }
+
   own_id = db.posts.get(user.id)?.library_id
   first = try choose(db, first_id else own_id, other_than: none)
   second = try choose(db, second_id, other_than: first.id)
@@ -78,6 +83,9 @@ fn findings(db: State, first: Str, second: Str, day: Date, today: Date) -> List<
     }
   }
 
+  // Each is shown in its own words.
+  claim every it in result { db.terms.get(it.term.number)?.wording == it.term.wording }
+
   claim every number in db.terms.all().keys() {
     if db.ledger(number) returns ledger and ledger.binds(first, second, day) {
       result.any(it => it.term.number == number)
@@ -89,7 +97,10 @@ fn findings(db: State, first: Str, second: Str, day: Date, today: Date) -> List<
 
 // Returns none for a term that wasn't on the table that day.
 fn finding(db: State, number: Int, first: Str, second: Str, day: Date, today: Date) -> Finding? {
-  claim if result is some(found) { found.term.number == number }
+  claim if result is some(found) {
+    found.term.number == number and db.terms.get(number)?.wording == found.term.wording
+  }
+
   claim if db.terms.has(number) and db.ledger(number) returns ledger {
     (result?.verdict is some(:binds(_))) == ledger.binds(first, second, day)
   }

@@ -20,6 +20,9 @@ export query lines(_user: User, db: State, now: Now) -> List<Line> {
     }
   }
 
+  // No library is left out.
+  claim if succeeds { result.map(line => line.library) == libraries.all(db) }
+
   lines_for(db, all_ledgers(db), db.date_at(now))
 }
 
@@ -36,6 +39,8 @@ fn lines_for(db: State, ledgers: [Ledger], day: Date) -> List<Line> {
       or (line.shared.get(other) else 0)
         == ledgers.count(it => it.binds(line.library.id, other, day))
   }
+
+  claim result.map(line => line.library) == libraries.all(db)
 
   parties_by_term = ledgers.map(ledger => ledger.parties(day))
   prove every id: Text, other: Text {

@@ -25,6 +25,13 @@ pub State is saved_state.Stored {
     )
     proved require kept_calendar
 
+    // Every request asks what today is, so with an unknown zone nobody could even put it right.
+    kept_zone = tx.keeps_rule(
+      "a new time zone exists",
+      time_zone == before.time_zone or date_in(time_zone, tx.now) is not none,
+    )
+    proved require kept_zone
+
     kept_today = tx.keeps_rule(
       "once there are terms, a new time zone takes over when today ends",
       is_same_calendar

@@ -94,6 +94,11 @@ test "only the secretary sets the time zone, and once there are terms the date n
   expect not is_allowed("secretary", db => db.move_to_zone("Pacific/Honolulu", now()))
 }
 
+test "a new time zone exists, even before there are terms" {
+  expect is_allowed_from(State {}, "secretary", db => db.time_zone = "Asia/Tokyo")
+  expect not is_allowed_from(State {}, "secretary", db => db.time_zone = "Narnia")
+}
+
 test "once there are terms, a new time zone takes over when today ends" {
   expect not is_allowed("secretary", db => db.time_zone = "Asia/Tokyo")
   expect not is_allowed(each("ann", "secretary"), db => db.earlier_zones.push(EarlierZone {
