@@ -6,7 +6,9 @@ import ./state { database, State }
 
 pub data Me { name: Text, position: Position }
 
-pub fn name_of(db: State, user_id: Str) -> Text { db.names.get(user_id) else "" }
+pub fn name_of(db: State, user_id: Str) -> Text {
+  db.names.get(user_id) else panic("an account is given its name as it's made")
+}
 
 export query me(user: User, db: State) -> Me {
   Me { name: name_of(db, user.id), position: access.position_of(db, user.id, user.role) }

@@ -8,7 +8,6 @@ import server/backend { After, Staff, Tx }
 import server/members
 import server/password_reset
 import ./access
-import ./account
 import ./account_mail
 import ./libraries
 import ./roles { Position, secretary_rank }
@@ -41,7 +40,8 @@ export query list(secretary: Staff) -> List<Person> {
   db = database.state()
   database.members().list().items.map(member => Person {
     id: member.id,
-    name: account.name_of(db, member.id),
+    // The accounts are read after `db`, so one may have been invited in between.
+    name: db.names.get(member.id) else "",
     email: member.name,
     position: access.position_of(db, member.id, member.role),
     status: if member.disabled { :disabled } else if member.invited { :invited } else { :active },
