@@ -1,3 +1,4 @@
+import tasks
 import test_tabs { css }
 import server/scenarios { TestClient, anonymous, checkpoint }
 import ./account { mailed_code, signed_in }
@@ -108,5 +109,22 @@ test "a director who becomes secretary gives up their library, and can disable t
 
     ann.send(Server.people.set_disabled(id_of(ann, "secretary@example.com"), true))
     expect first.send(Server.people.list()) fails e and e.kind is :signed_out
+  })
+}
+
+test "when two secretaries remove each other at once, one is left" with scenarios {
+  play(() => {
+    (first, (second, second_id)) = (signed_in("secretary"), invited("Sal", :secretary))
+    first_id = id_of(first, "secretary@example.com")
+    demotion = Edit.of(Position { role: :secretary }, Position { role: :staff })
+    requests = [
+      first.new_call(Server.people.set_disabled(second_id, true)),
+      each(
+        second.new_call(Server.people.set_disabled(first_id, true)),
+        second.new_call(Server.people.set_position(first_id, demotion)),
+      ),
+    ]
+    _ = simulate(only: [], () => tasks.map_index(requests.size, i => requests[i].send()))
+    expect [first, second].count(it => it.post_call(Server.people.list()).status() == 200) == 1
   })
 }
