@@ -2,15 +2,20 @@
 
 ## Open questions for the owner
 
-The brief is silent on these. Each says what the app does today.
+The brief is silent on these. Each says what the app does today. Questions 8 to 11 each leave a way to do harm, so please settle them before a release.
 
 1. **How much notice does a withdrawal need?** One day. It can take effect tomorrow at the earliest, since a withdrawal dated today would take a term away from loans that were made this morning. A ratification may start today.
 2. **Is the required number one for the consortium, or one for each term?** One for each term. A term binds nobody until the secretary has set its number.
 3. **May the secretary change a number?** Yes, from a date, and never for a day that has passed. Otherwise a new number would backdate a term as surely as a late ratification would.
 4. **What is "close to taking effect"?** A term that doesn't bind the two libraries on the date, but either is already due to within 90 days, or on some day in that time is at most two ratifications away and has one in effect from at least one of them. So a ratification that starts next week counts. For a day that has passed, this goes by what had been entered when it ended.
-5. **Whose "today" counts?** The consortium's. The secretary chooses its time zone, which is UTC until then. Once there are terms, a new zone takes over when today ends, since an earlier midnight would take a term away from loans that were made this morning. So a move east shortens tomorrow, and a move west lengthens today.
+5. **Whose "today" counts?** The consortium's. The secretary chooses its time zone, which is UTC until then. Once there are terms, a new zone takes over when today ends, since an earlier midnight would take a term away from loans that were made this morning. So a move east shortens tomorrow, or skips it if the move is of 24 hours or more, and a move west lengthens today.
 6. **May the public look terms up?** No. Everyone is invited by the secretary.
 7. **Should a lookup for a past day mention what happened afterward?** No. It answers as the record stood when that day ended, so it doesn't say that a term has since stopped or started. The term's own screen does.
+8. **Is the secretary trusted to say who a director is?** Yes, wholly. A secretary can demote a director, invite a second address of their own under the same name, ratify or withdraw for that library, and put the director back. The record then reads just as if the director had done it. The alternative is a history of appointments that everyone can read, or a second person's approval of each.
+9. **Is the secretary trusted to rename libraries?** Yes. A new name shows on all past entries and lookups, so swapping two names makes one library seem to have ratified what the other did. The alternative is to show former names, and never give one to another library.
+10. **What if the server's clock is set back past midnight?** The app believes it, and accepts dates that have really passed, which changes those days' answers. The alternative is to refuse every entry while the record has one from a later day. But then one entry made while the clock was a year fast would stop all withdrawals for a year.
+11. **Does a number still stand if the term is then reworded?** Yes. A director can get a low number for mild words, and change them before the first ratification. Only libraries that ratify the new words are bound, but the secretary isn't asked again, and the record doesn't show rewordings. The alternative is that setting a number fixes the wording.
+12. **How much may one director enter?** In any 24 hours, 100 proposals, and 20 ratifications or withdrawals on each term. Taking back isn't limited, and nor is the secretary. Nothing is ever erased, so a director who kept to the limit for weeks could still make lookups slow, unless the secretary disabled them.
 
 ## Rules that must always hold
 
@@ -34,7 +39,7 @@ Who may do what:
 | Invite people, give them positions, and see their email addresses | no | no | no | yes |
 
 - A library has at most one director.
-- Nobody changes their own position, so a secretary can't make themselves a director.
+- Nobody changes their own account's position, and a secretary's account directs no library.
 
 ## Other rules that a user would notice
 
@@ -43,12 +48,12 @@ Who may do what:
 - A library that has withdrawn may ratify again from today. While its notice is still to take effect, the new date has to be after the notice's.
 - A director may take back their library's latest ratification or notice until its date comes.
 - A number is at least 2. It may apply from today, unless it would stop a term that is in force today. A new number replaces any that was scheduled for its date or later.
-- In any 24 hours, a director may propose 100 terms, and ratify or withdraw from each term 20 times. Taking back isn't limited.
 - A decision is refused if the wording, the number or the library's own position has changed since the screen showed it.
 - Wording that a director has typed but not saved stays on their device until they save it or press Cancel.
 - A retracted proposal stays on the record, and can't be ratified.
 - A ratification fixes a term's wording as soon as it's entered, even if it's later taken back.
 - What a term still needs is counted on the day, from the chosen date on, that it lacks fewest ratifications. The lookup names that day if it's a later one.
+- A lookup whose address names one library twice pairs it with another, and says which.
 - A lookup leaves out retracted proposals, and those that hadn't been made by its date. An answer for a future date goes by what's on record now, and says that it may change.
 - Libraries are never removed, and no two have the same name. One that leaves withdraws from its terms.
 - A library's decisions stand when its director changes.

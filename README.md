@@ -1,6 +1,6 @@
 # Terms We Both Ratified
 
-A web app for a consortium of libraries. Each director ratifies the lending terms that their own board accepts, and the secretary sets how many ratifications bring each term to life. Staff pick two libraries and a date, and see the terms that bind them and those that are close. Each term has a timeline and a record, and a director is shown what a decision would do before making it. NOTES.md has the rules, and the questions that the brief left open.
+A web app for a consortium of libraries. Each director ratifies the lending terms that their own board accepts, and the secretary sets how many ratifications bring each term to life. Staff pick two libraries and a date, and see the terms that bind them and those that are close. Each term has a timeline and a record, and a director is shown what ratifying or withdrawing would do before they do it. NOTES.md has the rules, and the questions that the brief left open.
 
 ## Starting it
 
@@ -45,13 +45,13 @@ Checked, but not proved: on every save, that a library has one director, that no
 
 Only tested:
 
-- That a permitted decision or number is accepted. src/histories.tests plays generated histories against the real server and a plain model of NOTES.md, and compares what's accepted, the lookup, the grid and "Coming up" after every move.
+- That a permitted decision or number is accepted, and saved with the term and the date that were asked for. src/histories.tests plays generated histories against the real server and a plain model of NOTES.md, and compares what's accepted, the lookup, the grid and "Coming up" after every move.
 - Working out a moment's date from the time zone, and that the date never goes back (src/days.tests).
-- That a stale decision is refused.
+- That a stale decision is refused, that a library ratifies and withdraws by turns, that a secretary's account directs no library, and that a signer's name stays as it was.
 - Signing in, who is a secretary, who may see what, and that no reply gives away an email address (src/access.tests).
 - Everything that the page shows.
 
-Not guarded against: a wrong clock on the server, which decides what today is, and a secretary who invites a second address of their own as a director. The record shows the name under which each entry was made.
+Not guarded against: a wrong clock on the server, which decides what today is, and a dishonest secretary. They choose each person's and each library's name, so the record wouldn't give them away. Questions 8 to 11 in NOTES.md have the details.
 
 ## Finding your way
 

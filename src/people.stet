@@ -1,5 +1,5 @@
 // What the secretary does to other people's accounts. Nobody can change their own, so a secretary
-// is always left, and can't make themselves a director.
+// is always left, and can't make their own account a director's.
 //
 // Nothing here sets a password or an address, since whoever can do that can sign in as a director.
 // People choose their own passwords, by a link that's mailed to them.
