@@ -1,8 +1,9 @@
 import test_tabs { css }
 import server/scenarios { wait }
 import ../share/ledger { day }
-import ./fixtures { found_consortium }
+import ./fixtures { found_consortium, Member }
 import ./main { play }
+import ./people { invited, reassign }
 
 test "the record keeps every step, with who entered it and when" with scenarios, test_tabs {
   play(() => {
@@ -32,5 +33,28 @@ test "the record keeps every step, with who entered it and when" with scenarios,
       "Entered by Ann on Mar 1, 2027",
     ]
     expect tab.texts(css("#record q")) == ["Minute 7"]
+  })
+}
+
+test "the record tells apart two directors who have the same name" with scenarios, test_tabs {
+  play(() => {
+    all = found_consortium()
+    (brill, term) = (all.brill, all.ashby.propose("Long loans"))
+    reassign("Bo", :staff, brill.id)
+    (other_bo, _) = invited("other-bo", :director, brill.id, called: "Bo")
+    Member { id: brill.id, director: other_bo }.ratify(term, day(1))
+    reassign("other-bo", :staff, brill.id)
+    reassign("Bo", :director, brill.id)
+    brill.withdraw(term, day(5))
+
+    tab = all.corfe.director.open_tab("/terms/{term}")
+    expect tab.texts(css("#record p"))[..2] == [
+      "Brill gave notice that it withdraws on Mar 5, 2027.",
+      "Brill ratified it, starting Mar 1, 2027.",
+    ]
+    expect tab.texts(css("#record small"))[..2] == [
+      "Entered by Bo, Brill's director no. 1, on Mar 1, 2027",
+      "Entered by Bo, Brill's director no. 2, on Mar 1, 2027",
+    ]
   })
 }
