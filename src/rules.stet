@@ -9,8 +9,18 @@ pub State is saved_state.Stored {
 
   fn rules(before: State, after: State, edit tx: saved_state.Tx) {
     // A new table won't compile until it's listed here.
-    State { time_zone, earlier_zones, names, posts, libraries, terms, requirements, decisions } =
-      after
+    State {
+      time_zone,
+      earlier_zones,
+      names,
+      posts,
+      libraries,
+      terms,
+      requirements,
+      decisions,
+      history,
+    } = after
+
     is_secretary = tx.role >= secretary_rank
     own_library = before.library_directed_by(tx.user_id)
     (today, tonight) = (before.date_at(tx.now), before.day_ends(tx.now))
@@ -55,6 +65,54 @@ pub State is saved_state.Stored {
       libraries.all_changes(before.libraries, (_, _, row) => is_secretary and row is not none),
     )
     proved require kept_libraries
+
+    kept_in_sight = tx.keeps_rule(
+      "no library gains or loses a director, or is renamed, without a line in its history",
+      posts.all_changes(before.posts, (user_id, _, _) => is_move_recorded(before, after, user_id))
+        and libraries.all_changes(before.libraries, (id, old_row, new_row) => {
+          old_row is none
+            or (new_event(before, after, id) is some(:renamed(to)) and new_row?.name == to)
+        }),
+    )
+    proved require kept_in_sight
+
+    // One line at a time, or two new directors could be given the same number.
+    kept_history = tx.keeps_rule(
+      "a history only gains a line at its end, in the secretary's own name",
+      history.all_changes(before.history, (key, old_row, new_row) => {
+        old_row is none
+          and key == before.next_line(key.0)
+          and is_secretary
+          and new_row is some(line)
+          and line.signed == Signature.of(tx)
+          and line.date == today
+      }),
+    )
+    proved require kept_history
+
+    kept_true = tx.keeps_rule(
+      "a line in a history says what happened",
+      history.all_changes(before.history, ((library_id, _), _, new_row) => {
+        new_row is some(line) and is_true_line(before, after, library_id, line)
+      }),
+    )
+    proved require kept_true
+
+    kept_director_numbers = tx.keeps_rule(
+      "a proposal or a decision has the number of the director who entered it",
+      terms.all_changes(before.terms, (_, old_row, new_row) => {
+        new_row is some(term)
+          and term.director_number == match old_row {
+            none => some(before.director_number(term.library_id, tx.user_id))
+            some(earlier) => earlier.director_number
+          }
+      })
+        and decisions.all_changes(before.decisions, (_, _, new_row) => {
+          new_row is some(row)
+            and row.director_number == before.director_number(row.library_id, tx.user_id)
+        }),
+    )
+    proved require kept_director_numbers
 
     kept_proposers = tx.keeps_rule(
       "a director proposes and amends only their own library's terms, and none is removed",

@@ -6,9 +6,13 @@ fn now() -> Moment { day(1).start_of_day() + 9h }
 
 // Ann directs Ashby, Bo directs Brill, and Cy is on Ashby's staff. Ashby has proposed three terms.
 // The first is open, the second is in force with two ratifications, and the third is retracted.
+// No library has a history yet, and Corfe has no director.
 fn sample_state() -> State {
   var sample = State {}
   sample.libraries.insert("ashby", Library { name: "Ashby" })
+  sample.libraries.insert("brill", Library { name: "Brill" })
+  sample.libraries.insert("corfe", Library { name: "Corfe" })
+  for id in ["ann", "bo", "cy", "secretary"] { sample.names.insert(id, Name.of(id) else never) }
   sample.posts.insert("ann", Post { library_id: "ashby", is_director: true })
   sample.posts.insert("bo", Post { library_id: "brill", is_director: true })
   sample.posts.insert("cy", Post { library_id: "ashby", is_director: false })
@@ -33,11 +37,45 @@ fn requirement(required: Required, starts: Int, by: Str = "secretary") -> Requir
 }
 
 fn decision(act: Act, starts: Int, by: Str = "ann") -> Decision {
-  Decision { library_id: "ashby", act, starts: day(starts), note: "", signed: signed(by) }
+  Decision {
+    library_id: "ashby",
+    act,
+    starts: day(starts),
+    note: "",
+    signed: signed(by),
+    director_number: 1,
+  }
 }
 
 fn term_by(library_id: Str, title: Str) -> Term {
-  Term { wording: Wording { title, text: "Some words." }, library_id, proposed: signed("ann") }
+  Term {
+    wording: Wording { title, text: "Some words." },
+    library_id,
+    proposed: signed("ann"),
+    director_number: 1,
+  }
+}
+
+fn director(user_id: Str, number: Int) -> Director {
+  Director { user_id, name: Name.of(user_id) else never, number }
+}
+
+fn line(library_name: Name, take event: LibraryEvent, by: Str = "secretary") -> HistoryLine {
+  HistoryLine { library_name, event, signed: signed(by), date: day(1) }
+}
+
+// Renames Ashby to Elm, with all that the rules ask for.
+fn rename_ashby(edit db: State, by: Str = "secretary") {
+  db.libraries.put("ashby", Library { name: "Elm" })
+  db.history.put(("ashby", 0), line("Ashby", :renamed("Elm"), by: by))
+}
+
+fn appoint_at_corfe(edit db: State, user_id: Str, number: Int = 1, by: Str = "secretary") {
+  db.posts.put(user_id, Post { library_id: "corfe", is_director: true })
+  db.history.put(
+    db.next_line("corfe"),
+    line("Corfe", :appointed(director(user_id, number)), by: by),
+  )
 }
 
 // Returns whether the rules let `user_id` make this edit to the sample.
@@ -59,17 +97,83 @@ test "only the secretary sets someone else's name" {
 }
 
 test "only the secretary adds or renames a library, and none is removed" {
-  id = each("ashby", "new")
-  expect is_allowed("secretary", db => db.libraries.put(id, Library { name: "Elm" }))
-  expect not is_allowed("ann", db => db.libraries.put(id, Library { name: "Elm" }))
+  expect is_allowed("secretary", db => db.libraries.put("new", Library { name: "Elm" }))
+  expect not is_allowed("ann", db => db.libraries.put("new", Library { name: "Elm" }))
+  expect is_allowed("secretary", db => rename_ashby(edit db))
+  expect not is_allowed("ann", db => rename_ashby(edit db, by: "ann"))
   expect not is_allowed("secretary", db => db.libraries.remove("ashby"))
 }
 
 test "only the secretary gives out positions, and never to themselves" {
-  post = Post { library_id: "corfe", is_director: true }
+  (post, other) = (Post { library_id: "corfe", is_director: false }, each("ann", "cy"))
   expect is_allowed("secretary", db => db.posts.put("cy", post))
-  expect not is_allowed(each("ann", "cy"), db => db.posts.put("cy", post))
-  expect not is_allowed("secretary", db => db.posts.put("secretary", post))
+  expect not is_allowed(other, db => db.posts.put("cy", post))
+  expect is_allowed("secretary", db => appoint_at_corfe(edit db, "cy"))
+  expect not is_allowed(other, db => appoint_at_corfe(edit db, "cy", by: other))
+  expect not is_allowed("secretary", db => appoint_at_corfe(edit db, "secretary"))
+}
+
+test "no library gains or loses a director, or is renamed, without a line in its history" {
+  expect not is_allowed("secretary", db => db.libraries.put("ashby", Library { name: "Elm" }))
+  expect not is_allowed("secretary", db => db.posts.remove("ann"))
+  expect not is_allowed("secretary", db => db.posts.put("cy", Post {
+    library_id: "corfe",
+    is_director: true,
+  }))
+
+  // A move from one library to another takes a line in each.
+  is_ashby_told = each(false, true)
+  expect is_allowed("secretary", db => {
+    appoint_at_corfe(edit db, "ann")
+    if is_ashby_told {
+      db.history.put(("ashby", 0), line("Ashby", :removed(director("ann", 1))))
+    }
+  }) == is_ashby_told
+}
+
+test "a history only gains a line at its end, in the secretary's own name" {
+  var sample = sample_state()
+  sample.history.insert(("brill", 0), line("Old Brill", :renamed("Brill")))
+  expect not is_allowed_from(sample, "secretary", db => db.history.remove(("brill", 0)))
+
+  (place, by, date) = (each(-1, 0, 1), each("secretary", "ann"), day(each(0, 1)))
+  expect is_allowed_from(sample, "secretary", db => {
+    removal = line("Brill", :removed(director("bo", 1)), by: by)
+    db.posts.remove("bo")
+    db.history.put(("brill", 1), removal)
+    db.history.put(("brill", place), HistoryLine { ..removal, date })
+  }) == (place == 1 and by == "secretary" and date == day(1))
+}
+
+test "a line in a history says what happened" {
+  made_up = each(
+    LibraryEvent.renamed("Elm"),
+    :renamed("Ashby"),
+    :appointed(director("ann", 1)),
+    :appointed(director("cy", 1)),
+    :removed(director("ann", 1)),
+    :removed(director("cy", 1)),
+  )
+  expect not is_allowed("secretary", db => db.history.put(("ashby", 0), line("Ashby", made_up)))
+}
+
+test "a line has the right names, and a new director doesn't get an earlier one's number" {
+  var sample = sample_state()
+  sample.history.insert(("corfe", 0), line("Corfe", :removed(director("di", 1))))
+  (library, name, number) = (each("Corfe", "Brill"), each("cy", "di"), each(1, 2, 3))
+  expect is_allowed_from(sample, "secretary", db => {
+    db.posts.put("cy", Post { library_id: "corfe", is_director: true })
+    who = Director { ..director(name, number), user_id: "cy" }
+    db.history.put(("corfe", 1), line(Name.of(library) else never, :appointed(who)))
+  }) == (library == "Corfe" and name == "cy" and number == 2)
+}
+
+test "a proposal or a decision has the number of the director who entered it" {
+  (number, director_number) = (each(1, 9), each(none, some(1), some(2)))
+  term = Term { ..term_by("ashby", "New"), director_number }
+  ratification = Decision { ..decision(:ratify, 1), director_number }
+  expect is_allowed("ann", db => db.terms.put(number, term)) == (director_number == 1)
+  expect is_allowed("ann", db => db.decisions.put((1, 0), ratification)) == (director_number == 1)
 }
 
 test "a director proposes and amends only their own library's terms, and none is removed" {

@@ -1,6 +1,7 @@
 // What the server saves. Rows are held in memory, and each change is synced to a log on disk before
 // the reply is sent. rules.stet has the rules that every change has to follow.
 part days
+part library_history
 part pace
 part promises
 part replay
@@ -49,19 +50,28 @@ pub fn Signature.of(tx: saved_state.Tx) -> Signature {
   Signature { user_id: tx.user_id, at: tx.now }
 }
 
-// `library_id` is the library that proposed it.
+// `library_id` is the library that proposed it. `director_number` is the signer's number among its
+// directors, here and in a decision, and is none in a row from before they were numbered.
 pub data Term {
   wording: Wording,
   library_id: Text,
   proposed: Signature,
   is_retracted: Bool = false,
+  director_number: Int? = none,
 }
 
 // How many ratifications a term needs, from a date on.
 pub data Requirement { required: Required, starts: Date, signed: Signature }
 
 // What a library has done about a term, from a date on.
-pub data Decision { library_id: Text, act: Act, starts: Date, note: Note, signed: Signature }
+pub data Decision {
+  library_id: Text,
+  act: Act,
+  starts: Date,
+  note: Note,
+  signed: Signature,
+  director_number: Int? = none,
+}
 
 // Everyone who is signed in may see all of these rows. Email addresses are kept with the accounts.
 pub type State {
@@ -75,6 +85,9 @@ pub type State {
   // The record, which only grows. A key is a term's number, and then the row's place in its order.
   pub requirements: store.Table<(Int, Int), Requirement> = store.Table(),
   pub decisions: store.Table<(Int, Int), Decision> = store.Table(),
+
+  // This only grows too. A key is a library's id, and then the line's place in its order.
+  pub history: store.Table<(Text, Int), HistoryLine> = store.Table(),
 }
 
 pub State is store.Tables

@@ -1,0 +1,71 @@
+// Each library's history: its renames, and the directors that it gained and lost.
+part of state
+
+// An account that has directed a library, and its number among those that have.
+pub data Director { user_id: Text, name: Name, number: Int }
+
+pub type LibraryEvent = renamed(to: Name) | appointed(Director) | removed(Director)
+
+// A line has its own copy of the names and the date, so that it always reads the same. A library
+// can be renamed, an invited director can be renamed or erased, and the time zone can change.
+pub data HistoryLine { library_name: Name, event: LibraryEvent, signed: Signature, date: Date }
+
+fn HistoryLine.director(self) -> Director? {
+  match @event {
+    :appointed(director) | :removed(director) => director
+    :renamed(_) => none
+  }
+}
+
+// The number that an account has among a library's directors, or would get if it were appointed.
+// A director from before there were histories is no. 1, since no line names a director until the
+// one that removes them.
+pub fn State.director_number(self, library_id: Str, user_id: Str) -> Int {
+  named = @history.all().under(library_id).values().filter_map(line => line.director())
+  named.first_where(it => it.user_id == user_id)?.number
+    else (named.map(it => it.number).max() else 0) + 1
+}
+
+fn State.next_line(self, library_id: Str) -> (Text, Int) {
+  claim result.0 == library_id
+  claim every place: Int {
+    if @history.row((library_id, place)) is not none { place < result.1 }
+  }
+
+  (_, last) = @history.all().under(library_id).keys().last() else return (library_id, 0)
+  (library_id, last + 1)
+}
+
+// ## For the rules
+
+// What a change has added to a library's history.
+fn new_event(before: State, after: State, library_id: Str) -> LibraryEvent? {
+  after.history.get(before.next_line(library_id))?.event
+}
+
+// Whether the library that an account stopped directing, and the one that it began to, both say so.
+fn is_move_recorded(before: State, after: State, user_id: Str) -> Bool {
+  (was, now) = (before.library_directed_by(user_id), after.library_directed_by(user_id))
+  if was == now { return true }
+  (was is not some(left)
+      or (new_event(before, after, left) is some(:removed(who)) and who.user_id == user_id))
+    and (now is not some(joined)
+      or (new_event(before, after, joined) is some(:appointed(who)) and who.user_id == user_id))
+}
+
+// Whether a new line tells of something that this change did.
+fn is_true_line(before: State, after: State, library_id: Str, line: HistoryLine) -> Bool {
+  before.libraries.get(library_id)?.name == line.library_name and match line.event {
+    :renamed(to) => to != line.library_name and after.libraries.get(library_id)?.name == to
+    :appointed(who) => after.is_directed_by(library_id, who)
+      and before.library_directed_by(who.user_id) != library_id
+      and who.number == before.director_number(library_id, who.user_id)
+    :removed(who) => before.is_directed_by(library_id, who)
+      and after.library_directed_by(who.user_id) != library_id
+      and who.number == before.director_number(library_id, who.user_id)
+  }
+}
+
+fn State.is_directed_by(self, library_id: Str, who: Director) -> Bool {
+  @library_directed_by(who.user_id) == library_id and @names.get(who.user_id) == who.name
+}
