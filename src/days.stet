@@ -33,7 +33,7 @@ pub fn State.day_ends(self, now: Moment) -> Moment {
   ends
 }
 
-// Until there's a term, nothing has been dated, so the new zone takes over at once.
+// Until there's a term, no saved date depends on the zone, so the new zone takes over at once.
 pub fn State.move_to_zone(edit self, name: Str, now: Moment) {
   if @terms.size() > 0 and name != @time_zone {
     @earlier_zones.push(EarlierZone { name: @time_zone, until: @day_ends(now) })

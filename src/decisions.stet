@@ -48,6 +48,7 @@ fn record(edit db: State, number: Int, take decision: Decision) {
     )
   }
 
+  decision.director_number = db.director_number(decision.library_id, decision.signed.user_id)
   db.decisions.insert((number, state.next_place(db.decisions, number)), decision)
 }
 

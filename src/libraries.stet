@@ -2,7 +2,7 @@
 import calls { Edit }
 import unicode
 import server/backend { Staff, Tx, User }
-import ./state { State }
+import ./state { Signature, State }
 
 pub type Name = state.Name
 
@@ -27,21 +27,26 @@ export query list(_user: User, db: State) -> List<Library> { all(db) }
 
 export mutation add(_secretary: Staff, edit db: State, edit tx: Tx, name: Name) -> Text {
   id = tx.new_id()
-  save(edit db, id, name)
+  check_is_free(db, id, name)
+  db.libraries.insert(id, state.Library { name })
   id
 }
 
-export mutation rename(_secretary: Staff, edit db: State, id: Text, name: Edit<Name>) -> Name {
+export mutation rename(
+  _secretary: Staff,
+  edit db: State,
+  edit tx: Tx,
+  id: Text,
+  name: Edit<Name>,
+) -> Name {
   new_name = name.over(find(db, id).name)
-  save(edit db, id, new_name)
+  check_is_free(db, id, new_name)
+  db.rename_library(id, new_name, Signature.of(tx))
   new_name
 }
 
-fn save(edit db: State, id: Str, name: Name) {
-  library = state.Library { name }
-  if db.libraries.has_conflict(id, library) {
+fn check_is_free(db: State, id: Str, name: Name) {
+  if db.libraries.has_conflict(id, state.Library { name }) {
     fail calls.invalid("There's already a library called {unicode.trim(name)}.", field: "name")
   }
-
-  db.libraries.put(id, library)
 }

@@ -26,6 +26,39 @@ pub fn State.director_number(self, library_id: Str, user_id: Str) -> Int {
     else (named.map(it => it.number).max() else 0) + 1
 }
 
+// Saves someone's name and post, or removes them, and tells each library that gains or loses a
+// director by it.
+pub fn State.set_person(edit self, user_id: Str, name: Name?, post: Post?, signed: Signature) {
+  was = @library_directed_by(user_id)
+  now: Text? = if post is some(it) and it.is_director { it.library_id } else { none }
+  if was != now and was is some(left) {
+    @add_line(left, :removed(@director(left, user_id)), signed)
+  }
+
+  if name is some(it) { @names.put(user_id, it) } else { @names.remove(user_id) }
+  if post is some(it) { @posts.put(user_id, it) } else { @posts.remove(user_id) }
+  if was != now and now is some(joined) {
+    @add_line(joined, :appointed(@director(joined, user_id)), signed)
+  }
+}
+
+pub fn State.rename_library(edit self, library_id: Str, name: Name, signed: Signature) {
+  if @libraries.get(library_id)?.name == name { return }
+  @add_line(library_id, :renamed(name), signed)
+  @libraries.put(library_id, Library { name })
+}
+
+fn State.director(self, library_id: Str, user_id: Str) -> Director {
+  name = @names.get(user_id) else panic("an account is given its name as it's made")
+  Director { user_id, name, number: @director_number(library_id, user_id) }
+}
+
+fn State.add_line(edit self, library_id: Str, take event: LibraryEvent, signed: Signature) {
+  library = @libraries.get(library_id) else panic("a library is never removed")
+  line = HistoryLine { library_name: library.name, event, signed, date: @date_at(signed.at) }
+  @history.insert(@next_line(library_id), line)
+}
+
 fn State.next_line(self, library_id: Str) -> (Text, Int) {
   claim result.0 == library_id
   claim every place: Int {

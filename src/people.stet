@@ -11,7 +11,7 @@ import ./access
 import ./account_mail
 import ./libraries
 import ./roles { Position, secretary_rank }
-import ./state { database, Name, Post, State }
+import ./state { database, Name, Post, Signature, State }
 
 // If the role went to whoever joined first, a stranger could take over a new server. If no
 // secretary can sign in, a new ADMIN_EMAIL adds another, who can then disable the old ones.
@@ -67,8 +67,7 @@ data Invitation { name: Name, email: Text, position: Position }
 Invitation is backend.Change {
   fn save(self, secretary: Staff, edit db: State, edit tx: Tx) {
     member = password_reset.invite(edit tx, @email, members.as_staff(secretary), database)
-    db.names.put(member.id, @name)
-    appoint(secretary, edit db, edit tx, member.id, @position)
+    appoint(secretary, edit db, edit tx, member.id, @name, @position)
   }
 }
 
@@ -81,20 +80,30 @@ export mutation set_position(
 ) -> Position {
   member = tx.members.get(id) else fail calls.not_found("That person's invitation was canceled.")
   position = change.over(access.position_of(db, id, member.role))
-  appoint(secretary, edit db, edit tx, id, position)
+  appoint(secretary, edit db, edit tx, id, db.names.get(id), position)
   access.position_of(db, id, position.role.rank())
 }
 
-fn appoint(secretary: Staff, edit db: State, edit tx: Tx, id: Str, position: Position) {
+fn appoint(
+  secretary: Staff,
+  edit db: State,
+  edit tx: Tx,
+  id: Str,
+  name: Name?,
+  position: Position,
+) {
   check_is_someone_else(tx, id)
   members.set_role(edit tx, id, position.role.rank(), members.as_staff(secretary), database)
-  post = post_for(position) else return db.posts.remove(id)
+  post = post_for(position)
+  if post is some(wanted) { check_is_open(db, id, wanted) }
+  db.set_person(id, name, post, Signature.of(tx))
+}
+
+fn check_is_open(db: State, id: Str, post: Post) {
   library = libraries.find(db, post.library_id)
   if db.posts.has_conflict(id, post) {
     fail calls.invalid("{library.name} already has a director. Change their position first.")
   }
-
-  db.posts.put(id, post)
 }
 
 fn post_for(position: Position) -> Post? {
@@ -113,8 +122,7 @@ fn check_is_someone_else(tx: Tx, id: Str) {
 export mutation cancel_invitation(secretary: Staff, edit db: State, edit tx: Tx, id: Text) {
   check_is_someone_else(tx, id)
   members.withdraw_invitation(edit tx, id, members.as_staff(secretary), database)
-  db.names.remove(id)
-  db.posts.remove(id)
+  db.set_person(id, none, none, Signature.of(tx))
 }
 
 // For someone who has left. They're signed out and can't sign in, and what they recorded stays.

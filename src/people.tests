@@ -9,7 +9,12 @@ import ./roles { Role }
 
 // Returns someone whom the secretary has invited, and their account's id. Their address is made
 // from `name`, and so is what others see, unless they're `called` something else.
-pub fn invited(name: Str, role: Role = :staff, library_id: Text? = none, called: Str? = none) -> (TestClient, Text) {
+pub fn invited(
+  name: Str,
+  role: Role = :staff,
+  library_id: Text? = none,
+  called: Str? = none,
+) -> (TestClient, Text) {
   (secretary, since) = (signed_in("secretary"), checkpoint())
   email: Text = "{name.lower_ascii()}@example.com"
   secretary.send(Server.people.invite(called else name, email, Position { role, library_id }))
@@ -26,7 +31,8 @@ fn id_of(secretary: TestClient, email: Str) -> Text {
 pub fn reassign(name: Str, role: Role, library_id: Text? = none) {
   secretary = signed_in("secretary")
   everyone = secretary.send(Server.people.list())
-  person = everyone.first_where(it => it.email == "{name.lower_ascii()}@example.com") else panic("not listed")
+  person = everyone.first_where(it => it.email == "{name.lower_ascii()}@example.com")
+    else panic("not listed")
   change = Edit.of(person.position, Position { role, library_id })
   _ = secretary.send(Server.people.set_position(person.id, change))
 }

@@ -16,7 +16,14 @@ export mutation propose(edit db: State, edit tx: Tx, wording: Wording) -> Int {
   }
 
   number = db.terms.size() + 1
-  db.terms.insert(number, state.Term { wording, library_id, proposed: Signature.of(tx) })
+  director_number = db.director_number(library_id, tx.user_id)
+  db.terms.insert(number, state.Term {
+    wording,
+    library_id,
+    proposed: Signature.of(tx),
+    director_number,
+  })
+
   number
 }
 

@@ -13,31 +13,59 @@ pub type Event =
   | decided(library: Text, act: Act, starts: Date)
 
 // `entered_on` is by the consortium's calendar, so that it can be compared with the event's date.
-pub data Entry { event: Event, note: Text, entered_by: Text, entered_at: Moment, entered_on: Date }
+// `director_number` is none for the secretary, and in an entry from before directors were numbered.
+pub data Entry {
+  event: Event,
+  note: Text,
+  entered_by: Text,
+  director_number: Int?,
+  entered_at: Moment,
+  entered_on: Date,
+}
 
 // Gives the newest first.
 export query of_term(_user: User, db: State, number: Int) -> List<Entry> {
   term = terms.saved(db, number)
   var entries: List<Entry> = [
-    entry(db, :proposed(libraries.name_of(db, term.library_id)), term.proposed),
+    entry(
+      db,
+      :proposed(libraries.name_of(db, term.library_id)),
+      term.proposed,
+      term.director_number,
+    ),
   ]
   for row in db.requirements.all().under(number).values() {
-    entries.push(entry(db, :numbered(row.required, row.starts), row.signed))
+    entries.push(entry(db, :numbered(row.required, row.starts), row.signed, none))
   }
 
   for row in db.decisions.all().under(number).values() {
     library = libraries.name_of(db, row.library_id)
-    entries.push(entry(db, :decided(library, row.act, row.starts), row.signed, note: row.note))
+    entries.push(
+      entry(
+        db,
+        :decided(library, row.act, row.starts),
+        row.signed,
+        row.director_number,
+        note: row.note,
+      )
+    )
   }
 
   entries.sorted_by(it => it.entered_at).reversed()
 }
 
-fn entry(db: State, take event: Event, signed: Signature, note: Str = "") -> Entry {
+fn entry(
+  db: State,
+  take event: Event,
+  signed: Signature,
+  director_number: Int?,
+  note: Str = "",
+) -> Entry {
   Entry {
     event,
     note,
     entered_by: account.name_of(db, signed.user_id),
+    director_number,
     entered_at: signed.at,
     entered_on: db.date_at(signed.at),
   }

@@ -27,10 +27,10 @@ test "the record keeps every step, with who entered it and when" with scenarios,
       "Ashby proposed this term.",
     ]
     expect tab.texts(css("#record small"))[2..] == [
-      "Entered by Bo on Mar 2, 2027",
+      "Entered by Bo, Brill's director no. 1, on Mar 2, 2027",
       "Entered by Secretary on Mar 2, 2027",
-      "Entered by Bo on Mar 1, 2027",
-      "Entered by Ann on Mar 1, 2027",
+      "Entered by Bo, Brill's director no. 1, on Mar 1, 2027",
+      "Entered by Ann, Ashby's director no. 1, on Mar 1, 2027",
     ]
     expect tab.texts(css("#record q")) == ["Minute 7"]
   })

@@ -9,11 +9,24 @@ pub view RecordList(entries: List<Entry>) {
         <div>
           <p>{sentence(entry.event)}</p>
           if not entry.note.is_blank() { <q class="note">{entry.note}</q> }
-          <small>"Entered by {entry.entered_by} on {locale.date(entry.entered_on)}"</small>
+          <small>"Entered by {signer(entry)} on {locale.date(entry.entered_on)}"</small>
         </div>
       </li>
     }
   </ol>
+}
+
+// Two accounts can have the same name, but not the same number.
+pub fn director_title(name: Str, library: Str, number: Int) -> Text {
+  "{name}, {library}'s director no. {number}"
+}
+
+fn signer(entry: Entry) -> Text {
+  match (entry.event, entry.director_number) {
+    (:proposed(library) | :decided(library, _, _), some(number)) =>
+      "{director_title(entry.entered_by, library, number)},"
+    else => entry.entered_by
+  }
 }
 
 fn sentence(event: Event) -> Text {
