@@ -11,7 +11,7 @@ The brief is silent on these. Each says what the app does today. Questions 8 to 
 5. **Whose "today" counts?** The consortium's. The secretary chooses its time zone, which is UTC until then. Once there are terms, a new zone takes over when today ends, since an earlier midnight would take a term away from loans that were made this morning. So a move east shortens tomorrow, or skips it if the move is of 24 hours or more, and a move west lengthens today.
 6. **May the public look terms up?** No. Everyone is invited by the secretary.
 7. **Should a lookup for a past day mention what happened afterward?** No. It answers as the record stood when that day ended, so it doesn't say that a term has since stopped or started. The term's own screen does.
-8. **Is the secretary trusted to say who a director is?** Yes, wholly. A secretary can demote a director, invite a second address of their own under the same name, ratify or withdraw for that library, and put the director back. The record then reads just as if the director had done it. The alternative is a history of appointments that everyone can read, or a second person's approval of each.
+8. **Is the secretary trusted to say who a director is?** They appoint directors alone, but never unseen.
 9. **Is the secretary trusted to rename libraries?** Yes. A new name shows on all past entries and lookups, so swapping two names makes one library seem to have ratified what the other did. The alternative is to show former names, and never give one to another library.
 10. **What if the server's clock is set back past midnight?** The app believes it, and accepts dates that have really passed, which changes those days' answers. The alternative is to refuse every entry while the record has one from a later day. But then one entry made while the clock was a year fast would stop all withdrawals for a year.
 11. **Does a number still stand if the term is then reworded?** Yes. A director can get a low number for mild words, and change them before the first ratification. Only libraries that ratify the new words are bound, but the secretary isn't asked again, and the record doesn't show rewordings. The alternative is that setting a number fixes the wording.
@@ -31,7 +31,7 @@ Who may do what:
 
 | | Visitor | Staff | Director | Secretary |
 |-|-|-|-|-|
-| See the libraries, the terms, the record and what binds any two libraries | no | yes | yes | yes |
+| See the libraries and their histories, the terms, the record and what binds any two libraries | no | yes | yes | yes |
 | Propose a term, and reword or retract it | no | no | for their own library | no |
 | Ratify, give notice of withdrawal, or take back either before its date | no | no | for their own library | no |
 | Set how many ratifications a term needs | no | no | no | yes |
@@ -39,6 +39,8 @@ Who may do what:
 | Invite people, give them positions, and see their email addresses | no | no | no | yes |
 
 - A library has at most one director.
+- Nobody becomes or stops being a library's director, and no library is renamed, without a line in its history, and no line is ever changed or erased.
+- The accounts that have directed a library are numbered from 1, in order of first appointment. One that's appointed there again keeps its number, and no other ever gets it.
 - Nobody changes their own account's position, and a secretary's account directs no library.
 
 ## Other rules that a user would notice
@@ -56,5 +58,9 @@ Who may do what:
 - A lookup whose address names one library twice pairs it with another, and says which.
 - A lookup leaves out retracted proposals, and those that hadn't been made by its date. An answer for a future date goes by what's on record now, and says that it may change.
 - Libraries are never removed, and no two have the same name. One that leaves withdraws from its terms.
+- A library's history lists, newest first, each rename and each director gained or lost, with the secretary who did it and the date. A line keeps the names and the date that it had when it was made. It shows no email address.
+- A director is appointed as soon as they're invited. Inviting them again under another name, or disabling their account, leaves them the director, so it adds no line.
+- A term's record gives each director's number with their name, as in "Bo, Brill's director no. 2".
+- In data from before there were histories, the director that a library had then is no. 1, its history starts empty, and the older entries show no number.
 - A library's decisions stand when its director changes.
 - Once there are terms, the time zone can't be changed to one where it's still yesterday.

@@ -74,13 +74,17 @@ textarea.wording { min-height: 8rem }
 .standing.leaving svg { color: var(--warning) }
 .standing.coming svg { color: var(--primary-text) }
 
+/* A library's history */
+#history { overflow-wrap: anywhere }
+
 /* The grid of pairs */
 .pairs { max-height: 75dvh }
 .pairs th, .pairs th * { white-space: normal; vertical-align: bottom }
 .pairs th:not(:first-child) { min-width: 6rem; text-align: center }
 .pairs th { padding-block: 0.4rem }
 .pairs td.pair-cell { padding: 0.25rem }
-.library-name { display: flex; align-items: center; justify-content: space-between; gap: 0.5rem; white-space: normal }
+.library-name { display: flex; align-items: center; gap: 0.25rem; white-space: normal }
+.library-name > div { flex: 1 }
 .pair {
   display: grid;
   place-items: center;

@@ -5,9 +5,10 @@ import server/two_worlds
 import ../share/ledger { day }
 import ./account { signed_in }
 import ./fixtures { add_member, basis, Member, worded }
+import ./libraries
 import ./main { play }
 import ./people { invited }
-import ./roles { Position }
+import ./roles { Position, Role }
 import ./proposals
 import ./numbers
 
@@ -22,17 +23,17 @@ test "each role is refused what isn't for it" with scenarios {
 // something different.
 test "only the secretary can tell what someone's email address is" with scenarios {
   set_time_limit(5m)
+  role = each(Role.staff, :director)
   two_worlds.run(play, worlds => {
     (secretary, (bo, _)) = (signed_in("secretary"), invited("bo"))
+    ashby = secretary.send(Server.libraries.add("Ashby"))
+    position = Position { role, library_id: ashby }
+    _ = bo.send(Server.libraries.history(ashby))
     _ = worlds.secretly_either(
       owner: secretary,
       outsiders: [bo, anonymous()],
-      () => secretary.post_call(Server.people.invite("Ann", "ann@example.com", Position {
-        role: :staff,
-      })),
-      () => secretary.post_call(Server.people.invite("Ann", "amy@example.com", Position {
-        role: :staff,
-      })),
+      () => secretary.post_call(Server.people.invite("Ann", "ann@example.com", position)),
+      () => secretary.post_call(Server.people.invite("Ann", "amy@example.com", position)),
     )
   })
 }
@@ -43,8 +44,9 @@ const not_for_visitors = """
   """
 
 const not_for_staff = """
-  {not_for_visitors} /_calls/account/* /_calls/libraries/list /_calls/terms/* /_calls/calendar/today
-  /_calls/lookup/* /_calls/overview/* /_calls/record/* /_calls/upcoming/*
+  {not_for_visitors} /_calls/account/* /_calls/libraries/list /_calls/libraries/history
+  /_calls/terms/* /_calls/calendar/today /_calls/lookup/* /_calls/overview/* /_calls/record/*
+  /_calls/upcoming/*
   """
 
 const for_directors = "/_calls/proposals/* /_calls/decisions/*"

@@ -1,8 +1,10 @@
 // The consortium's libraries, which the secretary adds and renames.
 import calls { Edit }
+import time { Date }
 import unicode
 import server/backend { Staff, Tx, User }
-import ./state { Signature, State }
+import ./account
+import ./state { HistoryLine, Signature, State }
 
 pub type Name = state.Name
 
@@ -24,6 +26,35 @@ pub fn name_of(db: State, id: Str) -> Text {
 }
 
 export query list(_user: User, db: State) -> List<Library> { all(db) }
+
+pub type Change =
+  | renamed(to: Text)
+  | appointed(name: Text, number: Int)
+  | removed(name: Text, number: Int)
+
+// `library_name` is what it was called just before the change.
+pub data Line { library_name: Text, change: Change, secretary: Text, date: Date }
+
+pub data History { library: Library, lines: List<Line> }  // newest first
+
+export query history(_user: User, db: State, id: Text) -> History {
+  library = find(db, id)
+  lines = db.history.all().under(id).reversed().map(row => shown(db, row.value()))
+  History { library, lines }
+}
+
+fn shown(db: State, line: HistoryLine) -> Line {
+  Line {
+    library_name: line.library_name,
+    change: match line.event {
+      :renamed(to) => :renamed(to)
+      :appointed(director) => :appointed(director.name, director.number)
+      :removed(director) => :removed(director.name, director.number)
+    },
+    secretary: account.name_of(db, line.signed.user_id),
+    date: line.date,
+  }
+}
 
 export mutation add(_secretary: Staff, edit db: State, edit tx: Tx, name: Name) -> Text {
   id = tx.new_id()

@@ -52,7 +52,8 @@ test "on every screen, the keyboard can reach whatever has a tooltip" with scena
     all.brill.ratify(term, day(10))
 
     tab = all.secretary.open_tab("/account")
-    for address in ["/", "/terms", "/terms/1", "/coming-up", "/libraries", "/people", "/settings"] {
+    history: Text = "/libraries/{all.ashby.id}"
+    for address in ["/", "/terms", "/terms/1", "/coming-up", "/libraries", history, "/people", "/settings"] {
       tab.visit(address)
       expect tab.count(css("[data-tip]"))
         == tab.count(css("button[data-tip], a[data-tip], [data-tip][tabindex='0']"))

@@ -22,7 +22,7 @@ pub fn invited(
   (signed_in(name), id_of(secretary, email))
 }
 
-fn id_of(secretary: TestClient, email: Str) -> Text {
+pub fn id_of(secretary: TestClient, email: Str) -> Text {
   everyone = secretary.send(Server.people.list())
   copy (everyone.first_where(it => it.email == email) else panic("not listed")).id
 }

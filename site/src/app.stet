@@ -3,6 +3,7 @@ import calls { CallError }
 import site
 import ./layout { Layout }
 import ./account_screen
+import ./history_screen
 import ./libraries_screen
 import ./lookup_screen
 import ./people_screen

@@ -72,6 +72,14 @@ view LibraryName(line: Line, may_rename: Bool, on.rename) {
         if line.director is some(director) { "Director: {director}" } else { "No director yet" }
       </small>
     </div>
+    <a
+      class="button ghost icon small"
+      href="/libraries/{line.library.id}"
+      aria-label="History of {line.library.name}"
+      data-tip="History"
+    >
+      <Icon name={icons.history}/>
+    </a>
     if may_rename {
       <button
         class="ghost icon small"
