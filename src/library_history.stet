@@ -26,6 +26,9 @@ pub fn State.director_number(self, library_id: Str, user_id: Str) -> Int {
     else (named.map(it => it.number).max() else 0) + 1
 }
 
+// The library that gave a name up, if one has since there were terms.
+pub fn State.former_holder(self, name: Str) -> Text? { @former_names.get(unicode.name_key(name)) }
+
 // Saves someone's name and post, or removes them, and tells each library that gains or loses a
 // director by it.
 pub fn State.set_person(edit self, user_id: Str, name: Name?, post: Post?, signed: Signature) {

@@ -19,6 +19,7 @@ pub State is saved_state.Stored {
       requirements,
       decisions,
       history,
+      former_names,
     } = after
 
     is_secretary = tx.role >= secretary_rank
@@ -65,6 +66,18 @@ pub State is saved_state.Stored {
       libraries.all_changes(before.libraries, (_, _, row) => is_secretary and row is not none),
     )
     proved require kept_libraries
+
+    // A name that's in use is kept from the others by the table's index.
+    kept_names = tx.keeps_rule(
+      "once there are terms, a name never passes from one library to another",
+      former_names.all_old_rows(before.former_names, _ => false)
+        and libraries.all_changes(before.libraries, (id, old_row, new_row) => {
+          (terms.size() == 0 or old_row is not some(was) or after.former_holder(was.name) == id)
+            and new_row is some(now)
+            and (after.former_holder(now.name) else id) == id
+        }),
+    )
+    proved require kept_names
 
     kept_in_sight = tx.keeps_rule(
       "no library gains or loses a director, or is renamed, without a line in its history",

@@ -68,6 +68,7 @@ fn line(library_name: Name, take event: LibraryEvent, by: Str = "secretary") -> 
 fn rename_ashby(edit db: State, by: Str = "secretary") {
   db.libraries.put("ashby", Library { name: "Elm" })
   db.history.put(("ashby", 0), line("Ashby", :renamed("Elm"), by: by))
+  db.former_names.put("ashby", "ashby")
 }
 
 fn appoint_at_corfe(edit db: State, user_id: Str, number: Int = 1, by: Str = "secretary") {
@@ -113,8 +114,33 @@ test "only the secretary gives out positions, and never to themselves" {
   expect not is_allowed("secretary", db => appoint_at_corfe(edit db, "secretary"))
 }
 
+test "once there are terms, a name never passes from one library to another" {
+  var sample = sample_state()
+  holder = each("ashby", "brill")
+  sample.former_names.insert("elm", holder)
+  expect is_allowed_from(sample, "secretary", db => rename_ashby(edit db)) == (holder == "ashby")
+  expect not is_allowed_from(sample, "secretary", db => db.libraries.put("new", Library {
+    name: " ELM",
+  }))
+
+  expect not is_allowed_from(sample, "secretary", db => db.former_names.remove("elm"))
+  expect not is_allowed_from(sample, "secretary", db => db.former_names.put("elm", "corfe"))
+
+  // The name that's given up has to be remembered.
+  has_terms = each(false, true)
+  before = if has_terms { sample_state() } else { State { libraries: sample_state().libraries } }
+  expect is_allowed_from(before, "secretary", db => {
+    rename_ashby(edit db)
+    db.former_names.remove("ashby")
+  }) != has_terms
+}
+
 test "no library gains or loses a director, or is renamed, without a line in its history" {
-  expect not is_allowed("secretary", db => db.libraries.put("ashby", Library { name: "Elm" }))
+  expect not is_allowed("secretary", db => {
+    rename_ashby(edit db)
+    db.history.remove(("ashby", 0))
+  })
+
   expect not is_allowed("secretary", db => db.posts.remove("ann"))
   expect not is_allowed("secretary", db => db.posts.put("cy", Post {
     library_id: "corfe",

@@ -88,6 +88,9 @@ pub type State {
 
   // This only grows too. A key is a library's id, and then the line's place in its order.
   pub history: store.Table<(Text, Int), HistoryLine> = store.Table(),
+
+  // The id of the library that gave up each name since there were terms, by the name's `name_key`.
+  pub former_names: store.Table<Text, Text> = store.Table(),
 }
 
 pub State is store.Tables
