@@ -12,7 +12,7 @@ The brief is silent on these. Each says what the app does today. Questions 8 to 
 6. **May the public look terms up?** No. Everyone is invited by the secretary.
 7. **Should a lookup for a past day mention what happened afterward?** No. It answers as the record stood when that day ended, so it doesn't say that a term has since stopped or started. The term's own screen does.
 8. **Is the secretary trusted to say who a director is?** They appoint directors alone, but never unseen.
-9. **Is the secretary trusted to rename libraries?** Yes. A new name shows on all past entries and lookups, so swapping two names makes one library seem to have ratified what the other did. The alternative is to show former names, and never give one to another library.
+9. **Is the secretary trusted to rename libraries?** Yes, but once there are terms, a name never passes from one library to another.
 10. **What if the server's clock is set back past midnight?** The app believes it, and accepts dates that have really passed, which changes those days' answers. The alternative is to refuse every entry while the record has one from a later day. But then one entry made while the clock was a year fast would stop all withdrawals for a year.
 11. **Does a number still stand if the term is then reworded?** Yes. A director can get a low number for mild words, and change them before the first ratification. Only libraries that ratify the new words are bound, but the secretary isn't asked again, and the record doesn't show rewordings. The alternative is that setting a number fixes the wording.
 12. **How much may one director enter?** In any 24 hours, 100 proposals, and 20 ratifications or withdrawals on each term. Taking back isn't limited, and nor is the secretary. Nothing is ever erased, so a director who kept to the limit for weeks could still make lookups slow, unless the secretary disabled them.
@@ -25,6 +25,7 @@ Which terms apply:
 - Nothing is backdated, so the answer for a day that has passed never changes. That fixes which terms bind the two libraries, which are close, and all that a lookup shows with each of those: its wording, its dates, its number, its count and each library's position. Only two things can differ later. A library can be renamed, and among the "other terms", one that no library has ever ratified can be reworded or retracted.
 - A term that binds two libraries this morning still binds them tonight, even if the time zone is changed.
 - Nothing is erased. Every ratification, notice and number stays on the record, with who entered it and when. A new time zone doesn't move an entry to another day.
+- Once there are terms, a name never passes from one library to another. One that a library has held at any time since the first term was proposed is its own for good, and it may return to it.
 - Once any library has ratified a term, its wording never changes and it can't be retracted.
 
 Who may do what:
@@ -58,6 +59,8 @@ Who may do what:
 - A lookup whose address names one library twice pairs it with another, and says which.
 - A lookup leaves out retracted proposals, and those that hadn't been made by its date. An answer for a future date goes by what's on record now, and says that it may change.
 - Libraries are never removed, and no two have the same name. One that leaves withdraws from its terms.
+- Names are compared without regard to case or to spaces at either end. Until there's a term, they move freely. After that, the refusal of a former name says which library held it.
+- A library's present name shows on all of its past entries and lookups.
 - A library's history lists, newest first, each rename and each director gained or lost, with the secretary who did it and the date. A line keeps the names and the date that it had when it was made. It shows no email address.
 - A director is appointed as soon as they're invited. Inviting them again under another name, or disabling their account, leaves them the director, so it adds no line.
 - A term's record gives each director's number with their name, as in "Bo, Brill's director no. 2".

@@ -80,4 +80,11 @@ fn check_is_free(db: State, id: Str, name: Name) {
   if db.libraries.has_conflict(id, state.Library { name }) {
     fail calls.invalid("There's already a library called {unicode.trim(name)}.", field: "name")
   }
+
+  if db.former_holder(name) is some(holder) and holder != id {
+    fail calls.invalid(
+      "That's a former name of {name_of(db, holder)}, so no other library can have it.",
+      field: "name",
+    )
+  }
 }

@@ -46,9 +46,18 @@ pub fn State.set_person(edit self, user_id: Str, name: Name?, post: Post?, signe
 }
 
 pub fn State.rename_library(edit self, library_id: Str, name: Name, signed: Signature) {
-  if @libraries.get(library_id)?.name == name { return }
+  was = @name_of_library(library_id)
+  if was == name { return }
+  if @terms.size() > 0 and @former_holder(was) != library_id {
+    @former_names.insert(unicode.name_key(was), library_id)
+  }
+
   @add_line(library_id, :renamed(name), signed)
   @libraries.put(library_id, Library { name })
+}
+
+fn State.name_of_library(self, library_id: Str) -> Name {
+  @libraries.get(library_id)?.name else panic("a library is never removed")
 }
 
 fn State.director(self, library_id: Str, user_id: Str) -> Director {
@@ -57,8 +66,8 @@ fn State.director(self, library_id: Str, user_id: Str) -> Director {
 }
 
 fn State.add_line(edit self, library_id: Str, take event: LibraryEvent, signed: Signature) {
-  library = @libraries.get(library_id) else panic("a library is never removed")
-  line = HistoryLine { library_name: library.name, event, signed, date: @date_at(signed.at) }
+  library_name = @name_of_library(library_id)
+  line = HistoryLine { library_name, event, signed, date: @date_at(signed.at) }
   @history.insert(@next_line(library_id), line)
 }
 
