@@ -88,6 +88,33 @@ test "wording that hasn't been saved can be had back after anything but Cancel" 
   })
 }
 
+test "a term's first number fixes its wording, whenever it starts, but it can still be retracted" {
+  play(() => {
+    all = found_consortium()
+    tab = all.ashby.director.open_tab("/terms/{all.ashby.propose("Three-week loans")}")
+    tab.click("Reword")
+    tab.type("Title", "Four-week loans")
+    tab.click("Save")
+
+    tab.click("Reword")
+    tab.type("Title", "No fees")
+    all.set_number(1, 2, day(32))
+    wait(10s)
+    tab.click("Save")
+    expect tab.texts(css("h1")) == ["Four-week loans"]
+    expect tab.has_text(
+      css("dialog"),
+      "The secretary has set a number for these words, so they can't change. Propose a new term instead.",
+    )
+
+    tab.click("Cancel")
+    expect not tab.is_visible("Reword")
+    tab.click("Retract")
+    tab.click("Retract it")
+    expect tab.is_visible("Ashby has retracted this proposal, so it can't be ratified.")
+  })
+}
+
 test "only a director proposes, and only the proposer's director amends" {
   play(() => {
     all = found_consortium()
