@@ -4,11 +4,13 @@ import calls { Edit }
 import time
 import server/scenarios { wait }
 import ../share/ledger { day }
+import ../share/wording { Wording }
 import ./calendar
-import ./fixtures { Consortium, found_consortium, Member }
+import ./fixtures { basis, Consortium, found_consortium, Member }
 import ./lookup { Finding }
 import ./main { play }
 import ./overview
+import ./proposals
 import ./upcoming { Change, Turn }
 
 with scenarios
@@ -33,6 +35,7 @@ type Move =
   | withdraw(Which, Who, DaysAhead)
   | take_back(Which, Who)
   | set_number(Which, SmallNumber, DaysAhead)
+  | reword(Which)
   | move_to(Place)
   | next_day
 
@@ -63,6 +66,7 @@ fn Cell.missing(self, first: Int, second: Int) -> Int? {
 
 data Model {
   terms: List<List<Cell>> = List.filled(2, List.filled(last_day + 1, Cell {})),
+  is_wording_fixed: [Bool; 2] = [false; 2],
   today: Int = 1,
   place: Place = :utc,
 }
@@ -84,6 +88,7 @@ fn Model.apply(edit self, move: Move) -> Bool {
       (since, has_ratified) = @latest(term, who)
       if has_ratified or ahead < 0 or (@today < since and @today + ahead <= since) { return false }
       @set_ratified(term, who, @today + ahead, true)
+      @is_wording_fixed[term] = true
     }
     :withdraw(term, who, ahead) => {
       (since, has_ratified) = @latest(term, who)
@@ -102,7 +107,9 @@ fn Model.apply(edit self, move: Move) -> Bool {
       }
 
       for n in @today + ahead..=last_day { @terms[term][n].required = required }
+      @is_wording_fixed[term] = true
     }
+    :reword(term) => return not @is_wording_fixed[term]
     :move_to(place) => {
       if place != @place and time.date(Clock.now() + 1h * place.hours_ahead) < day(@today) {
         return false
@@ -176,6 +183,11 @@ fn send(all: Consortium, before: Model, move: Move) {
     :take_back(term, who) => all.member(who).take_back(term + 1)
     :set_number(term, required, ahead) =>
       all.set_number(term + 1, required, day(before.today + ahead))
+    :reword(term) => {
+      was = basis(all.ashby.director, term + 1).value.term.wording
+      change = Edit.of(was, Wording { ..was, text: "{was.text} More." })
+      _ = all.ashby.director.send(Server.proposals.reword(term + 1, change))
+    }
     :move_to(place) => _ = all.secretary.send(
       Server.calendar.set_time_zone(Edit.of(before.place.zone_name, place.zone_name))
     )
@@ -237,8 +249,9 @@ fn with_libraries_by_name(turn: Turn) -> Turn {
 
 // After this the first term is in force, and the second is due in three days.
 const opening: [Move] = [
-  :set_number(0, 2, 0), :ratify(0, 0, 0), :ratify(0, 1, 0), :ratify(0, 2, 1),
-  :set_number(1, 2, 1), :ratify(1, 1, 3), :ratify(1, 0, 0),
+  :reword(0), :set_number(0, 2, 0), :reword(0), :ratify(0, 0, 0), :ratify(0, 1, 0),
+  :ratify(0, 2, 1), :reword(1), :set_number(1, 2, 1), :reword(1), :ratify(1, 1, 3),
+  :ratify(1, 0, 0),
 ]
 
 test "the server accepts just what the model does, and its screens agree with it" (
@@ -257,7 +270,8 @@ test "the server accepts just what the model does, and its screens agree with it
       if model.apply(move) {
         send(all, before, move)
       } else {
-        expect send(all, before, move) fails refusal and refusal.kind is :invalid
+        expect send(all, before, move) fails refusal
+          and refusal.kind == if move is :reword(_) { :forbidden } else { :invalid }
       }
 
       if at < opening.size - 1 { continue }

@@ -213,6 +213,16 @@ pub State is saved_state.Stored {
     )
     proved require kept_wording
 
+    kept_numbered_wording = tx.keeps_rule(
+      "a term's wording never changes once it has a number",
+      terms.all_changes(before.terms, (number, old_row, new_row) => {
+        old_row is none
+          or requirements.count_under(number) == 0
+          or new_row?.wording == old_row?.wording
+      }),
+    )
+    proved require kept_numbered_wording
+
     kept_pace = tx.keeps_rule(
       "nobody proposes or decides once they've reached the day's limit",
       terms.all_changes(

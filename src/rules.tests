@@ -4,9 +4,9 @@ import ../share/ledger { day }
 
 fn now() -> Moment { day(1).start_of_day() + 9h }
 
-// Ann directs Ashby, Bo directs Brill, and Cy is on Ashby's staff. Ashby has proposed three terms.
-// The first is open, the second is in force with two ratifications, and the third is retracted.
-// No library has a history yet, and Corfe has no director.
+// Ann directs Ashby, Bo directs Brill, and Cy is on Ashby's staff. Ashby has proposed four terms.
+// The first is open, the second is in force with two ratifications, the third is retracted, and the
+// fourth has only a number. No library has a history yet, and Corfe has no director.
 fn sample_state() -> State {
   var sample = State {}
   sample.libraries.insert("ashby", Library { name: "Ashby" })
@@ -17,7 +17,6 @@ fn sample_state() -> State {
   sample.posts.insert("bo", Post { library_id: "brill", is_director: true })
   sample.posts.insert("cy", Post { library_id: "ashby", is_director: false })
   sample.terms.insert(1, term_by("ashby", "Long loans"))
-  sample.requirements.insert((1, 0), requirement(3, 1))
   sample.terms.insert(2, term_by("ashby", "No fines"))
   sample.decisions.insert((2, 0), decision(:ratify, 1))
   sample.decisions.insert((2, 1), Decision {
@@ -27,6 +26,8 @@ fn sample_state() -> State {
 
   sample.requirements.insert((2, 0), requirement(2, 1))
   sample.terms.insert(3, Term { ..term_by("ashby", "Free vans"), is_retracted: true })
+  sample.terms.insert(4, term_by("ashby", "Short holds"))
+  sample.requirements.insert((4, 0), requirement(3, 1))
   sample
 }
 
@@ -244,30 +245,30 @@ test "once there are terms, a new time zone takes over when today ends" {
 }
 
 test "nothing on the record is changed or erased" {
-  expect not is_allowed("secretary", db => db.requirements.put((1, 0), requirement(2, 5)))
-  expect not is_allowed("secretary", db => db.requirements.remove((1, 0)))
+  expect not is_allowed("secretary", db => db.requirements.put((4, 0), requirement(2, 5)))
+  expect not is_allowed("secretary", db => db.requirements.remove((4, 0)))
   expect not is_allowed("ann", db => db.decisions.put((2, 0), decision(:ratify, 5)))
   expect not is_allowed("ann", db => db.decisions.remove((2, 0)))
 }
 
 test "a new row goes at the end of its term's record" {
-  expect is_allowed("secretary", db => db.requirements.put((1, 1), requirement(2, 5)))
-  expect not is_allowed("secretary", db => db.requirements.put((1, -1), requirement(2, 5)))
+  expect is_allowed("secretary", db => db.requirements.put((4, 1), requirement(2, 5)))
+  expect not is_allowed("secretary", db => db.requirements.put((4, -1), requirement(2, 5)))
   expect is_allowed("ann", db => db.decisions.put((2, 2), decision(:withdraw, 5)))
   expect not is_allowed("ann", db => db.decisions.put((2, -1), decision(:withdraw, 5)))
 }
 
 test "only the secretary sets a number, in their own name" {
-  expect is_allowed("secretary", db => db.requirements.put((1, 1), requirement(2, 5)))
+  expect is_allowed("secretary", db => db.requirements.put((4, 1), requirement(2, 5)))
   expect not is_allowed(
     each("ann", "secretary"),
-    db => db.requirements.put((1, 1), requirement(2, 5, by: "ann")),
+    db => db.requirements.put((4, 1), requirement(2, 5, by: "ann")),
   )
 }
 
 test "a number isn't backdated, and doesn't stop a term today" {
-  expect is_allowed("secretary", db => db.requirements.put((1, 1), requirement(4, 1)))
-  expect not is_allowed("secretary", db => db.requirements.put((1, 1), requirement(2, 0)))
+  expect is_allowed("secretary", db => db.requirements.put((4, 1), requirement(4, 1)))
+  expect not is_allowed("secretary", db => db.requirements.put((4, 1), requirement(2, 0)))
   expect is_allowed("secretary", db => db.requirements.put((2, 1), requirement(2, 1)))
   expect not is_allowed("secretary", db => db.requirements.put((2, 1), requirement(3, 1)))
   expect is_allowed("secretary", db => db.requirements.put((2, 1), requirement(3, 2)))
@@ -291,6 +292,15 @@ test "a decision isn't backdated, and a withdrawal gives a day's notice" {
 test "a term that has been ratified never changes, and a retracted one isn't ratified" {
   expect not is_allowed("ann", db => db.terms.put(2, term_by("ashby", "Some fines")))
   expect not is_allowed("ann", db => db.decisions.put((each(3, 9), 0), decision(:ratify, 1)))
+}
+
+test "a term's wording never changes once it has a number" {
+  expect is_allowed("ann", db => db.terms.put(1, term_by("ashby", "No holds")))
+  expect not is_allowed("ann", db => db.terms.put(4, term_by("ashby", "No holds")))
+  expect is_allowed("ann", db => db.terms.put(4, Term {
+    ..term_by("ashby", "Short holds"),
+    is_retracted: true,
+  }))
 }
 
 test "nobody proposes once they've reached the day's limit" {
