@@ -14,7 +14,7 @@ The brief is silent on these. Each says what the app does today. Questions 8 to 
 8. **Is the secretary trusted to say who a director is?** They appoint directors alone, but never unseen.
 9. **Is the secretary trusted to rename libraries?** Yes, but once there are terms, a name never passes from one library to another.
 10. **What if the server's clock is set back past midnight?** The app believes it, and accepts dates that have really passed, which changes those days' answers. The alternative is to refuse every entry while the record has one from a later day. But then one entry made while the clock was a year fast would stop all withdrawals for a year.
-11. **Does a number still stand if the term is then reworded?** Yes. A director can get a low number for mild words, and change them before the first ratification. Only libraries that ratify the new words are bound, but the secretary isn't asked again, and the record doesn't show rewordings. The alternative is that setting a number fixes the wording.
+11. **Does a number still stand if the term is then reworded?** It can't be: its first number fixes its wording.
 12. **How much may one director enter?** In any 24 hours, 100 proposals, and 20 ratifications or withdrawals on each term. Taking back isn't limited, and nor is the secretary. Nothing is ever erased, so a director who kept to the limit for weeks could still make lookups slow, unless the secretary disabled them.
 
 ## Rules that must always hold
@@ -22,11 +22,11 @@ The brief is silent on these. Each says what the app does today. Questions 8 to 
 Which terms apply:
 
 - A term binds two libraries on a date exactly when both have a ratification in effect that day, and at least the required number of libraries do.
-- Nothing is backdated, so the answer for a day that has passed never changes. That fixes which terms bind the two libraries, which are close, and all that a lookup shows with each of those: its wording, its dates, its number, its count and each library's position. Only two things can differ later. A library can be renamed, and among the "other terms", one that no library has ever ratified can be reworded or retracted.
+- Nothing is backdated, so the answer for a day that has passed never changes. That fixes which terms bind the two libraries, which are close, and all that a lookup shows with each of those: its wording, its dates, its number, its count and each library's position. Only two things can differ later. A library can be renamed, and among the "other terms", one that no library has ever ratified can be retracted, or reworded if it has no number.
 - A term that binds two libraries this morning still binds them tonight, even if the time zone is changed.
 - Nothing is erased. Every ratification, notice and number stays on the record, with who entered it and when. A new time zone doesn't move an entry to another day.
 - Once there are terms, a name never passes from one library to another. One that a library has held at any time since the first term was proposed is its own for good, and it may return to it.
-- Once any library has ratified a term, its wording never changes and it can't be retracted.
+- A term's wording never changes once it has a number or a ratification. Once any library has ratified it, it can't be retracted.
 
 Who may do what:
 
@@ -54,7 +54,7 @@ Who may do what:
 - A decision is refused if the wording, the number or the library's own position has changed since the screen showed it.
 - Wording that a director has typed but not saved stays on their device until they save it or press Cancel.
 - A retracted proposal stays on the record, and can't be ratified.
-- A ratification fixes a term's wording as soon as it's entered, even if it's later taken back.
+- A ratification fixes a term's wording as soon as it's entered, even if it's later taken back. So does its first number, whatever date that starts on, and the secretary's form says so beforehand.
 - What a term still needs is counted on the day, from the chosen date on, that it lacks fewest ratifications. The lookup names that day if it's a later one.
 - A lookup whose address names one library twice pairs it with another, and says which.
 - A lookup leaves out retracted proposals, and those that hadn't been made by its date. An answer for a future date goes by what's on record now, and says that it may change.

@@ -16,9 +16,9 @@ pub fn directed_library(db: State, user_id: Str) -> Text {
     else fail calls.forbidden("Only a library's director can do that.")
 }
 
-// Returns why someone may not reword or retract a term, or none if they may. The page is told this
-// too, so it offers only what the server would allow.
-pub fn amending_refusal(db: State, user_id: Str, number: Int, term: Term) -> Str? {
+// Returns why someone may not retract a term, or none if they may. The page is told this too, so it
+// offers only what the server would allow.
+pub fn retracting_refusal(db: State, user_id: Str, number: Int, term: Term) -> Str? {
   if db.library_directed_by(user_id) != term.library_id {
     return "Only the director of the library that proposed this term can change it."
   }
@@ -26,6 +26,16 @@ pub fn amending_refusal(db: State, user_id: Str, number: Int, term: Term) -> Str
   if term.is_retracted { return "This proposal has been retracted." }
   if db.decisions.count_under(number) > 0 {
     return "A library has ratified these words, so they can't change. Propose a new term instead."
+  }
+
+  none
+}
+
+// The same for rewording it.
+pub fn rewording_refusal(db: State, user_id: Str, number: Int, term: Term) -> Str? {
+  if retracting_refusal(db, user_id, number, term) is some(reason) { return reason }
+  if db.requirements.count_under(number) > 0 {
+    return "The secretary has set a number for these words, so they can't change. Propose a new term instead."
   }
 
   none

@@ -1,8 +1,11 @@
+import calls { Edit }
+import tasks
 import test_tabs { css }
 import server/scenarios { wait }
 import ../share/ledger { day }
-import ./fixtures { basis, found_consortium }
+import ./fixtures { basis, found_consortium, worded }
 import ./main { play }
+import ./proposals
 
 with scenarios, test_tabs
 
@@ -26,6 +29,45 @@ test "the secretary sets a term's number, and schedules a higher one" {
     tab.click("Save")
     expect tab.texts(css("#status p.muted")) == ["From Apr 1, 2027, 4 are needed."]
     expect tab.is_visible("0 ratified, 2 needed")
+  })
+}
+
+test "the secretary is shown the words that a first number will fix, even if they've just changed" {
+  play(() => {
+    all = found_consortium()
+    term = all.ashby.propose("Long loans")
+    warning = "Saving a number fixes this wording for good, whatever date the number starts on."
+    tab = all.secretary.open_tab("/terms/{term}")
+    tab.click("Set the number")
+    expect tab.is_visible(warning) and tab.has_text(css("dialog"), "The words of Long loans.")
+
+    _ = all.ashby.director.send(
+      Server.proposals.reword(term, Edit.of(worded("Long loans"), worded("No fees")))
+    )
+    wait(10s)
+    tab.click("Save")
+    expect tab.has_text(css("dialog"), "changed since")
+      and tab.has_text(css("dialog"), "The words of No fees.")
+    tab.click("Save")
+    tab.click("Change the number")
+    expect not tab.is_visible(warning)
+  })
+}
+
+test "when a number is set just as the term is reworded, only one of them is saved" {
+  play(() => {
+    all = found_consortium()
+    term = all.ashby.propose("Long loans")
+    requests = [
+      all.secretary.new_call(Server.numbers.set(basis(all.secretary, term), 2, day(5))),
+      all.ashby.director.new_call(
+        Server.proposals.reword(term, Edit.of(worded("Long loans"), worded("No fees")))
+      ),
+    ]
+    _ = simulate(only: [], () => tasks.map_index(requests.size, i => requests[i].send()))
+    after = basis(all.secretary, term).value
+    expect (after.term.wording.title, after.required.steps.size) is ("Long loans", 1)
+      | ("No fees", 0)
   })
 }
 

@@ -1,4 +1,5 @@
-// A director proposes a term for their library, and may reword or retract it until it's ratified.
+// A director proposes a term for their library, and may retract it until it's ratified. They may
+// reword it until then too, unless it has been given a number.
 import calls { Edit, Seen }
 import server/backend { Tx }
 import ../share/wording { Wording }
@@ -28,7 +29,8 @@ export mutation propose(edit db: State, edit tx: Tx, wording: Wording) -> Int {
 }
 
 export mutation reword(edit db: State, edit tx: Tx, number: Int, change: Edit<Wording>) -> Wording {
-  var term = term_to_amend(db, tx.user_id, number)
+  var term = terms.saved(db, number)
+  refuse_if(access.rewording_refusal(db, tx.user_id, number, term))
   term.wording = change.over(term.wording)
   db.terms.put(number, term)
   term.wording
@@ -36,17 +38,13 @@ export mutation reword(edit db: State, edit tx: Tx, number: Int, change: Edit<Wo
 
 export mutation retract(edit db: State, edit tx: Tx, seen: Seen<Term>) {
   number = seen.value.number
-  var term = term_to_amend(db, tx.user_id, number)
+  var term = terms.saved(db, number)
+  refuse_if(access.retracting_refusal(db, tx.user_id, number, term))
   seen.check_unchanged(terms.shown(number, term))
   term.is_retracted = true
   db.terms.put(number, term)
 }
 
-fn term_to_amend(db: State, user_id: Str, number: Int) -> state.Term {
-  term = terms.saved(db, number)
-  if access.amending_refusal(db, user_id, number, term) is some(reason) {
-    fail calls.forbidden(reason)
-  }
-
-  term
+fn refuse_if(refusal: Str?) {
+  if refusal is some(reason) { fail calls.forbidden(reason) }
 }

@@ -51,7 +51,7 @@ test "a proposal that's being written survives a press of Escape" {
   })
 }
 
-type Interruption = escape | reload | other_screen | ratification | cancel
+type Interruption = escape | reload | other_screen | number | ratification | cancel
 
 test "wording that hasn't been saved can be had back after anything but Cancel" {
   set_time_limit(2m)
@@ -70,6 +70,7 @@ test "wording that hasn't been saved can be had back after anything but Cancel" 
         tab.visit("/libraries")
         tab.back()
       }
+      :number => all.set_number(term, 2, day(1))
       :ratification => all.brill.ratify(term, day(1))
       :cancel => tab.click("Cancel")
     }

@@ -25,7 +25,7 @@ pub data Summary { term: Term, proposer: Text, status: Status, tally: Tally, own
 // and `own` has its decisions.
 pub data Basis { term: Term, required: Schedule<Required>, library_id: Text?, own: Schedule<Bool> }
 
-pub data Detail { summary: Summary, ledger: Ledger, basis: Basis, today: Date, may_amend: Bool }
+pub data Detail { summary: Summary, ledger: Ledger, basis: Basis, today: Date, may_reword: Bool, may_retract: Bool }
 
 export query list(user: User, db: State, now: Now) -> List<Summary> {
   today = db.date_at(now)
@@ -39,7 +39,8 @@ export query detail(user: User, db: State, now: Now, number: Int) -> Detail {
     ledger: db.ledger(number),
     basis: basis_for(db, user.id, number),
     today,
-    may_amend: access.amending_refusal(db, user.id, number, term) is none,
+    may_reword: access.rewording_refusal(db, user.id, number, term) is none,
+    may_retract: access.retracting_refusal(db, user.id, number, term) is none,
   }
 }
 

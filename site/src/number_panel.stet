@@ -47,6 +47,7 @@ fn with_number(ledger: Ledger, starts: Date, required: Required) -> Ledger {
 
 view NumberDialog(detail: Detail, library_count: Int, on.close) {
   live decision = calls.deciding_on(detail.basis)
+  live wording = detail.basis.term.wording
   live current = detail.ledger.required.on(detail.today)
 
   // A term's first number starts out as a majority of the libraries.
@@ -54,6 +55,12 @@ view NumberDialog(detail: Detail, library_count: Int, on.close) {
   var starts: Date? = if @current is none { detail.today } else { day_after(detail.today) }
 
   <FormDialog title="How many ratifications?" on.close={on.close()}>
+    if detail.ledger.required.steps.is_empty() {
+      <blockquote class="clause small">
+        <strong>{@wording.title}</strong>"\n{@wording.text}"
+      </blockquote>
+      <p>"Saving a number fixes this wording for good, whatever date the number starts on."</p>
+    }
     <form
       on.submit={
         await Server.numbers.set(@decision.seen, form)

@@ -23,7 +23,7 @@ pub view ProposeDialog(on.close) {
     >
       <WordingFields wording={edit @draft}/>
       <p class="muted">
-        "Proposing doesn't commit your library. You can reword it until a library ratifies it."
+        "Proposing doesn't commit your library. You can reword it until the secretary sets its number or a library ratifies it."
       </p>
       <drafts.Autosave name="proposal"/>
       <FormButtons submit="Propose" on.cancel={on.close()}/>
@@ -31,12 +31,12 @@ pub view ProposeDialog(on.close) {
   </FormDialog>
 }
 
-pub view AmendButtons(term: Term) {
+pub view AmendButtons(term: Term, may_reword: Bool) {
   live decision = calls.deciding_on(term)
   var is_rewording = false
 
   <div class="row">
-    <button on.click={@is_rewording = true}>"Reword"</button>
+    if may_reword { <button on.click={@is_rewording = true}>"Reword"</button> }
     <button
       on.click={
         detail = "It stays on the record, and no library will be able to ratify it."
@@ -53,6 +53,8 @@ pub view AmendButtons(term: Term) {
       "Retract"
     </button>
   </div>
+
+  // A form that's open stays when a number is set, so that saving it gives the reason.
   if @is_rewording {
     <RewordDialog term={term} on.close={@is_rewording = false}/>
   }
