@@ -25,7 +25,14 @@ pub data Summary { term: Term, proposer: Text, status: Status, tally: Tally, own
 // and `own` has its decisions.
 pub data Basis { term: Term, required: Schedule<Required>, library_id: Text?, own: Schedule<Bool> }
 
-pub data Detail { summary: Summary, ledger: Ledger, basis: Basis, today: Date, may_reword: Bool, may_retract: Bool }
+pub data Detail {
+  summary: Summary,
+  ledger: Ledger,
+  basis: Basis,
+  today: Date,
+  may_reword: Bool,
+  may_retract: Bool,
+}
 
 export query list(user: User, db: State, now: Now) -> List<Summary> {
   today = db.date_at(now)

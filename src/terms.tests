@@ -4,6 +4,7 @@ import test_tabs { css, role }
 import server/scenarios { becomes_true, wait }
 import ../share/ledger { day }
 import ./fixtures { basis, found_consortium, worded }
+import ./lookup
 import ./main { play }
 import ./people { invited }
 import ./proposals
@@ -42,6 +43,43 @@ test "a director ratifies, sees what a withdrawal would do, gives notice and tak
     tab.click("Take back the notice")
     tab.click("Take it back")
     expect tab.texts(css("#own-library p")) == ["Ratified since Mar 1, 2027"]
+  })
+}
+
+test "a director is told that taking back a ratification would keep the term from starting" {
+  play(() => {
+    all = found_consortium()
+    term = all.ashby.propose("Long loans")
+    all.set_number(term, 3, day(1))
+    all.ashby.ratify(term, day(1))
+    all.brill.ratify(term, day(1))
+    all.corfe.ratify(term, day(10))
+
+    tab = all.corfe.director.open_tab("/terms/{term}")
+    tab.click("Take back the ratification")
+    expect tab.texts(css("dialog .effect p"))
+      == ["The term would then be short of its number, and not come into force on Mar 10, 2027."]
+    tab.click("Cancel")
+    tab.reload()
+    expect tab.is_visible("Scheduled") and tab.is_visible("From Mar 10, 2027")
+  })
+}
+
+test "a director is told that taking back a notice would keep the term in force" {
+  play(() => {
+    all = found_consortium()
+    term = all.ashby.propose("Long loans")
+    all.set_number(term, 3, day(1))
+    for member in [all.ashby, all.brill, all.corfe] { member.ratify(term, day(1)) }
+    all.corfe.withdraw(term, day(10))
+
+    tab = all.corfe.director.open_tab("/terms/{term}")
+    tab.click("Take back the notice")
+    expect tab.texts(css("dialog .effect p"))
+      == ["The term would then stay in force, and not stop on Mar 10, 2027."]
+    tab.click("Take it back")
+    answer = all.secretary.send(Server.lookup.between(all.ashby.id, all.brill.id, day(10)))
+    expect answer is some(it) and it.findings[0].verdict is :binds(_)
   })
 }
 
