@@ -1,0 +1,73 @@
+// Whatever a director decides, the dialog first says what then really happens to the term.
+import test_tabs { css }
+import server/scenarios
+import ../share/acts { Act }
+import ../share/ledger { day }
+import ./fixtures { Consortium, found_consortium }
+import ./lookup
+import ./main { play }
+
+// Whether a lookup says that the number is met, on each day from March 9 to 15.
+fn days_in_force(all: Consortium) -> List<Bool> {
+  var days = List<Bool>()
+  for n in 9..=15 {
+    answer =
+      all.secretary.send(Server.lookup.between(all.ashby.id, all.brill.id, day(n))) else never
+    tally = answer.findings[0].tally
+    days.push(tally.count >= (tally.required else never))
+  }
+
+  days
+}
+
+// `eve` is whether the term is in force on the day before the first that changes, and `then` is
+// whether it will be on that day.
+table warning(is_taking_back: Bool, eve: Bool, then: Bool) -> Str {
+  true | true  | true  => "The term would then stay in force, and not stop on"
+  true | false | false => "The term would then be short of its number, and not come into force on"
+  _    | _     | true  => "This puts the term in force from"
+  _    | _     | false => "This leaves the term short of its number, so it will bind no library from"
+}
+
+test "each kind of decision is previewed, and the preview comes true" with scenarios, test_tabs {
+  set_time_limit(5m)
+  play(() => {
+    all = found_consortium()
+    term = all.ashby.propose("Long loans")
+    all.set_number(term, each(2, 3), day(1))
+    all.ashby.ratify(term, day(1))
+    (brill_joins, brill_leaves) =
+      each((1, none), (10, none), (14, none), (1, some(10)), (1, some(14)))
+    all.brill.ratify(term, day(brill_joins))
+    if brill_leaves is some(n) { all.brill.withdraw(term, day(n)) }
+
+    // Corfe's decision is always for March 10.
+    act = each(Act.all)
+    if act is :withdraw | :cancel_withdrawal { all.corfe.ratify(term, day(1)) }
+    if act is :cancel_ratification { all.corfe.ratify(term, day(10)) }
+    if act is :cancel_withdrawal { all.corfe.withdraw(term, day(10)) }
+
+    tab = all.corfe.director.open_tab("/terms/{term}")
+    (opener, confirmer) = match act {
+      :ratify => ("Ratify this term", "Ratify")
+      :withdraw => ("Give notice of withdrawal", "Give notice")
+      :cancel_ratification => ("Take back the ratification", "Take it back")
+      :cancel_withdrawal => ("Take back the notice", "Take it back")
+    }
+
+    tab.click(opener)
+    is_taking_back = act is :cancel_ratification | :cancel_withdrawal
+    if not is_taking_back { tab.type(css("input[type=date]"), "2027-03-10") }
+    (said, before) = (tab.texts(css("dialog .effect p")), days_in_force(all))
+    tab.click(confirmer)
+    after = days_in_force(all)
+
+    first = List.filled_by(after.size, i => before[i] != after[i]).find(true)
+    expect said == [
+      match first {
+        some(i) => "{warning(is_taking_back, after[i - 1], after[i])} Mar {9 + i}, 2027."
+        none => "This doesn't change when the term is in force."
+      },
+    ]
+  })
+}
