@@ -49,7 +49,7 @@ Who may do what:
 - A ratification is in effect from its starting date. A withdrawal's date is the first day on which it no longer is.
 - If withdrawals take a term below its number, it stops for every library, and it comes back if the number is met again.
 - A library that has withdrawn may ratify again from today. While its notice is still to take effect, the new date has to be after the notice's.
-- A director may take back their library's latest ratification or notice until its date comes.
+- A director may take back their library's latest ratification or notice until its date comes. They're first shown what that would do to the term, as they are before ratifying or withdrawing.
 - A number is at least 2. It may apply from today, unless it would stop a term that is in force today. A new number replaces any that was scheduled for its date or later.
 - A decision is refused if the wording, the number or the library's own position has changed since the screen showed it.
 - Wording that a director has typed but not saved stays on their device until they save it or press Cancel.

@@ -83,6 +83,33 @@ test "a director is told that taking back a notice would keep the term in force"
   })
 }
 
+test "the warning follows other libraries' decisions, and the dialog takes back only what it names" {
+  play(() => {
+    all = found_consortium()
+    term = all.ashby.propose("Long loans")
+    all.set_number(term, 2, day(1))
+    all.corfe.ratify(term, day(10))
+    tab = all.corfe.director.open_tab("/terms/{term}")
+    tab.click("Take back the ratification")
+    expect tab.texts(css(".effect p")) == ["This doesn't change when the term is in force."]
+    all.ashby.ratify(term, day(12))
+    wait(10s)
+    expect tab.has_text(css(".effect p"), "not come into force on Mar 12, 2027.")
+
+    all.corfe.withdraw(term, day(20))
+    wait(10s)
+    expect tab.count(css("dialog")) == 0
+
+    // Sent twice, it would take back the ratification too.
+    tab.click("Take back the notice")
+    tab.set_network(each(:ok, :lost_reply(1), :repeat(5s)))
+    tab.click("Take it back")
+    wait(45s)
+    expect tab.count(css("dialog")) == 0
+    expect tab.texts(css("#own-library p")) == ["Ratified, starting Mar 10, 2027"]
+  })
+}
+
 test "staff see where their library stands, and have no buttons to change it" {
   play(() => {
     all = found_consortium()

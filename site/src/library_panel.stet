@@ -2,7 +2,6 @@
 import calls
 import locale
 import time { Date }
-import widgets/dialog
 import ../../share/acts { Act, Choices }
 import ../../share/ledger { Ledger }
 import ../../share/outlook
@@ -28,26 +27,9 @@ pub view LibraryPanel(detail: Detail, library: Library) {
 
 view DirectorButtons(detail: Detail, library: Library) {
   live choices = acts.choices(detail.ledger, library.id, detail.today)
-  live decision = calls.deciding_on(detail.basis)
 
   // The dialog keeps the act that it was opened for, even if another screen changes what's next.
   var opened_for: Choices? = none
-
-  fn take_back(act: Act, starts: Date) {
-    question: Text = if act is :cancel_ratification {
-      "Take back the ratification that starts on {locale.date(starts)}?"
-    } else {
-      "Take back the withdrawal that takes effect on {locale.date(starts)}?"
-    }
-
-    if await dialog.confirm(
-      question,
-      "Both steps will stay on the record.",
-      accept: "Take it back",
-    ) {
-      await Server.decisions.take_back(@decision.seen)
-    }
-  }
 
   <button
     class.primary={@choices.next is :ratify and @choices.taking_back is none}
@@ -62,13 +44,8 @@ view DirectorButtons(detail: Detail, library: Library) {
     }
   </button>
   if @choices.taking_back is some((act, starts)) {
-    <button class="ghost" on.click={await take_back(act, starts)}>
-      if act is :cancel_ratification {
-        "Take back the ratification"
-      } else {
-        "Take back the notice"
-      }
-    </button>
+    // The key closes its dialog if another screen changes what would be taken back.
+    <TakeBackButton key={(act, starts)} detail={detail} library={library} act={act} starts={starts}/>
   }
   if @opened_for is some(opened) {
     <DecisionDialog
@@ -84,6 +61,39 @@ fn with_decision(ledger: Ledger, library_id: Str, starts: Date, act: Act) -> Led
   var changed = copy ledger
   changed.set_ratified(library_id, starts, act.is_ratified)
   changed
+}
+
+view TakeBackButton(detail: Detail, library: Library, act: Act, starts: Date) {
+  live decision = calls.deciding_on(detail.basis)
+  live question: Text = if act is :cancel_ratification {
+    "Take back the ratification that starts on {locale.date(starts)}?"
+  } else {
+    "Take back the withdrawal that takes effect on {locale.date(starts)}?"
+  }
+
+  var is_asking = false
+
+  <button class="ghost" on.click={@is_asking = true}>
+    if act is :cancel_ratification { "Take back the ratification" } else { "Take back the notice" }
+  </button>
+  if @is_asking {
+    <FormDialog title={@question} on.close={@is_asking = false}>
+      <form
+        on.submit={
+          await Server.decisions.take_back(@decision.seen)
+          @is_asking = false
+        }
+      >
+        <Effect
+          before={detail.ledger}
+          after={with_decision(detail.ledger, library.id, starts, act)}
+          is_taking_back={true}
+        />
+        <p>"Both steps will stay on the record."</p>
+        <FormButtons submit="Take it back" on.cancel={@is_asking = false}/>
+      </form>
+    </FormDialog>
+  }
 }
 
 view DecisionDialog(detail: Detail, library: Library, choices: Choices, on.close) {

@@ -7,8 +7,10 @@ import ../../share/periods { Standing }
 import ../../share/status { Status }
 import ../../src/terms { Tally }
 
+fn day_before(day: Date) -> Date { day.plus_days(-1) else day }
+
 // A period's end is the first day outside it, but people ask what the last day is.
-pub fn last_day(ends: Date) -> Text { locale.date(ends.plus_days(-1) else ends) }
+pub fn last_day(ends: Date) -> Text { locale.date(day_before(ends)) }
 
 pub table status_name(status: Status) -> Str {
   :in_force(_)  => "In force"
@@ -92,17 +94,28 @@ pub view StandingLine(standing: Standing) {
 }
 
 // Says what a change to a ledger would do to the term, before the person commits to it.
-pub view Effect(before: Ledger, after: Ledger) {
+// Taking a decision back can call off a start or a stop that was due, and is worded as that.
+pub view Effect(before: Ledger, after: Ledger, is_taking_back: Bool = false) {
   live gained = status.first_day_only_in(after, before)
   live lost = status.first_day_only_in(before, after)
 
   <div class="effect stack" role="status">
     if @gained is some(day) {
-      <p class="alert success">"This puts the term in force from {locale.date(day)}."</p>
+      <p class="alert success">
+        if is_taking_back and after.is_in_force(day_before(day)) {
+          "The term would then stay in force, and not stop on {locale.date(day)}."
+        } else {
+          "This puts the term in force from {locale.date(day)}."
+        }
+      </p>
     }
     if @lost is some(day) {
       <p class="alert warning">
-        "This leaves the term short of its number, so it will bind no library from {locale.date(day)}."
+        if is_taking_back and not after.is_in_force(day_before(day)) {
+          "The term would then be short of its number, and not come into force on {locale.date(day)}."
+        } else {
+          "This leaves the term short of its number, so it will bind no library from {locale.date(day)}."
+        }
       </p>
     }
     if @gained is none and @lost is none {
