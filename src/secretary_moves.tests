@@ -1,0 +1,189 @@
+// Plays generated appointments and renames against the real server, and against a plain model of
+// NOTES.md. The model calls none of the app's code.
+import calls { Edit }
+import server/scenarios { TestClient }
+import ./fixtures { found_consortium, worded }
+import ./libraries { Change, Name }
+import ./main { play }
+import ./people { id_of, reassign }
+import ./proposals
+import ./record
+import ./roles { Position }
+
+with scenarios
+
+const some_names: [Name] = ["Ashby", "Brill", "BRILL", "Corfe", "Elm"]
+
+// The first three have accounts, and the others are only ever invited.
+const persons: [Name] = ["Ann", "Bo", "Cy", "Di", "Ed"]
+
+type Which = Int where 0 <= it < 3
+type Who = Int where 0 <= it < 5
+type Invitee = Int where 3 <= it < 5
+type NameIndex = Int where 0 <= it < 5
+type Job = director(Which) | staff(Which) | secretary
+
+type Move =
+  | rename(Which, NameIndex)
+  | add(NameIndex)
+  | reassign(Who, Job)
+  | invite(Invitee, Job)
+  | cancel(Invitee)
+  | propose(Which)
+
+// ## The model
+
+// `held` has the names that it has had since there was a term, and `directors` the accounts that
+// have directed it, in order.
+data Place {
+  name: Name,
+  held: List<Text> = [],
+  directors: List<Int> = [],
+  director: Int? = none,
+  lines: List<Change> = [],
+}
+
+data Model {
+  places: List<Place> = [],
+  accounts: List<Int?> = [0, 1, 2, none, none],  // by person
+  account_count: Int = 3,
+  proposers: List<Int> = [],  // each term's director's number
+}
+
+fn Place.number(self, account: Int) -> Int { (@directors.find(account) else never) + 1 }
+
+fn Model.direct(edit self, who: Int, which: Int?) -> Bool {
+  account = @accounts[who] else return false
+  if which is some(at) and @places[at].director is some(holder) { return holder == account }
+  for at in 0..@places.size {
+    edit place = @places[at]
+    if place.director == account {
+      place.director = none
+      place.lines.push(:removed(persons[who], place.number(account)))
+    } else if which == at {
+      if not place.directors.has(account) { place.directors.push(account) }
+      place.director = account
+      place.lines.push(:appointed(persons[who], place.number(account)))
+    }
+  }
+
+  true
+}
+
+fn Model.is_free_for(self, which: Int, name: Str) -> Bool {
+  every at in 0..@places.size {
+    at == which
+      or not (@places[at].held + [Text(@places[at].name)]).any(it => it.equals_no_case_ascii(name))
+  }
+}
+
+fn directed(job: Job) -> Int? {
+  if job is :director(which) { which } else { none }
+}
+
+// Returns none if the move has to be refused.
+fn after(take model: Model, move: Move) -> Model? {
+  match move {
+    :rename(which, index) => {
+      name = some_names[index]
+      if not model.is_free_for(which, name) { return none }
+      if name != model.places[which].name { model.places[which].lines.push(:renamed(name)) }
+      model.places[which].name = name
+    }
+    :add(index) => {
+      if not model.is_free_for(-1, some_names[index]) { return none }
+      model.places.push(Place { name: some_names[index] })
+    }
+    :reassign(who, job) => if not model.direct(who, directed(job)) { return none }
+    :invite(who, job) => {
+      if model.accounts[who] is none { model.accounts[who] = model.account_count }
+      model.account_count += 1
+      if not model.direct(who, directed(job)) { return none }
+    }
+    :cancel(who) => {
+      _ = model.direct(who, none)
+      model.accounts[who] = none
+    }
+    :propose(who) => {
+      place = try model.places.first_where(it => it.director == who)
+      model.proposers.push(place.number(who))
+    }
+  }
+
+  if not model.proposers.is_empty() {
+    for edit place in model.places { place.held.push(place.name) }
+  }
+
+  model
+}
+
+// ## The server
+
+data Clients { secretary: TestClient, directors: List<TestClient>, library_ids: List<Text> }
+
+fn Clients.position(self, job: Job) -> Position {
+  match job {
+    :director(which) => Position { role: :director, library_id: @library_ids[which] }
+    :staff(which) => Position { role: :staff, library_id: @library_ids[which] }
+    :secretary => Position { role: :secretary }
+  }
+}
+
+fn email(who: Int) -> Text { "{persons[who].lower_ascii()}@example.com" }
+
+fn Clients.send(edit self, before: Model, move: Move) {
+  match move {
+    :rename(which, index) => {
+      change = Edit.of(before.places[which].name, some_names[index])
+      _ = @secretary.send(Server.libraries.rename(@library_ids[which], change))
+    }
+    :add(index) => @library_ids.push(@secretary.send(Server.libraries.add(some_names[index])))
+    :reassign(who, job) => reassign(persons[who], @position(job).role, @position(job).library_id)
+    :invite(who, job) =>
+      @secretary.send(Server.people.invite(persons[who], email(who), @position(job)))
+    :cancel(who) => @secretary.send(Server.people.cancel_invitation(id_of(@secretary, email(who))))
+    :propose(who) => _ = @directors[who].send(Server.proposals.propose(worded("A term")))
+  }
+}
+
+test "names, histories and directors' numbers are just what the model says" (moves: [Move; 24]) {
+  set_time_limit(5m)
+  play(() => {
+    all = found_consortium()
+    members = [all.ashby, all.brill, all.corfe]
+    var clients = Clients {
+      secretary: all.secretary,
+      directors: members.map(it => copy it.director),
+      library_ids: members.map(it => it.id),
+    }
+
+    var model = Model {
+      places: [Place { name: "Ashby" }, Place { name: "Brill" }, Place { name: "Corfe" }],
+    }
+
+    for who in 0..3 { _ = model.direct(who, who) }
+    for move in moves {
+      // The People screen has no row to act on for someone who hasn't been invited.
+      if move is :reassign(who, _) and model.accounts[who] is none { continue }
+      if move is :cancel(who) and model.accounts[who] is none { continue }
+
+      if after(model, move) is some(next) {
+        clients.send(model, move)
+        model = next
+      } else {
+        expect clients.send(model, move) fails refusal
+          and refusal.kind == if move is :propose(_) { :forbidden } else { :invalid }
+      }
+
+      for at, place in model.places {
+        history = all.secretary.send(Server.libraries.history(clients.library_ids[at]))
+        expect history.library.name == place.name
+        expect history.lines.map(it => it.change) == place.lines.reversed()
+      }
+    }
+
+    for at, number in model.proposers {
+      expect all.secretary.send(Server.record.of_term(at + 1))[0].director_number == number
+    }
+  })
+}
