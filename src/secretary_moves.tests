@@ -146,7 +146,51 @@ fn Clients.send(edit self, before: Model, move: Move) {
   }
 }
 
-test "names, histories and directors' numbers are just what the model says" (moves: [Move; 24]) {
+// Random moves seldom free a post and then fill it, so some are drawn in pairs.
+type Step = single(Move) | replace_director(Which, Who)
+
+fn moves_for(step: Step, model: Model) -> List<Move> {
+  match step {
+    :single(move) => [move]
+    :replace_director(which, who) => {
+      var moves = List<Move>()
+      if model.places[which].director is some(account) {
+        moves.push(:reassign(model.accounts.find(account) else never, :staff(which)))
+      }
+
+      moves.push(
+        if who < 3 { :reassign(who, :director(which)) } else { :invite(who, :director(which)) }
+      )
+      moves
+    }
+  }
+}
+
+// Returns the model as it is after the move.
+fn check_move(edit clients: Clients, model: Model, move: Move) -> Model {
+  // The People screen has no row to act on for someone who hasn't been invited.
+  if move is :reassign(who, _) and model.accounts[who] is none { return model }
+  if move is :cancel(who) and model.accounts[who] is none { return model }
+
+  next = after(model, move)
+  if next is none {
+    expect clients.send(model, move) fails refusal
+      and refusal.kind == if move is :propose(_) { :forbidden } else { :invalid }
+  } else {
+    clients.send(model, move)
+  }
+
+  expected = next else model
+  for at, place in expected.places {
+    history = clients.secretary.send(Server.libraries.history(clients.library_ids[at]))
+    expect history.library.name == place.name
+    expect history.lines.map(it => it.change) == place.lines.reversed()
+  }
+
+  expected
+}
+
+test "names, histories and directors' numbers are just what the model says" (steps: [Step; 60]) {
   set_time_limit(5m)
   play(() => {
     all = found_consortium()
@@ -162,24 +206,8 @@ test "names, histories and directors' numbers are just what the model says" (mov
     }
 
     for who in 0..3 { _ = model.direct(who, who) }
-    for move in moves {
-      // The People screen has no row to act on for someone who hasn't been invited.
-      if move is :reassign(who, _) and model.accounts[who] is none { continue }
-      if move is :cancel(who) and model.accounts[who] is none { continue }
-
-      if after(model, move) is some(next) {
-        clients.send(model, move)
-        model = next
-      } else {
-        expect clients.send(model, move) fails refusal
-          and refusal.kind == if move is :propose(_) { :forbidden } else { :invalid }
-      }
-
-      for at, place in model.places {
-        history = all.secretary.send(Server.libraries.history(clients.library_ids[at]))
-        expect history.library.name == place.name
-        expect history.lines.map(it => it.change) == place.lines.reversed()
-      }
+    for step in steps {
+      for move in moves_for(step, model) { model = check_move(edit clients, model, move) }
     }
 
     for at, number in model.proposers {
