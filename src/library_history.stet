@@ -10,6 +10,8 @@ pub type LibraryEvent = renamed(to: Name) | appointed(Director) | removed(Direct
 // can be renamed, an invited director can be renamed or erased, and the time zone can change.
 pub data HistoryLine { library_name: Name, event: LibraryEvent, signed: Signature, date: Date }
 
+type Histories = store.Table<(Text, Int), HistoryLine>
+
 fn HistoryLine.director(self) -> Director? {
   match @event {
     :appointed(director) | :removed(director) => director
@@ -21,9 +23,66 @@ fn HistoryLine.director(self) -> Director? {
 // A director from before there were histories is no. 1, since no line names a director until the
 // one that removes them.
 pub fn State.director_number(self, library_id: Str, user_id: Str) -> Int {
-  named = @history.all().under(library_id).values().filter_map(line => line.director())
-  named.first_where(it => it.user_id == user_id)?.number
+  claim is_number_for(@history, library_id, user_id, result)
+
+  rows = @history.all().under(library_id).to_list()
+  named = rows.filter_map(((_, line)) => line.director())
+  prove every (key, line) in rows {
+    key.0 == library_id and @history.row((library_id, key.1)) == line
+  }
+
+  prove every (_, line) in rows {
+    if line.director() is some(it) { has_directed(@history, library_id, it.user_id, it.number) }
+  }
+
+  prove every it in named { has_directed(@history, library_id, it.user_id, it.number) }
+  prove every place: Int {
+    if @history.row((library_id, place)) is not none {
+      rows.map(row => row.0).has((library_id, place))
+    }
+  }
+
+  prove every place: Int {
+    if @history.row((library_id, place)) is some(line) {
+      rows.any(row => row.0.1 == place and row.1 == line)
+    }
+  }
+
+  prove every place: Int {
+    if @history.row((library_id, place))?.director() is some(it) { named.has(it) }
+  }
+
+  prove every id: Text, number: Int {
+    if has_directed(@history, library_id, id, number) {
+      named.any(it => it.user_id == id and it.number == number)
+    }
+  }
+
+  named.filter(it => it.user_id == user_id).map(it => it.number).max()
     else (named.map(it => it.number).max() else 0) + 1
+}
+
+spec fn has_directed(history: Histories, library_id: Str, user_id: Str, number: Int) -> Bool {
+  any place: Int {
+    history.row((library_id, place))?.director() is some(it)
+      and it.user_id == user_id
+      and it.number == number
+  }
+}
+
+spec fn is_number_for(history: Histories, library_id: Str, user_id: Str, number: Int) -> Bool {
+  if any had: Int { has_directed(history, library_id, user_id, had) } {
+    has_directed(history, library_id, user_id, number) and every had: Int {
+      if has_directed(history, library_id, user_id, had) { had <= number }
+    }
+  } else if any other: Text, had: Int { has_directed(history, library_id, other, had) } {
+    (any other: Text { has_directed(history, library_id, other, number - 1) })
+      and every other: Text, had: Int {
+        if has_directed(history, library_id, other, had) { had < number }
+      }
+  } else {
+    number == 1
+  }
 }
 
 // The library that gave a name up, if one has since there were terms.
@@ -41,6 +100,10 @@ pub fn State.set_person(edit self, user_id: Str, name: Name?, post: Post?, signe
   if name is some(it) { @names.put(user_id, it) } else { @names.remove(user_id) }
   if post is some(it) { @posts.put(user_id, it) } else { @posts.remove(user_id) }
   if was != now and now is some(joined) {
+    prove every id: Text, number: Int {
+      has_directed(@history, joined, id, number) == has_directed(old @history, joined, id, number)
+    }
+
     @add_line(joined, :appointed(@director(joined, user_id)), signed)
   }
 }
@@ -73,6 +136,8 @@ fn State.add_line(edit self, library_id: Str, take event: LibraryEvent, signed: 
 
 fn State.next_line(self, library_id: Str) -> (Text, Int) {
   claim result.0 == library_id
+  claim @history.row((library_id, result.1 - 1)) is not none
+    or (result.1 == 0 and every place: Int { @history.row((library_id, place)) is none })
   claim every place: Int {
     if @history.row((library_id, place)) is not none { place < result.1 }
   }

@@ -53,7 +53,16 @@ test "on every screen, the keyboard can reach whatever has a tooltip" with scena
 
     tab = all.secretary.open_tab("/account")
     history: Text = "/libraries/{all.ashby.id}"
-    for address in ["/", "/terms", "/terms/1", "/coming-up", "/libraries", history, "/people", "/settings"] {
+    for address in [
+      "/",
+      "/terms",
+      "/terms/1",
+      "/coming-up",
+      "/libraries",
+      history,
+      "/people",
+      "/settings",
+    ] {
       tab.visit(address)
       expect tab.count(css("[data-tip]"))
         == tab.count(css("button[data-tip], a[data-tip], [data-tip][tabindex='0']"))

@@ -11,7 +11,9 @@ view HistoryScreen(id: Text) at "/libraries/{id}" in Shell {
   <header>
     <hgroup>
       <h1>"History of {@history.library.name}"</h1>
-      <p>"Each account that directs it gets a number of its own, which a term's record gives too."</p>
+      <p>
+        "Each account that directs it gets a number of its own, which a term's record gives too."
+      </p>
     </hgroup>
   </header>
   if @history.lines.is_empty() {

@@ -45,7 +45,13 @@ view DirectorButtons(detail: Detail, library: Library) {
   </button>
   if @choices.taking_back is some((act, starts)) {
     // The key closes its dialog if another screen changes what would be taken back.
-    <TakeBackButton key={(act, starts)} detail={detail} library={library} act={act} starts={starts}/>
+    <TakeBackButton
+      key={(act, starts)}
+      detail={detail}
+      library={library}
+      act={act}
+      starts={starts}
+    />
   }
   if @opened_for is some(opened) {
     <DecisionDialog

@@ -24,7 +24,9 @@ view TermScreen(number: Int) at "/terms/{number}" in Shell {
       <h1>{@term.wording.title}</h1>
       <p>"Term {number} · {@term.wording.topic.title} · Proposed by {@detail.summary.proposer}"</p>
     </hgroup>
-    if @detail.may_retract { <AmendButtons term={@term} may_reword={@detail.may_reword}/> }
+    if @detail.may_retract {
+      <AmendButtons term={@term} may_reword={@detail.may_reword}/>
+    }
   </header>
   if @term.is_retracted {
     <p class="alert">
