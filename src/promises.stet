@@ -73,6 +73,19 @@ pub spec fn State.is_signed_before(self, tonight: Moment) -> Bool {
     }
 }
 
+// In a library's history, two lines have the same number exactly when they're about one account.
+// Every change keeps this true.
+spec fn State.numbers_tell_apart(self) -> Bool {
+  every library_id: Text, one: Text, its_number: Int, other: Text, other_number: Int {
+    if has_directed(@history, library_id, one, its_number)
+        and has_directed(@history, library_id, other, other_number) {
+      (one == other) == (its_number == other_number)
+    }
+  }
+}
+
+pub proof fn numbers_start_apart() { claim State {}.numbers_tell_apart() }
+
 // ## What follows
 
 pub proof fn each_term_is_honored(

@@ -238,6 +238,7 @@ pub State is saved_state.Stored {
     // promises.stet goes on from this to what staff are told.
     if not tx.skips_proof {
       proved require is_lawful(before, after, Signature.of(tx), today, tonight)
+      proved require if before.numbers_tell_apart() { after.numbers_tell_apart() }
     }
   }
 }
