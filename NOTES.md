@@ -2,20 +2,10 @@
 
 ## Open questions for the owner
 
-The brief is silent on these. Each says what the app does today. Questions 8 to 11 each leave a way to do harm, so please settle them before a release.
+Each says what the app does today.
 
-1. **How much notice does a withdrawal need?** One day. It can take effect tomorrow at the earliest, since a withdrawal dated today would take a term away from loans that were made this morning. A ratification may start today.
-2. **Is the required number one for the consortium, or one for each term?** One for each term. A term binds nobody until the secretary has set its number.
-3. **May the secretary change a number?** Yes, from a date, and never for a day that has passed. Otherwise a new number would backdate a term as surely as a late ratification would.
-4. **What is "close to taking effect"?** A term that doesn't bind the two libraries on the date, but either is already due to within 90 days, or on some day in that time is at most two ratifications away and has one in effect from at least one of them. So a ratification that starts next week counts. For a day that has passed, this goes by what had been entered when it ended.
-5. **Whose "today" counts?** The consortium's. The secretary chooses its time zone, which is UTC until then. Once there are terms, a new zone takes over when today ends, since an earlier midnight would take a term away from loans that were made this morning. So a move east shortens tomorrow, or skips it if the move is of 24 hours or more, and a move west lengthens today.
-6. **May the public look terms up?** No. Everyone is invited by the secretary.
-7. **Should a lookup for a past day mention what happened afterward?** No. It answers as the record stood when that day ended, so it doesn't say that a term has since stopped or started. The term's own screen does.
-8. **Is the secretary trusted to say who a director is?** They appoint directors alone, but never unseen.
-9. **Is the secretary trusted to rename libraries?** Yes, but once there are terms, a name never passes from one library to another.
-10. **What if the server's clock is set back past midnight?** The app believes it, and accepts dates that have really passed, which changes those days' answers. The alternative is to refuse every entry while the record has one from a later day. But then one entry made while the clock was a year fast would stop all withdrawals for a year.
-11. **Does a number still stand if the term is then reworded?** It can't be: its first number fixes its wording.
-12. **How much may one director enter?** In any 24 hours, 100 proposals, and 20 ratifications or withdrawals on each term. Taking back isn't limited, and nor is the secretary. Nothing is ever erased, so a director who kept to the limit for weeks could still make lookups slow, unless the secretary disabled them.
+1. **Should secretaries be told apart as directors are?** A history gives only the secretary's name. Two can have the same one, and each that's added by ADMIN_EMAIL is called "Secretary". The alternative is to number them too.
+2. **Should a history show that a director's account was disabled?** It doesn't, since they still hold the post. But the library can't ratify or withdraw meanwhile, and only a secretary can see why.
 
 ## Rules that must always hold
 
@@ -46,24 +36,46 @@ Who may do what:
 
 ## Other rules that a user would notice
 
-- A ratification is in effect from its starting date. A withdrawal's date is the first day on which it no longer is.
+Ratifying and withdrawing:
+
+- A ratification is in effect from its starting date, which may be today. A withdrawal's date is the first day on which it no longer is, and is tomorrow at the earliest.
 - If withdrawals take a term below its number, it stops for every library, and it comes back if the number is met again.
-- A library that has withdrawn may ratify again from today. While its notice is still to take effect, the new date has to be after the notice's.
+- A library that has withdrawn may ratify again from today, even if that's the day on which its withdrawal took effect. While its notice is still to take effect, the new date has to be after the notice's.
 - A director may take back their library's latest ratification or notice until its date comes. They're first shown what that would do to the term, as they are before ratifying or withdrawing.
-- A number is at least 2. It may apply from today, unless it would stop a term that is in force today. A new number replaces any that was scheduled for its date or later.
 - A decision is refused if the wording, the number or the library's own position has changed since the screen showed it.
+- In any 24 hours, a director may enter 100 proposals, and 20 ratifications or withdrawals on each term. Taking back isn't limited, and nor is the secretary.
+
+Terms and their numbers:
+
+- Each term has its own number, and binds nobody until the secretary has set it.
+- A number is at least 2. The secretary may change it from a date that hasn't passed. It may apply from today, unless it would stop a term that is in force today. A new number replaces any that was scheduled for its date or later.
+- A ratification fixes a term's wording as soon as it's entered, even if it's later taken back. So does its first number, whatever date that starts on, and the secretary's form says so beforehand.
 - Wording that a director has typed but not saved stays on their device until they save it or press Cancel.
 - A retracted proposal stays on the record, and can't be ratified.
-- A ratification fixes a term's wording as soon as it's entered, even if it's later taken back. So does its first number, whatever date that starts on, and the secretary's form says so beforehand.
+
+Lookups:
+
+- A term is close if it doesn't bind the two libraries on the date, but either is already due to within 90 days, or on some day in that time is at most two ratifications away and has one in effect from at least one of them. So a ratification that starts next week counts.
+- A lookup for a past day answers as the record stood when that day ended, so it doesn't say that a term has since stopped or started. The term's own screen does.
 - What a term still needs is counted on the day, from the chosen date on, that it lacks fewest ratifications. The lookup names that day if it's a later one.
 - A lookup whose address names one library twice pairs it with another, and says which.
 - A lookup leaves out retracted proposals, and those that hadn't been made by its date. An answer for a future date goes by what's on record now, and says that it may change.
+
+Libraries and their directors:
+
+- Nobody joins by themselves. The secretary invites everyone, and appoints directors alone.
 - Libraries are never removed, and no two have the same name. One that leaves withdraws from its terms.
 - Names are compared without regard to case or to spaces at either end. Until there's a term, they move freely. After that, the refusal of a former name says which library held it.
 - A library's present name shows on all of its past entries and lookups.
 - A library's history lists, newest first, each rename and each director gained or lost, with the secretary who did it and the date. A line keeps the names and the date that it had when it was made. It shows no email address.
-- A director is appointed as soon as they're invited. Inviting them again under another name, or disabling their account, leaves them the director, so it adds no line.
+- A director is appointed as soon as they're invited. Inviting them again under another name leaves the same account the director, so it adds no line.
 - A term's record gives each director's number with their name, as in "Bo, Brill's director no. 2".
 - In data from before there were histories, the director that a library had then is no. 1, its history starts empty, and the older entries show no number.
 - A library's decisions stand when its director changes.
+
+The calendar:
+
+- "Today" is the consortium's. The secretary chooses its time zone, which is UTC until then.
+- Once there are terms, a new zone takes over when today ends. So a move east shortens tomorrow, or skips it if the move is of 24 hours or more, and a move west lengthens today.
 - Once there are terms, the time zone can't be changed to one where it's still yesterday.
+- The server's clock is trusted. If it's set back past midnight, the app accepts dates that have really passed, which changes those days' answers.

@@ -1,6 +1,6 @@
 # Terms We Both Ratified
 
-A web app for a consortium of libraries. Each director ratifies the lending terms that their own board accepts, and the secretary sets how many ratifications bring each term to life. Staff pick two libraries and a date, and see the terms that bind them and those that are close. Each term has a timeline and a record, and a director is shown what ratifying or withdrawing would do before they do it. NOTES.md has the rules, and the questions that the brief left open.
+A web app for a consortium of libraries. Each director ratifies the lending terms that their own board accepts, and the secretary sets how many ratifications bring each term to life. Staff pick two libraries and a date, and see the terms that bind them and those that are close. Each term has a timeline and a record, and each library has a history of its names and directors. A director is shown what ratifying, withdrawing or taking either back would do before they do it. NOTES.md has the rules, and the open questions.
 
 ## Starting it
 
@@ -18,9 +18,12 @@ Proved for every mutation, and checked again on every save (src/rules.stet):
 
 - Only a library's director records its ratifications and withdrawals, or proposes and amends its terms.
 - No ratification, withdrawal or number is dated before today, and no withdrawal is dated today. Each goes at the end of its term's record, and none is ever changed or erased.
-- A term's wording never changes once a library has ratified it. A proposal keeps the name and time of its making. A retraction is final, and a retracted term isn't ratified.
+- A term's wording never changes once it has a number or a ratification. A proposal keeps the name and time of its making. A retraction is final, and a retracted term isn't ratified.
 - A director who has reached a day's limit of proposals or decisions enters no more, except to take one back. Counting what they've entered is only tested.
 - Only the secretary sets numbers, names libraries, sets the time zone or attaches someone to a library, and they never attach their own account. A new time zone is one that exists.
+- Nobody becomes or stops being a library's director, and no library is renamed, without a line in its history. Each line says what that change did, with its secretary and its time, and none is ever changed or erased.
+- A new proposal or decision has the number that its library's history gives its director. An account that's new to that history gets the next number.
+- Once there are terms, each name that a library gives up is remembered for good, and no other library takes it.
 
 Proved to follow from that, for every saved change (src/promises.stet, and the end of src/lookup.stet):
 
@@ -28,6 +31,7 @@ Proved to follow from that, for every saved change (src/promises.stet, and the e
 - A lookup for an earlier day shows each binding or close term just as it did, and no term joins those lists. This is proved for the terms that existed before the change, and supposes that the clock hasn't been set back to a day before something was entered. A term that the change itself proposes is only tested.
 - A term that binds two libraries today still does. Once there are terms, no moment before today's end gets another date, even if the time zone is changed. Working out when today ends is only tested.
 - No library's ratification starts or stops, for any day, except by its own director's change.
+- A library's history never gives two accounts the same number, or one account two.
 
 Proved about the answers (src/replay.stet, share/ and the queries):
 
@@ -48,16 +52,24 @@ Only tested:
 - That a permitted decision or number is accepted, and saved with the term and the date that were asked for. src/histories.tests plays generated histories against the real server and a plain model of NOTES.md, and compares what's accepted, the lookup, the grid and "Coming up" after every move.
 - Working out a moment's date from the time zone, and that the date never goes back (src/days.tests).
 - That a stale decision is refused, that a library ratifies and withdraws by turns, that a secretary's account directs no library, and that a signer's name stays as it was.
+- That a permitted rename or appointment is accepted, and that a history is sent as it was saved. src/secretary_moves.tests plays generated ones against a second model.
+- That a director from before there were histories stays no. 1 (src/library_history.tests).
 - Signing in, who is a secretary, who may see what, and that no reply gives away an email address (src/access.tests).
-- Everything that the page shows.
+- Everything that the page shows, including what a decision would do (src/previews.tests).
 
-Not guarded against: a wrong clock on the server, which decides what today is, and a dishonest secretary. They choose each person's and each library's name, so the record wouldn't give them away. Questions 8 to 11 in NOTES.md have the details.
+Not guarded against:
+
+- A wrong clock on the server. It's trusted, and decides what today is.
+- A dishonest secretary can still appoint a second address of their own as a director. The history and the director's number then show it, but only to someone who reads them.
+- Names that libraries gave up before there were histories aren't known, so another library can still take one.
+- Names that only look alike aren't caught, such as "Brill" and "BriII".
+- A director who kept to the daily limits for weeks could make lookups slow, unless the secretary disabled them.
 
 ## Finding your way
 
 - share/ has the rule itself, as plain functions that the server and the page both use. Start at share/ledger.stet.
-- src/ is the server. state.stet has the saved data, replay.stet how it becomes a ledger, days.stet the calendar, pace.stet the daily limits, rules.stet what every change must obey, promises.stet what follows from that, and access.stet who may do what. No table is private, since everyone who is signed in may see every row.
-- site/ is the page, which starts in site/src/app.stet. It uses Stet's data table, dialogs, menus, toasts, tooltips, drafts and combobox. Libraries are chosen with a plain select and not the combobox, since the list is short. The timeline is drawn by hand, since there's no part for charts.
+- src/ is the server. state.stet has the saved data, replay.stet how it becomes a ledger, days.stet the calendar, pace.stet the daily limits, library_history.stet the histories and directors' numbers, rules.stet what every change must obey, promises.stet what follows from that, and access.stet who may do what. No table is private, since everyone who is signed in may see every row.
+- site/ is the page, which starts in site/src/app.stet. It uses Stet's data table, dialogs, menus, toasts, tooltips, drafts and combobox. Libraries are chosen with a plain select and not the combobox, since the list is short. A record and a history are lists of sentences, and not tables. The timeline is drawn by hand, since there's no part for charts.
 
 ## Putting it online
 
