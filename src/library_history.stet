@@ -25,41 +25,26 @@ fn HistoryLine.director(self) -> Director? {
 pub fn State.director_number(self, library_id: Str, user_id: Str) -> Int {
   claim is_number_for(@history, library_id, user_id, result)
 
-  rows = @history.all().under(library_id).to_list()
-  named = rows.filter_map(((_, line)) => line.director())
-  prove every (key, line) in rows {
-    key.0 == library_id and @history.row((library_id, key.1)) == line
-  }
-
-  prove every (_, line) in rows {
-    if line.director() is some(it) { has_directed(@history, library_id, it.user_id, it.number) }
-  }
-
-  prove every it in named { has_directed(@history, library_id, it.user_id, it.number) }
-  prove every place: Int {
-    if @history.row((library_id, place)) is not none {
-      rows.map(row => row.0).has((library_id, place))
-    }
-  }
-
-  prove every place: Int {
-    if @history.row((library_id, place)) is some(line) {
-      rows.any(row => row.0.1 == place and row.1 == line)
-    }
-  }
-
-  prove every place: Int {
-    if @history.row((library_id, place))?.director() is some(it) { named.has(it) }
-  }
-
-  prove every id: Text, number: Int {
-    if has_directed(@history, library_id, id, number) {
-      named.any(it => it.user_id == id and it.number == number)
-    }
-  }
-
+  named = directors_named(@history, library_id)
   named.filter(it => it.user_id == user_id).map(it => it.number).max()
     else (named.map(it => it.number).max() else 0) + 1
+}
+
+// One for each line of a library's history that names a director.
+fn directors_named(history: Histories, library_id: Str) -> List<Director> {
+  claim every it in result { has_directed(history, library_id, it.user_id, it.number) }
+  claim every id: Text, number: Int {
+    if has_directed(history, library_id, id, number) {
+      result.any(it => it.user_id == id and it.number == number)
+    }
+  }
+
+  rows = history.all().under(library_id).to_list()
+  prove every (key, line) in rows {
+    key.0 == library_id and history.row((library_id, key.1)) == line
+  }
+
+  rows.filter_map(((_, line)) => line.director())
 }
 
 spec fn has_directed(history: Histories, library_id: Str, user_id: Str, number: Int) -> Bool {
@@ -70,6 +55,7 @@ spec fn has_directed(history: Histories, library_id: Str, user_id: Str, number: 
   }
 }
 
+// An account that a line names has its own number. Any other gets the next after the highest.
 spec fn is_number_for(history: Histories, library_id: Str, user_id: Str, number: Int) -> Bool {
   if any had: Int { has_directed(history, library_id, user_id, had) } {
     has_directed(history, library_id, user_id, number) and every had: Int {
@@ -100,6 +86,7 @@ pub fn State.set_person(edit self, user_id: Str, name: Name?, post: Post?, signe
   if name is some(it) { @names.put(user_id, it) } else { @names.remove(user_id) }
   if post is some(it) { @posts.put(user_id, it) } else { @posts.remove(user_id) }
   if was != now and now is some(joined) {
+    // The line that the other library has just gained doesn't change the numbers here.
     prove every id: Text, number: Int {
       has_directed(@history, joined, id, number) == has_directed(old @history, joined, id, number)
     }
