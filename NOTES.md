@@ -4,16 +4,17 @@
 
 Each says what the app does today.
 
-1. **Should secretaries be told apart as directors are?** A history gives only the secretary's name. Two can have the same one, and each that's added by ADMIN_EMAIL is called "Secretary". The alternative is to number them too.
-2. **Should a history show that a director's account was disabled?** It doesn't, since they still hold the post. But the library can't ratify or withdraw meanwhile, and only a secretary can see why.
+1. **Should a history say that a director was already disabled when appointed?** It doesn't, since only disabling or enabling a sitting director adds a line. Their library can't give notice meanwhile.
 
 ## Rules that must always hold
 
 Which terms apply:
 
-- A term binds two libraries on a date exactly when both have a ratification in effect that day, and at least the required number of libraries do.
-- Nothing is backdated, so the answer for a day that has passed never changes. That fixes which terms bind the two libraries, which are close, and all that a lookup shows with each of those: its wording, its dates, its number, its count and each library's position. Only two things can differ later. A library can be renamed, and among the "other terms", one that no library has ever ratified can be retracted, or reworded if it has no number.
-- A term that binds two libraries this morning still binds them tonight, even if the time zone is changed.
+- A term *qualifies* for two libraries on a date exactly when both have a ratification in effect that day, and at least the required number of libraries do.
+- Terms that are linked by replacement, directly or through others, are *versions* of one another, including rivals that replace the same term. Of the versions that qualify for two libraries on a date, the last proposed binds them, and no other does. So a term with no other version binds whenever it qualifies.
+- A replacement names one term, of which some library has entered a ratification. What a term replaces never changes.
+- Nothing is backdated, so the answer for a day that has passed never changes. That fixes which terms bind the two libraries, which are close, and all that a lookup shows with each of those: its wording, its dates, its number, its count, each library's position and the versions that it names. Only two things can differ later. A library can be renamed, and among the "other terms", one that no library has ever ratified can be retracted, or reworded if it has no number.
+- The version that binds two libraries this morning still binds them tonight, even if the time zone is changed. So a ratification or a number can't start today if that would move any pair from one version to another today.
 - Nothing is erased. Every ratification, notice and number stays on the record, with who entered it and when. A new time zone doesn't move an entry to another day.
 - Once there are terms, a name never passes from one library to another. One that a library has held at any time since the first term was proposed is its own for good, and it may return to it.
 - A term's wording never changes once it has a number or a ratification. Once any library has ratified it, it can't be retracted.
@@ -23,14 +24,14 @@ Who may do what:
 | | Visitor | Staff | Director | Secretary |
 |-|-|-|-|-|
 | See the libraries and their histories, the terms, the record and what binds any two libraries | no | yes | yes | yes |
-| Propose a term, and reword or retract it | no | no | for their own library | no |
+| Propose a term or a replacement, and reword or retract it | no | no | for their own library | no |
 | Ratify, give notice of withdrawal, or take back either before its date | no | no | for their own library | no |
 | Set how many ratifications a term needs | no | no | no | yes |
 | Add and rename libraries, and set the time zone | no | no | no | yes |
 | Invite people, give them positions, and see their email addresses | no | no | no | yes |
 
 - A library has at most one director.
-- Nobody becomes or stops being a library's director, and no library is renamed, without a line in its history, and no line is ever changed or erased.
+- Nobody becomes or stops being a library's director, no director's account is disabled or enabled, and no library is renamed, without a line in its history, and no line is ever changed or erased.
 - The accounts that have directed a library are numbered from 1, in order of first appointment. One that's appointed there again keeps its number, and no other ever gets it.
 - Nobody changes their own account's position, and a secretary's account directs no library.
 
@@ -40,22 +41,32 @@ Ratifying and withdrawing:
 
 - A ratification is in effect from its starting date, which may be today. A withdrawal's date is the first day on which it no longer is, and is tomorrow at the earliest.
 - If withdrawals take a term below its number, it stops for every library, and it comes back if the number is met again.
-- A library that has withdrawn may ratify again from today, even if that's the day on which its withdrawal took effect. While its notice is still to take effect, the new date has to be after the notice's.
+- A library that has withdrawn may ratify again from today, even if that's the day on which its withdrawal took effect, unless that would move a pair between versions today. While its notice is still to take effect, the new date has to be after the notice's.
 - A director may take back their library's latest ratification or notice until its date comes. They're first shown what that would do to the term, as they are before ratifying or withdrawing.
+- A library's panel on a term's screen shows every ratification and withdrawal of its own that's still to come.
 - A decision is refused if the wording, the number or the library's own position has changed since the screen showed it.
-- In any 24 hours, a director may enter 100 proposals, and 20 ratifications or withdrawals on each term. Taking back isn't limited, and nor is the secretary.
+- In any 24 hours, a director may enter 100 proposals, counting replacements, and 20 ratifications or withdrawals on each term. Taking back isn't limited, and nor is the secretary.
 
 Terms and their numbers:
 
 - Each term has its own number, and binds nobody until the secretary has set it.
-- A number is at least 2. The secretary may change it from a date that hasn't passed. It may apply from today, unless it would stop a term that is in force today. A new number replaces any that was scheduled for its date or later.
+- A number is at least 2. The secretary may change it from a date that hasn't passed. It may apply from today, unless it would move a pair between versions today, or stop a term that is in force today, even one that's replaced for every pair. A new number replaces any that was scheduled for its date or later.
 - A ratification fixes a term's wording as soon as it's entered, even if it's later taken back. So does its first number, whatever date that starts on, and the secretary's form says so beforehand.
 - Wording that a director has typed but not saved stays on their device until they save it or press Cancel.
 - A retracted proposal stays on the record, and can't be ratified.
 
+Replacements:
+
+- A ratification that's still to start, or was taken back, is enough for a term to be replaced. A replacement may change the title and the topic too, or nothing at all.
+- A term is *in force* when its own number is met, whether or not it binds anyone. Its status, its timeline and "Coming up" go by that, and where there's a later version they say that it may bind a pair instead. The list of terms marks one as "Replaced" if it's in force and binds no pair today.
+- A preview lists each pair that would have one version on a day when it would otherwise have another, or that would go straight from one version to another where it would otherwise be left with none. It gives the first such date for each pair and each two versions. A pair that only gains or loses the term isn't listed.
+- A preview names up to six pairs in a line, and has up to six lines, soonest first. It counts the rest.
+
 Lookups:
 
 - A term is close if it doesn't bind the two libraries on the date, but either is already due to within 90 days, or on some day in that time is at most two ratifications away and has one in effect from at least one of them. So a ratification that starts next week counts.
+- Days on which a later version binds the two are skipped, both in deciding whether a term is close and in counting what it needs. On such a day it's shown as replaced by that version, even if it never bound them.
+- A binding term that will stop names any version that binds the two on the next day, whether that's a later one or an earlier one.
 - A lookup for a past day answers as the record stood when that day ended, so it doesn't say that a term has since stopped or started. The term's own screen does.
 - What a term still needs is counted on the day, from the chosen date on, that it lacks fewest ratifications. The lookup names that day if it's a later one.
 - A lookup whose address names one library twice pairs it with another, and says which.
@@ -67,10 +78,11 @@ Libraries and their directors:
 - Libraries are never removed, and no two have the same name. One that leaves withdraws from its terms.
 - Names are compared without regard to case or to spaces at either end. Until there's a term, they move freely. After that, the refusal of a former name says which library held it.
 - A library's present name shows on all of its past entries and lookups.
-- A library's history lists, newest first, each rename and each director gained or lost, with the secretary who did it and the date. A line keeps the names and the date that it had when it was made. It shows no email address.
+- A library's history lists, newest first, each rename, each director gained or lost, and each time that its director's account was disabled or enabled, with the secretary who did it and the date. Secretaries are named, and not numbered. A line keeps the names and the date that it had when it was made. It shows no email address.
 - A director is appointed as soon as they're invited. Inviting them again under another name leaves the same account the director, so it adds no line.
 - A term's record gives each director's number with their name, as in "Bo, Brill's director no. 2".
 - In data from before there were histories, the director that a library had then is no. 1, its history starts empty, and the older entries show no number.
+- The grid fits twelve libraries in a window 1280 pixels wide. Whenever some columns don't fit, it says so.
 - A library's decisions stand when its director changes.
 
 The calendar:
