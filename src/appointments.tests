@@ -80,6 +80,24 @@ test "a director who moves is in both histories, and their proposal keeps its ol
   })
 }
 
+test "disabling or enabling a director adds a line, unless it changes nothing" {
+  play(() => {
+    all = found_consortium()
+    (cy, clerk) = (id_of(all.secretary, "cy@example.com"), invited("Di", :staff, all.corfe.id).1)
+    for is_disabled in [false, true, true, false, false] {
+      for id in [cy, clerk] {
+        all.secretary.send(Server.people.set_disabled(id, is_disabled))
+      }
+    }
+
+    expect history_of(all.ashby.director, all.corfe.id) == [
+      "Cy, Corfe's director no. 1, had their account enabled.",
+      "Cy, Corfe's director no. 1, had their account disabled.",
+      "Cy, Corfe's director no. 1, was appointed.",
+    ]
+  })
+}
+
 test "a line says which secretary did it and when, and reads the same whatever changes later" {
   play(() => {
     (first, (sal, _)) = (signed_in("secretary"), invited("Sal", :secretary))

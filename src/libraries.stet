@@ -31,6 +31,8 @@ pub type Change =
   | renamed(to: Text)
   | appointed(name: Text, number: Int)
   | removed(name: Text, number: Int)
+  | disabled(name: Text, number: Int)
+  | enabled(name: Text, number: Int)
 
 // `library_name` is what it was called just before the change.
 pub data Line { library_name: Text, change: Change, secretary: Text, date: Date }
@@ -50,6 +52,8 @@ fn shown(db: State, line: HistoryLine) -> Line {
       :renamed(to) => :renamed(to)
       :appointed(director) => :appointed(director.name, director.number)
       :removed(director) => :removed(director.name, director.number)
+      :disabled(director) => :disabled(director.name, director.number)
+      :enabled(director) => :enabled(director.name, director.number)
     },
     secretary: account.name_of(db, line.signed.user_id),
     date: line.date,

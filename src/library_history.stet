@@ -1,10 +1,16 @@
-// Each library's history: its renames, and the directors that it gained and lost.
+// Each library's history: its renames, the directors that it gained and lost, and when their
+// accounts were disabled or enabled.
 part of state
 
 // An account that has directed a library, and its number among those that have.
 pub data Director { user_id: Text, name: Name, number: Int }
 
-pub type LibraryEvent = renamed(to: Name) | appointed(Director) | removed(Director)
+pub type LibraryEvent =
+  | renamed(to: Name)
+  | appointed(Director)
+  | removed(Director)
+  | disabled(Director)
+  | enabled(Director)
 
 // A line has its own copy of the names and the date, so that it always reads the same. A library
 // can be renamed, an invited director can be renamed or erased, and the time zone can change.
@@ -14,14 +20,14 @@ type Histories = store.Table<(Text, Int), HistoryLine>
 
 fn HistoryLine.director(self) -> Director? {
   match @event {
-    :appointed(director) | :removed(director) => director
+    :appointed(director) | :removed(director) | :disabled(director) | :enabled(director) => director
     :renamed(_) => none
   }
 }
 
 // The number that an account has among a library's directors, or would get if it were appointed.
-// A director from before there were histories is no. 1, since no line names a director until the
-// one that removes them.
+// A director from before there were histories is no. 1, since no line names another director until
+// they've been removed.
 pub fn State.director_number(self, library_id: Str, user_id: Str) -> Int {
   claim is_number_for(@history, library_id, user_id, result)
 
@@ -95,6 +101,13 @@ pub fn State.set_person(edit self, user_id: Str, name: Name?, post: Post?, signe
   }
 }
 
+// Tells the library that someone directs, if any, that their account was just disabled or enabled.
+pub fn State.record_access(edit self, user_id: Str, is_disabled: Bool, signed: Signature) {
+  library_id = @library_directed_by(user_id) else return
+  who = @director(library_id, user_id)
+  @add_line(library_id, if is_disabled { :disabled(who) } else { :enabled(who) }, signed)
+}
+
 pub fn State.rename_library(edit self, library_id: Str, name: Name, signed: Signature) {
   was = @name_of_library(library_id)
   if was == name { return }
@@ -150,7 +163,8 @@ fn is_move_recorded(before: State, after: State, user_id: Str) -> Bool {
       or (new_event(before, after, joined) is some(:appointed(who)) and who.user_id == user_id))
 }
 
-// Whether a new line tells of something that this change did.
+// Whether a new line tells of something that this change did. Accounts aren't in the State, so of a
+// line about one, this can only check that it names the library's director.
 fn is_true_line(before: State, after: State, library_id: Str, line: HistoryLine) -> Bool {
   before.libraries.get(library_id)?.name == line.library_name and match line.event {
     :renamed(to) => to != line.library_name and after.libraries.get(library_id)?.name == to
@@ -159,6 +173,8 @@ fn is_true_line(before: State, after: State, library_id: Str, line: HistoryLine)
       and who.number == before.director_number(library_id, who.user_id)
     :removed(who) => before.is_directed_by(library_id, who)
       and after.library_directed_by(who.user_id) != library_id
+      and who.number == before.director_number(library_id, who.user_id)
+    :disabled(who) | :enabled(who) => before.is_directed_by(library_id, who)
       and who.number == before.director_number(library_id, who.user_id)
   }
 }

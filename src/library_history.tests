@@ -11,6 +11,7 @@ test "a director from before there were histories is no. 1, and stays so" {
 
   db.rename_library("brill", "Elm", signed)
   expect db.director_number("brill", "bo") == 1
+  db.record_access("bo", true, signed)
   db.set_person("bo", "Bo", none, signed)
   db.set_person("di", "Di", post, signed)
   db.set_person("di", none, none, signed)
@@ -21,5 +22,5 @@ test "a director from before there were histories is no. 1, and stays so" {
     Director { user_id: "di", name: "Di", number: 2 },
   )
   expect db.history.all().values().map(line => line.event)
-    == [:renamed("Elm"), :removed(bo), :appointed(di), :removed(di), :appointed(bo)]
+    == [:renamed("Elm"), :disabled(bo), :removed(bo), :appointed(di), :removed(di), :appointed(bo)]
 }

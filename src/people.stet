@@ -128,14 +128,17 @@ export mutation cancel_invitation(secretary: Staff, edit db: State, edit tx: Tx,
 // For someone who has left. They're signed out and can't sign in, and what they recorded stays.
 export mutation set_disabled(
   secretary: Staff,
-  edit _db: State,
+  edit db: State,
   edit tx: Tx,
   id: Text,
   is_disabled: Bool,
 ) {
+  was_disabled = tx.members.get(id)?.disabled
   if is_disabled {
     members.disable(edit tx, id, members.as_staff(secretary), database)
   } else {
     members.enable(edit tx, id, members.as_staff(secretary), database)
   }
+
+  if was_disabled != is_disabled { db.record_access(id, is_disabled, Signature.of(tx)) }
 }

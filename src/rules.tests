@@ -180,6 +180,9 @@ test "a line in a history says what happened" {
     :appointed(director("cy", 1)),
     :removed(director("ann", 1)),
     :removed(director("cy", 1)),
+    :disabled(director("cy", 1)),
+    :disabled(director("ann", 2)),
+    :enabled(director("bo", 1)),
   )
   expect not is_allowed("secretary", db => db.history.put(("ashby", 0), line("Ashby", made_up)))
 }

@@ -2,6 +2,7 @@
 // NOTES.md. The model calls none of the app's code.
 import calls { Edit }
 import server/scenarios { TestClient }
+import ./account { signed_in }
 import ./fixtures { found_consortium, worded }
 import ./libraries { Change, Name }
 import ./main { play }
@@ -30,6 +31,7 @@ type Move =
   | invite(Invitee, Job)
   | cancel(Invitee)
   | propose(Which)
+  | set_disabled(Which, Bool)
 
 // ## The model
 
@@ -47,6 +49,7 @@ data Model {
   places: List<Place> = [],
   accounts: List<Int?> = [0, 1, 2, none, none],  // by person
   account_count: Int = 3,
+  is_disabled: [Bool; 3] = [false; 3],
   proposers: List<Int> = [],  // each term's director's number
 }
 
@@ -104,6 +107,15 @@ fn after(take model: Model, move: Move) -> Model? {
       _ = model.direct(who, none)
       model.accounts[who] = none
     }
+    :set_disabled(who, is_disabled) => {
+      for edit place in model.places {
+        if place.director != who or model.is_disabled[who] == is_disabled { continue }
+        (name, number) = (persons[who], place.number(who))
+        place.lines.push(if is_disabled { :disabled(name, number) } else { :enabled(name, number) })
+      }
+
+      model.is_disabled[who] = is_disabled
+    }
     :propose(who) => {
       place = try model.places.first_where(it => it.director == who)
       model.proposers.push(place.number(who))
@@ -143,6 +155,10 @@ fn Clients.send(edit self, before: Model, move: Move) {
       @secretary.send(Server.people.invite(persons[who], email(who), @position(job)))
     :cancel(who) => @secretary.send(Server.people.cancel_invitation(id_of(@secretary, email(who))))
     :propose(who) => _ = @directors[who].send(Server.proposals.propose(worded("A term")))
+    :set_disabled(who, is_disabled) => {
+      @secretary.send(Server.people.set_disabled(id_of(@secretary, email(who)), is_disabled))
+      if before.is_disabled[who] and not is_disabled { @directors[who] = signed_in(persons[who]) }
+    }
   }
 }
 
@@ -171,6 +187,11 @@ fn check_move(edit clients: Clients, model: Model, move: Move) -> Model {
   // The People screen has no row to act on for someone who hasn't been invited.
   if move is :reassign(who, _) and model.accounts[who] is none { return model }
   if move is :cancel(who) and model.accounts[who] is none { return model }
+
+  if move is :propose(who) and model.is_disabled[who] {
+    expect clients.send(model, move) fails refusal and refusal.kind is :signed_out
+    return model
+  }
 
   next = after(model, move)
   if next is none {

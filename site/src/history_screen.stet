@@ -37,5 +37,9 @@ fn sentence(line: Line) -> Text {
     :renamed(to) => "{line.library_name} was renamed {to}."
     :appointed(name, number) => "{director_title(name, line.library_name, number)}, was appointed."
     :removed(name, number) => "{director_title(name, line.library_name, number)}, was removed."
+    :disabled(name, number) =>
+      "{director_title(name, line.library_name, number)}, had their account disabled."
+    :enabled(name, number) =>
+      "{director_title(name, line.library_name, number)}, had their account enabled."
   }
 }
