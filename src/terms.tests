@@ -110,6 +110,29 @@ test "the warning follows other libraries' decisions, and the dialog takes back 
   })
 }
 
+test "the director's panel shows every coming step, until its date comes" {
+  play(() => {
+    corfe = found_consortium().corfe
+    term = corfe.propose("Three-week loans")
+    corfe.ratify(term, day(1))
+    corfe.withdraw(term, day(10))
+    corfe.ratify(term, day(200))
+    tab = corfe.director.open_tab("/terms/{term}")
+    expect tab.texts(css("#own-library p"))
+      == ["Withdraws on Mar 10, 2027", "Ratified, starting Sep 16, 2027"]
+    tab.close()
+
+    corfe.withdraw(term, day(210))
+    corfe.ratify(term, day(220))
+    wait(24h * 9)
+    expect corfe.director.open_tab("/terms/{term}").texts(css("#own-library p")) == [
+      "Ratified, starting Sep 16, 2027",
+      "Withdraws on Sep 26, 2027",
+      "Ratified, starting Oct 6, 2027",
+    ]
+  })
+}
+
 test "staff see where their library stands, and have no buttons to change it" {
   play(() => {
     all = found_consortium()

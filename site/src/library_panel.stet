@@ -5,6 +5,7 @@ import time { Date }
 import ../../share/acts { Act, Choices }
 import ../../share/ledger { Ledger }
 import ../../share/outlook
+import ../../share/periods { Period, Standing }
 import ../../src/decisions
 import ../../src/libraries { Library }
 import ../../src/terms { Detail }
@@ -12,17 +13,28 @@ import ./layout { Field, FormButtons, FormDialog }
 import ./term_parts { Effect, last_day, StandingLine }
 
 pub view LibraryPanel(detail: Detail, library: Library) {
-  live standing = outlook.standing(detail.ledger, library.id, detail.today)
+  live standings = standings_from(outlook.ratified_periods(detail.ledger, library.id), detail.today)
 
   <section class="card stack" id="own-library" aria-label="Your library">
     <h2>{library.name}</h2>
-    <p><StandingLine standing={@standing}/></p>
+    for i, standing in @standings key i { <p><StandingLine standing={standing}/></p> }
     if detail.basis.library_id == library.id {
       <DirectorButtons detail={detail} library={library}/>
     } else {
       <p class="muted">"Only your director can ratify or withdraw."</p>
     }
   </section>
+}
+
+// A standing only tells of the next step, so this has one for each step that's still to come.
+fn standings_from(ratified: [Period], today: Date) -> List<Standing> {
+  var coming = List<Standing>()
+  for period in ratified {
+    if today < period.starts { coming.push(:ahead(period.starts)) }
+    if period.ends is some(ends) and today < ends { coming.push(:within(period)) }
+  }
+
+  if coming.is_empty() { [periods.standing_on(ratified, today)] } else { coming }
 }
 
 view DirectorButtons(detail: Detail, library: Library) {
