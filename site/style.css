@@ -79,8 +79,10 @@ textarea.wording { min-height: 8rem }
 
 /* The grid of pairs */
 .pairs { max-height: 75dvh }
+/* Twelve columns fit in a window 1280 pixels wide. The data table's own least width is inline. */
+.pairs table { min-width: calc(200px + var(--libraries) * 76px) !important }
 .pairs th, .pairs th * { white-space: normal; vertical-align: bottom }
-.pairs th:not(:first-child) { min-width: 6rem; text-align: center }
+.pairs th:not(:first-child) { padding-inline: 0.125rem; font-size: 0.75rem; text-align: center; hyphens: auto; overflow-wrap: anywhere }
 .pairs th { padding-block: 0.4rem }
 .pairs td.pair-cell { padding: 0.25rem }
 .library-name { display: flex; align-items: center; gap: 0.25rem; white-space: normal }

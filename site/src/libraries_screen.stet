@@ -1,5 +1,6 @@
 // The consortium's libraries, and how many terms bind each pair. The secretary adds and renames
 // them here.
+import browser
 import editing { Draft }
 import fields
 import icons { Icon }
@@ -33,6 +34,14 @@ view LibrariesScreen() at "/libraries" in Shell {
   live shown_columns = columns(@lines)
   live table = data_table.table(@rows, row => row.id, @shown_columns, is_paged: false)
   var renaming_id: Text? = none
+  var is_cut_off = false
+
+  // The box follows the window, and the grid inside it grows with each library.
+  fn watch_width(box: HTMLElement) {
+    observer = ResizeObserver(_ => @is_cut_off = box.scroll_width > box.client_width)
+    observer.observe(box)
+    if box.query_selector("table") is some(grid) { observer.observe(grid) }
+  }
 
   <title>"Libraries"</title>
   <header>
@@ -42,12 +51,19 @@ view LibrariesScreen() at "/libraries" in Shell {
     </hgroup>
     if @is_secretary { <NewLibraryForm/> }
   </header>
+  if @is_cut_off {
+    <p class="alert" id="more-columns">
+      "The grid has {@lines.size.with_noun("library", "libraries")}, which is more than fit here. Scroll it sideways to see the rest."
+    </p>
+  }
   <data_table.Table
     table={@table}
     label="Terms between libraries"
     empty="The secretary hasn't added any libraries yet."
     cards={false}
     class="pairs pin-first"
+    style.--libraries="{@lines.size}"
+    on.mount={watch_width(element)}
   >
     view cell(row, field) {
       line = @lines.first_where(it => it.library.id == row.id) else return
