@@ -1,5 +1,5 @@
-// Everything that's been decided about one term, and the rule for whom it binds. The server answers
-// from this, and the page uses it to show what a decision would do before it's made.
+// Everything that's been decided about one term, and the rule for whom it qualifies. The server
+// answers from this, and the page uses it to show what a decision would do before it's made.
 import time { Date }
 import ./schedule { Schedule }
 
@@ -26,7 +26,8 @@ pub fn Ledger.is_in_force(self, day: Date) -> Bool {
   @required.on(day) is some(required) and @count(day) >= required
 }
 
-pub fn Ledger.binds(self, first: Str, second: Str, day: Date) -> Bool {
+// A term that qualifies for two libraries binds them, unless a later version qualifies too.
+pub fn Ledger.qualifies(self, first: Str, second: Str, day: Date) -> Bool {
   claim result
     == (@has_ratified(first, day)
       and @has_ratified(second, day)
@@ -36,10 +37,10 @@ pub fn Ledger.binds(self, first: Str, second: Str, day: Date) -> Bool {
   @has_ratified(first, day) and @has_ratified(second, day) and @is_in_force(day)
 }
 
-// The libraries that the term binds to one another that day, each once.
+// The libraries for any two of which the term qualifies that day, each once.
 pub fn Ledger.parties(self, day: Date) -> List<Text> {
   claim every first: Text, second: Text {
-    (result.has(first) and result.has(second)) == @binds(first, second, day)
+    (result.has(first) and result.has(second)) == @qualifies(first, second, day)
   }
 
   claim result.all_distinct(id => id)
@@ -71,13 +72,13 @@ pub spec fn agree_on(one: Ledger, other: Ledger, day: Date) -> Bool {
 }
 
 // What staff rely on when a ledger changes: every answer for a day that has passed is the same, and
-// whatever bound two libraries today still does.
+// a term that qualified for two libraries today still does.
 pub spec fn honors(before: Ledger, after: Ledger, today: Date) -> Bool {
   every first: Text, second: Text {
-    (not before.binds(first, second, today) or after.binds(first, second, today))
+    (not before.qualifies(first, second, today) or after.qualifies(first, second, today))
       and every day: Date {
         if day < today {
-          after.binds(first, second, day) == before.binds(first, second, day)
+          after.qualifies(first, second, day) == before.qualifies(first, second, day)
         }
       }
   }
@@ -103,11 +104,13 @@ pub fn Ledger.set_ratified(edit self, library_id: Str, starts: Date, is_ratified
 
   // No answer changes for an earlier day, and a ratification never takes a term from anyone.
   claim every first: Text, second: Text, day: Date {
-    if day < starts { @binds(first, second, day) == old @binds(first, second, day) }
+    if day < starts {
+      @qualifies(first, second, day) == old @qualifies(first, second, day)
+    }
   }
 
   claim every first: Text, second: Text, day: Date {
-    if is_ratified and old @binds(first, second, day) { @binds(first, second, day) }
+    if is_ratified and old @qualifies(first, second, day) { @qualifies(first, second, day) }
   }
 
   claim every today: Date {
@@ -131,7 +134,7 @@ pub fn Ledger.set_required(edit self, starts: Date, required: Required) {
 
   claim identical(@ratified, old @ratified)
 
-  // If the date is allowed, the past is as it was, and nobody loses a term that binds them today.
+  // If the date is allowed, the past is as it was, and nobody loses a term that qualifies today.
   claim every today: Date {
     if old @may_require(starts, required, today) { honors(old self, self, today) }
   }

@@ -16,22 +16,22 @@ pub fn sample_ledger() -> Ledger {
 
 test "a term binds from the day that its number is met, until the day that it isn't" {
   ledger = sample_ledger()
-  expect [5, 9, 10, 19, 20].map(n => ledger.binds("a", "b", day(n)))
+  expect [5, 9, 10, 19, 20].map(n => ledger.qualifies("a", "b", day(n)))
     == [false, false, true, true, false]
 }
 
 test "a term in force doesn't bind a library that hasn't ratified it" {
   ledger = sample_ledger()
   expect ledger.is_in_force(day(10))
-  expect not ledger.binds("a", "d", day(10)) and not ledger.binds("d", "a", day(10))
+  expect not ledger.qualifies("a", "d", day(10)) and not ledger.qualifies("d", "a", day(10))
 }
 
 test "a term binds nobody until it has a number" {
   var ledger = Ledger {}
   for library in ["a", "b"] { ledger.set_ratified(library, day(1), true) }
-  expect not ledger.binds("a", "b", day(3))
+  expect not ledger.qualifies("a", "b", day(3))
   ledger.set_required(day(3), 2)
-  expect ledger.binds("a", "b", day(3)) and not ledger.binds("a", "b", day(2))
+  expect ledger.qualifies("a", "b", day(3)) and not ledger.qualifies("a", "b", day(2))
 }
 
 test "a library counts once, however often it ratifies" {

@@ -72,19 +72,19 @@ pub fn in_force_periods(ledger: Ledger) -> List<Period> {
 
 pub fn binding_periods(ledger: Ledger, first: Str, second: Str) -> List<Period> {
   claim every day: Date {
-    result.any(it => it.has(day)) == ledger.binds(first, second, day)
+    result.any(it => it.has(day)) == ledger.qualifies(first, second, day)
   }
 
   claim periods.are_apart(result)
 
-  periods.where_true(turning_days(ledger), day => ledger.binds(first, second, day))
+  periods.where_true(turning_days(ledger), day => ledger.qualifies(first, second, day))
 }
 
 // The fewest further ratifications with which the term would bind two different libraries that day,
 // counting their own. It's none if the term has no number yet.
 pub fn shortfall(ledger: Ledger, first: Str, second: Str, day: Date) -> Int? {
   claim (result is none) == (ledger.required.on(day) is none)
-  claim (result == 0) == ledger.binds(first, second, day)
+  claim (result == 0) == ledger.qualifies(first, second, day)
 
   required = try ledger.required.on(day)
   own = [first, second].count(library_id => not ledger.has_ratified(library_id, day))
@@ -147,28 +147,28 @@ pub type Verdict =
 pub fn Verdict.is_close(self) -> Bool { self is :due(_) | :nearly }
 
 pub fn verdict(ledger: Ledger, first: Str, second: Str, day: Date) -> Verdict {
-  claim (result is :binds(_)) == ledger.binds(first, second, day)
+  claim (result is :binds(_)) == ledger.qualifies(first, second, day)
 
   // It binds them throughout the period that's given, and not on the day that this ends.
   claim if result is :binds(period) {
     period.has(day)
       and (every other: Date {
-        if period.has(other) { ledger.binds(first, second, other) }
+        if period.has(other) { ledger.qualifies(first, second, other) }
       })
-      and (period.ends is not some(ends) or not ledger.binds(first, second, ends))
+      and (period.ends is not some(ends) or not ledger.qualifies(first, second, ends))
   }
 
   // It's due if it starts to bind them within 90 days, and the date is the first on which it does.
   claim if result is :due(starts) {
     day < starts
       and starts.day_number() - day.day_number() <= 90
-      and ledger.binds(first, second, starts)
+      and ledger.qualifies(first, second, starts)
   }
 
   claim every later: Date {
     if day < later
         and later.day_number() - day.day_number() <= 90
-        and ledger.binds(first, second, later) {
+        and ledger.qualifies(first, second, later) {
       result is :binds(_) or (result is :due(starts) and starts <= later)
     }
   }

@@ -79,7 +79,7 @@ fn findings(db: State, first: Str, second: Str, day: Date, today: Date) -> List<
   // Every term that's listed as binding does bind them, and none that binds them is left out.
   claim every it in result {
     if db.ledger(it.term.number) returns ledger {
-      (it.verdict is :binds(_)) == ledger.binds(first, second, day)
+      (it.verdict is :binds(_)) == ledger.qualifies(first, second, day)
     }
   }
 
@@ -87,7 +87,7 @@ fn findings(db: State, first: Str, second: Str, day: Date, today: Date) -> List<
   claim every it in result { db.terms.get(it.term.number)?.wording == it.term.wording }
 
   claim every number in db.terms.all().keys() {
-    if db.ledger(number) returns ledger and ledger.binds(first, second, day) {
+    if db.ledger(number) returns ledger and ledger.qualifies(first, second, day) {
       result.any(it => it.term.number == number)
     }
   }
@@ -102,7 +102,7 @@ fn finding(db: State, number: Int, first: Str, second: Str, day: Date, today: Da
   }
 
   claim if db.terms.has(number) and db.ledger(number) returns ledger {
-    (result?.verdict is some(:binds(_))) == ledger.binds(first, second, day)
+    (result?.verdict is some(:binds(_))) == ledger.qualifies(first, second, day)
   }
 
   term = try db.terms.get(number)

@@ -16,7 +16,7 @@ export query lines(_user: User, db: State, now: Now) -> List<Line> {
     every line in result, other: Text {
       other == line.library.id
         or (line.shared.get(other) else 0)
-          == ledgers.count(it => it.binds(line.library.id, other, today))
+          == ledgers.count(it => it.qualifies(line.library.id, other, today))
     }
   }
 
@@ -37,7 +37,7 @@ fn lines_for(db: State, ledgers: [Ledger], day: Date) -> List<Line> {
   claim every line in result, other: Text {
     other == line.library.id
       or (line.shared.get(other) else 0)
-        == ledgers.count(it => it.binds(line.library.id, other, day))
+        == ledgers.count(it => it.qualifies(line.library.id, other, day))
   }
 
   claim result.map(line => line.library) == libraries.all(db)
@@ -45,7 +45,7 @@ fn lines_for(db: State, ledgers: [Ledger], day: Date) -> List<Line> {
   parties_by_term = ledgers.map(ledger => ledger.parties(day))
   prove every id: Text, other: Text {
     parties_by_term.count(it => it.has(id) and it.has(other))
-      == ledgers.count(it => it.binds(id, other, day))
+      == ledgers.count(it => it.qualifies(id, other, day))
   }
 
   libraries.all(db).map(library => Line {

@@ -102,7 +102,7 @@ pub proof fn each_term_is_honored(
   spec was = before.ledger(number)
   spec now = after.ledger(number)
 
-  // Whom it bound on an earlier day is the same, and whom it binds today it still binds.
+  // It qualifies for the same pairs on an earlier day, and for no fewer today.
   claim honors(was, now, today)
 
   // Nothing else about an earlier day changes either, even if the term bound nobody then.
