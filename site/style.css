@@ -47,6 +47,8 @@ h1 { overflow-wrap: anywhere }
   overflow-wrap: anywhere;
 }
 .clause.small { max-height: 11rem; overflow: auto; font-size: 1rem }
+.clause.earlier { border-color: var(--border); font-size: 1rem }
+.redline { max-width: 46rem; font: 1rem / 1.6 var(--font-heading); overflow-wrap: anywhere }
 .note { display: block; font: italic 1rem var(--font-heading); overflow-wrap: anywhere }
 textarea.wording { min-height: 8rem }
 
@@ -59,6 +61,7 @@ textarea.wording { min-height: 8rem }
 /* One term. Its panels are at the side, or on a narrow screen just under its wording. */
 .with-panels { display: grid; grid-template-columns: minmax(0, 1fr); align-items: start; gap: 2.25rem 2.5rem }
 .with-panels > * { margin: 0 }
+.wordings { --gap: 2.25rem }
 .with-panels section { --gap: 0.75rem }
 .with-panels .card h2 { font-size: 1.0625rem }
 @media (width >= 60rem) {

@@ -24,7 +24,7 @@ pub fn retracting_refusal(db: State, user_id: Str, number: Int, term: Term) -> S
   }
 
   if term.is_retracted { return "This proposal has been retracted." }
-  if db.decisions.count_under(number) > 0 {
+  if db.was_ever_ratified(number) {
     return "A library has ratified these words, so they can't change. Propose a new term instead."
   }
 
@@ -39,4 +39,8 @@ pub fn rewording_refusal(db: State, user_id: Str, number: Int, term: Term) -> St
   }
 
   none
+}
+
+pub fn may_replace(db: State, user_id: Str, number: Int) -> Bool {
+  db.library_directed_by(user_id) is not none and db.was_ever_ratified(number)
 }

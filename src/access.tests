@@ -81,6 +81,7 @@ fn use_each_route(secretary: TestClient, library: Member, name: Str) {
   library.ratify(term, day(5))
   library.withdraw(term, day(9))
   library.take_back(term)
+  _ = library.propose_replacement(term, "{name} replacement")
 
   draft = library.propose("{name} draft")
   _ = director.send(Server.proposals.reword(draft, Edit.of(worded("{name} draft"), worded(name))))

@@ -2,7 +2,7 @@
 import calls { Seen }
 import time { Date }
 import server/scenarios { TestClient }
-import ../share/ledger { Required }
+import ../share/ledger { day, Required }
 import ../share/wording { Note, Wording }
 import ./account { signed_in }
 import ./numbers
@@ -38,6 +38,10 @@ pub fn Member.propose(self, title: Str) -> Int {
   @director.send(Server.proposals.propose(worded(title)))
 }
 
+pub fn Member.propose_replacement(self, term: Int, title: Str) -> Int {
+  @director.send(Server.proposals.propose_replacement(term, worded(title)))
+}
+
 // What a person's screen would show of a term just now.
 pub fn basis(person: TestClient, term: Int) -> Seen<Basis> {
   Seen.of(person.send(Server.terms.detail(term)).basis)
@@ -61,4 +65,15 @@ pub fn Member.withdraw(self, term: Int, starts: Date, note: Note = "") {
 
 pub fn Member.take_back(self, term: Int) {
   @director.send(Server.decisions.take_back(basis(@director, term)))
+}
+
+// Term 1 needs three, and binds Ashby, Brill and Corfe. Term 2 would replace it, and nobody has
+// ratified that. This also returns a fourth library, Dunmow.
+pub fn two_versions(second_needs: Required? = 2) -> (Consortium, Member) {
+  all = found_consortium()
+  all.set_number(all.ashby.propose("Three-week loans"), 3, day(1))
+  for member in [all.ashby, all.brill, all.corfe] { member.ratify(1, day(1)) }
+  second = all.ashby.propose_replacement(1, "Four-week loans")
+  if second_needs is some(required) { all.set_number(second, required, day(1)) }
+  (all, add_member(all.secretary, "Dunmow", "Di"))
 }

@@ -4,25 +4,44 @@ import calls { Edit, Seen }
 import server/backend { Tx }
 import ../share/wording { Wording }
 import ./access
-import ./state { daily_proposals, Signature, State }
+import ./state { daily_proposals, Replaced, Signature, State }
 import ./terms { Term }
 
 // Returns the term's number, by which a board can cite it in its minutes.
 export mutation propose(edit db: State, edit tx: Tx, wording: Wording) -> Int {
+  add(edit db, tx, access.directed_library(db, tx.user_id), wording, none)
+}
+
+export mutation propose_replacement(
+  edit db: State,
+  edit tx: Tx,
+  number: Int,
+  wording: Wording,
+) -> Int {
   library_id = access.directed_library(db, tx.user_id)
+  _ = terms.saved(db, number)
+  if not db.was_ever_ratified(number) {
+    fail calls.invalid("No library has ratified that term, so it can't be replaced.")
+  }
+
+  add(edit db, tx, library_id, wording, Replaced { number, original: db.original_of(number) })
+}
+
+fn add(edit db: State, tx: Tx, library_id: Str, wording: Wording, replaces: Replaced?) -> Int {
   if not db.has_room_to_propose(Signature.of(tx)) {
     fail calls.invalid(
       "You can propose up to {daily_proposals} terms in 24 hours. Try again later."
     )
   }
 
-  number = db.terms.size() + 1
+  number = db.next_term_number()
   director_number = db.director_number(library_id, tx.user_id)
   db.terms.insert(number, state.Term {
     wording,
     library_id,
     proposed: Signature.of(tx),
     director_number,
+    replaces,
   })
 
   number

@@ -1,7 +1,7 @@
 import test_tabs { css }
 import server/scenarios { wait }
 import ../share/ledger { day }
-import ./fixtures { found_consortium, worded }
+import ./fixtures { found_consortium, two_versions, worded }
 import ./main { play }
 import ./people { invited }
 
@@ -143,8 +143,67 @@ test "a director can enter an agreement of 100 terms in a day, and the next has 
     expect all.ashby.propose("One more") fails e
       and e.message == "You can propose up to 100 terms in 24 hours. Try again later."
     expect all.brill.propose("Brill's own") == 101
+    all.brill.ratify(101, day(1))
+    expect all.ashby.propose_replacement(101, "One more") fails e
+      and e.message == "You can propose up to 100 terms in 24 hours. Try again later."
 
     wait(24h)
     expect all.ashby.propose("One more") == 102
+  })
+}
+
+test "once a ratification is entered, any director proposes a replacement, starting from the words" {
+  play(() => {
+    all = found_consortium()
+    tab = all.corfe.director.open_tab("/terms/{all.ashby.propose("Three-week loans")}")
+    expect not tab.is_visible("Propose a replacement")
+    all.brill.ratify(1, day(30))
+    all.brill.take_back(1)
+    tab.reload()
+    tab.click("Propose a replacement")
+    expect tab.value("Title") == "Three-week loans"
+    expect tab.value("Wording") == "The words of Three-week loans."
+
+    tab.type("Wording", "The words of longer loans.")
+    tab.press("escape")
+    tab.click("Propose a replacement")
+    expect tab.value("Wording") == "The words of longer loans."
+    tab.click("Propose")
+    expect tab.address() == "/terms/2" and tab.is_visible("Term 2 · Loans · Proposed by Corfe")
+    tab.visit("/terms")
+    expect tab.texts(css(".replaces")) == ["Replaces term 1 (Three-week loans)"]
+  })
+}
+
+test "a replacement shows both wordings with the differences marked, and can be reworded" {
+  play(() => {
+    (all, _) = two_versions(second_needs: none)
+    tab = all.ashby.director.open_tab("/terms/2")
+    expect tab.texts(css(".clause"))
+      == ["The words of Four-week loans.", "Three-week loans The words of Three-week loans."]
+    expect tab.texts(css("#changes del")) == ["Three-week", "Three-week"]
+    expect tab.texts(css("#changes ins")) == ["Four-week", "Four-week"]
+
+    tab.click("Reword")
+    tab.type("Title", "Three-week loans")
+    tab.type("Wording", "The words of Three-week loans.")
+    tab.click("Save")
+    expect tab.texts(css("#changes > p"))
+      == ["It was proposed to replace term 1, which reads:", "The two are worded just the same."]
+  })
+}
+
+test "a replacement has to be a director's, for a term that somebody has ratified" {
+  play(() => {
+    (all, _) = two_versions(second_needs: none)
+    expect not all.ashby.director.open_tab("/terms/2").is_visible("Propose a replacement")
+    expect all.ashby.propose_replacement(2, "Mine") fails e
+      and e.message == "No library has ratified that term, so it can't be replaced."
+    expect all.ashby.propose_replacement(99, "Mine") fails e and e.kind is :not_found
+    for other in [invited("Ed", :staff, all.ashby.id).0, all.secretary] {
+      expect not other.open_tab("/terms/1").is_visible("Propose a replacement")
+      expect other.send(Server.proposals.propose_replacement(1, worded("Mine"))) fails e
+        and e.message == "Only a library's director can do that."
+    }
   })
 }

@@ -146,6 +146,26 @@ pub State is saved_state.Stored {
     )
     proved require kept_proposals
 
+    kept_term_order = tx.keeps_rule(
+      "a new term has a higher number than any before it",
+      terms.all_changes(
+        before.terms,
+        (number, old_row, _) => old_row is not none or number >= before.next_term_number(),
+      ),
+    )
+    proved require kept_term_order
+
+    kept_replacements = tx.keeps_rule(
+      "a replacement names a term that has been ratified, and what a term replaces never changes",
+      terms.all_changes(before.terms, (_, old_row, new_row) => match old_row {
+        none => new_row?.replaces is not some(replaced)
+          or (before.was_ever_ratified(replaced.number)
+            and replaced.original == before.original_of(replaced.number))
+        some(term) => new_row?.replaces == term.replaces
+      }),
+    )
+    proved require kept_replacements
+
     kept_record = tx.keeps_rule(
       "nothing on the record is changed or erased",
       requirements.all_old_rows(before.requirements, _ => false)

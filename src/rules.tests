@@ -222,6 +222,32 @@ test "a proposal keeps the name and time of its making, and a retraction is fina
   expect not is_allowed("ann", db => db.terms.put(3, term_by("ashby", "Free vans")))
 }
 
+test "a new term has a higher number than any before it" {
+  number = each(0, 5)
+  expect is_allowed("ann", db => db.terms.put(number, term_by("ashby", "New"))) == (number == 5)
+}
+
+fn replacement(number: Int, original: Int) -> Term {
+  Term { ..term_by("ashby", "New"), replaces: Replaced { number, original } }
+}
+
+test "a replacement names a term that has been ratified, and has the same original" {
+  var sample = sample_state()
+  sample.terms.insert(5, replacement(2, 2))
+  sample.decisions.insert((5, 0), decision(:ratify, 9))
+  (number, original) = (each(1, 2, 5, 6, 99), each(1, 2, 5, 6, 99))
+  expect is_allowed_from(sample, "ann", db => db.terms.put(6, replacement(number, original)))
+    == (number is 2 | 5 and original == 2)
+}
+
+test "what a term replaces never changes" {
+  var sample = sample_state()
+  sample.terms.insert(5, replacement(2, 2))
+  expect not is_allowed_from(sample, "ann", db => db.terms.put(1, replacement(2, 2)))
+  expect not is_allowed_from(sample, "ann", db => db.terms.put(5, replacement(1, 1)))
+  expect not is_allowed_from(sample, "ann", db => db.terms.put(5, term_by("ashby", "New")))
+}
+
 test "only the secretary sets the time zone, and once there are terms the date never goes back" {
   expect is_allowed("secretary", db => db.move_to_zone("Asia/Tokyo", now()))
   expect not is_allowed("ann", db => db.move_to_zone("Asia/Tokyo", now()))

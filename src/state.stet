@@ -4,6 +4,7 @@ part days
 part library_history
 part pace
 part promises
+part replacements
 part replay
 part rules
 
@@ -58,6 +59,7 @@ pub data Term {
   proposed: Signature,
   is_retracted: Bool = false,
   director_number: Int? = none,
+  replaces: Replaced? = none,
 }
 
 // How many ratifications a term needs, from a date on.

@@ -13,7 +13,7 @@ import ./libraries
 import ./state { State }
 
 // A term as someone saw it. A mutation that acts on it refuses if this has changed since.
-pub data Term { key number: Int, wording: Wording, is_retracted: Bool }
+pub data Term { key number: Int, wording: Wording, is_retracted: Bool, replaces: Int? }
 
 // How many ratifications are in effect on a day, and how many are needed.
 pub data Tally { count: Int, required: Int? }
@@ -25,13 +25,16 @@ pub data Summary { term: Term, proposer: Text, status: Status, tally: Tally, own
 // and `own` has its decisions.
 pub data Basis { term: Term, required: Schedule<Required>, library_id: Text?, own: Schedule<Bool> }
 
+// `replaced` is the term that this one was proposed to replace.
 pub data Detail {
   summary: Summary,
+  replaced: Term?,
   ledger: Ledger,
   basis: Basis,
   today: Date,
   may_reword: Bool,
   may_retract: Bool,
+  may_replace: Bool,
 }
 
 export query list(user: User, db: State, now: Now) -> List<Summary> {
@@ -43,11 +46,13 @@ export query detail(user: User, db: State, now: Now, number: Int) -> Detail {
   (term, today) = (saved(db, number), db.date_at(now))
   Detail {
     summary: summary(db, user, number, term, today),
+    replaced: term.replaces.map(it => shown(it.number, saved(db, it.number))),
     ledger: db.ledger(number),
     basis: basis_for(db, user.id, number),
     today,
     may_reword: access.rewording_refusal(db, user.id, number, term) is none,
     may_retract: access.retracting_refusal(db, user.id, number, term) is none,
+    may_replace: access.may_replace(db, user.id, number),
   }
 }
 
@@ -56,7 +61,12 @@ pub fn saved(db: State, number: Int) -> state.Term {
 }
 
 pub fn shown(number: Int, term: state.Term) -> Term {
-  Term { number, wording: term.wording, is_retracted: term.is_retracted }
+  Term {
+    number,
+    wording: term.wording,
+    is_retracted: term.is_retracted,
+    replaces: term.replaces?.number,
+  }
 }
 
 pub fn tally(ledger: Ledger, day: Date) -> Tally {

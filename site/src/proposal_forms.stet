@@ -31,6 +31,37 @@ pub view ProposeDialog(on.close) {
   </FormDialog>
 }
 
+pub view ReplaceButton(term: Term) {
+  var is_proposing = false
+
+  <button on.click={@is_proposing = true}>"Propose a replacement"</button>
+  if @is_proposing {
+    <ReplaceDialog term={term} on.close={@is_proposing = false}/>
+  }
+}
+
+view ReplaceDialog(term: Term, on.close) {
+  var draft = Draft<Wording>.blank().preset((edit blank) => blank.set(term.wording))
+
+  <FormDialog title="Propose a replacement for term {term.number}" on.close={on.close()}>
+    <form
+      edits={edit @draft}
+      key={term.number}
+      on.submit={
+        number = await Server.proposals.propose_replacement(term.number, form)
+        router.push("/terms/{number}")
+      }
+    >
+      <WordingFields wording={edit @draft}/>
+      <p class="muted">
+        "It needs its own number and ratifications, and takes over only between libraries that have both ratified it. Proposing doesn't commit your library."
+      </p>
+      <drafts.Autosave name="replacement"/>
+      <FormButtons submit="Propose" on.cancel={on.close()}/>
+    </form>
+  </FormDialog>
+}
+
 pub view AmendButtons(term: Term, may_reword: Bool) {
   live decision = calls.deciding_on(term)
   var is_rewording = false

@@ -5,12 +5,15 @@ import time { Date }
 import ../../share/ledger { Ledger }
 import ../../share/periods { Standing }
 import ../../share/status { Status }
-import ../../src/terms { Tally }
+import ../../src/terms { Tally, Term }
 
 fn day_before(day: Date) -> Date { day.plus_days(-1) else day }
 
 // A period's end is the first day outside it, but people ask what the last day is.
 pub fn last_day(ends: Date) -> Text { locale.date(day_before(ends)) }
+
+// Versions often have the same title, so one is always named with its number.
+pub fn cite(term: Term) -> Text { "term {term.number} ({term.wording.title})" }
 
 pub table status_name(status: Status) -> Str {
   :in_force(_)  => "In force"

@@ -6,9 +6,10 @@ import ../../src/terms
 import ./layout { Shell }
 import ./library_panel { LibraryPanel }
 import ./number_panel { NumberPanel }
-import ./proposal_forms { AmendButtons }
+import ./proposal_forms { AmendButtons, ReplaceButton }
 import ./record_list { RecordList }
 import ./timeline { Timeline }
+import ./wording_changes { WordingChanges }
 
 view TermScreen(number: Int) at "/terms/{number}" in Shell {
   live me = await Server.account.me()
@@ -27,6 +28,7 @@ view TermScreen(number: Int) at "/terms/{number}" in Shell {
     if @detail.may_retract {
       <AmendButtons term={@term} may_reword={@detail.may_reword}/>
     }
+    if @detail.may_replace { <ReplaceButton term={@term}/> }
   </header>
   if @term.is_retracted {
     <p class="alert">
@@ -34,7 +36,12 @@ view TermScreen(number: Int) at "/terms/{number}" in Shell {
     </p>
   }
   <div class="with-panels">
-    <blockquote class="clause">{@term.wording.text}</blockquote>
+    <div class="stack wordings">
+      <blockquote class="clause">{@term.wording.text}</blockquote>
+      if @detail.replaced is some(replaced) {
+        <WordingChanges replaced={replaced} wording={@term.wording}/>
+      }
+    </div>
     if not @term.is_retracted {
       <aside class="stack">
         if @own_library is some(library) { <LibraryPanel detail={@detail} library={library}/> }

@@ -3,11 +3,11 @@ import fields
 import icons { Icon }
 import extra/data_table { DataTable }
 import ../../src/account
-import ../../src/terms { Summary }
+import ../../src/terms { Summary, Term }
 import ./layout { Shell }
 import ./proposal_forms { ProposeDialog }
 import ./term_parts {
-  standing_name, StandingLine, status_dates, status_name, StatusBadge, TallyMeter,
+  cite, standing_name, StandingLine, status_dates, status_name, StatusBadge, TallyMeter,
 }
 
 // What the table sorts, searches and filters by.
@@ -71,14 +71,15 @@ view TermsScreen() at "/terms" in Shell {
   <DataTable table={@table} label="Terms" empty="No library has proposed a term yet.">
     view cell(row, field) {
       if @all.first_where(it => it.term.number == row.number) is some(summary) {
-        <TermCell summary={summary} field={field}/>
+        replaced = @all.first_where(it => it.term.number == summary.term.replaces)?.term
+        <TermCell summary={summary} replaced={replaced} field={field}/>
       }
     }
   </DataTable>
   if @is_proposing { <ProposeDialog on.close={@is_proposing = false}/> }
 }
 
-view TermCell(summary: Summary, field: Str) {
+view TermCell(summary: Summary, replaced: Term?, field: Str) {
   live term = summary.term
 
   match field {
@@ -86,6 +87,9 @@ view TermCell(summary: Summary, field: Str) {
     "title" => {
       <a class="row-link term-link" href="/terms/{@term.number}">{@term.wording.title}</a>
       <small class="byline">"Proposed by {summary.proposer}"</small>
+      if replaced is some(earlier) {
+        <small class="byline replaces">"Replaces {cite(earlier)}"</small>
+      }
     }
     "topic" => "{@term.wording.topic.title}"
     "status" => {

@@ -1,0 +1,34 @@
+// How a replacement's wording differs from that of the term that it replaces.
+import extra/diff_view
+import extra/prose_diff { Paragraph }
+import ../../share/wording { Wording }
+import ../../src/terms { Term }
+
+pub view WordingChanges(replaced: Term, wording: Wording) {
+  <section class="stack" id="changes">
+    <h2>"What it changes"</h2>
+    <p>
+      "It was proposed to replace "
+      <a href="/terms/{replaced.number}">"term {replaced.number}"</a>
+      ", which reads:"
+    </p>
+    <blockquote class="clause earlier">
+      <strong>{replaced.wording.title}</strong>"\n{replaced.wording.text}"
+    </blockquote>
+    if wording == replaced.wording {
+      <p>"The two are worded just the same."</p>
+    } else {
+      <p>"Here the words that it drops are struck out, and those that it adds are underlined:"</p>
+      <diff_view.Prose
+        before={paragraphs(replaced.wording)}
+        after={paragraphs(wording)}
+        whole_text={true}
+        class="redline"
+      />
+    }
+  </section>
+}
+
+fn paragraphs(wording: Wording) -> List<Paragraph> {
+  prose_diff.from_text("{wording.title} ({wording.topic.title})\n{wording.text}")
+}
