@@ -3,9 +3,9 @@ import ./ledger { day, sample_ledger }
 test "a third library's withdrawal ends the term for the other two, until the number is met again" {
   var ledger = sample_ledger()
   ledger.set_ratified("d", day(30), true)
-  expect binding_periods(ledger, "a", "b")
+  expect binding_periods(ledger, [], "a", "b")
     == [Period { starts: day(10), ends: day(20) }, Period { starts: day(30) }]
-  expect binding_periods(ledger, "a", "c") == [Period { starts: day(10), ends: day(20) }]
+  expect binding_periods(ledger, [], "a", "c") == [Period { starts: day(10), ends: day(20) }]
 }
 
 test "a term runs without a break if one library starts on the day that another leaves" {
@@ -16,26 +16,30 @@ test "a term runs without a break if one library starts on the day that another 
 
 test "a term is due from 90 days before it starts" {
   ledger = sample_ledger()
-  expect verdict(ledger, "a", "b", day(-80)) == :due(day(10))
-  expect verdict(ledger, "a", "b", day(-81)) == :nearly
+  expect verdict(ledger, [], "a", "b", day(-80)) == :due(day(10))
+  expect verdict(ledger, [], "a", "b", day(-81)) == :nearly
 }
 
 test "a term is nearly there from 90 days before it's two short" {
   ledger = sample_ledger()
-  expect verdict(ledger, "a", "b", day(-89)) == :nearly
-  expect verdict(ledger, "a", "b", day(-90)) == :remote
+  expect verdict(ledger, [], "a", "b", day(-89)) == :nearly
+  expect verdict(ledger, [], "a", "b", day(-90)) == :remote
 }
 
 test "a term is nearly there if one of the two has ratified it, and at most two more are needed" {
   var ledger = sample_ledger()
-  expect shortfall(ledger, "a", "d", day(1)) == 2 and verdict(ledger, "a", "d", day(1)) == :nearly
+  expect shortfall(ledger, "a", "d", day(1)) == 2
+    and verdict(ledger, [], "a", "d", day(1)) == :nearly
 
   // The number is met, and D still has to ratify.
-  expect shortfall(ledger, "d", "a", day(10)) == 1 and verdict(ledger, "d", "a", day(10)) == :nearly
-  expect shortfall(ledger, "d", "e", day(10)) == 2 and verdict(ledger, "d", "e", day(10)) == :remote
+  expect shortfall(ledger, "d", "a", day(10)) == 1
+    and verdict(ledger, [], "d", "a", day(10)) == :nearly
+  expect shortfall(ledger, "d", "e", day(10)) == 2
+    and verdict(ledger, [], "d", "e", day(10)) == :remote
 
   ledger.set_required(day(20), 5)
-  expect shortfall(ledger, "a", "b", day(20)) == 3 and verdict(ledger, "a", "b", day(20)) == :remote
+  expect shortfall(ledger, "a", "b", day(20)) == 3
+    and verdict(ledger, [], "a", "b", day(20)) == :remote
 }
 
 // ## A plain model, which keeps a cell for each library on each day
@@ -78,7 +82,7 @@ test "the verdict and its dates match the model" (entries: List<Entry>) {
 
   binds = days.map(cells => cells.binds_first_two())
   for n in 0..=last_day {
-    found = verdict(ledger, "0", "1", day(n))
+    found = verdict(ledger, [], "0", "1", day(n))
     expect shortfall(ledger, "0", "1", day(n)) == days[n].missing()
     next_change = binds[n..].find(not binds[n]).map(offset => day(n + offset))
     if binds[n] {

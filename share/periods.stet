@@ -8,6 +8,8 @@ pub fn Period.has(self, day: Date) -> Bool {
   @starts <= day and (@ends is not some(ends) or day < ends)
 }
 
+pub fn cover(periods: [Period], day: Date) -> Bool { periods.any(it => it.has(day)) }
+
 // Whether none of the days comes after `earlier`, up to and including `later`.
 pub spec fn none_between(days: [Date], earlier: Date, later: Date) -> Bool {
   every day in days { day <= earlier or later < day }
@@ -33,6 +35,17 @@ pub proof fn edges_are_turns(periods: [Period], eve: Date, day: Date) {
   claim periods.any(it => it.ends == day) == (has_eve and not has_day)
 
   prove every other: Date { (other <= eve) == (other < day) }
+}
+
+// The days on which any of the periods starts or ends. They may overlap, and be in any order.
+pub fn edges(periods: [Period]) -> List<Date> {
+  claim every earlier: Date, later: Date {
+    if earlier <= later and none_between(result, earlier, later) {
+      cover(periods, earlier) == cover(periods, later)
+    }
+  }
+
+  periods.map(it => it.starts) + periods.filter_map(it => it.ends)
 }
 
 // Returns the periods in which `holds` is true, which has to be false before the first of

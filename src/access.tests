@@ -6,6 +6,7 @@ import ../share/ledger { day }
 import ./account { signed_in }
 import ./fixtures { add_member, basis, Member, worded }
 import ./libraries
+import ./lookup
 import ./main { play }
 import ./people { invited }
 import ./roles { Position, Role }
@@ -82,6 +83,7 @@ fn use_each_route(secretary: TestClient, library: Member, name: Str) {
   library.withdraw(term, day(9))
   library.take_back(term)
   _ = library.propose_replacement(term, "{name} replacement")
+  _ = director.send(Server.lookup.between(library.id, none, day(5)))
 
   draft = library.propose("{name} draft")
   _ = director.send(Server.proposals.reword(draft, Edit.of(worded("{name} draft"), worded(name))))

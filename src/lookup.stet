@@ -3,6 +3,7 @@ import time { Date }
 import server/backend { Now, User }
 import ../share/outlook { Gap, Verdict }
 import ../share/periods { Standing }
+import ../share/versions { Spell, Version }
 import ./libraries { Library }
 import ./state { is_lawful, Signature, State }
 import ./terms { Tally, Term }
@@ -17,6 +18,8 @@ pub data Finding {
   pair: Standing,
   first: Standing,
   second: Standing,
+  binding_version: Int?,  // the version that binds them on that date, which may be this one
+  next_version: Int?,     // if this one binds them, the version that takes over when it stops
 }
 
 pub data Answer {
@@ -78,8 +81,8 @@ fn choose(db: State, id: Text?, other_than: Text?) -> Library? {
 fn findings(db: State, first: Str, second: Str, day: Date, today: Date) -> List<Finding> {
   // Every term that's listed as binding does bind them, and none that binds them is left out.
   claim every it in result {
-    if db.ledger(it.term.number) returns ledger {
-      (it.verdict is :binds(_)) == ledger.qualifies(first, second, day)
+    if db.versions(db.original_of(it.term.number)) returns all {
+      (it.verdict is :binds(_)) == versions.binds(all, it.term.number, first, second, day)
     }
   }
 
@@ -87,29 +90,56 @@ fn findings(db: State, first: Str, second: Str, day: Date, today: Date) -> List<
   claim every it in result { db.terms.get(it.term.number)?.wording == it.term.wording }
 
   claim every number in db.terms.all().keys() {
-    if db.ledger(number) returns ledger and ledger.qualifies(first, second, day) {
+    if db.versions(db.original_of(number)) returns all
+        and versions.binds(all, number, first, second, day) {
       result.any(it => it.term.number == number)
     }
   }
 
-  db.terms.all().keys().filter_map(number => finding(db, number, first, second, day, today))
+  db.originals()
+    .flat_map(original => findings_of(db, original, first, second, day, today))
+    .sorted_by(it => it.term.number)
+}
+
+// The findings for the versions of one term.
+fn findings_of(
+  db: State,
+  original: Int,
+  first: Str,
+  second: Str,
+  day: Date,
+  today: Date,
+) -> List<Finding> {
+  // What was due on a day that has passed mustn't depend on what has been decided since.
+  all = if day < today { db.versions_at_end_of(original, day) } else { db.versions(original) }
+  spells = versions.spells(all, first, second)
+  all.filter_map(version => finding(db, version, spells, first, second, day))
 }
 
 // Returns none for a term that wasn't on the table that day.
-fn finding(db: State, number: Int, first: Str, second: Str, day: Date, today: Date) -> Finding? {
+fn finding(
+  db: State,
+  version: Version,
+  spells: [Spell],
+  first: Str,
+  second: Str,
+  day: Date,
+) -> Finding? {
   claim if result is some(found) {
-    found.term.number == number and db.terms.get(number)?.wording == found.term.wording
+    found.term.number == version.number
+      and db.terms.get(version.number)?.wording == found.term.wording
   }
 
-  claim if db.terms.has(number) and db.ledger(number) returns ledger {
-    (result?.verdict is some(:binds(_))) == ledger.qualifies(first, second, day)
+  claim if db.terms.has(version.number) {
+    (result?.verdict is some(:binds(_)))
+      == (version.ledger.qualifies(first, second, day)
+        and not spells.any(it => version.number < it.number and it.period.has(day)))
   }
 
+  Version { number, ledger } = version
   term = try db.terms.get(number)
-
-  // What was due on a day that has passed mustn't depend on what has been decided since.
-  ledger = if day < today { db.ledger_at_end_of(number, day) } else { db.ledger(number) }
-  verdict = outlook.verdict(ledger, first, second, day)
+  replaced = versions.replaced_periods(spells, number)
+  verdict = outlook.verdict(ledger, replaced, first, second, day)
   if verdict is not :binds(_) and (term.is_retracted or day < db.date_at(term.proposed.at)) {
     return none
   }
@@ -118,10 +148,16 @@ fn finding(db: State, number: Int, first: Str, second: Str, day: Date, today: Da
     term: terms.shown(number, term),
     verdict,
     tally: terms.tally(ledger, day),
-    gap: outlook.smallest_gap(ledger, first, second, day),
-    pair: periods.standing_on(outlook.binding_periods(ledger, first, second), day),
+    gap: outlook.smallest_gap(ledger, replaced, first, second, day),
+    pair: periods.standing_on(outlook.binding_periods(ledger, replaced, first, second), day),
     first: outlook.standing(ledger, first, day),
     second: outlook.standing(ledger, second, day),
+    binding_version: versions.binding_on(spells, day),
+    next_version: if verdict is :binds(period) and period.ends is some(ends) {
+      versions.binding_on(spells, ends)
+    } else {
+      none
+    },
   }
 }
 
@@ -140,10 +176,10 @@ pub proof fn past_findings_stand(
 ) {
   require is_lawful(before, after, signed, today, tonight)
   require before.terms.has(number), before.is_signed_before(tonight), day < today
-  claim if finding(before, number, first, second, day, today) returns was
-      and finding(after, number, first, second, day, today) returns now {
-    identical(now, was)
-      or (was?.verdict is none | some(:remote) and now?.verdict is none | some(:remote))
+  claim if findings_of(before, number, first, second, day, today) returns was
+      and findings_of(after, number, first, second, day, today) returns now {
+    was.all(it => it.verdict is :remote or now.has(it))
+      and now.all(it => it.verdict is :remote or was.has(it))
   }
 
   prove before.terms.size() > 0
@@ -151,15 +187,5 @@ pub proof fn past_findings_stand(
   state.past_ledgers_stand(before, after, signed, today, tonight, number, day)
   if before.terms.row(number) is some(term) {
     state.no_date_moves(before, after, signed, today, tonight, term.proposed.at)
-  }
-
-  if before.ledger_at_end_of(number, day) returns ledger
-      and after.ledger_at_end_of(number, day) returns later {
-    prove identical(ledger, later)
-    if outlook.verdict(ledger, first, second, day) returns verdict and verdict is not :remote {
-      prove any id: Text, other_day: Date { ledger.has_ratified(id, other_day) }
-      prove any place: Int { before.decisions.row((number, place)) is not none }
-      prove identical(after.terms.row(number), before.terms.row(number))
-    }
   }
 }

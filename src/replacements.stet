@@ -5,9 +5,35 @@ part of state
 // Terms are versions of one another exactly when they have the same original.
 pub data Replaced { number: Int, original: Int }
 
+pub data TermIndexes { original: store.Index<Int> }
+
+pub TermIndexes is store.Indexes<Int, Term> {
+  fn add_keys(edit self, number: Int, term: Term) {
+    @original.add(term.replaces?.original else number)
+  }
+}
+
 // A term that replaces nothing is its own original.
 pub fn State.original_of(self, number: Int) -> Int {
   @terms.get(number)?.replaces?.original else number
+}
+
+// One for each set of versions.
+pub fn State.originals(self) -> List<Int> {
+  Set.of(@terms.all().keys().map(number => @original_of(number))).into_list()
+}
+
+pub fn State.version_numbers(self, original: Int) -> List<Int> {
+  @terms.all_with_key(it => it.original, original).keys()
+}
+
+pub fn State.versions(self, original: Int) -> List<Version> {
+  @version_numbers(original).map(number => Version { number, ledger: @ledger(number) })
+}
+
+pub fn State.versions_at_end_of(self, original: Int, day: Date) -> List<Version> {
+  @version_numbers(original)
+    .map(number => Version { number, ledger: @ledger_at_end_of(number, day) })
 }
 
 // Which version binds goes by the order of proposing, so a new term has to have the highest number.

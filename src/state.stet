@@ -16,6 +16,7 @@ import server/saved_state
 import server/store
 import ../share/acts { Act }
 import ../share/ledger { agree_on, count_follows_ratifiers, honors, Ledger, may_decide, Required }
+import ../share/versions { Version }
 import ../share/wording { Note, Wording }
 import ./roles { secretary_rank }
 
@@ -82,7 +83,8 @@ pub type State {
   pub names: store.Table<Text, Name> = store.Table(),                               // by user id
   pub posts: store.Table<Text, Post, store.InMemory, PostIndexes> = store.Table(),  // by user id
   pub libraries: store.Table<Text, Library, store.InMemory, LibraryIndexes> = store.Table(),
-  pub terms: store.Table<Int, Term> = store.Table(),  // by number, from 1
+  // by number, from 1
+  pub terms: store.Table<Int, Term, store.InMemory, TermIndexes> = store.Table(),
 
   // The record, which only grows. A key is a term's number, and then the row's place in its order.
   pub requirements: store.Table<(Int, Int), Requirement> = store.Table(),

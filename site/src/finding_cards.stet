@@ -3,9 +3,9 @@ import icons { Icon }
 import locale
 import ../../src/lookup { Answer, Finding }
 import ../../src/terms { Term }
-import ./term_parts { last_day, StandingLine, TallyMeter }
+import ./term_parts { cite, last_day, StandingLine, TallyMeter }
 
-pub view BindingCard(finding: Finding) {
+pub view BindingCard(finding: Finding, answer: Answer) {
   <article class="card stack finding binds">
     <TermHeading term={finding.term}/>
     <p class="words">{finding.term.wording.text}</p>
@@ -17,6 +17,9 @@ pub view BindingCard(finding: Finding) {
         if period.ends is some(ends) {
           <span class="badge warning">"Stops after {last_day(ends)}"</span>
         }
+        if finding.next_version is some(number) {
+          <span>"Then " <VersionLink answer={answer} number={number}/> " takes over."</span>
+        }
       </p>
     }
   </article>
@@ -26,6 +29,9 @@ pub view CloseCard(finding: Finding, answer: Answer) {
   <article class="card stack finding">
     <TermHeading term={finding.term}/>
     <p class="reason">{reason(finding, answer)}</p>
+    if finding.binding_version is some(number) {
+      <p class="instead"><Instead finding={finding} answer={answer} binding={number}/></p>
+    }
     <dl class="sides">
       <dt>{answer.first.name}</dt>
       <dd><StandingLine standing={finding.first}/></dd>
@@ -38,12 +44,33 @@ pub view CloseCard(finding: Finding, answer: Answer) {
 }
 
 pub view OtherRow(finding: Finding, answer: Answer) {
+  live why = reason(finding, answer)
+
   <li>
     <div>
       <a href="/terms/{finding.term.number}">{finding.term.wording.title}</a>
-      <small>{reason(finding, answer)}</small>
+      if not @why.is_empty() { <small>{@why}</small> }
+      if finding.binding_version is some(number) {
+        <small class="instead"><Instead finding={finding} answer={answer} binding={number}/></small>
+      }
     </div>
   </li>
+}
+
+// Names the version that binds the two libraries, for a term that doesn't.
+view Instead(finding: Finding, answer: Answer, binding: Int) {
+  if is_replaced(finding) { "Replaced between them by " } else { "On this date they have " }
+  <VersionLink answer={answer} number={binding}/>"."
+}
+
+fn is_replaced(finding: Finding) -> Bool {
+  finding.binding_version is some(number) and finding.term.number < number
+}
+
+view VersionLink(answer: Answer, number: Int) {
+  live found = answer.findings.first_where(it => it.term.number == number)
+
+  <a href="/terms/{number}">{@found.map(it => cite(it.term)) else "term {number}"}</a>
 }
 
 view TermHeading(term: Term) {
@@ -63,7 +90,9 @@ fn reason(finding: Finding, answer: Answer) -> Text {
 }
 
 fn what_is_missing(finding: Finding, answer: Answer) -> Text {
-  gap = finding.gap else return "It has no number for this date."
+  // No ratification would help a term that stays replaced.
+  gap = finding.gap
+    else return if is_replaced(finding) { "" } else { "It has no number for this date." }
   var absent = List<Text>()
   if gap.lacks_first { absent.push(answer.first.name) }
   if gap.lacks_second { absent.push(answer.second.name) }

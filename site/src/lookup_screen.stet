@@ -93,7 +93,9 @@ view Findings(answer: Answer) {
       if @binding.is_empty() {
         <p class="empty">"No shared term applies between them on this date."</p>
       }
-      for finding in @binding key finding.term.number { <BindingCard finding={finding}/> }
+      for finding in @binding key finding.term.number {
+        <BindingCard finding={finding} answer={answer}/>
+      }
     </section>
     <section id="close" class="stack">
       <h2>"Close to taking effect"</h2>

@@ -54,7 +54,7 @@ pub view Timeline(ledger: Ledger, all_libraries: List<Library>, today: Date) {
           />
           <Bars
             axis={@axis}
-            spans={outlook.binding_periods(ledger, library.id, library.id)}
+            spans={outlook.qualifying_periods(ledger, library.id, library.id)}
             kind="bound"
             label="Bound"
           />

@@ -1,0 +1,173 @@
+// One term replaces another, pair by pair. Each scene starts from `two_versions`.
+import calls { Edit }
+import test_tabs { BrowserTab, css }
+import server/scenarios { kill, start, wait }
+import ../share/ledger { day }
+import ./fixtures { Member, two_versions, worded }
+import ./lookup
+import ./main { play }
+import ./proposals
+
+with scenarios, test_tabs
+
+fn look_up(first: Member, second: Member, on: Int) -> BrowserTab {
+  first.director.open_tab("/?first={first.id}&second={second.id}&date={day(on)}")
+}
+
+fn binding(tab: BrowserTab) -> List<Text> { tab.texts(css("#binding h3, .dates > span")) }
+
+fn close(tab: BrowserTab) -> List<Text> { tab.texts(css("#close h3, #close article > p")) }
+
+fn others(tab: BrowserTab) -> List<Text> {
+  tab.click(css("#others summary"))
+  tab.texts(css("#others li > div > *"))
+}
+
+// The numbers of the terms that a lookup lists as binding.
+fn terms_between(first: Member, second: Member, on: Int) -> List<Int> {
+  answer = first.director.send(Server.lookup.between(first.id, second.id, day(on))) else never
+  answer.findings.filter(it => it.verdict is :binds(_)).map(it => it.term.number)
+}
+
+test "a replacement takes over for the pair that ratified it, and the others keep the old term" {
+  play(() => {
+    (all, _) = two_versions()
+    for member in [all.ashby, all.brill] { member.ratify(2, day(10)) }
+
+    eve = look_up(all.ashby, all.brill, 9)
+    expect binding(eve) == [
+      "Three-week loans",
+      "Binding since Mar 1, 2027",
+      "Stops after Mar 9, 2027",
+      "Then term 2 (Four-week loans) takes over.",
+    ]
+    expect close(eve) == [
+      "Four-week loans",
+      "Takes effect between them on Mar 10, 2027.",
+      "On this date they have term 1 (Three-week loans).",
+    ]
+
+    moved = look_up(all.ashby, all.brill, 10)
+    expect binding(moved) == ["Four-week loans", "Binding since Mar 10, 2027"]
+    expect close(moved).is_empty()
+    expect others(moved) == [
+      "Three-week loans",
+      "It stopped after Mar 9, 2027.",
+      "Replaced between them by term 2 (Four-week loans).",
+    ]
+
+    stayed = look_up(all.ashby, all.corfe, 10)
+    expect binding(stayed) == ["Three-week loans", "Binding since Mar 1, 2027"]
+    expect close(stayed) == [
+      "Four-week loans",
+      "Needs 1 more ratification, from Corfe.",
+      "On this date they have term 1 (Three-week loans).",
+    ]
+  })
+}
+
+test "the earlier version binds again when the later one stops qualifying" {
+  play(() => {
+    (all, _) = two_versions()
+    for member in [all.ashby, all.brill] { member.ratify(2, day(10)) }
+    all.brill.withdraw(2, day(32))
+
+    before = look_up(all.ashby, all.brill, 20)
+    expect binding(before) == [
+      "Four-week loans",
+      "Binding since Mar 10, 2027",
+      "Stops after Mar 31, 2027",
+      "Then term 1 (Three-week loans) takes over.",
+    ]
+    expect close(before) == [
+      "Three-week loans",
+      "Takes effect between them on Apr 1, 2027.",
+      "Replaced between them by term 2 (Four-week loans).",
+    ]
+    expect binding(look_up(all.ashby, all.brill, 32))
+      == ["Three-week loans", "Binding since Apr 1, 2027"]
+
+    all.brill.take_back(2)
+    expect terms_between(all.ashby, all.brill, 32) == [2]
+  })
+}
+
+test "an earlier version isn't close while a later one binds, though it lacks only one" {
+  play(() => {
+    (all, dunmow) = two_versions()
+    for member in [all.ashby, dunmow] { member.ratify(2, day(1)) }
+    tab = look_up(all.ashby, dunmow, 1)
+    expect binding(tab) == ["Four-week loans", "Binding since Mar 1, 2027"]
+      and close(tab).is_empty()
+    expect others(tab) == ["Three-week loans", "Replaced between them by term 2 (Four-week loans)."]
+
+    // What it needs is counted from the day on which it's no longer replaced.
+    dunmow.withdraw(2, day(91))
+    expect close(look_up(all.ashby, dunmow, 1))[1]
+      == "To take effect on May 30, 2027, it needs 1 more ratification, from Dunmow."
+    dunmow.take_back(2)
+    dunmow.withdraw(2, day(92))
+    expect close(look_up(all.ashby, dunmow, 1)).is_empty()
+  })
+}
+
+test "among rivals and their replacements, the last proposed binds, even after a restart" {
+  play(() => {
+    (all, _) = two_versions()
+    (ashby, brill, corfe) = (all.ashby, all.brill, all.corfe)
+    for member in [ashby, brill] { member.ratify(2, day(10)) }
+    all.set_number(corfe.propose_replacement(1, "Five-week loans"), 2, day(1))
+    for member in [brill, corfe] { member.ratify(3, day(15)) }
+    ashby.ratify(3, day(20))
+    all.set_number(ashby.propose_replacement(2, "Six-week loans"), 2, day(1))
+    for member in [ashby, corfe] { member.ratify(4, day(25)) }
+
+    if each(false, true) {
+      kill()
+      start([])
+    }
+
+    for (on, expected) in [(15, [2, 1, 3]), (20, [3, 3, 3]), (25, [3, 4, 3])] {
+      expect terms_between(ashby, brill, on)
+          + terms_between(ashby, corfe, on)
+          + terms_between(brill, corfe, on)
+        == expected
+    }
+  })
+}
+
+test "a past day's lookup doesn't tell of a later takeover, or of a later version" {
+  play(() => {
+    (all, _) = two_versions()
+    all.ashby.ratify(2, day(2))
+    wait(24h * 3)
+    tab = look_up(all.ashby, all.brill, 3)
+    expect binding(tab) == ["Three-week loans", "Binding since Mar 1, 2027"]
+    expect close(tab)[..2] == ["Four-week loans", "Needs 1 more ratification, from Brill."]
+    shown = tab.screen()
+    tab.close()
+
+    wait(24h)
+    all.brill.ratify(2, day(10))
+    _ = all.corfe.propose_replacement(1, "Five-week loans")
+    wait(24h * 7)
+    expect look_up(all.ashby, all.brill, 3).screen() == shown
+    expect terms_between(all.ashby, all.brill, 12) == [2]
+  })
+}
+
+test "rewording and retracting a replacement leave the earlier term as it was" {
+  play(() => {
+    (all, _) = two_versions(second_needs: none)
+    rewording = Edit.of(worded("Four-week loans"), worded("Five-week loans"))
+    _ = all.ashby.director.send(Server.proposals.reword(2, rewording))
+    all.ashby.retract(2)
+    for (first, second) in [
+      (all.ashby, all.brill),
+      (all.ashby, all.corfe),
+      (all.brill, all.corfe),
+    ] {
+      expect terms_between(first, second, 1) == [1]
+    }
+  })
+}
