@@ -35,3 +35,43 @@ pub fn replaced_periods(spells: [Spell], number: Int) -> List<Period> {
 pub fn binding_on(spells: [Spell], day: Date) -> Int? {
   spells.filter(it => it.period.has(day)).map(it => it.number).max()
 }
+
+// ## Every pair, on one day
+
+// A version, and the libraries for any two of which it qualifies.
+data Circle { number: Int, parties: Set<Text> }
+
+// `circles` has the versions that are in force, oldest first, and `libraries` all of their parties.
+pub type Snapshot { circles: List<Circle>, pub readonly libraries: List<Text> }
+
+pub fn snapshot(all: [Version], day: Date) -> Snapshot {
+  circles = all
+    .map(it => Circle { number: it.number, parties: Set.of(it.ledger.parties(day)) })
+    .filter(it => not it.parties.is_empty())
+    .sorted_by(it => it.number)
+  Snapshot { libraries: Set.of(circles.flat_map(it => it.parties.keys())).into_list(), circles }
+}
+
+pub fn Snapshot.binding(self, first: Str, second: Str) -> Int? {
+  @circles.last_where(it => it.parties.has(first) and it.parties.has(second))?.number
+}
+
+// Two libraries, and the version that binds them.
+data Bond { first: Text, second: Text, number: Int }
+
+// Each pair comes once, with the lower id first.
+fn Snapshot.bonds(self) -> List<Bond> {
+  @libraries.flat_map(first => @libraries.filter_map(second => @bond(first, second)))
+}
+
+fn Snapshot.bond(self, first: Str, second: Str) -> Bond? {
+  if first >= second { return none }
+  Bond { number: try @binding(first, second), first, second }
+}
+
+// How many pairs each version binds, by its number.
+pub fn pair_counts(all: [Version], day: Date) -> Map<Int, Int> {
+  var counts = Map.of(all, it => (it.number, 0))
+  for bond in snapshot(all, day).bonds() { counts.get_or_insert(bond.number, 0) += 1 }
+  counts
+}

@@ -64,6 +64,8 @@ textarea.wording { min-height: 8rem }
 .wordings { --gap: 2.25rem }
 .with-panels section { --gap: 0.75rem }
 .with-panels .card h2 { font-size: 1.0625rem }
+#versions a { overflow-wrap: anywhere }
+#versions [aria-current] { color: inherit; font-weight: 600; text-decoration: none }
 @media (width >= 60rem) {
   .with-panels { grid-template: auto auto 1fr / minmax(0, 1fr) 20rem }
   .with-panels > * { grid-column: 1 }

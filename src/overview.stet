@@ -1,7 +1,7 @@
 // Every pair of libraries at a glance.
 import time { Date }
 import server/backend { Now, User }
-import ../share/ledger { Ledger }
+import ../share/versions { Snapshot, Version }
 import ./account
 import ./libraries { Library }
 import ./state { State }
@@ -11,75 +11,81 @@ import ./state { State }
 pub data Line { library: Library, director: Text?, shared: Map<Text, Int> }
 
 export query lines(_user: User, db: State, now: Now) -> List<Line> {
-  // It counts the terms whose ledgers bind the pair, which are the ones that a lookup lists.
-  claim if succeeds and all_ledgers(db) returns ledgers and db.date_at(now) returns today {
+  // It counts one for each set of versions of which any qualifies, since just one of those binds.
+  claim if succeeds and all_versions(db) returns sets and db.date_at(now) returns today {
     every line in result, other: Text {
       other == line.library.id
         or (line.shared.get(other) else 0)
-          == ledgers.count(it => it.qualifies(line.library.id, other, today))
+          == sets.count(all => all.any(it => it.ledger.qualifies(line.library.id, other, today)))
     }
   }
 
   // No library is left out.
   claim if succeeds { result.map(line => line.library) == libraries.all(db) }
 
-  lines_for(db, all_ledgers(db), db.date_at(now))
+  lines_for(db, all_versions(db), db.date_at(now))
 }
 
-fn all_ledgers(db: State) -> List<Ledger> {
-  claim result.size == db.terms.size()
-  claim every i in 0..result.size { identical(result[i], db.ledger(db.terms.entries()[i].0)) }
+fn all_versions(db: State) -> List<List<Version>> {
+  claim result.size == db.originals().size
+  claim every i in 0..result.size { identical(result[i], db.versions(db.originals()[i])) }
 
-  db.terms.all().keys().map(number => db.ledger(number))
+  db.originals().map(original => db.versions(original))
 }
 
-fn lines_for(db: State, ledgers: [Ledger], day: Date) -> List<Line> {
+fn lines_for(db: State, sets: [List<Version>], day: Date) -> List<Line> {
   claim every line in result, other: Text {
     other == line.library.id
       or (line.shared.get(other) else 0)
-        == ledgers.count(it => it.qualifies(line.library.id, other, day))
+        == sets.count(all => all.any(it => it.ledger.qualifies(line.library.id, other, day)))
   }
 
   claim result.map(line => line.library) == libraries.all(db)
 
-  parties_by_term = ledgers.map(ledger => ledger.parties(day))
+  snapshots = sets.map(all => versions.snapshot(all, day))
   prove every id: Text, other: Text {
-    parties_by_term.count(it => it.has(id) and it.has(other))
-      == ledgers.count(it => it.qualifies(id, other, day))
+    snapshots.count(it => it.binding(id, other) is not none)
+      == sets.count(all => all.any(it => it.ledger.qualifies(id, other, day)))
   }
 
   libraries.all(db).map(library => Line {
     director: director_of(db, library.id),
-    shared: shared_with(library.id, parties_by_term),
+    shared: shared_with(library.id, snapshots),
     library,
   })
 }
 
-fn shared_with(id: Str, parties_by_term: [List<Text>]) -> Map<Text, Int> {
-  proved require every parties in parties_by_term { parties.all_distinct(it => it) }
+fn shared_with(id: Str, snapshots: [Snapshot]) -> Map<Text, Int> {
   claim every other: Text {
     other == id
-      or (result.get(other) else 0) == parties_by_term.count(it => it.has(id) and it.has(other))
+      or (result.get(other) else 0) == snapshots.count(it => it.binding(id, other) is not none)
   }
 
   var shared = Map<Text, Int>()
-  for term, parties in parties_by_term {
+  for term, snapshot in snapshots {
     invariant every other: Text {
       other == id
         or (shared.get(other) else 0)
-          == parties_by_term[..term].count(it => it.has(id) and it.has(other))
+          == snapshots[..term].count(it => it.binding(id, other) is not none)
     }
 
-    if not parties.has(id) { continue }
+    if not snapshot.libraries.has(id) { continue }
     spec earlier = shared
-    for at, party in parties {
+    for at, party in snapshot.libraries {
       invariant every other: Text {
         other == id
           or (shared.get(other) else 0)
-            == (earlier.get(other) else 0) + if parties[..at].has(other) { 1 } else { 0 }
+            == (earlier.get(other) else 0)
+              + if snapshot.libraries[..at].has(other) and snapshot.binding(id, other) is not none {
+                1
+              } else {
+                0
+              }
       }
 
-      if party != id { shared.get_or_insert(party, 0) += 1 }
+      if party != id and snapshot.binding(id, party) is not none {
+        shared.get_or_insert(party, 0) += 1
+      }
     }
   }
 

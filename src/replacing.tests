@@ -66,6 +66,44 @@ test "a replacement takes over for the pair that ratified it, and the others kee
   })
 }
 
+test "the grid and each version's screen count only the pairs that it binds" {
+  play(() => {
+    (all, _) = two_versions()
+    for member in [all.ashby, all.brill] { member.ratify(2, day(10)) }
+    wait(24h * 9)
+    tab = all.secretary.open_tab("/libraries")
+    expect tab.texts(css(".pair-cell")).join("|") == "|1|1|0|1||1|0|1|1||0|0|0|0|"
+    for number in 1..=2 {
+      tab.visit("/terms/{number}")
+      expect tab.texts(css("#versions li > div > *")) == [
+        "Term 1: Three-week loans",
+        "Binds 2 pairs today",
+        "Term 2: Four-week loans",
+        "Binds 1 pair today",
+      ]
+    }
+
+    tab.visit("/terms/{all.ashby.propose("No fines")}")
+    expect tab.is_visible("No fines") and tab.count(css("#versions")) == 0
+  })
+}
+
+test "the list marks a term as replaced once it's in force and binds no pair" {
+  play(() => {
+    (all, dunmow) = two_versions()
+    tab = all.secretary.open_tab("/terms")
+    expect tab.texts(css("td .badge")) == ["Gathering", "In force"]
+    for member in [all.ashby, dunmow] { member.ratify(2, day(1)) }
+    for member in [all.brill, all.corfe] { member.ratify(2, day(2)) }
+    tab.reload()
+    expect tab.texts(css("td .badge")) == ["In force", "In force"]
+
+    wait(16h)
+    expect tab.texts(css("td .badge, .badge + .byline"))
+      == ["In force", "Since Mar 1, 2027", "Replaced", "Binds no pair today"]
+  })
+}
+
 test "the earlier version binds again when the later one stops qualifying" {
   play(() => {
     (all, _) = two_versions()

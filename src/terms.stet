@@ -7,6 +7,7 @@ import ../share/outlook
 import ../share/periods { Standing }
 import ../share/schedule { Schedule }
 import ../share/status { Status }
+import ../share/versions { Version }
 import ../share/wording { Wording }
 import ./access
 import ./libraries
@@ -18,17 +19,25 @@ pub data Term { key number: Int, wording: Wording, is_retracted: Bool, replaces:
 // How many ratifications are in effect on a day, and how many are needed.
 pub data Tally { count: Int, required: Int? }
 
-// `own` is where the reader's library stands, if they have one.
-pub data Summary { term: Term, proposer: Text, status: Status, tally: Tally, own: Standing? }
+// `own` is where the reader's library stands, if they have one. `pairs` is how many pairs the term
+// binds today, and is only counted for one that has other versions.
+pub data Summary {
+  term: Term,
+  proposer: Text,
+  status: Status,
+  tally: Tally,
+  own: Standing?,
+  pairs: Int?,
+}
 
 // What someone relies on when they decide about a term. `library_id` is the one that they direct,
 // and `own` has its decisions.
 pub data Basis { term: Term, required: Schedule<Required>, library_id: Text?, own: Schedule<Bool> }
 
-// `replaced` is the term that this one was proposed to replace.
+// `versions` are in the order that they were proposed, and include this one.
 pub data Detail {
   summary: Summary,
-  replaced: Term?,
+  versions: List<Summary>,
   ledger: Ledger,
   basis: Basis,
   today: Date,
@@ -39,14 +48,18 @@ pub data Detail {
 
 export query list(user: User, db: State, now: Now) -> List<Summary> {
   today = db.date_at(now)
-  db.terms.all().map(row => summary(db, user, row.key(), row.value(), today))
+  db.originals()
+    .flat_map(original => summaries(db, user, original, today))
+    .sorted_by(it => it.term.number)
 }
 
 export query detail(user: User, db: State, now: Now, number: Int) -> Detail {
   (term, today) = (saved(db, number), db.date_at(now))
+  all = summaries(db, user, db.original_of(number), today)
   Detail {
-    summary: summary(db, user, number, term, today),
-    replaced: term.replaces.map(it => shown(it.number, saved(db, it.number))),
+    summary: all.first_where(it => it.term.number == number)
+      else panic("a term is one of its versions"),
+    versions: all,
     ledger: db.ledger(number),
     basis: basis_for(db, user.id, number),
     today,
@@ -73,14 +86,23 @@ pub fn tally(ledger: Ledger, day: Date) -> Tally {
   Tally { count: ledger.count(day), required: ledger.required.on(day) }
 }
 
-fn summary(db: State, user: User, number: Int, term: state.Term, today: Date) -> Summary {
-  ledger = db.ledger(number)
+// One for each version of a term.
+fn summaries(db: State, user: User, original: Int, today: Date) -> List<Summary> {
+  all = db.versions(original)
+  counts = if all.size > 1 { versions.pair_counts(all, today) } else { Map<Int, Int>() }
+  all.map(version => summary(db, user, version, counts.get(version.number), today))
+}
+
+fn summary(db: State, user: User, version: Version, pairs: Int?, today: Date) -> Summary {
+  Version { number, ledger } = version
+  term = saved(db, number)
   Summary {
     term: shown(number, term),
     proposer: libraries.name_of(db, term.library_id),
     status: status.of(ledger, term.is_retracted, today),
     tally: tally(ledger, today),
     own: db.posts.get(user.id).map(post => outlook.standing(ledger, post.library_id, today)),
+    pairs,
   }
 }
 

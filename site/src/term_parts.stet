@@ -5,7 +5,7 @@ import time { Date }
 import ../../share/ledger { Ledger }
 import ../../share/periods { Standing }
 import ../../share/status { Status }
-import ../../src/terms { Tally, Term }
+import ../../src/terms { Summary, Tally, Term }
 
 fn day_before(day: Date) -> Date { day.plus_days(-1) else day }
 
@@ -34,6 +34,19 @@ table tone(status: Status) -> Literal {
 
 pub view StatusBadge(status: Status) {
   <span class="badge {tone(status)}">{status_name(status)}</span>
+}
+
+pub fn is_replaced(summary: Summary) -> Bool {
+  summary.status is :in_force(_) and summary.pairs == 0
+}
+
+// In a list, a term that's in force but binds no pair is marked as that.
+pub view ListBadge(summary: Summary) {
+  if is_replaced(summary) {
+    <span class="badge">"Replaced"</span>
+  } else {
+    <StatusBadge status={summary.status}/>
+  }
 }
 
 pub fn status_dates(status: Status) -> Text {

@@ -9,6 +9,7 @@ import ./number_panel { NumberPanel }
 import ./proposal_forms { AmendButtons, ReplaceButton }
 import ./record_list { RecordList }
 import ./timeline { Timeline }
+import ./version_list { VersionList }
 import ./wording_changes { WordingChanges }
 
 view TermScreen(number: Int) at "/terms/{number}" in Shell {
@@ -38,8 +39,8 @@ view TermScreen(number: Int) at "/terms/{number}" in Shell {
   <div class="with-panels">
     <div class="stack wordings">
       <blockquote class="clause">{@term.wording.text}</blockquote>
-      if @detail.replaced is some(replaced) {
-        <WordingChanges replaced={replaced} wording={@term.wording}/>
+      if @detail.versions.first_where(it => it.term.number == @term.replaces) is some(earlier) {
+        <WordingChanges replaced={earlier.term} wording={@term.wording}/>
       }
     </div>
     if not @term.is_retracted {
@@ -50,6 +51,7 @@ view TermScreen(number: Int) at "/terms/{number}" in Shell {
           library_count={@all_libraries.size}
           may_set={@me.position.role is :secretary}
         />
+        if @detail.versions.size > 1 { <VersionList all={@detail.versions} current={number}/> }
       </aside>
       <section class="stack">
         <h2>"Who has ratified it"</h2>

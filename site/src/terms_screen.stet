@@ -7,7 +7,7 @@ import ../../src/terms { Summary, Term }
 import ./layout { Shell }
 import ./proposal_forms { ProposeDialog }
 import ./term_parts {
-  cite, standing_name, StandingLine, status_dates, status_name, StatusBadge, TallyMeter,
+  cite, is_replaced, ListBadge, standing_name, StandingLine, status_dates, status_name, TallyMeter,
 }
 
 // What the table sorts, searches and filters by.
@@ -21,7 +21,7 @@ fn row_for(summary: Summary) -> TermRow {
     title: summary.term.wording.title,
     proposer: summary.proposer,
     topic: summary.term.wording.topic.title,
-    status: status_name(summary.status),
+    status: if is_replaced(summary) { "Replaced" } else { status_name(summary.status) },
     own: standing_name(summary.own else :no_periods),
   }
 }
@@ -93,8 +93,10 @@ view TermCell(summary: Summary, replaced: Term?, field: Str) {
     }
     "topic" => "{@term.wording.topic.title}"
     "status" => {
-      <StatusBadge status={summary.status}/>
-      <small class="byline">{status_dates(summary.status)}</small>
+      <ListBadge summary={summary}/>
+      <small class="byline">
+        if is_replaced(summary) { "Binds no pair today" } else { {status_dates(summary.status)} }
+      </small>
     }
     _ if @term.is_retracted => {}
     "tally" => <TallyMeter tally={summary.tally}/>
