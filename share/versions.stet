@@ -75,3 +75,37 @@ pub fn pair_counts(all: [Version], day: Date) -> Map<Int, Int> {
   for bond in snapshot(all, day).bonds() { counts.get_or_insert(bond.number, 0) += 1 }
   counts
 }
+
+// ## What a change does to the pairs
+
+// Two libraries that have one version in place of another.
+pub data Move { first: Text, second: Text, from: Int, to: Int }
+
+// The pairs that one version binds that day before a change, and another after it.
+pub fn moves_on(before: [Version], after: [Version], day: Date) -> List<Move> {
+  moves_between(snapshot(before, day), snapshot(after, day))
+}
+
+fn moves_between(before: Snapshot, after: Snapshot) -> List<Move> {
+  before.bonds().filter_map(bond => move_of(bond, after))
+}
+
+fn move_of(bond: Bond, after: Snapshot) -> Move? {
+  to = try after.binding(bond.first, bond.second)
+  if to == bond.number { return none }
+  Move { first: bond.first, second: bond.second, from: bond.number, to }
+}
+
+// Why something that would make these moves today has to wait, or none if there aren't any. The
+// form and the refusal both say this.
+pub fn why_not_today(moves: [Move], name_of: fn(Str) -> Text) -> Text? {
+  move = try moves.first()
+  pair: Text = "{name_of(move.first)} and {name_of(move.second)}"
+  rest: Text = if moves.size == 1 {
+    ""
+  } else {
+    ", and {(moves.size - 1).with_noun("more pair", "more pairs")} between versions,"
+  }
+
+  "Starting today would move {pair} from term {move.from} to term {move.to}{rest} in the middle of the day."
+}

@@ -1,7 +1,6 @@
 // A director ratifies a term for their library, gives notice of withdrawal, or takes either back.
 import calls { Seen }
 import time { Date }
-import zone
 import server/backend { Tx }
 import ../share/acts { Act }
 import ../share/ledger
@@ -34,7 +33,7 @@ fn decide(edit db: State, tx: Tx, seen: Seen<Basis>, act: Act, starts: Date, not
   choices = acts.choices(db.ledger(number), library_id, today)
   if act != choices.next { fail calls.invalid(why_out_of_turn(act)) }
   if not ledger.may_decide(starts, act.is_ratified, today) or starts < choices.earliest {
-    advice: Text = "Choose {zone.format("%B %-d, %Y", choices.earliest.start_of_day())} or later."
+    advice = terms.choose_from(choices.earliest)
     fail calls.invalid("{why_too_early(act, starts, today)} {advice}", field: "starts")
   }
 
@@ -49,7 +48,10 @@ fn record(edit db: State, number: Int, take decision: Decision) {
   }
 
   decision.director_number = db.director_number(decision.library_id, decision.signed.user_id)
+  (original, today) = (db.original_of(number), db.date_at(decision.signed.at))
+  before = db.versions(original)
   db.decisions.insert((number, state.next_place(db.decisions, number)), decision)
+  terms.check_no_pair_moves(db, before, db.versions(original), today)
 }
 
 table why_out_of_turn(act: Act) -> Str {

@@ -16,18 +16,24 @@ export mutation set(
 ) {
   number = terms.check_basis(db, tx.user_id, seen)
   today = db.date_at(tx.now)
-  if not db.ledger(number).may_require(starts, required, today) {
-    fail calls.invalid(why_too_early(starts, today), field: "starts")
+  if starts < today {
+    fail calls.invalid(
+      "A number can't be backdated. Choose today or a later date.",
+      field: "starts",
+    )
   }
 
+  original = db.original_of(number)
+  (before, ledger) = (db.versions(original), db.ledger(number))
   place = (number, state.next_place(db.requirements, number))
   db.requirements.insert(place, Requirement { required, starts, signed: Signature.of(tx) })
-}
 
-fn why_too_early(starts: Date, today: Date) -> Str {
-  if starts < today {
-    return "A number can't be backdated. Choose today or a later date."
+  // Stopping a term can move pairs back to an earlier version, and then that's the reason given.
+  terms.check_no_pair_moves(db, before, db.versions(original), today)
+  if not ledger.may_require(starts, required, today) {
+    fail calls.invalid(
+      "That would stop a term that's in force today. Choose tomorrow or later.",
+      field: "starts",
+    )
   }
-
-  "That would stop a term that libraries are lending under today. Choose tomorrow or later."
 }

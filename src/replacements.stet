@@ -47,3 +47,9 @@ pub fn State.next_term_number(self) -> Int {
 
 // Whether any library has entered a ratification of a term, even one that it then took back.
 pub fn State.was_ever_ratified(self, number: Int) -> Bool { @decisions.count_under(number) > 0 }
+
+// For the rules: whether a change moves no pair between a term's versions on that day.
+fn moves_no_pair(before: State, after: State, number: Int, day: Date) -> Bool {
+  original = after.original_of(number)
+  versions.moves_on(before.versions(original), after.versions(original), day).is_empty()
+}

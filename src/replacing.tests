@@ -1,9 +1,11 @@
 // One term replaces another, pair by pair. Each scene starts from `two_versions`.
 import calls { Edit }
+import tasks
 import test_tabs { BrowserTab, css }
 import server/scenarios { kill, start, wait }
 import ../share/ledger { day }
-import ./fixtures { Member, two_versions, worded }
+import ./decisions
+import ./fixtures { basis, Member, two_versions, worded }
 import ./lookup
 import ./main { play }
 import ./proposals
@@ -94,6 +96,7 @@ test "the list marks a term as replaced once it's in force and binds no pair" {
     tab = all.secretary.open_tab("/terms")
     expect tab.texts(css("td .badge")) == ["Gathering", "In force"]
     for member in [all.ashby, dunmow] { member.ratify(2, day(1)) }
+    expect all.brill.ratify(2, day(1)) fails e and e.message == refusal
     for member in [all.brill, all.corfe] { member.ratify(2, day(2)) }
     tab.reload()
     expect tab.texts(css("td .badge")) == ["In force", "In force"]
@@ -207,5 +210,77 @@ test "rewording and retracting a replacement leave the earlier term as it was" {
     ] {
       expect terms_between(first, second, 1) == [1]
     }
+  })
+}
+
+// ## Never in mid-day
+
+const reason =
+  "Starting today would move Ashby and Brill from term 1 to term 2 in the middle of the day."
+
+const refusal = "{reason} Choose March 2, 2027 or later."
+
+test "nothing starts today that would move a pair today, even a pair of other libraries" {
+  play(() => {
+    (all, dunmow) = two_versions(second_needs: 3)
+    for member in [all.ashby, all.brill] { member.ratify(2, day(1)) }
+    expect dunmow.ratify(2, day(1)) fails e and e.message == refusal
+    expect all.set_number(2, 2, day(1)) fails e and e.message == refusal
+    dunmow.ratify(2, day(2))
+
+    expect terms_between(all.ashby, all.brill, 1) == [1]
+    expect terms_between(all.ashby, all.brill, 2) == [2]
+    expect terms_between(all.ashby, dunmow, 2) == [2]
+    expect terms_between(all.ashby, all.corfe, 2) == [1]
+    expect terms_between(all.corfe, dunmow, 2).is_empty()
+
+    // Nor does a pair go back in mid-day. Ratifying the earlier version moves nobody.
+    wait(24h)
+    expect all.set_number(2, 4, day(2)) fails e
+      and e.message
+        == "Starting today would move Ashby and Brill from term 2 to term 1 in the middle of the day. Choose March 3, 2027 or later."
+    dunmow.ratify(1, day(2))
+    expect terms_between(all.ashby, dunmow, 2) + terms_between(all.corfe, dunmow, 2) == [2, 1]
+    expect all.corfe.ratify(2, day(2)) fails e
+      and e.message.contains(
+        "move Ashby and Corfe from term 1 to term 2, and 2 more pairs between versions, in"
+      )
+  })
+}
+
+test "each form says why it can't start today, and offers tomorrow" {
+  play(() => {
+    (all, dunmow) = two_versions(second_needs: 3)
+    for member in [all.ashby, all.brill] { member.ratify(2, day(1)) }
+    tab = dunmow.director.open_tab("/terms/2")
+    tab.click("Ratify this term")
+    expect tab.is_visible(reason) and tab.is_visible("Mar 2, 2027 at the earliest.")
+    expect tab.value("Starting date") == "2027-03-02"
+    tab.type("Starting date", "2027-03-01")
+    tab.click("Ratify")
+    expect tab.is_visible(refusal)
+
+    office = all.secretary.open_tab("/terms/2")
+    office.click("Change the number")
+    expect office.count(css(".not-today")) == 0
+    office.type("Ratifications needed", "2")
+    office.type("Applies from", "2027-03-01")
+    expect office.is_visible("{reason} Choose Mar 2, 2027 or later.")
+    office.click("Save")
+    expect office.is_visible(refusal)
+  })
+}
+
+test "when two libraries ratify from today at once, the one that would move them is refused" {
+  play(() => {
+    (all, _) = two_versions()
+    (ann, bo) = (all.ashby.director, all.brill.director)
+    requests = [
+      ann.new_call(Server.decisions.ratify(basis(ann, 2), day(1), "")),
+      bo.new_call(Server.decisions.ratify(basis(bo, 2), day(1), "")),
+    ]
+    replies = simulate(only: [], () => tasks.map_index(requests.size, i => requests[i].send()))
+    expect replies.count(reply => reply.status() == 200) == 1
+    expect terms_between(all.ashby, all.brill, 1) == [1]
   })
 }

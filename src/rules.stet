@@ -220,6 +220,19 @@ pub State is saved_state.Stored {
     )
     proved require kept_decision_dates
 
+    kept_pairs = tx.keeps_rule(
+      "no number or decision moves a pair from one version to another today",
+      requirements.all_changes(
+        before.requirements,
+        ((number, _), _, _) => moves_no_pair(before, after, number, today),
+      )
+        and decisions.all_changes(
+          before.decisions,
+          ((number, _), _, _) => moves_no_pair(before, after, number, today),
+        ),
+    )
+    proved require kept_pairs
+
     kept_wording = tx.keeps_rule(
       "a term that has been ratified never changes, and a retracted one isn't ratified",
       terms.all_changes(

@@ -248,6 +248,30 @@ test "what a term replaces never changes" {
   expect not is_allowed_from(sample, "ann", db => db.terms.put(5, term_by("ashby", "New")))
 }
 
+test "no number or decision moves a pair from one version to another today" {
+  var sample = sample_state()
+  is_version = each(false, true)
+  sample.terms.insert(5, if is_version { replacement(2, 2) } else { term_by("ashby", "New") })
+  sample.decisions.insert((5, 0), Decision {
+    ..decision(:ratify, 1, by: "bo"),
+    library_id: "brill",
+  })
+
+  var numbered = copy sample, ratified = copy sample
+  numbered.requirements.insert((5, 0), requirement(2, 1))
+  ratified.decisions.insert((5, 1), decision(:ratify, 1))
+
+  starts = each(1, 2)
+  is_harmless = starts == 2 or not is_version
+  expect is_allowed_from(numbered, "ann", db => db.decisions.put((5, 1), decision(:ratify, starts)))
+    == is_harmless
+  expect is_allowed_from(
+    ratified,
+    "secretary",
+    db => db.requirements.put((5, 0), requirement(2, starts)),
+  ) == is_harmless
+}
+
 test "only the secretary sets the time zone, and once there are terms the date never goes back" {
   expect is_allowed("secretary", db => db.move_to_zone("Asia/Tokyo", now()))
   expect not is_allowed("ann", db => db.move_to_zone("Asia/Tokyo", now()))

@@ -1,7 +1,9 @@
 // Reading the terms. Everyone who is signed in sees all of them.
 import calls { Seen }
 import time { Date }
+import zone
 import server/backend { Now, User }
+import ../share/acts
 import ../share/ledger { Ledger, Required }
 import ../share/outlook
 import ../share/periods { Standing }
@@ -39,6 +41,7 @@ pub data Detail {
   summary: Summary,
   versions: List<Summary>,
   ledger: Ledger,
+  other_ledgers: List<Version>,
   basis: Basis,
   today: Date,
   may_reword: Bool,
@@ -49,18 +52,20 @@ pub data Detail {
 export query list(user: User, db: State, now: Now) -> List<Summary> {
   today = db.date_at(now)
   db.originals()
-    .flat_map(original => summaries(db, user, original, today))
+    .flat_map(original => summaries(db, user, db.versions(original), today))
     .sorted_by(it => it.term.number)
 }
 
 export query detail(user: User, db: State, now: Now, number: Int) -> Detail {
   (term, today) = (saved(db, number), db.date_at(now))
-  all = summaries(db, user, db.original_of(number), today)
+  ledgers = db.versions(db.original_of(number))
+  all = summaries(db, user, ledgers, today)
   Detail {
     summary: all.first_where(it => it.term.number == number)
       else panic("a term is one of its versions"),
     versions: all,
     ledger: db.ledger(number),
+    other_ledgers: ledgers.filter(it => it.number != number),
     basis: basis_for(db, user.id, number),
     today,
     may_reword: access.rewording_refusal(db, user.id, number, term) is none,
@@ -87,8 +92,7 @@ pub fn tally(ledger: Ledger, day: Date) -> Tally {
 }
 
 // One for each version of a term.
-fn summaries(db: State, user: User, original: Int, today: Date) -> List<Summary> {
-  all = db.versions(original)
+fn summaries(db: State, user: User, all: [Version], today: Date) -> List<Summary> {
   counts = if all.size > 1 { versions.pair_counts(all, today) } else { Map<Int, Int>() }
   all.map(version => summary(db, user, version, counts.get(version.number), today))
 }
@@ -122,4 +126,16 @@ pub fn check_basis(db: State, user_id: Str, seen: Seen<Basis>) -> Int {
   if saved(db, number).is_retracted { fail calls.invalid("This proposal has been retracted.") }
   seen.check_unchanged(basis_for(db, user_id, number))
   number
+}
+
+// Refuses a change that has just been made to one of these versions, if it moves any pair to
+// another today. Nothing is saved then.
+pub fn check_no_pair_moves(db: State, before: [Version], after: [Version], today: Date) {
+  moves = versions.moves_on(before, after, today)
+  why = versions.why_not_today(moves, id => libraries.name_of(db, id)) else return
+  fail calls.invalid("{why} {choose_from(acts.day_after(today))}", field: "starts")
+}
+
+pub fn choose_from(earliest: Date) -> Text {
+  "Choose {zone.format("%B %-d, %Y", earliest.start_of_day())} or later."
 }

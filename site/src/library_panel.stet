@@ -10,16 +10,17 @@ import ../../src/decisions
 import ../../src/libraries { Library }
 import ../../src/terms { Detail }
 import ./layout { Field, FormButtons, FormDialog }
+import ./pair_moves
 import ./term_parts { Effect, last_day, StandingLine }
 
-pub view LibraryPanel(detail: Detail, library: Library) {
+pub view LibraryPanel(detail: Detail, library: Library, all_libraries: List<Library>) {
   live standings = standings_from(outlook.ratified_periods(detail.ledger, library.id), detail.today)
 
   <section class="card stack" id="own-library" aria-label="Your library">
     <h2>{library.name}</h2>
     for i, standing in @standings key i { <p><StandingLine standing={standing}/></p> }
     if detail.basis.library_id == library.id {
-      <DirectorButtons detail={detail} library={library}/>
+      <DirectorButtons detail={detail} library={library} all_libraries={all_libraries}/>
     } else {
       <p class="muted">"Only your director can ratify or withdraw."</p>
     }
@@ -37,7 +38,7 @@ fn standings_from(ratified: [Period], today: Date) -> List<Standing> {
   if coming.is_empty() { [periods.standing_on(ratified, today)] } else { coming }
 }
 
-view DirectorButtons(detail: Detail, library: Library) {
+view DirectorButtons(detail: Detail, library: Library, all_libraries: List<Library>) {
   live choices = acts.choices(detail.ledger, library.id, detail.today)
 
   // The dialog keeps the act that it was opened for, even if another screen changes what's next.
@@ -69,6 +70,7 @@ view DirectorButtons(detail: Detail, library: Library) {
     <DecisionDialog
       detail={detail}
       library={library}
+      all_libraries={all_libraries}
       choices={opened}
       on.close={@opened_for = none}
     />
@@ -114,11 +116,33 @@ view TakeBackButton(detail: Detail, library: Library, act: Act, starts: Date) {
   }
 }
 
-view DecisionDialog(detail: Detail, library: Library, choices: Choices, on.close) {
+view DecisionDialog(
+  detail: Detail,
+  library: Library,
+  all_libraries: List<Library>,
+  choices: Choices,
+  on.close,
+) {
   live decision = calls.deciding_on(detail.basis)
   live wording = detail.basis.term.wording
   live is_ratifying = choices.next is :ratify
-  var starts: Date? = choices.earliest
+  live why_not_today: Text? = if @is_ratifying and choices.earliest <= detail.today {
+    pair_moves.why_not_today(
+      detail,
+      with_decision(detail.ledger, library.id, detail.today, :ratify),
+      all_libraries,
+    )
+  } else {
+    none
+  }
+
+  live earliest = if @why_not_today is none {
+    choices.earliest
+  } else {
+    acts.day_after(detail.today)
+  }
+
+  var starts: Date? = @earliest
 
   <FormDialog
     title={if @is_ratifying { "Ratify for {library.name}" } else { "Withdraw {library.name}" }}
@@ -140,20 +164,21 @@ view DecisionDialog(detail: Detail, library: Library, choices: Choices, on.close
     >
       <Field
         label={if @is_ratifying { "Starting date" } else { "Withdrawal takes effect on" }}
-        hint={date_hint(choices, @starts)}
+        hint={date_hint(choices.next, @earliest, @starts)}
         name="starts"
         type="date"
         value={edit @starts}
         required
         autofocus
       />
+      if @why_not_today is some(why) { <p class="alert not-today">{why}</p> }
       <Field
         label="Note (optional)"
         hint="Every library will see this."
         name="note"
         placeholder="Board meeting of May 4, minute 12"
       />
-      if @starts is some(starts) and choices.earliest <= starts {
+      if @starts is some(starts) and @earliest <= starts {
         <Effect
           before={detail.ledger}
           after={with_decision(detail.ledger, library.id, starts, choices.next)}
@@ -167,10 +192,10 @@ view DecisionDialog(detail: Detail, library: Library, choices: Choices, on.close
   </FormDialog>
 }
 
-fn date_hint(choices: Choices, chosen: Date?) -> Text {
-  if choices.next is :withdraw and chosen is some(ends) and choices.earliest <= ends {
+fn date_hint(act: Act, earliest: Date, chosen: Date?) -> Text {
+  if act is :withdraw and chosen is some(ends) and earliest <= ends {
     return "The last day of your ratification will be {last_day(ends)}."
   }
 
-  "{locale.date(choices.earliest)} at the earliest."
+  "{locale.date(earliest)} at the earliest."
 }

@@ -4,12 +4,14 @@ import locale
 import time { Date }
 import ../../share/acts { day_after }
 import ../../share/ledger { Ledger, Required }
+import ../../src/libraries { Library }
 import ../../src/numbers
 import ../../src/terms { Detail }
 import ./layout { Field, FormButtons, FormDialog }
+import ./pair_moves
 import ./term_parts { Effect, status_dates, StatusBadge, TallyMeter }
 
-pub view NumberPanel(detail: Detail, library_count: Int, may_set: Bool) {
+pub view NumberPanel(detail: Detail, all_libraries: List<Library>, may_set: Bool) {
   live summary = detail.summary
   live has_number = not detail.ledger.required.steps.is_empty()
   var is_setting = false
@@ -34,7 +36,7 @@ pub view NumberPanel(detail: Detail, library_count: Int, may_set: Bool) {
       </button>
     }
     if @is_setting {
-      <NumberDialog detail={detail} library_count={library_count} on.close={@is_setting = false}/>
+      <NumberDialog detail={detail} all_libraries={all_libraries} on.close={@is_setting = false}/>
     }
   </section>
 }
@@ -45,14 +47,28 @@ fn with_number(ledger: Ledger, starts: Date, required: Required) -> Ledger {
   changed
 }
 
-view NumberDialog(detail: Detail, library_count: Int, on.close) {
+view NumberDialog(detail: Detail, all_libraries: List<Library>, on.close) {
   live decision = calls.deciding_on(detail.basis)
   live wording = detail.basis.term.wording
   live current = detail.ledger.required.on(detail.today)
 
   // A term's first number starts out as a majority of the libraries.
-  var required: Required? = @current else max(2, library_count / 2 + 1)
-  var starts: Date? = if @current is none { detail.today } else { day_after(detail.today) }
+  var required: Required? = @current else max(2, all_libraries.size / 2 + 1)
+  live why_not_today: Text? = if @required is some(required) {
+    pair_moves.why_not_today(
+      detail,
+      with_number(detail.ledger, detail.today, required),
+      all_libraries,
+    )
+  } else {
+    none
+  }
+
+  var starts: Date? = if @current is none and @why_not_today is none {
+    detail.today
+  } else {
+    day_after(detail.today)
+  }
 
   <FormDialog title="How many ratifications?" on.close={on.close()}>
     if detail.ledger.required.steps.is_empty() {
@@ -69,7 +85,7 @@ view NumberDialog(detail: Detail, library_count: Int, on.close) {
     >
       <Field
         label="Ratifications needed"
-        hint="The consortium has {library_count.with_noun("library", "libraries")}."
+        hint="The consortium has {all_libraries.size.with_noun("library", "libraries")}."
         name="required"
         type="number"
         value={edit @required}
@@ -84,10 +100,16 @@ view NumberDialog(detail: Detail, library_count: Int, on.close) {
         value={edit @starts}
         required
       />
+      if @why_not_today is some(why) {
+        <p class="alert not-today">
+          "{why} Choose {locale.date(day_after(detail.today))} or later."
+        </p>
+      }
       if @required is some(required)
           and @starts is some(starts)
+          and (@why_not_today is none or detail.today < starts)
           and detail.ledger.may_require(starts, required, detail.today) {
-        if required > library_count {
+        if required > all_libraries.size {
           <p class="alert warning">"That can't be met until more libraries join."</p>
         }
         <Effect before={detail.ledger} after={with_number(detail.ledger, starts, required)}/>

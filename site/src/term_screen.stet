@@ -45,10 +45,17 @@ view TermScreen(number: Int) at "/terms/{number}" in Shell {
     </div>
     if not @term.is_retracted {
       <aside class="stack">
-        if @own_library is some(library) { <LibraryPanel detail={@detail} library={library}/> }
+        if @own_library is some(library) {
+          <LibraryPanel
+            key={library.id}
+            detail={@detail}
+            library={library}
+            all_libraries={@all_libraries}
+          />
+        }
         <NumberPanel
           detail={@detail}
-          library_count={@all_libraries.size}
+          all_libraries={@all_libraries}
           may_set={@me.position.role is :secretary}
         />
         if @detail.versions.size > 1 { <VersionList all={@detail.versions} current={number}/> }
