@@ -96,6 +96,33 @@ fn move_of(bond: Bond, after: Snapshot) -> Move? {
   Move { first: bond.first, second: bond.second, from: bond.number, to }
 }
 
+// From `date`, some pairs would have version `to` in place of `from`. `is_switch` is whether they'd
+// really have `from` on the day before, and weren't just due to get it.
+pub data Shift { date: Date, from: Int, to: Int, is_switch: Bool }
+
+// The pairs that a change would move from today on, soonest first, each at the first date on which
+// it would make that move. Going straight from one version to another counts too, even for a pair
+// that would otherwise be left with none.
+pub fn shifts(before: [Version], after: [Version], today: Date) -> Map<Shift, List<(Text, Text)>> {
+  turns = (before + after).flat_map(it => outlook.turning_days(it.ledger))
+  var found = Map<Shift, List<(Text, Text)>>(), seen = Set<Move>(), eve = snapshot(before, today)
+  for date in Set.of([today] + turns.filter(it => today < it).sorted()) {
+    (was, now) = (snapshot(before, date), snapshot(after, date))
+    if was != now {
+      unbroken = moves_between(eve, now).filter(it => was.binding(it.first, it.second) is none)
+      for move in moves_between(was, now) + unbroken {
+        Move { first, second, from, to } = move
+        shift = Shift { date, from, to, is_switch: eve.binding(first, second) == from }
+        if seen.add(move) { found.get_or_insert(shift, []).push((first, second)) }
+      }
+    }
+
+    eve = now
+  }
+
+  found
+}
+
 // Why something that would make these moves today has to wait, or none if there aren't any. The
 // form and the refusal both say this.
 pub fn why_not_today(moves: [Move], name_of: fn(Str) -> Text) -> Text? {

@@ -1,9 +1,9 @@
 // Whatever a director decides, the dialog first says what then really happens to the term.
-import test_tabs { css }
+import test_tabs { BrowserTab, css }
 import server/scenarios
 import ../share/acts { Act }
 import ../share/ledger { day }
-import ./fixtures { Consortium, found_consortium }
+import ./fixtures { add_member, Consortium, found_consortium, two_versions }
 import ./lookup
 import ./main { play }
 
@@ -68,6 +68,86 @@ test "each kind of decision is previewed, and the preview comes true" with scena
         some(i) => "{warning(is_taking_back, after[i - 1], after[i])} Mar {9 + i}, 2027."
         none => "This doesn't change when the term is in force."
       },
+    ]
+  })
+}
+
+// ## Moves between versions
+
+fn moves(tab: BrowserTab) -> List<Text> { tab.texts(css("dialog .moves p")) }
+
+test "a director is told which pairs each kind of decision would move" with scenarios, test_tabs {
+  play(() => {
+    (all, _) = two_versions()
+    all.ashby.ratify(2, day(10))
+    tab = all.brill.director.open_tab("/terms/2")
+    tab.click("Ratify this term")
+    expect moves(tab) == ["Ashby and Brill would move from term 1 to term 2 on Mar 10, 2027."]
+    tab.type("Starting date", "2027-03-10")
+    tab.click("Ratify")
+
+    tab.click("Take back the ratification")
+    expect moves(tab)
+      == ["Ashby and Brill would then have term 1 and not term 2 from Mar 10, 2027."]
+    tab.click("Cancel")
+
+    tab.click("Give notice of withdrawal")
+    tab.type("Withdrawal takes effect on", "2027-04-01")
+    expect moves(tab) == ["Ashby and Brill would go back from term 2 to term 1 on Apr 1, 2027."]
+    tab.click("Give notice")
+
+    tab.click("Take back the notice")
+    expect moves(tab) == ["Ashby and Brill would then have term 2 and not term 1 from Apr 1, 2027."]
+    tab.click("Take it back")
+
+    // Two pairs would lose term 1, and get no other.
+    tab.visit("/terms/1")
+    tab.click("Give notice of withdrawal")
+    expect moves(tab) == ["This moves no pair from one version to another."]
+  })
+}
+
+test "a move is previewed even if the old version was about to stop" with scenarios, test_tabs {
+  play(() => {
+    (all, _) = two_versions()
+    all.corfe.withdraw(1, day(10))
+    all.ashby.ratify(2, day(10))
+    tab = all.brill.director.open_tab("/terms/2")
+    tab.click("Ratify this term")
+    expect moves(tab) == ["Ashby and Brill would move from term 1 to term 2 on Mar 10, 2027."]
+    tab.type("Starting date", "2027-03-11")
+    expect moves(tab) == ["This moves no pair from one version to another."]
+  })
+}
+
+test "a number's moves are previewed, and many pairs are summed up" with scenarios, test_tabs {
+  play(() => {
+    (all, dunmow) = two_versions(second_needs: none)
+    elm = add_member(all.secretary, "Elm", "Ed")
+    for member in [dunmow, elm] { member.ratify(1, day(1)) }
+    for member in [all.ashby, all.brill, all.corfe, dunmow, elm] { member.ratify(2, day(1)) }
+    tab = all.secretary.open_tab("/terms/2")
+    tab.click("Set the number")
+    expect moves(tab) == [
+      "10 pairs would move from term 1 to term 2 on Mar 2, 2027: Ashby and Brill; Ashby and Corfe; Ashby and Dunmow; Ashby and Elm; Brill and Corfe; Brill and Dunmow; and 4 more.",
+    ]
+  })
+}
+
+test "moves on many dates are summed up" with scenarios, test_tabs {
+  play(() => {
+    (all, _) = two_versions()
+    for n in 2..=9 {
+      member = add_member(all.secretary, "Branch {n}", "director-{n}")
+      member.ratify(1, day(1))
+      member.ratify(2, day(n))
+    }
+
+    tab = all.ashby.director.open_tab("/terms/2")
+    tab.click("Ratify this term")
+    expect moves(tab)[5..] == [
+      "Ashby and Branch 7 would move from term 1 to term 2 on Mar 7, 2027.",
+      "There would be more moves from Mar 8, 2027 on, for 2 pairs.",
     ]
   })
 }

@@ -10,7 +10,7 @@ import ../../src/decisions
 import ../../src/libraries { Library }
 import ../../src/terms { Detail }
 import ./layout { Field, FormButtons, FormDialog }
-import ./pair_moves
+import ./pair_moves { PairMoves }
 import ./term_parts { Effect, last_day, StandingLine }
 
 pub view LibraryPanel(detail: Detail, library: Library, all_libraries: List<Library>) {
@@ -62,6 +62,7 @@ view DirectorButtons(detail: Detail, library: Library, all_libraries: List<Libra
       key={(act, starts)}
       detail={detail}
       library={library}
+      all_libraries={all_libraries}
       act={act}
       starts={starts}
     />
@@ -83,7 +84,13 @@ fn with_decision(ledger: Ledger, library_id: Str, starts: Date, act: Act) -> Led
   changed
 }
 
-view TakeBackButton(detail: Detail, library: Library, act: Act, starts: Date) {
+view TakeBackButton(
+  detail: Detail,
+  library: Library,
+  all_libraries: List<Library>,
+  act: Act,
+  starts: Date,
+) {
   live decision = calls.deciding_on(detail.basis)
   live question: Text = if act is :cancel_ratification {
     "Take back the ratification that starts on {locale.date(starts)}?"
@@ -104,11 +111,9 @@ view TakeBackButton(detail: Detail, library: Library, act: Act, starts: Date) {
           @is_asking = false
         }
       >
-        <Effect
-          before={detail.ledger}
-          after={with_decision(detail.ledger, library.id, starts, act)}
-          is_taking_back={true}
-        />
+        changed = with_decision(detail.ledger, library.id, starts, act)
+        <Effect before={detail.ledger} after={changed} is_taking_back={true}/>
+        <PairMoves detail={detail} changed={changed} all_libraries={all_libraries}/>
         <p>"Both steps will stay on the record."</p>
         <FormButtons submit="Take it back" on.cancel={@is_asking = false}/>
       </form>
@@ -179,10 +184,9 @@ view DecisionDialog(
         placeholder="Board meeting of May 4, minute 12"
       />
       if @starts is some(starts) and @earliest <= starts {
-        <Effect
-          before={detail.ledger}
-          after={with_decision(detail.ledger, library.id, starts, choices.next)}
-        />
+        changed = with_decision(detail.ledger, library.id, starts, choices.next)
+        <Effect before={detail.ledger} after={changed}/>
+        <PairMoves detail={detail} changed={changed} all_libraries={all_libraries}/>
       }
       <FormButtons
         submit={if @is_ratifying { "Ratify" } else { "Give notice" }}

@@ -8,7 +8,7 @@ import ../../src/libraries { Library }
 import ../../src/numbers
 import ../../src/terms { Detail }
 import ./layout { Field, FormButtons, FormDialog }
-import ./pair_moves
+import ./pair_moves { PairMoves }
 import ./term_parts { Effect, status_dates, StatusBadge, TallyMeter }
 
 pub view NumberPanel(detail: Detail, all_libraries: List<Library>, may_set: Bool) {
@@ -112,7 +112,9 @@ view NumberDialog(detail: Detail, all_libraries: List<Library>, on.close) {
         if required > all_libraries.size {
           <p class="alert warning">"That can't be met until more libraries join."</p>
         }
-        <Effect before={detail.ledger} after={with_number(detail.ledger, starts, required)}/>
+        changed = with_number(detail.ledger, starts, required)
+        <Effect before={detail.ledger} after={changed}/>
+        <PairMoves detail={detail} changed={changed} all_libraries={all_libraries}/>
       }
       <FormButtons submit="Save" on.cancel={on.close()}/>
     </form>
