@@ -150,7 +150,13 @@ fn Model.coming_up(self) -> List<Turn> {
     for term, cells in @terms {
       changes = changes_between(cells[n - 1], cells[n])
       if changes.is_empty() { continue }
-      turns.push(Turn { date: day(n), number: term + 1, title: "Term {term + 1}", changes })
+      turns.push(Turn {
+        date: day(n),
+        number: term + 1,
+        title: "Term {term + 1}",
+        changes,
+        has_later_version: false,
+      })
     }
   }
 

@@ -36,6 +36,15 @@ pub fn State.versions_at_end_of(self, original: Int, day: Date) -> List<Version>
     .map(number => Version { number, ledger: @ledger_at_end_of(number, day) })
 }
 
+// Whether a term may be in force without binding every pair that has ratified it.
+pub fn State.has_later_version(self, number: Int) -> Bool {
+  for row in @terms.all_with_key(it => it.original, @original_of(number)).reversed() {
+    if not row.value().is_retracted { return number < row.key() }
+  }
+
+  false
+}
+
 // Which version binds goes by the order of proposing, so a new term has to have the highest number.
 pub fn State.next_term_number(self) -> Int {
   claim every number: Int {

@@ -107,6 +107,34 @@ test "the list marks a term as replaced once it's in force and binds no pair" {
   })
 }
 
+test "the status, the timeline and what's coming up don't say that a replaced version binds" {
+  play(() => {
+    (all, _) = two_versions()
+    for member in [all.ashby, all.brill, all.corfe] { member.ratify(2, day(2)) }
+    all.corfe.withdraw(1, day(10))
+    all.corfe.ratify(1, day(20))
+    tab = all.secretary.open_tab("/terms/1")
+    expect tab.is_visible("Even in force, it doesn't bind a pair that a later version binds.")
+
+    wait(16h)
+    expect tab.texts(css("#status .badge, #status .alert"))
+      == ["In force", "It binds no pair today, since a later version has replaced it for each."]
+    expect tab.name_of(css(".lane:nth-child(3) .bar.bound.open"))
+      == "Ratified with the number met from Mar 20, 2027"
+    expect not tab.has_text(css(".timeline"), "Bound")
+    tab.visit("/terms/2")
+    expect tab.name_of(css(".lane:nth-child(3) .bar.bound")) == "Bound from Mar 2, 2027"
+
+    tab.visit("/coming-up")
+    expect tab.texts(css(".turn p")) == [
+      "Corfe withdraws.",
+      "The term falls short of its number, and is no longer in force. That won't affect a pair that a later version binds.",
+      "The ratification by Corfe starts.",
+      "The term comes into force, but won't bind a pair that a later version binds.",
+    ]
+  })
+}
+
 test "the earlier version binds again when the later one stops qualifying" {
   play(() => {
     (all, _) = two_versions()
@@ -202,7 +230,9 @@ test "rewording and retracting a replacement leave the earlier term as it was" {
     (all, _) = two_versions(second_needs: none)
     rewording = Edit.of(worded("Four-week loans"), worded("Five-week loans"))
     _ = all.ashby.director.send(Server.proposals.reword(2, rewording))
+    expect basis(all.secretary, 2).value.term.replaces == 1
     all.ashby.retract(2)
+    expect not all.secretary.open_tab("/terms/1").has_text(css("#status"), "later version")
     for (first, second) in [
       (all.ashby, all.brill),
       (all.ashby, all.corfe),

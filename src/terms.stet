@@ -44,6 +44,7 @@ pub data Detail {
   other_ledgers: List<Version>,
   basis: Basis,
   today: Date,
+  has_later_version: Bool,
   may_reword: Bool,
   may_retract: Bool,
   may_replace: Bool,
@@ -68,6 +69,7 @@ export query detail(user: User, db: State, now: Now, number: Int) -> Detail {
     other_ledgers: ledgers.filter(it => it.number != number),
     basis: basis_for(db, user.id, number),
     today,
+    has_later_version: db.has_later_version(number),
     may_reword: access.rewording_refusal(db, user.id, number, term) is none,
     may_retract: access.retracting_refusal(db, user.id, number, term) is none,
     may_replace: access.may_replace(db, user.id, number),

@@ -16,7 +16,13 @@ pub type Change =
   | lapses
 
 // All that changes about one term on one day, with the causes before their effect.
-pub data Turn { date: Date, number: Int, title: Text, changes: List<Change> }
+pub data Turn {
+  date: Date,
+  number: Int,
+  title: Text,
+  changes: List<Change>,
+  has_later_version: Bool,
+}
 
 // Gives the soonest first.
 export query list(_user: User, db: State, now: Now) -> List<Turn> {
@@ -31,8 +37,9 @@ export query list(_user: User, db: State, now: Now) -> List<Turn> {
       if today < date { by_date.get_or_insert(date, []).push(change) }
     }
 
+    has_later_version = db.has_later_version(number)
     for date, changes in by_date {
-      turns.push(Turn { date, number, title: term.wording.title, changes })
+      turns.push(Turn { date, number, title: term.wording.title, changes, has_later_version })
     }
   }
 

@@ -9,7 +9,7 @@ import ../../src/numbers
 import ../../src/terms { Detail }
 import ./layout { Field, FormButtons, FormDialog }
 import ./pair_moves { PairMoves }
-import ./term_parts { Effect, status_dates, StatusBadge, TallyMeter }
+import ./term_parts { Effect, is_replaced, status_dates, StatusBadge, TallyMeter }
 
 pub view NumberPanel(detail: Detail, all_libraries: List<Library>, may_set: Bool) {
   live summary = detail.summary
@@ -22,6 +22,11 @@ pub view NumberPanel(detail: Detail, all_libraries: List<Library>, may_set: Bool
       <StatusBadge status={@summary.status}/> <span>{status_dates(@summary.status)}</span>
     </p>
     <p><TallyMeter tally={@summary.tally}/></p>
+    if is_replaced(@summary) {
+      <p class="alert">"It binds no pair today, since a later version has replaced it for each."</p>
+    } else if detail.has_later_version {
+      <p class="muted">"Even in force, it doesn't bind a pair that a later version binds."</p>
+    }
     for (day, required) in detail.ledger.required.changes_after(detail.today) key day {
       <p class="muted">"From {locale.date(day)}, {required} are needed."</p>
     }

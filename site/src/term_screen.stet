@@ -62,7 +62,12 @@ view TermScreen(number: Int) at "/terms/{number}" in Shell {
       </aside>
       <section class="stack">
         <h2>"Who has ratified it"</h2>
-        <Timeline ledger={@detail.ledger} all_libraries={@all_libraries} today={@detail.today}/>
+        <Timeline
+          ledger={@detail.ledger}
+          all_libraries={@all_libraries}
+          today={@detail.today}
+          has_later_version={@detail.has_later_version}
+        />
       </section>
     }
     <section class="stack">

@@ -8,8 +8,16 @@ import ../../src/libraries { Library }
 import ./term_parts { last_day, StandingLine }
 import ./time_axis { Axis }
 
-pub view Timeline(ledger: Ledger, all_libraries: List<Library>, today: Date) {
+pub view Timeline(
+  ledger: Ledger,
+  all_libraries: List<Library>,
+  today: Date,
+  has_later_version: Bool,
+) {
   live axis = time_axis.covering(days_to_show(ledger), today)
+
+  // A later version may bind a library in this one's place, with some partners or with all.
+  live met_label = if has_later_version { "Ratified with the number met" } else { "Bound" }
 
   // Those that have ratified come first, in the order that they did.
   live ordered = all_libraries.sorted_by(library => {
@@ -56,14 +64,14 @@ pub view Timeline(ledger: Ledger, all_libraries: List<Library>, today: Date) {
             axis={@axis}
             spans={outlook.qualifying_periods(ledger, library.id, library.id)}
             kind="bound"
-            label="Bound"
+            label={@met_label}
           />
         </div>
       </div>
     }
     <p class="row legend" aria-hidden="true">
       <span><i class="ratified"></i>"Ratified, but the number isn't met"</span>
-      <span><i class="bound"></i>"Bound"</span>
+      <span><i class="bound"></i>{@met_label}</span>
       <span><i class="now"></i>"Today"</span>
     </p>
   </div>

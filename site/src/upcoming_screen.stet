@@ -38,18 +38,21 @@ view TurnCard(turn: Turn) {
     <a class="term-link" href="/terms/{turn.number}">{turn.title}</a>
     for i, change in turn.changes key i {
       <p class.success={change is :comes_into_force} class.danger={change is :lapses}>
-        {sentence(change)}
+        {sentence(change, turn.has_later_version)}
       </p>
     }
   </div>
 }
 
-fn sentence(change: Change) -> Text {
+fn sentence(change: Change, has_later_version: Bool) -> Text {
   match change {
     :joins(library) => "The ratification by {library} starts."
     :withdraws(library) => "{library} withdraws."
     :needs(required) => "The number becomes {required}."
+    :comes_into_force if has_later_version =>
+      "The term comes into force, but won't bind a pair that a later version binds."
     :comes_into_force => "The term comes into force."
+    :lapses if has_later_version => "The term falls short of its number, and is no longer in force. That won't affect a pair that a later version binds."
     :lapses => "The term falls short of its number, and stops for every library."
   }
 }
