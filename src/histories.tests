@@ -11,15 +11,18 @@ import ./lookup { Finding }
 import ./main { play }
 import ./overview
 import ./proposals
+import ./terms
 import ./upcoming { Change, Turn }
 
 with scenarios
 
 const names: [Str] = ["Ashby", "Brill", "Corfe"]
+const pairs: [(Int, Int)] = [(0, 1), (1, 2), (2, 0)]
 const last_day = 24
 
 type Who = Int where 0 <= it < 3
-type Which = Int where 0 <= it < 2
+type Which = Int where 0 <= it < 5
+type Original = Int where 0 <= it < 2
 type DaysAhead = Int where -1 <= it <= 3
 type SmallNumber = Int where 2 <= it <= 4
 
@@ -35,7 +38,8 @@ type Move =
   | withdraw(Which, Who, DaysAhead)
   | take_back(Which, Who)
   | set_number(Which, SmallNumber, DaysAhead)
-  | reword(Which)
+  | reword(Original)
+  | replace(Which)
   | move_to(Place)
   | next_day
 
@@ -48,7 +52,7 @@ fn Cell.count(self) -> Int { @has_ratified.count(it => it) }
 
 fn Cell.is_in_force(self) -> Bool { @count() >= (@required else 99) }
 
-fn Cell.binds(self, first: Int, second: Int) -> Bool {
+fn Cell.qualifies(self, first: Int, second: Int) -> Bool {
   @has_ratified[first] and @has_ratified[second] and @is_in_force()
 }
 
@@ -66,7 +70,9 @@ fn Cell.missing(self, first: Int, second: Int) -> Int? {
 
 data Model {
   terms: List<List<Cell>> = List.filled(2, List.filled(last_day + 1, Cell {})),
-  is_wording_fixed: [Bool; 2] = [false; 2],
+  replaces: List<Int?> = [none, none],
+  numbered: Set<Int> = Set(),
+  ratified: Set<Int> = Set(),
   today: Int = 1,
   place: Place = :utc,
 }
@@ -81,14 +87,53 @@ fn Model.set_ratified(edit self, term: Int, who: Int, starts: Int, has_ratified:
   for n in starts..=last_day { @terms[term][n].has_ratified[who] = has_ratified }
 }
 
+fn Model.first_version(self, term: Int) -> Int {
+  if @replaces[term] is some(earlier) { @first_version(earlier) } else { term }
+}
+
+fn Model.versions(self, term: Int) -> List<Int> {
+  List.filled_by(@terms.size, it => it).filter(it => @first_version(it) == @first_version(term))
+}
+
+// The version of a term that binds two libraries, on each day.
+fn Model.binding(self, term: Int, first: Int, second: Int) -> List<Int?> {
+  all = @versions(term)
+  List.filled_by(last_day + 1, n => all.filter(it => @terms[it][n].qualifies(first, second)).max())
+}
+
+fn Model.lacks_term_for(self, move: Move) -> Bool {
+  move is :ratify(term, _, _)
+      | :withdraw(term, _, _)
+      | :take_back(term, _)
+      | :set_number(term, _, _)
+      | :replace(term)
+    and term >= @terms.size
+}
+
 // Returns false if the move has to be refused.
 fn Model.apply(edit self, move: Move) -> Bool {
+  var after = copy self
+  if @lacks_term_for(move) or not after.apply_to_one_term(move) { return false }
+  if move is not :next_day {
+    for term in 0..@terms.size {
+      for (first, second) in pairs {
+        morning = @binding(term, first, second)[@today] else continue
+        if after.binding(term, first, second)[@today] != morning { return false }
+      }
+    }
+  }
+
+  self = after
+  true
+}
+
+fn Model.apply_to_one_term(edit self, move: Move) -> Bool {
   match move {
     :ratify(term, who, ahead) => {
       (since, has_ratified) = @latest(term, who)
       if has_ratified or ahead < 0 or (@today < since and @today + ahead <= since) { return false }
       @set_ratified(term, who, @today + ahead, true)
-      @is_wording_fixed[term] = true
+      @ratified.add(term)
     }
     :withdraw(term, who, ahead) => {
       (since, has_ratified) = @latest(term, who)
@@ -107,9 +152,14 @@ fn Model.apply(edit self, move: Move) -> Bool {
       }
 
       for n in @today + ahead..=last_day { @terms[term][n].required = required }
-      @is_wording_fixed[term] = true
+      @numbered.add(term)
     }
-    :reword(term) => return not @is_wording_fixed[term]
+    :reword(term) => return not @numbered.has(term) and not @ratified.has(term)
+    :replace(term) => {
+      if not @ratified.has(term) { return false }
+      @terms.push(List.filled(last_day + 1, Cell {}))
+      @replaces.push(term)
+    }
     :move_to(place) => {
       if place != @place and time.date(Clock.now() + 1h * place.hours_ahead) < day(@today) {
         return false
@@ -124,23 +174,46 @@ fn Model.apply(edit self, move: Move) -> Bool {
 }
 
 // What a lookup says of a term, in brief.
-data Gist { verdict: Text, count: Int, required: Int?, missing: Int? }
+data Gist {
+  verdict: Text,
+  count: Int,
+  required: Int?,
+  missing: Int?,
+  binding_version: Int?,
+  next_version: Int?,
+}
+
+fn binds_during(starts: time.Date, ends: time.Date?) -> Text {
+  if ends is some(date) { "binds from {starts} until {date}" } else { "binds from {starts}" }
+}
 
 fn Model.look_up(self, first: Int, second: Int, on: Int) -> List<Gist> {
-  @terms.map(cells => {
-    cell = cells[on]
-    verdict: Text = match cells[on..].find_where(it => it.binds(first, second)) {
-      some(0) => "binds"
-      some(ahead) => "due on {day(on + ahead)}"
-      none => if cells[on..].any(it => it.nearly_binds(first, second)) {
-        "nearly"
-      } else {
-        "remote"
-      }
+  List.filled_by(@terms.size, term => {
+    (cells, binding) = (@terms[term], @binding(term, first, second))
+    var unreplaced = List<Cell>(), next_version: Int? = none
+    for n in on..=last_day {
+      if (binding[n] else term) <= term { unreplaced.push(cells[n]) }
     }
 
-    missing = cells[on..].filter_map(it => it.missing(first, second)).min()
-    Gist { verdict, count: cell.count(), required: cell.required, missing }
+    verdict: Text = match binding[on..].find(term) {
+      some(0) => {
+        eve = binding[..on].find_last_where(it => it != term) else panic("day 0 has nothing")
+        ends = binding[on..].find_where(it => it != term).map(ahead => on + ahead)
+        if ends is some(n) { next_version = binding[n] }
+        binds_during(day(eve + 1), ends.map(day))
+      }
+      some(ahead) => "due on {day(on + ahead)}"
+      none => if unreplaced.any(it => it.nearly_binds(first, second)) { "nearly" } else { "remote" }
+    }
+
+    Gist {
+      verdict,
+      count: cells[on].count(),
+      required: cells[on].required,
+      missing: unreplaced.filter_map(it => it.missing(first, second)).min(),
+      binding_version: binding[on],
+      next_version,
+    }
   })
 }
 
@@ -155,7 +228,7 @@ fn Model.coming_up(self) -> List<Turn> {
         number: term + 1,
         title: "Term {term + 1}",
         changes,
-        has_later_version: false,
+        has_later_version: @versions(term).last() != term,
       })
     }
   }
@@ -194,6 +267,7 @@ fn send(all: Consortium, before: Model, move: Move) {
       change = Edit.of(was, Wording { ..was, text: "{was.text} More." })
       _ = all.ashby.director.send(Server.proposals.reword(term + 1, change))
     }
+    :replace(term) => _ = all.brill.propose_replacement(term + 1, "Term {before.terms.size + 1}")
     :move_to(place) => _ = all.secretary.send(
       Server.calendar.set_time_zone(Edit.of(before.place.zone_name, place.zone_name))
     )
@@ -210,7 +284,7 @@ fn findings(all: Consortium, first: Int, second: Int, on: Int) -> List<Finding> 
 
 fn gist_of(finding: Finding) -> Gist {
   verdict: Text = match finding.verdict {
-    :binds(_) => "binds"
+    :binds(period) => binds_during(period.starts, period.ends)
     :due(starts) => "due on {starts}"
     :nearly => "nearly"
     :remote => "remote"
@@ -221,6 +295,8 @@ fn gist_of(finding: Finding) -> Gist {
     count: finding.tally.count,
     required: finding.tally.required,
     missing: finding.gap?.missing,
+    binding_version: finding.binding_version.map(it => it - 1),
+    next_version: finding.next_version.map(it => it - 1),
   }
 }
 
@@ -231,12 +307,19 @@ fn expect_same_screens(all: Consortium, model: Model) {
   }
 
   lines = all.secretary.send(Server.overview.lines())
-  for (first, second) in [(0, 1), (1, 2), (2, 0)] {
+  for (first, second) in pairs {
     found = findings(all, first, second, model.today)
     expect found.map(gist_of) == model.look_up(first, second, model.today)
     binding = found.count(it => it.verdict is :binds(_))
     expect (lines[first].shared.get(all.member(second).id) else 0) == binding
     expect (lines[second].shared.get(all.member(first).id) else 0) == binding
+  }
+
+  for term, summary in all.secretary.send(Server.terms.list()) {
+    bound =
+      pairs.count(((first, second)) => model.binding(term, first, second)[model.today] == term)
+    expect summary.pairs == if model.versions(term).size > 1 { some(bound) } else { none }
+    expect summary.term.replaces == model.replaces[term].map(it => it + 1)
   }
 
   turns = all.secretary.send(Server.upcoming.list())
@@ -253,15 +336,18 @@ fn with_libraries_by_name(turn: Turn) -> Turn {
   Turn { ..turn, changes }
 }
 
-// After this the first term is in force, and the second is due in three days.
+// After this the first term is in force, and the second is due in three days. The third replaces
+// the first for one pair in two days, and the fourth, which would replace the third, is one short.
 const opening: [Move] = [
   :reword(0), :set_number(0, 2, 0), :reword(0), :ratify(0, 0, 0), :ratify(0, 1, 0),
   :ratify(0, 2, 1), :reword(1), :set_number(1, 2, 1), :reword(1), :ratify(1, 1, 3),
-  :ratify(1, 0, 0),
+  :ratify(1, 0, 0), :replace(0), :replace(2), :set_number(2, 2, 0), :ratify(2, 0, 0),
+  :ratify(2, 1, 0), :ratify(2, 1, 2), :replace(2), :set_number(3, 3, 0), :ratify(3, 0, 0),
+  :ratify(3, 1, 0),
 ]
 
 test "the server accepts just what the model does, and its screens agree with it" (
-  moves: [Move; 14],
+  moves: [Move; 20],
 ) {
   set_time_limit(5m)
   play(() => {
@@ -277,7 +363,14 @@ test "the server accepts just what the model does, and its screens agree with it
         send(all, before, move)
       } else {
         expect send(all, before, move) fails refusal
-          and refusal.kind == if move is :reword(_) { :forbidden } else { :invalid }
+          and refusal.kind
+            == if before.lacks_term_for(move) {
+              :not_found
+            } else if move is :reword(_) {
+              :forbidden
+            } else {
+              :invalid
+            }
       }
 
       if at < opening.size - 1 { continue }
