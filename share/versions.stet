@@ -9,8 +9,51 @@ pub data Version { number: Int, ledger: Ledger }
 
 // The rule itself: of the versions that qualify, only the last proposed binds.
 pub spec fn binds(all: [Version], number: Int, first: Str, second: Str, day: Date) -> Bool {
+  opaque
+
   all.any(it => it.number == number and it.ledger.qualifies(first, second, day))
     and not all.any(it => number < it.number and it.ledger.qualifies(first, second, day))
+}
+
+// The desk is never given two versions to follow, and a replacement never leaves it with none.
+pub proof fn just_one_binds(all: [Version], first: Str, second: Str, day: Date) {
+  claim every one: Int, other: Int {
+    if binds(all, one, first, second, day) and binds(all, other, first, second, day) {
+      one == other
+    }
+  }
+
+  claim all.any(it => binds(all, it.number, first, second, day))
+    == all.any(it => it.ledger.qualifies(first, second, day))
+
+  if all.filter(it => it.ledger.qualifies(first, second, day)).map(it => it.number).max()
+      is some(last) {
+    prove binds(all, last, first, second, day)
+  }
+}
+
+// Whether `now` has the versions of `was`, and then perhaps more, and the same ones qualify.
+pub spec fn qualify_alike(
+  was: [Version],
+  now: [Version],
+  first: Str,
+  second: Str,
+  day: Date,
+) -> Bool {
+  was.size <= now.size
+    and (every i in 0..was.size {
+      now[i].number == was[i].number
+        and now[i].ledger.qualifies(first, second, day)
+          == was[i].ledger.qualifies(first, second, day)
+    })
+    and every i in was.size..now.size { not now[i].ledger.qualifies(first, second, day) }
+}
+
+pub proof fn the_same_binds(was: [Version], now: [Version], first: Str, second: Str, day: Date) {
+  require qualify_alike(was, now, first, second, day)
+  claim every number: Int {
+    binds(now, number, first, second, day) == binds(was, number, first, second, day)
+  }
 }
 
 // ## One pair, on every day
@@ -19,16 +62,65 @@ pub spec fn binds(all: [Version], number: Int, first: Str, second: Str, day: Dat
 pub data Spell { number: Int, period: Period }
 
 pub fn spells(all: [Version], first: Str, second: Str) -> List<Spell> {
+  claim every spell in result, day: Date {
+    if spell.period.has(day) {
+      all.any(it => it.number == spell.number and it.ledger.qualifies(first, second, day))
+    }
+  }
+
+  claim every version in all, day: Date {
+    if version.ledger.qualifies(first, second, day) {
+      result.any(it => it.number == version.number and it.period.has(day))
+    }
+  }
+
   all.flat_map(version => spells_of(version, first, second))
 }
 
 fn spells_of(version: Version, first: Str, second: Str) -> List<Spell> {
+  claim every it in result {
+    it.number == version.number and it.period.has(it.period.starts)
+  }
+
+  claim every day: Date {
+    result.any(it => it.period.has(day)) == version.ledger.qualifies(first, second, day)
+  }
+
   outlook.qualifying_periods(version.ledger, first, second)
     .map(period => Spell { number: version.number, period })
 }
 
+// Versions that never qualify make no difference.
+pub proof fn the_same_spells(was: [Version], now: [Version], first: Str, second: Str) {
+  require was.size <= now.size and every i in 0..was.size { identical(now[i], was[i]) }
+  require every i in was.size..now.size, day: Date {
+    not now[i].ledger.qualifies(first, second, day)
+  }
+
+  require spells(was, first, second) returns _, spells(now, first, second) returns _
+  claim identical(spells(now, first, second), spells(was, first, second))
+
+  prove every i in was.size..now.size { spells_of(now[i], first, second).is_empty() } by {
+    if spells_of(now[i], first, second).first() is some(spell) {
+      prove now[i].ledger.qualifies(first, second, spell.period.starts)
+    }
+  }
+
+  prove identical(now[..was.size], was)
+  prove every n in was.size..=now.size {
+    identical(
+      now[..n].flat_map(version => spells_of(version, first, second)),
+      was.flat_map(version => spells_of(version, first, second)),
+    )
+  }
+}
+
 // The days on which a version that's later than this one binds the pair.
 pub fn replaced_periods(spells: [Spell], number: Int) -> List<Period> {
+  claim every day: Date {
+    cover(result, day) == spells.any(it => number < it.number and it.period.has(day))
+  }
+
   spells.filter(it => number < it.number).map(it => it.period)
 }
 
@@ -43,16 +135,97 @@ data Circle { number: Int, parties: Set<Text> }
 
 // `circles` has the versions that are in force, oldest first, and `libraries` all of their parties.
 pub type Snapshot { circles: List<Circle>, pub readonly libraries: List<Text> }
+  claim every i in 0..@circles.size, j in 0..i { @circles[j].number <= @circles[i].number }
+  claim @libraries.all_distinct(id => id)
+  claim every circle in @circles, id: Text {
+    if circle.parties.has(id) { @libraries.has(id) }
+  }
 
 pub fn snapshot(all: [Version], day: Date) -> Snapshot {
-  circles = all
-    .map(it => Circle { number: it.number, parties: Set.of(it.ledger.parties(day)) })
-    .filter(it => not it.parties.is_empty())
-    .sorted_by(it => it.number)
-  Snapshot { libraries: Set.of(circles.flat_map(it => it.parties.keys())).into_list(), circles }
+  claim every first: Text, second: Text {
+    match result.binding(first, second) {
+      some(number) => binds(all, number, first, second, day)
+      none => not all.any(it => it.ledger.qualifies(first, second, day))
+    }
+  }
+
+  circles = circles_of(all, day).sorted_by(it => it.number)
+  prove every circle in circles, first: Text, second: Text {
+    if circle.parties.has(first) and circle.parties.has(second) {
+      all.any(it => it.number == circle.number and it.ledger.qualifies(first, second, day))
+    }
+  }
+
+  prove every version in all, first: Text, second: Text {
+    if version.ledger.qualifies(first, second, day) {
+      circles.any(
+        it => it.number == version.number and it.parties.has(first) and it.parties.has(second)
+      )
+    }
+  }
+
+  Snapshot { libraries: all_parties(circles), circles }
+}
+
+fn circles_of(all: [Version], day: Date) -> List<Circle> {
+  claim every circle in result, first: Text, second: Text {
+    if circle.parties.has(first) and circle.parties.has(second) {
+      all.any(it => it.number == circle.number and it.ledger.qualifies(first, second, day))
+    }
+  }
+
+  claim every version in all, first: Text, second: Text {
+    if version.ledger.qualifies(first, second, day) {
+      result.any(
+        it => it.number == version.number and it.parties.has(first) and it.parties.has(second)
+      )
+    }
+  }
+
+  all.filter_map(it => circle_of(it, day))
+}
+
+fn circle_of(version: Version, day: Date) -> Circle? {
+  claim if result is some(circle) { circle.number == version.number }
+  claim every first: Text, second: Text {
+    version.ledger.qualifies(first, second, day)
+      == (result is some(circle) and circle.parties.has(first) and circle.parties.has(second))
+  }
+
+  parties = version.ledger.parties(day)
+  if parties.is_empty() { return none }
+  Circle { number: version.number, parties: Set.of(parties) }
+}
+
+fn all_parties(circles: [Circle]) -> List<Text> {
+  claim result.all_distinct(id => id)
+  claim every circle in circles, id: Text {
+    if circle.parties.has(id) { result.has(id) }
+  }
+
+  var found = Set<Text>()
+  for at, circle in circles {
+    invariant every i in 0..at, id: Text {
+      if circles[i].parties.has(id) { found.has(id) }
+    }
+
+    found.add_all(circle.parties)
+  }
+
+  found.into_list()
 }
 
 pub fn Snapshot.binding(self, first: Str, second: Str) -> Int? {
+  claim if result is some(number) {
+    @circles.any(it => it.number == number and it.parties.has(first) and it.parties.has(second))
+  }
+
+  claim every it in @circles {
+    if it.parties.has(first) and it.parties.has(second) {
+      result is some(number) and it.number <= number
+    }
+  }
+
   @circles.last_where(it => it.parties.has(first) and it.parties.has(second))?.number
 }
 
@@ -61,6 +234,16 @@ data Bond { first: Text, second: Text, number: Int }
 
 // Each pair comes once, with the lower id first.
 fn Snapshot.bonds(self) -> List<Bond> {
+  claim every it in result {
+    it.first < it.second and @binding(it.first, it.second) == it.number
+  }
+
+  claim every first: Text, second: Text {
+    if first < second and @binding(first, second) is not none {
+      result.any(it => it.first == first and it.second == second)
+    }
+  }
+
   @libraries.flat_map(first => @libraries.filter_map(second => @bond(first, second)))
 }
 
@@ -81,12 +264,46 @@ pub fn pair_counts(all: [Version], day: Date) -> Map<Int, Int> {
 // Two libraries that have one version in place of another.
 pub data Move { first: Text, second: Text, from: Int, to: Int }
 
+pub spec fn no_pair_moves(before: [Version], after: [Version], day: Date) -> Bool {
+  every first: Text, second: Text, from: Int, to: Int {
+    if first != second
+        and binds(before, from, first, second, day)
+        and binds(after, to, first, second, day) {
+      from == to
+    }
+  }
+}
+
 // The pairs that one version binds that day before a change, and another after it.
 pub fn moves_on(before: [Version], after: [Version], day: Date) -> List<Move> {
+  claim every it in result {
+    it.first != it.second
+      and it.from != it.to
+      and binds(before, it.from, it.first, it.second, day)
+      and binds(after, it.to, it.first, it.second, day)
+  }
+
+  claim if result.is_empty() { no_pair_moves(before, after, day) }
+
   moves_between(snapshot(before, day), snapshot(after, day))
 }
 
 fn moves_between(before: Snapshot, after: Snapshot) -> List<Move> {
+  claim every it in result {
+    it.first != it.second
+      and it.from != it.to
+      and before.binding(it.first, it.second) == it.from
+      and after.binding(it.first, it.second) == it.to
+  }
+
+  claim every first: Text, second: Text {
+    if first < second
+        and before.binding(first, second) is some(from)
+        and after.binding(first, second) is some(to) {
+      from == to or not result.is_empty()
+    }
+  }
+
   before.bonds().filter_map(bond => move_of(bond, after))
 }
 

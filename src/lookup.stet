@@ -96,9 +96,24 @@ fn findings(db: State, first: Str, second: Str, day: Date, today: Date) -> List<
     }
   }
 
-  db.originals()
-    .flat_map(original => findings_of(db, original, first, second, day, today))
-    .sorted_by(it => it.term.number)
+  originals = db.originals()
+  found = originals.flat_map(original => findings_of(db, original, first, second, day, today))
+  prove every it in found {
+    if db.versions(db.original_of(it.term.number)) returns all {
+      (it.verdict is :binds(_)) == versions.binds(all, it.term.number, first, second, day)
+    }
+  }
+
+  prove every original in originals, number: Int {
+    if db.versions(original) returns all and versions.binds(all, number, first, second, day) {
+      found.any(it => it.term.number == number)
+    }
+  } by {
+    prove findings_of(db, original, first, second, day, today).any(it => it.term.number == number)
+  }
+
+  prove every number in db.terms.all().keys() { originals.has(db.original_of(number)) }
+  found.sorted_by(it => it.term.number)
 }
 
 // The findings for the versions of one term.
@@ -110,10 +125,57 @@ fn findings_of(
   day: Date,
   today: Date,
 ) -> List<Finding> {
+  claim every it in result {
+    db.original_of(it.term.number) == original
+      and db.terms.get(it.term.number)?.wording == it.term.wording
+  }
+
+  claim if db.versions(original) returns whole {
+    every it in result {
+      (it.verdict is :binds(_)) == versions.binds(whole, it.term.number, first, second, day)
+    }
+  }
+
+  claim if db.versions(original) returns whole {
+    every number: Int {
+      if versions.binds(whole, number, first, second, day) {
+        result.any(it => it.term.number == number)
+      }
+    }
+  }
+
   // What was due on a day that has passed mustn't depend on what has been decided since.
   all = if day < today { db.versions_at_end_of(original, day) } else { db.versions(original) }
   spells = versions.spells(all, first, second)
-  all.filter_map(version => finding(db, version, spells, first, second, day))
+  found = all.filter_map(version => finding(db, version, spells, first, second, day))
+  prove every version in all {
+    db.terms.has(version.number) and db.original_of(version.number) == original
+  }
+
+  prove every version in all {
+    versions.binds(all, version.number, first, second, day)
+      == (version.ledger.qualifies(first, second, day)
+        and not spells.any(it => version.number < it.number and it.period.has(day)))
+  }
+
+  prove every it in found {
+    (it.verdict is :binds(_)) == versions.binds(all, it.term.number, first, second, day)
+  }
+
+  prove every number: Int {
+    if versions.binds(all, number, first, second, day) { found.any(it => it.term.number == number) }
+  }
+
+  prove if db.versions(original) returns whole {
+    every number: Int {
+      versions.binds(all, number, first, second, day)
+        == versions.binds(whole, number, first, second, day)
+    }
+  } by {
+    versions.the_same_binds(db.versions(original), all, first, second, day)
+  }
+
+  found
 }
 
 // Returns none for a term that wasn't on the table that day.
@@ -134,6 +196,10 @@ fn finding(
     (result?.verdict is some(:binds(_)))
       == (version.ledger.qualifies(first, second, day)
         and not spells.any(it => version.number < it.number and it.period.has(day)))
+  }
+
+  claim if result is some(found) and found.verdict is not :remote {
+    any id: Text, other_day: Date { version.ledger.has_ratified(id, other_day) }
   }
 
   Version { number, ledger } = version
@@ -169,23 +235,98 @@ pub proof fn past_findings_stand(
   signed: Signature,
   today: Date,
   tonight: Moment,
-  number: Int,
+  original: Int,
   first: Str,
   second: Str,
   day: Date,
 ) {
-  require is_lawful(before, after, signed, today, tonight)
-  require before.terms.has(number), before.is_signed_before(tonight), day < today
-  claim if findings_of(before, number, first, second, day, today) returns was
-      and findings_of(after, number, first, second, day, today) returns now {
-    was.all(it => it.verdict is :remote or now.has(it))
-      and now.all(it => it.verdict is :remote or was.has(it))
+  require is_lawful(before, after, signed, today, tonight), before.decides_only_on_terms()
+  require before.terms.size() > 0, before.is_signed_before(tonight), day < today
+  require findings_of(before, original, first, second, day, today) returns _
+  require findings_of(after, original, first, second, day, today) returns _
+
+  spec was = findings_of(before, original, first, second, day, today)
+  spec now = findings_of(after, original, first, second, day, today)
+  claim every it in was {
+    it.verdict is :remote or now.any(other => identical(other, it))
+  }
+
+  claim every it in now {
+    it.verdict is :remote or was.any(other => identical(other, it))
+  }
+
+  spec earlier = before.versions_at_end_of(original, day)
+  spec later = after.versions_at_end_of(original, day)
+  spec spells = versions.spells(earlier, first, second)
+  state.past_versions_stand(before, after, signed, today, tonight, original, day)
+  versions.the_same_spells(earlier, later, first, second)
+  prove identical(
+    was,
+    earlier.filter_map(version => finding(before, version, spells, first, second, day)),
+  )
+  prove identical(
+    now,
+    later.filter_map(version => finding(after, version, spells, first, second, day)),
+  )
+  prove every i in 0..earlier.size {
+    is_shown_alike(
+      finding(before, earlier[i], spells, first, second, day),
+      finding(after, later[i], spells, first, second, day),
+    )
+  } by {
+    past_finding_stands(
+      before,
+      after,
+      signed,
+      today,
+      tonight,
+      earlier[i],
+      spells,
+      first,
+      second,
+      day,
+    )
+  }
+
+  prove every i in earlier.size..later.size {
+    finding(after, later[i], spells, first, second, day)?.verdict is none | some(:remote)
+  }
+}
+
+spec fn is_shown_alike(was: Finding?, now: Finding?) -> Bool {
+  identical(now, was)
+    or (was?.verdict is none | some(:remote) and now?.verdict is none | some(:remote))
+}
+
+proof fn past_finding_stands(
+  before: State,
+  after: State,
+  signed: Signature,
+  today: Date,
+  tonight: Moment,
+  version: Version,
+  spells: [Spell],
+  first: Str,
+  second: Str,
+  day: Date,
+) {
+  require is_lawful(before, after, signed, today, tonight), before.is_signed_before(tonight)
+  require before.terms.has(version.number)
+  require before.ledger_at_end_of(version.number, day) returns _
+  require identical(before.ledger_at_end_of(version.number, day), version.ledger)
+  claim if finding(before, version, spells, first, second, day) returns was
+      and finding(after, version, spells, first, second, day) returns now {
+    is_shown_alike(was, now)
   }
 
   prove before.terms.size() > 0
 
-  state.past_ledgers_stand(before, after, signed, today, tonight, number, day)
-  if before.terms.row(number) is some(term) {
+  if before.terms.row(version.number) is some(term) {
     state.no_date_moves(before, after, signed, today, tonight, term.proposed.at)
+  }
+
+  if any id: Text, other_day: Date { version.ledger.has_ratified(id, other_day) } {
+    prove any place: Int { before.decisions.row((version.number, place)) is not none }
+    prove identical(after.terms.row(version.number), before.terms.row(version.number))
   }
 }

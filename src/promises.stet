@@ -16,6 +16,8 @@ pub spec fn is_lawful(
     and only_appends(before, after, signed, today)
     and (before.terms.size() == 0 or keeps_zones(before, after, tonight))
     and keeps_ratified_terms(before, after)
+    and keeps_links(before, after)
+    and keeps_pairs(before, after, today)
 }
 
 // Nothing is changed, erased or slipped in, up to and including any row that was there before.
@@ -61,6 +63,41 @@ spec fn keeps_ratified_terms(before: State, after: State) -> Bool {
     }
   }
 }
+
+// Each term still replaces what it did, and any new one comes after it.
+spec fn keeps_links(before: State, after: State) -> Bool {
+  every number: Int {
+    if before.terms.row(number) is some(term) {
+      after.terms.row(number) is some(now) and now.replaces == term.replaces and every other: Int {
+        if before.terms.row(other) is none and after.terms.row(other) is not none { number < other }
+      }
+    }
+  }
+}
+
+spec fn keeps_pairs(before: State, after: State, today: Date) -> Bool {
+  every number: Int {
+    if has_new_row(before, after, number) { moves_no_pair(before, after, number, today) }
+  }
+}
+
+spec fn has_new_row(before: State, after: State, number: Int) -> Bool {
+  any place: Int {
+    (before.requirements.row((number, place)) is none
+        and after.requirements.row((number, place)) is not none)
+      or (before.decisions.row((number, place)) is none
+        and after.decisions.row((number, place)) is not none)
+  }
+}
+
+// Every change keeps this true, so a new version has no ratifications from before it was proposed.
+pub spec fn State.decides_only_on_terms(self) -> Bool {
+  every key: (Int, Int) {
+    if @decisions.row(key) is not none { @terms.row(key.0) is not none }
+  }
+}
+
+pub proof fn starts_without_decisions() { claim State {}.decides_only_on_terms() }
 
 // Nothing on record was entered later than today, which is so unless the clock has been set back.
 pub spec fn State.is_signed_before(self, tonight: Moment) -> Bool {
@@ -137,6 +174,77 @@ pub proof fn each_term_is_honored(
   )
 }
 
+pub proof fn each_pair_keeps_its_version(
+  before: State,
+  after: State,
+  signed: Signature,
+  today: Date,
+  tonight: Moment,
+  original: Int,
+  first: Text,
+  second: Text,
+) {
+  require is_lawful(before, after, signed, today, tonight), before.decides_only_on_terms()
+  require before.versions(original) returns _, after.versions(original) returns _, first != second
+
+  spec was = before.versions(original)
+  spec now = after.versions(original)
+
+  // The version that bound them on an earlier day is the same, and so is the one that binds today.
+  claim every number: Int, day: Date {
+    if day < today {
+      versions.binds(now, number, first, second, day)
+        == versions.binds(was, number, first, second, day)
+    }
+  }
+
+  claim every number: Int {
+    if versions.binds(was, number, first, second, today) {
+      versions.binds(now, number, first, second, today)
+    }
+  }
+
+  old_versions_come_first(before, after, original)
+  prove was.size <= now.size
+  prove every i in 0..was.size { now[i].number == was[i].number }
+  prove every i in 0..was.size { honors(was[i].ledger, now[i].ledger, today) } by {
+    each_term_is_honored(before, after, signed, today, tonight, was[i].number)
+  }
+
+  prove every i in was.size..now.size { before.terms.row(now[i].number) is none }
+  prove every i in was.size..now.size, day: Date {
+    if day < today { not now[i].ledger.has_ratified(first, day) }
+  }
+
+  prove every number: Int, day: Date {
+    if day < today {
+      versions.binds(now, number, first, second, day)
+        == versions.binds(was, number, first, second, day)
+    }
+  } by {
+    versions.the_same_binds(was, now, first, second, day)
+  }
+
+  // A version that has just begun to qualify has a new row, so the rules have compared the pairs.
+  prove every i in 0..now.size { after.original_of(now[i].number) == original }
+  if now.first_where(it => has_new_row(before, after, it.number)) is some(changed) {
+    prove moves_no_pair(before, after, changed.number, today)
+    prove versions.no_pair_moves(was, now, today)
+    prove if was.any(it => it.ledger.qualifies(first, second, today)) {
+      now.any(it => it.ledger.qualifies(first, second, today))
+    }
+
+    versions.just_one_binds(now, first, second, today)
+  } else {
+    prove every i in 0..was.size { agree_on(was[i].ledger, now[i].ledger, today) } by {
+      ledger_follows_rows(before, after, was[i].number, today)
+    }
+
+    prove every i in was.size..now.size { not now[i].ledger.has_ratified(first, today) }
+    versions.the_same_binds(was, now, first, second, today)
+  }
+}
+
 // Today is still today until tonight, and each entry keeps the date on which it was made.
 pub proof fn no_date_moves(
   before: State,
@@ -185,6 +293,47 @@ pub proof fn past_ledgers_stand(
   )
 }
 
+// So a term's versions were just what they were, and a new one had no ratifications then.
+pub proof fn past_versions_stand(
+  before: State,
+  after: State,
+  signed: Signature,
+  today: Date,
+  tonight: Moment,
+  original: Int,
+  day: Date,
+) {
+  require is_lawful(before, after, signed, today, tonight)
+  require before.decides_only_on_terms(),
+    before.terms.size() > 0,
+    before.is_signed_before(tonight),
+    day < today
+  require before.versions_at_end_of(original, day) returns _,
+    after.versions_at_end_of(original, day) returns _
+
+  spec was = before.versions_at_end_of(original, day)
+  spec now = after.versions_at_end_of(original, day)
+  claim was.size <= now.size and every i in 0..was.size { identical(now[i], was[i]) }
+  claim every i in was.size..now.size, id: Text, other_day: Date {
+    not now[i].ledger.has_ratified(id, other_day)
+  }
+
+  old_versions_come_first(before, after, original)
+  prove was.size <= now.size
+  prove every i in 0..was.size { now[i].number == was[i].number }
+  prove every i in 0..was.size { identical(now[i].ledger, was[i].ledger) } by {
+    past_ledgers_stand(before, after, signed, today, tonight, was[i].number, day)
+  }
+
+  prove not after.is_by_end_of(day, signed.at)
+  prove every i in was.size..now.size { before.terms.row(now[i].number) is none }
+  prove every i in was.size..now.size, place: Int {
+    if after.decisions.row((now[i].number, place)) is some(row) {
+      not after.knew_of(row.starts, row.signed, day)
+    }
+  }
+}
+
 // ## Lemmas
 
 spec fn added<Row: Copy + Owned>(
@@ -206,6 +355,39 @@ proof fn old_rows_come_first<Row: Copy + Owned>(
   claim identical(filed_under(after, number), joined)
 
   same_members_sorted(filed_under(after, number), joined, (a, b) => a.0.1 < b.0.1)
+}
+
+proof fn ledger_follows_rows(before: State, after: State, number: Int, day: Date) {
+  require grows_at_end(before.requirements, after.requirements),
+    grows_at_end(before.decisions, after.decisions)
+  require not has_new_row(before, after, number)
+  require before.ledger(number) returns _, after.ledger(number) returns _
+  claim agree_on(before.ledger(number), after.ledger(number), day)
+
+  same_members_sorted(
+    filed_under(before.requirements, number),
+    filed_under(after.requirements, number),
+    (a, b) => a.0.1 < b.0.1,
+  )
+  same_members_sorted(
+    filed_under(before.decisions, number),
+    filed_under(after.decisions, number),
+    (a, b) => a.0.1 < b.0.1,
+  )
+  count_follows_ratifiers(before.ledger(number), after.ledger(number), day)
+  count_follows_ratifiers(after.ledger(number), before.ledger(number), day)
+}
+
+proof fn old_versions_come_first(before: State, after: State, original: Int) {
+  require keeps_links(before, after)
+  require before.version_numbers(original) returns _, after.version_numbers(original) returns _
+
+  spec was = before.version_numbers(original)
+  spec now = after.version_numbers(original)
+  claim was.size <= now.size and every i in 0..was.size { now[i] == was[i] }
+  claim every i in was.size..now.size { before.terms.row(now[i]) is none }
+
+  same_members_sorted(now, was + now.filter(it => before.terms.row(it) is none), (a, b) => a < b)
 }
 
 proof fn added_rows_honor(

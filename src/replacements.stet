@@ -20,18 +20,38 @@ pub fn State.original_of(self, number: Int) -> Int {
 
 // One for each set of versions.
 pub fn State.originals(self) -> List<Int> {
+  claim result.all_distinct(it => it)
+  claim every number: Int {
+    if @terms.row(number) is not none { result.has(@original_of(number)) }
+  }
+
   Set.of(@terms.all().keys().map(number => @original_of(number))).into_list()
 }
 
 pub fn State.version_numbers(self, original: Int) -> List<Int> {
+  claim every number: Int {
+    result.has(number) == (@terms.row(number) is not none and @original_of(number) == original)
+  }
+
+  claim result.strictly_sorted((a, b) => a < b)
+
   @terms.all_with_key(it => it.original, original).keys()
 }
 
 pub fn State.versions(self, original: Int) -> List<Version> {
+  claim result.map(it => it.number) == @version_numbers(original)
+  claim every it in result { identical(it.ledger, @ledger(it.number)) }
+
   @version_numbers(original).map(number => Version { number, ledger: @ledger(number) })
 }
 
 pub fn State.versions_at_end_of(self, original: Int, day: Date) -> List<Version> {
+  claim result.map(it => it.number) == @version_numbers(original)
+  claim every it in result { identical(it.ledger, @ledger_at_end_of(it.number, day)) }
+  claim if @versions(original) returns whole {
+    every first: Text, second: Text { versions.qualify_alike(whole, result, first, second, day) }
+  }
+
   @version_numbers(original)
     .map(number => Version { number, ledger: @ledger_at_end_of(number, day) })
 }

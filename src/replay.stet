@@ -106,7 +106,9 @@ pub fn State.ledger_at_end_of(self, number: Int, day: Date) -> Ledger {
   claim if @ledger(number) returns whole { agree_on(result, whole, day) }
   claim every id: Text, other_day: Date {
     if result.has_ratified(id, other_day) {
-      any place: Int { @decisions.row((number, place)) is not none }
+      any place: Int {
+        @decisions.row((number, place)) is some(row) and @knew_of(row.starts, row.signed, day)
+      }
     }
   }
 

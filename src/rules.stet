@@ -272,6 +272,7 @@ pub State is saved_state.Stored {
     if not tx.skips_proof {
       proved require is_lawful(before, after, Signature.of(tx), today, tonight)
       proved require if before.numbers_tell_apart() { after.numbers_tell_apart() }
+      proved require if before.decides_only_on_terms() { after.decides_only_on_terms() }
     }
   }
 }
