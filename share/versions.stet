@@ -137,9 +137,15 @@ data Circle { number: Int, parties: Set<Text> }
 pub type Snapshot { circles: List<Circle>, pub readonly libraries: List<Text> }
   claim every i in 0..@circles.size, j in 0..i { @circles[j].number <= @circles[i].number }
   claim @libraries.all_distinct(id => id)
-  claim every circle in @circles, id: Text {
-    if circle.parties.has(id) { @libraries.has(id) }
+  claim has_every_party(@libraries, @circles)
+
+spec fn has_every_party(libraries: [Text], circles: [Circle]) -> Bool {
+  opaque
+
+  every circle in circles, id: Text {
+    if circle.parties.has(id) { libraries.has(id) }
   }
+}
 
 pub fn snapshot(all: [Version], day: Date) -> Snapshot {
   claim every first: Text, second: Text {
@@ -147,6 +153,11 @@ pub fn snapshot(all: [Version], day: Date) -> Snapshot {
       some(number) => binds(all, number, first, second, day)
       none => not all.any(it => it.ledger.qualifies(first, second, day))
     }
+  }
+
+  claim every first: Text, second: Text {
+    (result.binding(first, second) is not none)
+      == all.any(it => it.ledger.qualifies(first, second, day))
   }
 
   circles = circles_of(all, day).sorted_by(it => it.number)
@@ -199,9 +210,7 @@ fn circle_of(version: Version, day: Date) -> Circle? {
 
 fn all_parties(circles: [Circle]) -> List<Text> {
   claim result.all_distinct(id => id)
-  claim every circle in circles, id: Text {
-    if circle.parties.has(id) { result.has(id) }
-  }
+  claim has_every_party(result, circles)
 
   var found = Set<Text>()
   for at, circle in circles {

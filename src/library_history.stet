@@ -97,6 +97,12 @@ pub fn State.set_person(edit self, user_id: Str, name: Name?, post: Post?, signe
       has_directed(@history, joined, id, number) == has_directed(old @history, joined, id, number)
     }
 
+    // Nor does it change where the next line goes.
+    prove every place: Int {
+      (@history.row((joined, place)) is none) == (old @history.row((joined, place)) is none)
+    }
+
+    proof next_line_stays(old self, self, joined)
     @add_line(joined, :appointed(@director(joined, user_id)), signed)
   }
 }
@@ -135,7 +141,7 @@ fn State.add_line(edit self, library_id: Str, take event: LibraryEvent, signed: 
 }
 
 fn State.next_line(self, library_id: Str) -> (Text, Int) {
-  claim result.0 == library_id
+  claim result.0 == library_id and result.1 > Int.min_value()
   claim @history.row((library_id, result.1 - 1)) is not none
     or (result.1 == 0 and every place: Int { @history.row((library_id, place)) is none })
   claim every place: Int {
@@ -144,6 +150,17 @@ fn State.next_line(self, library_id: Str) -> (Text, Int) {
 
   (_, last) = @history.all().under(library_id).keys().last() else return (library_id, 0)
   (library_id, last + 1)
+}
+
+proof fn next_line_stays(before: State, after: State, library_id: Str) {
+  require every place: Int {
+    (after.history.row((library_id, place)) is none)
+      == (before.history.row((library_id, place)) is none)
+  }
+
+  claim if before.next_line(library_id) returns was and after.next_line(library_id) returns now {
+    now == was
+  }
 }
 
 // ## For the rules
