@@ -25,6 +25,8 @@ test "no screen panics, whatever a director or the secretary presses" with scena
     term = all.ashby.propose("Long loans")
     all.set_number(term, 2, day(1))
     all.brill.ratify(term, day(1))
+    all.set_number(all.brill.propose_replacement(term, "Longer loans"), 2, day(1))
+    all.brill.ratify(2, day(1))
     person = each(copy all.ashby.director, copy all.secretary)
     person.open_tab(each("/", "/terms/1")).run_random_steps(60)
   })
