@@ -5,6 +5,7 @@
 Each says what the app does today.
 
 1. **Should a history say that a director was already disabled when appointed?** It doesn't, since only disabling or enabling a sitting director adds a line. Their library can't give notice meanwhile.
+2. **May a number stop a term today if it's replaced for every pair?** It may not, as for any term that's in force, though no pair would notice.
 
 ## Rules that must always hold
 

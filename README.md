@@ -1,6 +1,6 @@
 # Terms We Both Ratified
 
-A web app for a consortium of libraries. Each director ratifies the lending terms that their own board accepts, and the secretary sets how many ratifications bring each term to life. Staff pick two libraries and a date, and see the terms that bind them and those that are close. Each term has a timeline and a record, and each library has a history of its names and directors. A director is shown what ratifying, withdrawing or taking either back would do before they do it. NOTES.md has the rules, and the open questions.
+A web app for a consortium of libraries. Each director ratifies the lending terms that their own board accepts, and the secretary sets how many ratifications bring each term to life. Staff pick two libraries and a date, and see the terms that bind them and those that are close. A new term can replace an earlier one, pair by pair. Each term has a timeline and a record, and each library has a history of its names and directors. A director is shown what ratifying, withdrawing or taking either back would do before they do it, including which pairs it would move between versions. NOTES.md has the rules, and the open questions.
 
 ## Starting it
 
@@ -19,43 +19,48 @@ Proved for every mutation, and checked again on every save (src/rules.stet):
 - Only a library's director records its ratifications and withdrawals, or proposes and amends its terms.
 - No ratification, withdrawal or number is dated before today, and no withdrawal is dated today. Each goes at the end of its term's record, and none is ever changed or erased.
 - A term's wording never changes once it has a number or a ratification. A proposal keeps the name and time of its making. A retraction is final, and a retracted term isn't ratified.
+- A new term has a higher number than any before it. A replacement names a term that has been ratified, and is filed with that term's versions. What a term replaces never changes.
+- No ratification, withdrawal or number moves a pair from one version to another today. Each of those mutations compares the pairs on every call, and refuses if one would move.
 - A director who has reached a day's limit of proposals or decisions enters no more, except to take one back. Counting what they've entered is only tested.
 - Only the secretary sets numbers, names libraries, sets the time zone or attaches someone to a library, and they never attach their own account. A new time zone is one that exists.
-- Nobody becomes or stops being a library's director, and no library is renamed, without a line in its history. Each line says what that change did, with its secretary and its time, and none is ever changed or erased.
+- Nobody becomes or stops being a library's director, and no library is renamed, without a line in its history. Each of those lines says what that change did, and one about a disabled or enabled account names the library's director. Every line has its secretary and its time, and none is ever changed or erased.
 - A new proposal or decision has the number that its library's history gives its director. An account that's new to that history gets the next number.
 - Once there are terms, each name that a library gives up is remembered for good, and no other library takes it.
 
 Proved to follow from that, for every saved change (src/promises.stet, and the end of src/lookup.stet):
 
-- Each earlier day keeps its number and its ratifications, and so the same terms bound the same libraries.
-- A lookup for an earlier day shows each binding or close term just as it did, and no term joins those lists. This is proved for the terms that existed before the change, and supposes that the clock hasn't been set back to a day before something was entered. A term that the change itself proposes is only tested.
-- A term that binds two libraries today still does. Once there are terms, no moment before today's end gets another date, even if the time zone is changed. Working out when today ends is only tested.
+- Each earlier day keeps its number and its ratifications, and the same version of each term bound each pair.
+- A lookup for an earlier day shows each binding or close term just as it did, and no term joins those lists. This is proved once there's a term, and supposes that the clock hasn't been set back to a day before something was entered.
+- The version that binds two libraries today still does. Once there are terms, no moment before today's end gets another date, even if the time zone is changed. Working out when today ends is only tested.
 - No library's ratification starts or stops, for any day, except by its own director's change.
 - A library's history never gives two accounts the same number, or one account two.
 
 Proved about the answers (src/replay.stet, share/ and the queries):
 
 - A term's *ledger* says what its saved rows say. On each day, its number and each library's position are those of the last row that had started. So a library counts as having ratified only through a row of its own.
-- A lookup is about the libraries and the date that were asked for, except that one library named twice is paired with another. Two different libraries that exist always get an answer. It lists a term as binding exactly when both have a ratification in effect that day and the number is met, and gives each term its own saved wording.
-- Given a ledger, a term is close exactly as NOTES.md defines it, and the date on which it's due is the first on which it binds. Choosing the rows that a past day's close terms go by, and leaving out proposals that were retracted or not yet made, are only tested.
-- Given a ledger, no day from the chosen date on lacks fewer ratifications than a term is said to need. Counting what one day lacks is only tested.
-- The grid has a line for each library in the list of libraries, and each count is the number of terms that bind that pair today.
+- On any date, at most one version of a term binds two libraries, and if any qualifies, one does.
+- A lookup is about the libraries and the date that were asked for, except that one library named twice is paired with another. Two different libraries that exist always get an answer. It lists a term as binding exactly when both have a ratification in effect that day, its number is met, and that's so of no later version. It gives each term its own saved wording.
+- Given a ledger and the days on which it's replaced, a term is close exactly as NOTES.md defines it, and the date on which it's due is the first on which it binds. Choosing the rows that a past day's close terms go by, and leaving out proposals that were retracted or not yet made, are only tested.
+- Given the same, no day from the chosen date on, apart from those, lacks fewer ratifications than a term is said to need. Counting what one day lacks is only tested.
+- The grid has a line for each library in the list of libraries, and each count is the number of terms that bind that pair today, which is one for each set of versions of which any qualifies.
+- Each pair that's found to move today really would, so nothing has to wait on account of a pair that wouldn't.
 - "Coming up" finds exactly the days on which a term comes into force or lapses. Sorting those into its list, and its lines about libraries and numbers, are only tested.
 - The periods behind the timeline cover exactly the right days.
 
-The proofs are about calls that return, and take the store's word for its tables. They cover this build's changes, and not rows that another release saved. They end at the values that the server sends.
+The proofs are about calls that return, and take the store's word for its tables. They cover this build's changes, and not rows that another release saved. Those about versions suppose that every saved decision is on a term that exists, which each change is proved to keep true. They end at the values that the server sends.
 
 Checked, but not proved: on every save, that a library has one director, that no two libraries share a name, and that only the secretary sets someone else's name. When it's built, that only the people and sign-in modules look up an account, and that no change skips its proof (package.stet).
 
 Only tested:
 
 - That a permitted decision or number is accepted, and saved with the term and the date that were asked for. src/histories.tests plays generated histories against the real server and a plain model of NOTES.md, and compares what's accepted, the lookup, the grid and "Coming up" after every move.
+- Which other versions a lookup names, and how many pairs each version binds, which decides whether it's marked "Replaced". The same model covers those.
 - Working out a moment's date from the time zone, and that the date never goes back (src/days.tests).
 - That a stale decision is refused, that a library ratifies and withdraws by turns, that a secretary's account directs no library, and that a signer's name stays as it was.
-- That a permitted rename or appointment is accepted, and that a history is sent as it was saved. src/secretary_moves.tests plays generated ones against a second model.
+- That a permitted rename or appointment is accepted, that disabling or enabling a director adds a line just when it changes their account, and that a history is sent as it was saved. src/secretary_moves.tests plays generated ones against a second model.
 - That a director from before there were histories stays no. 1 (src/library_history.tests).
 - Signing in, who is a secretary, who may see what, and that no reply gives away an email address (src/access.tests).
-- Everything that the page shows, including what a decision would do (src/previews.tests).
+- Everything that the page shows, including what a decision would do (src/previews.tests, and a model in share/versions.tests).
 
 Not guarded against:
 
@@ -67,9 +72,9 @@ Not guarded against:
 
 ## Finding your way
 
-- share/ has the rule itself, as plain functions that the server and the page both use. Start at share/ledger.stet.
-- src/ is the server. state.stet has the saved data, replay.stet how it becomes a ledger, days.stet the calendar, pace.stet the daily limits, library_history.stet the histories and directors' numbers, rules.stet what every change must obey, promises.stet what follows from that, and access.stet who may do what. No table is private, since everyone who is signed in may see every row.
-- site/ is the page, which starts in site/src/app.stet. It uses Stet's data table, dialogs, menus, toasts, tooltips, drafts and combobox. Libraries are chosen with a plain select and not the combobox, since the list is short. A record and a history are lists of sentences, and not tables. The timeline is drawn by hand, since there's no part for charts.
+- share/ has the rule itself, as plain functions that the server and the page both use. Start at share/ledger.stet, and then read share/versions.stet.
+- src/ is the server. state.stet has the saved data, replay.stet how it becomes a ledger, replacements.stet which terms are versions of one another, days.stet the calendar, pace.stet the daily limits, library_history.stet the histories and directors' numbers, rules.stet what every change must obey, promises.stet what follows from that, and access.stet who may do what. No table is private, since everyone who is signed in may see every row.
+- site/ is the page, which starts in site/src/app.stet. It uses Stet's data table, diff view, dialogs, menus, toasts, tooltips, drafts and combobox. Libraries are chosen with a plain select and not the combobox, since the list is short. A record and a history are lists of sentences, and not tables. A term's versions are a plain list too, since only their order decides which binds. The timeline is drawn by hand, since there's no part for charts.
 
 ## Putting it online
 
