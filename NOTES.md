@@ -4,8 +4,8 @@
 
 Each says what the app does today.
 
-1. **Should a history say that a director was already disabled when appointed?** It doesn't, since only disabling or enabling a sitting director adds a line. Their library can't give notice meanwhile.
-2. **May a number stop a term today if it's replaced for every pair?** It may not, as for any term that's in force, though no pair would notice.
+1. **Should a corrected name show on what the person entered earlier?** It doesn't, since nothing on a record or in a history is ever changed. So the first secretary's earlier entries still say "Secretary". A director's number links their two names, but nothing links a secretary's.
+2. **Is a close term "due" if its date is more than 90 days off?** For the order of the list it is, since its card gives that date too.
 
 ## Rules that must always hold
 
@@ -16,7 +16,7 @@ Which terms apply:
 - A replacement names one term, of which some library has entered a ratification. What a term replaces never changes.
 - Nothing is backdated, so the answer for a day that has passed never changes. That fixes which terms bind the two libraries, which are close, and all that a lookup shows with each of those: its wording, its dates, its number, its count, each library's position and the versions that it names. Only two things can differ later. A library can be renamed, and among the "other terms", one that no library has ever ratified can be retracted, or reworded if it has no number.
 - The version that binds two libraries this morning still binds them tonight, even if the time zone is changed. So a ratification or a number can't start today if that would move any pair from one version to another today.
-- Nothing is erased. Every ratification, notice and number stays on the record, with who entered it and when. A new time zone doesn't move an entry to another day.
+- Nothing is erased. Every ratification, notice and number stays on the record, with who entered it and when. A new time zone doesn't move an entry to another day, and a change of name doesn't alter what anyone was called on an earlier entry or line.
 - Once there are terms, a name never passes from one library to another. One that a library has held at any time since the first term was proposed is its own for good, and it may return to it.
 - A term's wording never changes once it has a number or a ratification. Once any library has ratified it, it can't be retracted.
 
@@ -30,11 +30,15 @@ Who may do what:
 | Set how many ratifications a term needs | no | no | no | yes |
 | Add and rename libraries, and set the time zone | no | no | no | yes |
 | Invite people, give them positions, and see their email addresses | no | no | no | yes |
+| Change their own name | no | yes | yes | yes |
 
 - A library has at most one director.
 - Nobody becomes or stops being a library's director, no director's account is disabled or enabled, and no library is renamed, without a line in its history, and no line is ever changed or erased.
 - The accounts that have directed a library are numbered from 1, in order of first appointment. One that's appointed there again keeps its number, and no other ever gets it.
 - Nobody changes their own account's position, and a secretary's account directs no library.
+- Once someone has accepted their invitation, only they can change their name.
+- A change of name leaves their position, their library, their director's number and the way they sign in as they were.
+- No change of name alters which terms bind any two libraries.
 
 ## Other rules that a user would notice
 
@@ -60,12 +64,14 @@ Replacements:
 
 - A ratification that's still to start, or was taken back, is enough for a term to be replaced. A replacement may change the title and the topic too, or nothing at all.
 - A term is *in force* when its own number is met, whether or not it binds anyone. Its status, its timeline and "Coming up" go by that, and where there's a later version they say that it may bind a pair instead. The list of terms marks one as "Replaced" if it's in force and binds no pair today.
+- Each card in "Coming up" names the term that its own replaces, if any.
 - A preview lists each pair that would have one version on a day when it would otherwise have another, or that would go straight from one version to another where it would otherwise be left with none. It gives the first such date for each pair and each two versions. A pair that only gains or loses the term isn't listed.
 - A preview names up to six pairs in a line, and has up to six lines, soonest first. It counts the rest.
 
 Lookups:
 
 - A term is close if it doesn't bind the two libraries on the date, but either is already due to within 90 days, or on some day in that time is at most two ratifications away and has one in effect from at least one of them. So a ratification that starts next week counts.
+- Close terms that have a date to take effect come first, soonest first. The rest follow by how few ratifications they need. Ties go by term number.
 - Days on which a later version binds the two are skipped, both in deciding whether a term is close and in counting what it needs. On such a day it's shown as replaced by that version, even if it never bound them.
 - A binding term that will stop names any version that binds the two on the next day, whether that's a later one or an earlier one.
 - A lookup for a past day answers as the record stood when that day ended, so it doesn't say that a term has since stopped or started. The term's own screen does.
@@ -81,10 +87,18 @@ Libraries and their directors:
 - A library's present name shows on all of its past entries and lookups.
 - A library's history lists, newest first, each rename, each director gained or lost, and each time that its director's account was disabled or enabled, with the secretary who did it and the date. Secretaries are named, and not numbered. A line keeps the names and the date that it had when it was made. It shows no email address.
 - A director is appointed as soon as they're invited. Inviting them again under another name leaves the same account the director, so it adds no line.
+- A disabled account can't be made any library's director until it's enabled. A sitting director who is disabled stays the director, and can be given another position, but not moved to direct another library.
 - A term's record gives each director's number with their name, as in "Bo, Brill's director no. 2".
 - In data from before there were histories, the director that a library had then is no. 1, its history starts empty, and the older entries show no number.
 - The grid fits twelve libraries in a window 1280 pixels wide. Whenever some columns don't fit, it says so.
 - A library's decisions stand when its director changes.
+
+People's names:
+
+- A name has up to 100 characters and isn't blank. Two people may have the same one.
+- Anyone who is signed in changes their own under "Your account", without their password. Saving the same name again changes nothing.
+- A new name shows at once at the top of the page, on the People screen and in the grid, and goes on whatever is entered from then on. It adds no line to a library's history.
+- Until someone accepts, the secretary corrects their name by inviting them again.
 
 The calendar:
 
