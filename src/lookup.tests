@@ -83,6 +83,31 @@ test "a term is close while the ratifications that it has are still to start" {
   })
 }
 
+test "close terms that are due come soonest first, and by number within a day" {
+  play(() => {
+    all = found_consortium()
+    (ashby, brill, april_9, april_14) = (all.ashby, all.brill, 40, 45)
+    _ = add_term(all, "One", 2, [(ashby, 1)])
+    _ = add_term(all, "Two", 2, [(ashby, 1), (brill, april_14)])
+    _ = add_term(all, "Three", 2, [(ashby, 1), (brill, april_9)])
+    _ = add_term(all, "Four", 2, [(ashby, 1), (brill, april_9)])
+    tab = ashby.director.open_tab("/")
+    expect close(tab) == ["Three", "Four", "Two", "One"]
+
+    // These two are close since they lack only one now, and their dates are over 90 days off.
+    _ = add_term(all, "In July", 2, [(ashby, 1), (brill, 130)])
+    _ = add_term(all, "In June", 2, [(ashby, 1), (brill, 100)])
+    _ = add_term(all, "Lacks two", 3, [(ashby, 1)])
+    _ = add_term(all, "Lacks one later", 3, [(ashby, 1), (brill, 20)])
+    _ = add_term(all, "Lacks one sooner", 3, [(ashby, 1), (brill, 10)])
+    tab.reload()
+    expect close(tab) == [
+      "Three", "Four", "Two", "In June", "In July", "One", "Lacks one later", "Lacks one sooner",
+      "Lacks two",
+    ]
+  })
+}
+
 test "what a term still needs leaves out the ratifications that it already has" {
   play(() => {
     all = found_consortium()

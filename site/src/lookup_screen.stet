@@ -4,7 +4,7 @@ import locale
 import time { Date }
 import ../../src/account
 import ../../src/libraries { Library }
-import ../../src/lookup { Answer }
+import ../../src/lookup { Answer, Finding }
 import ./finding_cards { BindingCard, CloseCard, OtherRow }
 import ./layout { Shell }
 
@@ -68,9 +68,7 @@ view LibraryPicker(label: Str, choices: List<Library>, chosen: Text, on.choose: 
 
 view Findings(answer: Answer) {
   live binding = answer.findings.filter(it => it.verdict is :binds(_))
-  live close = answer.findings
-    .filter(it => it.verdict.is_close())
-    .sorted_by(it => (it.verdict is :nearly, it.gap?.missing else 0))
+  live close = answer.findings.filter(it => it.verdict.is_close()).sorted_by(closeness)
   live others = answer.findings.filter(it => it.verdict is :remote)
 
   <div class="verdict">
@@ -117,6 +115,12 @@ view Findings(answer: Answer) {
       }
     </section>
   </div>
+}
+
+// Terms that are due lack no ratification, so they come first, and go by their dates. The findings
+// come in order of number, which settles ties.
+fn closeness(finding: Finding) -> (Int, Int) {
+  (finding.gap?.missing else 0, if finding.pair is :ahead(starts) { starts.day_number() } else { 0 })
 }
 
 fn headline(answer: Answer, count: Int) -> Text {
