@@ -12,7 +12,7 @@ import ./main { play }
 import ./overview
 import ./proposals
 import ./terms
-import ./upcoming { Change, Turn }
+import ./upcoming { Change, Cited, Turn }
 
 with scenarios
 
@@ -227,6 +227,7 @@ fn Model.coming_up(self) -> List<Turn> {
         date: day(n),
         number: term + 1,
         title: "Term {term + 1}",
+        replaces: @replaces[term].map(it => Cited { number: it + 1, title: "Term {it + 1}" }),
         changes,
         has_later_version: @versions(term).last() != term,
       })

@@ -15,11 +15,14 @@ pub type Change =
   | comes_into_force
   | lapses
 
+pub data Cited { number: Int, title: Text }
+
 // All that changes about one term on one day, with the causes before their effect.
 pub data Turn {
   date: Date,
   number: Int,
   title: Text,
+  replaces: Cited?,
   changes: List<Change>,
   has_later_version: Bool,
 }
@@ -38,12 +41,24 @@ export query list(_user: User, db: State, now: Now) -> List<Turn> {
     }
 
     has_later_version = db.has_later_version(number)
+    replaces = term.replaces.map(it => cited(db, it.number))
     for date, changes in by_date {
-      turns.push(Turn { date, number, title: term.wording.title, changes, has_later_version })
+      turns.push(Turn {
+        date,
+        number,
+        title: term.wording.title,
+        replaces,
+        changes,
+        has_later_version,
+      })
     }
   }
 
   turns.sorted_by(turn => turn.date)
+}
+
+fn cited(db: State, number: Int) -> Cited {
+  Cited { number, title: db.terms.get(number)?.wording.title else panic("a term is never removed") }
 }
 
 fn dated_changes(db: State, ledger: Ledger, today: Date) -> List<(Date, Change)> {

@@ -37,3 +37,29 @@ test "what's coming up is listed by date, without today's or what was taken back
     ]
   })
 }
+
+test "a replacement's card names the term that it replaces" with scenarios, test_tabs {
+  play(() => {
+    all = found_consortium()
+    all.set_number(all.ashby.propose("Three-week loans"), 2, day(1))
+    for member in [all.ashby, all.brill] { member.ratify(1, day(1)) }
+    all.ashby.ratify(all.ashby.propose_replacement(1, "Four-week loans"), day(10))
+    all.corfe.ratify(1, day(12))
+    all.brill.ratify(all.brill.propose_replacement(2, "Five-week loans"), day(14))
+
+    tab = all.secretary.open_tab("/coming-up")
+    expect tab.texts(css(".days h2, .turn > *")) == [
+      "March 10, 2027",
+      "Four-week loans",
+      "Replaces term 1 (Three-week loans)",
+      "The ratification by Ashby starts.",
+      "March 12, 2027",
+      "Three-week loans",
+      "The ratification by Corfe starts.",
+      "March 14, 2027",
+      "Five-week loans",
+      "Replaces term 2 (Four-week loans)",
+      "The ratification by Brill starts.",
+    ]
+  })
+}

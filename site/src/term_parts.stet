@@ -13,7 +13,9 @@ fn day_before(day: Date) -> Date { day.plus_days(-1) else day }
 pub fn last_day(ends: Date) -> Text { locale.date(day_before(ends)) }
 
 // Versions often have the same title, so one is always named with its number.
-pub fn cite(term: Term) -> Text { "term {term.number} ({term.wording.title})" }
+pub fn citation(number: Int, title: Str) -> Text { "term {number} ({title})" }
+
+pub fn cite(term: Term) -> Text { citation(term.number, term.wording.title) }
 
 pub table status_name(status: Status) -> Str {
   :in_force(_)  => "In force"

@@ -4,6 +4,7 @@
 .days .stack { --gap: 0.6rem }
 h2 { font: 600 1.125rem var(--font-heading) }
 .turn { display: grid; gap: 0.25rem; padding-block: 1rem }
+.replaces { overflow-wrap: anywhere }
 .turn p, h2 { margin: 0 }
 .success, .danger { font-weight: 600 }
 

@@ -3,6 +3,7 @@ import locale
 import ../../src/calendar
 import ../../src/upcoming { Change, Turn }
 import ./layout { Shell }
+import ./term_parts { citation }
 
 view UpcomingScreen() at "/coming-up" in Shell {
   live today = await Server.calendar.today()
@@ -36,6 +37,9 @@ view UpcomingScreen() at "/coming-up" in Shell {
 view TurnCard(turn: Turn) {
   <div class="card turn">
     <a class="term-link" href="/terms/{turn.number}">{turn.title}</a>
+    if turn.replaces is some(earlier) {
+      <small class="byline replaces">"Replaces {citation(earlier.number, earlier.title)}"</small>
+    }
     for i, change in turn.changes key i {
       <p class.success={change is :comes_into_force} class.danger={change is :lapses}>
         {sentence(change, turn.has_later_version)}
