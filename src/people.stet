@@ -95,8 +95,23 @@ fn appoint(
   check_is_someone_else(tx, id)
   members.set_role(edit tx, id, position.role.rank(), members.as_staff(secretary), database)
   post = post_for(position)
-  if post is some(wanted) { check_is_open(db, id, wanted) }
+  if post is some(wanted) {
+    if wanted.is_director and db.library_directed_by(id) != wanted.library_id {
+      check_is_enabled(tx, id)
+    }
+
+    check_is_open(db, id, wanted)
+  }
+
   db.set_person(id, name, post, Signature.of(tx))
+}
+
+fn check_is_enabled(tx: Tx, id: Str) {
+  if tx.members.get(id)?.disabled == true {
+    fail calls.invalid(
+      "Their account is disabled, so they can't be made a director. Enable it first."
+    )
+  }
 }
 
 fn check_is_open(db: State, id: Str, post: Post) {

@@ -9,6 +9,7 @@ import ./fixtures { basis, Member, two_versions, worded }
 import ./lookup
 import ./main { play }
 import ./proposals
+import ./terms
 
 with scenarios, test_tabs
 
@@ -275,6 +276,18 @@ test "nothing starts today that would move a pair today, even a pair of other li
       and e.message.contains(
         "move Ashby and Corfe from term 1 to term 2, and 2 more pairs between versions, in"
       )
+  })
+}
+
+test "a number can't stop a term today, even one that's replaced for every pair" {
+  play(() => {
+    (all, _) = two_versions()
+    for member in [all.ashby, all.brill, all.corfe] { member.ratify(2, day(2)) }
+    wait(24h)
+    expect all.secretary.send(Server.terms.list())[0].pairs == 0
+    expect all.set_number(1, 4, day(2)) fails e
+      and e.message == "That would stop a term that's in force today. Choose tomorrow or later."
+    all.set_number(1, 4, day(3))
   })
 }
 

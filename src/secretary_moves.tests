@@ -58,6 +58,7 @@ fn Place.number(self, account: Int) -> Int { (@directors.find(account) else neve
 fn Model.direct(edit self, who: Int, which: Int?) -> Bool {
   account = @accounts[who] else return false
   if which is some(at) and @places[at].director is some(holder) { return holder == account }
+  if which is not none and who < 3 and @is_disabled[who] { return false }
   for at in 0..@places.size {
     edit place = @places[at]
     if place.director == account {
