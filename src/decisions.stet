@@ -6,7 +6,7 @@ import ../share/acts { Act }
 import ../share/ledger
 import ../share/wording { Note }
 import ./access
-import ./state { daily_decisions, Decision, Signature, State }
+import ./state { daily_decisions, Decision, State }
 import ./terms { Basis }
 
 export mutation ratify(edit db: State, edit tx: Tx, seen: Seen<Basis>, starts: Date, note: Note) {
@@ -23,7 +23,7 @@ export mutation take_back(edit db: State, edit tx: Tx, seen: Seen<Basis>) {
   number = terms.check_basis(db, tx.user_id, seen)
   (act, starts) = acts.choices(db.ledger(number), library_id, db.date_at(tx.now)).taking_back
     else fail calls.invalid("That has already taken effect, so it can't be taken back.")
-  record(edit db, number, Decision { library_id, act, starts, note: "", signed: Signature.of(tx) })
+  record(edit db, number, Decision { library_id, act, starts, note: "", signed: db.signature(tx) })
 }
 
 fn decide(edit db: State, tx: Tx, seen: Seen<Basis>, act: Act, starts: Date, note: Note) {
@@ -37,7 +37,7 @@ fn decide(edit db: State, tx: Tx, seen: Seen<Basis>, act: Act, starts: Date, not
     fail calls.invalid("{why_too_early(act, starts, today)} {advice}", field: "starts")
   }
 
-  record(edit db, number, Decision { library_id, act, starts, note, signed: Signature.of(tx) })
+  record(edit db, number, Decision { library_id, act, starts, note, signed: db.signature(tx) })
 }
 
 fn record(edit db: State, number: Int, take decision: Decision) {

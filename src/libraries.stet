@@ -4,7 +4,7 @@ import time { Date }
 import unicode
 import server/backend { Staff, Tx, User }
 import ./account
-import ./state { HistoryLine, Signature, State }
+import ./state { HistoryLine, State }
 
 pub type Name = state.Name
 
@@ -76,7 +76,7 @@ export mutation rename(
 ) -> Name {
   new_name = name.over(find(db, id).name)
   check_is_free(db, id, new_name)
-  db.rename_library(id, new_name, Signature.of(tx))
+  db.rename_library(id, new_name, db.signature(tx))
   new_name
 }
 

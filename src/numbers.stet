@@ -3,7 +3,7 @@ import calls { Seen }
 import time { Date }
 import server/backend { Staff, Tx }
 import ../share/ledger { Required }
-import ./state { Requirement, Signature, State }
+import ./state { Requirement, State }
 import ./terms { Basis }
 
 export mutation set(
@@ -26,7 +26,7 @@ export mutation set(
   original = db.original_of(number)
   (before, ledger) = (db.versions(original), db.ledger(number))
   place = (number, state.next_place(db.requirements, number))
-  db.requirements.insert(place, Requirement { required, starts, signed: Signature.of(tx) })
+  db.requirements.insert(place, Requirement { required, starts, signed: db.signature(tx) })
 
   // Stopping a term can move pairs back to an earlier version, and then that's the reason given.
   terms.check_no_pair_moves(db, before, db.versions(original), today)

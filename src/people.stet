@@ -11,7 +11,7 @@ import ./access
 import ./account_mail
 import ./libraries
 import ./roles { Position, secretary_rank }
-import ./state { database, Name, Post, Signature, State }
+import ./state { database, Name, Post, State }
 
 // If the role went to whoever joined first, a stranger could take over a new server. If no
 // secretary can sign in, a new ADMIN_EMAIL adds another, who can then disable the old ones.
@@ -103,7 +103,7 @@ fn appoint(
     check_is_open(db, id, wanted)
   }
 
-  db.set_person(id, name, post, Signature.of(tx))
+  db.set_person(id, name, post, db.signature(tx))
 }
 
 fn check_is_enabled(tx: Tx, id: Str) {
@@ -137,7 +137,7 @@ fn check_is_someone_else(tx: Tx, id: Str) {
 export mutation cancel_invitation(secretary: Staff, edit db: State, edit tx: Tx, id: Text) {
   check_is_someone_else(tx, id)
   members.withdraw_invitation(edit tx, id, members.as_staff(secretary), database)
-  db.set_person(id, none, none, Signature.of(tx))
+  db.set_person(id, none, none, db.signature(tx))
 }
 
 // For someone who has left. They're signed out and can't sign in, and what they recorded stays.
@@ -155,5 +155,5 @@ export mutation set_disabled(
     members.enable(edit tx, id, members.as_staff(secretary), database)
   }
 
-  if was_disabled != is_disabled { db.record_access(id, is_disabled, Signature.of(tx)) }
+  if was_disabled != is_disabled { db.record_access(id, is_disabled, db.signature(tx)) }
 }

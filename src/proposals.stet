@@ -4,7 +4,7 @@ import calls { Edit, Seen }
 import server/backend { Tx }
 import ../share/wording { Wording }
 import ./access
-import ./state { daily_proposals, Replaced, Signature, State }
+import ./state { daily_proposals, Replaced, State }
 import ./terms { Term }
 
 // Returns the term's number, by which a board can cite it in its minutes.
@@ -28,7 +28,7 @@ export mutation propose_replacement(
 }
 
 fn add(edit db: State, tx: Tx, library_id: Str, wording: Wording, replaces: Replaced?) -> Int {
-  if not db.has_room_to_propose(Signature.of(tx)) {
+  if not db.has_room_to_propose(db.signature(tx)) {
     fail calls.invalid(
       "You can propose up to {daily_proposals} terms in 24 hours. Try again later."
     )
@@ -39,7 +39,7 @@ fn add(edit db: State, tx: Tx, library_id: Str, wording: Wording, replaces: Repl
   db.terms.insert(number, state.Term {
     wording,
     library_id,
-    proposed: Signature.of(tx),
+    proposed: db.signature(tx),
     director_number,
     replaces,
   })

@@ -23,6 +23,7 @@ pub State is saved_state.Stored {
     } = after
 
     is_secretary = tx.role >= secretary_rank
+    signature = before.signature(tx)
     own_library = before.library_directed_by(tx.user_id)
     (today, tonight) = (before.date_at(tx.now), before.day_ends(tx.now))
 
@@ -97,7 +98,7 @@ pub State is saved_state.Stored {
           and key == before.next_line(key.0)
           and is_secretary
           and new_row is some(line)
-          and line.signed == Signature.of(tx)
+          and line.signed == signature
           and line.date == today
       }),
     )
@@ -140,7 +141,7 @@ pub State is saved_state.Stored {
     kept_proposals = tx.keeps_rule(
       "a proposal keeps the name and time of its making, and a retraction is final",
       terms.all_changes(before.terms, (_, old_row, new_row) => match old_row {
-        none => new_row?.proposed == Signature.of(tx)
+        none => new_row?.proposed == signature
         some(term) => new_row?.proposed == term.proposed and not term.is_retracted
       }),
     )
@@ -191,7 +192,7 @@ pub State is saved_state.Stored {
       requirements.all_new_values(
         before.requirements,
         row => row.signed,
-        signed => is_secretary and signed == Signature.of(tx),
+        signed => is_secretary and signed == signature,
       ),
     )
     proved require kept_numbers
@@ -207,7 +208,7 @@ pub State is saved_state.Stored {
     kept_directors = tx.keeps_rule(
       "only a library's director decides for it, in their own name",
       decisions.all_changes(before.decisions, (_, _, new_row) => {
-        new_row is some(row) and own_library == row.library_id and row.signed == Signature.of(tx)
+        new_row is some(row) and own_library == row.library_id and row.signed == signature
       }),
     )
     proved require kept_directors
@@ -260,17 +261,17 @@ pub State is saved_state.Stored {
       "nobody proposes or decides once they've reached the day's limit",
       terms.all_changes(
         before.terms,
-        (_, old_row, _) => old_row is not none or before.has_room_to_propose(Signature.of(tx)),
+        (_, old_row, _) => old_row is not none or before.has_room_to_propose(signature),
       )
         and decisions.all_changes(before.decisions, ((number, _), _, new_row) => {
-          new_row is some(row) and before.has_room_to_decide(number, row.act, Signature.of(tx))
+          new_row is some(row) and before.has_room_to_decide(number, row.act, signature)
         }),
     )
     proved require kept_pace
 
     // promises.stet goes on from this to what staff are told.
     if not tx.skips_proof {
-      proved require is_lawful(before, after, Signature.of(tx), today, tonight)
+      proved require is_lawful(before, after, signature, today, tonight)
       proved require if before.numbers_tell_apart() { after.numbers_tell_apart() }
       proved require if before.decides_only_on_terms() { after.decides_only_on_terms() }
     }

@@ -31,7 +31,7 @@ fn sample_state() -> State {
   sample
 }
 
-fn signed(user_id: Str) -> Signature { Signature { user_id, at: now() } }
+fn signed(user_id: Str) -> Signature { Signature { user_id, at: now(), name: Name.of(user_id) } }
 
 fn requirement(required: Required, starts: Int, by: Str = "secretary") -> Requirement {
   Requirement { required, starts: day(starts), signed: signed(by) }
@@ -129,7 +129,12 @@ test "once there are terms, a name never passes from one library to another" {
 
   // The name that's given up has to be remembered.
   has_terms = each(false, true)
-  before = if has_terms { sample_state() } else { State { libraries: sample_state().libraries } }
+  before = if has_terms {
+    sample_state()
+  } else {
+    State { names: sample_state().names, libraries: sample_state().libraries }
+  }
+
   expect is_allowed_from(before, "secretary", db => {
     rename_ashby(edit db)
     db.former_names.remove("ashby")
@@ -216,10 +221,25 @@ test "a director proposes and amends only their own library's terms, and none is
 
 test "a proposal keeps the name and time of its making, and a retraction is final" {
   (number, term) = (each(1, 9), term_by("ashby", "New"))
-  forged = each(signed("bo"), Signature { user_id: "ann", at: now() - 24h })
+  forged = each(signed("bo"), Signature { ..signed("ann"), at: now() - 24h })
   expect is_allowed("ann", db => db.terms.put(number, term))
   expect not is_allowed("ann", db => db.terms.put(number, Term { ..term, proposed: forged }))
   expect not is_allowed("ann", db => db.terms.put(3, term_by("ashby", "Free vans")))
+}
+
+test "each new row has the name that its signer has then" {
+  name = each(none, Name.of("ann"), Name.of("secretary"))
+  (ann, secretary) =
+    (Signature { ..signed("ann"), name }, Signature { ..signed("secretary"), name })
+  term = Term { ..term_by("ashby", "New"), proposed: ann }
+  ratification = Decision { ..decision(:ratify, 1), signed: ann }
+  number = Requirement { ..requirement(2, 5), signed: secretary }
+  disabling = HistoryLine { ..line("Ashby", :disabled(director("ann", 1))), signed: secretary }
+  expect is_allowed("ann", db => db.terms.put(9, term)) == (name == "ann")
+  expect is_allowed("ann", db => db.decisions.put((1, 0), ratification)) == (name == "ann")
+  expect is_allowed("secretary", db => db.requirements.put((4, 1), number)) == (name == "secretary")
+  expect is_allowed("secretary", db => db.history.put(("ashby", 0), disabling))
+    == (name == "secretary")
 }
 
 test "a new term has a higher number than any before it" {
@@ -358,7 +378,7 @@ test "a term's wording never changes once it has a number" {
 
 test "nobody proposes once they've reached the day's limit" {
   (earlier, age) = (each(99, 100), each(23h, 24h))
-  var busy = State { posts: sample_state().posts }
+  var busy = State { names: sample_state().names, posts: sample_state().posts }
   for number in 1..=earlier {
     proposed = Signature { user_id: "ann", at: now() - age }
     busy.terms.insert(number, Term { ..term_by("ashby", "Old"), proposed })

@@ -45,11 +45,17 @@ pub PostIndexes is store.Indexes<Text, Post> {
   }
 }
 
-// Who entered something, and when.
-pub data Signature { user_id: Text, at: Moment }
+// Who entered something, when, and what they were called then. A row from before people could
+// change their names has no `name`.
+pub data Signature { user_id: Text, at: Moment, name: Name? = none }
 
-pub fn Signature.of(tx: saved_state.Tx) -> Signature {
-  Signature { user_id: tx.user_id, at: tx.now }
+pub fn State.signature(self, tx: saved_state.Tx) -> Signature {
+  // The rules and the mutations both call this, so only this claim would notice a mistake in it.
+  claim result.user_id == tx.user_id
+    and result.at == tx.now
+    and result.name == @names.get(tx.user_id)
+
+  Signature { user_id: tx.user_id, at: tx.now, name: @names.get(tx.user_id) }
 }
 
 // `library_id` is the library that proposed it. `director_number` is the signer's number among its

@@ -120,7 +120,10 @@ view Findings(answer: Answer) {
 // Terms that are due lack no ratification, so they come first, and go by their dates. The findings
 // come in order of number, which settles ties.
 fn closeness(finding: Finding) -> (Int, Int) {
-  (finding.gap?.missing else 0, if finding.pair is :ahead(starts) { starts.day_number() } else { 0 })
+  (
+    finding.gap?.missing else 0,
+    if finding.pair is :ahead(starts) { starts.day_number() } else { 0 },
+  )
 }
 
 fn headline(answer: Answer, count: Int) -> Text {
