@@ -1,4 +1,5 @@
 // Scenes get their users from `signed_in`, and from people.tests.
+import calls { Edit }
 import test_tabs { BrowserTab, open_tab }
 import server/scenarios { Checkpoint, TestClient, anonymous, as_user, becomes_true, last_as_reply }
 import ./main { play }
@@ -16,6 +17,10 @@ pub fn mailed_code(name: Str, since: Checkpoint) -> Text {
 pub fn signed_in(name: Str) -> TestClient {
   signing_in = Server.account.sign_in("{name}@example.com", "a-password")
   as_user(name).with_login(anonymous().post_call(signing_in))
+}
+
+pub fn change_name(person: TestClient, name: Name) {
+  _ = person.send(Server.account.set_name(Edit.of(person.send(Server.account.me()).name, name)))
 }
 
 pub fn sign_in_by_form(tab: BrowserTab, name: Str, password: Str) {

@@ -3,7 +3,6 @@ import calls { Edit }
 import time { Date }
 import unicode
 import server/backend { Staff, Tx, User }
-import ./account
 import ./state { HistoryLine, State }
 
 pub type Name = state.Name
@@ -55,7 +54,7 @@ fn shown(db: State, line: HistoryLine) -> Line {
       :disabled(director) => :disabled(director.name, director.number)
       :enabled(director) => :enabled(director.name, director.number)
     },
-    secretary: account.name_of(db, line.signed.user_id),
+    secretary: db.signer_name(line.signed),
     date: line.date,
   }
 }

@@ -2,7 +2,6 @@
 import time { Date }
 import server/backend { User }
 import ../share/acts { Act }
-import ./account
 import ./libraries
 import ./state { Signature, State }
 import ./terms
@@ -64,7 +63,7 @@ fn entry(
   Entry {
     event,
     note,
-    entered_by: account.name_of(db, signed.user_id),
+    entered_by: db.signer_name(signed),
     director_number,
     entered_at: signed.at,
     entered_on: db.date_at(signed.at),

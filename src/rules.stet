@@ -20,6 +20,7 @@ pub State is saved_state.Stored {
       decisions,
       history,
       former_names,
+      original_names,
     } = after
 
     is_secretary = tx.role >= secretary_rank
@@ -55,6 +56,17 @@ pub State is saved_state.Stored {
 
     only_own_name = names.all_changes(before.names, (member_id, _, _) => member_id == tx.user_id)
     tx.guard_rule("only the secretary sets someone else's name", only_own_name or is_secretary)
+
+    kept_original_names = tx.keeps_rule(
+      "the name that someone had before they first changed it is remembered for good",
+      original_names.all_changes(before.original_names, (id, old_name, new_name) => {
+        old_name is none and new_name == before.names.get(id)
+      })
+        and names.all_changes(before.names, (id, old_name, new_name) => {
+          id != tx.user_id or old_name is none or old_name == new_name or original_names.has(id)
+        }),
+    )
+    proved require kept_original_names
 
     kept_posts = tx.keeps_rule(
       "only the secretary gives out positions, and never to themselves",

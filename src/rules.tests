@@ -94,8 +94,19 @@ fn is_allowed_from(before: State, user_id: Str, make_edit: fn(edit State)) -> Bo
 }
 
 test "only the secretary sets someone else's name" {
-  expect is_allowed(each("ann", "secretary"), db => db.names.put("ann", "Ann"))
-  expect not is_allowed("bo", db => db.names.put("ann", "Ann"))
+  expect is_allowed(each("ann", "secretary"), db => db.set_own_name("ann", "Ann"))
+  expect not is_allowed("bo", db => db.set_own_name("ann", "Ann"))
+}
+
+test "the name that someone had before they first changed it is remembered for good" {
+  expect not is_allowed("ann", db => db.names.put("ann", "Ann"))
+  expect not is_allowed("ann", db => db.original_names.put("ann", "Ann"))
+
+  var sample = sample_state()
+  sample.set_own_name("ann", "Ann")
+  expect is_allowed_from(sample, "ann", db => db.names.put("ann", "Anne"))
+  expect not is_allowed_from(sample, "ann", db => db.original_names.put("ann", "Ann"))
+  expect not is_allowed_from(sample, "ann", db => db.original_names.remove("ann"))
 }
 
 test "only the secretary adds or renames a library, and none is removed" {

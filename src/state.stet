@@ -2,6 +2,7 @@
 // the reply is sent. rules.stet has the rules that every change has to follow.
 part days
 part library_history
+part own_names
 part pace
 part promises
 part replacements
@@ -101,6 +102,9 @@ pub type State {
 
   // The id of the library that gave up each name since there were terms, by the name's `name_key`.
   pub former_names: store.Table<Text, Text> = store.Table(),
+
+  // What each person was called before they first changed their own name, by user id.
+  pub original_names: store.Table<Text, Name> = store.Table(),
 }
 
 pub State is store.Tables

@@ -1,0 +1,142 @@
+// People change their own names.
+import calls { Edit }
+import tasks
+import test_tabs { BrowserTab, css, open_tab }
+import server/scenarios { anonymous, becomes_true, checkpoint, kill, start, TestClient }
+import ../share/ledger { day }
+import ./account { change_name, mailed_code, sign_in_by_form, signed_in }
+import ./fixtures { add_member, found_consortium, Member }
+import ./main { play }
+import ./people { id_of, invited, reassign }
+import ./reset
+import ./roles { Position }
+
+with scenarios, test_tabs
+
+fn save_name(tab: BrowserTab, name: Str) {
+  tab.type("Your name", name)
+  tab.click("Change name")
+}
+
+fn shows_at_top(tab: BrowserTab, name: Str) -> Bool { tab.texts(css(".me .wide-only")) == [name] }
+
+fn name_of(person: TestClient) -> Text { person.send(Server.account.me()).name }
+
+test "a new name shows in tabs that are open, lasts, and goes on what's entered next" {
+  play(() => {
+    all = found_consortium()
+    (tab, other_tab) = (all.brill.director.open_tab("/account"), all.brill.director.open_tab("/"))
+    (list, grid) = (all.secretary.open_tab("/people"), all.ashby.director.open_tab("/libraries"))
+    expect tab.value("Your name") == "Bo"
+    save_name(tab, "Bo Lindqvist")
+    expect tab.is_visible("Your name is saved.")
+
+    for is_restarted in [false, true] {
+      if is_restarted {
+        kill()
+        start([])
+        tab.reload()
+        other_tab.reload()
+        list.reload()
+        grid.reload()
+      }
+
+      expect shows_at_top(tab, "Bo Lindqvist")
+      expect becomes_true(2s, () => shows_at_top(other_tab, "Bo Lindqvist"))
+      expect becomes_true(2s, () => list.is_visible("Bo Lindqvist"))
+      expect becomes_true(2s, () => grid.is_visible("Director: Bo Lindqvist"))
+      expect grid.texts(css(".library-name > div > *"))[2..4] == ["Brill", "Director: Bo Lindqvist"]
+    }
+
+    term = all.ashby.propose("Long loans")
+    Member { id: all.brill.id, director: signed_in("Bo") }.ratify(term, day(1))
+    tab.visit("/terms/{term}")
+    expect tab.texts(css("#record small"))[0]
+      == "Entered by Bo Lindqvist, Brill's director no. 1, on Mar 1, 2027"
+  })
+}
+
+test "the first secretary gives herself a name, and a restart doesn't take it back" {
+  play(() => {
+    tab = open_tab("/account")
+    sign_in_by_form(tab, "secretary", "a-password")
+    expect tab.value("Your name") == "Secretary"
+    save_name(tab, "Maud Okafor")
+    tab.visit("/libraries/{add_member(signed_in("secretary"), "Ashby", "Ann").id}")
+    expect tab.texts(css("#history p, #history small"))
+      == ["Ann, Ashby's director no. 1, was appointed.", "Entered by Maud Okafor on Mar 1, 2027"]
+
+    kill()
+    start([])
+    expect name_of(signed_in("secretary")) == "Maud Okafor"
+  })
+}
+
+test "a name has up to 100 characters and isn't blank, and a director's gives none of their rights" {
+  play(() => {
+    all = found_consortium()
+    term = all.ashby.propose("Long loans")
+    (di, _) = invited("Di", :staff, all.ashby.id)
+    tab = di.open_tab("/account")
+    for refused in [Text(""), "   ", "a".repeat(101)] {
+      save_name(tab, refused)
+      expect tab.attribute("Your name", "aria-invalid") == "true"
+      expect tab.is_visible("Enter a name of up to 100 characters.")
+      expect name_of(di) == "Di" and shows_at_top(tab, "Di")
+    }
+
+    for accepted in ["é".repeat(100), "é".repeat(100), "Ann"] {
+      save_name(tab, accepted)
+      expect name_of(di) == accepted and tab.count(css("[aria-invalid=true]")) == 0
+    }
+
+    clerk = Member { id: all.ashby.id, director: di }
+    expect clerk.propose("No fines") fails e and e.kind is :forbidden
+    expect clerk.ratify(term, day(1)) fails e and e.kind is :forbidden
+    expect di.send(Server.account.me()).position
+      == Position { role: :staff, library_id: all.ashby.id }
+  })
+}
+
+test "a visitor changes no name, and the secretary only that of someone who hasn't accepted" {
+  play(() => {
+    all = found_consortium()
+    expect anonymous().send(Server.account.set_name(Edit.of("Ann", "Anne"))) fails e
+      and e.kind is :signed_out
+    director = Position { role: :director, library_id: all.ashby.id }
+    expect all.secretary.send(Server.people.invite("Anne", "ann@example.com", director)) fails e
+      and e.message == "That name or email address already has an account."
+    expect name_of(all.ashby.director) == "Ann"
+
+    all.secretary.send(Server.people.invite("Dee", "di@example.com", Position { role: :staff }))
+    expect name_of(invited("Di").0) == "Di"
+  })
+}
+
+test "what was entered earlier keeps the name that it was entered under" {
+  play(() => {
+    all = found_consortium()
+    term = all.brill.propose("Long loans")
+    all.set_number(term, 2, day(1))
+    change_name(all.brill.director, "Bo Lindqvist")
+    change_name(all.secretary, "Maud")
+    all.brill.ratify(term, day(1))
+    change_name(all.brill.director, "Ann")
+    reassign("Bo", :staff, all.brill.id)
+    change_name(all.secretary, "Maud Okafor")
+
+    tab = all.corfe.director.open_tab("/terms/{term}")
+    expect tab.texts(css("#record small")) == [
+      "Entered by Bo Lindqvist, Brill's director no. 1, on Mar 1, 2027",
+      "Entered by Secretary on Mar 1, 2027",
+      "Entered by Bo, Brill's director no. 1, on Mar 1, 2027",
+    ]
+    tab.visit("/libraries/{all.brill.id}")
+    expect tab.texts(css("#history p, #history small")) == [
+      "Ann, Brill's director no. 1, was removed.",
+      "Entered by Maud on Mar 1, 2027",
+      "Bo, Brill's director no. 1, was appointed.",
+      "Entered by Secretary on Mar 1, 2027",
+    ]
+  })
+}
