@@ -9,6 +9,8 @@
 
 .brand { font-family: var(--font-heading) }
 .me { display: flex; align-items: center; gap: 0.5rem; color: inherit; text-decoration: none }
+.me .wide-only { max-width: 12rem; overflow: hidden; white-space: nowrap; text-overflow: ellipsis }
+td.person-name { min-width: 10rem; overflow-wrap: anywhere }
 h1 { overflow-wrap: anywhere }
 .short-form { max-width: 32rem }
 
@@ -79,8 +81,8 @@ textarea.wording { min-height: 8rem }
 .standing.leaving svg { color: var(--warning) }
 .standing.coming svg { color: var(--primary-text) }
 
-/* A library's history */
-#history { overflow-wrap: anywhere }
+/* A library's history, and a term's record */
+#history, #record { overflow-wrap: anywhere }
 
 /* The grid of pairs */
 .pairs { max-height: 75dvh }
@@ -92,6 +94,7 @@ textarea.wording { min-height: 8rem }
 .pairs td.pair-cell { padding: 0.25rem }
 .library-name { display: flex; align-items: center; gap: 0.25rem; white-space: normal }
 .library-name > div { flex: 1 }
+.library-name .byline { overflow-wrap: anywhere }
 .pair {
   display: grid;
   place-items: center;

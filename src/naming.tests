@@ -10,6 +10,7 @@ import ./main { play }
 import ./people { id_of, invited, reassign }
 import ./reset
 import ./roles { Position }
+import ./state { Name }
 
 with scenarios, test_tabs
 
@@ -138,5 +139,21 @@ test "what was entered earlier keeps the name that it was entered under" {
       "Bo, Brill's director no. 1, was appointed.",
       "Entered by Secretary on Mar 1, 2027",
     ]
+  })
+}
+
+test "the longest name doesn't push a control out of sight" {
+  play(() => {
+    all = found_consortium()
+    longest = Name.of("W".repeat(100)) else never
+    for person in [all.secretary, all.brill.director] { change_name(person, longest) }
+    tab = all.secretary.open_tab("/people")
+    tab.resize(1280, 800)
+    for control in ["Sign out", "Change bo@example.com"] {
+      expect tab.bounding_box(control).x < 1280 - 32
+    }
+
+    tab.visit("/libraries")
+    expect tab.bounding_box("History of Brill").x == tab.bounding_box("History of Ashby").x
   })
 }

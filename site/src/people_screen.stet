@@ -34,7 +34,7 @@ view PeopleScreen() at "/people" in Shell {
   live all_libraries = await Server.libraries.list()
   live rows = @everyone.map(person => row_for(person, @all_libraries))
   live columns = [
-    data_table.column("name", "Name"),
+    data_table.column("name", "Name", cell_class: "wrap person-name"),
     data_table.column("email", "Email"),
     data_table.column("role", "Position", filter: true),
     data_table.column("library", "Library", filter: true),
