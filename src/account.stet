@@ -11,6 +11,8 @@ pub fn name_of(db: State, user_id: Str) -> Name {
   db.names.get(user_id) else panic("an account is given its name as it's made")
 }
 
+pub fn has_accepted(tx: Tx, user_id: Str) -> Bool { tx.members.get(user_id)?.invited == false }
+
 export query me(user: User, db: State) -> Me {
   Me { name: name_of(db, user.id), position: access.position_of(db, user.id, user.role) }
 }

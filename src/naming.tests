@@ -157,3 +157,35 @@ test "the longest name doesn't push a control out of sight" {
     expect tab.bounding_box("History of Brill").x == tab.bounding_box("History of Ashby").x
   })
 }
+
+test "a name that's changed just as the secretary changes the person's position isn't put back" {
+  play(() => {
+    all = found_consortium()
+    (bo, brill) = (all.brill.director, all.brill.id)
+    demotion = Edit.of(Position { role: :director, library_id: brill }, Position { role: :staff })
+    requests = [
+      bo.new_call(Server.account.set_name(Edit.of("Bo", "Bo Lindqvist"))),
+      all.secretary.new_call(
+        Server.people.set_position(id_of(all.secretary, "bo@example.com"), demotion)
+      ),
+    ]
+    _ = simulate(only: [], () => tasks.map_index(requests.size, i => requests[i].send()))
+    me = bo.send(Server.account.me())
+    expect me.name == "Bo Lindqvist" and me.position == Position { role: :staff }
+  })
+}
+
+test "when someone accepts just as they're invited under another name, only one of those counts" {
+  play(() => {
+    (secretary, since, staff) = (signed_in("secretary"), checkpoint(), Position { role: :staff })
+    secretary.send(Server.people.invite("Dee", "di@example.com", staff))
+    requests = [
+      anonymous().new_call(Server.reset.set_password(mailed_code("Di", since), "a-password")),
+      secretary.new_call(Server.people.invite("Di", "di@example.com", staff)),
+    ]
+    _ = simulate(only: [], () => tasks.map_index(requests.size, i => requests[i].send()))
+    person = secretary.send(Server.people.list()).first_where(it => not it.is_me) else never
+    expect (person.status is :active and person.name == "Dee")
+      or (person.status is :invited and person.name == "Di")
+  })
+}

@@ -54,8 +54,23 @@ pub State is saved_state.Stored {
     )
     proved require kept_today
 
-    only_own_name = names.all_changes(before.names, (member_id, _, _) => member_id == tx.user_id)
-    tx.guard_rule("only the secretary sets someone else's name", only_own_name or is_secretary)
+    tx.guard_rule(
+      "only the secretary sets someone else's name, and only until they've accepted",
+      names.all_changes(before.names, (id, old_name, new_name) => {
+        id == tx.user_id
+          or old_name == new_name
+          or (is_secretary and not account.has_accepted(tx, id))
+      }),
+    )
+
+    kept_answers = tx.keeps_rule(
+      "a change of name leaves the terms and their record alone",
+      names.all_changes(before.names, (_, _, _) => false)
+        or (terms.all_changes(before.terms, (_, _, _) => false)
+          and requirements.all_changes(before.requirements, (_, _, _) => false)
+          and decisions.all_changes(before.decisions, (_, _, _) => false)),
+    )
+    proved require kept_answers
 
     kept_original_names = tx.keeps_rule(
       "the name that someone had before they first changed it is remembered for good",

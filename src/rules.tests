@@ -1,5 +1,6 @@
 // These tests break each rule in `State.rules` on purpose. The mutations never do, so nothing else
 // would notice if a rule were weakened or removed.
+import system
 import ../share/ledger { day }
 
 fn now() -> Moment { day(1).start_of_day() + 9h }
@@ -93,9 +94,46 @@ fn is_allowed_from(before: State, user_id: Str, make_edit: fn(edit State)) -> Bo
   tx.broken_rule is none
 }
 
-test "only the secretary sets someone else's name" {
-  expect is_allowed(each("ann", "secretary"), db => db.set_own_name("ann", "Ann"))
-  expect not is_allowed("bo", db => db.set_own_name("ann", "Ann"))
+// Hashing takes its settings from a store.
+fn some_password() -> members.PasswordHash {
+  with Fs, Disk, FileInfo, FileControl = system.FakeDisk.new() {
+    with saved_state.Store = database.open(store_options) {
+      members.hash_password("a-password", database)
+    }
+  }
+}
+
+test "only the secretary sets someone else's name, and only until they've accepted" {
+  expect is_allowed("ann", db => db.set_own_name("ann", "Ann"))
+
+  (by, has_accepted) = (each("bo", "secretary"), each(false, true))
+  var tx = saved_state.fake_tx(by, now(), if by == "secretary" { secretary_rank } else { 0 })
+  password = if has_accepted { some_password() } else { members.no_password() }
+  id = members.add_account(edit tx, "di@example.com", password, database).id
+  var before = sample_state()
+  before.names.insert(id, "Dee")
+  var after = copy before
+  if each(false, true) { after.names.remove(id) } else { after.names.put(id, "Di") }
+  saved_state.run_rules(before, after, edit tx)
+  expect (tx.broken_rule is none) == (by == "secretary" and not has_accepted)
+}
+
+test "a change of name leaves the terms and their record alone" {
+  is_renamed = each(false, true)
+  expect is_allowed("ann", db => {
+    if is_renamed { db.set_own_name("ann", "Ann") }
+    db.decisions.put((1, 0), decision(:ratify, 1))
+  }) != is_renamed
+
+  expect is_allowed("ann", db => {
+    if is_renamed { db.set_own_name("ann", "Ann") }
+    db.terms.put(9, term_by("ashby", "New"))
+  }) != is_renamed
+
+  expect is_allowed("secretary", db => {
+    if is_renamed { db.names.put("di", "Di") }
+    db.requirements.put((4, 1), requirement(2, 5))
+  }) != is_renamed
 }
 
 test "the name that someone had before they first changed it is remembered for good" {

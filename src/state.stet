@@ -19,6 +19,7 @@ import ../share/acts { Act }
 import ../share/ledger { agree_on, count_follows_ratifiers, honors, Ledger, may_decide, Required }
 import ../share/versions { Version }
 import ../share/wording { Note, Wording }
+import ./account
 import ./roles { secretary_rank }
 
 // A form shows the message that follows each `where`.
