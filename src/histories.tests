@@ -5,6 +5,7 @@ import time
 import server/scenarios { wait }
 import ../share/ledger { day }
 import ../share/wording { Wording }
+import ./account { change_name }
 import ./calendar
 import ./fixtures { basis, Consortium, found_consortium, Member }
 import ./lookup { Finding }
@@ -18,7 +19,7 @@ with scenarios
 
 const names: [Str] = ["Ashby", "Brill", "Corfe"]
 const pairs: [(Int, Int)] = [(0, 1), (1, 2), (2, 0)]
-const last_day = 24
+const last_day = 27
 
 type Who = Int where 0 <= it < 3
 type Which = Int where 0 <= it < 5
@@ -41,6 +42,7 @@ type Move =
   | reword(Original)
   | replace(Which)
   | move_to(Place)
+  | change_name(Who)
   | next_day
 
 // ## The model
@@ -167,6 +169,7 @@ fn Model.apply_to_one_term(edit self, move: Move) -> Bool {
 
       @place = place
     }
+    :change_name(_) => {}
     :next_day => @today += 1
   }
 
@@ -272,6 +275,7 @@ fn send(all: Consortium, before: Model, move: Move) {
     :move_to(place) => _ = all.secretary.send(
       Server.calendar.set_time_zone(Edit.of(before.place.zone_name, place.zone_name))
     )
+    :change_name(who) => change_name(all.member(who).director, "Pat")
 
     // The half hour keeps the clock away from any zone's midnight.
     :next_day => wait(all.secretary.send(Server.calendar.today()).time_left + 30m)
@@ -348,7 +352,7 @@ const opening: [Move] = [
 ]
 
 test "the server accepts just what the model does, and its screens agree with it" (
-  moves: [Move; 20],
+  moves: [Move; 23],
 ) {
   set_time_limit(5m)
   play(() => {

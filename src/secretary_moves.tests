@@ -1,8 +1,8 @@
-// Plays generated appointments and renames against the real server, and against a plain model of
-// NOTES.md. The model calls none of the app's code.
+// Plays generated appointments and changes of name against the real server, and against a plain
+// model of NOTES.md. The model calls none of the app's code.
 import calls { Edit }
 import server/scenarios { TestClient }
-import ./account { signed_in }
+import ./account { change_name, signed_in }
 import ./fixtures { found_consortium, worded }
 import ./libraries { Change, Name }
 import ./main { play }
@@ -28,10 +28,12 @@ type Move =
   | rename(Which, NameIndex)
   | add(NameIndex)
   | reassign(Who, Job)
-  | invite(Invitee, Job)
+  | invite(Invitee, Job, called: Who)
   | cancel(Invitee)
   | propose(Which)
   | set_disabled(Which, Bool)
+  | change_name(Which, to: Who)
+  | change_secretarys_name(to: Who)
 
 // ## The model
 
@@ -42,7 +44,7 @@ data Place {
   held: List<Text> = [],
   directors: List<Int> = [],
   director: Int? = none,
-  lines: List<Change> = [],
+  lines: List<(Change, Text)> = [],  // with what the secretary was called
 }
 
 data Model {
@@ -50,7 +52,9 @@ data Model {
   accounts: List<Int?> = [0, 1, 2, none, none],  // by person
   account_count: Int = 3,
   is_disabled: [Bool; 3] = [false; 3],
-  proposers: List<Int> = [],  // each term's director's number
+  names: List<Name> = List.filled_by(5, who => persons[who]),
+  secretary: Text = "Secretary",
+  proposers: List<(Text, Int)> = [],  // each term's director's name and number
 }
 
 fn Place.number(self, account: Int) -> Int { (@directors.find(account) else never) + 1 }
@@ -63,11 +67,11 @@ fn Model.direct(edit self, who: Int, which: Int?) -> Bool {
     edit place = @places[at]
     if place.director == account {
       place.director = none
-      place.lines.push(:removed(persons[who], place.number(account)))
+      place.lines.push((:removed(@names[who], place.number(account)), @secretary))
     } else if which == at {
       if not place.directors.has(account) { place.directors.push(account) }
       place.director = account
-      place.lines.push(:appointed(persons[who], place.number(account)))
+      place.lines.push((:appointed(@names[who], place.number(account)), @secretary))
     }
   }
 
@@ -91,7 +95,10 @@ fn after(take model: Model, move: Move) -> Model? {
     :rename(which, index) => {
       name = some_names[index]
       if not model.is_free_for(which, name) { return none }
-      if name != model.places[which].name { model.places[which].lines.push(:renamed(name)) }
+      if name != model.places[which].name {
+        model.places[which].lines.push((:renamed(name), model.secretary))
+      }
+
       model.places[which].name = name
     }
     :add(index) => {
@@ -99,9 +106,14 @@ fn after(take model: Model, move: Move) -> Model? {
       model.places.push(Place { name: some_names[index] })
     }
     :reassign(who, job) => if not model.direct(who, directed(job)) { return none }
-    :invite(who, job) => {
+    :invite(who, job, called) => {
       if model.accounts[who] is none { model.accounts[who] = model.account_count }
       model.account_count += 1
+
+      // A library that they leave knew them by their old name, and one that they join by the new.
+      stays = directed(job) is some(at) and model.places[at].director == model.accounts[who]
+      if not stays { _ = model.direct(who, none) }
+      model.names[who] = persons[called]
       if not model.direct(who, directed(job)) { return none }
     }
     :cancel(who) => {
@@ -111,16 +123,19 @@ fn after(take model: Model, move: Move) -> Model? {
     :set_disabled(who, is_disabled) => {
       for edit place in model.places {
         if place.director != who or model.is_disabled[who] == is_disabled { continue }
-        (name, number) = (persons[who], place.number(who))
-        place.lines.push(if is_disabled { :disabled(name, number) } else { :enabled(name, number) })
+        (name, number) = (model.names[who], place.number(who))
+        change: Change = if is_disabled { :disabled(name, number) } else { :enabled(name, number) }
+        place.lines.push((change, model.secretary))
       }
 
       model.is_disabled[who] = is_disabled
     }
     :propose(who) => {
       place = try model.places.first_where(it => it.director == who)
-      model.proposers.push(place.number(who))
+      model.proposers.push((model.names[who], place.number(who)))
     }
+    :change_name(who, to) => model.names[who] = persons[to]
+    :change_secretarys_name(to) => model.secretary = persons[to]
   }
 
   if not model.proposers.is_empty() {
@@ -152,14 +167,16 @@ fn Clients.send(edit self, before: Model, move: Move) {
     }
     :add(index) => @library_ids.push(@secretary.send(Server.libraries.add(some_names[index])))
     :reassign(who, job) => reassign(persons[who], @position(job).role, @position(job).library_id)
-    :invite(who, job) =>
-      @secretary.send(Server.people.invite(persons[who], email(who), @position(job)))
+    :invite(who, job, called) =>
+      @secretary.send(Server.people.invite(persons[called], email(who), @position(job)))
     :cancel(who) => @secretary.send(Server.people.cancel_invitation(id_of(@secretary, email(who))))
     :propose(who) => _ = @directors[who].send(Server.proposals.propose(worded("A term")))
     :set_disabled(who, is_disabled) => {
       @secretary.send(Server.people.set_disabled(id_of(@secretary, email(who)), is_disabled))
       if before.is_disabled[who] and not is_disabled { @directors[who] = signed_in(persons[who]) }
     }
+    :change_name(who, to) => change_name(@directors[who], persons[to])
+    :change_secretarys_name(to) => change_name(@secretary, persons[to])
   }
 }
 
@@ -176,7 +193,7 @@ fn moves_for(step: Step, model: Model) -> List<Move> {
       }
 
       moves.push(
-        if who < 3 { :reassign(who, :director(which)) } else { :invite(who, :director(which)) }
+        if who < 3 { :reassign(who, :director(which)) } else { :invite(who, :director(which), who) }
       )
       moves
     }
@@ -189,7 +206,7 @@ fn check_move(edit clients: Clients, model: Model, move: Move) -> Model {
   if move is :reassign(who, _) and model.accounts[who] is none { return model }
   if move is :cancel(who) and model.accounts[who] is none { return model }
 
-  if move is :propose(who) and model.is_disabled[who] {
+  if move is :propose(who) | :change_name(who, _) and model.is_disabled[who] {
     expect clients.send(model, move) fails refusal and refusal.kind is :signed_out
     return model
   }
@@ -206,13 +223,19 @@ fn check_move(edit clients: Clients, model: Model, move: Move) -> Model {
   for at, place in expected.places {
     history = clients.secretary.send(Server.libraries.history(clients.library_ids[at]))
     expect history.library.name == place.name
-    expect history.lines.map(it => it.change) == place.lines.reversed()
+    expect history.lines.map(it => (it.change, it.secretary)) == place.lines.reversed()
+  }
+
+  everyone = clients.secretary.send(Server.people.list())
+  for who, account in expected.accounts {
+    expect everyone.first_where(it => it.email == email(who))?.name
+      == account.map(_ => Text(expected.names[who]))
   }
 
   expected
 }
 
-test "names, histories and directors' numbers are just what the model says" (steps: [Step; 60]) {
+test "names, histories and directors' numbers are just what the model says" (steps: [Step; 75]) {
   set_time_limit(5m)
   play(() => {
     all = found_consortium()
@@ -232,8 +255,9 @@ test "names, histories and directors' numbers are just what the model says" (ste
       for move in moves_for(step, model) { model = check_move(edit clients, model, move) }
     }
 
-    for at, number in model.proposers {
-      expect all.secretary.send(Server.record.of_term(at + 1))[0].director_number == number
+    for at, (name, number) in model.proposers {
+      entry = all.secretary.send(Server.record.of_term(at + 1))[0]
+      expect entry.entered_by == name and entry.director_number == number
     }
   })
 }
