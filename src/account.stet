@@ -1,13 +1,12 @@
 // Signing in, and a user's own account. Nobody joins by themselves: the secretary invites them.
-import calls { Edit }
 import server/backend { Password, Session, Tx, User }
 import ./access
 import ./roles { Position }
 import ./state { database, Name, State }
 
-pub data Me { name: Name, position: Position }
+pub data Me { name: Text, position: Position }
 
-pub fn name_of(db: State, user_id: Str) -> Name {
+pub fn name_of(db: State, user_id: Str) -> Text {
   db.names.get(user_id) else panic("an account is given its name as it's made")
 }
 
@@ -17,13 +16,13 @@ export query me(user: User, db: State) -> Me {
   Me { name: name_of(db, user.id), position: access.position_of(db, user.id, user.role) }
 }
 
-export mutation set_name(edit db: State, edit tx: Tx, change: Edit<Name>) -> Name {
+// Nobody else can change this, so it takes no `Edit`, which would refuse a name that's already
+// saved if it came from a second tab.
+export mutation set_name(edit db: State, edit tx: Tx, name: Name) {
   // The account itself isn't touched, so nor is their rank or the way that they sign in.
   claim identical(tx, old tx)
 
-  name = change.over(name_of(db, tx.user_id))
   db.set_own_name(tx.user_id, name)
-  name
 }
 
 export mutation sign_in(edit session: Session, email: Text, password: Password) by anyone {

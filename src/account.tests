@@ -1,5 +1,4 @@
 // Scenes get their users from `signed_in`, and from people.tests.
-import calls { Edit }
 import test_tabs { BrowserTab, open_tab }
 import server/scenarios { Checkpoint, TestClient, anonymous, as_user, becomes_true, last_as_reply }
 import ./main { play }
@@ -19,9 +18,7 @@ pub fn signed_in(name: Str) -> TestClient {
   as_user(name).with_login(anonymous().post_call(signing_in))
 }
 
-pub fn change_name(person: TestClient, name: Name) {
-  _ = person.send(Server.account.set_name(Edit.of(person.send(Server.account.me()).name, name)))
-}
+pub fn change_name(person: TestClient, name: Name) { person.send(Server.account.set_name(name)) }
 
 pub fn sign_in_by_form(tab: BrowserTab, name: Str, password: Str) {
   tab.type("Email", "{name}@example.com")

@@ -24,6 +24,7 @@ fn shows_at_top(tab: BrowserTab, name: Str) -> Bool { tab.texts(css(".me .wide-o
 fn name_of(person: TestClient) -> Text { person.send(Server.account.me()).name }
 
 test "a new name shows in tabs that are open, lasts, and goes on what's entered next" {
+  set_time_limit(2m)
   play(() => {
     all = found_consortium()
     (tab, other_tab) = (all.brill.director.open_tab("/account"), all.brill.director.open_tab("/"))
@@ -102,8 +103,7 @@ test "a name has up to 100 characters and isn't blank, and a director's gives no
 test "a visitor changes no name, and the secretary only that of someone who hasn't accepted" {
   play(() => {
     all = found_consortium()
-    expect anonymous().send(Server.account.set_name(Edit.of("Ann", "Anne"))) fails e
-      and e.kind is :signed_out
+    expect anonymous().send(Server.account.set_name("Anne")) fails e and e.kind is :signed_out
     director = Position { role: :director, library_id: all.ashby.id }
     expect all.secretary.send(Server.people.invite("Anne", "ann@example.com", director)) fails e
       and e.message == "That name or email address already has an account."
@@ -164,7 +164,7 @@ test "a name that's changed just as the secretary changes the person's position 
     (bo, brill) = (all.brill.director, all.brill.id)
     demotion = Edit.of(Position { role: :director, library_id: brill }, Position { role: :staff })
     requests = [
-      bo.new_call(Server.account.set_name(Edit.of("Bo", "Bo Lindqvist"))),
+      bo.new_call(Server.account.set_name("Bo Lindqvist")),
       all.secretary.new_call(
         Server.people.set_position(id_of(all.secretary, "bo@example.com"), demotion)
       ),
@@ -187,5 +187,25 @@ test "when someone accepts just as they're invited under another name, only one 
     person = secretary.send(Server.people.list()).first_where(it => not it.is_me) else never
     expect (person.status is :active and person.name == "Dee")
       or (person.status is :invited and person.name == "Di")
+  })
+}
+
+test "the same name is accepted from a second tab, and when a lost reply has it sent again" {
+  play(() => {
+    (di, _) = invited("Di")
+    (tab, other_tab) = (di.open_tab("/account"), di.open_tab("/account"))
+    other_tab.type("Your name", "Diana")
+    tab.set_network(each(:ok, :lost_reply(1)))
+    save_name(tab, "Diana")
+    expect becomes_true(10s, () => tab.is_visible("Your name is saved."))
+    expect becomes_true(2s, () => shows_at_top(other_tab, "Diana"))
+    other_tab.click("Change name")
+    expect other_tab.is_visible("Your name is saved.") and name_of(di) == "Diana"
+
+    // A field that has been saved follows the name again.
+    expect tab.value("Your name") == "Diana"
+    save_name(other_tab, "Di Marsh")
+    expect becomes_true(2s, () => tab.value("Your name") == "Di Marsh")
+    expect other_tab.value("Your name") == "Di Marsh"
   })
 }

@@ -1,7 +1,6 @@
 // A user's own account.
-import editing { Draft }
 import widgets/toasts
-import ../../src/account { Me }
+import ../../src/account
 import ./layout { Field, Shell }
 
 view AccountScreen() at "/account" in Shell {
@@ -9,26 +8,24 @@ view AccountScreen() at "/account" in Shell {
 
   <title>"Your account"</title>
   <h1>"Your account"</h1>
-  <NameForm me={@me}/>
+  <NameForm name={@me.name}/>
   <PasswordForm/>
 }
 
-view NameForm(me: Me) {
-  var draft = Draft.of(me.name)
-
+view NameForm(name: Str) {
   <form
     class="card short-form"
-    edits={edit @draft}
-    key={1}
     on.submit={
       await Server.account.set_name(form)
+      form.reset()
       toasts.show("Your name is saved.", kind: :success)
     }
   >
     <Field
       label="Your name"
       hint="Anything that you've already entered keeps the name that you had then."
-      value={edit @draft}
+      name="name"
+      value={name}
       autocomplete="name"
     />
     <button class="primary">"Change name"</button>
