@@ -16,6 +16,7 @@ view NameForm(name: Str) {
   <form
     class="card short-form"
     on.submit={
+      // allow(unchecked-edit): nobody else can change a signed-in person's name
       await Server.account.set_name(form)
       form.reset()
       toasts.show("Your name is saved.", kind: :success)
