@@ -19,6 +19,9 @@ export query me(user: User, db: State) -> Me {
 // Nobody else can change this, so it takes no `Edit`, which would refuse a name that's already
 // saved if it came from a second tab.
 export mutation set_name(edit db: State, edit tx: Tx, name: Name) {
+  claim db.names.row(tx.user_id) == name and db.names.differs_only_at(old db.names, tx.user_id)
+  claim identical(db, State { ..old db, names: db.names, original_names: db.original_names })
+
   // The account itself isn't touched, so nor is their rank or the way that they sign in.
   claim identical(tx, old tx)
 
