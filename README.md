@@ -14,59 +14,70 @@ Open http://127.0.0.1:8081 and sign in with those, as the secretary. Choose the 
 
 ## What's proved, and what's tested
 
-Proved for every mutation, and checked again on every save (src/rules.stet):
+Proved of every change, and checked again on every save (src/rules.stet):
 
-- Only a library's director records its ratifications and withdrawals, or proposes and amends its terms.
+- Only a library's director ratifies or withdraws for it, or proposes, rewords or retracts its terms.
 - No ratification, withdrawal or number is dated before today, and no withdrawal is dated today. Each goes at the end of its term's record, and none is ever changed or erased.
 - A term's wording never changes once it has a number or a ratification. A proposal keeps the name and time of its making. A retraction is final, and a retracted term isn't ratified.
-- A new term has a higher number than any before it. A replacement names a term that has been ratified, and is filed with that term's versions. What a term replaces never changes.
-- No ratification, withdrawal or number moves a pair from one version to another today. Each of those mutations compares the pairs on every call, and refuses if one would move.
+- A new term has a higher number than any before it. A replacement names a term that has been ratified, and becomes one of its versions. What a term replaces never changes.
+- No ratification, withdrawal or number moves a pair of libraries from one version to another today. This holds because every call compares the pairs, and is refused if one would move.
 - A director who has reached a day's limit of proposals or decisions enters no more, except to take one back. Counting what they've entered is only tested.
-- Only the secretary sets numbers, names libraries, sets the time zone or attaches someone to a library, and they never attach their own account. A new time zone is one that exists.
-- Nobody becomes or stops being a library's director, and no library is renamed, without a line in its history. Each of those lines says what that change did, and one about a disabled or enabled account names the library's director. Every line has its secretary and its time, and none is ever changed or erased.
-- A new proposal or decision has the number that its library's history gives its director. An account that's new to that history gets the next number.
-- Once there are terms, each name that a library gives up is remembered for good, and no other library takes it.
-- Each new proposal, decision, number and line is saved with the name that its signer has then. The name that someone had before they first changed it is remembered for good, for entries that were saved without one.
-- A change that alters anyone's name alters no term, number or decision, which are all that decide what binds two libraries on a date.
+- Only the secretary sets numbers, names libraries, sets the time zone or gives someone a place at a library, and they never give their own account one. A new time zone is one that exists.
+- Nobody becomes or stops being a library's director, and no library is renamed, without a line in its history that says so. Every line has its secretary and its time, and none is ever changed or erased. Of a line about a disabled or enabled account, it's only proved that it names the library's director.
+- A new proposal or decision carries its director's number. An account that directs a library for the first time gets that library's next number.
+- Once there are terms, no library takes a name that another has given up.
+- Each new proposal, decision, number and line of a history is saved with the name that its signer has then. For older entries, which were saved without a name, each person's name from before their first change is kept for good.
+- A change of anyone's name alters no term, number or decision, so it can't alter what binds two libraries.
 
-Proved to follow from that, for every saved change (src/promises.stet, and the end of src/lookup.stet):
+Proved to follow from those rules (src/promises.stet, and the end of src/lookup.stet):
 
-- Each earlier day keeps its number and its ratifications, and the same version of each term bound each pair.
-- A lookup for an earlier day shows each binding or close term just as it did, and no term joins those lists. This is proved once there's a term, and supposes that the clock hasn't been set back to a day before something was entered.
-- The version that binds two libraries today still does. Once there are terms, no moment before today's end gets another date, even if the time zone is changed. Working out when today ends is only tested.
+- No change alters a past day: its numbers, its ratifications, or which version of a term bound each pair.
+- Once there's a term, no change alters the binding and close terms that a lookup gives for a past day.
+- The version that binds two libraries today goes on binding them for the rest of the day.
+- Once there's a term, a new time zone doesn't cut today short, or move an entry to another day.
 - No library's ratification starts or stops, for any day, except by its own director's change.
 - A library's history never gives two accounts the same number, or one account two.
 
 Proved about changing your own name (src/account.stet and src/own_names.stet):
 
-- It saves the name that was sent, for the person who sent it. It leaves everyone else's name, every account, every post and every history as they were, and so their position, library, director's number and way of signing in.
-- Each earlier signature still gives the same name, and saving the same name again changes nothing. That the record and the histories show that name is only tested.
+- It saves the name that you sent, as yours. Nobody else's name changes, and nor does your position, library, director's number or way of signing in.
+- Whatever you entered earlier keeps the name that it had, and saving the same name again changes nothing. That the record and the histories show that name is only tested.
 
 Proved about the answers (src/replay.stet, share/ and the queries):
 
-- A term's *ledger* says what its saved rows say. On each day, its number and each library's position are those of the last row that had started. So a library counts as having ratified only through a row of its own.
-- On any date, at most one version of a term binds two libraries, and if any qualifies, one does.
-- A lookup is about the libraries and the date that were asked for, except that one library named twice is paired with another. Two different libraries that exist always get an answer. It lists a term as binding exactly when both have a ratification in effect that day, its number is met, and that's so of no later version. It gives each term its own saved wording.
-- Given a ledger and the days on which it's replaced, a term is close exactly as NOTES.md defines it, and the date on which it's due is the first on which it binds. Choosing the rows that a past day's close terms go by, and leaving out proposals that were retracted or not yet made, are only tested.
-- Given the same, no day from the chosen date on, apart from those, lacks fewer ratifications than a term is said to need. Counting what one day lacks is only tested.
-- The grid has a line for each library in the list of libraries, and each count is the number of terms that bind that pair today, which is one for each set of versions of which any qualifies.
-- Each pair that's found to move today really would, so nothing has to wait on account of a pair that wouldn't.
-- "Coming up" finds exactly the days on which a term comes into force or lapses. Sorting those into its list, and its lines about libraries and numbers, are only tested.
-- The periods behind the timeline cover exactly the right days.
+- On each day, a term's number is the last one entered that had started by then, and the same goes for each library's decisions. A library counts as having ratified only by a decision of its own.
+- A lookup lists a term as binding exactly when both libraries have a ratification in effect that day, its number is met, and that's so of no later version. It gives each term its saved wording.
+- At most one version of a term binds two libraries on a date. One always does if any version has both of their ratifications and its number met.
+- The server answers for the libraries and the date that it was sent, and always answers for two different libraries that exist. One library named twice is paired with another.
+- Each count in the grid is the number of terms that bind that pair today.
 
-The proofs are about calls that return, and take the store's word for its tables. They cover this build's changes, and not rows that another release saved. Those about versions suppose that every saved decision is on a term that exists, which each change is proved to keep true. They end at the values that the server sends.
+For these, the calculation is proved. That it's given the right facts, and that its answer reaches the screen, is only tested:
 
-Checked, but not proved: on every save, that a library has one director, that no two libraries share a name, and that only the secretary sets someone else's name, and only until they've accepted their invitation. When it's built, that only the people and sign-in modules look up an account, and that no change skips its proof (package.stet).
+- Whether a term is close, as NOTES.md defines it, and the first date on which a term that's due will bind.
+- What a term still needs is taken from the day, from the chosen date on, when it lacks fewest ratifications. Counting what one day lacks is only tested too.
+- Which pairs a decision or a number would move between versions today. None is missed, and none is named that wouldn't move.
+- The days in "Coming up" on which a term comes into force or lapses.
+- The days that each bar of the timeline covers.
+
+Where all of these proofs stop:
+
+- They end at the server's answer. They don't cover what the page sends or how it draws the reply, and REVIEWS.md has bugs in both.
+- "Today" is the date that the server works out from its clock and the time zone. Working that out, and when the day ends, is only tested (src/days.tests), as is that the date never goes back. What's proved about the past supposes that the clock isn't set back.
+- They don't show that an allowed change is accepted, or that a call never ends in an internal error.
+- They trust Stet's store, and cover what this release saves, and not what an earlier one did.
+
+Checked on every save, but not proved: a library has at most one director, no two libraries share a name, and only the secretary sets someone else's name, and only until they've accepted their invitation.
+
+Checked when it's built (package.stet): only the code for people and for signing in looks up an account, and no change skips its proof.
 
 Only tested:
 
-- That a permitted decision or number is accepted, and saved with the term and the date that were asked for. src/histories.tests plays generated histories against the real server and a plain model of NOTES.md, and compares what's accepted, the lookup, the grid and "Coming up" after every move.
-- Which other versions a lookup names, and how many pairs each version binds, which decides whether it's marked "Replaced". The same model covers those.
-- Working out a moment's date from the time zone, and that the date never goes back (src/days.tests).
-- That a stale decision is refused, that a library ratifies and withdraws by turns, that a secretary's account directs no library, and that a disabled account isn't made a director.
-- That a permitted rename or appointment is accepted, that an invitee who is given a new name keeps their director's number, that disabling or enabling a director adds a line just when it changes their account, and that a history is sent as it was saved. src/secretary_moves.tests plays generated ones against a second model.
+- That an allowed proposal, decision or number is accepted, and is saved as it was asked for: a ratification with its term and its date, say, or a replacement with the term that it replaces. src/histories.tests plays generated histories against the real server and a plain model of NOTES.md, and compares what's accepted, the lookup, the grid and "Coming up" after every move.
+- The rest of a lookup: the dates, counts and other versions that it gives with each term, and that it leaves out proposals that were retracted or not yet made. Also the rest of "Coming up", and how many pairs each version binds, which decides whether it's marked "Replaced".
+- That a decision made from an out-of-date screen is refused, that a library ratifies and withdraws by turns, that a secretary's account directs no library, and that a disabled account isn't made a director.
+- That an allowed rename or appointment is accepted, that an invited director who is invited again as director under a new name keeps their number, that disabling or enabling a director adds a line just when it changes their account, and that a history is sent as it was saved. src/secretary_moves.tests plays generated ones against a second model.
 - That a director from before there were histories stays no. 1 (src/library_history.tests).
-- Signing in, who is a secretary, who may see what, and that no reply gives away an email address (src/access.tests).
+- Signing in, who is a secretary, who may see what, and that only the secretary is sent email addresses (src/access.tests).
 - Everything that the page shows, including the order of close terms and what a decision would do (src/previews.tests, and a model in share/versions.tests).
 
 Not guarded against:
