@@ -285,3 +285,73 @@ test "whatever anyone tries, the past stands and today's terms last the day" (mo
     }
   })
 }
+
+// ## Choices that are made before the last one's reply has come
+
+const library_names: [Str] = ["Ashby", "Brill", "Corfe", "Dunmow"]
+
+type Which = Int where 0 <= it < 4
+type Choice = first(Which) | second(Which) | march(DayNumber) | today
+
+// A step waits half a second for its reply, so the late ones overtake each other.
+table Speed | delay: Duration {
+  prompt    | 0s
+  late      | 800ms
+  later     | 1900ms
+}
+
+test "however late its replies are, the lookup ends on what was last chosen" (
+  choices: [(Choice, Speed); 6],
+) {
+  set_time_limit(5m)
+  play(() => {
+    secretary = signed_in("secretary")
+    var ids = List<Text>()
+    for name in library_names { ids.push(secretary.send(Server.libraries.add(name))) }
+
+    // Each of these is a lookup of Ashby and Brill.
+    tab = secretary.open_tab(
+      each(Text("/"), "/?second={ids[0]}", "/?first={ids[0]}&second={ids[0]}")
+    )
+    var first = 0, second = 1, march = 1
+    for (choice, speed) in choices {
+      tab.set_network(:late_reply(speed.delay), only: "/lookup/between", optional: true)
+      match choice {
+        :first(which) => {
+          tab.type("Between", library_names[which])
+          (first, second) = (which, if which == second { first } else { second })
+        }
+        :second(which) => {
+          tab.type("and", library_names[which])
+          (first, second) = (if which == first { second } else { first }, which)
+        }
+        :march(n) => {
+          march = n + 1
+          tab.type("on", "{day(march)}")
+          tab.press("enter")
+        }
+        :today => {
+          march = 1
+          if tab.is_enabled("Today") { tab.click("Today") }
+        }
+      }
+    }
+
+    pair: Text = "{library_names[first]} and {library_names[second]}"
+    headline: Text = if march == 1 {
+      "No term binds {pair} today, March 1, 2027."
+    } else {
+      "No term will bind {pair} on March {march}, 2027."
+    }
+
+    // A reload shows that the address agrees too.
+    wait(10s)
+    for is_reloaded in [false, true] {
+      if is_reloaded { tab.reload() }
+      wait(2s)
+      expect tab.texts(css(".verdict p")) == [headline]
+      expect (tab.value("Between"), tab.value("and")) == (ids[first], ids[second])
+      expect tab.value("on") == "{day(march)}"
+    }
+  })
+}
