@@ -21,24 +21,26 @@ view LookupScreen(
   if @found is some(answer) {
     <title>"{answer.first.name} and {answer.second.name}"</title>
     <header><h1>"Which terms apply?"</h1></header>
+
+    // The answer may be for an earlier choice, so it only fills in what the address leaves open.
+    first_id = @first else answer.first.id
+    second_id = if @second is some(id) and id != first_id { id } else { answer.second.id }
     <div class="card pickers">
       // Choosing the library that's on the other side swaps the two.
       <LibraryPicker
         label="Between"
         choices={@all_libraries}
-        chosen={answer.first.id}
+        chosen={first_id}
         on.choose={
-          (@first, @second) =
-            (value, if value == answer.second.id { answer.first.id } else { answer.second.id })
+          (@first, @second) = (value, if value == second_id { first_id } else { second_id })
         }
       />
       <LibraryPicker
         label="and"
         choices={@all_libraries}
-        chosen={answer.second.id}
+        chosen={second_id}
         on.choose={
-          (@first, @second) =
-            (if value == answer.first.id { answer.second.id } else { answer.first.id }, value)
+          (@first, @second) = (if value == first_id { second_id } else { first_id }, value)
         }
       />
       <label>
@@ -46,7 +48,7 @@ view LookupScreen(
         <input
           type="date"
           value={@date else answer.today}
-          on.change={(@first, @second, @date) = (answer.first.id, answer.second.id, value)}
+          on.change={(@first, @second, @date) = (first_id, second_id, value)}
         />
       </label>
       <button disabled={@date is none} on.click={@date = none}>"Today"</button>
