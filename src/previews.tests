@@ -1,6 +1,6 @@
 // Whatever a director decides, the dialog first says what then really happens to the term.
 import test_tabs { BrowserTab, css }
-import server/scenarios
+import server/scenarios { wait }
 import ../share/acts { Act }
 import ../share/ledger { day }
 import ./fixtures { add_member, Consortium, found_consortium, two_versions }
@@ -69,6 +69,62 @@ test "each kind of decision is previewed, and the preview comes true" with scena
         none => "This doesn't change when the term is in force."
       },
     ]
+  })
+}
+
+fn effect(tab: BrowserTab) -> List<Text> { tab.texts(css("dialog .effect p")) }
+
+test "a ratification that calls off a stop is previewed as that" with scenarios, test_tabs {
+  play(() => {
+    all = found_consortium()
+    term = all.ashby.propose("Long loans")
+    all.set_number(term, 2, day(1))
+    for member in [all.ashby, all.brill] { member.ratify(term, day(1)) }
+    all.brill.withdraw(term, day(93))
+
+    tab = all.corfe.director.open_tab("/terms/{term}")
+    tab.click("Ratify this term")
+    for starts in ["2027-03-01", "2027-06-01"] {
+      tab.type("Starting date", starts)
+      expect effect(tab) == ["The term would then stay in force, and not stop on Jun 1, 2027."]
+    }
+
+    tab.type("Starting date", "2027-06-02")
+    expect effect(tab) == ["This puts the term in force from Jun 2, 2027."]
+  })
+}
+
+test "a number that calls off a stop is previewed as that" with scenarios, test_tabs {
+  play(() => {
+    all = found_consortium()
+    term = all.ashby.propose("Long loans")
+    all.set_number(term, 2, day(1))
+    for member in [all.ashby, all.brill, all.corfe] { member.ratify(term, day(1)) }
+    all.set_number(term, 4, day(60))
+
+    tab = all.secretary.open_tab("/terms/{term}")
+    tab.click("Change the number")
+    tab.type("Ratifications needed", "3")
+    tab.type("Applies from", "2027-03-02")
+    expect effect(tab) == ["The term would then stay in force, and not stop on Apr 29, 2027."]
+    tab.type("Applies from", "2027-04-30")
+    expect effect(tab) == ["This puts the term in force from Apr 30, 2027."]
+  })
+}
+
+test "a term that stopped this morning is put in force again, and doesn't stay so"
+    with scenarios, test_tabs {
+  play(() => {
+    all = found_consortium()
+    term = all.ashby.propose("Long loans")
+    all.set_number(term, 2, day(1))
+    for member in [all.ashby, all.brill] { member.ratify(term, day(1)) }
+    all.brill.withdraw(term, day(2))
+    wait(24h)
+
+    tab = all.corfe.director.open_tab("/terms/{term}")
+    tab.click("Ratify this term")
+    expect effect(tab) == ["This puts the term in force from Mar 2, 2027."]
   })
 }
 
