@@ -112,7 +112,7 @@ view TakeBackButton(
         }
       >
         changed = with_decision(detail.ledger, library.id, starts, act)
-        <Effect before={detail.ledger} after={changed} is_taking_back={true}/>
+        <Effect before={detail.ledger} after={changed} today={detail.today} is_taking_back={true}/>
         <PairMoves detail={detail} changed={changed} all_libraries={all_libraries}/>
         <p>"Both steps will stay on the record."</p>
         <FormButtons submit="Take it back" on.cancel={@is_asking = false}/>
@@ -185,7 +185,7 @@ view DecisionDialog(
       />
       if @starts is some(starts) and @earliest <= starts {
         changed = with_decision(detail.ledger, library.id, starts, choices.next)
-        <Effect before={detail.ledger} after={changed}/>
+        <Effect before={detail.ledger} after={changed} today={detail.today}/>
         <PairMoves detail={detail} changed={changed} all_libraries={all_libraries}/>
       }
       <FormButtons

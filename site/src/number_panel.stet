@@ -118,7 +118,7 @@ view NumberDialog(detail: Detail, all_libraries: List<Library>, on.close) {
           <p class="alert warning">"That can't be met until more libraries join."</p>
         }
         changed = with_number(detail.ledger, starts, required)
-        <Effect before={detail.ledger} after={changed}/>
+        <Effect before={detail.ledger} after={changed} today={detail.today}/>
         <PairMoves detail={detail} changed={changed} all_libraries={all_libraries}/>
       }
       <FormButtons submit="Save" on.cancel={on.close()}/>

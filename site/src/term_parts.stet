@@ -112,32 +112,26 @@ pub view StandingLine(standing: Standing) {
 }
 
 // Says what a change to a ledger would do to the term, before the person commits to it.
-// Taking a decision back can call off a start or a stop that was due, and is worded as that.
-pub view Effect(before: Ledger, after: Ledger, is_taking_back: Bool = false) {
-  live gained = status.first_day_only_in(after, before)
-  live lost = status.first_day_only_in(before, after)
+pub view Effect(before: Ledger, after: Ledger, today: Date, is_taking_back: Bool = false) {
+  live effects = status.effects(before, after, today, is_taking_back)
 
   <div class="effect stack" role="status">
-    if @gained is some(day) {
-      <p class="alert success">
-        if is_taking_back and after.is_in_force(day_before(day)) {
-          "The term would then stay in force, and not stop on {locale.date(day)}."
-        } else {
-          "This puts the term in force from {locale.date(day)}."
-        }
-      </p>
+    for i, effect in @effects key i {
+      is_gain = effect is :starts(_) | :calls_off_stop(_)
+      <p class="alert" class.success={is_gain} class.warning={not is_gain}>{effect_text(effect)}</p>
     }
-    if @lost is some(day) {
-      <p class="alert warning">
-        if is_taking_back and not after.is_in_force(day_before(day)) {
-          "The term would then be short of its number, and not come into force on {locale.date(day)}."
-        } else {
-          "This leaves the term short of its number, so it will bind no library from {locale.date(day)}."
-        }
-      </p>
-    }
-    if @gained is none and @lost is none {
+    if @effects.is_empty() {
       <p class="muted">"This doesn't change when the term is in force."</p>
     }
   </div>
+}
+
+fn effect_text(effect: status.Effect) -> Text {
+  match effect {
+    :starts(day) => "This puts the term in force from {locale.date(day)}."
+    :calls_off_stop(day) => "The term would then stay in force, and not stop on {locale.date(day)}."
+    :falls_short(day) => "This leaves the term short of its number, so it will bind no library from {locale.date(day)}."
+    :calls_off_start(day) =>
+      "The term would then be short of its number, and not come into force on {locale.date(day)}."
+  }
 }
