@@ -18,6 +18,7 @@ Which terms apply:
 - The version that binds two libraries this morning still binds them tonight, even if the time zone is changed. So a ratification or a number can't start today if that would move any pair from one version to another today.
 - Nothing is erased. Every ratification, notice and number stays on the record, with who entered it and when. A new time zone doesn't move an entry to another day, and a change of name doesn't alter what anyone was called on an earlier entry or line.
 - Once its replies have come, the lookup answers for the libraries and the date last chosen.
+- What a preview says comes true. None says that it puts a term in force on a future date if the term would be in force the day before. It says instead that the term would stay in force, and not stop.
 - Once there are terms, a name never passes from one library to another. One that a library has held at any time since the first term was proposed is its own for good, and it may return to it.
 - A term's wording never changes once it has a number or a ratification. Once any library has ratified it, it can't be retracted.
 

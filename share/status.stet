@@ -33,7 +33,8 @@ pub fn effects(before: Ledger, after: Ledger, today: Date, is_taking_back: Bool)
 
   var found = List<Effect>()
   if first_day_only_in(after, before) is some(day) {
-    stays = is_taking_back and is_in_force_on_eve(after, day)
+    // A stop that came this morning can't be called off.
+    stays = today < day and is_in_force_on_eve(after, day)
     found.push(if stays { :calls_off_stop(day) } else { :starts(day) })
   }
 

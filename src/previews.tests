@@ -23,7 +23,7 @@ fn days_in_force(all: Consortium) -> List<Bool> {
 // `eve` is whether the term is in force on the day before the first that changes, and `then` is
 // whether it will be on that day.
 table warning(is_taking_back: Bool, eve: Bool, then: Bool) -> Str {
-  true | true  | true  => "The term would then stay in force, and not stop on"
+  _    | true  | true  => "The term would then stay in force, and not stop on"
   true | false | false => "The term would then be short of its number, and not come into force on"
   _    | _     | true  => "This puts the term in force from"
   _    | _     | false => "This leaves the term short of its number, so it will bind no library from"
