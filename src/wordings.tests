@@ -59,3 +59,45 @@ test "a pasted fee table keeps its columns, and a subclause its indent" {
       > ten.y + ten.height + 12.0
   }))
 }
+
+table Filling | text: Str {
+  nothing     | ""
+  fee         | "1,250.00"
+  sentence    | "for each item that is lent to a member of another library, or to their household"
+  long_word   | "https://library.example/policies/interlibrary_loans/fees_and_charges/2027/schedule_b"
+}
+
+type TabCount = Int where 0 <= it <= 3
+
+data DrawnLine { tabs: TabCount, cells: [Filling; 4] }
+
+test "adjacent lines with as many tabs line up, and no line is lost or runs off the page" (
+  lines: [DrawnLine; 8],
+) {
+  set_time_limit(5m)
+  rows = lines.map(line => line.cells[..=line.tabs].map(it => Text(it.text)))
+  text = Clause.of("Fees\n{rows.map(it => it.join("\t")).join("\n")}\nEnd") else never
+  play(() => wherever_shown(text, (tab, place) => {
+    pieces = css("{place} :is(td, .line)")
+    expect tab.texts(pieces) == [Text("Fees")] + rows.flat_map(it => copy it) + [Text("End")]
+
+    boxes = tab.bounding_boxes(pieces)
+    var at = 1
+    for n, row in rows {
+      for column in 0..row.size {
+        (box, previous) = (boxes[at + column], boxes[at + column - 1])
+        if column == 0 {
+          expect box.x == boxes[0].x and box.y > previous.y
+        } else {
+          expect box.x > previous.x + 12.0 and box.y == previous.y
+        }
+
+        if n > 0 and rows[n - 1].size == row.size {
+          expect box.x == boxes[at + column - row.size].x
+        }
+      }
+
+      at += row.size
+    }
+  }))
+}
