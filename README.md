@@ -2,6 +2,10 @@
 
 A web app for a consortium of libraries. Each director ratifies the lending terms that their own board accepts, and the secretary sets how many ratifications bring each term to life. Staff pick two libraries and a date, and see the terms that bind them and those that are close. A new term can replace an earlier one, pair by pair. Each term has a timeline and a record, and each library has a history of its names and directors. A director is shown what ratifying, withdrawing or taking either back would do before they do it, including which pairs it would move between versions. People correct their own names, and what they entered earlier keeps the name that they had then. NOTES.md has the rules, and the open questions.
 
+## How a wording is shown
+
+Wherever it's shown, a wording keeps its line breaks, indents and spaces. Adjacent lines that have the same number of tabs are lined up in columns, so a table can be pasted from a spreadsheet, empty cells and all. Long lines still wrap, each within its column. Columns that can't all fit scroll sideways by themselves, and the page doesn't. There are no columns in the marked-up comparison of two versions, or in the box where a wording is typed.
+
 ## Starting it
 
     ADMIN_EMAIL=you@example.com ADMIN_PASSWORD=a-long-password stet run --watch
@@ -93,7 +97,7 @@ Not guarded against:
 
 - share/ has the rule itself, as plain functions that the server and the page both use. Start at share/ledger.stet, and then read share/versions.stet.
 - src/ is the server. state.stet has the saved data, replay.stet how it becomes a ledger, replacements.stet which terms are versions of one another, days.stet the calendar, pace.stet the daily limits, library_history.stet the histories and directors' numbers, own_names.stet changes of name, rules.stet what every change must obey, promises.stet what follows from that, and access.stet who may do what. No table is private, since everyone who is signed in may see every row.
-- site/ is the page, which starts in site/src/app.stet. It uses Stet's data table, diff view, dialogs, menus, toasts, tooltips, drafts and combobox. Libraries are chosen with a plain select and not the combobox, since the list is short. A record and a history are lists of sentences, and not tables. A term's versions are a plain list too, since only their order decides which binds. The timeline is drawn by hand, since there's no part for charts.
+- site/ is the page, which starts in site/src/app.stet. It uses Stet's data table, diff view, dialogs, menus, toasts, tooltips, drafts and combobox. Libraries are chosen with a plain select and not the combobox, since the list is short. A record and a history are lists of sentences, and not tables. A wording's columns are a plain table and not the data table, since they have no headings to sort or filter by, and mustn't become cards on a phone. A term's versions are a plain list too, since only their order decides which binds. The timeline is drawn by hand, since there's no part for charts.
 
 ## Putting it online
 

@@ -45,7 +45,6 @@ h1 { overflow-wrap: anywhere }
   border-inline-start: 3px solid var(--primary);
   color: inherit;
   font: 1.1875rem / 1.6 var(--font-heading);
-  white-space: pre-line;
   overflow-wrap: anywhere;
 }
 .clause.small { max-height: 11rem; overflow: auto; font-size: 1rem }

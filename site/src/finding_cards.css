@@ -5,7 +5,7 @@
 h3 { font: 600 1.125rem / 1.3 var(--font-heading); overflow-wrap: anywhere }
 h3 a { color: inherit; text-decoration: none }
 h3 a:hover { text-decoration: underline }
-.words { font: 1.0625rem / 1.55 var(--font-heading); white-space: pre-line; overflow-wrap: anywhere }
+.words { font: 1.0625rem / 1.55 var(--font-heading) }
 .dates { color: var(--muted-foreground); font-size: 0.875rem }
 p.instead { font-size: 0.875rem }
 .instead, .dates { overflow-wrap: anywhere }

@@ -4,11 +4,12 @@ import locale
 import ../../src/lookup { Answer, Finding }
 import ../../src/terms { Term }
 import ./term_parts { cite, last_day, StandingLine, TallyMeter }
+import ./wording_text { WordingText }
 
 pub view BindingCard(finding: Finding, answer: Answer) {
   <article class="card stack finding binds">
     <TermHeading term={finding.term}/>
-    <p class="words">{finding.term.wording.text}</p>
+    <div class="words"><WordingText text={finding.term.wording.text}/></div>
     if finding.verdict is :binds(period) {
       <p class="row dates">
         <span class="standing in">

@@ -12,6 +12,7 @@ import ../../src/terms { Detail }
 import ./layout { Field, FormButtons, FormDialog }
 import ./pair_moves { PairMoves }
 import ./term_parts { Effect, last_day, StandingLine }
+import ./wording_text { WordingText }
 
 pub view LibraryPanel(detail: Detail, library: Library, all_libraries: List<Library>) {
   live standings = standings_from(outlook.ratified_periods(detail.ledger, library.id), detail.today)
@@ -154,7 +155,7 @@ view DecisionDialog(
     on.close={on.close()}
   >
     <blockquote class="clause small">
-      <strong>{@wording.title}</strong>"\n{@wording.text}"
+      <strong>{@wording.title}</strong><WordingText text={@wording.text}/>
     </blockquote>
     <form
       on.submit={

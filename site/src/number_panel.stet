@@ -10,6 +10,7 @@ import ../../src/terms { Detail }
 import ./layout { Field, FormButtons, FormDialog }
 import ./pair_moves { PairMoves }
 import ./term_parts { Effect, is_replaced, status_dates, StatusBadge, TallyMeter }
+import ./wording_text { WordingText }
 
 pub view NumberPanel(detail: Detail, all_libraries: List<Library>, may_set: Bool) {
   live summary = detail.summary
@@ -78,7 +79,7 @@ view NumberDialog(detail: Detail, all_libraries: List<Library>, on.close) {
   <FormDialog title="How many ratifications?" on.close={on.close()}>
     if detail.ledger.required.steps.is_empty() {
       <blockquote class="clause small">
-        <strong>{@wording.title}</strong>"\n{@wording.text}"
+        <strong>{@wording.title}</strong><WordingText text={@wording.text}/>
       </blockquote>
       <p>"Saving a number fixes this wording for good, whatever date the number starts on."</p>
     }

@@ -11,6 +11,7 @@ import ./record_list { RecordList }
 import ./timeline { Timeline }
 import ./version_list { VersionList }
 import ./wording_changes { WordingChanges }
+import ./wording_text { WordingText }
 
 view TermScreen(number: Int) at "/terms/{number}" in Shell {
   live me = await Server.account.me()
@@ -38,7 +39,7 @@ view TermScreen(number: Int) at "/terms/{number}" in Shell {
   }
   <div class="with-panels">
     <div class="stack wordings">
-      <blockquote class="clause">{@term.wording.text}</blockquote>
+      <blockquote class="clause"><WordingText text={@term.wording.text}/></blockquote>
       if @detail.versions.first_where(it => it.term.number == @term.replaces) is some(earlier) {
         <WordingChanges replaced={earlier.term} wording={@term.wording}/>
       }

@@ -3,6 +3,7 @@ import extra/diff_view
 import extra/prose_diff { Paragraph }
 import ../../share/wording { Wording }
 import ../../src/terms { Term }
+import ./wording_text { WordingText }
 
 pub view WordingChanges(replaced: Term, wording: Wording) {
   <section class="stack" id="changes">
@@ -13,7 +14,7 @@ pub view WordingChanges(replaced: Term, wording: Wording) {
       ", which reads:"
     </p>
     <blockquote class="clause earlier">
-      <strong>{replaced.wording.title}</strong>"\n{replaced.wording.text}"
+      <strong>{replaced.wording.title}</strong><WordingText text={replaced.wording.text}/>
     </blockquote>
     if wording == replaced.wording {
       <p>"The two are worded just the same."</p>
