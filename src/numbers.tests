@@ -1,6 +1,6 @@
 import calls { Edit }
 import tasks
-import test_tabs { css }
+import test_tabs { BrowserTab, css }
 import server/scenarios { wait }
 import ../share/ledger { day }
 import ./fixtures { basis, found_consortium, worded }
@@ -124,5 +124,54 @@ test "only the secretary sets a number, and not from a screen that's out of date
     all.set_number(term, 3, day(5))
     expect all.secretary.send(Server.numbers.set(stale, 2, day(1))) fails e
       and e.code == "changed_elsewhere"
+  })
+}
+
+// ## Numbers that a new one cancels
+
+fn enter_number(tab: BrowserTab, required: Int, starts: Date) {
+  tab.type("Ratifications needed", "{required}")
+  tab.type("Applies from", "{starts}")
+}
+
+fn canceled(tab: BrowserTab) -> List<Text> { tab.texts(css("dialog .canceled p")) }
+
+test "the form and the record name a number that a new one cancels" {
+  play(() => {
+    all = found_consortium()
+    (term, april_29) = (all.ashby.propose("Long loans"), 60)
+    all.set_number(term, 2, day(1))
+    for member in [all.ashby, all.brill, all.corfe] { member.ratify(term, day(1)) }
+    all.set_number(term, 4, day(april_29))
+
+    tab = all.secretary.open_tab("/terms/{term}")
+    tab.click("Change the number")
+    enter_number(tab, 3, day(april_29 + 1))
+    expect canceled(tab).is_empty()
+    enter_number(tab, 3, day(2))
+    expect canceled(tab) == ["This cancels the 4 scheduled for Apr 29, 2027."]
+    tab.click("Save")
+    expect tab.texts(css("#record p"))[..2] == [
+      "The secretary set the number at 3, from Mar 2, 2027. That canceled the 4 scheduled for Apr 29, 2027.",
+      "The secretary set the number at 4, from Apr 29, 2027.",
+    ]
+  })
+}
+
+test "a new number cancels each one that's scheduled for its own date or later" {
+  play(() => {
+    all = found_consortium()
+    (term, april_29, may_10) = (all.ashby.propose("Long loans"), 60, 71)
+    for (required, starts) in [(2, 1), (3, april_29), (4, may_10)] {
+      all.set_number(term, required, day(starts))
+    }
+
+    tab = all.secretary.open_tab("/terms/{term}")
+    tab.click("Change the number")
+    enter_number(tab, 2, day(april_29))
+    expect canceled(tab)
+      == ["This cancels the 3 scheduled for Apr 29, 2027 and the 4 scheduled for May 10, 2027."]
+    enter_number(tab, 2, day(april_29 + 1))
+    expect canceled(tab) == ["This cancels the 4 scheduled for May 10, 2027."]
   })
 }
