@@ -1,7 +1,7 @@
 import calls { Edit }
 import tasks
 import test_tabs { BrowserTab, css }
-import server/scenarios { wait }
+import server/scenarios { move_clock, wait }
 import ../share/ledger { day }
 import ./fixtures { basis, found_consortium, worded }
 import ./main { play }
@@ -173,5 +173,62 @@ test "a new number cancels each one that's scheduled for its own date or later" 
       == ["This cancels the 3 scheduled for Apr 29, 2027 and the 4 scheduled for May 10, 2027."]
     enter_number(tab, 2, day(april_29 + 1))
     expect canceled(tab) == ["This cancels the 4 scheduled for May 10, 2027."]
+  })
+}
+
+type SmallNumber = Int where 2 <= it <= 4
+type DaysAhead = Int where 0 <= it <= 4
+
+data NewNumber { is_next_day: Bool, required: SmallNumber, ahead: DaysAhead }
+
+fn in_words(scheduled: [(Int, Int)]) -> Text {
+  parts = scheduled.map(((required, n)) => Text("the {required} scheduled for Mar {n}, 2027"))
+  if parts.size <= 2 { return parts.join(" and ") }
+  "{parts[..parts.size - 1].join(", ")}, and {parts[parts.size - 1]}"
+}
+
+// The model is a list of the numbers that are still to start, each with its day of March.
+test "every number that never gets to start is named once, in the form and on the record" (
+  entries: [NewNumber; 10],
+) {
+  set_time_limit(5m)
+  play(() => {
+    all = found_consortium()
+    term = all.ashby.propose("Long loans")
+    all.set_number(term, 2, day(1))
+    var today = 1, scheduled = List<(Int, Int)>()
+    var record: List<Text> = [
+      "The secretary set the number at 2, from Mar 1, 2027.",
+      "Ashby proposed this term.",
+    ]
+    for entry in entries {
+      if entry.is_next_day {
+        move_clock(24h)
+        today += 1
+      }
+
+      starts = today + entry.ahead
+      scheduled.retain(((_, n)) => today < n)
+      lost = scheduled.filter(((_, n)) => starts <= n)
+      scheduled.retain(((_, n)) => n < starts)
+      scheduled.push((entry.required, starts))
+
+      tab = all.secretary.open_tab("/terms/{term}")
+      tab.click("Change the number")
+      enter_number(tab, entry.required, day(starts))
+      var sentence: Text =
+        "The secretary set the number at {entry.required}, from Mar {starts}, 2027."
+      if lost.is_empty() {
+        expect canceled(tab).is_empty()
+      } else {
+        expect canceled(tab) == ["This cancels {in_words(lost)}."]
+        sentence.add(" That canceled {in_words(lost)}.")
+      }
+
+      tab.click("Save")
+      record.insert(0, sentence)
+      expect tab.texts(css("#record p")) == record
+      tab.close()
+    }
   })
 }
