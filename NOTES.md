@@ -57,7 +57,8 @@ Ratifying and withdrawing:
 Terms and their numbers:
 
 - Each term has its own number, and binds nobody until the secretary has set it.
-- A number is at least 2. The secretary may change it from a date that hasn't passed. It may apply from today, unless it would move a pair between versions today, or stop a term that is in force today, even one that's replaced for every pair. A new number replaces any that was scheduled for its date or later.
+- A number is at least 2. The secretary may change it from a date that hasn't passed. It may apply from today, unless it would move a pair between versions today, or stop a term that is in force today, even one that's replaced for every pair. A new number cancels any that was scheduled for its date or later, even one that's the same number.
+- Before saving, the secretary's form names each number that's still to start and would be canceled, with its date. The new number's entry on the record names them too, however long ago it was saved. A canceled number's own entry stays as it was.
 - A ratification fixes a term's wording as soon as it's entered, even if it's later taken back. So does its first number, whatever date that starts on, and the secretary's form says so beforehand.
 - Wording that a director has typed but not saved stays on their device until they save it or press Cancel.
 - A retracted proposal stays on the record, and can't be ratified.

@@ -2,13 +2,15 @@
 import time { Date }
 import server/backend { User }
 import ../share/acts { Act }
+import ../share/ledger { Required }
+import ../share/schedule { Schedule, Step }
 import ./libraries
 import ./state { Signature, State }
 import ./terms
 
 pub type Event =
   | proposed(library: Text)
-  | numbered(required: Int, starts: Date)
+  | numbered(required: Int, starts: Date, canceled: List<Step<Required>>)
   | decided(library: Text, act: Act, starts: Date)
 
 // `entered_on` is by the consortium's calendar, so that it can be compared with the event's date.
@@ -33,8 +35,13 @@ export query of_term(_user: User, db: State, number: Int) -> List<Entry> {
       term.director_number,
     ),
   ]
+
+  // What a number canceled isn't saved, since it follows from the rows before it.
+  var earlier = Schedule<Required> {}
   for row in db.requirements.all().under(number).values() {
-    entries.push(entry(db, :numbered(row.required, row.starts), row.signed, none))
+    canceled = earlier.canceled_by(row.starts, db.date_at(row.signed.at))
+    entries.push(entry(db, :numbered(row.required, row.starts, canceled), row.signed, none))
+    earlier.set_from(row.starts, row.required)
   }
 
   for row in db.decisions.all().under(number).values() {

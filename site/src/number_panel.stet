@@ -9,7 +9,9 @@ import ../../src/numbers
 import ../../src/terms { Detail }
 import ./layout { Field, FormButtons, FormDialog }
 import ./pair_moves { PairMoves }
-import ./term_parts { Effect, is_replaced, status_dates, StatusBadge, TallyMeter }
+import ./term_parts {
+  Effect, is_replaced, scheduled_numbers, status_dates, StatusBadge, TallyMeter,
+}
 import ./wording_text { WordingText }
 
 pub view NumberPanel(detail: Detail, all_libraries: List<Library>, may_set: Bool) {
@@ -120,6 +122,12 @@ view NumberDialog(detail: Detail, all_libraries: List<Library>, on.close) {
         }
         changed = with_number(detail.ledger, starts, required)
         <Effect before={detail.ledger} after={changed} today={detail.today}/>
+        canceled = detail.ledger.required.canceled_by(starts, detail.today)
+        if not canceled.is_empty() {
+          <div class="canceled" role="status">
+            <p class="alert warning">"This cancels {scheduled_numbers(canceled)}."</p>
+          </div>
+        }
         <PairMoves detail={detail} changed={changed} all_libraries={all_libraries}/>
       }
       <FormButtons submit="Save" on.cancel={on.close()}/>

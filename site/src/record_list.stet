@@ -1,6 +1,7 @@
 // A term's record, in sentences.
 import locale
 import ../../src/record { Entry, Event }
+import ./term_parts { scheduled_numbers }
 
 pub view RecordList(entries: List<Entry>) {
   <ol class="list" id="record">
@@ -32,8 +33,10 @@ fn signer(entry: Entry) -> Text {
 fn sentence(event: Event) -> Text {
   match event {
     :proposed(library) => "{library} proposed this term."
-    :numbered(required, starts) =>
-      "The secretary set the number at {required}, from {locale.date(starts)}."
+    :numbered(required, starts, canceled) => {
+      set: Text = "The secretary set the number at {required}, from {locale.date(starts)}."
+      if canceled.is_empty() { set } else { "{set} That canceled {scheduled_numbers(canceled)}." }
+    }
     :decided(library, act, starts) => {
       date = locale.date(starts)
       match act {

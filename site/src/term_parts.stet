@@ -2,8 +2,9 @@
 import icons { Icon }
 import locale
 import time { Date }
-import ../../share/ledger { Ledger }
+import ../../share/ledger { Ledger, Required }
 import ../../share/periods { Standing }
+import ../../share/schedule { Step }
 import ../../share/status { Status }
 import ../../src/terms { Summary, Tally, Term }
 
@@ -16,6 +17,10 @@ pub fn last_day(ends: Date) -> Text { locale.date(day_before(ends)) }
 pub fn citation(number: Int, title: Str) -> Text { "term {number} ({title})" }
 
 pub fn cite(term: Term) -> Text { citation(term.number, term.wording.title) }
+
+pub fn scheduled_numbers(steps: [Step<Required>]) -> Text {
+  locale.list(steps.map(it => Text("the {it.value} scheduled for {locale.date(it.starts)}")))
+}
 
 pub table status_name(status: Status) -> Str {
   :in_force(_)  => "In force"
