@@ -6,7 +6,9 @@ import ./account { signed_in }
 import ./fixtures { found_consortium }
 
 // Starts the server and runs a scene.
-pub fn play(scene: fn()) {
+pub fn play(scene: fn()) { play_with_files([], scene) }
+
+pub fn play_with_files(files: [(Str, [u8])], scene: fn()) {
   settings: [Str] = [
     "ADMIN_EMAIL=secretary@example.com",
     "ADMIN_PASSWORD=a-password",
@@ -15,7 +17,7 @@ pub fn play(scene: fn()) {
     "SITE_URL=https://app.example",
   ]
 
-  scenarios.run(main, settings: settings, scene)
+  scenarios.run(main, settings: settings, files: files, scene)
 }
 
 test "no screen panics, whatever a director or the secretary presses" with scenarios, test_tabs {

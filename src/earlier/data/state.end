@@ -1,0 +1,2 @@
+
+2085167814 26502 46 2 5992
