@@ -5,10 +5,10 @@ import server/scenarios { move_clock }
 import ../share/ledger { day }
 import ../share/wording { Title, Wording }
 import ./account { change_name, sign_in_by_form, signed_in }
-import ./fixtures { Consortium, found_consortium, Member, worded }
+import ./fixtures { add_member, Consortium, found_consortium, Member, worded }
 import ./libraries { Name }
 import ./main { play, play_with_files }
-import ./people
+import ./people { id_of, reassign }
 import ./proposals
 import ./roles { Position }
 
@@ -107,5 +107,98 @@ test "a director whose saved name has a hidden character gives notice, and corre
     for signed in tab.texts(css("#record small"))[..2] {
       expect signed == "Entered by Bo, Brill's director no. 1, on Mar 1, 2027"
     }
+  })
+}
+
+// A browser keeps right-to-left letters to themselves if they're between two left-to-right marks.
+// No other mark of direction may be drawn.
+fn reorders_nothing(shown: Str) -> Bool {
+  var is_between_marks = false
+  for c in shown.chars {
+    match c {
+      '\u{200e}' => is_between_marks = not is_between_marks
+      '\u{202e}' | '\u{2067}' | '\u{2069}' => return false
+      'א'..='ת' if not is_between_marks => return false
+      else => {}
+    }
+  }
+
+  not is_between_marks
+}
+
+// What's in a field is left out, since nothing is drawn beside it, and it has to be as it's saved.
+fn expect_in_order(tab: BrowserTab) {
+  for line in tab.screen().lines() {
+    for piece in line.split('<') { expect reorders_nothing(piece.cut_text("\">").1 else piece) }
+  }
+
+  expect reorders_nothing(tab.title())
+}
+
+test "on every screen, a saved name or title leaves the words around it in order" {
+  set_time_limit(5m)
+  play_on_earlier_data(all => {
+    (secretary, ashby, corfe) = (all.secretary, all.ashby, all.corfe)
+    hebrew = add_member(secretary, "דוד", "Dana")
+    change_name(hebrew.director, "דנה")
+    cy = id_of(secretary, "cy@example.com")
+    for is_disabled in [true, false] { secretary.send(Server.people.set_disabled(cy, is_disabled)) }
+    reassign("Cy", :staff, corfe.id)
+    reassign("Cy", :director, corfe.id)
+    cy_again = signed_in("Cy")
+
+    // Term 3 binds Ashby and Corfe from March 5 to 8, and term 5 is due for the other pair.
+    hebrew.ratify(2, day(1))
+    Member { ..corfe, director: cy_again }.ratify(3, day(1))
+    ashby.ratify(3, day(5))
+    ashby.withdraw(3, day(9))
+    all.set_number(hebrew.propose_replacement(3, "שלום"), 2, day(1))
+    for member in [ashby, hebrew] { member.ratify(5, day(20)) }
+    Member { ..corfe, director: cy_again }.retract(4)
+
+    tab = secretary.open_tab("/account")
+    for address in [
+      Text("/?first={corfe.id}&second={ashby.id}"),
+      "/?first={corfe.id}&date=2027-03-06",
+      "/?first={hebrew.id}&second={corfe.id}",
+      "/?first={all.brill.id}&second={corfe.id}",
+      "/terms",
+      "/terms/1",
+      "/terms/2",
+      "/terms/3",
+      "/terms/4",
+      "/terms/5",
+      "/coming-up",
+      "/libraries/{corfe.id}",
+      "/libraries/{hebrew.id}",
+    ] {
+      tab.visit(address)
+      if tab.count(css("#others")) > 0 { tab.click(css("#others summary")) }
+      expect_in_order(tab)
+    }
+
+    tab.visit("/libraries")
+    tab.type("New library", "דוד")
+    tab.click("Add library")
+    expect tab.has_text(css("form"), "There's already a library called")
+    tab.click(css("button[aria-label^='Rename Corfe']"))
+    expect_in_order(tab)
+
+    tab.visit("/people")
+    tab.click("Change bo@example.com")
+    tab.click("Change position")
+    tab.type("Their library", "דוד")
+    tab.click("Save")
+    expect tab.has_text(css("dialog"), "already has a director")
+    expect_in_order(tab)
+
+    for (director, term) in [(cy_again, 5), (hebrew.director, 3)] {
+      panel = director.open_tab("/terms/{term}")
+      panel.click("Ratify this term")
+      expect panel.has_text(css("dialog"), "would move")
+      expect_in_order(panel)
+    }
+
+    expect hebrew.ratify(3, day(1)) fails e and reorders_nothing(e.message)
   })
 }

@@ -80,6 +80,13 @@ spec fn is_number_for(history: Histories, library_id: Str, user_id: Str, number:
 // The library that gave a name up, if one has since there were terms.
 pub fn State.former_holder(self, name: Str) -> Text? { @former_names.get(unicode.name_key(name)) }
 
+// Whether this is, to the letter, a library's name or one that it has the right to return to.
+pub fn State.is_own_name(self, library_id: Str, name: Str) -> Bool {
+  @libraries.get(library_id)?.name == name
+    or (@former_holder(name) == library_id
+      and @history.all().under(library_id).values().any(line => line.library_name == name))
+}
+
 // Saves someone's name and post, or removes them, and tells each library that gains or loses a
 // director by it.
 pub fn State.set_person(edit self, user_id: Str, name: Name?, post: Post?, signed: Signature) {

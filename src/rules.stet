@@ -107,6 +107,23 @@ pub State is saved_state.Stored {
     )
     proved require kept_names
 
+    // The saved types can't say this, since older rows have to load.
+    kept_legible = tx.keeps_rule(
+      "a new name or title shows, and has no control character or mark of direction",
+      names.all_changes(before.names, (_, old_name, new_name) => {
+        new_name is not some(name) or old_name == name or is_legible(name)
+      })
+        and libraries.all_changes(before.libraries, (id, _, new_row) => {
+          new_row is not some(row) or before.is_own_name(id, row.name) or is_legible(row.name)
+        })
+        and terms.all_changes(before.terms, (_, old_row, new_row) => {
+          new_row?.wording.title is not some(title)
+            or old_row?.wording.title == title
+            or is_legible(title)
+        }),
+    )
+    proved require kept_legible
+
     kept_in_sight = tx.keeps_rule(
       "no library gains or loses a director, or is renamed, without a line in its history",
       posts.all_changes(before.posts, (user_id, _, _) => is_move_recorded(before, after, user_id))

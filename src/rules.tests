@@ -147,6 +147,33 @@ test "the name that someone had before they first changed it is remembered for g
   expect not is_allowed_from(sample, "ann", db => db.original_names.remove("ann"))
 }
 
+test "a new name or title is legible, and one that's already saved may stay" {
+  text = each("Elm", "Elm\u{202e}", "\u{200e}")
+  (name, is_plain) = (Name.of(text) else never, text == "Elm")
+  expect is_allowed("ann", db => db.set_own_name("ann", name)) == is_plain
+  expect is_allowed("secretary", db => db.names.put("di", name)) == is_plain
+  expect is_allowed("secretary", db => db.libraries.put("elm", Library { name })) == is_plain
+  expect is_allowed("secretary", db => db.rename_library("ashby", name, signed("secretary")))
+    == is_plain
+  for number in [1, 9] {
+    expect is_allowed("ann", db => db.terms.put(number, term_by("ashby", text))) == is_plain
+  }
+
+  var sample = sample_state()
+  sample.names.put("di", name)
+  sample.libraries.put("ashby", Library { name })
+  sample.terms.put(1, term_by("ashby", text))
+  expect is_allowed_from(sample, "secretary", db => db.names.put("di", name))
+  expect is_allowed_from(sample, "ann", db => {
+    db.terms.put(1, Term { ..term_by("ashby", text), is_retracted: true })
+  })
+
+  sample.rename_library("ashby", "Oak", signed("secretary"))
+  expect is_allowed_from(sample, "secretary", db => {
+    db.rename_library("ashby", name, signed("secretary"))
+  })
+}
+
 test "only the secretary adds or renames a library, and none is removed" {
   expect is_allowed("secretary", db => db.libraries.put("new", Library { name: "Elm" }))
   expect not is_allowed("ann", db => db.libraries.put("new", Library { name: "Elm" }))

@@ -17,6 +17,7 @@ import server/saved_state
 import server/store
 import ../share/acts { Act }
 import ../share/ledger { agree_on, count_follows_ratifiers, honors, Ledger, may_decide, Required }
+import ../share/legible { is_legible }
 import ../share/versions { Version }
 import ../share/wording { Note, Wording }
 import ./account
