@@ -8,6 +8,7 @@ pub fn is_legible(text: Str) -> Bool {
 }
 
 fn leaves_a_mark(c: Char) -> Bool {
+  if c is '!'..='~' { return true }
   not c.is_space()
     and not unicode.is_default_ignorable(c)
     and unicode.category(c) is not :format

@@ -1,6 +1,8 @@
 // Signing in, and a user's own account. Nobody joins by themselves: the secretary invites them.
 import server/backend { Password, Session, Tx, User }
+import ../share/legible { is_legible }
 import ./access
+import ./hidden_characters
 import ./roles { Position }
 import ./state { database, Name, State }
 
@@ -19,12 +21,15 @@ export query me(user: User, db: State) -> Me {
 // Nobody else can change this, so it takes no `Edit`, which would refuse a name that's already
 // saved if it came from a second tab.
 export mutation set_name(edit db: State, edit tx: Tx, name: Name) {
-  claim db.names.row(tx.user_id) == name and db.names.differs_only_at(old db.names, tx.user_id)
+  claim (fails or db.names.row(tx.user_id) == name)
+    and db.names.differs_only_at(old db.names, tx.user_id)
+  claim fails == (old db.names.row(tx.user_id) != name and not is_legible(name))
   claim identical(db, State { ..old db, names: db.names, original_names: db.original_names })
 
   // The account itself isn't touched, so nor is their rank or the way that they sign in.
   claim identical(tx, old tx)
 
+  if db.names.get(tx.user_id) != name { hidden_characters.refuse_in_name(name) }
   db.set_own_name(tx.user_id, name)
 }
 

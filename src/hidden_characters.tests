@@ -11,6 +11,7 @@ import ./main { play, play_with_files }
 import ./people { id_of, reassign }
 import ./proposals
 import ./roles { Position }
+import ./lookup
 
 with scenarios, test_tabs
 
@@ -57,6 +58,43 @@ test "names and titles in any script are accepted, with their joiners" {
   play(
     () => enter(found_with_terms(), each(Use.all), each("José", "李明", "דוד", "علی\u{200c}رضا"))
   )
+}
+
+fn expect_refused(tab: BrowserTab, field: Str, button: Str, shown_in: Str = ".field-error") {
+  tab.type(field, "Bo\u{202e}")
+  tab.click(button)
+  expect tab.has_text(css(shown_in), "has hidden characters. Retype it, without pasting.")
+}
+
+test "each form asks for such a name or title to be retyped" {
+  set_time_limit(2m)
+  play(() => {
+    all = found_with_terms()
+    tab = all.secretary.open_tab("/account")
+    expect_refused(tab, "Your name", "Change name")
+    tab.visit("/people")
+    tab.click("Invite someone")
+    tab.type("Their email", "di@example.com")
+    expect_refused(tab, "Their name", "Invite")
+    tab.visit("/libraries")
+    tab.click("Rename Brill")
+    expect_refused(tab, "Name", "Save", shown_in: ".form-error")
+    tab.click("Cancel")
+    expect_refused(tab, "New library", "Add library")
+
+    terms = all.ashby.director.open_tab("/account")
+    for (address, opener, button) in [
+      ("/terms", "Propose a term", "Propose"),
+      ("/terms/1", "Propose a replacement", "Propose"),
+      ("/terms/2", "Reword", "Save"),
+    ] {
+      terms.visit(address)
+      terms.click(opener)
+      terms.type("Wording", "Some words.")
+      expect_refused(terms, "Title", button)
+      terms.click("Cancel")
+    }
+  })
 }
 
 // ## What's already saved
@@ -107,6 +145,41 @@ test "a director whose saved name has a hidden character gives notice, and corre
     for signed in tab.texts(css("#record small"))[..2] {
       expect signed == "Entered by Bo, Brill's director no. 1, on Mar 1, 2027"
     }
+  })
+}
+
+test "what's already saved stays, and stands in nobody's way" {
+  play_on_earlier_data(all => {
+    (secretary, corfe, staff) = (all.secretary, all.corfe, Position { role: :staff })
+    found = secretary.send(Server.lookup.between(all.ashby.id, corfe.id, day(1))) else never
+    expect found.findings.filter(it => it.verdict is :binds(_)).map(it => it.term.wording.title)
+      == ["Holds\u{202e}"]
+
+    change_name(all.brill.director, "Bo\u{202e}")
+    reassign("Bo", :staff, all.brill.id)
+    secretary.send(Server.people.invite("\u{200e}", "di@example.com", staff))
+    fees = Wording { title: "Fees\u{202e}", text: "Some words." }
+    _ = corfe.director.send(Server.proposals.reword(4, Edit.of(fees, Wording {
+      ..fees,
+      text: "Other words.",
+    })))
+
+    // A replacement is a new term, so its title is new too.
+    expect corfe.propose_replacement(2, "Holds\u{202e}") fails e and e.message.contains("Retype")
+  })
+}
+
+test "a library may return to a name that it has held, but only to the letter" {
+  play_on_earlier_data(all => {
+    (secretary, corfe) = (all.secretary, all.corfe.id)
+    _ = secretary.send(Server.libraries.rename(corfe, Edit.of("Corfe\u{2067} Vale", "Vale")))
+    for name in [Name.of("Corfe\n") else never, "CORFE\u{202e}"] {
+      expect secretary.send(Server.libraries.rename(corfe, Edit.of("Vale", name))) fails e
+        and e.message.contains("Retype")
+    }
+
+    expect secretary.send(Server.libraries.rename(corfe, Edit.of("Vale", "Corfe\u{202e}")))
+      == "Corfe\u{202e}"
   })
 }
 

@@ -3,6 +3,7 @@ import calls { Edit }
 import time { Date }
 import unicode
 import server/backend { Staff, Tx, User }
+import ./hidden_characters
 import ./state { HistoryLine, State }
 
 pub type Name = state.Name
@@ -61,7 +62,7 @@ fn shown(db: State, line: HistoryLine) -> Line {
 
 export mutation add(_secretary: Staff, edit db: State, edit tx: Tx, name: Name) -> Text {
   id = tx.new_id()
-  check_is_free(db, id, name)
+  check_may_take(db, id, name)
   db.libraries.insert(id, state.Library { name })
   id
 }
@@ -74,12 +75,13 @@ export mutation rename(
   name: Edit<Name>,
 ) -> Name {
   new_name = name.over(find(db, id).name)
-  check_is_free(db, id, new_name)
+  check_may_take(db, id, new_name)
   db.rename_library(id, new_name, db.signature(tx))
   new_name
 }
 
-fn check_is_free(db: State, id: Str, name: Name) {
+fn check_may_take(db: State, id: Str, name: Name) {
+  if not db.is_own_name(id, name) { hidden_characters.refuse_in_name(name) }
   if db.libraries.has_conflict(id, state.Library { name }) {
     fail calls.invalid("There's already a library called {unicode.trim(name)}.", field: "name")
   }

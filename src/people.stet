@@ -9,6 +9,7 @@ import server/members
 import server/password_reset
 import ./access
 import ./account_mail
+import ./hidden_characters
 import ./libraries
 import ./roles { Position, secretary_rank }
 import ./state { database, Name, Post, State }
@@ -93,6 +94,7 @@ fn appoint(
   position: Position,
 ) {
   check_is_someone_else(tx, id)
+  if name is some(it) and db.names.get(id) != it { hidden_characters.refuse_in_name(it) }
   members.set_role(edit tx, id, position.role.rank(), members.as_staff(secretary), database)
   post = post_for(position)
   if post is some(wanted) {

@@ -4,6 +4,7 @@ import calls { Edit, Seen }
 import server/backend { Tx }
 import ../share/wording { Wording }
 import ./access
+import ./hidden_characters
 import ./state { daily_proposals, Replaced, State }
 import ./terms { Term }
 
@@ -34,6 +35,7 @@ fn add(edit db: State, tx: Tx, library_id: Str, wording: Wording, replaces: Repl
     )
   }
 
+  hidden_characters.refuse_in_title(wording.title)
   number = db.next_term_number()
   director_number = db.director_number(library_id, tx.user_id)
   db.terms.insert(number, state.Term {
@@ -50,7 +52,9 @@ fn add(edit db: State, tx: Tx, library_id: Str, wording: Wording, replaces: Repl
 export mutation reword(edit db: State, edit tx: Tx, number: Int, change: Edit<Wording>) -> Wording {
   var term = terms.saved(db, number)
   refuse_if(access.rewording_refusal(db, tx.user_id, number, term))
-  term.wording = change.over(term.wording)
+  wording = change.over(term.wording)
+  if wording.title != term.wording.title { hidden_characters.refuse_in_title(wording.title) }
+  term.wording = wording
   db.terms.put(number, term)
   term.wording
 }
