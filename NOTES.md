@@ -101,6 +101,7 @@ People's names:
 - A name has up to 100 characters and isn't blank. Two people may have the same one.
 - A new name for a person or a library, or a new title, is refused if it shows as nothing, or holds a control character, a line break or a mark of text direction. The form asks for it to be retyped. Any script is allowed, with its joiners.
 - One that's already saved isn't new, so it can be sent back unchanged, as when only a term's words are changed. A library may also return to a name that it has held, spelled just as it was. A replacement's title is always new.
+- No name or title reorders the words around it. An older one is drawn without its marks of direction, and with a space for each control character, so one that showed as nothing still does.
 - Anyone who is signed in changes their own under "Your account", without their password. Saving the same name again changes nothing.
 - A new name shows at once at the top of the page, on the People screen and in the grid, and goes on whatever is entered from then on. It adds no line to a library's history.
 - Until someone accepts, the secretary corrects their name by inviting them again.

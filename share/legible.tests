@@ -36,3 +36,20 @@ test is_legible {
   "Jose\u{301}\u{a0}Li" => true
   "📚"                  => true
 }
+
+test "no control character or mark of direction is drawn" {
+  for c in all_with(["Cc", "Zl", "Zp"]) { expect set_apart("B{c}o") == "B o" }
+  for c in all_with(["Bidi_Control"]) { expect set_apart("B{c}o{c}") == "Bo" }
+}
+
+test "each letter of a right-to-left script is kept from the words around it" {
+  for c in all_with(["Hebrew", "Arabic", "Syriac", "Thaana", "Nko", "Adlam", "Hanifi_Rohingya"]) {
+    if unicode.is_letter(c) { expect set_apart("{c} 2") == "\u{200e}{c} 2\u{200e}" }
+  }
+}
+
+test set_apart {
+  "José"           => "José"
+  "李明"           => "李明"
+  "علی\u{200c}رضا" => "\u{200e}علی\u{200c}رضا\u{200e}"
+}

@@ -1,6 +1,7 @@
 // Which of a term's versions binds two libraries.
 import time { Date }
 import ./ledger { Ledger }
+import ./legible { set_apart }
 import ./outlook
 import ./periods { cover, Period }
 
@@ -353,7 +354,7 @@ pub fn shifts(before: [Version], after: [Version], today: Date) -> Map<Shift, Li
 // form and the refusal both say this.
 pub fn why_not_today(moves: [Move], name_of: fn(Str) -> Text) -> Text? {
   move = try moves.first()
-  pair: Text = "{name_of(move.first)} and {name_of(move.second)}"
+  pair = pair_name(move.first, move.second, name_of)
   rest: Text = if moves.size == 1 {
     ""
   } else {
@@ -361,4 +362,8 @@ pub fn why_not_today(moves: [Move], name_of: fn(Str) -> Text) -> Text? {
   }
 
   "Starting today would move {pair} from term {move.from} to term {move.to}{rest} in the middle of the day."
+}
+
+pub fn pair_name(first: Str, second: Str, name_of: fn(Str) -> Text) -> Text {
+  "{set_apart(name_of(first))} and {set_apart(name_of(second))}"
 }

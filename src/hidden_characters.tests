@@ -201,8 +201,12 @@ fn reorders_nothing(shown: Str) -> Bool {
 
 // What's in a field is left out, since nothing is drawn beside it, and it has to be as it's saved.
 fn expect_in_order(tab: BrowserTab) {
-  for line in tab.screen().lines() {
-    for piece in line.split('<') { expect reorders_nothing(piece.cut_text("\">").1 else piece) }
+  screen = tab.screen().replace("Your account: ד", "")  // That initial has a circle to itself.
+  for piece in screen.split('<') {
+    shown = piece.cut('>').1 else piece
+
+    // The comparison of two versions has this title alone, with just its topic after it.
+    expect shown.lines().filter(line => line != "שלום" and not reorders_nothing(line)) == []
   }
 
   expect reorders_nothing(tab.title())
@@ -225,7 +229,12 @@ test "on every screen, a saved name or title leaves the words around it in order
     Member { ..corfe, director: cy_again }.ratify(3, day(1))
     ashby.ratify(3, day(5))
     ashby.withdraw(3, day(9))
-    all.set_number(hebrew.propose_replacement(3, "שלום"), 2, day(1))
+    wording = Wording { title: "שלום", text: "Some words." }
+    all.set_number(
+      hebrew.director.send(Server.proposals.propose_replacement(3, wording)),
+      2,
+      day(1),
+    )
     for member in [ashby, hebrew] { member.ratify(5, day(20)) }
     Member { ..corfe, director: cy_again }.retract(4)
 

@@ -3,6 +3,7 @@ import calls { Edit }
 import time { Date }
 import unicode
 import server/backend { Staff, Tx, User }
+import ../share/legible { set_apart }
 import ./hidden_characters
 import ./state { HistoryLine, State }
 
@@ -83,12 +84,15 @@ export mutation rename(
 fn check_may_take(db: State, id: Str, name: Name) {
   if not db.is_own_name(id, name) { hidden_characters.refuse_in_name(name) }
   if db.libraries.has_conflict(id, state.Library { name }) {
-    fail calls.invalid("There's already a library called {unicode.trim(name)}.", field: "name")
+    fail calls.invalid(
+      "There's already a library called {set_apart(unicode.trim(name))}.",
+      field: "name",
+    )
   }
 
   if db.former_holder(name) is some(holder) and holder != id {
     fail calls.invalid(
-      "That's a former name of {name_of(db, holder)}, so no other library can have it.",
+      "That's a former name of {set_apart(name_of(db, holder))}, so no other library can have it.",
       field: "name",
     )
   }

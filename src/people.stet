@@ -7,6 +7,7 @@ import calls { Edit }
 import server/backend { After, Staff, Tx }
 import server/members
 import server/password_reset
+import ../share/legible { set_apart }
 import ./access
 import ./account_mail
 import ./hidden_characters
@@ -119,7 +120,9 @@ fn check_is_enabled(tx: Tx, id: Str) {
 fn check_is_open(db: State, id: Str, post: Post) {
   library = libraries.find(db, post.library_id)
   if db.posts.has_conflict(id, post) {
-    fail calls.invalid("{library.name} already has a director. Change their position first.")
+    fail calls.invalid(
+      "{set_apart(library.name)} already has a director. Change their position first."
+    )
   }
 }
 

@@ -1,6 +1,7 @@
 // How one term is shown between two libraries: in full if it binds them, or else with the reason.
 import icons { Icon }
 import locale
+import ../../share/legible { set_apart }
 import ../../src/lookup { Answer, Finding }
 import ../../src/terms { Term }
 import ./term_parts { cite, last_day, StandingLine, TallyMeter }
@@ -34,9 +35,9 @@ pub view CloseCard(finding: Finding, answer: Answer) {
       <p class="instead"><Instead finding={finding} answer={answer} binding={number}/></p>
     }
     <dl class="sides">
-      <dt>{answer.first.name}</dt>
+      <dt>{set_apart(answer.first.name)}</dt>
       <dd><StandingLine standing={finding.first}/></dd>
-      <dt>{answer.second.name}</dt>
+      <dt>{set_apart(answer.second.name)}</dt>
       <dd><StandingLine standing={finding.second}/></dd>
       <dt>"All libraries"</dt>
       <dd><TallyMeter tally={finding.tally}/></dd>
@@ -49,7 +50,7 @@ pub view OtherRow(finding: Finding, answer: Answer) {
 
   <li>
     <div>
-      <a href="/terms/{finding.term.number}">{finding.term.wording.title}</a>
+      <a href="/terms/{finding.term.number}">{set_apart(finding.term.wording.title)}</a>
       if not @why.is_empty() { <small>{@why}</small> }
       if finding.binding_version is some(number) {
         <small class="instead"><Instead finding={finding} answer={answer} binding={number}/></small>
@@ -76,7 +77,7 @@ view VersionLink(answer: Answer, number: Int) {
 
 view TermHeading(term: Term) {
   <div class="row heading">
-    <h3><a href="/terms/{term.number}">{term.wording.title}</a></h3>
+    <h3><a href="/terms/{term.number}">{set_apart(term.wording.title)}</a></h3>
     <small class="muted end">"{term.wording.topic.title} · Term {term.number}"</small>
   </div>
 }
@@ -95,8 +96,8 @@ fn what_is_missing(finding: Finding, answer: Answer) -> Text {
   gap = finding.gap
     else return if is_replaced(finding) { "" } else { "It has no number for this date." }
   var absent = List<Text>()
-  if gap.lacks_first { absent.push(answer.first.name) }
-  if gap.lacks_second { absent.push(answer.second.name) }
+  if gap.lacks_first { absent.push(set_apart(answer.first.name)) }
+  if gap.lacks_second { absent.push(set_apart(answer.second.name)) }
 
   lead: Text = if gap.date == answer.date {
     "Needs"

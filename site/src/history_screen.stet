@@ -1,5 +1,6 @@
 // One library's history, in sentences.
 import locale
+import ../../share/legible { set_apart }
 import ../../src/libraries { Line }
 import ./layout { Shell }
 import ./record_list { director_title }
@@ -7,10 +8,10 @@ import ./record_list { director_title }
 view HistoryScreen(id: Text) at "/libraries/{id}" in Shell {
   live history = await Server.libraries.history(id)
 
-  <title>"History of {@history.library.name}"</title>
+  <title>"History of {set_apart(@history.library.name)}"</title>
   <header>
     <hgroup>
-      <h1>"History of {@history.library.name}"</h1>
+      <h1>"History of {set_apart(@history.library.name)}"</h1>
       <p>
         "Each account that directs it gets a number of its own, which a term's record gives too."
       </p>
@@ -24,7 +25,7 @@ view HistoryScreen(id: Text) at "/libraries/{id}" in Shell {
         <li>
           <div>
             <p>{sentence(line)}</p>
-            <small>"Entered by {line.secretary} on {locale.date(line.date)}"</small>
+            <small>"Entered by {set_apart(line.secretary)} on {locale.date(line.date)}"</small>
           </div>
         </li>
       }
@@ -34,7 +35,7 @@ view HistoryScreen(id: Text) at "/libraries/{id}" in Shell {
 
 fn sentence(line: Line) -> Text {
   match line.change {
-    :renamed(to) => "{line.library_name} was renamed {to}."
+    :renamed(to) => "{set_apart(line.library_name)} was renamed {set_apart(to)}."
     :appointed(name, number) => "{director_title(name, line.library_name, number)}, was appointed."
     :removed(name, number) => "{director_title(name, line.library_name, number)}, was removed."
     :disabled(name, number) =>

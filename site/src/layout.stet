@@ -6,6 +6,7 @@ import router
 import widgets/dialog
 import widgets/toasts
 import widgets/tooltips
+import ../../share/legible { set_apart, without_hidden }
 import ../../src/account
 import ../../src/calendar
 import ./sign_in { SignInAgain }
@@ -60,8 +61,8 @@ pub view Shell(children: view()) in Layout {
       </nav>
       <div class="row">
         <a class="me" href="/account" aria-label="Your account">
-          <Avatar name={@me.name}/>
-          <span class="wide-only">{@me.name}</span>
+          <Avatar name={without_hidden(@me.name)}/>
+          <span class="wide-only">{set_apart(@me.name)}</span>
         </a>
         <button
           class="ghost icon"

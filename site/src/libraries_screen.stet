@@ -5,6 +5,7 @@ import editing { Draft }
 import fields
 import icons { Icon }
 import extra/data_table
+import ../../share/legible { set_apart }
 import ../../src/account
 import ../../src/libraries { Library }
 import ../../src/overview { Line }
@@ -19,7 +20,7 @@ fn columns(lines: [Line]) -> List<data_table.Column> {
   [data_table.column("name", "Library", sortable: false, width: 200)] + lines.map(
     line => data_table.column(
       line.library.id,
-      line.library.name,
+      set_apart(line.library.name),
       cell_class: "pair-cell",
       has_data: false,
     )
@@ -81,17 +82,23 @@ view LibrariesScreen() at "/libraries" in Shell {
 }
 
 view LibraryName(line: Line, may_rename: Bool, on.rename) {
+  live name = set_apart(line.library.name)
+
   <div class="library-name">
     <div>
-      <strong>{line.library.name}</strong>
+      <strong>{@name}</strong>
       <small class="byline">
-        if line.director is some(director) { "Director: {director}" } else { "No director yet" }
+        if line.director is some(director) {
+          "Director: {set_apart(director)}"
+        } else {
+          "No director yet"
+        }
       </small>
     </div>
     <a
       class="button ghost icon small"
       href="/libraries/{line.library.id}"
-      aria-label="History of {line.library.name}"
+      aria-label="History of {@name}"
       data-tip="History"
     >
       <Icon name={icons.history}/>
@@ -99,7 +106,7 @@ view LibraryName(line: Line, may_rename: Bool, on.rename) {
     if may_rename {
       <button
         class="ghost icon small"
-        aria-label="Rename {line.library.name}"
+        aria-label="Rename {@name}"
         data-tip="Rename"
         on.click={on.rename()}
       >
@@ -115,7 +122,7 @@ view PairLink(line: Line, other: Library) {
   <a
     class="pair"
     href="/?first={line.library.id}&second={other.id}"
-    aria-label="{line.library.name} and {other.name}: {@count.with_noun("term", "terms")}"
+    aria-label="{set_apart(line.library.name)} and {set_apart(other.name)}: {@count.with_noun("term", "terms")}"
     style.--depth="{min(@count, 5) * 9}%"
   >
     "{@count}"
@@ -140,7 +147,7 @@ view NewLibraryForm() {
 view RenameDialog(library: Library, on.close) {
   var draft = Draft.of(library.name)
 
-  <FormDialog title="Rename {library.name}" on.close={on.close()}>
+  <FormDialog title="Rename {set_apart(library.name)}" on.close={on.close()}>
     <form
       edits={edit @draft}
       key={library.id}

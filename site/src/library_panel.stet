@@ -4,6 +4,7 @@ import locale
 import time { Date }
 import ../../share/acts { Act, Choices }
 import ../../share/ledger { Ledger }
+import ../../share/legible { set_apart }
 import ../../share/outlook
 import ../../share/periods { Period, Standing }
 import ../../src/decisions
@@ -18,7 +19,7 @@ pub view LibraryPanel(detail: Detail, library: Library, all_libraries: List<Libr
   live standings = standings_from(outlook.ratified_periods(detail.ledger, library.id), detail.today)
 
   <section class="card stack" id="own-library" aria-label="Your library">
-    <h2>{library.name}</h2>
+    <h2>{set_apart(library.name)}</h2>
     for i, standing in @standings key i { <p><StandingLine standing={standing}/></p> }
     if detail.basis.library_id == library.id {
       <DirectorButtons detail={detail} library={library} all_libraries={all_libraries}/>
@@ -151,11 +152,17 @@ view DecisionDialog(
   var starts: Date? = @earliest
 
   <FormDialog
-    title={if @is_ratifying { "Ratify for {library.name}" } else { "Withdraw {library.name}" }}
+    title={
+      if @is_ratifying {
+        "Ratify for {set_apart(library.name)}"
+      } else {
+        "Withdraw {set_apart(library.name)}"
+      }
+    }
     on.close={on.close()}
   >
     <blockquote class="clause small">
-      <strong>{@wording.title}</strong><WordingText text={@wording.text}/>
+      <strong>{set_apart(@wording.title)}</strong><WordingText text={@wording.text}/>
     </blockquote>
     <form
       on.submit={

@@ -2,6 +2,7 @@
 import icons { Icon }
 import locale
 import time { Date }
+import ../../share/legible { set_apart }
 import ../../src/account
 import ../../src/libraries { Library }
 import ../../src/lookup { Answer, Finding }
@@ -19,7 +20,7 @@ view LookupScreen(
   live found = await Server.lookup.between(@first, @second, @date)
 
   if @found is some(answer) {
-    <title>"{answer.first.name} and {answer.second.name}"</title>
+    <title>"{set_apart(answer.first.name)} and {set_apart(answer.second.name)}"</title>
     <header><h1>"Which terms apply?"</h1></header>
 
     // The answer may be for an earlier choice, so it only fills in what the address leaves open.
@@ -142,7 +143,7 @@ fn headline(answer: Answer, count: Int) -> Text {
   subject: Text = if count == 0 { "No term" } else { count.with_noun("term", "terms") }
   day = locale.date(answer.date, :long)
   when: Text = if answer.date == answer.today { "today, {day}" } else { "on {day}" }
-  "{subject} {verb} {answer.first.name} and {answer.second.name} {when}."
+  "{subject} {verb} {set_apart(answer.first.name)} and {set_apart(answer.second.name)} {when}."
 }
 
 view GettingStarted(is_secretary: Bool) {

@@ -4,6 +4,7 @@ import locale
 import time { Date }
 import ../../share/acts { day_after }
 import ../../share/ledger { Ledger, Required }
+import ../../share/legible { set_apart }
 import ../../src/libraries { Library }
 import ../../src/numbers
 import ../../src/terms { Detail }
@@ -81,7 +82,7 @@ view NumberDialog(detail: Detail, all_libraries: List<Library>, on.close) {
   <FormDialog title="How many ratifications?" on.close={on.close()}>
     if detail.ledger.required.steps.is_empty() {
       <blockquote class="clause small">
-        <strong>{@wording.title}</strong><WordingText text={@wording.text}/>
+        <strong>{set_apart(@wording.title)}</strong><WordingText text={@wording.text}/>
       </blockquote>
       <p>"Saving a number fixes this wording for good, whatever date the number starts on."</p>
     }

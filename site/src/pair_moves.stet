@@ -56,11 +56,7 @@ fn sentence(shift: Shift, pairs: [(Text, Text)], all_libraries: [Library]) -> Te
   }
 
   named = pairs[..min(pairs.size, most_pairs)]
-    .map(
-      ((first, second)) => Text(
-        "{name_of(all_libraries, first)} and {name_of(all_libraries, second)}"
-      )
-    )
+    .map(((first, second)) => versions.pair_name(first, second, id => name_of(all_libraries, id)))
     .join("; ")
   if pairs.size == 1 { return "{named} {change}." }
   rest: Text = if pairs.size > most_pairs { "; and {pairs.size - most_pairs} more" } else { "" }

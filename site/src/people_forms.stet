@@ -1,6 +1,7 @@
 // The dialogs in which the secretary invites someone, or changes their position.
 import editing { Draft }
 import widgets/toasts
+import ../../share/legible { set_apart }
 import ../../src/libraries { Library }
 import ../../src/people { Person }
 import ../../src/roles { Position, Role }
@@ -30,7 +31,7 @@ pub view InviteDialog(all_libraries: List<Library>, on.close) {
 pub view PositionDialog(person: Person, all_libraries: List<Library>, on.close) {
   var draft = Draft.of(person.position)
 
-  <FormDialog title="Change the position of {person.name}" on.close={on.close()}>
+  <FormDialog title="Change the position of {set_apart(person.name)}" on.close={on.close()}>
     <form
       edits={edit @draft}
       key={person.id}

@@ -4,6 +4,7 @@ import fields
 import icons { Icon }
 import extra/data_table { DataTable }
 import widgets/menus
+import ../../share/legible { set_apart }
 import ../../src/libraries { Library }
 import ../../src/people { Person }
 import ./layout { Shell }
@@ -17,10 +18,10 @@ fn row_for(person: Person, all_libraries: [Library]) -> PersonRow {
   library = all_libraries.first_where(it => it.id == person.position.library_id)
   PersonRow {
     id: person.id,
-    name: person.name,
+    name: set_apart(person.name),
     email: person.email,
     role: person.position.role.title,
-    library: library?.name else "Consortium office",
+    library: set_apart(library?.name else "Consortium office"),
     status: match person.status {
       :active => "Active"
       :invited => "Invited"

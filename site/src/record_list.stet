@@ -1,5 +1,6 @@
 // A term's record, in sentences.
 import locale
+import ../../share/legible { set_apart }
 import ../../src/record { Entry, Event }
 import ./term_parts { scheduled_numbers }
 
@@ -19,26 +20,26 @@ pub view RecordList(entries: List<Entry>) {
 
 // Two accounts can have the same name, but not the same number.
 pub fn director_title(name: Str, library: Str, number: Int) -> Text {
-  "{name}, {library}'s director no. {number}"
+  "{set_apart(name)}, {set_apart(library)}'s director no. {number}"
 }
 
 fn signer(entry: Entry) -> Text {
   match (entry.event, entry.director_number) {
     (:proposed(library) | :decided(library, _, _), some(number)) =>
       "{director_title(entry.entered_by, library, number)},"
-    else => entry.entered_by
+    else => set_apart(entry.entered_by)
   }
 }
 
 fn sentence(event: Event) -> Text {
   match event {
-    :proposed(library) => "{library} proposed this term."
+    :proposed(library) => "{set_apart(library)} proposed this term."
     :numbered(required, starts, canceled) => {
       set: Text = "The secretary set the number at {required}, from {locale.date(starts)}."
       if canceled.is_empty() { set } else { "{set} That canceled {scheduled_numbers(canceled)}." }
     }
-    :decided(library, act, starts) => {
-      date = locale.date(starts)
+    :decided(name, act, starts) => {
+      (library, date) = (set_apart(name), locale.date(starts))
       match act {
         :ratify => "{library} ratified it, starting {date}."
         :withdraw => "{library} gave notice that it withdraws on {date}."

@@ -3,6 +3,7 @@ import icons { Icon }
 import locale
 import time { Date }
 import ../../share/ledger { Ledger, Required }
+import ../../share/legible { set_apart }
 import ../../share/periods { Standing }
 import ../../share/schedule { Step }
 import ../../share/status { Status }
@@ -14,7 +15,7 @@ fn day_before(day: Date) -> Date { day.plus_days(-1) else day }
 pub fn last_day(ends: Date) -> Text { locale.date(day_before(ends)) }
 
 // Versions often have the same title, so one is always named with its number.
-pub fn citation(number: Int, title: Str) -> Text { "term {number} ({title})" }
+pub fn citation(number: Int, title: Str) -> Text { "term {number} ({set_apart(title)})" }
 
 pub fn cite(term: Term) -> Text { citation(term.number, term.wording.title) }
 

@@ -1,4 +1,5 @@
 // One term: its wording, where it stands, and what the person can do about it.
+import ../../share/legible { set_apart }
 import ../../src/account
 import ../../src/libraries
 import ../../src/record
@@ -21,11 +22,13 @@ view TermScreen(number: Int) at "/terms/{number}" in Shell {
   live term = @detail.summary.term
   live own_library = @all_libraries.first_where(it => it.id == @me.position.library_id)
 
-  <title>{@term.wording.title}</title>
+  <title>{set_apart(@term.wording.title)}</title>
   <header>
     <hgroup>
-      <h1>{@term.wording.title}</h1>
-      <p>"Term {number} · {@term.wording.topic.title} · Proposed by {@detail.summary.proposer}"</p>
+      <h1>{set_apart(@term.wording.title)}</h1>
+      <p>
+        "Term {number} · {@term.wording.topic.title} · Proposed by {set_apart(@detail.summary.proposer)}"
+      </p>
     </hgroup>
     if @detail.may_retract {
       <AmendButtons term={@term} may_reword={@detail.may_reword}/>
@@ -34,7 +37,7 @@ view TermScreen(number: Int) at "/terms/{number}" in Shell {
   </header>
   if @term.is_retracted {
     <p class="alert">
-      "{@detail.summary.proposer} has retracted this proposal, so it can't be ratified."
+      "{set_apart(@detail.summary.proposer)} has retracted this proposal, so it can't be ratified."
     </p>
   }
   <div class="with-panels">

@@ -2,6 +2,7 @@
 import fields
 import icons { Icon }
 import extra/data_table { DataTable }
+import ../../share/legible { set_apart }
 import ../../src/account
 import ../../src/terms { Summary, Term }
 import ./layout { Shell }
@@ -85,8 +86,10 @@ view TermCell(summary: Summary, replaced: Term?, field: Str) {
   match field {
     "number" => "{@term.number}"
     "title" => {
-      <a class="row-link term-link" href="/terms/{@term.number}">{@term.wording.title}</a>
-      <small class="byline">"Proposed by {summary.proposer}"</small>
+      <a class="row-link term-link" href="/terms/{@term.number}">
+        {set_apart(@term.wording.title)}
+      </a>
+      <small class="byline">"Proposed by {set_apart(summary.proposer)}"</small>
       if replaced is some(earlier) {
         <small class="byline replaces">"Replaces {cite(earlier)}"</small>
       }

@@ -2,6 +2,7 @@
 import locale
 import time { Date }
 import ../../share/ledger { Ledger }
+import ../../share/legible { set_apart }
 import ../../share/outlook
 import ../../share/periods { Period }
 import ../../src/libraries { Library }
@@ -50,7 +51,7 @@ pub view Timeline(
     for library in @ordered {
       <div class="lane">
         <div>
-          <span class="name">{library.name}</span>
+          <span class="name">{set_apart(library.name)}</span>
           <small><StandingLine standing={outlook.standing(ledger, library.id, today)}/></small>
         </div>
         <div class="track">

@@ -1,5 +1,6 @@
 // What's due to change, day by day.
 import locale
+import ../../share/legible { set_apart }
 import ../../src/calendar
 import ../../src/upcoming { Change, Turn }
 import ./layout { Shell }
@@ -36,7 +37,7 @@ view UpcomingScreen() at "/coming-up" in Shell {
 
 view TurnCard(turn: Turn) {
   <div class="card turn">
-    <a class="term-link" href="/terms/{turn.number}">{turn.title}</a>
+    <a class="term-link" href="/terms/{turn.number}">{set_apart(turn.title)}</a>
     if turn.replaces is some(earlier) {
       <small class="byline replaces">"Replaces {citation(earlier.number, earlier.title)}"</small>
     }
@@ -50,8 +51,8 @@ view TurnCard(turn: Turn) {
 
 fn sentence(change: Change, has_later_version: Bool) -> Text {
   match change {
-    :joins(library) => "The ratification by {library} starts."
-    :withdraws(library) => "{library} withdraws."
+    :joins(library) => "The ratification by {set_apart(library)} starts."
+    :withdraws(library) => "{set_apart(library)} withdraws."
     :needs(required) => "The number becomes {required}."
     :comes_into_force if has_later_version =>
       "The term comes into force, but won't bind a pair that a later version binds."

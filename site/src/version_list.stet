@@ -1,4 +1,5 @@
 // A term's versions, and how many pairs each binds today.
+import ../../share/legible { set_apart }
 import ../../src/terms { Summary }
 import ./term_parts { ListBadge }
 
@@ -14,7 +15,7 @@ pub view VersionList(all: List<Summary>, current: Int) {
         <li>
           <div>
             <a href="/terms/{term.number}" aria-current={if term.number == current { "page" }}>
-              "Term {term.number}: {term.wording.title}"
+              "Term {term.number}: {set_apart(term.wording.title)}"
             </a>
             if version.pairs is some(pairs) { <small>{reach(pairs)}</small> }
           </div>

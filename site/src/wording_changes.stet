@@ -1,6 +1,7 @@
 // How a replacement's wording differs from that of the term that it replaces.
 import extra/diff_view
 import extra/prose_diff { Paragraph }
+import ../../share/legible { set_apart, without_hidden }
 import ../../share/wording { Wording }
 import ../../src/terms { Term }
 import ./wording_text { WordingText }
@@ -14,7 +15,8 @@ pub view WordingChanges(replaced: Term, wording: Wording) {
       ", which reads:"
     </p>
     <blockquote class="clause earlier">
-      <strong>{replaced.wording.title}</strong><WordingText text={replaced.wording.text}/>
+      <strong>{set_apart(replaced.wording.title)}</strong>
+      <WordingText text={replaced.wording.text}/>
     </blockquote>
     if wording == replaced.wording {
       <p>"The two are worded just the same."</p>
@@ -30,6 +32,7 @@ pub view WordingChanges(replaced: Term, wording: Wording) {
   </section>
 }
 
+// The comparison would spell out the marks that `set_apart` adds, and a title's topic needs none.
 fn paragraphs(wording: Wording) -> List<Paragraph> {
-  prose_diff.from_text("{wording.title} ({wording.topic.title})\n{wording.text}")
+  prose_diff.from_text("{without_hidden(wording.title)} ({wording.topic.title})\n{wording.text}")
 }
