@@ -291,6 +291,7 @@ test "whatever anyone tries, the past stands and today's terms last the day" (mo
 const library_names: [Str] = ["Ashby", "Brill", "Corfe", "Dunmow"]
 
 type Which = Int where 0 <= it < 4
+type Start = bare | only_second | same_twice  // Each is a lookup of Ashby and Brill.
 type Choice = first(Which) | second(Which) | march(DayNumber) | today
 
 // A step waits half a second for its reply, so the late ones overtake each other.
@@ -301,6 +302,7 @@ table Speed | delay: Duration {
 }
 
 test "however late its replies are, the lookup ends on what was last chosen" (
+  start_at: Start,
   choices: [(Choice, Speed); 6],
 ) {
   set_time_limit(5m)
@@ -309,10 +311,13 @@ test "however late its replies are, the lookup ends on what was last chosen" (
     var ids = List<Text>()
     for name in library_names { ids.push(secretary.send(Server.libraries.add(name))) }
 
-    // Each of these is a lookup of Ashby and Brill.
-    tab = secretary.open_tab(
-      each(Text("/"), "/?second={ids[0]}", "/?first={ids[0]}&second={ids[0]}")
-    )
+    address: Text = match start_at {
+      :bare => "/"
+      :only_second => "/?second={ids[0]}"
+      :same_twice => "/?first={ids[0]}&second={ids[0]}"
+    }
+
+    tab = secretary.open_tab(address)
     var first = 0, second = 1, march = 1
     for (choice, speed) in choices {
       tab.set_network(:late_reply(speed.delay), only: "/lookup/between", optional: true)

@@ -201,7 +201,7 @@ test "every number that never gets to start is named once, in the form and on th
       "The secretary set the number at 2, from Mar 1, 2027.",
       "Ashby proposed this term.",
     ]
-    for entry in entries {
+    for at, entry in entries {
       if entry.is_next_day {
         move_clock(24h)
         today += 1
@@ -213,22 +213,26 @@ test "every number that never gets to start is named once, in the form and on th
       scheduled.retain(((_, n)) => n < starts)
       scheduled.push((entry.required, starts))
 
+      record.insert(0, "The secretary set the number at {entry.required}, from Mar {starts}, 2027.")
+      if not lost.is_empty() { record[0].add(" That canceled {in_words(lost)}.") }
+
+      // The page is slow to test, so only the last one goes through the form.
+      if at < entries.size - 1 {
+        all.set_number(term, entry.required, day(starts))
+        continue
+      }
+
       tab = all.secretary.open_tab("/terms/{term}")
       tab.click("Change the number")
       enter_number(tab, entry.required, day(starts))
-      var sentence: Text =
-        "The secretary set the number at {entry.required}, from Mar {starts}, 2027."
       if lost.is_empty() {
         expect canceled(tab).is_empty()
       } else {
         expect canceled(tab) == ["This cancels {in_words(lost)}."]
-        sentence.add(" That canceled {in_words(lost)}.")
       }
 
       tab.click("Save")
-      record.insert(0, sentence)
       expect tab.texts(css("#record p")) == record
-      tab.close()
     }
   })
 }

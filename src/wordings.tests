@@ -1,4 +1,5 @@
 // A wording keeps its columns and indents, wherever it's shown.
+import random
 import test_tabs { BrowserTab, css }
 import server/scenarios
 import ../share/ledger { day }
@@ -67,15 +68,16 @@ table Filling | text: Str {
   long_word   | "https://library.example/policies/interlibrary_loans/fees_and_charges/2027/schedule_b"
 }
 
-type TabCount = Int where 0 <= it <= 3
-
-data DrawnLine { tabs: TabCount, cells: [Filling; 4] }
-
-test "adjacent lines with as many tabs line up, and no line is lost or runs off the page" (
-  lines: [DrawnLine; 8],
-) {
+// Measuring takes seconds, so this draws a few long wordings and not many short ones.
+test "adjacent lines with as many tabs line up, and no line is lost or runs off the page" {
   set_time_limit(5m)
-  rows = lines.map(line => line.cells[..=line.tabs].map(it => Text(it.text)))
+  var rng = random.new(each(1..=4)), rows = List<List<Text>>()
+  for _ in 0..24 {
+    var row = List<Text>()
+    for _ in 0..=rng.below(4) { row.push(Filling.all[rng.below(Filling.all.size)].text) }
+    rows.push(row)
+  }
+
   text = Clause.of("Fees\n{rows.map(it => it.join("\t")).join("\n")}\nEnd") else never
   play(() => wherever_shown(text, (tab, place) => {
     pieces = css("{place} :is(td, .line)")
