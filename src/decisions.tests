@@ -63,6 +63,24 @@ test "a library ratifies and withdraws by turns, each after the last" {
   })
 }
 
+test "that holds on the calendar's last day too, when a decision can only be taken back" {
+  play(() => {
+    (ashby, last_day) = (found_consortium().ashby, Date.of(9999, 12, 31) else never)
+    term = ashby.propose("Long loans")
+    ashby.ratify(term, last_day)
+    expect ashby.withdraw(term, last_day) fails e
+      and e.message
+        == "A withdrawal has to come after your ratification starts. There's no later date to choose."
+    ashby.take_back(term)
+
+    ashby.ratify(term, day(1))
+    ashby.withdraw(term, last_day)
+    expect ashby.ratify(term, last_day) fails e and e.message.contains("after your withdrawal")
+    ashby.take_back(term)
+    expect periods_of(ashby, term) == [Period { starts: day(1) }]
+  })
+}
+
 test "a decision can be taken back until its date comes" {
   play(() => {
     ashby = found_consortium().ashby

@@ -110,6 +110,27 @@ test "the warning follows other libraries' decisions, and the dialog takes back 
   })
 }
 
+test "a director whose ratification starts on the calendar's last day can only take it back" {
+  play(() => {
+    ashby = found_consortium().ashby
+    tab = ashby.director.open_tab("/terms/{ashby.propose("Long loans")}")
+    tab.click("Ratify this term")
+    tab.type("Starting date", "9999-12-31")
+    tab.click("Ratify")
+
+    tab.click("Give notice of withdrawal")
+    tab.type("Withdrawal takes effect on", "9999-12-31")
+    expect tab.count(css(".effect")) == 0
+    tab.click("Give notice")
+    expect tab.has_text(css(".field-error"), "has to come after your ratification starts.")
+    tab.click("Cancel")
+
+    tab.click("Take back the ratification")
+    tab.click("Take it back")
+    expect tab.texts(css("#own-library p")) == ["Not ratified"]
+  })
+}
+
 test "the director's panel shows every coming step, until its date comes" {
   play(() => {
     corfe = found_consortium().corfe
