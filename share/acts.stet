@@ -2,6 +2,7 @@
 import time { Date }
 import ./ledger { Ledger }
 import ./outlook
+import ./periods { is_eve_of }
 
 // `is_ratified` is where the act leaves the library, from its date on.
 pub table Act         | is_ratified: Bool {
@@ -16,6 +17,15 @@ pub table Act         | is_ratified: Bool {
 pub data Choices { next: Act, earliest: Date, taking_back: (Act, Date)? = none }
 
 pub fn choices(ledger: Ledger, library_id: Str, today: Date) -> Choices {
+  // No date is offered that's on or before a start or an end that the library still has to come.
+  claim every eve: Date, day: Date {
+    if is_eve_of(eve, day)
+        and today < day
+        and ledger.has_ratified(library_id, eve) != ledger.has_ratified(library_id, day) {
+      day < result.earliest
+    }
+  }
+
   latest = outlook.ratified_periods(ledger, library_id).last()
     else return Choices { next: :ratify, earliest: today }
 

@@ -69,6 +69,8 @@ pub fn ratified_periods(ledger: Ledger, library_id: Str) -> List<Period> {
     result.any(it => it.has(day)) == ledger.has_ratified(library_id, day)
   }
 
+  claim periods.are_apart(result)
+
   own = ledger.ratified.get(library_id) else return []
   periods.where_true(own.turning_days(), day => ledger.has_ratified(library_id, day))
 }
