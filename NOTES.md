@@ -49,6 +49,7 @@ Ratifying and withdrawing:
 - A ratification is in effect from its starting date, which may be today. A withdrawal's date is the first day on which it no longer is, and is tomorrow at the earliest.
 - If withdrawals take a term below its number, it stops for every library, and it comes back if the number is met again.
 - A library that has withdrawn may ratify again from today, even if that's the day on which its withdrawal took effect, unless that would move a pair between versions today. While its notice is still to take effect, the new date has to be after the notice's.
+- A withdrawal has to come after its ratification starts. The calendar ends on December 31, 9999, so a decision for that day can be taken back, but not followed by another.
 - A director may take back their library's latest ratification or notice until its date comes. They're first shown what that would do to the term, as they are before ratifying or withdrawing.
 - A library's panel on a term's screen shows every ratification and withdrawal of its own that's still to come.
 - A decision is refused if the wording, the number or the library's own position has changed since the screen showed it.

@@ -32,8 +32,8 @@ fn decide(edit db: State, tx: Tx, seen: Seen<Basis>, act: Act, starts: Date, not
   today = db.date_at(tx.now)
   choices = acts.choices(db.ledger(number), library_id, today)
   if act != choices.next { fail calls.invalid(why_out_of_turn(act)) }
-  if not ledger.may_decide(starts, act.is_ratified, today) or starts < choices.earliest {
-    advice = terms.choose_from(choices.earliest)
+  if not ledger.may_decide(starts, act.is_ratified, today) or not choices.allows(starts) {
+    advice = choices.earliest.map(terms.choose_from) else "There's no later date to choose."
     fail calls.invalid("{why_too_early(act, starts, today)} {advice}", field: "starts")
   }
 

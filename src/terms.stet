@@ -135,7 +135,7 @@ pub fn check_basis(db: State, user_id: Str, seen: Seen<Basis>) -> Int {
 pub fn check_no_pair_moves(db: State, before: [Version], after: [Version], today: Date) {
   moves = versions.moves_on(before, after, today)
   why = versions.why_not_today(moves, id => libraries.name_of(db, id)) else return
-  fail calls.invalid("{why} {choose_from(acts.day_after(today))}", field: "starts")
+  fail calls.invalid("{why} {choose_from(acts.tomorrow(today))}", field: "starts")
 }
 
 pub fn choose_from(earliest: Date) -> Text {

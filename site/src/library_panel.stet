@@ -133,7 +133,7 @@ view DecisionDialog(
   live decision = calls.deciding_on(detail.basis)
   live wording = detail.basis.term.wording
   live is_ratifying = choices.next is :ratify
-  live why_not_today: Text? = if @is_ratifying and choices.earliest <= detail.today {
+  live why_not_today: Text? = if @is_ratifying and choices.allows(detail.today) {
     pair_moves.why_not_today(
       detail,
       with_decision(detail.ledger, library.id, detail.today, :ratify),
@@ -143,13 +143,13 @@ view DecisionDialog(
     none
   }
 
-  live earliest = if @why_not_today is none {
-    choices.earliest
+  live offered = if @why_not_today is none {
+    choices
   } else {
-    acts.day_after(detail.today)
+    Choices { ..choices, earliest: acts.tomorrow(detail.today) }
   }
 
-  var starts: Date? = @earliest
+  var starts = @offered.earliest
 
   <FormDialog
     title={
@@ -177,7 +177,7 @@ view DecisionDialog(
     >
       <Field
         label={if @is_ratifying { "Starting date" } else { "Withdrawal takes effect on" }}
-        hint={date_hint(choices.next, @earliest, @starts)}
+        hint={date_hint(@offered, @starts)}
         name="starts"
         type="date"
         value={edit @starts}
@@ -191,7 +191,7 @@ view DecisionDialog(
         name="note"
         placeholder="Board meeting of May 4, minute 12"
       />
-      if @starts is some(starts) and @earliest <= starts {
+      if @starts is some(starts) and @offered.allows(starts) {
         changed = with_decision(detail.ledger, library.id, starts, choices.next)
         <Effect before={detail.ledger} after={changed} today={detail.today}/>
         <PairMoves detail={detail} changed={changed} all_libraries={all_libraries}/>
@@ -204,8 +204,10 @@ view DecisionDialog(
   </FormDialog>
 }
 
-fn date_hint(act: Act, earliest: Date, chosen: Date?) -> Text {
-  if act is :withdraw and chosen is some(ends) and earliest <= ends {
+fn date_hint(offered: Choices, chosen: Date?) -> Text {
+  earliest = offered.earliest
+    else return "No date comes after your last decision's, but you can take that back."
+  if offered.next is :withdraw and chosen is some(ends) and offered.allows(ends) {
     return "The last day of your ratification will be {last_day(ends)}."
   }
 

@@ -2,7 +2,7 @@
 import calls
 import locale
 import time { Date }
-import ../../share/acts { day_after }
+import ../../share/acts { tomorrow }
 import ../../share/ledger { Ledger, Required }
 import ../../share/legible { set_apart }
 import ../../src/libraries { Library }
@@ -76,7 +76,7 @@ view NumberDialog(detail: Detail, all_libraries: List<Library>, on.close) {
   var starts: Date? = if @current is none and @why_not_today is none {
     detail.today
   } else {
-    day_after(detail.today)
+    tomorrow(detail.today)
   }
 
   <FormDialog title="How many ratifications?" on.close={on.close()}>
@@ -111,7 +111,7 @@ view NumberDialog(detail: Detail, all_libraries: List<Library>, on.close) {
       />
       if @why_not_today is some(why) {
         <p class="alert not-today">
-          "{why} Choose {locale.date(day_after(detail.today))} or later."
+          "{why} Choose {locale.date(tomorrow(detail.today))} or later."
         </p>
       }
       if @required is some(required)
