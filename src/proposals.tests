@@ -175,6 +175,15 @@ test "once a ratification is entered, any director proposes a replacement, start
   })
 }
 
+test "the list says that a retracted replacement would have replaced its term" {
+  play(() => {
+    (all, _) = two_versions()
+    all.ashby.retract(2)
+    expect all.brill.director.open_tab("/terms").texts(css(".replaces"))
+      == ["Would have replaced term 1 (Three-week loans)"]
+  })
+}
+
 test "a replacement shows both wordings with the differences marked, and can be reworded" {
   play(() => {
     (all, _) = two_versions(second_needs: none)
