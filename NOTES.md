@@ -68,6 +68,7 @@ Replacements:
 
 - A ratification that's still to start, or was taken back, is enough for a term to be replaced. A replacement may change the title and the topic too, or nothing at all.
 - A term is *in force* when its own number is met, whether or not it binds anyone. Its status, its timeline and "Coming up" go by that, and where there's a later version they say that it may bind a pair instead. The list of terms marks one as "Replaced" if it's in force and binds no pair today.
+- The list of terms says what each replacement "Replaces", or "Would have replaced" once it's retracted.
 - Each card in "Coming up" names the term that its own replaces, if any.
 - A preview lists each pair that would have one version on a day when it would otherwise have another, or that would go straight from one version to another where it would otherwise be left with none. It gives the first such date for each pair and each two versions. A pair that only gains or loses the term isn't listed.
 - A preview names up to six pairs in a line, and has up to six lines, soonest first. It counts the rest.

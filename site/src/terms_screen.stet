@@ -91,7 +91,8 @@ view TermCell(summary: Summary, replaced: Term?, field: Str) {
       </a>
       <small class="byline">"Proposed by {set_apart(summary.proposer)}"</small>
       if replaced is some(earlier) {
-        <small class="byline replaces">"Replaces {cite(earlier)}"</small>
+        verb = if @term.is_retracted { "Would have replaced" } else { "Replaces" }
+        <small class="byline replaces">"{verb} {cite(earlier)}"</small>
       }
     }
     "topic" => "{@term.wording.topic.title}"
