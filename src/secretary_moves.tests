@@ -13,7 +13,8 @@ import ./roles { Position }
 
 with scenarios
 
-const some_names: [Name] = ["Ashby", "Brill", "BRILL", "Corfe", "Elm"]
+const hidden: Name = "Elm\u{202e}"  // Nobody and no library may take this.
+const some_names: [Name] = ["Ashby", "Brill", "BRILL", "Corfe", "Elm", hidden]
 
 // The first three have accounts, and the others are only ever invited.
 const persons: [Name] = ["Ann", "Bo", "Cy", "Di", "Ed"]
@@ -21,7 +22,7 @@ const persons: [Name] = ["Ann", "Bo", "Cy", "Di", "Ed"]
 type Which = Int where 0 <= it < 3
 type Who = Int where 0 <= it < 5
 type Invitee = Int where 3 <= it < 5
-type NameIndex = Int where 0 <= it < 5
+type NameIndex = Int where 0 <= it < 6
 type Job = director(Which) | staff(Which) | secretary
 
 type Move =
@@ -34,6 +35,7 @@ type Move =
   | set_disabled(Which, Bool)
   | change_name(Which, to: Who)
   | change_secretarys_name(to: Who)
+  | take_hidden_name
 
 // ## The model
 
@@ -79,7 +81,7 @@ fn Model.direct(edit self, who: Int, which: Int?) -> Bool {
 }
 
 fn Model.is_free_for(self, which: Int, name: Str) -> Bool {
-  every at in 0..@places.size {
+  name != hidden and every at in 0..@places.size {
     at == which
       or not (@places[at].held + [Text(@places[at].name)]).any(it => it.equals_no_case_ascii(name))
   }
@@ -136,6 +138,7 @@ fn after(take model: Model, move: Move) -> Model? {
     }
     :change_name(who, to) => model.names[who] = persons[to]
     :change_secretarys_name(to) => model.secretary = persons[to]
+    :take_hidden_name => return none
   }
 
   if not model.proposers.is_empty() {
@@ -177,6 +180,7 @@ fn Clients.send(edit self, before: Model, move: Move) {
     }
     :change_name(who, to) => change_name(@directors[who], persons[to])
     :change_secretarys_name(to) => change_name(@secretary, persons[to])
+    :take_hidden_name => change_name(@secretary, hidden)
   }
 }
 
