@@ -4,8 +4,8 @@
 
 Each says what the app does today.
 
-1. **Should a corrected name show on what the person entered earlier?** It doesn't, since nothing on a record or in a history is ever changed. So the first secretary's earlier entries still say "Secretary". A director's number links their two names, but nothing links a secretary's.
-2. **Is a close term "due" if its date is more than 90 days off?** For the order of the list it is, since its card gives that date too.
+1. **May a library go back to an older name that has a hidden character?** It may, spelled just as it was, since a name that it has held is its own for good. Any other such name is refused.
+2. **Should a preview say when a stop is brief?** It gives only the first day that the term would gain and the first that it would lose. So it says "it will bind no library from Mar 19" even if a ratification that's already entered brings the term back on March 20.
 
 ## Rules that must always hold
 
@@ -16,6 +16,7 @@ Which terms apply:
 - A replacement names one term, of which some library has entered a ratification. What a term replaces never changes.
 - Nothing is backdated, so the answer for a day that has passed never changes. That fixes which terms bind the two libraries, which are close, and all that a lookup shows with each of those: its wording, its dates, its number, its count, each library's position and the versions that it names. Only two things can differ later. A library can be renamed, and among the "other terms", one that no library has ever ratified can be retracted, or reworded if it has no number.
 - The version that binds two libraries this morning still binds them tonight, even if the time zone is changed. So a ratification or a number can't start today if that would move any pair from one version to another today.
+- Everything already saved still loads, and binds the same libraries on every date.
 - Nothing is erased. Every ratification, notice and number stays on the record, with who entered it and when. A new time zone doesn't move an entry to another day, and a change of name doesn't alter what anyone was called on an earlier entry or line.
 - Once its replies have come, the lookup answers for the libraries and the date last chosen.
 - What a preview says comes true. None says that it puts a term in force on a future date if the term would be in force the day before. It says instead that the term would stay in force, and not stop.
@@ -76,7 +77,7 @@ Replacements:
 Lookups:
 
 - A term is close if it doesn't bind the two libraries on the date, but either is already due to within 90 days, or on some day in that time is at most two ratifications away and has one in effect from at least one of them. So a ratification that starts next week counts.
-- Close terms that have a date to take effect come first, soonest first. The rest follow by how few ratifications they need. Ties go by term number.
+- Close terms that have a date to take effect come first, soonest first, even if that's more than 90 days off. The rest follow by how few ratifications they need. Ties go by term number.
 - Days on which a later version binds the two are skipped, both in deciding whether a term is close and in counting what it needs. On such a day it's shown as replaced by that version, even if it never bound them.
 - A binding term that will stop names any version that binds the two on the next day, whether that's a later one or an earlier one.
 - A lookup for a past day answers as the record stood when that day ended, so it doesn't say that a term has since stopped or started. The term's own screen does.
@@ -105,7 +106,7 @@ People's names:
 - One that's already saved isn't new, so it can be sent back unchanged, as when only a term's words are changed. A library may also return to a name that it has held, spelled just as it was. A replacement's title is always new.
 - No name or title reorders the words around it. An older one is drawn without its marks of direction, and with a space for each control character, so one that showed as nothing still does.
 - Anyone who is signed in changes their own under "Your account", without their password. Saving the same name again changes nothing.
-- A new name shows at once at the top of the page, on the People screen and in the grid, and goes on whatever is entered from then on. It adds no line to a library's history.
+- A new name shows at once at the top of the page, on the People screen and in the grid, and goes on whatever is entered from then on. It adds no line to a library's history, and doesn't show on what the person entered earlier. So the first secretary's earlier entries still say "Secretary".
 - Until someone accepts, the secretary corrects their name by inviting them again.
 
 The calendar:

@@ -1,6 +1,6 @@
 # Terms We Both Ratified
 
-A web app for a consortium of libraries. Each director ratifies the lending terms that their own board accepts, and the secretary sets how many ratifications bring each term to life. Staff pick two libraries and a date, and see the terms that bind them and those that are close. A new term can replace an earlier one, pair by pair. Each term has a timeline and a record, and each library has a history of its names and directors. A director is shown what ratifying, withdrawing or taking either back would do before they do it, including which pairs it would move between versions. People correct their own names, and what they entered earlier keeps the name that they had then. NOTES.md has the rules, and the open questions.
+A web app for a consortium of libraries. Each director ratifies the lending terms that their own board accepts, and the secretary sets how many ratifications bring each term to life. Staff pick two libraries and a date, and see the terms that bind them and those that are close. A new term can replace an earlier one, pair by pair. Each term has a timeline and a record, and each library has a history of its names and directors. A director is shown what ratifying, withdrawing or taking either back would do before they do it, including which pairs it would move between versions. The secretary is shown the same of a number, and any scheduled numbers that it would cancel. People correct their own names, and what they entered earlier keeps the name that they had then. NOTES.md has the rules, and the open questions.
 
 ## How a wording is shown
 
@@ -31,6 +31,7 @@ Proved of every change, and checked again on every save (src/rules.stet):
 - A new proposal or decision carries its director's number. An account that directs a library for the first time gets that library's next number.
 - Once there are terms, no library takes a name that another has given up.
 - Each new proposal, decision, number and line of a history is saved with the name that its signer has then. For older entries, which were saved without a name, each person's name from before their first change is kept for good.
+- A new name for a person or a library, or a new title, passes the test for hidden characters, unless it's a library's own former name. That the test refuses the right characters is only tested, against Unicode's tables (share/legible.tests).
 - A change of anyone's name alters no term, number or decision, so it can't alter what binds two libraries.
 
 Proved to follow from those rules (src/promises.stet, and the end of src/lookup.stet):
@@ -44,7 +45,7 @@ Proved to follow from those rules (src/promises.stet, and the end of src/lookup.
 
 Proved about changing your own name (src/account.stet and src/own_names.stet):
 
-- It saves the name that you sent, as yours. Nobody else's name changes, and nor does your position, library, director's number or way of signing in.
+- It saves the name that you sent, as yours, unless that's a new one that fails the test for hidden characters. Nobody else's name changes, and nor does your position, library, director's number or way of signing in.
 - Whatever you entered earlier keeps the name that it had, and saving the same name again changes nothing. That the record and the histories show that name is only tested.
 
 Proved about the answers (src/replay.stet, share/ and the queries):
@@ -60,12 +61,15 @@ For these, the calculation is proved. That it's given the right facts, and that 
 - Whether a term is close, as NOTES.md defines it, and the first date on which a term that's due will bind.
 - What a term still needs is taken from the day, from the chosen date on, when it lacks fewest ratifications. Counting what one day lacks is only tested too.
 - Which pairs a decision or a number would move between versions today. None is missed, and none is named that wouldn't move.
+- What a preview says about the term's being in force. Each start, stop or called-off date that it gives is so, and it never gives a future start for a term that would be in force the day before. It says that nothing changes just when nothing does. It isn't proved to mention every change, and gives only the first each way.
+- Which scheduled numbers a new one cancels. Each that's named was still to start, and no change of number that was due is left out. Naming one that only repeats the number before it is only tested.
+- No date is offered for a library's next decision that's on or before a start or an end that it still has to come.
 - The days in "Coming up" on which a term comes into force or lapses.
 - The days that each bar of the timeline covers.
 
 Where all of these proofs stop:
 
-- They end at the server's answer. They don't cover what the page sends or how it draws the reply, and REVIEWS.md has bugs in both.
+- They end at the server's answer. They don't cover what the page sends or how it draws the reply.
 - "Today" is the date that the server works out from its clock and the time zone. Working that out, and when the day ends, is only tested (src/days.tests), as is that the date never goes back. What's proved about the past supposes that the clock isn't set back.
 - They don't show that an allowed change is accepted, or that a call never ends in an internal error.
 - They trust Stet's store, and cover what this release saves, and not what an earlier one did.
@@ -82,7 +86,9 @@ Only tested:
 - That an allowed rename or appointment is accepted, that an invited director who is invited again as director under a new name keeps their number, that disabling or enabling a director adds a line just when it changes their account, and that a history is sent as it was saved. src/secretary_moves.tests plays generated ones against a second model.
 - That a director from before there were histories stays no. 1 (src/library_history.tests).
 - Signing in, who is a secretary, who may see what, and that only the secretary is sent email addresses (src/access.tests).
-- Everything that the page shows, including the order of close terms and what a decision would do (src/previews.tests, and a model in share/versions.tests).
+- Everything that the page shows, including the order of close terms, what a decision would do (src/previews.tests, and a model in share/versions.tests), and a wording's columns (src/wordings.tests).
+- That the lookup ends on the last choices, however late its replies are (src/lookup.tests, and test/slow_lookup.mjs in Chromium).
+- That data with hidden characters in its names still loads, and that no name or title reorders the words around it (src/hidden_characters.tests, on a data folder that an earlier build saved).
 
 Not guarded against:
 
@@ -90,7 +96,8 @@ Not guarded against:
 - A dishonest secretary can still appoint a second address of their own as a director. The history and the director's number then show it, but only to someone who reads them.
 - Anyone can take someone else's name. A director's number tells directors apart, but nothing tells apart two secretaries who sign under one name. A change of name isn't itself recorded.
 - Names that libraries gave up before there were histories aren't known, so another library can still take one.
-- Names that only look alike aren't caught, such as "Brill" and "BriII".
+- Names that only look alike aren't caught, such as "Brill" and "BriII", or "Brill" with a joiner in it.
+- A wording or a note may still hold hidden characters.
 - A director who kept to the daily limits for weeks could make lookups slow, unless the secretary disabled them.
 
 ## Finding your way

@@ -1,5 +1,7 @@
 # Reviews
 
+Each says what was so at its own commit. Since then, the first review's three bugs have been fixed, and so have the second's first bug and its first and third things to decide. The address with an accent still can't sign in.
+
 ## 2027-01-09, at 9a79826
 
 Three bugs, all in what the page takes in or shows. No term was found to bind the wrong libraries, nothing saved was lost, and nobody could act for a library that wasn't theirs.
