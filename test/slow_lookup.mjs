@@ -25,13 +25,6 @@ const browser = spawn(CHROME_PATH ?? "chromium", flags, {
   stdio: ["ignore", "ignore", "ignore", "pipe", "pipe"],
 });
 
-try {
-  await once(browser, "spawn");
-} catch {
-  writeFileSync(SKIP_FILE, "Chromium isn't installed.");
-  process.exit(0);
-}
-
 const waiting = new Map();
 let sessionId, unread = "", lastId = 0;
 browser.stdio[4].setEncoding("utf8").on("data", chunk => {
@@ -46,6 +39,14 @@ async function send(method, params = {}) {
   const { result, error } = await new Promise(resolve => waiting.set(id, resolve));
   if (error) throw new Error(`${method}: ${error.message}`);
   return result;
+}
+
+// Like test/play.sh, this is skipped where Chromium doesn't start.
+for (const pipe of browser.stdio.slice(3)) pipe.on("error", () => {});
+const hasEnded = once(browser, "exit").then(() => null, () => null);
+if (!(await Promise.race([send("Browser.getVersion"), hasEnded]))) {
+  writeFileSync(SKIP_FILE, "Chromium didn't start.");
+  process.exit(0);
 }
 
 async function inPage(code, argument) {
