@@ -1,6 +1,6 @@
 # Terms We Both Ratified
 
-A web app for a consortium of libraries. Each director ratifies the lending terms that their own board accepts, and the secretary sets how many ratifications bring each term to life. Staff pick two libraries and a date, and see the terms that bind them and those that are close. A new term can replace an earlier one, pair by pair. Each term has a timeline and a record, and each library has a history of its names and directors. A director is shown what ratifying, withdrawing or taking either back would do before they do it, including which pairs it would move between versions. The secretary is shown the same of a number, and any scheduled numbers that it would cancel. People correct their own names, and what they entered earlier keeps the name that they had then. NOTES.md has the rules, and the open questions.
+A web app for a consortium of libraries. Each director ratifies the lending terms that their own board accepts, and the secretary sets how many ratifications bring each term to life. Staff pick two libraries and a date, and see the terms that bind them and those that are close. A new term can replace an earlier one, pair by pair. Each term has a timeline and a record, and each library has a history of its names and directors. A director is shown what ratifying, withdrawing or taking either back would do before they do it, including which pairs it would move between versions. The secretary is shown the same of a number, and any scheduled numbers that it would cancel. People correct their own names, and what they entered earlier keeps the name that they had then. NOTES.md has the rules.
 
 ## How a wording is shown
 
@@ -92,7 +92,7 @@ Only tested:
 
 Not guarded against:
 
-- A wrong clock on the server. It's trusted, and decides what today is.
+- A wrong clock on the server. It's trusted, and decides what today is. If it's set back past midnight, the app accepts dates that have really passed, which changes those days' answers.
 - A dishonest secretary can still appoint a second address of their own as a director. The history and the director's number then show it, but only to someone who reads them.
 - Anyone can take someone else's name. A director's number tells directors apart, but nothing tells apart two secretaries who sign under one name. A change of name isn't itself recorded.
 - Names that libraries gave up before there were histories aren't known, so another library can still take one.
