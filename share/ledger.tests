@@ -1,6 +1,6 @@
-// Day 1 is 2027-03-01, on which every scene starts.
-pub fn day(number: Int) -> Date {
-  (Date.of(2027, 2, 28) else never).plus_days(number) else panic("out of range")
+// Day 1 is March 1, 2027.
+pub fn day(nth: Int) -> Date {
+  (Date.of(2027, 2, 28) else never).plus_days(nth) else panic("out of range")
 }
 
 // Three are needed. A, B and C ratify from days 1, 5 and 10, and C withdraws from day 20.

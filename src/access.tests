@@ -2,16 +2,13 @@ import calls { Edit }
 import server/access_test { Customer }
 import server/scenarios { anonymous, TestClient }
 import server/two_worlds
-import ../share/ledger { day }
-import ./account { signed_in }
-import ./fixtures { add_member, basis, Member, worded }
+import ./fixtures { add_member, basis, day, invited, Member, play, signed_in, worded }
 import ./libraries
 import ./lookup
-import ./main { play }
-import ./people { invited }
-import ./roles { Position, Role }
-import ./proposals
 import ./numbers
+import ./people
+import ./proposals
+import ./roles { Position, Role }
 
 // Everyone in the consortium works on the same data, so this is about roles. It finds each export
 // by itself, and fails if someone can use one that their role shouldn't.

@@ -2,21 +2,15 @@
 import calls { Edit }
 import tasks
 import test_tabs { css }
-import server/scenarios { anonymous, kill, start, TestClient, wait }
-import ./account { signed_in }
+import server/scenarios { anonymous, kill, start, wait }
 import ./calendar
-import ./overview
-import ./fixtures { found_consortium }
+import ./fixtures { found_consortium, history_of, id_of, invited, play, reassign, signed_in }
 import ./libraries
-import ./main { play }
-import ./people { id_of, invited, reassign }
+import ./overview
+import ./people
 import ./roles { Position }
 
 with scenarios, test_tabs
-
-pub fn history_of(reader: TestClient, library_id: Str) -> List<Text> {
-  reader.open_tab("/libraries/{library_id}").texts(css("#history p"))
-}
 
 test "another library's staff read who has directed a library, and a visitor doesn't" {
   play(() => {

@@ -1,8 +1,6 @@
 import test_tabs { css }
 import server/scenarios { kill, start, wait }
-import ../share/ledger { day }
-import ./fixtures { Consortium, found_consortium }
-import ./main { play }
+import ./fixtures { Consortium, day, found_consortium, play }
 import ./lookup
 import ./record
 

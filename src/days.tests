@@ -1,4 +1,4 @@
-import ../share/ledger { day }
+import ./fixtures { day }
 
 // These include the two ends of the date line, and zones whose clocks change at midnight.
 table Place  | zone_name: Str {

@@ -1,16 +1,14 @@
 import calls { Edit }
 import tasks
 import server/scenarios { anonymous, kill, start, wait }
-import ../share/ledger { day }
 import ../share/outlook
 import ../share/periods { Period }
-import ./fixtures { basis, Consortium, found_consortium, Member, worded }
-import ./main { play }
-import ./people { invited }
-import ./roles { Position }
 import ./calendar
+import ./fixtures { basis, day, found_consortium, invited, Member, play, worded }
 import ./libraries
+import ./people
 import ./proposals
+import ./roles { Position }
 
 with scenarios
 

@@ -1,16 +1,100 @@
-// A small consortium for scenes to start from.
-import calls { Seen }
+// Every helper that scenes share. A scene runs the real server and page, on a simulated network,
+// disk and clock.
+import calls { Edit, Seen }
+import test_tabs { BrowserTab, css }
 import time { Date }
-import server/scenarios { TestClient }
-import ../share/ledger { day, Required }
+import server/scenarios {
+  anonymous, as_user, becomes_true, Checkpoint, checkpoint, last_as_reply, TestClient,
+}
+import ../share/ledger { Required }
 import ../share/wording { Note, Wording }
-import ./account { signed_in }
-import ./numbers
-import ./people { invited }
-import ./proposals
-import ./terms { Basis }
+import ./account
 import ./decisions
 import ./libraries
+import ./main
+import ./numbers
+import ./people
+import ./proposals
+import ./reset
+import ./roles { Position, Role }
+import ./state { Name }
+import ./terms { Basis }
+
+// ## The server and its calendar
+
+// Starts the server and runs a scene.
+pub fn play(scene: fn()) { play_with_files([], scene) }
+
+pub fn play_with_files(files: [(Str, [u8])], scene: fn()) {
+  settings: [Str] = [
+    "ADMIN_EMAIL=secretary@example.com",
+    "ADMIN_PASSWORD=a-password",
+    "SMTP={scenarios.mail_relay_address("smtp")}",
+    "MAIL_FROM=app@example.com",
+    "SITE_URL=https://app.example",
+  ]
+
+  scenarios.run(main.main, settings: settings, files: files, scene)
+}
+
+// Day 1 is March 1, 2027, on which every scene starts. The tests in share/ count days the same way.
+pub fn day(nth: Int) -> Date { ledger.day(nth) }
+
+// ## People
+
+// The settings in `play` add a secretary, who is `signed_in("secretary")`.
+pub fn signed_in(name: Str) -> TestClient {
+  signing_in = Server.account.sign_in("{name}@example.com", "a-password")
+  as_user(name).with_login(anonymous().post_call(signing_in))
+}
+
+pub fn sign_in_by_form(tab: BrowserTab, name: Str, password: Str) {
+  tab.type("Email", "{name}@example.com")
+  tab.type("Password", password)
+  tab.click("Sign in")
+}
+
+// Returns the code that ends the link in the newest mail to them.
+pub fn mailed_code(name: Str, since: Checkpoint) -> Text {
+  to_them: Text = "MAIL {name.lower_ascii()}@example.com"
+  expect becomes_true(20s, () => not since.outgoing_calls(to_them).is_empty())
+  line = copy last_as_reply(since.outgoing_calls(to_them)).body.lines()[0]
+  Text(line.cut('#').1 else line)
+}
+
+pub fn change_name(person: TestClient, name: Name) { person.send(Server.account.set_name(name)) }
+
+// Returns someone whom the secretary has invited, and their account's id. Their address is made
+// from `name`, and so is what others see, unless they're `called` something else.
+pub fn invited(
+  name: Str,
+  role: Role = :staff,
+  library_id: Text? = none,
+  called: Str? = none,
+) -> (TestClient, Text) {
+  (secretary, since) = (signed_in("secretary"), checkpoint())
+  email: Text = "{name.lower_ascii()}@example.com"
+  secretary.send(Server.people.invite(called else name, email, Position { role, library_id }))
+  anonymous().send(Server.reset.set_password(mailed_code(name, since), "a-password"))
+  (signed_in(name), id_of(secretary, email))
+}
+
+pub fn id_of(secretary: TestClient, email: Str) -> Text {
+  everyone = secretary.send(Server.people.list())
+  copy (everyone.first_where(it => it.email == email) else panic("not listed")).id
+}
+
+// Has the secretary change the position of someone who was `invited` by that name.
+pub fn reassign(name: Str, role: Role, library_id: Text? = none) {
+  secretary = signed_in("secretary")
+  everyone = secretary.send(Server.people.list())
+  person = everyone.first_where(it => it.email == "{name.lower_ascii()}@example.com")
+    else panic("not listed")
+  change = Edit.of(person.position, Position { role, library_id })
+  _ = secretary.send(Server.people.set_position(person.id, change))
+}
+
+// ## Libraries
 
 // A library, and its director.
 pub data Member { id: Text, director: TestClient }
@@ -31,6 +115,12 @@ pub fn found_consortium() -> Consortium {
     corfe: add_member(secretary, "Corfe", "Cy"),
   }
 }
+
+pub fn history_of(reader: TestClient, library_id: Str) -> List<Text> {
+  reader.open_tab("/libraries/{library_id}").texts(css("#history p"))
+}
+
+// ## Terms
 
 pub fn worded(title: Str) -> Wording { Wording { title, text: "The words of {title}." } }
 

@@ -2,16 +2,16 @@
 import calls { Edit }
 import test_tabs { BrowserTab, css, open_tab }
 import server/scenarios { move_clock }
-import ../share/ledger { day }
 import ../share/wording { Title, Wording }
-import ./account { change_name, sign_in_by_form, signed_in }
-import ./fixtures { add_member, Consortium, found_consortium, Member, worded }
+import ./fixtures {
+  add_member, change_name, Consortium, day, found_consortium, id_of, Member, play, play_with_files,
+  reassign, sign_in_by_form, signed_in, worded,
+}
 import ./libraries { Name }
-import ./main { play, play_with_files }
-import ./people { id_of, reassign }
+import ./lookup
+import ./people
 import ./proposals
 import ./roles { Position }
-import ./lookup
 
 with scenarios, test_tabs
 

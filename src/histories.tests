@@ -3,13 +3,10 @@
 import calls { Edit }
 import time
 import server/scenarios { wait }
-import ../share/ledger { day }
 import ../share/wording { Wording }
-import ./account { change_name }
 import ./calendar
-import ./fixtures { basis, Consortium, found_consortium, Member }
+import ./fixtures { basis, change_name, Consortium, day, found_consortium, Member, play }
 import ./lookup { Finding }
-import ./main { play }
 import ./overview
 import ./proposals
 import ./terms

@@ -1,10 +1,6 @@
 import test_tabs { css }
 import server/scenarios
-import ./account { signed_in }
-import ./appointments { history_of }
-import ./fixtures { found_consortium }
-import ./main { play }
-import ./people { invited }
+import ./fixtures { found_consortium, history_of, invited, play, signed_in }
 
 with scenarios, test_tabs
 

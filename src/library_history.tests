@@ -1,5 +1,5 @@
 // Data from before there were histories has directors, but no line that appointed them.
-import ../share/ledger { day }
+import ./fixtures { day }
 
 test "a director from before there were histories is no. 1, and stays so" {
   var db = State {}

@@ -1,11 +1,9 @@
 import test_tabs { BrowserTab, css }
 import server/scenarios { anonymous, becomes_true, kill, start, wait }
-import ../share/ledger { day }
-import ./account { signed_in }
-import ./fixtures { add_member, Consortium, found_consortium, Member }
-import ./main { play }
-import ./people { invited }
 import ./calendar
+import ./fixtures {
+  add_member, Consortium, day, found_consortium, invited, Member, play, signed_in,
+}
 
 with scenarios, test_tabs
 

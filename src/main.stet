@@ -15,7 +15,8 @@ import ./people
 import ./routes
 import ./state { database }
 
-fn main() {
+// This is `internal` so that the scenes in fixtures.tests can start it.
+internal fn main() {
   system.private_file_modes()  // so that this machine's other users can't read what it saves
   host = settings.host("HOST") else "127.0.0.1"
   port = settings.port("PORT") else 8080

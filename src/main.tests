@@ -1,24 +1,7 @@
-// Scenes run the real main on a simulated network, disk and clock.
+// What holds of every screen.
 import test_tabs { css }
 import server/scenarios
-import ../share/ledger { day }
-import ./account { signed_in }
-import ./fixtures { found_consortium }
-
-// Starts the server and runs a scene.
-pub fn play(scene: fn()) { play_with_files([], scene) }
-
-pub fn play_with_files(files: [(Str, [u8])], scene: fn()) {
-  settings: [Str] = [
-    "ADMIN_EMAIL=secretary@example.com",
-    "ADMIN_PASSWORD=a-password",
-    "SMTP={scenarios.mail_relay_address("smtp")}",
-    "MAIL_FROM=app@example.com",
-    "SITE_URL=https://app.example",
-  ]
-
-  scenarios.run(main, settings: settings, files: files, scene)
-}
+import ./fixtures { day, found_consortium, play, signed_in }
 
 test "no screen panics, whatever a director or the secretary presses" with scenarios, test_tabs {
   set_time_limit(5m)

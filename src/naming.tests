@@ -3,11 +3,12 @@ import calls { Edit }
 import tasks
 import test_tabs { BrowserTab, css, open_tab }
 import server/scenarios { anonymous, becomes_true, checkpoint, kill, start, TestClient }
-import ../share/ledger { day }
-import ./account { change_name, mailed_code, sign_in_by_form, signed_in }
-import ./fixtures { add_member, found_consortium, Member }
-import ./main { play }
-import ./people { id_of, invited, reassign }
+import ./account
+import ./fixtures {
+  add_member, change_name, day, found_consortium, id_of, invited, mailed_code, Member, play,
+  reassign, sign_in_by_form, signed_in,
+}
+import ./people
 import ./reset
 import ./roles { Position }
 import ./state { Name }

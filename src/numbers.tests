@@ -2,9 +2,7 @@ import calls { Edit }
 import tasks
 import test_tabs { BrowserTab, css }
 import server/scenarios { move_clock, wait }
-import ../share/ledger { day }
-import ./fixtures { basis, found_consortium, worded }
-import ./main { play }
+import ./fixtures { basis, day, found_consortium, play, worded }
 import ./proposals
 
 with scenarios, test_tabs

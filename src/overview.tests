@@ -1,9 +1,6 @@
 import test_tabs { css }
 import server/scenarios { becomes_true }
-import ../share/ledger { day }
-import ./account { signed_in }
-import ./fixtures { found_consortium }
-import ./main { play }
+import ./fixtures { day, found_consortium, play, signed_in }
 
 test "the grid counts the terms that bind each pair today, and leads to them"
     with scenarios, test_tabs {

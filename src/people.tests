@@ -1,41 +1,10 @@
 import tasks
 import test_tabs { css }
-import server/scenarios { TestClient, anonymous, checkpoint }
-import ./account { mailed_code, signed_in }
-import ./main { play }
+import server/scenarios { anonymous, checkpoint }
+import ./account
+import ./fixtures { id_of, invited, mailed_code, play, signed_in }
 import ./people
 import ./reset
-import ./roles { Role }
-
-// Returns someone whom the secretary has invited, and their account's id. Their address is made
-// from `name`, and so is what others see, unless they're `called` something else.
-pub fn invited(
-  name: Str,
-  role: Role = :staff,
-  library_id: Text? = none,
-  called: Str? = none,
-) -> (TestClient, Text) {
-  (secretary, since) = (signed_in("secretary"), checkpoint())
-  email: Text = "{name.lower_ascii()}@example.com"
-  secretary.send(Server.people.invite(called else name, email, Position { role, library_id }))
-  anonymous().send(Server.reset.set_password(mailed_code(name, since), "a-password"))
-  (signed_in(name), id_of(secretary, email))
-}
-
-pub fn id_of(secretary: TestClient, email: Str) -> Text {
-  everyone = secretary.send(Server.people.list())
-  copy (everyone.first_where(it => it.email == email) else panic("not listed")).id
-}
-
-// Has the secretary change the position of someone who was `invited` by that name.
-pub fn reassign(name: Str, role: Role, library_id: Text? = none) {
-  secretary = signed_in("secretary")
-  everyone = secretary.send(Server.people.list())
-  person = everyone.first_where(it => it.email == "{name.lower_ascii()}@example.com")
-    else panic("not listed")
-  change = Edit.of(person.position, Position { role, library_id })
-  _ = secretary.send(Server.people.set_position(person.id, change))
-}
 
 test "the secretary invites a director, makes them staff, and disables them"
     with scenarios, test_tabs {

@@ -2,10 +2,8 @@
 import test_tabs { BrowserTab, css }
 import server/scenarios { wait }
 import ../share/acts { Act }
-import ../share/ledger { day }
-import ./fixtures { add_member, Consortium, found_consortium, two_versions }
+import ./fixtures { add_member, Consortium, day, found_consortium, play, two_versions }
 import ./lookup
-import ./main { play }
 
 // Whether a lookup says that the number is met, on each day from March 9 to 15.
 fn days_in_force(all: Consortium) -> List<Bool> {

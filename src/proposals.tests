@@ -1,9 +1,6 @@
 import test_tabs { css }
 import server/scenarios { wait }
-import ../share/ledger { day }
-import ./fixtures { found_consortium, two_versions, worded }
-import ./main { play }
-import ./people { invited }
+import ./fixtures { day, found_consortium, invited, play, two_versions, worded }
 
 with scenarios, test_tabs
 

@@ -1,9 +1,6 @@
 import test_tabs { css }
 import server/scenarios { wait }
-import ../share/ledger { day }
-import ./fixtures { found_consortium, Member }
-import ./main { play }
-import ./people { invited, reassign }
+import ./fixtures { day, found_consortium, invited, Member, play, reassign }
 
 test "the record keeps every step, with who entered it and when" with scenarios, test_tabs {
   play(() => {

@@ -3,11 +3,9 @@ import calls { Edit }
 import tasks
 import test_tabs { BrowserTab, css }
 import server/scenarios { kill, start, wait }
-import ../share/ledger { day }
 import ./decisions
-import ./fixtures { basis, Member, two_versions, worded }
+import ./fixtures { basis, day, Member, play, two_versions, worded }
 import ./lookup
-import ./main { play }
 import ./proposals
 import ./terms
 

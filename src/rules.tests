@@ -1,7 +1,7 @@
 // These tests break each rule in `State.rules` on purpose. The mutations never do, so nothing else
 // would notice if a rule were weakened or removed.
 import system
-import ../share/ledger { day }
+import ./fixtures { day }
 
 fn now() -> Moment { day(1).start_of_day() + 9h }
 

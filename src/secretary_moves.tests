@@ -2,11 +2,9 @@
 // model of NOTES.md. The model calls none of the app's code.
 import calls { Edit }
 import server/scenarios { TestClient }
-import ./account { change_name, signed_in }
-import ./fixtures { found_consortium, worded }
+import ./fixtures { change_name, found_consortium, id_of, play, reassign, signed_in, worded }
 import ./libraries { Change, Name }
-import ./main { play }
-import ./people { id_of, reassign }
+import ./people
 import ./proposals
 import ./record
 import ./roles { Position }

@@ -2,11 +2,8 @@
 import calls { Edit }
 import test_tabs { css, role }
 import server/scenarios { becomes_true, wait }
-import ../share/ledger { day }
-import ./fixtures { basis, found_consortium, worded }
+import ./fixtures { basis, day, found_consortium, invited, play, worded }
 import ./lookup
-import ./main { play }
-import ./people { invited }
 import ./proposals
 
 with scenarios, test_tabs

@@ -1,8 +1,6 @@
 import test_tabs { css }
 import server/scenarios
-import ../share/ledger { day }
-import ./fixtures { found_consortium }
-import ./main { play }
+import ./fixtures { day, found_consortium, play }
 
 test "what's coming up is listed by date, without today's or what was taken back"
     with scenarios, test_tabs {

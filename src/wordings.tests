@@ -2,10 +2,8 @@
 import random
 import test_tabs { BrowserTab, css }
 import server/scenarios
-import ../share/ledger { day }
 import ../share/wording { Clause, Wording }
-import ./fixtures { found_consortium }
-import ./main { play }
+import ./fixtures { day, found_consortium, play }
 import ./proposals
 
 with scenarios, test_tabs
