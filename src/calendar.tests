@@ -1,6 +1,6 @@
 import test_tabs { css }
 import server/scenarios { kill, start, wait }
-import ./fixtures { Consortium, day, found_consortium, play }
+import ./fixtures { answer_between, binding_terms, Consortium, day, found_consortium, play }
 import ./lookup
 import ./record
 
@@ -14,8 +14,8 @@ fn move_to(all: Consortium, name: Str) {
 
 // Today's date, and how many terms bind Ashby and Brill on it.
 fn binding_today(all: Consortium) -> (Date, Int) {
-  answer = all.secretary.send(Server.lookup.between(all.ashby.id, all.brill.id, none)) else never
-  (answer.date, answer.findings.count(it => it.verdict is :binds(_)))
+  answer = answer_between(all.ashby, all.brill, none)
+  (answer.date, binding_terms(answer).size)
 }
 
 test "the secretary chooses the time zone, and the date turns at midnight there" {
@@ -49,10 +49,7 @@ test "once there are terms, a new time zone can't turn the date back" {
 test "a new time zone doesn't cut today short, whether a notice comes before it or after" {
   play(() => {
     all = found_consortium()
-    term = all.ashby.propose("Long loans")
-    all.set_number(term, 2, day(1))
-    all.ashby.ratify(term, day(1))
-    all.brill.ratify(term, day(1))
+    term = all.add_term("Long loans", 2, [(all.ashby, 1), (all.brill, 1)])
 
     // Day 1 ends on Kiritimati at 10:00 UTC, so this tries it before and after.
     (hour, is_notice_first) = (each(9, 11), each(true, false))

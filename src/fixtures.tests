@@ -9,8 +9,10 @@ import server/scenarios {
 import ../share/ledger { Required }
 import ../share/wording { Note, Wording }
 import ./account
+import ./calendar
 import ./decisions
 import ./libraries
+import ./lookup { Answer }
 import ./main
 import ./numbers
 import ./people
@@ -18,7 +20,7 @@ import ./proposals
 import ./reset
 import ./roles { Position, Role }
 import ./state { Name }
-import ./terms { Basis }
+import ./terms { Basis, Term }
 
 // ## The server and its calendar
 
@@ -157,13 +159,42 @@ pub fn Member.take_back(self, term: Int) {
   @director.send(Server.decisions.take_back(basis(@director, term)))
 }
 
+// Ashby proposes a term, and the secretary sets what it needs from today. Each of the members then
+// ratifies it from the given day.
+pub fn Consortium.add_term(
+  self,
+  title: Str,
+  required: Required,
+  ratifiers: [(Member, Int)] = [],
+) -> Int {
+  term = @ashby.propose(title)
+  @set_number(term, required, @secretary.send(Server.calendar.today()).date)
+  for (member, starts) in ratifiers { member.ratify(term, day(starts)) }
+  term
+}
+
 // Term 1 needs three, and binds Ashby, Brill and Corfe. Term 2 would replace it, and nobody has
 // ratified that. This also returns a fourth library, Dunmow.
 pub fn two_versions(second_needs: Required? = 2) -> (Consortium, Member) {
   all = found_consortium()
-  all.set_number(all.ashby.propose("Three-week loans"), 3, day(1))
-  for member in [all.ashby, all.brill, all.corfe] { member.ratify(1, day(1)) }
+  _ = all.add_term("Three-week loans", 3, [(all.ashby, 1), (all.brill, 1), (all.corfe, 1)])
   second = all.ashby.propose_replacement(1, "Four-week loans")
   if second_needs is some(required) { all.set_number(second, required, day(1)) }
   (all, add_member(all.secretary, "Dunmow", "Di"))
+}
+
+// ## Lookups
+
+// What the server tells the first library's director. With no date, that's for today.
+pub fn answer_between(first: Member, second: Member, date: Date?) -> Answer {
+  first.director.send(Server.lookup.between(first.id, second.id, date)) else never
+}
+
+pub fn binding_terms(answer: Answer) -> List<Term> {
+  answer.findings.filter(it => it.verdict is :binds(_)).map(it => copy it.term)
+}
+
+// The term numbers of those that bind two libraries on a day.
+pub fn terms_between(first: Member, second: Member, on: Int) -> List<Int> {
+  binding_terms(answer_between(first, second, day(on))).map(it => it.number)
 }

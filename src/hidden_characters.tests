@@ -4,11 +4,10 @@ import test_tabs { BrowserTab, css, open_tab }
 import server/scenarios { move_clock }
 import ../share/wording { Title, Wording }
 import ./fixtures {
-  add_member, change_name, Consortium, day, found_consortium, id_of, Member, play, play_with_files,
-  reassign, sign_in_by_form, signed_in, worded,
+  add_member, answer_between, binding_terms, change_name, Consortium, day, found_consortium, id_of,
+  Member, play, play_with_files, reassign, sign_in_by_form, signed_in, worded,
 }
 import ./libraries { Name }
-import ./lookup
 import ./people
 import ./proposals
 import ./roles { Position }
@@ -151,8 +150,7 @@ test "a director whose saved name has a hidden character gives notice, and corre
 test "what's already saved stays, and stands in nobody's way" {
   play_on_earlier_data(all => {
     (secretary, corfe, staff) = (all.secretary, all.corfe, Position { role: :staff })
-    found = secretary.send(Server.lookup.between(all.ashby.id, corfe.id, day(1))) else never
-    expect found.findings.filter(it => it.verdict is :binds(_)).map(it => it.term.wording.title)
+    expect binding_terms(answer_between(all.ashby, corfe, day(1))).map(it => it.wording.title)
       == ["Holds\u{202e}"]
 
     change_name(all.brill.director, "Bo\u{202e}")

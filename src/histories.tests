@@ -5,7 +5,9 @@ import time
 import server/scenarios { wait }
 import ../share/wording { Wording }
 import ./calendar
-import ./fixtures { basis, change_name, Consortium, day, found_consortium, Member, play }
+import ./fixtures {
+  answer_between, basis, change_name, Consortium, day, found_consortium, Member, play,
+}
 import ./lookup { Finding }
 import ./overview
 import ./proposals
@@ -280,8 +282,7 @@ fn send(all: Consortium, before: Model, move: Move) {
 }
 
 fn findings(all: Consortium, first: Int, second: Int, on: Int) -> List<Finding> {
-  asking = Server.lookup.between(all.member(first).id, all.member(second).id, day(on))
-  all.secretary.send(asking)?.findings else never
+  answer_between(all.member(first), all.member(second), day(on)).findings
 }
 
 fn gist_of(finding: Finding) -> Gist {

@@ -1,46 +1,37 @@
 import test_tabs { BrowserTab, css }
 import server/scenarios { anonymous, becomes_true, kill, start, wait }
-import ./calendar
 import ./fixtures {
-  add_member, Consortium, day, found_consortium, invited, Member, play, signed_in,
+  add_member, Consortium, day, found_consortium, invited, play, signed_in, terms_between,
 }
 
 with scenarios, test_tabs
-
-// Proposes a term and sets its number. Each of the members ratifies it from the given day.
-fn add_term(all: Consortium, title: Str, required: Int, ratifiers: [(Member, Int)]) -> Int {
-  term = all.ashby.propose(title)
-  all.set_number(term, required, all.secretary.send(Server.calendar.today()).date)
-  for (member, starts) in ratifiers { member.ratify(term, day(starts)) }
-  term
-}
 
 const forecast_warning = "This date is still to come, so a later decision could change the answer."
 
 const past_notice =
   "This is how things stood when that day ended. Each term's screen has what came later."
 
-fn binding(tab: BrowserTab) -> List<Text> { tab.texts(css("#binding h3")) }
+fn binding_titles(tab: BrowserTab) -> List<Text> { tab.texts(css("#binding h3")) }
 
-fn close(tab: BrowserTab) -> List<Text> { tab.texts(css("#close h3")) }
+fn close_titles(tab: BrowserTab) -> List<Text> { tab.texts(css("#close h3")) }
 
 test "staff see what binds their library and another, what's close, and why" {
   play(() => {
     all = found_consortium()
     (ashby, brill, corfe) = (all.ashby, all.brill, all.corfe)
-    _ = add_term(all, "Both", 2, [(ashby, 1), (brill, 1)])
-    _ = add_term(all, "Too few", 3, [(ashby, 1), (brill, 1)])
-    _ = add_term(all, "Not Brill", 2, [(ashby, 1), (corfe, 1)])
-    _ = add_term(all, "Soon", 2, [(ashby, 1), (brill, 15)])
-    _ = add_term(all, "Only Brill", 3, [(brill, 1)])
-    _ = add_term(all, "Neither", 2, [(corfe, 1)])
+    _ = all.add_term("Both", 2, [(ashby, 1), (brill, 1)])
+    _ = all.add_term("Too few", 3, [(ashby, 1), (brill, 1)])
+    _ = all.add_term("Not Brill", 2, [(ashby, 1), (corfe, 1)])
+    _ = all.add_term("Soon", 2, [(ashby, 1), (brill, 15)])
+    _ = all.add_term("Only Brill", 3, [(brill, 1)])
+    _ = all.add_term("Neither", 2, [(corfe, 1)])
     _ = ashby.propose("No number")
     ashby.retract(ashby.propose("Retracted"))
 
     tab = invited("Di", :staff, brill.id).0.open_tab("/")
     expect tab.is_visible("1 term binds Brill and Ashby today, March 1, 2027.")
-    expect binding(tab) == ["Both"] and tab.is_visible("The words of Both.")
-    expect close(tab) == ["Soon", "Too few", "Not Brill", "Only Brill"]
+    expect binding_titles(tab) == ["Both"] and tab.is_visible("The words of Both.")
+    expect close_titles(tab) == ["Soon", "Too few", "Not Brill", "Only Brill"]
     expect tab.texts(css(".reason")) == [
       "Takes effect between them on Mar 15, 2027.",
       "Needs 1 more ratification, from elsewhere in the consortium.",
@@ -59,10 +50,10 @@ test "staff see what binds their library and another, what's close, and why" {
     tab.type("on", "2027-03-15")
     tab.press("enter")
     expect tab.is_visible("2 terms will bind Brill and Ashby on March 15, 2027.")
-    expect binding(tab) == ["Both", "Soon"] and tab.is_visible(forecast_warning)
+    expect binding_titles(tab) == ["Both", "Soon"] and tab.is_visible(forecast_warning)
 
     tab.type("Between", "Corfe")
-    expect binding(tab) == ["Not Brill"]
+    expect binding_titles(tab) == ["Not Brill"]
     tab.reload()
     expect tab.is_visible("1 term will bind Corfe and Ashby on March 15, 2027.")
     tab.type("and", "Corfe")
@@ -74,10 +65,10 @@ test "staff see what binds their library and another, what's close, and why" {
 test "a term is close while the ratifications that it has are still to start" {
   play(() => {
     all = found_consortium()
-    _ = add_term(all, "Next week", 3, [(all.ashby, 10), (all.brill, 10)])
-    _ = add_term(all, "In 90 days", 3, [(all.ashby, 91), (all.brill, 91)])
-    _ = add_term(all, "In 91 days", 3, [(all.ashby, 92), (all.brill, 92)])
-    expect close(all.ashby.director.open_tab("/")) == ["Next week", "In 90 days"]
+    _ = all.add_term("Next week", 3, [(all.ashby, 10), (all.brill, 10)])
+    _ = all.add_term("In 90 days", 3, [(all.ashby, 91), (all.brill, 91)])
+    _ = all.add_term("In 91 days", 3, [(all.ashby, 92), (all.brill, 92)])
+    expect close_titles(all.ashby.director.open_tab("/")) == ["Next week", "In 90 days"]
   })
 }
 
@@ -85,21 +76,21 @@ test "close terms that are due come soonest first, and by number within a day" {
   play(() => {
     all = found_consortium()
     (ashby, brill, april_9, april_14) = (all.ashby, all.brill, 40, 45)
-    _ = add_term(all, "One", 2, [(ashby, 1)])
-    _ = add_term(all, "Two", 2, [(ashby, 1), (brill, april_14)])
-    _ = add_term(all, "Three", 2, [(ashby, 1), (brill, april_9)])
-    _ = add_term(all, "Four", 2, [(ashby, 1), (brill, april_9)])
+    _ = all.add_term("One", 2, [(ashby, 1)])
+    _ = all.add_term("Two", 2, [(ashby, 1), (brill, april_14)])
+    _ = all.add_term("Three", 2, [(ashby, 1), (brill, april_9)])
+    _ = all.add_term("Four", 2, [(ashby, 1), (brill, april_9)])
     tab = ashby.director.open_tab("/")
-    expect close(tab) == ["Three", "Four", "Two", "One"]
+    expect close_titles(tab) == ["Three", "Four", "Two", "One"]
 
     // These two are close since they lack only one now, and their dates are over 90 days off.
-    _ = add_term(all, "In July", 2, [(ashby, 1), (brill, 130)])
-    _ = add_term(all, "In June", 2, [(ashby, 1), (brill, 100)])
-    _ = add_term(all, "Lacks two", 3, [(ashby, 1)])
-    _ = add_term(all, "Lacks one later", 3, [(ashby, 1), (brill, 20)])
-    _ = add_term(all, "Lacks one sooner", 3, [(ashby, 1), (brill, 10)])
+    _ = all.add_term("In July", 2, [(ashby, 1), (brill, 130)])
+    _ = all.add_term("In June", 2, [(ashby, 1), (brill, 100)])
+    _ = all.add_term("Lacks two", 3, [(ashby, 1)])
+    _ = all.add_term("Lacks one later", 3, [(ashby, 1), (brill, 20)])
+    _ = all.add_term("Lacks one sooner", 3, [(ashby, 1), (brill, 10)])
     tab.reload()
-    expect close(tab) == [
+    expect close_titles(tab) == [
       "Three", "Four", "Two", "In June", "In July", "One", "Lacks one later", "Lacks one sooner",
       "Lacks two",
     ]
@@ -109,9 +100,9 @@ test "close terms that are due come soonest first, and by number within a day" {
 test "what a term still needs leaves out the ratifications that it already has" {
   play(() => {
     all = found_consortium()
-    _ = add_term(all, "Both have", 3, [(all.ashby, 10), (all.brill, 10)])
-    _ = add_term(all, "Brill has", 4, [(all.ashby, 1), (all.brill, 5), (all.corfe, 1)])
-    _ = add_term(all, "Far off", 3, [(all.ashby, 200)])
+    _ = all.add_term("Both have", 3, [(all.ashby, 10), (all.brill, 10)])
+    _ = all.add_term("Brill has", 4, [(all.ashby, 1), (all.brill, 5), (all.corfe, 1)])
+    _ = all.add_term("Far off", 3, [(all.ashby, 200)])
 
     tab = all.ashby.director.open_tab("/")
     expect tab.texts(css(".reason")) == [
@@ -127,7 +118,7 @@ test "what a term still needs leaves out the ratifications that it already has" 
 test "a close term's figures are those of the chosen date" {
   play(() => {
     all = found_consortium()
-    term = add_term(all, "Long loans", 2, [(all.ashby, 4), (all.brill, 1), (all.corfe, 5)])
+    term = all.add_term("Long loans", 2, [(all.ashby, 4), (all.brill, 1), (all.corfe, 5)])
     all.brill.withdraw(term, day(6))
     all.set_number(term, 3, day(6))
     expect all.ashby.director.open_tab("/?date=2027-03-06").texts(css("#close dd"))
@@ -138,7 +129,7 @@ test "a close term's figures are those of the chosen date" {
 test "a third library's notice reaches an open screen, and the term ends on its date" {
   play(() => {
     all = found_consortium()
-    term = add_term(all, "Long loans", 3, [(all.ashby, 1), (all.brill, 1), (all.corfe, 1)])
+    term = all.add_term("Long loans", 3, [(all.ashby, 1), (all.brill, 1), (all.corfe, 1)])
     tab = all.ashby.director.open_tab("/")
     expect tab.texts(css(".dates > span")) == ["Binding since Mar 1, 2027"]
 
@@ -155,14 +146,14 @@ test "a third library's notice reaches an open screen, and the term ends on its 
 test "a past day's answer survives withdrawals, new numbers, new libraries and a restart" {
   play(() => {
     all = found_consortium()
-    bound = add_term(all, "Bound", 2, [(all.ashby, 1), (all.brill, 1)])
-    short = add_term(all, "Short", 3, [(all.ashby, 1), (all.brill, 1)])
+    bound = all.add_term("Bound", 2, [(all.ashby, 1), (all.brill, 1)])
+    short = all.add_term("Short", 3, [(all.ashby, 1), (all.brill, 1)])
     wait(24h)
     all.set_number(short, 2, day(2))
     all.set_number(bound, 9, day(3))
     all.brill.withdraw(bound, day(3))
     add_member(all.secretary, "Dent", "Di").ratify(short, day(2))
-    _ = add_term(all, "Newer", 2, [(all.ashby, 2), (all.brill, 2)])
+    _ = all.add_term("Newer", 2, [(all.ashby, 2), (all.brill, 2)])
     wait(24h)
     kill()
     start([])
@@ -170,18 +161,18 @@ test "a past day's answer survives withdrawals, new numbers, new libraries and a
     tab = all.ashby.director.open_tab("/?date=2027-03-01")
     expect tab.is_visible("1 term bound Ashby and Brill on March 1, 2027.")
     expect not tab.is_visible(forecast_warning)
-    expect binding(tab) == ["Bound"] and close(tab) == ["Short"]
+    expect binding_titles(tab) == ["Bound"] and close_titles(tab) == ["Short"]
     tab.click("Today")
-    expect binding(tab) == ["Short", "Newer"]
+    expect binding_titles(tab) == ["Short", "Newer"]
   })
 }
 
 test "what was close on a past day is what was on record by its end" {
   play(() => {
     all = found_consortium()
-    ignored = add_term(all, "Ignored", 2, [])
-    dropped = add_term(all, "Dropped", 2, [(all.ashby, 20), (all.brill, 20)])
-    late = add_term(all, "Late", 2, [])
+    ignored = all.add_term("Ignored", 2)
+    dropped = all.add_term("Dropped", 2, [(all.ashby, 20), (all.brill, 20)])
+    late = all.add_term("Late", 2)
     wait(38h + 59m)  // It's a minute to midnight on day 2.
     for member in [all.ashby, all.brill] { member.ratify(late, day(30)) }
     wait(1m)
@@ -190,21 +181,21 @@ test "what was close on a past day is what was on record by its end" {
     for member in [all.ashby, all.brill] { member.ratify(ignored, day(11)) }
 
     tab = all.ashby.director.open_tab("/?date=2027-03-02")
-    expect close(tab) == ["Dropped", "Late"] and tab.is_visible(past_notice)
+    expect close_titles(tab) == ["Dropped", "Late"] and tab.is_visible(past_notice)
     expect tab.texts(css(".reason")) == [
       "Takes effect between them on Mar 20, 2027.",
       "Takes effect between them on Mar 30, 2027.",
     ]
-    expect close(all.ashby.director.open_tab("/?date=2027-03-01")) == ["Dropped"]
+    expect close_titles(all.ashby.director.open_tab("/?date=2027-03-01")) == ["Dropped"]
 
     // Without Brill, the dropped term is no longer due, and is one ratification short.
     next_day = all.ashby.director.open_tab("/?date=2027-03-03")
-    expect close(next_day) == ["Late", "Dropped"]
+    expect close_titles(next_day) == ["Late", "Dropped"]
     expect next_day.texts(css(".reason"))[1]
       == "To take effect on Mar 20, 2027, it needs 1 more ratification, from Brill."
 
     tab.click("Today")
-    expect binding(tab) == ["Ignored"] and not tab.is_visible(past_notice)
+    expect binding_titles(tab) == ["Ignored"] and not tab.is_visible(past_notice)
   })
 }
 
@@ -260,9 +251,7 @@ fn attempt(all: Consortium, term: Int, move: Move) {
 fn answers(all: Consortium, through: Int) -> List<Bool> {
   var found = List<Bool>()
   for n in 0..=through {
-    answer =
-      all.secretary.send(Server.lookup.between(all.ashby.id, all.brill.id, day(n))) else never
-    found.push(answer.findings.any(it => it.verdict is :binds(_)))
+    found.push(not terms_between(all.ashby, all.brill, n).is_empty())
   }
 
   found
@@ -272,7 +261,7 @@ test "whatever anyone tries, the past stands and today's terms last the day" (mo
   set_time_limit(5m)
   play(() => {
     all = found_consortium()
-    term = add_term(all, "Long loans", each(2, 3), [(all.ashby, 1), (all.brill, 2)])
+    term = all.add_term("Long loans", each(2, 3), [(all.ashby, 1), (all.brill, 2)])
     var today = 1
     for move in moves {
       before = answers(all, today)

@@ -7,9 +7,7 @@ test "no screen panics, whatever a director or the secretary presses" with scena
   set_time_limit(5m)
   play(() => {
     all = found_consortium()
-    term = all.ashby.propose("Long loans")
-    all.set_number(term, 2, day(1))
-    all.brill.ratify(term, day(1))
+    term = all.add_term("Long loans", 2, [(all.brill, 1)])
     all.set_number(all.brill.propose_replacement(term, "Longer loans"), 2, day(1))
     all.brill.ratify(2, day(1))
     person = each(copy all.ashby.director, copy all.secretary)
@@ -33,10 +31,7 @@ test "each link in the bar leads to its screen, and is marked there" with scenar
 test "on every screen, the keyboard can reach whatever has a tooltip" with scenarios, test_tabs {
   play(() => {
     all = found_consortium()
-    term = all.ashby.propose("Long loans")
-    all.set_number(term, 2, day(1))
-    all.ashby.ratify(term, day(1))
-    all.brill.ratify(term, day(10))
+    _ = all.add_term("Long loans", 2, [(all.ashby, 1), (all.brill, 10)])
 
     tab = all.secretary.open_tab("/account")
     history: Text = "/libraries/{all.ashby.id}"

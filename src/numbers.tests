@@ -72,11 +72,7 @@ test "when a number is set just as the term is reworded, only one of them is sav
 test "the secretary is shown what a number would do, before saving it" {
   play(() => {
     all = found_consortium()
-    term = all.ashby.propose("Long loans")
-    all.set_number(term, 3, day(1))
-    all.ashby.ratify(term, day(1))
-    all.brill.ratify(term, day(5))
-    all.corfe.ratify(term, day(9))
+    term = all.add_term("Long loans", 3, [(all.ashby, 1), (all.brill, 5), (all.corfe, 9)])
 
     tab = all.secretary.open_tab("/terms/{term}")
     tab.click("Change the number")
@@ -137,9 +133,8 @@ fn canceled(tab: BrowserTab) -> List<Text> { tab.texts(css("dialog .canceled p")
 test "the form and the record name a number that a new one cancels" {
   play(() => {
     all = found_consortium()
-    (term, april_29) = (all.ashby.propose("Long loans"), 60)
-    all.set_number(term, 2, day(1))
-    for member in [all.ashby, all.brill, all.corfe] { member.ratify(term, day(1)) }
+    term = all.add_term("Long loans", 2, [(all.ashby, 1), (all.brill, 1), (all.corfe, 1)])
+    april_29 = 60
     all.set_number(term, 4, day(april_29))
 
     tab = all.secretary.open_tab("/terms/{term}")
@@ -192,8 +187,7 @@ test "every number that never gets to start is named once, in the form and on th
   set_time_limit(5m)
   play(() => {
     all = found_consortium()
-    term = all.ashby.propose("Long loans")
-    all.set_number(term, 2, day(1))
+    term = all.add_term("Long loans", 2)
     var today = 1, scheduled = List<(Int, Int)>()
     var record: List<Text> = [
       "The secretary set the number at 2, from Mar 1, 2027.",

@@ -1,6 +1,6 @@
 import test_tabs { css }
 import server/scenarios { becomes_true }
-import ./fixtures { day, found_consortium, play, signed_in }
+import ./fixtures { found_consortium, play, signed_in }
 
 test "the grid counts the terms that bind each pair today, and leads to them"
     with scenarios, test_tabs {
@@ -10,11 +10,7 @@ test "the grid counts the terms that bind each pair today, and leads to them"
 
     // Ashby and Brill ratify each today, and Corfe from the given day.
     for (title, required, corfe_starts) in [("All", 3, 1), ("Two", 2, 2), ("Short", 3, 2)] {
-      term = all.ashby.propose(title)
-      all.set_number(term, required, day(1))
-      all.ashby.ratify(term, day(1))
-      all.brill.ratify(term, day(1))
-      all.corfe.ratify(term, day(corfe_starts))
+      _ = all.add_term(title, required, [(all.ashby, 1), (all.brill, 1), (all.corfe, corfe_starts)])
     }
 
     tab = all.ashby.director.open_tab("/libraries")

@@ -2,16 +2,15 @@
 import test_tabs { BrowserTab, css }
 import server/scenarios { wait }
 import ../share/acts { Act }
-import ./fixtures { add_member, Consortium, day, found_consortium, play, two_versions }
-import ./lookup
+import ./fixtures {
+  add_member, answer_between, Consortium, day, found_consortium, play, two_versions,
+}
 
 // Whether a lookup says that the number is met, on each day from March 9 to 15.
 fn days_in_force(all: Consortium) -> List<Bool> {
   var days = List<Bool>()
   for n in 9..=15 {
-    answer =
-      all.secretary.send(Server.lookup.between(all.ashby.id, all.brill.id, day(n))) else never
-    tally = answer.findings[0].tally
+    tally = answer_between(all.ashby, all.brill, day(n)).findings[0].tally
     days.push(tally.count >= (tally.required else never))
   }
 
@@ -31,9 +30,7 @@ test "each kind of decision is previewed, and the preview comes true" with scena
   set_time_limit(5m)
   play(() => {
     all = found_consortium()
-    term = all.ashby.propose("Long loans")
-    all.set_number(term, each(2, 3), day(1))
-    all.ashby.ratify(term, day(1))
+    term = all.add_term("Long loans", each(2, 3), [(all.ashby, 1)])
     (brill_joins, brill_leaves) =
       each((1, none), (10, none), (14, none), (1, some(10)), (1, some(14)))
     all.brill.ratify(term, day(brill_joins))
@@ -75,9 +72,7 @@ fn effect(tab: BrowserTab) -> List<Text> { tab.texts(css("dialog .effect p")) }
 test "a ratification that calls off a stop is previewed as that" with scenarios, test_tabs {
   play(() => {
     all = found_consortium()
-    term = all.ashby.propose("Long loans")
-    all.set_number(term, 2, day(1))
-    for member in [all.ashby, all.brill] { member.ratify(term, day(1)) }
+    term = all.add_term("Long loans", 2, [(all.ashby, 1), (all.brill, 1)])
     all.brill.withdraw(term, day(93))
 
     tab = all.corfe.director.open_tab("/terms/{term}")
@@ -95,9 +90,7 @@ test "a ratification that calls off a stop is previewed as that" with scenarios,
 test "a number that calls off a stop is previewed as that" with scenarios, test_tabs {
   play(() => {
     all = found_consortium()
-    term = all.ashby.propose("Long loans")
-    all.set_number(term, 2, day(1))
-    for member in [all.ashby, all.brill, all.corfe] { member.ratify(term, day(1)) }
+    term = all.add_term("Long loans", 2, [(all.ashby, 1), (all.brill, 1), (all.corfe, 1)])
     all.set_number(term, 4, day(60))
 
     tab = all.secretary.open_tab("/terms/{term}")
@@ -114,9 +107,7 @@ test "a term that stopped this morning is put in force again, and doesn't stay s
     with scenarios, test_tabs {
   play(() => {
     all = found_consortium()
-    term = all.ashby.propose("Long loans")
-    all.set_number(term, 2, day(1))
-    for member in [all.ashby, all.brill] { member.ratify(term, day(1)) }
+    term = all.add_term("Long loans", 2, [(all.ashby, 1), (all.brill, 1)])
     all.brill.withdraw(term, day(2))
     wait(24h)
 

@@ -4,8 +4,7 @@ import tasks
 import test_tabs { BrowserTab, css }
 import server/scenarios { kill, start, wait }
 import ./decisions
-import ./fixtures { basis, day, Member, play, two_versions, worded }
-import ./lookup
+import ./fixtures { basis, day, Member, play, terms_between, two_versions, worded }
 import ./proposals
 import ./terms
 
@@ -15,19 +14,13 @@ fn look_up(first: Member, second: Member, on: Int) -> BrowserTab {
   first.director.open_tab("/?first={first.id}&second={second.id}&date={day(on)}")
 }
 
-fn binding(tab: BrowserTab) -> List<Text> { tab.texts(css("#binding h3, .dates > span")) }
+fn binding_cards(tab: BrowserTab) -> List<Text> { tab.texts(css("#binding h3, .dates > span")) }
 
-fn close(tab: BrowserTab) -> List<Text> { tab.texts(css("#close h3, #close article > p")) }
+fn close_cards(tab: BrowserTab) -> List<Text> { tab.texts(css("#close h3, #close article > p")) }
 
-fn others(tab: BrowserTab) -> List<Text> {
+fn other_rows(tab: BrowserTab) -> List<Text> {
   tab.click(css("#others summary"))
   tab.texts(css("#others li > div > *"))
-}
-
-// The numbers of the terms that a lookup lists as binding.
-fn terms_between(first: Member, second: Member, on: Int) -> List<Int> {
-  answer = first.director.send(Server.lookup.between(first.id, second.id, day(on))) else never
-  answer.findings.filter(it => it.verdict is :binds(_)).map(it => it.term.number)
 }
 
 test "a replacement takes over for the pair that ratified it, and the others keep the old term" {
@@ -36,30 +29,30 @@ test "a replacement takes over for the pair that ratified it, and the others kee
     for member in [all.ashby, all.brill] { member.ratify(2, day(10)) }
 
     eve = look_up(all.ashby, all.brill, 9)
-    expect binding(eve) == [
+    expect binding_cards(eve) == [
       "Three-week loans",
       "Binding since Mar 1, 2027",
       "Stops after Mar 9, 2027",
       "Then term 2 (Four-week loans) takes over.",
     ]
-    expect close(eve) == [
+    expect close_cards(eve) == [
       "Four-week loans",
       "Takes effect between them on Mar 10, 2027.",
       "On this date they have term 1 (Three-week loans).",
     ]
 
     moved = look_up(all.ashby, all.brill, 10)
-    expect binding(moved) == ["Four-week loans", "Binding since Mar 10, 2027"]
-    expect close(moved).is_empty()
-    expect others(moved) == [
+    expect binding_cards(moved) == ["Four-week loans", "Binding since Mar 10, 2027"]
+    expect close_cards(moved).is_empty()
+    expect other_rows(moved) == [
       "Three-week loans",
       "It stopped after Mar 9, 2027.",
       "Replaced between them by term 2 (Four-week loans).",
     ]
 
     stayed = look_up(all.ashby, all.corfe, 10)
-    expect binding(stayed) == ["Three-week loans", "Binding since Mar 1, 2027"]
-    expect close(stayed) == [
+    expect binding_cards(stayed) == ["Three-week loans", "Binding since Mar 1, 2027"]
+    expect close_cards(stayed) == [
       "Four-week loans",
       "Needs 1 more ratification, from Corfe.",
       "On this date they have term 1 (Three-week loans).",
@@ -141,18 +134,18 @@ test "the earlier version binds again when the later one stops qualifying" {
     all.brill.withdraw(2, day(32))
 
     before = look_up(all.ashby, all.brill, 20)
-    expect binding(before) == [
+    expect binding_cards(before) == [
       "Four-week loans",
       "Binding since Mar 10, 2027",
       "Stops after Mar 31, 2027",
       "Then term 1 (Three-week loans) takes over.",
     ]
-    expect close(before) == [
+    expect close_cards(before) == [
       "Three-week loans",
       "Takes effect between them on Apr 1, 2027.",
       "Replaced between them by term 2 (Four-week loans).",
     ]
-    expect binding(look_up(all.ashby, all.brill, 32))
+    expect binding_cards(look_up(all.ashby, all.brill, 32))
       == ["Three-week loans", "Binding since Apr 1, 2027"]
 
     all.brill.take_back(2)
@@ -165,17 +158,18 @@ test "an earlier version isn't close while a later one binds, though it lacks on
     (all, dunmow) = two_versions()
     for member in [all.ashby, dunmow] { member.ratify(2, day(1)) }
     tab = look_up(all.ashby, dunmow, 1)
-    expect binding(tab) == ["Four-week loans", "Binding since Mar 1, 2027"]
-      and close(tab).is_empty()
-    expect others(tab) == ["Three-week loans", "Replaced between them by term 2 (Four-week loans)."]
+    expect binding_cards(tab) == ["Four-week loans", "Binding since Mar 1, 2027"]
+      and close_cards(tab).is_empty()
+    expect other_rows(tab)
+      == ["Three-week loans", "Replaced between them by term 2 (Four-week loans)."]
 
     // What it needs is counted from the day on which it's no longer replaced.
     dunmow.withdraw(2, day(91))
-    expect close(look_up(all.ashby, dunmow, 1))[1]
+    expect close_cards(look_up(all.ashby, dunmow, 1))[1]
       == "To take effect on May 30, 2027, it needs 1 more ratification, from Dunmow."
     dunmow.take_back(2)
     dunmow.withdraw(2, day(92))
-    expect close(look_up(all.ashby, dunmow, 1)).is_empty()
+    expect close_cards(look_up(all.ashby, dunmow, 1)).is_empty()
   })
 }
 
@@ -210,8 +204,8 @@ test "a past day's lookup doesn't tell of a later takeover, or of a later versio
     all.ashby.ratify(2, day(2))
     wait(24h * 3)
     tab = look_up(all.ashby, all.brill, 3)
-    expect binding(tab) == ["Three-week loans", "Binding since Mar 1, 2027"]
-    expect close(tab)[..2] == ["Four-week loans", "Needs 1 more ratification, from Brill."]
+    expect binding_cards(tab) == ["Three-week loans", "Binding since Mar 1, 2027"]
+    expect close_cards(tab)[..2] == ["Four-week loans", "Needs 1 more ratification, from Brill."]
     shown = tab.screen()
     tab.close()
 

@@ -2,8 +2,7 @@
 import calls { Edit }
 import test_tabs { css, role }
 import server/scenarios { becomes_true, wait }
-import ./fixtures { basis, day, found_consortium, invited, play, worded }
-import ./lookup
+import ./fixtures { basis, day, found_consortium, invited, play, terms_between, worded }
 import ./proposals
 
 with scenarios, test_tabs
@@ -11,9 +10,7 @@ with scenarios, test_tabs
 test "a director ratifies, sees what a withdrawal would do, gives notice and takes it back" {
   play(() => {
     all = found_consortium()
-    term = all.ashby.propose("Long loans")
-    all.set_number(term, 2, day(1))
-    all.brill.ratify(term, day(1))
+    term = all.add_term("Long loans", 2, [(all.brill, 1)])
 
     tab = all.ashby.director.open_tab("/terms/{term}")
     tab.click("Ratify this term")
@@ -46,11 +43,7 @@ test "a director ratifies, sees what a withdrawal would do, gives notice and tak
 test "a director is told that taking back a ratification would keep the term from starting" {
   play(() => {
     all = found_consortium()
-    term = all.ashby.propose("Long loans")
-    all.set_number(term, 3, day(1))
-    all.ashby.ratify(term, day(1))
-    all.brill.ratify(term, day(1))
-    all.corfe.ratify(term, day(10))
+    term = all.add_term("Long loans", 3, [(all.ashby, 1), (all.brill, 1), (all.corfe, 10)])
 
     tab = all.corfe.director.open_tab("/terms/{term}")
     tab.click("Take back the ratification")
@@ -65,9 +58,7 @@ test "a director is told that taking back a ratification would keep the term fro
 test "a director is told that taking back a notice would keep the term in force" {
   play(() => {
     all = found_consortium()
-    term = all.ashby.propose("Long loans")
-    all.set_number(term, 3, day(1))
-    for member in [all.ashby, all.brill, all.corfe] { member.ratify(term, day(1)) }
+    term = all.add_term("Long loans", 3, [(all.ashby, 1), (all.brill, 1), (all.corfe, 1)])
     all.corfe.withdraw(term, day(10))
 
     tab = all.corfe.director.open_tab("/terms/{term}")
@@ -75,17 +66,14 @@ test "a director is told that taking back a notice would keep the term in force"
     expect tab.texts(css("dialog .effect p"))
       == ["The term would then stay in force, and not stop on Mar 10, 2027."]
     tab.click("Take it back")
-    answer = all.secretary.send(Server.lookup.between(all.ashby.id, all.brill.id, day(10)))
-    expect answer is some(it) and it.findings[0].verdict is :binds(_)
+    expect terms_between(all.ashby, all.brill, 10) == [term]
   })
 }
 
 test "the warning follows other libraries' decisions, and the dialog takes back only what it names" {
   play(() => {
     all = found_consortium()
-    term = all.ashby.propose("Long loans")
-    all.set_number(term, 2, day(1))
-    all.corfe.ratify(term, day(10))
+    term = all.add_term("Long loans", 2, [(all.corfe, 10)])
     tab = all.corfe.director.open_tab("/terms/{term}")
     tab.click("Take back the ratification")
     expect tab.texts(css(".effect p")) == ["This doesn't change when the term is in force."]
@@ -244,10 +232,7 @@ test "the list gives each term's status, its count and the reader's own standing
 test "the timeline draws each ratification, and the days on which the number is met" {
   play(() => {
     all = found_consortium()
-    term = all.ashby.propose("Long loans")
-    all.set_number(term, 2, day(1))
-    all.corfe.ratify(term, day(1))
-    all.ashby.ratify(term, day(32))
+    term = all.add_term("Long loans", 2, [(all.corfe, 1), (all.ashby, 32)])
     all.corfe.withdraw(term, day(62))
 
     tab = all.secretary.open_tab("/terms/{term}")
@@ -276,10 +261,7 @@ test "the timeline draws each ratification, and the days on which the number is 
 test "the keyboard can read the dates of a bar on the timeline" {
   play(() => {
     all = found_consortium()
-    term = all.ashby.propose("Long loans")
-    all.set_number(term, 2, day(1))
-    all.ashby.ratify(term, day(1))
-    all.brill.ratify(term, day(10))
+    term = all.add_term("Long loans", 2, [(all.ashby, 1), (all.brill, 10)])
 
     tab = all.secretary.open_tab("/terms/{term}")
     tab.press_in("Change the number", "tab")

@@ -9,10 +9,8 @@ test "what's coming up is listed by date, without today's or what was taken back
     tab = all.secretary.open_tab("/coming-up")
     expect tab.is_visible("Nothing is due to change.")
 
-    (loans, fines) = (all.ashby.propose("Long loans"), all.ashby.propose("No fines"))
-    all.set_number(loans, 2, day(1))
-    all.ashby.ratify(loans, day(1))
-    all.brill.ratify(loans, day(10))
+    loans = all.add_term("Long loans", 2, [(all.ashby, 1), (all.brill, 10)])
+    fines = all.ashby.propose("No fines")
     all.ashby.withdraw(loans, day(20))
     all.corfe.ratify(loans, day(15))
     all.corfe.take_back(loans)
@@ -39,8 +37,7 @@ test "what's coming up is listed by date, without today's or what was taken back
 test "a replacement's card names the term that it replaces" with scenarios, test_tabs {
   play(() => {
     all = found_consortium()
-    all.set_number(all.ashby.propose("Three-week loans"), 2, day(1))
-    for member in [all.ashby, all.brill] { member.ratify(1, day(1)) }
+    _ = all.add_term("Three-week loans", 2, [(all.ashby, 1), (all.brill, 1)])
     all.ashby.ratify(all.ashby.propose_replacement(1, "Four-week loans"), day(10))
     all.corfe.ratify(1, day(12))
     all.brill.ratify(all.brill.propose_replacement(2, "Five-week loans"), day(14))
