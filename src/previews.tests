@@ -1,10 +1,17 @@
-// Whatever a director decides, the dialog first says what then really happens to the term.
+// Before a decision or a number is saved, its dialog says what then really happens.
 import test_tabs { BrowserTab, css }
-import server/scenarios { wait }
+import time { Date }
+import server/scenarios { move_clock, wait }
 import ../share/acts { Act }
 import ./fixtures {
-  add_member, answer_between, Consortium, day, found_consortium, play, two_versions,
+  add_member, answer_between, Consortium, day, found_consortium, play, terms_between, two_versions,
 }
+
+with scenarios, test_tabs
+
+// ## When the term is in force
+
+fn effect(tab: BrowserTab) -> List<Text> { tab.texts(css("dialog .effect p")) }
 
 // Whether a lookup says that the number is met, on each day from March 9 to 15.
 fn days_in_force(all: Consortium) -> List<Bool> {
@@ -26,7 +33,7 @@ table warning(is_taking_back: Bool, eve: Bool, then: Bool) -> Str {
   _    | _     | false => "This leaves the term short of its number, so it will bind no library from"
 }
 
-test "each kind of decision is previewed, and the preview comes true" with scenarios, test_tabs {
+test "each kind of decision is previewed, and the preview comes true" {
   set_time_limit(5m)
   play(() => {
     all = found_consortium()
@@ -53,7 +60,7 @@ test "each kind of decision is previewed, and the preview comes true" with scena
     tab.click(opener)
     is_taking_back = act is :cancel_ratification | :cancel_withdrawal
     if not is_taking_back { tab.type(css("input[type=date]"), "2027-03-10") }
-    (said, before) = (tab.texts(css("dialog .effect p")), days_in_force(all))
+    (said, before) = (effect(tab), days_in_force(all))
     tab.click(confirmer)
     after = days_in_force(all)
 
@@ -67,9 +74,61 @@ test "each kind of decision is previewed, and the preview comes true" with scena
   })
 }
 
-fn effect(tab: BrowserTab) -> List<Text> { tab.texts(css("dialog .effect p")) }
+test "a director is told that taking back a ratification would keep the term from starting" {
+  play(() => {
+    all = found_consortium()
+    term = all.add_term("Long loans", 3, [(all.ashby, 1), (all.brill, 1), (all.corfe, 10)])
 
-test "a ratification that calls off a stop is previewed as that" with scenarios, test_tabs {
+    tab = all.corfe.director.open_tab("/terms/{term}")
+    tab.click("Take back the ratification")
+    expect effect(tab)
+      == ["The term would then be short of its number, and not come into force on Mar 10, 2027."]
+    tab.click("Cancel")
+    tab.reload()
+    expect tab.is_visible("Scheduled") and tab.is_visible("From Mar 10, 2027")
+  })
+}
+
+test "a director is told that taking back a notice would keep the term in force" {
+  play(() => {
+    all = found_consortium()
+    term = all.add_term("Long loans", 3, [(all.ashby, 1), (all.brill, 1), (all.corfe, 1)])
+    all.corfe.withdraw(term, day(10))
+
+    tab = all.corfe.director.open_tab("/terms/{term}")
+    tab.click("Take back the notice")
+    expect effect(tab) == ["The term would then stay in force, and not stop on Mar 10, 2027."]
+    tab.click("Take it back")
+    expect terms_between(all.ashby, all.brill, 10) == [term]
+  })
+}
+
+test "the warning follows other libraries' decisions, and the dialog takes back only what it names" {
+  play(() => {
+    all = found_consortium()
+    term = all.add_term("Long loans", 2, [(all.corfe, 10)])
+    tab = all.corfe.director.open_tab("/terms/{term}")
+    tab.click("Take back the ratification")
+    expect effect(tab) == ["This doesn't change when the term is in force."]
+    all.ashby.ratify(term, day(12))
+    wait(10s)
+    expect tab.has_text(css(".effect p"), "not come into force on Mar 12, 2027.")
+
+    all.corfe.withdraw(term, day(20))
+    wait(10s)
+    expect tab.count(css("dialog")) == 0
+
+    // Sent twice, it would take back the ratification too.
+    tab.click("Take back the notice")
+    tab.set_network(each(:ok, :lost_reply(1), :repeat(5s)))
+    tab.click("Take it back")
+    wait(45s)
+    expect tab.count(css("dialog")) == 0
+    expect tab.texts(css("#own-library p")) == ["Ratified, starting Mar 10, 2027"]
+  })
+}
+
+test "a ratification that calls off a stop is previewed as that" {
   play(() => {
     all = found_consortium()
     term = all.add_term("Long loans", 2, [(all.ashby, 1), (all.brill, 1)])
@@ -87,7 +146,23 @@ test "a ratification that calls off a stop is previewed as that" with scenarios,
   })
 }
 
-test "a number that calls off a stop is previewed as that" with scenarios, test_tabs {
+test "the secretary is shown what a number would do, before saving it" {
+  play(() => {
+    all = found_consortium()
+    term = all.add_term("Long loans", 3, [(all.ashby, 1), (all.brill, 5), (all.corfe, 9)])
+
+    tab = all.secretary.open_tab("/terms/{term}")
+    tab.click("Change the number")
+    expect effect(tab) == ["This doesn't change when the term is in force."]
+    tab.type("Ratifications needed", "2")
+    expect effect(tab) == ["This puts the term in force from Mar 5, 2027."]
+    tab.type("Ratifications needed", "4")
+    expect effect(tab)
+      == ["This leaves the term short of its number, so it will bind no library from Mar 9, 2027."]
+  })
+}
+
+test "a number that calls off a stop is previewed as that" {
   play(() => {
     all = found_consortium()
     term = all.add_term("Long loans", 2, [(all.ashby, 1), (all.brill, 1), (all.corfe, 1)])
@@ -103,8 +178,7 @@ test "a number that calls off a stop is previewed as that" with scenarios, test_
   })
 }
 
-test "a term that stopped this morning is put in force again, and doesn't stay so"
-    with scenarios, test_tabs {
+test "a term that stopped this morning is put in force again, and doesn't stay so" {
   play(() => {
     all = found_consortium()
     term = all.add_term("Long loans", 2, [(all.ashby, 1), (all.brill, 1)])
@@ -121,7 +195,7 @@ test "a term that stopped this morning is put in force again, and doesn't stay s
 
 fn moves(tab: BrowserTab) -> List<Text> { tab.texts(css("dialog .moves p")) }
 
-test "a director is told which pairs each kind of decision would move" with scenarios, test_tabs {
+test "a director is told which pairs each kind of decision would move" {
   play(() => {
     (all, _) = two_versions()
     all.ashby.ratify(2, day(10))
@@ -152,7 +226,7 @@ test "a director is told which pairs each kind of decision would move" with scen
   })
 }
 
-test "a move is previewed even if the old version was about to stop" with scenarios, test_tabs {
+test "a move is previewed even if the old version was about to stop" {
   play(() => {
     (all, _) = two_versions()
     all.corfe.withdraw(1, day(10))
@@ -165,7 +239,7 @@ test "a move is previewed even if the old version was about to stop" with scenar
   })
 }
 
-test "a number's moves are previewed, and many pairs are summed up" with scenarios, test_tabs {
+test "a number's moves are previewed, and many pairs are summed up" {
   play(() => {
     (all, dunmow) = two_versions(second_needs: none)
     elm = add_member(all.secretary, "Elm", "Ed")
@@ -179,7 +253,7 @@ test "a number's moves are previewed, and many pairs are summed up" with scenari
   })
 }
 
-test "moves on many dates are summed up" with scenarios, test_tabs {
+test "moves on many dates are summed up" {
   play(() => {
     (all, _) = two_versions()
     for n in 2..=9 {
@@ -194,5 +268,113 @@ test "moves on many dates are summed up" with scenarios, test_tabs {
       "Ashby and Branch 7 would move from term 1 to term 2 on Mar 7, 2027.",
       "There would be more moves from Mar 8, 2027 on, for 2 pairs.",
     ]
+  })
+}
+
+// ## Numbers that a new one cancels
+
+fn enter_number(tab: BrowserTab, required: Int, starts: Date) {
+  tab.type("Ratifications needed", "{required}")
+  tab.type("Applies from", "{starts}")
+}
+
+fn canceled(tab: BrowserTab) -> List<Text> { tab.texts(css("dialog .canceled p")) }
+
+test "the form and the record name a number that a new one cancels" {
+  play(() => {
+    all = found_consortium()
+    term = all.add_term("Long loans", 2, [(all.ashby, 1), (all.brill, 1), (all.corfe, 1)])
+    april_29 = 60
+    all.set_number(term, 4, day(april_29))
+
+    tab = all.secretary.open_tab("/terms/{term}")
+    tab.click("Change the number")
+    enter_number(tab, 3, day(april_29 + 1))
+    expect canceled(tab).is_empty()
+    enter_number(tab, 3, day(2))
+    expect canceled(tab) == ["This cancels the 4 scheduled for Apr 29, 2027."]
+    tab.click("Save")
+    expect tab.texts(css("#record p"))[..2] == [
+      "The secretary set the number at 3, from Mar 2, 2027. That canceled the 4 scheduled for Apr 29, 2027.",
+      "The secretary set the number at 4, from Apr 29, 2027.",
+    ]
+  })
+}
+
+test "a new number cancels each one that's scheduled for its own date or later" {
+  play(() => {
+    all = found_consortium()
+    (term, april_29, may_10) = (all.ashby.propose("Long loans"), 60, 71)
+    for (required, starts) in [(2, 1), (3, april_29), (4, may_10)] {
+      all.set_number(term, required, day(starts))
+    }
+
+    tab = all.secretary.open_tab("/terms/{term}")
+    tab.click("Change the number")
+    enter_number(tab, 2, day(april_29))
+    expect canceled(tab)
+      == ["This cancels the 3 scheduled for Apr 29, 2027 and the 4 scheduled for May 10, 2027."]
+    enter_number(tab, 2, day(april_29 + 1))
+    expect canceled(tab) == ["This cancels the 4 scheduled for May 10, 2027."]
+  })
+}
+
+type SmallNumber = Int where 2 <= it <= 4
+type DaysAhead = Int where 0 <= it <= 4
+
+data NewNumber { is_next_day: Bool, required: SmallNumber, ahead: DaysAhead }
+
+fn in_words(scheduled: [(Int, Int)]) -> Text {
+  parts = scheduled.map(((required, n)) => Text("the {required} scheduled for Mar {n}, 2027"))
+  if parts.size <= 2 { return parts.join(" and ") }
+  "{parts[..parts.size - 1].join(", ")}, and {parts[parts.size - 1]}"
+}
+
+// The model is a list of the numbers that are still to start, each with its day of March.
+test "every number that never gets to start is named once, in the form and on the record" (
+  entries: [NewNumber; 10],
+) {
+  set_time_limit(5m)
+  play(() => {
+    all = found_consortium()
+    term = all.add_term("Long loans", 2)
+    var today = 1, scheduled = List<(Int, Int)>()
+    var record: List<Text> = [
+      "The secretary set the number at 2, from Mar 1, 2027.",
+      "Ashby proposed this term.",
+    ]
+    for at, entry in entries {
+      if entry.is_next_day {
+        move_clock(24h)
+        today += 1
+      }
+
+      starts = today + entry.ahead
+      scheduled.retain(((_, n)) => today < n)
+      lost = scheduled.filter(((_, n)) => starts <= n)
+      scheduled.retain(((_, n)) => n < starts)
+      scheduled.push((entry.required, starts))
+
+      record.insert(0, "The secretary set the number at {entry.required}, from Mar {starts}, 2027.")
+      if not lost.is_empty() { record[0].add(" That canceled {in_words(lost)}.") }
+
+      // The page is slow to test, so only the last one goes through the form.
+      if at < entries.size - 1 {
+        all.set_number(term, entry.required, day(starts))
+        continue
+      }
+
+      tab = all.secretary.open_tab("/terms/{term}")
+      tab.click("Change the number")
+      enter_number(tab, entry.required, day(starts))
+      if lost.is_empty() {
+        expect canceled(tab).is_empty()
+      } else {
+        expect canceled(tab) == ["This cancels {in_words(lost)}."]
+      }
+
+      tab.click("Save")
+      expect tab.texts(css("#record p")) == record
+    }
   })
 }

@@ -172,35 +172,6 @@ test "once a ratification is entered, any director proposes a replacement, start
   })
 }
 
-test "the list says that a retracted replacement would have replaced its term" {
-  play(() => {
-    (all, _) = two_versions()
-    all.ashby.retract(2)
-    expect all.brill.director.open_tab("/terms").texts(css(".replaces"))
-      == ["Would have replaced term 1 (Three-week loans)"]
-  })
-}
-
-test "no screen says that a replacement replaces anything once it's retracted" {
-  play(() => {
-    (all, _) = two_versions(second_needs: none)
-
-    // A number that's still to start gives it a card in "Coming up".
-    all.set_number(2, 2, day(5))
-    is_retracted = each(false, true)
-    if is_retracted { all.ashby.retract(2) }
-
-    tab = all.brill.director.open_tab("/account")
-    var saying_so = List<Text>()
-    for address in ["/", "/terms", "/terms/1", "/terms/2", "/coming-up"] {
-      tab.visit(address)
-      if tab.screen().lower_ascii().contains("replaces term") { saying_so.push(address) }
-    }
-
-    expect saying_so == if is_retracted { [] } else { [Text("/terms"), "/coming-up"] }
-  })
-}
-
 test "a replacement shows both wordings with the differences marked, and can be reworded" {
   play(() => {
     (all, _) = two_versions(second_needs: none)
