@@ -80,10 +80,10 @@ Checked when it's built (package.stet): only the code for people and for signing
 
 Only tested:
 
-- That an allowed proposal, decision or number is accepted, and is saved as it was asked for: a ratification with its term and its date, say, or a replacement with the term that it replaces. src/histories.tests plays generated histories against the real server and a plain model of NOTES.md, and compares what's accepted, the lookup, the grid and "Coming up" after every move.
+- That an allowed proposal, decision or number is accepted, and is saved as it was asked for: a ratification with its term and its date, say, or a replacement with the term that it replaces. src/terms_model.tests plays generated histories against the real server and a plain model of NOTES.md, and compares what's accepted, the lookup, the grid and "Coming up" after every move.
 - The rest of a lookup: the dates, counts and other versions that it gives with each term, and that it leaves out proposals that were retracted or not yet made. Also the rest of "Coming up", and how many pairs each version binds, which decides whether it's marked "Replaced".
 - That a decision made from an out-of-date screen is refused, that a library ratifies and withdraws by turns, that a secretary's account directs no library, and that a disabled account isn't made a director.
-- That an allowed rename or appointment is accepted, that an invited director who is invited again as director under a new name keeps their number, that disabling or enabling a director adds a line just when it changes their account, and that a history is sent as it was saved. src/secretary_moves.tests plays generated ones against a second model.
+- That an allowed rename or appointment is accepted, that an invited director who is invited again as director under a new name keeps their number, that disabling or enabling a director adds a line just when it changes their account, and that a history is sent as it was saved. src/libraries_model.tests plays generated ones against a second model.
 - That a director from before there were histories stays no. 1 (src/library_history.tests).
 - Signing in, who is a secretary, who may see what, and that only the secretary is sent email addresses (src/access.tests).
 - Everything that the page shows, including the order of close terms, what a decision would do (src/previews.tests, and a model in share/versions.tests), and a wording's columns (src/wordings.tests).

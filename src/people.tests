@@ -2,7 +2,10 @@ import tasks
 import test_tabs { css }
 import server/scenarios { anonymous, checkpoint }
 import ./account
-import ./fixtures { id_of, invited, mailed_code, play, signed_in }
+import ./fixtures {
+  found_consortium, history_of, id_of, invited, mailed_code, play, reassign, signed_in,
+}
+import ./overview
 import ./people
 import ./reset
 
@@ -111,5 +114,80 @@ test "when two secretaries remove each other at once, one is left" with scenario
     ]
     _ = simulate(only: [], () => tasks.map_index(requests.size, i => requests[i].send()))
     expect [first, second].count(it => it.post_call(Server.people.list()).status() == 200) == 1
+  })
+}
+
+// ## Disabled accounts
+
+const disabled_refusal =
+  "Their account is disabled, so they can't be made a director. Enable it first."
+
+test "a disabled director can be made staff, but not a director again until he's enabled"
+    with scenarios, test_tabs {
+  play(() => {
+    all = found_consortium()
+    (corfe, cy) = (all.corfe.id, id_of(all.secretary, "cy@example.com"))
+    all.secretary.send(Server.people.set_disabled(cy, true))
+    expect all.secretary.send(Server.overview.lines())[2].director == "Cy"
+    reassign("Cy", :staff, corfe)
+    lines = history_of(all.secretary, corfe)
+    expect lines[0] == "Cy, Corfe's director no. 1, was removed."
+
+    tab = all.secretary.open_tab("/people")
+    tab.click("Change cy@example.com")
+    tab.click("Change position")
+    tab.type("Their position", "Director")
+    tab.click("Save")
+    expect tab.is_visible(disabled_refusal) and history_of(all.secretary, corfe) == lines
+
+    all.secretary.send(Server.people.set_disabled(cy, false))
+    tab.click("Save")
+    expect history_of(all.secretary, corfe)
+      == ["Cy, Corfe's director no. 1, was appointed."] + lines
+  })
+}
+
+test "a disabled director keeps their own library, and can't be moved to direct another"
+    with scenarios, test_tabs {
+  play(() => {
+    all = found_consortium()
+    dunmow = all.secretary.send(Server.libraries.add("Dunmow"))
+    all.secretary.send(Server.people.set_disabled(id_of(all.secretary, "cy@example.com"), true))
+    lines = history_of(all.secretary, all.corfe.id)
+    expect reassign("Cy", :director, each(copy dunmow, copy all.ashby.id)) fails e
+      and e.message == disabled_refusal
+    reassign("Cy", :director, all.corfe.id)
+    expect history_of(all.secretary, all.corfe.id) == lines
+    expect history_of(all.secretary, dunmow).is_empty()
+  })
+}
+
+test "inviting a disabled account again doesn't make it a director" with scenarios, test_tabs {
+  play(() => {
+    secretary = signed_in("secretary")
+    dunmow = secretary.send(Server.libraries.add("Dunmow"))
+    secretary.send(Server.people.invite("Di", "di@example.com", Position { role: :staff }))
+    secretary.send(Server.people.set_disabled(id_of(secretary, "di@example.com"), true))
+    director = Position { role: :director, library_id: dunmow }
+    expect secretary.send(Server.people.invite("Di", "di@example.com", director)) fails e
+      and e.message == "That name or email address already has an account."
+    expect history_of(secretary, dunmow).is_empty()
+  })
+}
+
+test "when someone is disabled and appointed at once, the history says so or they aren't appointed"
+    with scenarios {
+  play(() => {
+    (first, (second, _), (_, di)) =
+      (signed_in("secretary"), invited("Sal", :secretary), invited("Di"))
+    dunmow = first.send(Server.libraries.add("Dunmow"))
+    promotion = Edit.of(Position { role: :staff }, Position { role: :director, library_id: dunmow })
+    requests = [
+      first.new_call(Server.people.set_position(di, promotion)),
+      second.new_call(Server.people.set_disabled(di, true)),
+    ]
+    _ = simulate(only: [], () => tasks.map_index(requests.size, i => requests[i].send()))
+    changes = first.send(Server.libraries.history(dunmow)).lines.map(it => it.change)
+    expect changes.is_empty() or changes == [:disabled("Di", 1), :appointed("Di", 1)]
   })
 }
