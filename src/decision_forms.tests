@@ -5,6 +5,7 @@ import test_tabs { css }
 import server/scenarios { wait }
 import ./fixtures { basis, day, found_consortium, invited, play, worded }
 import ./proposals
+import ./record
 
 with scenarios, test_tabs
 
@@ -38,6 +39,63 @@ test "a director ratifies, sees what a withdrawal would do, gives notice and tak
     tab.click("Take back the notice")
     tab.click("Take it back")
     expect tab.texts(css("#own-library p")) == ["Ratified since Mar 1, 2027"]
+  })
+}
+
+test "a note has up to 300 characters, and the record shows all of it" {
+  play(() => {
+    ashby = found_consortium().ashby
+    tab = ashby.director.open_tab("/terms/{ashby.propose("Long loans")}")
+    tab.click("Ratify this term")
+    tab.type("Note (optional)", "é".repeat(301))
+    tab.click("Ratify")
+    expect tab.texts(css("dialog .field-error")) == ["Keep the note to 300 characters."]
+    expect ashby.director.send(Server.record.of_term(1)).map(it => it.event) == [:proposed("Ashby")]
+
+    tab.type("Note (optional)", "é".repeat(300))
+    tab.click("Ratify")
+    expect tab.texts(css("#record p"))
+      == ["Ashby ratified it, starting Mar 1, 2027.", "Ashby proposed this term."]
+    expect tab.texts(css("#record q")) == ["é".repeat(300)]
+  })
+}
+
+test "the dialog for taking back names the decision, and says that both steps stay on the record" {
+  play(() => {
+    all = found_consortium()
+    term = all.ashby.propose("Long loans")
+    all.ashby.ratify(term, day(10))
+    all.brill.ratify(term, day(1))
+    all.brill.withdraw(term, day(20))
+    for (member, button, heading) in [
+      (all.ashby, "Take back the ratification", "the ratification that starts on Mar 10, 2027"),
+      (all.brill, "Take back the notice", "the withdrawal that takes effect on Mar 20, 2027"),
+    ] {
+      tab = member.director.open_tab("/terms/{term}")
+      tab.click(button)
+      expect tab.texts(css("dialog h2")) == ["Take back {heading}?"]
+      expect tab.is_visible("Both steps will stay on the record.")
+    }
+  })
+}
+
+test "ratifying again is offered from the day after the notice's date, and refused on that date" {
+  play(() => {
+    all = found_consortium()
+    term = all.ashby.propose("Long loans")
+    all.brill.ratify(term, day(1))
+    all.brill.withdraw(term, day(20))
+
+    tab = all.brill.director.open_tab("/terms/{term}")
+    tab.click("Ratify it again")
+    expect tab.value("Starting date") == "2027-03-21"
+    expect tab.is_visible("Mar 21, 2027 at the earliest.") and tab.count(css(".effect")) == 1
+    tab.type("Starting date", "2027-03-20")
+    expect tab.count(css(".effect")) == 0
+    tab.click("Ratify")
+    expect tab.is_visible(
+      "A new ratification has to start after your withdrawal. Choose March 21, 2027 or later."
+    )
   })
 }
 

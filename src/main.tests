@@ -51,3 +51,20 @@ test "on every screen, the keyboard can reach whatever has a tooltip" with scena
     }
   })
 }
+
+test "a term or a library that doesn't exist gets a page that says so, and leads back"
+    with scenarios, test_tabs {
+  play(() => {
+    ashby = found_consortium().ashby
+    _ = ashby.propose("Long loans")
+    for (address, message) in [
+      ("/terms/99", "There's no such term."),
+      ("/libraries/nope", "There's no such library."),
+    ] {
+      tab = ashby.director.open_tab(address)
+      expect tab.texts(css("h1")) == [message]
+      tab.click("Back to the start")
+      expect tab.address() == "/" and tab.is_visible("Which terms apply?")
+    }
+  })
+}

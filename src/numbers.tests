@@ -3,6 +3,7 @@ import tasks
 import test_tabs { css }
 import server/scenarios { wait }
 import ./fixtures { basis, day, found_consortium, play, worded }
+import ./libraries
 import ./proposals
 
 with scenarios, test_tabs
@@ -27,6 +28,23 @@ test "the secretary sets a term's number, and schedules a higher one" {
     tab.click("Save")
     expect tab.texts(css("#status p.muted")) == ["From Apr 1, 2027, 4 are needed."]
     expect tab.is_visible("0 ratified, 2 needed")
+  })
+}
+
+test "the form offers a majority from today, and after that the same number from tomorrow" {
+  play(() => {
+    all = found_consortium()
+    for name in ["Dunmow", "Ely"] { _ = all.secretary.send(Server.libraries.add(name)) }
+    tab = all.secretary.open_tab("/terms/{all.ashby.propose("Long loans")}")
+    tab.click("Set the number")
+    expect tab.value("Ratifications needed") == "3" and tab.value("Applies from") == "2027-03-01"
+    expect tab.is_visible("The consortium has 5 libraries.")
+    expect tab.texts(css("dialog blockquote")) == ["Long loans The words of Long loans."]
+    tab.click("Save")
+
+    tab.click("Change the number")
+    expect tab.value("Ratifications needed") == "3" and tab.value("Applies from") == "2027-03-02"
+    expect not tab.has_text(css("dialog"), "Long loans")
   })
 }
 

@@ -42,6 +42,18 @@ test "the secretary invites a director, makes them staff, and disables them"
   })
 }
 
+test "someone who is invited as a secretary has no library, and the form warns of their powers"
+    with scenarios, test_tabs {
+  play(() => {
+    warning = "A secretary can demote or disable any other, including you."
+    tab = found_consortium().secretary.open_tab("/people")
+    tab.click("Invite someone")
+    expect tab.is_visible("Their library") and not tab.is_visible(warning)
+    tab.type("Their position", "Secretary")
+    expect not tab.is_visible("Their library") and tab.is_visible(warning)
+  })
+}
+
 test "a library has one director, and a canceled invitation frees the post" with scenarios {
   play(() => {
     secretary = signed_in("secretary")

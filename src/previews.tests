@@ -9,6 +9,11 @@ import ./fixtures {
 
 with scenarios, test_tabs
 
+fn enter_number(tab: BrowserTab, required: Int, starts: Date) {
+  tab.type("Ratifications needed", "{required}")
+  tab.type("Applies from", "{starts}")
+}
+
 // ## When the term is in force
 
 fn effect(tab: BrowserTab) -> List<Text> { tab.texts(css("dialog .effect p")) }
@@ -178,6 +183,46 @@ test "a number that calls off a stop is previewed as that" {
   })
 }
 
+test "a number that would stop the term today has no preview, and is refused" {
+  play(() => {
+    all = found_consortium()
+    term = all.add_term("Long loans", 2, [(all.ashby, 1), (all.brill, 1)])
+    tab = all.secretary.open_tab("/terms/{term}")
+    tab.click("Change the number")
+    enter_number(tab, 3, day(1))
+    expect effect(tab).is_empty()
+    tab.click("Save")
+    expect tab.is_visible("That would stop a term that's in force today. Choose tomorrow or later.")
+
+    tab.type("Applies from", "2027-03-02")
+    expect effect(tab)
+      == ["This leaves the term short of its number, so it will bind no library from Mar 2, 2027."]
+  })
+}
+
+test "a preview doesn't say that a stop is brief, but what's coming up does" {
+  play(() => {
+    all = found_consortium()
+    term = all.add_term("Long loans", 2, [(all.ashby, 1), (all.brill, 1), (all.corfe, 20)])
+    tab = all.brill.director.open_tab("/terms/{term}")
+    tab.click("Give notice of withdrawal")
+    tab.type("Withdrawal takes effect on", "2027-03-19")
+    expect tab.texts(css("dialog [role=status] p"))
+      == ["This leaves the term short of its number, so it will bind no library from Mar 19, 2027."]
+    tab.click("Give notice")
+
+    tab.visit("/coming-up")
+    expect tab.texts(css(".days h2, .turn p")) == [
+      "March 19, 2027",
+      "Brill withdraws.",
+      "The term falls short of its number, and stops for every library.",
+      "March 20, 2027",
+      "The ratification by Corfe starts.",
+      "The term comes into force.",
+    ]
+  })
+}
+
 test "a term that stopped this morning is put in force again, and doesn't stay so" {
   play(() => {
     all = found_consortium()
@@ -272,11 +317,6 @@ test "moves on many dates are summed up" {
 }
 
 // ## Numbers that a new one cancels
-
-fn enter_number(tab: BrowserTab, required: Int, starts: Date) {
-  tab.type("Ratifications needed", "{required}")
-  tab.type("Applies from", "{starts}")
-}
 
 fn canceled(tab: BrowserTab) -> List<Text> { tab.texts(css("dialog .canceled p")) }
 
