@@ -94,6 +94,35 @@ fn is_allowed_from(before: State, user_id: Str, make_edit: fn(edit State)) -> Bo
   tx.broken_rule is none
 }
 
+// ## The calendar
+
+test "only the secretary sets the time zone, and once there are terms the date never goes back" {
+  expect is_allowed("secretary", db => db.move_to_zone("Asia/Tokyo", now()))
+  expect not is_allowed("ann", db => db.move_to_zone("Asia/Tokyo", now()))
+  expect not is_allowed("secretary", db => db.move_to_zone("Pacific/Honolulu", now()))
+}
+
+test "a new time zone exists, even before there are terms" {
+  expect is_allowed_from(State {}, "secretary", db => db.time_zone = "Asia/Tokyo")
+  expect not is_allowed_from(State {}, "secretary", db => db.time_zone = "Narnia")
+}
+
+test "once there are terms, a new time zone takes over when today ends" {
+  expect not is_allowed("secretary", db => db.time_zone = "Asia/Tokyo")
+  expect not is_allowed(each("ann", "secretary"), db => db.earlier_zones.push(EarlierZone {
+    name: "Asia/Tokyo",
+    until: now(),
+  }))
+
+  hours_left = each(0, 14, 15, 16)
+  expect is_allowed("secretary", db => {
+    db.earlier_zones.push(EarlierZone { name: "UTC", until: now() + 1h * hours_left })
+    db.time_zone = "Asia/Tokyo"
+  }) == (hours_left == 15)
+}
+
+// ## People's names
+
 // Hashing takes its settings from a store.
 fn some_password() -> members.PasswordHash {
   with Fs, Disk, FileInfo, FileControl = system.FakeDisk.new() {
@@ -147,6 +176,23 @@ test "the name that someone had before they first changed it is remembered for g
   expect not is_allowed_from(sample, "ann", db => db.original_names.remove("ann"))
 }
 
+test "each new row has the name that its signer has then" {
+  name = each(none, Name.of("ann"), Name.of("secretary"))
+  (ann, secretary) =
+    (Signature { ..signed("ann"), name }, Signature { ..signed("secretary"), name })
+  term = Term { ..term_by("ashby", "New"), proposed: ann }
+  ratification = Decision { ..decision(:ratify, 1), signed: ann }
+  number = Requirement { ..requirement(2, 5), signed: secretary }
+  disabling = HistoryLine { ..line("Ashby", :disabled(director("ann", 1))), signed: secretary }
+  expect is_allowed("ann", db => db.terms.put(9, term)) == (name == "ann")
+  expect is_allowed("ann", db => db.decisions.put((1, 0), ratification)) == (name == "ann")
+  expect is_allowed("secretary", db => db.requirements.put((4, 1), number)) == (name == "secretary")
+  expect is_allowed("secretary", db => db.history.put(("ashby", 0), disabling))
+    == (name == "secretary")
+}
+
+// ## Hidden characters, in any name or title
+
 test "a new name or title is legible, and one that's already saved may stay" {
   text = each("Elm", "Elm\u{202e}", "\u{200e}")
   (name, is_plain) = (Name.of(text) else never, text == "Elm")
@@ -174,21 +220,14 @@ test "a new name or title is legible, and one that's already saved may stay" {
   })
 }
 
+// ## Libraries and their names
+
 test "only the secretary adds or renames a library, and none is removed" {
   expect is_allowed("secretary", db => db.libraries.put("new", Library { name: "Elm" }))
   expect not is_allowed("ann", db => db.libraries.put("new", Library { name: "Elm" }))
   expect is_allowed("secretary", db => rename_ashby(edit db))
   expect not is_allowed("ann", db => rename_ashby(edit db, by: "ann"))
   expect not is_allowed("secretary", db => db.libraries.remove("ashby"))
-}
-
-test "only the secretary gives out positions, and never to themselves" {
-  (post, other) = (Post { library_id: "corfe", is_director: false }, each("ann", "cy"))
-  expect is_allowed("secretary", db => db.posts.put("cy", post))
-  expect not is_allowed(other, db => db.posts.put("cy", post))
-  expect is_allowed("secretary", db => appoint_at_corfe(edit db, "cy"))
-  expect not is_allowed(other, db => appoint_at_corfe(edit db, "cy", by: other))
-  expect not is_allowed("secretary", db => appoint_at_corfe(edit db, "secretary"))
 }
 
 test "once there are terms, a name never passes from one library to another" {
@@ -216,6 +255,8 @@ test "once there are terms, a name never passes from one library to another" {
     db.former_names.remove("ashby")
   }) != has_terms
 }
+
+// ## Libraries' histories
 
 test "no library gains or loses a director, or is renamed, without a line in its history" {
   expect not is_allowed("secretary", db => {
@@ -279,12 +320,15 @@ test "a line has the right names, and a new director doesn't get an earlier one'
   }) == (library == "Corfe" and name == "cy" and number == 2)
 }
 
-test "a proposal or a decision has the number of the director who entered it" {
-  (number, director_number) = (each(1, 9), each(none, some(1), some(2)))
-  term = Term { ..term_by("ashby", "New"), director_number }
-  ratification = Decision { ..decision(:ratify, 1), director_number }
-  expect is_allowed("ann", db => db.terms.put(number, term)) == (director_number == 1)
-  expect is_allowed("ann", db => db.decisions.put((1, 0), ratification)) == (director_number == 1)
+// ## Directors: who is one, and what only they may do
+
+test "only the secretary gives out positions, and never to themselves" {
+  (post, other) = (Post { library_id: "corfe", is_director: false }, each("ann", "cy"))
+  expect is_allowed("secretary", db => db.posts.put("cy", post))
+  expect not is_allowed(other, db => db.posts.put("cy", post))
+  expect is_allowed("secretary", db => appoint_at_corfe(edit db, "cy"))
+  expect not is_allowed(other, db => appoint_at_corfe(edit db, "cy", by: other))
+  expect not is_allowed("secretary", db => appoint_at_corfe(edit db, "secretary"))
 }
 
 test "a director proposes and amends only their own library's terms, and none is removed" {
@@ -295,27 +339,49 @@ test "a director proposes and amends only their own library's terms, and none is
   expect not is_allowed("ann", db => db.terms.remove(1))
 }
 
+test "only a library's director decides for it, in their own name" {
+  other = each("bo", "cy", "secretary", "")
+  expect is_allowed("ann", db => db.decisions.put((1, 0), decision(:ratify, 1)))
+  expect not is_allowed(other, db => db.decisions.put((1, 0), decision(:ratify, 1, by: other)))
+  expect not is_allowed("ann", db => db.decisions.put((1, 0), decision(:ratify, 1, by: other)))
+}
+
+test "a proposal or a decision has the number of the director who entered it" {
+  (number, director_number) = (each(1, 9), each(none, some(1), some(2)))
+  term = Term { ..term_by("ashby", "New"), director_number }
+  ratification = Decision { ..decision(:ratify, 1), director_number }
+  expect is_allowed("ann", db => db.terms.put(number, term)) == (director_number == 1)
+  expect is_allowed("ann", db => db.decisions.put((1, 0), ratification)) == (director_number == 1)
+}
+
+test "nobody proposes once they've reached the day's limit" {
+  (earlier, age) = (each(99, 100), each(23h, 24h))
+  var busy = State { names: sample_state().names, posts: sample_state().posts }
+  for number in 1..=earlier {
+    proposed = Signature { user_id: "ann", at: now() - age }
+    busy.terms.insert(number, Term { ..term_by("ashby", "Old"), proposed })
+  }
+
+  expect is_allowed_from(busy, "ann", db => db.terms.put(101, term_by("ashby", "New")))
+    == (earlier == 99 or age == 24h)
+}
+
+test "nobody decides once they've reached the day's limit, except to take something back" {
+  (earlier, act) = (each(19, 20), each(:ratify, :withdraw, Act.cancel_ratification))
+  var busy = sample_state()
+  for place in 0..earlier { busy.decisions.insert((1, place), decision(:ratify, 5)) }
+  expect is_allowed_from(busy, "ann", db => db.decisions.put((1, 20), decision(act, 9)))
+    == (earlier == 19 or act is :cancel_ratification)
+}
+
+// ## Proposals and replacements
+
 test "a proposal keeps the name and time of its making, and a retraction is final" {
   (number, term) = (each(1, 9), term_by("ashby", "New"))
   forged = each(signed("bo"), Signature { ..signed("ann"), at: now() - 24h })
   expect is_allowed("ann", db => db.terms.put(number, term))
   expect not is_allowed("ann", db => db.terms.put(number, Term { ..term, proposed: forged }))
   expect not is_allowed("ann", db => db.terms.put(3, term_by("ashby", "Free vans")))
-}
-
-test "each new row has the name that its signer has then" {
-  name = each(none, Name.of("ann"), Name.of("secretary"))
-  (ann, secretary) =
-    (Signature { ..signed("ann"), name }, Signature { ..signed("secretary"), name })
-  term = Term { ..term_by("ashby", "New"), proposed: ann }
-  ratification = Decision { ..decision(:ratify, 1), signed: ann }
-  number = Requirement { ..requirement(2, 5), signed: secretary }
-  disabling = HistoryLine { ..line("Ashby", :disabled(director("ann", 1))), signed: secretary }
-  expect is_allowed("ann", db => db.terms.put(9, term)) == (name == "ann")
-  expect is_allowed("ann", db => db.decisions.put((1, 0), ratification)) == (name == "ann")
-  expect is_allowed("secretary", db => db.requirements.put((4, 1), number)) == (name == "secretary")
-  expect is_allowed("secretary", db => db.history.put(("ashby", 0), disabling))
-    == (name == "secretary")
 }
 
 test "a new term has a higher number than any before it" {
@@ -344,54 +410,23 @@ test "what a term replaces never changes" {
   expect not is_allowed_from(sample, "ann", db => db.terms.put(5, term_by("ashby", "New")))
 }
 
-test "no number or decision moves a pair from one version to another today" {
-  var sample = sample_state()
-  is_version = each(false, true)
-  sample.terms.insert(5, if is_version { replacement(2, 2) } else { term_by("ashby", "New") })
-  sample.decisions.insert((5, 0), Decision {
-    ..decision(:ratify, 1, by: "bo"),
-    library_id: "brill",
-  })
+// ## A term's wording
 
-  var numbered = copy sample, ratified = copy sample
-  numbered.requirements.insert((5, 0), requirement(2, 1))
-  ratified.decisions.insert((5, 1), decision(:ratify, 1))
-
-  starts = each(1, 2)
-  is_harmless = starts == 2 or not is_version
-  expect is_allowed_from(numbered, "ann", db => db.decisions.put((5, 1), decision(:ratify, starts)))
-    == is_harmless
-  expect is_allowed_from(
-    ratified,
-    "secretary",
-    db => db.requirements.put((5, 0), requirement(2, starts)),
-  ) == is_harmless
+test "a term that has been ratified never changes, and a retracted one isn't ratified" {
+  expect not is_allowed("ann", db => db.terms.put(2, term_by("ashby", "Some fines")))
+  expect not is_allowed("ann", db => db.decisions.put((each(3, 9), 0), decision(:ratify, 1)))
 }
 
-test "only the secretary sets the time zone, and once there are terms the date never goes back" {
-  expect is_allowed("secretary", db => db.move_to_zone("Asia/Tokyo", now()))
-  expect not is_allowed("ann", db => db.move_to_zone("Asia/Tokyo", now()))
-  expect not is_allowed("secretary", db => db.move_to_zone("Pacific/Honolulu", now()))
-}
-
-test "a new time zone exists, even before there are terms" {
-  expect is_allowed_from(State {}, "secretary", db => db.time_zone = "Asia/Tokyo")
-  expect not is_allowed_from(State {}, "secretary", db => db.time_zone = "Narnia")
-}
-
-test "once there are terms, a new time zone takes over when today ends" {
-  expect not is_allowed("secretary", db => db.time_zone = "Asia/Tokyo")
-  expect not is_allowed(each("ann", "secretary"), db => db.earlier_zones.push(EarlierZone {
-    name: "Asia/Tokyo",
-    until: now(),
+test "a term's wording never changes once it has a number" {
+  expect is_allowed("ann", db => db.terms.put(1, term_by("ashby", "No holds")))
+  expect not is_allowed("ann", db => db.terms.put(4, term_by("ashby", "No holds")))
+  expect is_allowed("ann", db => db.terms.put(4, Term {
+    ..term_by("ashby", "Short holds"),
+    is_retracted: true,
   }))
-
-  hours_left = each(0, 14, 15, 16)
-  expect is_allowed("secretary", db => {
-    db.earlier_zones.push(EarlierZone { name: "UTC", until: now() + 1h * hours_left })
-    db.time_zone = "Asia/Tokyo"
-  }) == (hours_left == 15)
 }
+
+// ## The record: each term's requirements and decisions
 
 test "nothing on the record is changed or erased" {
   expect not is_allowed("secretary", db => db.requirements.put((4, 0), requirement(2, 5)))
@@ -423,13 +458,6 @@ test "a number isn't backdated, and doesn't stop a term today" {
   expect is_allowed("secretary", db => db.requirements.put((2, 1), requirement(3, 2)))
 }
 
-test "only a library's director decides for it, in their own name" {
-  other = each("bo", "cy", "secretary", "")
-  expect is_allowed("ann", db => db.decisions.put((1, 0), decision(:ratify, 1)))
-  expect not is_allowed(other, db => db.decisions.put((1, 0), decision(:ratify, 1, by: other)))
-  expect not is_allowed("ann", db => db.decisions.put((1, 0), decision(:ratify, 1, by: other)))
-}
-
 test "a decision isn't backdated, and a withdrawal gives a day's notice" {
   act = each(:ratify, :withdraw, :cancel_ratification, Act.cancel_withdrawal)
   expect not is_allowed("ann", db => db.decisions.put((2, 2), decision(act, 0)))
@@ -438,36 +466,26 @@ test "a decision isn't backdated, and a withdrawal gives a day's notice" {
   expect is_allowed("ann", db => db.decisions.put((2, 2), decision(act, 2)))
 }
 
-test "a term that has been ratified never changes, and a retracted one isn't ratified" {
-  expect not is_allowed("ann", db => db.terms.put(2, term_by("ashby", "Some fines")))
-  expect not is_allowed("ann", db => db.decisions.put((each(3, 9), 0), decision(:ratify, 1)))
-}
+test "no number or decision moves a pair from one version to another today" {
+  var sample = sample_state()
+  is_version = each(false, true)
+  sample.terms.insert(5, if is_version { replacement(2, 2) } else { term_by("ashby", "New") })
+  sample.decisions.insert((5, 0), Decision {
+    ..decision(:ratify, 1, by: "bo"),
+    library_id: "brill",
+  })
 
-test "a term's wording never changes once it has a number" {
-  expect is_allowed("ann", db => db.terms.put(1, term_by("ashby", "No holds")))
-  expect not is_allowed("ann", db => db.terms.put(4, term_by("ashby", "No holds")))
-  expect is_allowed("ann", db => db.terms.put(4, Term {
-    ..term_by("ashby", "Short holds"),
-    is_retracted: true,
-  }))
-}
+  var numbered = copy sample, ratified = copy sample
+  numbered.requirements.insert((5, 0), requirement(2, 1))
+  ratified.decisions.insert((5, 1), decision(:ratify, 1))
 
-test "nobody proposes once they've reached the day's limit" {
-  (earlier, age) = (each(99, 100), each(23h, 24h))
-  var busy = State { names: sample_state().names, posts: sample_state().posts }
-  for number in 1..=earlier {
-    proposed = Signature { user_id: "ann", at: now() - age }
-    busy.terms.insert(number, Term { ..term_by("ashby", "Old"), proposed })
-  }
-
-  expect is_allowed_from(busy, "ann", db => db.terms.put(101, term_by("ashby", "New")))
-    == (earlier == 99 or age == 24h)
-}
-
-test "nobody decides once they've reached the day's limit, except to take something back" {
-  (earlier, act) = (each(19, 20), each(:ratify, :withdraw, Act.cancel_ratification))
-  var busy = sample_state()
-  for place in 0..earlier { busy.decisions.insert((1, place), decision(:ratify, 5)) }
-  expect is_allowed_from(busy, "ann", db => db.decisions.put((1, 20), decision(act, 9)))
-    == (earlier == 19 or act is :cancel_ratification)
+  starts = each(1, 2)
+  is_harmless = starts == 2 or not is_version
+  expect is_allowed_from(numbered, "ann", db => db.decisions.put((5, 1), decision(:ratify, starts)))
+    == is_harmless
+  expect is_allowed_from(
+    ratified,
+    "secretary",
+    db => db.requirements.put((5, 0), requirement(2, starts)),
+  ) == is_harmless
 }
