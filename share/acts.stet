@@ -12,6 +12,8 @@ pub table Act         | is_ratified: Bool {
   cancel_withdrawal   | true
 }
 
+pub fn Act.is_taking_back(self) -> Bool { self is :cancel_ratification | :cancel_withdrawal }
+
 // A library ratifies and withdraws by turns. Until the date of its latest act comes, it may take
 // that back, by recording the opposite for the same date. `earliest` is none if that date is the
 // calendar's last, at the end of 9999.

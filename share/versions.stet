@@ -1,7 +1,6 @@
 // Which of a term's versions binds two libraries.
 import time { Date }
 import ./ledger { Ledger }
-import ./legible { set_apart }
 import ./outlook
 import ./periods { cover, Period }
 
@@ -348,22 +347,4 @@ pub fn shifts(before: [Version], after: [Version], today: Date) -> Map<Shift, Li
   }
 
   found
-}
-
-// Why something that would make these moves today has to wait, or none if there aren't any. The
-// form and the refusal both say this.
-pub fn why_not_today(moves: [Move], name_of: fn(Str) -> Text) -> Text? {
-  move = try moves.first()
-  pair = pair_name(move.first, move.second, name_of)
-  rest: Text = if moves.size == 1 {
-    ""
-  } else {
-    ", and {(moves.size - 1).with_noun("more pair", "more pairs")} between versions,"
-  }
-
-  "Starting today would move {pair} from term {move.from} to term {move.to}{rest} in the middle of the day."
-}
-
-pub fn pair_name(first: Str, second: Str, name_of: fn(Str) -> Text) -> Text {
-  "{set_apart(name_of(first))} and {set_apart(name_of(second))}"
 }

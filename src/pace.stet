@@ -11,13 +11,11 @@ pub fn State.has_room_to_propose(self, signed: Signature) -> Bool {
 
 // Taking back isn't limited, since each one undoes a decision that was.
 pub fn State.has_room_to_decide(self, number: Int, act: Act, signed: Signature) -> Bool {
-  if is_taking_back(act) { return true }
+  if act.is_taking_back() { return true }
   rows = rows_of(@decisions, number)
-  rows.count(((_, row)) => not is_taking_back(row.act) and row.signed.is_recent_for(signed))
+  rows.count(((_, row)) => not row.act.is_taking_back() and row.signed.is_recent_for(signed))
     < daily_decisions
 }
-
-fn is_taking_back(act: Act) -> Bool { act is :cancel_ratification | :cancel_withdrawal }
 
 // Whether the same person made this in the 24 hours up to `latest`.
 fn Signature.is_recent_for(self, latest: Signature) -> Bool {

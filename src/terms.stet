@@ -3,8 +3,8 @@ import calls { Seen }
 import time { Date }
 import zone
 import server/backend { Now, User }
-import ../share/acts
 import ../share/ledger { Ledger, Required }
+import ../share/mid_day
 import ../share/outlook
 import ../share/periods { Standing }
 import ../share/schedule { Schedule }
@@ -133,9 +133,8 @@ pub fn check_basis(db: State, user_id: Str, seen: Seen<Basis>) -> Int {
 // Refuses a change that has just been made to one of these versions, if it moves any pair to
 // another today. Nothing is saved then.
 pub fn check_no_pair_moves(db: State, before: [Version], after: [Version], today: Date) {
-  moves = versions.moves_on(before, after, today)
-  why = versions.why_not_today(moves, id => libraries.name_of(db, id)) else return
-  fail calls.invalid("{why} {choose_from(acts.tomorrow(today))}", field: "starts")
+  delay = mid_day.delay(before, after, today, id => libraries.name_of(db, id)) else return
+  fail calls.invalid("{delay.reason} {choose_from(delay.until)}", field: "starts")
 }
 
 pub fn choose_from(earliest: Date) -> Text {

@@ -3,17 +3,17 @@ import calls
 import locale
 import time { Date }
 import ../../share/acts { Act, Choices }
-import ../../share/ledger { Ledger }
 import ../../share/legible { set_apart }
+import ../../share/mid_day { Delay }
 import ../../share/outlook
 import ../../share/periods { Period, Standing }
 import ../../src/decisions
 import ../../src/libraries { Library }
 import ../../src/terms { Detail }
 import ./layout { Field, FormButtons, FormDialog }
-import ./pair_moves { PairMoves }
-import ./term_parts { Effect, last_day, StandingLine }
-import ./wording_text { WordingText }
+import ./preview { Change, Preview }
+import ./term_parts { last_day, StandingLine }
+import ./wording_text { QuotedWording }
 
 pub view LibraryPanel(detail: Detail, library: Library, all_libraries: List<Library>) {
   live standings = standings_from(outlook.ratified_periods(detail.ledger, library.id), detail.today)
@@ -80,12 +80,6 @@ view DirectorButtons(detail: Detail, library: Library, all_libraries: List<Libra
   }
 }
 
-fn with_decision(ledger: Ledger, library_id: Str, starts: Date, act: Act) -> Ledger {
-  var changed = copy ledger
-  changed.set_ratified(library_id, starts, act.is_ratified)
-  changed
-}
-
 view TakeBackButton(
   detail: Detail,
   library: Library,
@@ -113,9 +107,12 @@ view TakeBackButton(
           @is_asking = false
         }
       >
-        changed = with_decision(detail.ledger, library.id, starts, act)
-        <Effect before={detail.ledger} after={changed} today={detail.today} is_taking_back={true}/>
-        <PairMoves detail={detail} changed={changed} all_libraries={all_libraries}/>
+        <Preview
+          detail={detail}
+          change={:decision(library.id, act)}
+          starts={starts}
+          all_libraries={all_libraries}
+        />
         <p>"Both steps will stay on the record."</p>
         <FormButtons submit="Take it back" on.cancel={@is_asking = false}/>
       </form>
@@ -131,24 +128,15 @@ view DecisionDialog(
   on.close,
 ) {
   live decision = calls.deciding_on(detail.basis)
-  live wording = detail.basis.term.wording
+  live change = Change.decision(library.id, choices.next)
   live is_ratifying = choices.next is :ratify
-  live why_not_today: Text? = if @is_ratifying and choices.allows(detail.today) {
-    pair_moves.why_not_today(
-      detail,
-      with_decision(detail.ledger, library.id, detail.today, :ratify),
-      all_libraries,
-    )
+  live delay: Delay? = if @is_ratifying and choices.allows(detail.today) {
+    preview.delay_for(detail, @change, all_libraries)
   } else {
     none
   }
 
-  live offered = if @why_not_today is none {
-    choices
-  } else {
-    Choices { ..choices, earliest: acts.tomorrow(detail.today) }
-  }
-
+  live offered = Choices { ..choices, earliest: @delay?.until else choices.earliest }
   var starts = @offered.earliest
 
   <FormDialog
@@ -161,9 +149,7 @@ view DecisionDialog(
     }
     on.close={on.close()}
   >
-    <blockquote class="clause small">
-      <strong>{set_apart(@wording.title)}</strong><WordingText text={@wording.text}/>
-    </blockquote>
+    <QuotedWording wording={detail.basis.term.wording}/>
     <form
       on.submit={
         if @is_ratifying {
@@ -184,7 +170,7 @@ view DecisionDialog(
         required
         autofocus
       />
-      if @why_not_today is some(why) { <p class="alert not-today">{why}</p> }
+      if @delay is some(delay) { <p class="alert not-today">{delay.reason}</p> }
       <Field
         label="Note (optional)"
         hint="Every library will see this."
@@ -192,9 +178,7 @@ view DecisionDialog(
         placeholder="Board meeting of May 4, minute 12"
       />
       if @starts is some(starts) and @offered.allows(starts) {
-        changed = with_decision(detail.ledger, library.id, starts, choices.next)
-        <Effect before={detail.ledger} after={changed} today={detail.today}/>
-        <PairMoves detail={detail} changed={changed} all_libraries={all_libraries}/>
+        <Preview detail={detail} change={@change} starts={starts} all_libraries={all_libraries}/>
       }
       <FormButtons
         submit={if @is_ratifying { "Ratify" } else { "Give notice" }}

@@ -3,17 +3,15 @@ import calls
 import locale
 import time { Date }
 import ../../share/acts { tomorrow }
-import ../../share/ledger { Ledger, Required }
-import ../../share/legible { set_apart }
+import ../../share/ledger { Required }
+import ../../share/mid_day { Delay }
 import ../../src/libraries { Library }
 import ../../src/numbers
 import ../../src/terms { Detail }
 import ./layout { Field, FormButtons, FormDialog }
-import ./pair_moves { PairMoves }
-import ./term_parts {
-  Effect, is_replaced, scheduled_numbers, status_dates, StatusBadge, TallyMeter,
-}
-import ./wording_text { WordingText }
+import ./preview { Preview }
+import ./term_parts { is_replaced, status_dates, StatusBadge, TallyMeter }
+import ./wording_text { QuotedWording }
 
 pub view NumberPanel(detail: Detail, all_libraries: List<Library>, may_set: Bool) {
   live summary = detail.summary
@@ -50,40 +48,24 @@ pub view NumberPanel(detail: Detail, all_libraries: List<Library>, may_set: Bool
   </section>
 }
 
-fn with_number(ledger: Ledger, starts: Date, required: Required) -> Ledger {
-  var changed = copy ledger
-  changed.set_required(starts, required)
-  changed
-}
-
 view NumberDialog(detail: Detail, all_libraries: List<Library>, on.close) {
   live decision = calls.deciding_on(detail.basis)
-  live wording = detail.basis.term.wording
   live current = detail.ledger.required.on(detail.today)
 
   // A term's first number starts out as a majority of the libraries.
   var required: Required? = @current else max(2, all_libraries.size / 2 + 1)
-  live why_not_today: Text? = if @required is some(required) {
-    pair_moves.why_not_today(
-      detail,
-      with_number(detail.ledger, detail.today, required),
-      all_libraries,
-    )
+  live delay: Delay? = if @required is some(required) {
+    preview.delay_for(detail, :requirement(required), all_libraries)
   } else {
     none
   }
 
-  var starts: Date? = if @current is none and @why_not_today is none {
-    detail.today
-  } else {
-    tomorrow(detail.today)
-  }
+  live earliest = @delay?.until else detail.today
+  var starts: Date? = if @current is none { @earliest } else { tomorrow(detail.today) }
 
   <FormDialog title="How many ratifications?" on.close={on.close()}>
     if detail.ledger.required.steps.is_empty() {
-      <blockquote class="clause small">
-        <strong>{set_apart(@wording.title)}</strong><WordingText text={@wording.text}/>
-      </blockquote>
+      <QuotedWording wording={detail.basis.term.wording}/>
       <p>"Saving a number fixes this wording for good, whatever date the number starts on."</p>
     }
     <form
@@ -109,27 +91,19 @@ view NumberDialog(detail: Detail, all_libraries: List<Library>, on.close) {
         value={edit @starts}
         required
       />
-      if @why_not_today is some(why) {
-        <p class="alert not-today">
-          "{why} Choose {locale.date(tomorrow(detail.today))} or later."
-        </p>
+      if @delay is some(delay) {
+        <p class="alert not-today">"{delay.reason} Choose {locale.date(delay.until)} or later."</p>
       }
       if @required is some(required)
           and @starts is some(starts)
-          and (@why_not_today is none or detail.today < starts)
+          and @earliest <= starts
           and detail.ledger.may_require(starts, required, detail.today) {
-        if required > all_libraries.size {
-          <p class="alert warning">"That can't be met until more libraries join."</p>
-        }
-        changed = with_number(detail.ledger, starts, required)
-        <Effect before={detail.ledger} after={changed} today={detail.today}/>
-        canceled = detail.ledger.required.canceled_by(starts, detail.today)
-        if not canceled.is_empty() {
-          <div class="canceled" role="status">
-            <p class="alert warning">"This cancels {scheduled_numbers(canceled)}."</p>
-          </div>
-        }
-        <PairMoves detail={detail} changed={changed} all_libraries={all_libraries}/>
+        <Preview
+          detail={detail}
+          change={:requirement(required)}
+          starts={starts}
+          all_libraries={all_libraries}
+        />
       }
       <FormButtons submit="Save" on.cancel={on.close()}/>
     </form>

@@ -2,7 +2,7 @@
 import icons { Icon }
 import locale
 import time { Date }
-import ../../share/ledger { Ledger, Required }
+import ../../share/ledger { Required }
 import ../../share/legible { set_apart }
 import ../../share/periods { Standing }
 import ../../share/schedule { Step }
@@ -115,29 +115,4 @@ pub view StandingLine(standing: Standing) {
   live look = standing_look(standing)
 
   <span class="standing {@look.0}"><Icon name={@look.1}/>{standing_text(standing)}</span>
-}
-
-// Says what a change to a ledger would do to the term, before the person commits to it.
-pub view Effect(before: Ledger, after: Ledger, today: Date, is_taking_back: Bool = false) {
-  live effects = status.effects(before, after, today, is_taking_back)
-
-  <div class="effect stack" role="status">
-    for i, effect in @effects key i {
-      is_gain = effect is :starts(_) | :calls_off_stop(_)
-      <p class="alert" class.success={is_gain} class.warning={not is_gain}>{effect_text(effect)}</p>
-    }
-    if @effects.is_empty() {
-      <p class="muted">"This doesn't change when the term is in force."</p>
-    }
-  </div>
-}
-
-fn effect_text(effect: status.Effect) -> Text {
-  match effect {
-    :starts(day) => "This puts the term in force from {locale.date(day)}."
-    :calls_off_stop(day) => "The term would then stay in force, and not stop on {locale.date(day)}."
-    :falls_short(day) => "This leaves the term short of its number, so it will bind no library from {locale.date(day)}."
-    :calls_off_start(day) =>
-      "The term would then be short of its number, and not come into force on {locale.date(day)}."
-  }
 }

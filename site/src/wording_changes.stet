@@ -1,10 +1,10 @@
 // How a replacement's wording differs from that of the term that it replaces.
 import extra/diff_view
 import extra/prose_diff { Paragraph }
-import ../../share/legible { set_apart, without_hidden }
+import ../../share/legible { without_hidden }
 import ../../share/wording { Wording }
 import ../../src/terms { Term }
-import ./wording_text { WordingText }
+import ./wording_text { QuotedWording }
 
 pub view WordingChanges(replaced: Term, wording: Wording) {
   <section class="stack" id="changes">
@@ -14,10 +14,7 @@ pub view WordingChanges(replaced: Term, wording: Wording) {
       <a href="/terms/{replaced.number}">"term {replaced.number}"</a>
       ", which reads:"
     </p>
-    <blockquote class="clause earlier">
-      <strong>{set_apart(replaced.wording.title)}</strong>
-      <WordingText text={replaced.wording.text}/>
-    </blockquote>
+    <QuotedWording wording={replaced.wording} look="earlier"/>
     if wording == replaced.wording {
       <p>"The two are worded just the same."</p>
     } else {

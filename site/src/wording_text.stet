@@ -1,4 +1,6 @@
 // A term's words, laid out as they were typed or pasted. Show a wording only through this.
+import ../../share/legible { set_apart }
+import ../../share/wording { Wording }
 
 // A word that's longer than this may be split, so that it doesn't push other columns out of sight.
 // Shorter ones never are, since half of an amount could be misread.
@@ -14,6 +16,13 @@ pub view WordingText(text: Str) {
       }
     }
   </div>
+}
+
+// The same under its title, as a dialog quotes it.
+pub view QuotedWording(wording: Wording, look: Literal = "small") {
+  <blockquote class="clause {look}">
+    <strong>{set_apart(wording.title)}</strong><WordingText text={wording.text}/>
+  </blockquote>
 }
 
 view Columns(lines: List<Text>) {
