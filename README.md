@@ -43,7 +43,7 @@ Proved to follow from those rules (src/promises.stet, and the end of src/lookup.
 - No library's ratification starts or stops, for any day, except by its own director's change.
 - A library's history never gives two accounts the same number, or one account two.
 
-Proved about changing your own name (src/account.stet and src/own_names.stet):
+Proved about changing your own name (src/account.stet and src/names.stet):
 
 - It saves the name that you sent, as yours, unless that's a new one that fails the test for hidden characters. Nobody else's name changes, and nor does your position, library, director's number or way of signing in.
 - Whatever you entered earlier keeps the name that it had, and saving the same name again changes nothing. That the record and the histories show that name is only tested.
@@ -103,7 +103,7 @@ Not guarded against:
 ## Finding your way
 
 - share/ has the rule itself, as plain functions that the server and the page both use. Start at share/ledger.stet, and then read share/versions.stet.
-- src/ is the server. state.stet has the saved data, replay.stet how it becomes a ledger, replacements.stet which terms are versions of one another, days.stet the calendar, pace.stet the daily limits, library_history.stet the histories and directors' numbers, own_names.stet changes of name, rules.stet what every change must obey, promises.stet what follows from that, and access.stet who may do what. No table is private, since everyone who is signed in may see every row.
+- src/ is the server. state.stet has the saved data, replay.stet how it becomes a ledger, replacements.stet which terms are versions of one another, days.stet the calendar, pace.stet the daily limits, library_history.stet the histories and directors' numbers, names.stet names, posts.stet who works where, rules.stet what every change must obey, promises.stet what follows from that, and access.stet who may do what. No table is private, since everyone who is signed in may see every row.
 - site/ is the page, which starts in site/src/app.stet. It uses Stet's data table, diff view, dialogs, menus, toasts, tooltips, drafts and combobox. Libraries are chosen with a plain select and not the combobox, since the list is short. A record and a history are lists of sentences, and not tables. A wording's columns are a plain table and not the data table, since they have no headings to sort or filter by, and mustn't become cards on a phone. A term's versions are a plain list too, since only their order decides which binds. The timeline is drawn by hand, since there's no part for charts.
 
 ## Putting it online

@@ -8,14 +8,10 @@ import ./state { database, Name, State }
 
 pub data Me { name: Text, position: Position }
 
-pub fn name_of(db: State, user_id: Str) -> Text {
-  db.names.get(user_id) else panic("an account is given its name as it's made")
-}
-
 pub fn has_accepted(tx: Tx, user_id: Str) -> Bool { tx.members.get(user_id)?.invited == false }
 
 export query me(user: User, db: State) -> Me {
-  Me { name: name_of(db, user.id), position: access.position_of(db, user.id, user.role) }
+  Me { name: db.name_of_person(user.id), position: access.position_of(db, user.id, user.role) }
 }
 
 // Nobody else can change this, so it takes no `Edit`, which would refuse a name that's already
@@ -29,7 +25,7 @@ export mutation set_name(edit db: State, edit tx: Tx, name: Name) {
   // The account itself isn't touched, so nor is their rank or the way that they sign in.
   claim identical(tx, old tx)
 
-  if db.names.get(tx.user_id) != name { hidden_characters.refuse_in_name(name) }
+  hidden_characters.refuse_if_new(db, :person(tx.user_id), name)
   db.set_own_name(tx.user_id, name)
 }
 

@@ -21,11 +21,6 @@ pub fn find(db: State, id: Str) -> Library {
   Library { id, name: saved.name }
 }
 
-// For an id that was saved with a row.
-pub fn name_of(db: State, id: Str) -> Text {
-  db.libraries.get(id)?.name else panic("a library is never removed")
-}
-
 export query list(_user: User, db: State) -> List<Library> { all(db) }
 
 pub type Change =
@@ -82,7 +77,7 @@ export mutation rename(
 }
 
 fn check_may_take(db: State, id: Str, name: Name) {
-  if not db.is_own_name(id, name) { hidden_characters.refuse_in_name(name) }
+  hidden_characters.refuse_if_new(db, :library(id), name)
   if db.libraries.has_conflict(id, state.Library { name }) {
     fail calls.invalid(
       "There's already a library called {set_apart(unicode.trim(name))}.",
@@ -92,7 +87,7 @@ fn check_may_take(db: State, id: Str, name: Name) {
 
   if db.former_holder(name) is some(holder) and holder != id {
     fail calls.invalid(
-      "That's a former name of {set_apart(name_of(db, holder))}, so no other library can have it.",
+      "That's a former name of {set_apart(db.name_of_library(holder))}, so no other library can have it.",
       field: "name",
     )
   }

@@ -77,43 +77,6 @@ spec fn is_number_for(history: Histories, library_id: Str, user_id: Str, number:
   }
 }
 
-// The library that gave a name up, if one has since there were terms.
-pub fn State.former_holder(self, name: Str) -> Text? { @former_names.get(unicode.name_key(name)) }
-
-// Whether this is, to the letter, a library's name or one that it has the right to return to.
-pub fn State.is_own_name(self, library_id: Str, name: Str) -> Bool {
-  @libraries.get(library_id)?.name == name
-    or (@former_holder(name) == library_id
-      and @history.all().under(library_id).values().any(line => line.library_name == name))
-}
-
-// Saves someone's name and post, or removes them, and tells each library that gains or loses a
-// director by it.
-pub fn State.set_person(edit self, user_id: Str, name: Name?, post: Post?, signed: Signature) {
-  was = @library_directed_by(user_id)
-  now: Text? = if post is some(it) and it.is_director { it.library_id } else { none }
-  if was != now and was is some(left) {
-    @add_line(left, :removed(@director(left, user_id)), signed)
-  }
-
-  if name is some(it) { @names.put(user_id, it) } else { @names.remove(user_id) }
-  if post is some(it) { @posts.put(user_id, it) } else { @posts.remove(user_id) }
-  if was != now and now is some(joined) {
-    // The line that the other library has just gained doesn't change the numbers here.
-    prove every id: Text, number: Int {
-      has_directed(@history, joined, id, number) == has_directed(old @history, joined, id, number)
-    }
-
-    // Nor does it change where the next line goes.
-    prove every place: Int {
-      (@history.row((joined, place)) is none) == (old @history.row((joined, place)) is none)
-    }
-
-    proof next_line_stays(old self, self, joined)
-    @add_line(joined, :appointed(@director(joined, user_id)), signed)
-  }
-}
-
 // Tells the library that someone directs, if any, that their account was just disabled or enabled.
 pub fn State.record_access(edit self, user_id: Str, is_disabled: Bool, signed: Signature) {
   library_id = @library_directed_by(user_id) else return
@@ -121,23 +84,8 @@ pub fn State.record_access(edit self, user_id: Str, is_disabled: Bool, signed: S
   @add_line(library_id, if is_disabled { :disabled(who) } else { :enabled(who) }, signed)
 }
 
-pub fn State.rename_library(edit self, library_id: Str, name: Name, signed: Signature) {
-  was = @name_of_library(library_id)
-  if was == name { return }
-  if @terms.size() > 0 and @former_holder(was) != library_id {
-    @former_names.insert(unicode.name_key(was), library_id)
-  }
-
-  @add_line(library_id, :renamed(name), signed)
-  @libraries.put(library_id, Library { name })
-}
-
-fn State.name_of_library(self, library_id: Str) -> Name {
-  @libraries.get(library_id)?.name else panic("a library is never removed")
-}
-
 fn State.director(self, library_id: Str, user_id: Str) -> Director {
-  name = @names.get(user_id) else panic("an account is given its name as it's made")
+  name = @name_of_person(user_id)
   Director { user_id, name, number: @director_number(library_id, user_id) }
 }
 

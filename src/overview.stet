@@ -2,7 +2,6 @@
 import time { Date }
 import server/backend { Now, User }
 import ../share/versions { Snapshot, Version }
-import ./account
 import ./libraries { Library }
 import ./state { State }
 
@@ -94,5 +93,5 @@ fn shared_with(id: Str, snapshots: [Snapshot]) -> Map<Text, Int> {
 
 fn director_of(db: State, library_id: Str) -> Text? {
   (user_id, _) = try db.posts.find(it => it.directed, library_id)
-  account.name_of(db, user_id)
+  db.name_of_person(user_id)
 }

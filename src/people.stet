@@ -95,7 +95,7 @@ fn appoint(
   position: Position,
 ) {
   check_is_someone_else(tx, id)
-  if name is some(it) and db.names.get(id) != it { hidden_characters.refuse_in_name(it) }
+  if name is some(it) { hidden_characters.refuse_if_new(db, :person(id), it) }
   members.set_role(edit tx, id, position.role.rank(), members.as_staff(secretary), database)
   post = post_for(position)
   if post is some(wanted) {

@@ -35,8 +35,8 @@ fn add(edit db: State, tx: Tx, library_id: Str, wording: Wording, replaces: Repl
     )
   }
 
-  hidden_characters.refuse_in_title(wording.title)
   number = db.next_term_number()
+  hidden_characters.refuse_if_new(db, :term(number), wording.title)
   director_number = db.director_number(library_id, tx.user_id)
   db.terms.insert(number, state.Term {
     wording,
@@ -53,7 +53,7 @@ export mutation reword(edit db: State, edit tx: Tx, number: Int, change: Edit<Wo
   var term = terms.saved(db, number)
   refuse_if(access.rewording_refusal(db, tx.user_id, number, term))
   wording = change.over(term.wording)
-  if wording.title != term.wording.title { hidden_characters.refuse_in_title(wording.title) }
+  hidden_characters.refuse_if_new(db, :term(number), wording.title)
   term.wording = wording
   db.terms.put(number, term)
   term.wording

@@ -4,7 +4,6 @@ import server/backend { User }
 import ../share/acts { Act }
 import ../share/ledger { Required }
 import ../share/schedule { Schedule, Step }
-import ./libraries
 import ./state { Signature, State }
 import ./terms
 
@@ -28,12 +27,7 @@ pub data Entry {
 export query of_term(_user: User, db: State, number: Int) -> List<Entry> {
   term = terms.saved(db, number)
   var entries: List<Entry> = [
-    entry(
-      db,
-      :proposed(libraries.name_of(db, term.library_id)),
-      term.proposed,
-      term.director_number,
-    ),
+    entry(db, :proposed(db.name_of_library(term.library_id)), term.proposed, term.director_number),
   ]
 
   // What a number canceled isn't saved, since it follows from the rows before it.
@@ -45,7 +39,7 @@ export query of_term(_user: User, db: State, number: Int) -> List<Entry> {
   }
 
   for row in db.decisions.all().under(number).values() {
-    library = libraries.name_of(db, row.library_id)
+    library = db.name_of_library(row.library_id)
     entries.push(
       entry(
         db,

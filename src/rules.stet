@@ -132,7 +132,7 @@ fn legibility_rules(before: State, after: State, edit tx: saved_state.Tx) {
       new_name is not some(name) or old_name == name or is_legible(name)
     })
       and libraries.all_changes(before.libraries, (id, _, new_row) => {
-        new_row is not some(row) or before.is_own_name(id, row.name) or is_legible(row.name)
+        new_row is not some(row) or before.library_has_held(id, row.name) or is_legible(row.name)
       })
       and terms.all_changes(before.terms, (_, old_row, new_row) => {
         new_row?.wording.title is not some(title)

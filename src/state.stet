@@ -2,8 +2,9 @@
 // the reply is sent. rules.stet has the rules that every change has to follow.
 part days
 part library_history
-part own_names
+part names
 part pace
+part posts
 part promises
 part replacements
 part replay
@@ -120,13 +121,4 @@ pub const store_options: saved_state.Options = saved_state.Options {
     names: :confirmed_emails,
     top_role: secretary_rank,  // so that a secretary who leaves can be removed by the next
   },
-}
-
-pub fn State.library_directed_by(self, user_id: Str) -> Text? {
-  // The rules and the mutations both call this, so only this claim would notice a mistake in it.
-  claim every library_id: Text {
-    (result == library_id) == (@posts.get(user_id) == Post { library_id, is_director: true })
-  }
-
-  if @posts.get(user_id) is some(post) and post.is_director { post.library_id } else { none }
 }

@@ -12,7 +12,6 @@ import ../share/status { Status }
 import ../share/versions { Version }
 import ../share/wording { Wording }
 import ./access
-import ./libraries
 import ./state { State }
 
 // A term as someone saw it. A mutation that acts on it refuses if this has changed since.
@@ -104,7 +103,7 @@ fn summary(db: State, user: User, version: Version, pairs: Int?, today: Date) ->
   term = saved(db, number)
   Summary {
     term: shown(number, term),
-    proposer: libraries.name_of(db, term.library_id),
+    proposer: db.name_of_library(term.library_id),
     status: status.of(ledger, term.is_retracted, today),
     tally: tally(ledger, today),
     own: db.posts.get(user.id).map(post => outlook.standing(ledger, post.library_id, today)),
@@ -133,7 +132,7 @@ pub fn check_basis(db: State, user_id: Str, seen: Seen<Basis>) -> Int {
 // Refuses a change that has just been made to one of these versions, if it moves any pair to
 // another today. Nothing is saved then.
 pub fn check_no_pair_moves(db: State, before: [Version], after: [Version], today: Date) {
-  delay = mid_day.delay(before, after, today, id => libraries.name_of(db, id)) else return
+  delay = mid_day.delay(before, after, today, id => db.name_of_library(id)) else return
   fail calls.invalid("{delay.reason} {choose_from(delay.until)}", field: "starts")
 }
 

@@ -5,7 +5,6 @@ import server/backend { Now, User }
 import ../share/ledger { Ledger }
 import ../share/outlook
 import ../share/periods { is_eve_of, Period }
-import ./libraries
 import ./state { State }
 
 pub type Change =
@@ -76,7 +75,7 @@ fn dated_changes(db: State, ledger: Ledger, today: Date) -> List<(Date, Change)>
   for id, _ in ledger.ratified {
     invariant every (_, change) in found { change is :joins(_) | :withdraws(_) }
 
-    name = libraries.name_of(db, id)
+    name = db.name_of_library(id)
     found += edges(outlook.ratified_periods(ledger, id), :joins(name), :withdraws(name))
   }
 

@@ -1,4 +1,4 @@
-// People change their own names.
+// People change their own names. Libraries' names are tested in libraries.tests.
 import calls { Edit }
 import tasks
 import test_tabs { BrowserTab, css, open_tab }
