@@ -6,6 +6,7 @@ import ../share/acts { Act }
 import ../share/ledger
 import ../share/wording { Note }
 import ./access
+import ./recording
 import ./state { daily_decisions, Decision, State }
 import ./terms { Basis }
 
@@ -20,7 +21,7 @@ export mutation withdraw(edit db: State, edit tx: Tx, seen: Seen<Basis>, starts:
 
 export mutation take_back(edit db: State, edit tx: Tx, seen: Seen<Basis>) {
   library_id = access.directed_library(db, tx.user_id)
-  number = terms.check_basis(db, tx.user_id, seen)
+  number = recording.check_basis(db, tx.user_id, seen)
   (act, starts) = acts.choices(db.ledger(number), library_id, db.date_at(tx.now)).taking_back
     else fail calls.invalid("That has already taken effect, so it can't be taken back.")
   record(edit db, number, Decision { library_id, act, starts, note: "", signed: db.signature(tx) })
@@ -28,12 +29,12 @@ export mutation take_back(edit db: State, edit tx: Tx, seen: Seen<Basis>) {
 
 fn decide(edit db: State, tx: Tx, seen: Seen<Basis>, act: Act, starts: Date, note: Note) {
   library_id = access.directed_library(db, tx.user_id)
-  number = terms.check_basis(db, tx.user_id, seen)
+  number = recording.check_basis(db, tx.user_id, seen)
   today = db.date_at(tx.now)
   choices = acts.choices(db.ledger(number), library_id, today)
   if act != choices.next { fail calls.invalid(why_out_of_turn(act)) }
   if not ledger.may_decide(starts, act.is_ratified, today) or not choices.allows(starts) {
-    advice = choices.earliest.map(terms.choose_from) else "There's no later date to choose."
+    advice = choices.earliest.map(recording.choose_from) else "There's no later date to choose."
     fail calls.invalid("{why_too_early(act, starts, today)} {advice}", field: "starts")
   }
 
@@ -48,10 +49,8 @@ fn record(edit db: State, number: Int, take decision: Decision) {
   }
 
   decision.director_number = db.director_number(decision.library_id, decision.signed.user_id)
-  (original, today) = (db.original_of(number), db.date_at(decision.signed.at))
-  before = db.versions(original)
-  db.decisions.insert((number, state.next_place(db.decisions, number)), decision)
-  terms.check_no_pair_moves(db, before, db.versions(original), today)
+  today = db.date_at(decision.signed.at)
+  recording.add(edit db, number, :decision(decision), today)
 }
 
 table why_out_of_turn(act: Act) -> Str {

@@ -3,6 +3,7 @@ import calls { Seen }
 import time { Date }
 import server/backend { Staff, Tx }
 import ../share/ledger { Required }
+import ./recording
 import ./state { Requirement, State }
 import ./terms { Basis }
 
@@ -14,7 +15,7 @@ export mutation set(
   required: Required,
   starts: Date,
 ) {
-  number = terms.check_basis(db, tx.user_id, seen)
+  number = recording.check_basis(db, tx.user_id, seen)
   today = db.date_at(tx.now)
   if starts < today {
     fail calls.invalid(
@@ -23,13 +24,11 @@ export mutation set(
     )
   }
 
-  original = db.original_of(number)
-  (before, ledger) = (db.versions(original), db.ledger(number))
-  place = (number, state.next_place(db.requirements, number))
-  db.requirements.insert(place, Requirement { required, starts, signed: db.signature(tx) })
-
-  // Stopping a term can move pairs back to an earlier version, and then that's the reason given.
-  terms.check_no_pair_moves(db, before, db.versions(original), today)
+  // Stopping a term can move pairs back to an earlier version, and then that's the reason given. So
+  // the row is added before that's tested, against the ledger as it was.
+  ledger = db.ledger(number)
+  row = Requirement { required, starts, signed: db.signature(tx) }
+  recording.add(edit db, number, :requirement(row), today)
   if not ledger.may_require(starts, required, today) {
     fail calls.invalid(
       "That would stop a term that's in force today. Choose tomorrow or later.",

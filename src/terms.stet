@@ -1,10 +1,8 @@
 // Reading the terms. Everyone who is signed in sees all of them.
-import calls { Seen }
+import calls
 import time { Date }
-import zone
 import server/backend { Now, User }
 import ../share/ledger { Ledger, Required }
-import ../share/mid_day
 import ../share/outlook
 import ../share/periods { Standing }
 import ../share/schedule { Schedule }
@@ -111,7 +109,7 @@ fn summary(db: State, user: User, version: Version, pairs: Int?, today: Date) ->
   }
 }
 
-fn basis_for(db: State, user_id: Str, number: Int) -> Basis {
+pub fn basis_for(db: State, user_id: Str, number: Int) -> Basis {
   (ledger, library_id) = (db.ledger(number), db.library_directed_by(user_id))
   Basis {
     term: shown(number, saved(db, number)),
@@ -119,23 +117,4 @@ fn basis_for(db: State, user_id: Str, number: Int) -> Basis {
     library_id,
     own: ledger.ratified.get(library_id else "") else Schedule {},
   }
-}
-
-// Returns the term's number, if it's still open and is as the person saw it.
-pub fn check_basis(db: State, user_id: Str, seen: Seen<Basis>) -> Int {
-  number = seen.value.term.number
-  if saved(db, number).is_retracted { fail calls.invalid("This proposal has been retracted.") }
-  seen.check_unchanged(basis_for(db, user_id, number))
-  number
-}
-
-// Refuses a change that has just been made to one of these versions, if it moves any pair to
-// another today. Nothing is saved then.
-pub fn check_no_pair_moves(db: State, before: [Version], after: [Version], today: Date) {
-  delay = mid_day.delay(before, after, today, id => db.name_of_library(id)) else return
-  fail calls.invalid("{delay.reason} {choose_from(delay.until)}", field: "starts")
-}
-
-pub fn choose_from(earliest: Date) -> Text {
-  "Choose {zone.format("%B %-d, %Y", earliest.start_of_day())} or later."
 }
