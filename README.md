@@ -34,7 +34,7 @@ Proved of every change, and checked again on every save (src/rules.stet):
 - A new name for a person or a library, or a new title, passes the test for hidden characters, unless it's a library's own former name. That the test refuses the right characters is only tested, against Unicode's tables (share/legible.tests).
 - A change of anyone's name alters no term, number or decision, so it can't alter what binds two libraries.
 
-Proved to follow from those rules (src/promises.stet, and the end of src/lookup.stet):
+Proved to follow from those rules (src/promises.stet):
 
 - No change alters a past day: its numbers, its ratifications, or which version of a term bound each pair.
 - Once there's a term, no change alters the binding and close terms that a lookup gives for a past day.

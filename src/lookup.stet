@@ -1,11 +1,12 @@
-// Which terms bind two libraries on a date, and which are close to it.
+// Which terms bind two libraries on a date, and which are close to it. That the answer for a past
+// day never changes is proved in promises.stet.
 import time { Date }
 import server/backend { Now, User }
 import ../share/outlook { Gap, Verdict }
 import ../share/periods { Standing }
 import ../share/versions { Spell, Version }
 import ./libraries { Library }
-import ./state { is_lawful, Signature, State }
+import ./state { State }
 import ./terms { Tally, Term }
 
 // One term, as it stands between two libraries on a date. `pair` is how that date lies among the
@@ -117,7 +118,7 @@ fn findings(db: State, first: Str, second: Str, day: Date, today: Date) -> List<
 }
 
 // The findings for the versions of one term.
-fn findings_of(
+internal fn findings_of(
   db: State,
   original: Int,
   first: Str,
@@ -179,7 +180,7 @@ fn findings_of(
 }
 
 // Returns none for a term that wasn't on the table that day.
-fn finding(
+internal fn finding(
   db: State,
   version: Version,
   spells: [Spell],
@@ -224,109 +225,5 @@ fn finding(
     } else {
       none
     },
-  }
-}
-
-// A term that binds two libraries on a past day, or is close to it, is shown just the same after
-// any change, and no other term joins those lists.
-pub proof fn past_findings_stand(
-  before: State,
-  after: State,
-  signed: Signature,
-  today: Date,
-  tonight: Moment,
-  original: Int,
-  first: Str,
-  second: Str,
-  day: Date,
-) {
-  require is_lawful(before, after, signed, today, tonight), before.decides_only_on_terms()
-  require before.terms.size() > 0, before.is_signed_before(tonight), day < today
-  require findings_of(before, original, first, second, day, today) returns _
-  require findings_of(after, original, first, second, day, today) returns _
-
-  spec was = findings_of(before, original, first, second, day, today)
-  spec now = findings_of(after, original, first, second, day, today)
-  claim every it in was {
-    it.verdict is :remote or now.any(other => identical(other, it))
-  }
-
-  claim every it in now {
-    it.verdict is :remote or was.any(other => identical(other, it))
-  }
-
-  spec earlier = before.versions_at_end_of(original, day)
-  spec later = after.versions_at_end_of(original, day)
-  spec spells = versions.spells(earlier, first, second)
-  state.past_versions_stand(before, after, signed, today, tonight, original, day)
-  versions.the_same_spells(earlier, later, first, second)
-  prove identical(
-    was,
-    earlier.filter_map(version => finding(before, version, spells, first, second, day)),
-  )
-  prove identical(
-    now,
-    later.filter_map(version => finding(after, version, spells, first, second, day)),
-  )
-  prove every i in 0..earlier.size {
-    is_shown_alike(
-      finding(before, earlier[i], spells, first, second, day),
-      finding(after, later[i], spells, first, second, day),
-    )
-  } by {
-    past_finding_stands(
-      before,
-      after,
-      signed,
-      today,
-      tonight,
-      earlier[i],
-      spells,
-      first,
-      second,
-      day,
-    )
-  }
-
-  prove every i in earlier.size..later.size {
-    finding(after, later[i], spells, first, second, day)?.verdict is none | some(:remote)
-  }
-}
-
-spec fn is_shown_alike(was: Finding?, now: Finding?) -> Bool {
-  identical(now, was)
-    or (was?.verdict is none | some(:remote) and now?.verdict is none | some(:remote))
-}
-
-proof fn past_finding_stands(
-  before: State,
-  after: State,
-  signed: Signature,
-  today: Date,
-  tonight: Moment,
-  version: Version,
-  spells: [Spell],
-  first: Str,
-  second: Str,
-  day: Date,
-) {
-  require is_lawful(before, after, signed, today, tonight), before.is_signed_before(tonight)
-  require before.terms.has(version.number)
-  require before.ledger_at_end_of(version.number, day) returns _
-  require identical(before.ledger_at_end_of(version.number, day), version.ledger)
-  claim if finding(before, version, spells, first, second, day) returns was
-      and finding(after, version, spells, first, second, day) returns now {
-    is_shown_alike(was, now)
-  }
-
-  prove before.terms.size() > 0
-
-  if before.terms.row(version.number) is some(term) {
-    state.no_date_moves(before, after, signed, today, tonight, term.proposed.at)
-  }
-
-  if any id: Text, other_day: Date { version.ledger.has_ratified(id, other_day) } {
-    prove any place: Int { before.decisions.row((version.number, place)) is not none }
-    prove identical(after.terms.row(version.number), before.terms.row(version.number))
   }
 }

@@ -1,5 +1,5 @@
 // What the rules add up to, for the people who rely on a term. `State.rules` has every change prove
-// `is_lawful`, and the public lemmas here and in lookup.stet say what follows from that.
+// `is_lawful`, and the public lemmas here say what follows from that.
 part of state
 
 // `signed` is who makes the change and when, `today` is that moment's date, and it ends at
@@ -97,6 +97,8 @@ pub spec fn State.decides_only_on_terms(self) -> Bool {
   }
 }
 
+// The rules only prove that a change keeps that true, so this shows that a new server begins with
+// it true. Nothing calls it.
 pub proof fn starts_without_decisions() { claim State {}.decides_only_on_terms() }
 
 // Nothing on record was entered later than today, which is so unless the clock has been set back.
@@ -121,6 +123,7 @@ spec fn State.numbers_tell_apart(self) -> Bool {
   }
 }
 
+// This too has to be true of a new server, or there would be nothing for a change to keep.
 pub proof fn numbers_start_apart() { claim State {}.numbers_tell_apart() }
 
 // ## What follows
@@ -334,6 +337,72 @@ pub proof fn past_versions_stand(
   }
 }
 
+// A term that binds two libraries on a past day, or is close to it, is shown just the same after
+// any change, and no other term joins those lists.
+pub proof fn past_findings_stand(
+  before: State,
+  after: State,
+  signed: Signature,
+  today: Date,
+  tonight: Moment,
+  original: Int,
+  first: Str,
+  second: Str,
+  day: Date,
+) {
+  require is_lawful(before, after, signed, today, tonight), before.decides_only_on_terms()
+  require before.terms.size() > 0, before.is_signed_before(tonight), day < today
+  require lookup.findings_of(before, original, first, second, day, today) returns _
+  require lookup.findings_of(after, original, first, second, day, today) returns _
+
+  spec was = lookup.findings_of(before, original, first, second, day, today)
+  spec now = lookup.findings_of(after, original, first, second, day, today)
+  claim every it in was {
+    it.verdict is :remote or now.any(other => identical(other, it))
+  }
+
+  claim every it in now {
+    it.verdict is :remote or was.any(other => identical(other, it))
+  }
+
+  spec earlier = before.versions_at_end_of(original, day)
+  spec later = after.versions_at_end_of(original, day)
+  spec spells = versions.spells(earlier, first, second)
+  past_versions_stand(before, after, signed, today, tonight, original, day)
+  versions.the_same_spells(earlier, later, first, second)
+  prove identical(
+    was,
+    earlier.filter_map(version => lookup.finding(before, version, spells, first, second, day)),
+  )
+  prove identical(
+    now,
+    later.filter_map(version => lookup.finding(after, version, spells, first, second, day)),
+  )
+  prove every i in 0..earlier.size {
+    is_shown_alike(
+      lookup.finding(before, earlier[i], spells, first, second, day),
+      lookup.finding(after, later[i], spells, first, second, day),
+    )
+  } by {
+    past_finding_stands(
+      before,
+      after,
+      signed,
+      today,
+      tonight,
+      earlier[i],
+      spells,
+      first,
+      second,
+      day,
+    )
+  }
+
+  prove every i in earlier.size..later.size {
+    lookup.finding(after, later[i], spells, first, second, day)?.verdict is none | some(:remote)
+  }
+}
+
 // ## Lemmas
 
 spec fn added<Row: Copy + Owned>(
@@ -447,4 +516,42 @@ proof fn filter_ignores_tail<T: Exact>(
   require every item in items { is_kept(item) == was_kept(item) }
   require every item in tail { not is_kept(item) }
   claim identical((items + tail).filter(is_kept), items.filter(was_kept))
+}
+
+spec fn is_shown_alike(was: Finding?, now: Finding?) -> Bool {
+  identical(now, was)
+    or (was?.verdict is none | some(:remote) and now?.verdict is none | some(:remote))
+}
+
+proof fn past_finding_stands(
+  before: State,
+  after: State,
+  signed: Signature,
+  today: Date,
+  tonight: Moment,
+  version: Version,
+  spells: [Spell],
+  first: Str,
+  second: Str,
+  day: Date,
+) {
+  require is_lawful(before, after, signed, today, tonight), before.is_signed_before(tonight)
+  require before.terms.has(version.number)
+  require before.ledger_at_end_of(version.number, day) returns _
+  require identical(before.ledger_at_end_of(version.number, day), version.ledger)
+  claim if lookup.finding(before, version, spells, first, second, day) returns was
+      and lookup.finding(after, version, spells, first, second, day) returns now {
+    is_shown_alike(was, now)
+  }
+
+  prove before.terms.size() > 0
+
+  if before.terms.row(version.number) is some(term) {
+    no_date_moves(before, after, signed, today, tonight, term.proposed.at)
+  }
+
+  if any id: Text, other_day: Date { version.ledger.has_ratified(id, other_day) } {
+    prove any place: Int { before.decisions.row((version.number, place)) is not none }
+    prove identical(after.terms.row(version.number), before.terms.row(version.number))
+  }
 }

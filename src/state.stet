@@ -19,9 +19,10 @@ import server/store
 import ../share/acts { Act }
 import ../share/ledger { agree_on, count_follows_ratifiers, honors, Ledger, may_decide, Required }
 import ../share/legible { is_legible }
-import ../share/versions { Version }
+import ../share/versions { Spell, Version }
 import ../share/wording { Note, Wording }
 import ./account
+import ./lookup { Finding }
 import ./roles { secretary_rank }
 
 // A form shows the message that follows each `where`.

@@ -11,6 +11,8 @@ pub view InviteDialog(all_libraries: List<Library>, on.close) {
   var draft = Draft.of(Position { role: :staff })
 
   <FormDialog title="Invite someone" on.close={on.close()}>
+    // A form that edits needs a key to say which record it's for. Someone new has no id yet, so any
+    // constant will do.
     <form
       edits={edit @draft}
       key={1}

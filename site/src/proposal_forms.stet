@@ -13,6 +13,8 @@ pub view ProposeDialog(on.close) {
   var draft = Draft<Wording>.blank()
 
   <FormDialog title="Propose a term" on.close={on.close()}>
+    // A form that edits needs a key to say which record it's for. A new term isn't numbered yet, so
+    // any constant will do.
     <form
       edits={edit @draft}
       key={1}

@@ -15,6 +15,9 @@ view SettingsScreen() at "/settings" in Shell {
 
   <title>"Settings"</title>
   <header><h1>"Settings"</h1></header>
+
+  // A form that edits needs a key to say which record it's for. There's only one time zone, so any
+  // constant will do.
   <form
     class="card short-form"
     edits={edit @draft}
