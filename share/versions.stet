@@ -8,11 +8,11 @@ import ./periods { cover, Period }
 pub data Version { number: Int, ledger: Ledger }
 
 // The rule itself: of the versions that qualify, only the last proposed binds.
-pub spec fn binds(all: [Version], number: Int, first: Str, second: Str, day: Date) -> Bool {
+pub spec fn binds(all: [Version], term_number: Int, first: Str, second: Str, day: Date) -> Bool {
   opaque
 
-  all.any(it => it.number == number and it.ledger.qualifies(first, second, day))
-    and not all.any(it => number < it.number and it.ledger.qualifies(first, second, day))
+  all.any(it => it.number == term_number and it.ledger.qualifies(first, second, day))
+    and not all.any(it => term_number < it.number and it.ledger.qualifies(first, second, day))
 }
 
 // The desk is never given two versions to follow, and a replacement never leaves it with none.
@@ -51,8 +51,8 @@ pub spec fn qualify_alike(
 
 pub proof fn the_same_binds(was: [Version], now: [Version], first: Str, second: Str, day: Date) {
   require qualify_alike(was, now, first, second, day)
-  claim every number: Int {
-    binds(now, number, first, second, day) == binds(was, number, first, second, day)
+  claim every term_number: Int {
+    binds(now, term_number, first, second, day) == binds(was, term_number, first, second, day)
   }
 }
 
@@ -116,12 +116,12 @@ pub proof fn the_same_spells(was: [Version], now: [Version], first: Str, second:
 }
 
 // The days on which a version that's later than this one binds the pair.
-pub fn replaced_periods(spells: [Spell], number: Int) -> List<Period> {
+pub fn replaced_periods(spells: [Spell], term_number: Int) -> List<Period> {
   claim every day: Date {
-    cover(result, day) == spells.any(it => number < it.number and it.period.has(day))
+    cover(result, day) == spells.any(it => term_number < it.number and it.period.has(day))
   }
 
-  spells.filter(it => number < it.number).map(it => it.period)
+  spells.filter(it => term_number < it.number).map(it => it.period)
 }
 
 pub fn binding_on(spells: [Spell], day: Date) -> Int? {
@@ -150,7 +150,7 @@ spec fn has_every_party(libraries: [Text], circles: [Circle]) -> Bool {
 pub fn snapshot(all: [Version], day: Date) -> Snapshot {
   claim every first: Text, second: Text {
     match result.binding(first, second) {
-      some(number) => binds(all, number, first, second, day)
+      some(term_number) => binds(all, term_number, first, second, day)
       none => not all.any(it => it.ledger.qualifies(first, second, day))
     }
   }
@@ -225,13 +225,15 @@ fn all_parties(circles: [Circle]) -> List<Text> {
 }
 
 pub fn Snapshot.binding(self, first: Str, second: Str) -> Int? {
-  claim if result is some(number) {
-    @circles.any(it => it.number == number and it.parties.has(first) and it.parties.has(second))
+  claim if result is some(term_number) {
+    @circles.any(
+      it => it.number == term_number and it.parties.has(first) and it.parties.has(second)
+    )
   }
 
   claim every it in @circles {
     if it.parties.has(first) and it.parties.has(second) {
-      result is some(number) and it.number <= number
+      result is some(term_number) and it.number <= term_number
     }
   }
 
@@ -261,7 +263,7 @@ fn Snapshot.bond(self, first: Str, second: Str) -> Bond? {
   Bond { number: try @binding(first, second), first, second }
 }
 
-// How many pairs each version binds, by its number.
+// How many pairs each version binds, by term number.
 pub fn pair_counts(all: [Version], day: Date) -> Map<Int, Int> {
   var counts = Map.of(all, it => (it.number, 0))
   for bond in snapshot(all, day).bonds() { counts.get_or_insert(bond.number, 0) += 1 }

@@ -18,13 +18,13 @@ pub fn directed_library(db: State, user_id: Str) -> Text {
 
 // Returns why someone may not retract a term, or none if they may. The page is told this too, so it
 // offers only what the server would allow.
-pub fn retracting_refusal(db: State, user_id: Str, number: Int, term: Term) -> Str? {
+pub fn retracting_refusal(db: State, user_id: Str, term_number: Int, term: Term) -> Str? {
   if db.library_directed_by(user_id) != term.library_id {
     return "Only the director of the library that proposed this term can change it."
   }
 
   if term.is_retracted { return "This proposal has been retracted." }
-  if db.was_ever_ratified(number) {
+  if db.was_ever_ratified(term_number) {
     return "A library has ratified these words, so they can't change. Propose a new term instead."
   }
 
@@ -32,15 +32,15 @@ pub fn retracting_refusal(db: State, user_id: Str, number: Int, term: Term) -> S
 }
 
 // The same for rewording it.
-pub fn rewording_refusal(db: State, user_id: Str, number: Int, term: Term) -> Str? {
-  if retracting_refusal(db, user_id, number, term) is some(reason) { return reason }
-  if db.requirements.count_under(number) > 0 {
+pub fn rewording_refusal(db: State, user_id: Str, term_number: Int, term: Term) -> Str? {
+  if retracting_refusal(db, user_id, term_number, term) is some(reason) { return reason }
+  if db.requirements.count_under(term_number) > 0 {
     return "The secretary has set a number for these words, so they can't change. Propose a new term instead."
   }
 
   none
 }
 
-pub fn may_replace(db: State, user_id: Str, number: Int) -> Bool {
-  db.library_directed_by(user_id) is not none and db.was_ever_ratified(number)
+pub fn may_replace(db: State, user_id: Str, term_number: Int) -> Bool {
+  db.library_directed_by(user_id) is not none and db.was_ever_ratified(term_number)
 }

@@ -21,28 +21,29 @@ export mutation withdraw(edit db: State, edit tx: Tx, seen: Seen<Basis>, starts:
 
 export mutation take_back(edit db: State, edit tx: Tx, seen: Seen<Basis>) {
   library_id = access.directed_library(db, tx.user_id)
-  number = recording.check_basis(db, tx.user_id, seen)
-  (act, starts) = acts.choices(db.ledger(number), library_id, db.date_at(tx.now)).taking_back
+  term_number = recording.check_basis(db, tx.user_id, seen)
+  (act, starts) = acts.choices(db.ledger(term_number), library_id, db.date_at(tx.now)).taking_back
     else fail calls.invalid("That has already taken effect, so it can't be taken back.")
-  record(edit db, number, Decision { library_id, act, starts, note: "", signed: db.signature(tx) })
+  decision = Decision { library_id, act, starts, note: "", signed: db.signature(tx) }
+  record(edit db, term_number, decision)
 }
 
 fn decide(edit db: State, tx: Tx, seen: Seen<Basis>, act: Act, starts: Date, note: Note) {
   library_id = access.directed_library(db, tx.user_id)
-  number = recording.check_basis(db, tx.user_id, seen)
+  term_number = recording.check_basis(db, tx.user_id, seen)
   today = db.date_at(tx.now)
-  choices = acts.choices(db.ledger(number), library_id, today)
+  choices = acts.choices(db.ledger(term_number), library_id, today)
   if act != choices.next { fail calls.invalid(why_out_of_turn(act)) }
   if not ledger.may_decide(starts, act.is_ratified, today) or not choices.allows(starts) {
     advice = choices.earliest.map(recording.choose_from) else "There's no later date to choose."
     fail calls.invalid("{why_too_early(act, starts, today)} {advice}", field: "starts")
   }
 
-  record(edit db, number, Decision { library_id, act, starts, note, signed: db.signature(tx) })
+  record(edit db, term_number, Decision { library_id, act, starts, note, signed: db.signature(tx) })
 }
 
-fn record(edit db: State, number: Int, take decision: Decision) {
-  if not db.has_room_to_decide(number, decision.act, decision.signed) {
+fn record(edit db: State, term_number: Int, take decision: Decision) {
+  if not db.has_room_to_decide(term_number, decision.act, decision.signed) {
     fail calls.invalid(
       "You can ratify or withdraw from a term up to {daily_decisions} times in 24 hours. Try again later."
     )
@@ -50,7 +51,7 @@ fn record(edit db: State, number: Int, take decision: Decision) {
 
   decision.director_number = db.director_number(decision.library_id, decision.signed.user_id)
   today = db.date_at(decision.signed.at)
-  recording.add(edit db, number, :decision(decision), today)
+  recording.add(edit db, term_number, :decision(decision), today)
 }
 
 table why_out_of_turn(act: Act) -> Str {

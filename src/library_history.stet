@@ -29,7 +29,7 @@ fn HistoryLine.director(self) -> Director? {
 // A director from before there were histories is no. 1, since no line names another director until
 // they've been removed.
 pub fn State.director_number(self, library_id: Str, user_id: Str) -> Int {
-  claim is_number_for(@history, library_id, user_id, result)
+  claim is_director_number_for(@history, library_id, user_id, result)
 
   named = directors_named(@history, library_id)
   named.filter(it => it.user_id == user_id).map(it => it.number).max()
@@ -39,9 +39,9 @@ pub fn State.director_number(self, library_id: Str, user_id: Str) -> Int {
 // One for each line of a library's history that names a director.
 fn directors_named(history: Histories, library_id: Str) -> List<Director> {
   claim every it in result { has_directed(history, library_id, it.user_id, it.number) }
-  claim every id: Text, number: Int {
-    if has_directed(history, library_id, id, number) {
-      result.any(it => it.user_id == id and it.number == number)
+  claim every id: Text, director_number: Int {
+    if has_directed(history, library_id, id, director_number) {
+      result.any(it => it.user_id == id and it.number == director_number)
     }
   }
 
@@ -53,27 +53,37 @@ fn directors_named(history: Histories, library_id: Str) -> List<Director> {
   rows.filter_map(((_, line)) => line.director())
 }
 
-spec fn has_directed(history: Histories, library_id: Str, user_id: Str, number: Int) -> Bool {
+spec fn has_directed(
+  history: Histories,
+  library_id: Str,
+  user_id: Str,
+  director_number: Int,
+) -> Bool {
   any place: Int {
     history.row((library_id, place))?.director() is some(it)
       and it.user_id == user_id
-      and it.number == number
+      and it.number == director_number
   }
 }
 
 // An account that a line names has its own number. Any other gets the next after the highest.
-spec fn is_number_for(history: Histories, library_id: Str, user_id: Str, number: Int) -> Bool {
+spec fn is_director_number_for(
+  history: Histories,
+  library_id: Str,
+  user_id: Str,
+  director_number: Int,
+) -> Bool {
   if any had: Int { has_directed(history, library_id, user_id, had) } {
-    has_directed(history, library_id, user_id, number) and every had: Int {
-      if has_directed(history, library_id, user_id, had) { had <= number }
+    has_directed(history, library_id, user_id, director_number) and every had: Int {
+      if has_directed(history, library_id, user_id, had) { had <= director_number }
     }
   } else if any other: Text, had: Int { has_directed(history, library_id, other, had) } {
-    (any other: Text { has_directed(history, library_id, other, number - 1) })
+    (any id: Text { has_directed(history, library_id, id, director_number - 1) })
       and every other: Text, had: Int {
-        if has_directed(history, library_id, other, had) { had < number }
+        if has_directed(history, library_id, other, had) { had < director_number }
       }
   } else {
-    number == 1
+    director_number == 1
   }
 }
 

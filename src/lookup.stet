@@ -90,10 +90,10 @@ fn findings(db: State, first: Str, second: Str, day: Date, today: Date) -> List<
   // Each is shown in its own words.
   claim every it in result { db.terms.get(it.term.number)?.wording == it.term.wording }
 
-  claim every number in db.terms.all().keys() {
-    if db.versions(db.original_of(number)) returns all
-        and versions.binds(all, number, first, second, day) {
-      result.any(it => it.term.number == number)
+  claim every term_number in db.terms.all().keys() {
+    if db.versions(db.original_of(term_number)) returns all
+        and versions.binds(all, term_number, first, second, day) {
+      result.any(it => it.term.number == term_number)
     }
   }
 
@@ -105,15 +105,16 @@ fn findings(db: State, first: Str, second: Str, day: Date, today: Date) -> List<
     }
   }
 
-  prove every original in originals, number: Int {
-    if db.versions(original) returns all and versions.binds(all, number, first, second, day) {
-      found.any(it => it.term.number == number)
+  prove every original in originals, term_number: Int {
+    if db.versions(original) returns all and versions.binds(all, term_number, first, second, day) {
+      found.any(it => it.term.number == term_number)
     }
   } by {
-    prove findings_of(db, original, first, second, day, today).any(it => it.term.number == number)
+    prove findings_of(db, original, first, second, day, today)
+      .any(it => it.term.number == term_number)
   }
 
-  prove every number in db.terms.all().keys() { originals.has(db.original_of(number)) }
+  prove every term_number in db.terms.all().keys() { originals.has(db.original_of(term_number)) }
   found.sorted_by(it => it.term.number)
 }
 
@@ -138,9 +139,9 @@ internal fn findings_of(
   }
 
   claim if db.versions(original) returns whole {
-    every number: Int {
-      if versions.binds(whole, number, first, second, day) {
-        result.any(it => it.term.number == number)
+    every term_number: Int {
+      if versions.binds(whole, term_number, first, second, day) {
+        result.any(it => it.term.number == term_number)
       }
     }
   }
@@ -163,14 +164,16 @@ internal fn findings_of(
     (it.verdict is :binds(_)) == versions.binds(all, it.term.number, first, second, day)
   }
 
-  prove every number: Int {
-    if versions.binds(all, number, first, second, day) { found.any(it => it.term.number == number) }
+  prove every term_number: Int {
+    if versions.binds(all, term_number, first, second, day) {
+      found.any(it => it.term.number == term_number)
+    }
   }
 
   prove if db.versions(original) returns whole {
-    every number: Int {
-      versions.binds(all, number, first, second, day)
-        == versions.binds(whole, number, first, second, day)
+    every term_number: Int {
+      versions.binds(all, term_number, first, second, day)
+        == versions.binds(whole, term_number, first, second, day)
     }
   } by {
     versions.the_same_binds(db.versions(original), all, first, second, day)
@@ -203,16 +206,16 @@ internal fn finding(
     any id: Text, other_day: Date { version.ledger.has_ratified(id, other_day) }
   }
 
-  Version { number, ledger } = version
-  term = try db.terms.get(number)
-  replaced = versions.replaced_periods(spells, number)
+  Version { number: term_number, ledger } = version
+  term = try db.terms.get(term_number)
+  replaced = versions.replaced_periods(spells, term_number)
   verdict = outlook.verdict(ledger, replaced, first, second, day)
   if verdict is not :binds(_) and (term.is_retracted or day < db.date_at(term.proposed.at)) {
     return none
   }
 
   Finding {
-    term: terms.shown(number, term),
+    term: terms.shown(term_number, term),
     verdict,
     tally: terms.tally(ledger, day),
     gap: outlook.smallest_gap(ledger, replaced, first, second, day),

@@ -1,4 +1,5 @@
-// The secretary sets how many ratifications bring each term to life.
+// The secretary sets how many ratifications bring each term to life. The screens and this
+// file's address call that a term's "number", and the code calls it a requirement.
 import calls { Seen }
 import time { Date }
 import server/backend { Staff, Tx }
@@ -15,7 +16,7 @@ export mutation set(
   required: Required,
   starts: Date,
 ) {
-  number = recording.check_basis(db, tx.user_id, seen)
+  term_number = recording.check_basis(db, tx.user_id, seen)
   today = db.date_at(tx.now)
   if starts < today {
     fail calls.invalid(
@@ -26,9 +27,9 @@ export mutation set(
 
   // Stopping a term can move pairs back to an earlier version, and then that's the reason given. So
   // the row is added before that's tested, against the ledger as it was.
-  ledger = db.ledger(number)
+  ledger = db.ledger(term_number)
   row = Requirement { required, starts, signed: db.signature(tx) }
-  recording.add(edit db, number, :requirement(row), today)
+  recording.add(edit db, term_number, :requirement(row), today)
   if not ledger.may_require(starts, required, today) {
     fail calls.invalid(
       "That would stop a term that's in force today. Choose tomorrow or later.",

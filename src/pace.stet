@@ -10,9 +10,9 @@ pub fn State.has_room_to_propose(self, signed: Signature) -> Bool {
 }
 
 // Taking back isn't limited, since each one undoes a decision that was.
-pub fn State.has_room_to_decide(self, number: Int, act: Act, signed: Signature) -> Bool {
+pub fn State.has_room_to_decide(self, term_number: Int, act: Act, signed: Signature) -> Bool {
   if act.is_taking_back() { return true }
-  rows = rows_of(@decisions, number)
+  rows = rows_of(@decisions, term_number)
   rows.count(((_, row)) => not row.act.is_taking_back() and row.signed.is_recent_for(signed))
     < daily_decisions
 }

@@ -23,8 +23,9 @@ pub fn State.set_person(edit self, user_id: Str, name: Name?, post: Post?, signe
   if post is some(it) { @posts.put(user_id, it) } else { @posts.remove(user_id) }
   if was != now and now is some(joined) {
     // The line that the other library has just gained doesn't change the numbers here.
-    prove every id: Text, number: Int {
-      has_directed(@history, joined, id, number) == has_directed(old @history, joined, id, number)
+    prove every id: Text, director_number: Int {
+      has_directed(@history, joined, id, director_number)
+        == has_directed(old @history, joined, id, director_number)
     }
 
     // Nor does it change where the next line goes.

@@ -22,9 +22,9 @@ pub spec fn is_lawful(
 
 // Nothing is changed, erased or slipped in, up to and including any row that was there before.
 spec fn grows_at_end<Row: Copy + Owned>(before: Record<Row>, after: Record<Row>) -> Bool {
-  every number: Int, place: Int, earlier: Int {
-    if earlier <= place and before.row((number, place)) is not none {
-      identical(after.row((number, earlier)), before.row((number, earlier)))
+  every term_number: Int, place: Int, earlier: Int {
+    if earlier <= place and before.row((term_number, place)) is not none {
+      identical(after.row((term_number, earlier)), before.row((term_number, earlier)))
     }
   }
 }
@@ -66,27 +66,31 @@ spec fn keeps_ratified_terms(before: State, after: State) -> Bool {
 
 // Each term still replaces what it did, and any new one comes after it.
 spec fn keeps_links(before: State, after: State) -> Bool {
-  every number: Int {
-    if before.terms.row(number) is some(term) {
-      after.terms.row(number) is some(now) and now.replaces == term.replaces and every other: Int {
-        if before.terms.row(other) is none and after.terms.row(other) is not none { number < other }
-      }
+  every term_number: Int {
+    if before.terms.row(term_number) is some(term) {
+      after.terms.row(term_number) is some(now)
+        and now.replaces == term.replaces
+        and every other: Int {
+          if before.terms.row(other) is none and after.terms.row(other) is not none {
+            term_number < other
+          }
+        }
     }
   }
 }
 
 spec fn keeps_pairs(before: State, after: State, today: Date) -> Bool {
-  every number: Int {
-    if has_new_row(before, after, number) { moves_no_pair(before, after, number, today) }
+  every term_number: Int {
+    if has_new_row(before, after, term_number) { moves_no_pair(before, after, term_number, today) }
   }
 }
 
-spec fn has_new_row(before: State, after: State, number: Int) -> Bool {
+spec fn has_new_row(before: State, after: State, term_number: Int) -> Bool {
   any place: Int {
-    (before.requirements.row((number, place)) is none
-        and after.requirements.row((number, place)) is not none)
-      or (before.decisions.row((number, place)) is none
-        and after.decisions.row((number, place)) is not none)
+    (before.requirements.row((term_number, place)) is none
+        and after.requirements.row((term_number, place)) is not none)
+      or (before.decisions.row((term_number, place)) is none
+        and after.decisions.row((term_number, place)) is not none)
   }
 }
 
@@ -103,8 +107,8 @@ pub proof fn starts_without_decisions() { claim State {}.decides_only_on_terms()
 
 // Nothing on record was entered later than today, which is so unless the clock has been set back.
 pub spec fn State.is_signed_before(self, tonight: Moment) -> Bool {
-  (every number: Int {
-    if @terms.row(number) is some(term) { term.proposed.at < tonight }
+  (every term_number: Int {
+    if @terms.row(term_number) is some(term) { term.proposed.at < tonight }
   })
     and every key: (Int, Int) {
       (if @requirements.row(key) is some(row) { row.signed.at < tonight })
@@ -114,7 +118,7 @@ pub spec fn State.is_signed_before(self, tonight: Moment) -> Bool {
 
 // In a library's history, two lines have the same number exactly when they're about one account.
 // Every change keeps this true.
-spec fn State.numbers_tell_apart(self) -> Bool {
+spec fn State.director_numbers_tell_apart(self) -> Bool {
   every library_id: Text, one: Text, its_number: Int, other: Text, other_number: Int {
     if has_directed(@history, library_id, one, its_number)
         and has_directed(@history, library_id, other, other_number) {
@@ -124,7 +128,7 @@ spec fn State.numbers_tell_apart(self) -> Bool {
 }
 
 // This too has to be true of a new server, or there would be nothing for a change to keep.
-pub proof fn numbers_start_apart() { claim State {}.numbers_tell_apart() }
+pub proof fn director_numbers_start_apart() { claim State {}.director_numbers_tell_apart() }
 
 // ## What follows
 
@@ -134,13 +138,13 @@ pub proof fn each_term_is_honored(
   signed: Signature,
   today: Date,
   tonight: Moment,
-  number: Int,
+  term_number: Int,
 ) {
   require is_lawful(before, after, signed, today, tonight)
-  require before.ledger(number) returns _, after.ledger(number) returns _
+  require before.ledger(term_number) returns _, after.ledger(term_number) returns _
 
-  spec was = before.ledger(number)
-  spec now = after.ledger(number)
+  spec was = before.ledger(term_number)
+  spec now = after.ledger(term_number)
 
   // It qualifies for the same pairs on an earlier day, and for no fewer today.
   claim honors(was, now, today)
@@ -156,11 +160,11 @@ pub proof fn each_term_is_honored(
       or now.has_ratified(id, day) == was.has_ratified(id, day)
   }
 
-  spec numbers = added(before.requirements, after.requirements, number)
-  spec decisions = added(before.decisions, after.decisions, number)
-  old_rows_come_first(before.requirements, after.requirements, number)
-  old_rows_come_first(before.decisions, after.decisions, number)
-  prove every (_, row) in numbers { was.may_require(row.starts, row.required, today) }
+  spec requirements = added(before.requirements, after.requirements, term_number)
+  spec decisions = added(before.decisions, after.decisions, term_number)
+  old_rows_come_first(before.requirements, after.requirements, term_number)
+  old_rows_come_first(before.decisions, after.decisions, term_number)
+  prove every (_, row) in requirements { was.may_require(row.starts, row.required, today) }
   prove every (_, row) in decisions {
     may_decide(row.starts, row.act.is_ratified, today)
       and before.library_directed_by(signed.user_id) == row.library_id
@@ -169,9 +173,9 @@ pub proof fn each_term_is_honored(
   added_rows_honor(
     was,
     now,
-    filed_under(before.requirements, number),
-    numbers,
-    filed_under(before.decisions, number),
+    filed_under(before.requirements, term_number),
+    requirements,
+    filed_under(before.decisions, term_number),
     decisions,
     today,
   )
@@ -194,16 +198,16 @@ pub proof fn each_pair_keeps_its_version(
   spec now = after.versions(original)
 
   // The version that bound them on an earlier day is the same, and so is the one that binds today.
-  claim every number: Int, day: Date {
+  claim every term_number: Int, day: Date {
     if day < today {
-      versions.binds(now, number, first, second, day)
-        == versions.binds(was, number, first, second, day)
+      versions.binds(now, term_number, first, second, day)
+        == versions.binds(was, term_number, first, second, day)
     }
   }
 
-  claim every number: Int {
-    if versions.binds(was, number, first, second, today) {
-      versions.binds(now, number, first, second, today)
+  claim every term_number: Int {
+    if versions.binds(was, term_number, first, second, today) {
+      versions.binds(now, term_number, first, second, today)
     }
   }
 
@@ -219,10 +223,10 @@ pub proof fn each_pair_keeps_its_version(
     if day < today { not now[i].ledger.has_ratified(first, day) }
   }
 
-  prove every number: Int, day: Date {
+  prove every term_number: Int, day: Date {
     if day < today {
-      versions.binds(now, number, first, second, day)
-        == versions.binds(was, number, first, second, day)
+      versions.binds(now, term_number, first, second, day)
+        == versions.binds(was, term_number, first, second, day)
     }
   } by {
     versions.the_same_binds(was, now, first, second, day)
@@ -269,28 +273,28 @@ pub proof fn past_ledgers_stand(
   signed: Signature,
   today: Date,
   tonight: Moment,
-  number: Int,
+  term_number: Int,
   day: Date,
 ) {
   require is_lawful(before, after, signed, today, tonight)
   require before.terms.size() > 0, before.is_signed_before(tonight), day < today
-  claim if before.ledger_at_end_of(number, day) returns was
-      and after.ledger_at_end_of(number, day) returns now {
+  claim if before.ledger_at_end_of(term_number, day) returns was
+      and after.ledger_at_end_of(term_number, day) returns now {
     identical(now, was)
   }
 
-  old_rows_come_first(before.requirements, after.requirements, number)
-  old_rows_come_first(before.decisions, after.decisions, number)
+  old_rows_come_first(before.requirements, after.requirements, term_number)
+  old_rows_come_first(before.decisions, after.decisions, term_number)
   prove not after.is_by_end_of(day, signed.at)
   filter_ignores_tail(
-    filed_under(before.requirements, number),
-    added(before.requirements, after.requirements, number),
+    filed_under(before.requirements, term_number),
+    added(before.requirements, after.requirements, term_number),
     ((_, it)) => before.knew_of(it.starts, it.signed, day),
     ((_, it)) => after.knew_of(it.starts, it.signed, day),
   )
   filter_ignores_tail(
-    filed_under(before.decisions, number),
-    added(before.decisions, after.decisions, number),
+    filed_under(before.decisions, term_number),
+    added(before.decisions, after.decisions, term_number),
     ((_, it)) => before.knew_of(it.starts, it.signed, day),
     ((_, it)) => after.knew_of(it.starts, it.signed, day),
   )
@@ -408,51 +412,52 @@ pub proof fn past_findings_stand(
 spec fn added<Row: Copy + Owned>(
   before: Record<Row>,
   after: Record<Row>,
-  number: Int,
+  term_number: Int,
 ) -> [Filed<Row>] {
-  filed_under(after, number).filter(((key, _)) => before.row(key) is none)
+  filed_under(after, term_number).filter(((key, _)) => before.row(key) is none)
 }
 
 proof fn old_rows_come_first<Row: Copy + Owned>(
   before: Record<Row>,
   after: Record<Row>,
-  number: Int,
+  term_number: Int,
 ) {
   require grows_at_end(before, after)
 
-  spec joined = filed_under(before, number) + added(before, after, number)
-  claim identical(filed_under(after, number), joined)
+  spec joined = filed_under(before, term_number) + added(before, after, term_number)
+  claim identical(filed_under(after, term_number), joined)
 
-  same_members_sorted(filed_under(after, number), joined, (a, b) => a.0.1 < b.0.1)
+  same_members_sorted(filed_under(after, term_number), joined, (a, b) => a.0.1 < b.0.1)
 }
 
-proof fn ledger_follows_rows(before: State, after: State, number: Int, day: Date) {
+proof fn ledger_follows_rows(before: State, after: State, term_number: Int, day: Date) {
   require grows_at_end(before.requirements, after.requirements),
     grows_at_end(before.decisions, after.decisions)
-  require not has_new_row(before, after, number)
-  require before.ledger(number) returns _, after.ledger(number) returns _
-  claim agree_on(before.ledger(number), after.ledger(number), day)
+  require not has_new_row(before, after, term_number)
+  require before.ledger(term_number) returns _, after.ledger(term_number) returns _
+  claim agree_on(before.ledger(term_number), after.ledger(term_number), day)
 
   same_members_sorted(
-    filed_under(before.requirements, number),
-    filed_under(after.requirements, number),
+    filed_under(before.requirements, term_number),
+    filed_under(after.requirements, term_number),
     (a, b) => a.0.1 < b.0.1,
   )
   same_members_sorted(
-    filed_under(before.decisions, number),
-    filed_under(after.decisions, number),
+    filed_under(before.decisions, term_number),
+    filed_under(after.decisions, term_number),
     (a, b) => a.0.1 < b.0.1,
   )
-  count_follows_ratifiers(before.ledger(number), after.ledger(number), day)
-  count_follows_ratifiers(after.ledger(number), before.ledger(number), day)
+  count_follows_ratifiers(before.ledger(term_number), after.ledger(term_number), day)
+  count_follows_ratifiers(after.ledger(term_number), before.ledger(term_number), day)
 }
 
 proof fn old_versions_come_first(before: State, after: State, original: Int) {
   require keeps_links(before, after)
-  require before.version_numbers(original) returns _, after.version_numbers(original) returns _
+  require before.term_numbers_of_versions(original) returns _,
+    after.term_numbers_of_versions(original) returns _
 
-  spec was = before.version_numbers(original)
-  spec now = after.version_numbers(original)
+  spec was = before.term_numbers_of_versions(original)
+  spec now = after.term_numbers_of_versions(original)
   claim was.size <= now.size and every i in 0..was.size { now[i] == was[i] }
   claim every i in was.size..now.size { before.terms.row(now[i]) is none }
 
@@ -462,15 +467,15 @@ proof fn old_versions_come_first(before: State, after: State, original: Int) {
 proof fn added_rows_honor(
   was: Ledger,
   now: Ledger,
-  numbers: [Filed<Requirement>],
-  new_numbers: [Filed<Requirement>],
+  requirements: [Filed<Requirement>],
+  new_requirements: [Filed<Requirement>],
   decisions: [Filed<Decision>],
   new_decisions: [Filed<Decision>],
   today: Date,
 ) {
-  require is_replay_of(was, numbers, decisions)
-  require is_replay_of(now, numbers + new_numbers, decisions + new_decisions)
-  require every (_, row) in new_numbers { was.may_require(row.starts, row.required, today) }
+  require is_replay_of(was, requirements, decisions)
+  require is_replay_of(now, requirements + new_requirements, decisions + new_decisions)
+  require every (_, row) in new_requirements { was.may_require(row.starts, row.required, today) }
   require every (_, row) in new_decisions { may_decide(row.starts, row.act.is_ratified, today) }
   claim honors(was, now, today)
   claim every day: Date {

@@ -8,7 +8,7 @@ import ./hidden_characters
 import ./state { daily_proposals, Replaced, State }
 import ./terms { Term }
 
-// Returns the term's number, by which a board can cite it in its minutes.
+// Returns the term number, by which a board can cite it in its minutes.
 export mutation propose(edit db: State, edit tx: Tx, wording: Wording) -> Int {
   add(edit db, tx, access.directed_library(db, tx.user_id), wording, none)
 }
@@ -35,10 +35,10 @@ fn add(edit db: State, tx: Tx, library_id: Str, wording: Wording, replaces: Repl
     )
   }
 
-  number = db.next_term_number()
-  hidden_characters.refuse_if_new(db, :term(number), wording.title)
+  term_number = db.next_term_number()
+  hidden_characters.refuse_if_new(db, :term(term_number), wording.title)
   director_number = db.director_number(library_id, tx.user_id)
-  db.terms.insert(number, state.Term {
+  db.terms.insert(term_number, state.Term {
     wording,
     library_id,
     proposed: db.signature(tx),
@@ -46,7 +46,7 @@ fn add(edit db: State, tx: Tx, library_id: Str, wording: Wording, replaces: Repl
     replaces,
   })
 
-  number
+  term_number
 }
 
 export mutation reword(edit db: State, edit tx: Tx, number: Int, change: Edit<Wording>) -> Wording {
@@ -60,12 +60,12 @@ export mutation reword(edit db: State, edit tx: Tx, number: Int, change: Edit<Wo
 }
 
 export mutation retract(edit db: State, edit tx: Tx, seen: Seen<Term>) {
-  number = seen.value.number
-  var term = terms.saved(db, number)
-  refuse_if(access.retracting_refusal(db, tx.user_id, number, term))
-  seen.check_unchanged(terms.shown(number, term))
+  term_number = seen.value.number
+  var term = terms.saved(db, term_number)
+  refuse_if(access.retracting_refusal(db, tx.user_id, term_number, term))
+  seen.check_unchanged(terms.shown(term_number, term))
   term.is_retracted = true
-  db.terms.put(number, term)
+  db.terms.put(term_number, term)
 }
 
 fn refuse_if(refusal: Str?) {

@@ -30,7 +30,7 @@ export query of_term(_user: User, db: State, number: Int) -> List<Entry> {
     entry(db, :proposed(db.name_of_library(term.library_id)), term.proposed, term.director_number),
   ]
 
-  // What a number canceled isn't saved, since it follows from the rows before it.
+  // What a requirement canceled isn't saved, since it follows from the rows before it.
   var earlier = Schedule<Required> {}
   for row in db.requirements.all().under(number).values() {
     canceled = earlier.canceled_by(row.starts, db.date_at(row.signed.at))

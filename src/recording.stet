@@ -6,15 +6,15 @@ import ../share/mid_day
 import ./state { Decision, next_place, Requirement, State }
 import ./terms { Basis }
 
-// Returns the term's number, if it's still open and is as the person saw it.
+// Returns the term number, if the term is still open and is as the person saw it.
 pub fn check_basis(db: State, user_id: Str, seen: Seen<Basis>) -> Int {
-  number = seen.value.term.number
-  if terms.saved(db, number).is_retracted {
+  term_number = seen.value.term.number
+  if terms.saved(db, term_number).is_retracted {
     fail calls.invalid("This proposal has been retracted.")
   }
 
-  seen.check_unchanged(terms.basis_for(db, user_id, number))
-  number
+  seen.check_unchanged(terms.basis_for(db, user_id, term_number))
+  term_number
 }
 
 pub type Row = decision(Decision) | requirement(Requirement)

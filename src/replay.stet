@@ -6,39 +6,42 @@ type Record<Row: Copy + Owned> = store.Table<(Int, Int), Row>
 type Filed<Row> = ((Int, Int), Row)
 
 // The place for a term's next row. A later row overrides an earlier one, so it has to come last.
-pub fn next_place<Row: Copy + Owned>(record: Record<Row>, number: Int) -> Int {
+pub fn next_place<Row: Copy + Owned>(record: Record<Row>, term_number: Int) -> Int {
   claim every place: Int {
-    if record.row((number, place)) is not none { place < result }
+    if record.row((term_number, place)) is not none { place < result }
   }
 
-  (_, last) = record.all().under(number).keys().last() else return 0
+  (_, last) = record.all().under(term_number).keys().last() else return 0
   last + 1
 }
 
 // All of one term's rows and no others, oldest first.
-spec fn filed_under<Row: Copy + Owned>(record: Record<Row>, number: Int) -> [Filed<Row>] {
-  claim every (key, row) in result { key.0 == number and identical(record.row(key), some(row)) }
+spec fn filed_under<Row: Copy + Owned>(record: Record<Row>, term_number: Int) -> [Filed<Row>] {
+  claim every (key, row) in result {
+    key.0 == term_number and identical(record.row(key), some(row))
+  }
+
   claim every place: Int {
-    if record.row((number, place)) is not none { result.any(((key, _)) => key.1 == place) }
+    if record.row((term_number, place)) is not none { result.any(((key, _)) => key.1 == place) }
   }
 
   claim result.strictly_sorted((earlier, later) => earlier.0.1 < later.0.1)
 
-  record.entries().filter(((key, _)) => key.0 == number)
+  record.entries().filter(((key, _)) => key.0 == term_number)
 }
 
-fn rows_of<Row: Copy + Owned + Equal>(record: Record<Row>, number: Int) -> List<Filed<Row>> {
-  claim identical(result, filed_under(record, number))
+fn rows_of<Row: Copy + Owned + Equal>(record: Record<Row>, term_number: Int) -> List<Filed<Row>> {
+  claim identical(result, filed_under(record, term_number))
 
-  rows = record.all().under(number).to_list()
+  rows = record.all().under(term_number).to_list()
   prove every (key, row) in rows { identical(record.row(key), some(row)) }
-  prove every it in rows { filed_under(record, number).has(it) }
-  prove every it in filed_under(record, number) { rows.has(it) }
-  proof same_members_sorted(rows, filed_under(record, number), (a, b) => a.0.1 < b.0.1)
+  prove every it in rows { filed_under(record, term_number).has(it) }
+  prove every it in filed_under(record, term_number) { rows.has(it) }
+  proof same_members_sorted(rows, filed_under(record, term_number), (a, b) => a.0.1 < b.0.1)
   rows
 }
 
-// The number that applies on a day is the last one entered, of those that had started.
+// The requirement that applies on a day is the last one entered, of those that had started.
 spec fn required_by(rows: [Filed<Requirement>], day: Date) -> Required? {
   (_, row) = try rows.last_where(((_, it)) => it.starts <= day)
   row.required
@@ -81,14 +84,18 @@ fn replay(requirements: [Filed<Requirement>], decisions: [Filed<Decision>]) -> L
   ledger
 }
 
-pub fn State.ledger(self, number: Int) -> Ledger {
-  claim is_replay_of(result, filed_under(@requirements, number), filed_under(@decisions, number))
+pub fn State.ledger(self, term_number: Int) -> Ledger {
+  claim is_replay_of(
+    result,
+    filed_under(@requirements, term_number),
+    filed_under(@decisions, term_number),
+  )
 
   // A library counts as having ratified only through a row of its own for this term.
   claim every library_id: Text, day: Date {
     if result.has_ratified(library_id, day) {
       any place: Int {
-        @decisions.row((number, place)) is some(row)
+        @decisions.row((term_number, place)) is some(row)
           and row.library_id == library_id
           and row.starts <= day
           and row.act is :ratify | :cancel_withdrawal
@@ -96,27 +103,29 @@ pub fn State.ledger(self, number: Int) -> Ledger {
     }
   }
 
-  replay(rows_of(@requirements, number), rows_of(@decisions, number))
+  replay(rows_of(@requirements, term_number), rows_of(@decisions, term_number))
 }
 
 // The ledger as it stood when a day ended, without what has been entered since for later dates.
-pub fn State.ledger_at_end_of(self, number: Int, day: Date) -> Ledger {
-  spec all_numbers = filed_under(@requirements, number)
-  spec all_decisions = filed_under(@decisions, number)
-  claim if @ledger(number) returns whole { agree_on(result, whole, day) }
+pub fn State.ledger_at_end_of(self, term_number: Int, day: Date) -> Ledger {
+  spec all_requirements = filed_under(@requirements, term_number)
+  spec all_decisions = filed_under(@decisions, term_number)
+  claim if @ledger(term_number) returns whole { agree_on(result, whole, day) }
   claim every id: Text, other_day: Date {
     if result.has_ratified(id, other_day) {
       any place: Int {
-        @decisions.row((number, place)) is some(row) and @knew_of(row.starts, row.signed, day)
+        @decisions.row((term_number, place)) is some(row) and @knew_of(row.starts, row.signed, day)
       }
     }
   }
 
-  numbers = rows_of(@requirements, number).filter(((_, it)) => @knew_of(it.starts, it.signed, day))
-  decisions = rows_of(@decisions, number).filter(((_, it)) => @knew_of(it.starts, it.signed, day))
-  ledger = replay(numbers, decisions)
+  requirements =
+    rows_of(@requirements, term_number).filter(((_, it)) => @knew_of(it.starts, it.signed, day))
+  decisions =
+    rows_of(@decisions, term_number).filter(((_, it)) => @knew_of(it.starts, it.signed, day))
+  ledger = replay(requirements, decisions)
   proof filter_keeps_last(
-    all_numbers,
+    all_requirements,
     ((_, it)) => @knew_of(it.starts, it.signed, day),
     ((_, it)) => it.starts <= day,
   )
@@ -131,7 +140,9 @@ pub fn State.ledger_at_end_of(self, number: Int, day: Date) -> Ledger {
   }
 
   prove every whole: Ledger {
-    if is_replay_of(whole, all_numbers, all_decisions) { ledger.count(day) == whole.count(day) }
+    if is_replay_of(whole, all_requirements, all_decisions) {
+      ledger.count(day) == whole.count(day)
+    }
   } by {
     count_follows_ratifiers(ledger, whole, day)
     count_follows_ratifiers(whole, ledger, day)

@@ -39,7 +39,7 @@ pub State is saved_state.Stored {
     // promises.stet goes on from this to what staff are told.
     if not tx.skips_proof {
       proved require is_lawful(before, after, signature, today, tonight)
-      proved require if before.numbers_tell_apart() { after.numbers_tell_apart() }
+      proved require if before.director_numbers_tell_apart() { after.director_numbers_tell_apart() }
       proved require if before.decides_only_on_terms() { after.decides_only_on_terms() }
     }
   }
@@ -266,8 +266,8 @@ fn director_rules(before: State, after: State, edit tx: saved_state.Tx, signatur
       before.terms,
       (_, old_row, _) => old_row is not none or before.has_room_to_propose(signature),
     )
-      and decisions.all_changes(before.decisions, ((number, _), _, new_row) => {
-        new_row is some(row) and before.has_room_to_decide(number, row.act, signature)
+      and decisions.all_changes(before.decisions, ((term_number, _), _, new_row) => {
+        new_row is some(row) and before.has_room_to_decide(term_number, row.act, signature)
       }),
   )
   proved require kept_daily_limits
@@ -291,7 +291,7 @@ fn proposal_rules(before: State, after: State, edit tx: saved_state.Tx, signatur
     "a new term has a higher number than any before it",
     terms.all_changes(
       before.terms,
-      (number, old_row, _) => old_row is not none or number >= before.next_term_number(),
+      (term_number, old_row, _) => old_row is not none or term_number >= before.next_term_number(),
     ),
   )
   proved require kept_term_numbers_rising
@@ -317,20 +317,20 @@ fn wording_rules(before: State, after: State, edit tx: saved_state.Tx) {
     "a term that has been ratified never changes, and a retracted one isn't ratified",
     terms.all_changes(
       before.terms,
-      (number, old_row, _) => old_row is none or decisions.count_under(number) == 0,
+      (term_number, old_row, _) => old_row is none or decisions.count_under(term_number) == 0,
     )
       and decisions.all_changes(
         before.decisions,
-        ((number, _), _, _) => terms.get(number)?.is_retracted == false,
+        ((term_number, _), _, _) => terms.get(term_number)?.is_retracted == false,
       ),
   )
   proved require kept_wording_after_ratification
 
   kept_wording_after_requirement = tx.keeps_rule(
     "a term's wording never changes once it has a number",
-    terms.all_changes(before.terms, (number, old_row, new_row) => {
+    terms.all_changes(before.terms, (term_number, old_row, new_row) => {
       old_row is none
-        or requirements.count_under(number) == 0
+        or requirements.count_under(term_number) == 0
         or new_row?.wording == old_row?.wording
     }),
   )
@@ -359,11 +359,11 @@ fn record_rules(
     "a new row goes at the end of its term's record",
     requirements.all_changes(
       before.requirements,
-      ((number, place), _, _) => place >= next_place(before.requirements, number),
+      ((term_number, place), _, _) => place >= next_place(before.requirements, term_number),
     )
       and decisions.all_changes(
         before.decisions,
-        ((number, place), _, _) => place >= next_place(before.decisions, number),
+        ((term_number, place), _, _) => place >= next_place(before.decisions, term_number),
       ),
   )
   proved require kept_record_in_order
@@ -380,8 +380,9 @@ fn record_rules(
 
   kept_requirements_from_backdating = tx.keeps_rule(
     "a number isn't backdated, and doesn't stop a term today",
-    requirements.all_changes(before.requirements, ((number, _), _, new_row) => {
-      new_row is some(row) and before.ledger(number).may_require(row.starts, row.required, today)
+    requirements.all_changes(before.requirements, ((term_number, _), _, new_row) => {
+      new_row is some(row)
+        and before.ledger(term_number).may_require(row.starts, row.required, today)
     }),
   )
   proved require kept_requirements_from_backdating
@@ -398,11 +399,11 @@ fn record_rules(
     "no number or decision moves a pair from one version to another today",
     requirements.all_changes(
       before.requirements,
-      ((number, _), _, _) => moves_no_pair(before, after, number, today),
+      ((term_number, _), _, _) => moves_no_pair(before, after, term_number, today),
     )
       and decisions.all_changes(
         before.decisions,
-        ((number, _), _, _) => moves_no_pair(before, after, number, today),
+        ((term_number, _), _, _) => moves_no_pair(before, after, term_number, today),
       ),
   )
   proved require kept_versions_for_today

@@ -94,10 +94,10 @@ pub type State {
   pub names: store.Table<Text, Name> = store.Table(),                               // by user id
   pub posts: store.Table<Text, Post, store.InMemory, PostIndexes> = store.Table(),  // by user id
   pub libraries: store.Table<Text, Library, store.InMemory, LibraryIndexes> = store.Table(),
-  // by number, from 1
+  // by term number, from 1
   pub terms: store.Table<Int, Term, store.InMemory, TermIndexes> = store.Table(),
 
-  // The record, which only grows. A key is a term's number, and then the row's place in its order.
+  // The record, which only grows. A key is a term number, and then the row's place in its order.
   pub requirements: store.Table<(Int, Int), Requirement> = store.Table(),
   pub decisions: store.Table<(Int, Int), Decision> = store.Table(),
 

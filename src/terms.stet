@@ -73,13 +73,13 @@ export query detail(user: User, db: State, now: Now, number: Int) -> Detail {
   }
 }
 
-pub fn saved(db: State, number: Int) -> state.Term {
-  db.terms.get(number) else fail calls.not_found("There's no such term.")
+pub fn saved(db: State, term_number: Int) -> state.Term {
+  db.terms.get(term_number) else fail calls.not_found("There's no such term.")
 }
 
-pub fn shown(number: Int, term: state.Term) -> Term {
+pub fn shown(term_number: Int, term: state.Term) -> Term {
   Term {
-    number,
+    number: term_number,
     wording: term.wording,
     is_retracted: term.is_retracted,
     replaces: term.replaces?.number,
@@ -97,10 +97,10 @@ fn summaries(db: State, user: User, all: [Version], today: Date) -> List<Summary
 }
 
 fn summary(db: State, user: User, version: Version, pairs: Int?, today: Date) -> Summary {
-  Version { number, ledger } = version
-  term = saved(db, number)
+  Version { number: term_number, ledger } = version
+  term = saved(db, term_number)
   Summary {
-    term: shown(number, term),
+    term: shown(term_number, term),
     proposer: db.name_of_library(term.library_id),
     status: status.of(ledger, term.is_retracted, today),
     tally: tally(ledger, today),
@@ -109,10 +109,10 @@ fn summary(db: State, user: User, version: Version, pairs: Int?, today: Date) ->
   }
 }
 
-pub fn basis_for(db: State, user_id: Str, number: Int) -> Basis {
-  (ledger, library_id) = (db.ledger(number), db.library_directed_by(user_id))
+pub fn basis_for(db: State, user_id: Str, term_number: Int) -> Basis {
+  (ledger, library_id) = (db.ledger(term_number), db.library_directed_by(user_id))
   Basis {
-    term: shown(number, saved(db, number)),
+    term: shown(term_number, saved(db, term_number)),
     required: ledger.required,
     library_id,
     own: ledger.ratified.get(library_id else "") else Schedule {},

@@ -31,20 +31,20 @@ export query list(_user: User, db: State, now: Now) -> List<Turn> {
   today = db.date_at(now)
   var turns = List<Turn>()
   for row in db.terms.all() {
-    (number, term) = (row.key(), row.value())
+    (term_number, term) = (row.key(), row.value())
     if term.is_retracted { continue }
 
     var by_date = Map<Date, List<Change>>()
-    for (date, change) in dated_changes(db, db.ledger(number), today) {
+    for (date, change) in dated_changes(db, db.ledger(term_number), today) {
       if today < date { by_date.get_or_insert(date, []).push(change) }
     }
 
-    has_later_version = db.has_later_version(number)
+    has_later_version = db.has_later_version(term_number)
     replaces = term.replaces.map(it => cited(db, it.number))
     for date, changes in by_date {
       turns.push(Turn {
         date,
-        number,
+        number: term_number,
         title: term.wording.title,
         replaces,
         changes,
@@ -56,8 +56,9 @@ export query list(_user: User, db: State, now: Now) -> List<Turn> {
   turns.sorted_by(turn => turn.date)
 }
 
-fn cited(db: State, number: Int) -> Cited {
-  Cited { number, title: db.terms.get(number)?.wording.title else panic("a term is never removed") }
+fn cited(db: State, term_number: Int) -> Cited {
+  title = db.terms.get(term_number)?.wording.title else panic("a term is never removed")
+  Cited { number: term_number, title }
 }
 
 fn dated_changes(db: State, ledger: Ledger, today: Date) -> List<(Date, Change)> {

@@ -19,8 +19,10 @@ pub view BindingCard(finding: Finding, answer: Answer) {
         if period.ends is some(ends) {
           <span class="badge warning">"Stops after {last_day(ends)}"</span>
         }
-        if finding.next_version is some(number) {
-          <span>"Then " <VersionLink answer={answer} number={number}/> " takes over."</span>
+        if finding.next_version is some(term_number) {
+          <span>
+            "Then " <VersionLink answer={answer} term_number={term_number}/> " takes over."
+          </span>
         }
       </p>
     }
@@ -31,8 +33,8 @@ pub view CloseCard(finding: Finding, answer: Answer) {
   <article class="card stack finding">
     <TermHeading term={finding.term}/>
     <p class="reason">{reason(finding, answer)}</p>
-    if finding.binding_version is some(number) {
-      <p class="instead"><Instead finding={finding} answer={answer} binding={number}/></p>
+    if finding.binding_version is some(term_number) {
+      <p class="instead"><Instead finding={finding} answer={answer} binding={term_number}/></p>
     }
     <dl class="sides">
       <dt>{set_apart(answer.first.name)}</dt>
@@ -52,8 +54,10 @@ pub view OtherRow(finding: Finding, answer: Answer) {
     <div>
       <a href="/terms/{finding.term.number}">{set_apart(finding.term.wording.title)}</a>
       if not @why.is_empty() { <small>{@why}</small> }
-      if finding.binding_version is some(number) {
-        <small class="instead"><Instead finding={finding} answer={answer} binding={number}/></small>
+      if finding.binding_version is some(term_number) {
+        <small class="instead">
+          <Instead finding={finding} answer={answer} binding={term_number}/>
+        </small>
       }
     </div>
   </li>
@@ -61,18 +65,23 @@ pub view OtherRow(finding: Finding, answer: Answer) {
 
 // Names the version that binds the two libraries, for a term that doesn't.
 view Instead(finding: Finding, answer: Answer, binding: Int) {
-  if is_replaced(finding) { "Replaced between them by " } else { "On this date they have " }
-  <VersionLink answer={answer} number={binding}/>"."
+  if is_replaced_for_pair(finding) {
+    "Replaced between them by "
+  } else {
+    "On this date they have "
+  }
+  <VersionLink answer={answer} term_number={binding}/>"."
 }
 
-fn is_replaced(finding: Finding) -> Bool {
-  finding.binding_version is some(number) and finding.term.number < number
+// Whether a later version binds these two libraries on the date.
+fn is_replaced_for_pair(finding: Finding) -> Bool {
+  finding.binding_version is some(term_number) and finding.term.number < term_number
 }
 
-view VersionLink(answer: Answer, number: Int) {
-  live found = answer.findings.first_where(it => it.term.number == number)
+view VersionLink(answer: Answer, term_number: Int) {
+  live found = answer.findings.first_where(it => it.term.number == term_number)
 
-  <a href="/terms/{number}">{@found.map(it => cite(it.term)) else "term {number}"}</a>
+  <a href="/terms/{term_number}">{@found.map(it => cite(it.term)) else "term {term_number}"}</a>
 }
 
 view TermHeading(term: Term) {
@@ -94,7 +103,7 @@ fn reason(finding: Finding, answer: Answer) -> Text {
 fn what_is_missing(finding: Finding, answer: Answer) -> Text {
   // No ratification would help a term that stays replaced.
   gap = finding.gap
-    else return if is_replaced(finding) { "" } else { "It has no number for this date." }
+    else return if is_replaced_for_pair(finding) { "" } else { "It has no number for this date." }
   var absent = List<Text>()
   if gap.lacks_first { absent.push(set_apart(answer.first.name)) }
   if gap.lacks_second { absent.push(set_apart(answer.second.name)) }

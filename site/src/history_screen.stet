@@ -36,11 +36,13 @@ view HistoryScreen(id: Text) at "/libraries/{id}" in Shell {
 fn sentence(line: Line) -> Text {
   match line.change {
     :renamed(to) => "{set_apart(line.library_name)} was renamed {set_apart(to)}."
-    :appointed(name, number) => "{director_title(name, line.library_name, number)}, was appointed."
-    :removed(name, number) => "{director_title(name, line.library_name, number)}, was removed."
-    :disabled(name, number) =>
-      "{director_title(name, line.library_name, number)}, had their account disabled."
-    :enabled(name, number) =>
-      "{director_title(name, line.library_name, number)}, had their account enabled."
+    :appointed(name, director_number) =>
+      "{director_title(name, line.library_name, director_number)}, was appointed."
+    :removed(name, director_number) =>
+      "{director_title(name, line.library_name, director_number)}, was removed."
+    :disabled(name, director_number) =>
+      "{director_title(name, line.library_name, director_number)}, had their account disabled."
+    :enabled(name, director_number) =>
+      "{director_title(name, line.library_name, director_number)}, had their account enabled."
   }
 }

@@ -8,7 +8,7 @@ import ../../share/mid_day { Delay }
 import ../../share/versions { Shift, Version }
 import ../../src/libraries { Library }
 import ../../src/terms { Detail }
-import ./term_parts { scheduled_numbers }
+import ./term_parts { scheduled_requirements }
 
 // What someone is about to enter on a term's record.
 pub type Change = decision(library_id: Text, act: Act) | requirement(Required)
@@ -80,7 +80,7 @@ view Cancellations(detail: Detail, starts: Date) {
 
   if not @canceled.is_empty() {
     <div class="canceled" role="status">
-      <p class="alert warning">"This cancels {scheduled_numbers(@canceled)}."</p>
+      <p class="alert warning">"This cancels {scheduled_requirements(@canceled)}."</p>
     </div>
   }
 }

@@ -19,8 +19,8 @@ pub view ProposeDialog(on.close) {
       edits={edit @draft}
       key={1}
       on.submit={
-        number = await Server.proposals.propose(form)
-        router.push("/terms/{number}")
+        term_number = await Server.proposals.propose(form)
+        router.push("/terms/{term_number}")
       }
     >
       <WordingFields wording={edit @draft}/>
@@ -50,8 +50,8 @@ view ReplaceDialog(term: Term, on.close) {
       edits={edit @draft}
       key={term.number}
       on.submit={
-        number = await Server.proposals.propose_replacement(term.number, form)
-        router.push("/terms/{number}")
+        term_number = await Server.proposals.propose_replacement(term.number, form)
+        router.push("/terms/{term_number}")
       }
     >
       <WordingFields wording={edit @draft}/>

@@ -2,7 +2,7 @@
 import locale
 import ../../share/legible { set_apart }
 import ../../src/record { Entry, Event }
-import ./term_parts { scheduled_numbers }
+import ./term_parts { scheduled_requirements }
 
 pub view RecordList(entries: List<Entry>) {
   <ol class="list" id="record">
@@ -19,14 +19,14 @@ pub view RecordList(entries: List<Entry>) {
 }
 
 // Two accounts can have the same name, but not the same number.
-pub fn director_title(name: Str, library: Str, number: Int) -> Text {
-  "{set_apart(name)}, {set_apart(library)}'s director no. {number}"
+pub fn director_title(name: Str, library: Str, director_number: Int) -> Text {
+  "{set_apart(name)}, {set_apart(library)}'s director no. {director_number}"
 }
 
 fn signer(entry: Entry) -> Text {
   match (entry.event, entry.director_number) {
-    (:proposed(library) | :decided(library, _, _), some(number)) =>
-      "{director_title(entry.entered_by, library, number)},"
+    (:proposed(library) | :decided(library, _, _), some(director_number)) =>
+      "{director_title(entry.entered_by, library, director_number)},"
     else => set_apart(entry.entered_by)
   }
 }
@@ -36,7 +36,11 @@ fn sentence(event: Event) -> Text {
     :proposed(library) => "{set_apart(library)} proposed this term."
     :numbered(required, starts, canceled) => {
       set: Text = "The secretary set the number at {required}, from {locale.date(starts)}."
-      if canceled.is_empty() { set } else { "{set} That canceled {scheduled_numbers(canceled)}." }
+      if canceled.is_empty() {
+        set
+      } else {
+        "{set} That canceled {scheduled_requirements(canceled)}."
+      }
     }
     :decided(name, act, starts) => {
       (library, date) = (set_apart(name), locale.date(starts))

@@ -15,11 +15,11 @@ fn day_before(day: Date) -> Date { day.plus_days(-1) else day }
 pub fn last_day(ends: Date) -> Text { locale.date(day_before(ends)) }
 
 // Versions often have the same title, so one is always named with its number.
-pub fn citation(number: Int, title: Str) -> Text { "term {number} ({set_apart(title)})" }
+pub fn citation(term_number: Int, title: Str) -> Text { "term {term_number} ({set_apart(title)})" }
 
 pub fn cite(term: Term) -> Text { citation(term.number, term.wording.title) }
 
-pub fn scheduled_numbers(steps: [Step<Required>]) -> Text {
+pub fn scheduled_requirements(steps: [Step<Required>]) -> Text {
   locale.list(steps.map(it => Text("the {it.value} scheduled for {locale.date(it.starts)}")))
 }
 
@@ -44,13 +44,14 @@ pub view StatusBadge(status: Status) {
   <span class="badge {tone(status)}">{status_name(status)}</span>
 }
 
-pub fn is_replaced(summary: Summary) -> Bool {
+// Whether it's in force today, but a later version binds every pair that it would.
+pub fn is_replaced_for_all(summary: Summary) -> Bool {
   summary.status is :in_force(_) and summary.pairs == 0
 }
 
 // In a list, a term that's in force but binds no pair is marked as that.
 pub view ListBadge(summary: Summary) {
-  if is_replaced(summary) {
+  if is_replaced_for_all(summary) {
     <span class="badge">"Replaced"</span>
   } else {
     <StatusBadge status={summary.status}/>

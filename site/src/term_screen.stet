@@ -6,19 +6,19 @@ import ../../src/record
 import ../../src/terms
 import ./layout { Shell }
 import ./library_panel { LibraryPanel }
-import ./number_panel { NumberPanel }
 import ./proposal_forms { AmendButtons, ReplaceButton }
 import ./record_list { RecordList }
+import ./requirement_panel { RequirementPanel }
 import ./timeline { Timeline }
 import ./version_list { VersionList }
 import ./wording_changes { WordingChanges }
 import ./wording_text { WordingText }
 
-view TermScreen(number: Int) at "/terms/{number}" in Shell {
+view TermScreen(term_number: Int) at "/terms/{term_number}" in Shell {
   live me = await Server.account.me()
   live all_libraries = await Server.libraries.list()
-  live detail = await Server.terms.detail(number)
-  live entries = await Server.record.of_term(number)
+  live detail = await Server.terms.detail(term_number)
+  live entries = await Server.record.of_term(term_number)
   live term = @detail.summary.term
   live own_library = @all_libraries.first_where(it => it.id == @me.position.library_id)
 
@@ -27,7 +27,7 @@ view TermScreen(number: Int) at "/terms/{number}" in Shell {
     <hgroup>
       <h1>{set_apart(@term.wording.title)}</h1>
       <p>
-        "Term {number} · {@term.wording.topic.title} · Proposed by {set_apart(@detail.summary.proposer)}"
+        "Term {term_number} · {@term.wording.topic.title} · Proposed by {set_apart(@detail.summary.proposer)}"
       </p>
     </hgroup>
     if @detail.may_retract {
@@ -57,12 +57,14 @@ view TermScreen(number: Int) at "/terms/{number}" in Shell {
             all_libraries={@all_libraries}
           />
         }
-        <NumberPanel
+        <RequirementPanel
           detail={@detail}
           all_libraries={@all_libraries}
           may_set={@me.position.role is :secretary}
         />
-        if @detail.versions.size > 1 { <VersionList all={@detail.versions} current={number}/> }
+        if @detail.versions.size > 1 {
+          <VersionList all={@detail.versions} current={term_number}/>
+        }
       </aside>
       <section class="stack">
         <h2>"Who has ratified it"</h2>

@@ -8,7 +8,8 @@ import ../../src/terms { Summary, Term }
 import ./layout { Shell }
 import ./proposal_forms { ProposeDialog }
 import ./term_parts {
-  cite, is_replaced, ListBadge, standing_name, StandingLine, status_dates, status_name, TallyMeter,
+  cite, is_replaced_for_all, ListBadge, standing_name, StandingLine, status_dates, status_name,
+  TallyMeter,
 }
 
 // What the table sorts, searches and filters by.
@@ -22,7 +23,7 @@ fn row_for(summary: Summary) -> TermRow {
     title: summary.term.wording.title,
     proposer: summary.proposer,
     topic: summary.term.wording.topic.title,
-    status: if is_replaced(summary) { "Replaced" } else { status_name(summary.status) },
+    status: if is_replaced_for_all(summary) { "Replaced" } else { status_name(summary.status) },
     own: standing_name(summary.own else :no_periods),
   }
 }
@@ -99,7 +100,11 @@ view TermCell(summary: Summary, replaced: Term?, field: Str) {
     "status" => {
       <ListBadge summary={summary}/>
       <small class="byline">
-        if is_replaced(summary) { "Binds no pair today" } else { {status_dates(summary.status)} }
+        if is_replaced_for_all(summary) {
+          "Binds no pair today"
+        } else {
+          {status_dates(summary.status)}
+        }
       </small>
     }
     _ if @term.is_retracted => {}

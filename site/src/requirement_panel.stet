@@ -10,12 +10,12 @@ import ../../src/numbers
 import ../../src/terms { Detail }
 import ./layout { Field, FormButtons, FormDialog }
 import ./preview { Preview }
-import ./term_parts { is_replaced, status_dates, StatusBadge, TallyMeter }
+import ./term_parts { is_replaced_for_all, status_dates, StatusBadge, TallyMeter }
 import ./wording_text { QuotedWording }
 
-pub view NumberPanel(detail: Detail, all_libraries: List<Library>, may_set: Bool) {
+pub view RequirementPanel(detail: Detail, all_libraries: List<Library>, may_set: Bool) {
   live summary = detail.summary
-  live has_number = not detail.ledger.required.steps.is_empty()
+  live has_requirement = not detail.ledger.required.steps.is_empty()
   var is_setting = false
 
   <section class="card stack" id="status" aria-label="Across the consortium">
@@ -24,7 +24,7 @@ pub view NumberPanel(detail: Detail, all_libraries: List<Library>, may_set: Bool
       <StatusBadge status={@summary.status}/> <span>{status_dates(@summary.status)}</span>
     </p>
     <p><TallyMeter tally={@summary.tally}/></p>
-    if is_replaced(@summary) {
+    if is_replaced_for_all(@summary) {
       <p class="alert">"It binds no pair today, since a later version has replaced it for each."</p>
     } else if detail.has_later_version {
       <p class="muted">"Even in force, it doesn't bind a pair that a later version binds."</p>
@@ -32,23 +32,27 @@ pub view NumberPanel(detail: Detail, all_libraries: List<Library>, may_set: Bool
     for (day, required) in detail.ledger.required.changes_after(detail.today) key day {
       <p class="muted">"From {locale.date(day)}, {required} are needed."</p>
     }
-    if not @has_number {
+    if not @has_requirement {
       <p class="muted">
         "It binds nobody until the secretary sets how many ratifications it needs."
       </p>
     }
     if may_set {
-      <button class.primary={not @has_number} on.click={@is_setting = true}>
-        if @has_number { "Change the number" } else { "Set the number" }
+      <button class.primary={not @has_requirement} on.click={@is_setting = true}>
+        if @has_requirement { "Change the number" } else { "Set the number" }
       </button>
     }
     if @is_setting {
-      <NumberDialog detail={detail} all_libraries={all_libraries} on.close={@is_setting = false}/>
+      <RequirementDialog
+        detail={detail}
+        all_libraries={all_libraries}
+        on.close={@is_setting = false}
+      />
     }
   </section>
 }
 
-view NumberDialog(detail: Detail, all_libraries: List<Library>, on.close) {
+view RequirementDialog(detail: Detail, all_libraries: List<Library>, on.close) {
   live decision = calls.deciding_on(detail.basis)
   live current = detail.ledger.required.on(detail.today)
 
