@@ -48,8 +48,8 @@ const last_day = 12
 
 type DayNumber = Int where 1 <= it < last_day
 type LibraryNumber = Int where 0 <= it < 4
-type SmallNumber = Int where 2 <= it <= 5
-type Entry = decide(LibraryNumber, DayNumber, Bool) | set_number(DayNumber, SmallNumber)
+type SmallRequirement = Int where 2 <= it <= 5
+type Entry = decide(LibraryNumber, DayNumber, Bool) | set_required(DayNumber, SmallRequirement)
 
 data Cells { has_ratified: [Bool; 4] = [false; 4], required: Int? = none }
 
@@ -73,7 +73,7 @@ test "the verdict and its dates match the model" (entries: List<Entry>) {
         ledger.set_ratified("{library}", day(starts), is_ratified)
         for n in starts..=last_day { days[n].has_ratified[library] = is_ratified }
       }
-      :set_number(starts, required) => {
+      :set_required(starts, required) => {
         ledger.set_required(day(starts), required)
         for n in starts..=last_day { days[n].required = required }
       }

@@ -6,8 +6,8 @@ const last_day = 6
 type Which = Int where 0 <= it < 3
 type Who = Int where 0 <= it < 4
 type DayNumber = Int where 1 <= it <= last_day
-type SmallNumber = Int where 2 <= it <= 5
-type Entry = decide(Which, Who, DayNumber, Bool) | set_number(Which, DayNumber, SmallNumber)
+type SmallRequirement = Int where 2 <= it <= 5
+type Entry = decide(Which, Who, DayNumber, Bool) | set_required(Which, DayNumber, SmallRequirement)
 
 data Cell { has_ratified: [Bool; 4] = [false; 4], required: Int = 99 }
 
@@ -22,7 +22,7 @@ fn World.enter(edit self, entry: Entry) {
       @all[which].ledger.set_ratified("{who}", day(starts), is_ratified)
       for n in starts..=last_day { @days[n][which].has_ratified[who] = is_ratified }
     }
-    :set_number(which, starts, required) => {
+    :set_required(which, starts, required) => {
       @all[which].ledger.set_required(day(starts), required)
       for n in starts..=last_day { @days[n][which].required = required }
     }
@@ -44,7 +44,7 @@ test "a preview has each move of each pair, at its first date" (
   // Each version starts with every library but one.
   var before = World {}
   for which in 0..3 {
-    before.enter(:set_number(which, 1, 2))
+    before.enter(:set_required(which, 1, 2))
     for who in 0..4 { before.enter(:decide(which, who, 1, who != which)) }
   }
 

@@ -190,7 +190,7 @@ test "a retracted proposal can't be ratified or given a number" {
     all.ashby.retract(term)
     expect all.brill.ratify(term, day(1)) fails e
       and e.message == "This proposal has been retracted."
-    expect all.set_number(term, 2, day(1)) fails e
+    expect all.set_required(term, 2, day(1)) fails e
       and e.message == "This proposal has been retracted."
   })
 }

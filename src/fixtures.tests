@@ -139,7 +139,7 @@ pub fn basis(person: TestClient, term: Int) -> Seen<Basis> {
   Seen.of(person.send(Server.terms.detail(term)).basis)
 }
 
-pub fn Consortium.set_number(self, term: Int, required: Required, starts: Date) {
+pub fn Consortium.set_required(self, term: Int, required: Required, starts: Date) {
   @secretary.send(Server.numbers.set(basis(@secretary, term), required, starts))
 }
 
@@ -168,7 +168,7 @@ pub fn Consortium.add_term(
   ratifiers: [(Member, Int)] = [],
 ) -> Int {
   term = @ashby.propose(title)
-  @set_number(term, required, @secretary.send(Server.calendar.today()).date)
+  @set_required(term, required, @secretary.send(Server.calendar.today()).date)
   for (member, starts) in ratifiers { member.ratify(term, day(starts)) }
   term
 }
@@ -179,7 +179,7 @@ pub fn two_versions(second_needs: Required? = 2) -> (Consortium, Member) {
   all = found_consortium()
   _ = all.add_term("Three-week loans", 3, [(all.ashby, 1), (all.brill, 1), (all.corfe, 1)])
   second = all.ashby.propose_replacement(1, "Four-week loans")
-  if second_needs is some(required) { all.set_number(second, required, day(1)) }
+  if second_needs is some(required) { all.set_required(second, required, day(1)) }
   (all, add_member(all.secretary, "Dunmow", "Di"))
 }
 

@@ -228,7 +228,7 @@ test "on every screen, a saved name or title leaves the words around it in order
     ashby.ratify(3, day(5))
     ashby.withdraw(3, day(9))
     wording = Wording { title: "שלום", text: "Some words." }
-    all.set_number(
+    all.set_required(
       hebrew.director.send(Server.proposals.propose_replacement(3, wording)),
       2,
       day(1),

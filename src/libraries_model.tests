@@ -57,7 +57,7 @@ data Model {
   proposers: List<(Text, Int)> = [],  // each term's director's name and number
 }
 
-fn Place.number(self, account: Int) -> Int { (@directors.find(account) else never) + 1 }
+fn Place.director_number(self, account: Int) -> Int { (@directors.find(account) else never) + 1 }
 
 fn Model.direct(edit self, who: Int, which: Int?) -> Bool {
   account = @accounts[who] else return false
@@ -67,11 +67,11 @@ fn Model.direct(edit self, who: Int, which: Int?) -> Bool {
     edit place = @places[at]
     if place.director == account {
       place.director = none
-      place.lines.push((:removed(@names[who], place.number(account)), @secretary))
+      place.lines.push((:removed(@names[who], place.director_number(account)), @secretary))
     } else if which == at {
       if not place.directors.has(account) { place.directors.push(account) }
       place.director = account
-      place.lines.push((:appointed(@names[who], place.number(account)), @secretary))
+      place.lines.push((:appointed(@names[who], place.director_number(account)), @secretary))
     }
   }
 
@@ -123,8 +123,13 @@ fn after(take model: Model, move: Move) -> Model? {
     :set_disabled(who, is_disabled) => {
       for edit place in model.places {
         if place.director != who or model.is_disabled[who] == is_disabled { continue }
-        (name, number) = (model.names[who], place.number(who))
-        change: Change = if is_disabled { :disabled(name, number) } else { :enabled(name, number) }
+        (name, director_number) = (model.names[who], place.director_number(who))
+        change: Change = if is_disabled {
+          :disabled(name, director_number)
+        } else {
+          :enabled(name, director_number)
+        }
+
         place.lines.push((change, model.secretary))
       }
 
@@ -132,7 +137,7 @@ fn after(take model: Model, move: Move) -> Model? {
     }
     :propose(who) => {
       place = try model.places.first_where(it => it.director == who)
-      model.proposers.push((model.names[who], place.number(who)))
+      model.proposers.push((model.names[who], place.director_number(who)))
     }
     :change_name(who, to) => model.names[who] = persons[to]
     :change_secretarys_name(to) => model.secretary = persons[to]
@@ -257,9 +262,9 @@ test "names, histories and directors' numbers are just what the model says" (ste
       for move in moves_for(step, model) { model = check_move(edit clients, model, move) }
     }
 
-    for at, (name, number) in model.proposers {
+    for at, (name, director_number) in model.proposers {
       entry = all.secretary.send(Server.record.of_term(at + 1))[0]
-      expect entry.entered_by == name and entry.director_number == number
+      expect entry.entered_by == name and entry.director_number == director_number
     }
   })
 }

@@ -120,7 +120,7 @@ test "a close term's figures are those of the chosen date" {
     all = found_consortium()
     term = all.add_term("Long loans", 2, [(all.ashby, 4), (all.brill, 1), (all.corfe, 5)])
     all.brill.withdraw(term, day(6))
-    all.set_number(term, 3, day(6))
+    all.set_required(term, 3, day(6))
     expect all.ashby.director.open_tab("/?date=2027-03-06").texts(css("#close dd"))
       == ["Ratified since Mar 4, 2027", "Withdrew on Mar 6, 2027", "2 ratified, 3 needed"]
   })
@@ -149,8 +149,8 @@ test "a past day's answer survives withdrawals, new numbers, new libraries and a
     bound = all.add_term("Bound", 2, [(all.ashby, 1), (all.brill, 1)])
     short = all.add_term("Short", 3, [(all.ashby, 1), (all.brill, 1)])
     wait(24h)
-    all.set_number(short, 2, day(2))
-    all.set_number(bound, 9, day(3))
+    all.set_required(short, 2, day(2))
+    all.set_required(bound, 9, day(3))
     all.brill.withdraw(bound, day(3))
     add_member(all.secretary, "Dent", "Di").ratify(short, day(2))
     _ = all.add_term("Newer", 2, [(all.ashby, 2), (all.brill, 2)])
@@ -226,13 +226,13 @@ const last_day = 8
 
 type Who = Int where 0 <= it < 3
 type DayNumber = Int where 0 <= it <= last_day
-type SmallNumber = Int where 2 <= it <= 3
+type SmallRequirement = Int where 2 <= it <= 3
 
 type Move =
   | ratify(Who, DayNumber)
   | withdraw(Who, DayNumber)
   | take_back(Who)
-  | set_number(SmallNumber, DayNumber)
+  | set_required(SmallRequirement, DayNumber)
   | next_day
 
 // The server refuses many of these, which is part of what's tested.
@@ -242,7 +242,7 @@ fn attempt(all: Consortium, term: Int, move: Move) {
     :ratify(who, starts) => members[who].ratify(term, day(starts))
     :withdraw(who, starts) => members[who].withdraw(term, day(starts))
     :take_back(who) => members[who].take_back(term)
-    :set_number(required, starts) => all.set_number(term, required, day(starts))
+    :set_required(required, starts) => all.set_required(term, required, day(starts))
     :next_day => wait(24h)
   }
 }

@@ -8,7 +8,7 @@ test "no screen panics, whatever a director or the secretary presses" with scena
   play(() => {
     all = found_consortium()
     term = all.add_term("Long loans", 2, [(all.brill, 1)])
-    all.set_number(all.brill.propose_replacement(term, "Longer loans"), 2, day(1))
+    all.set_required(all.brill.propose_replacement(term, "Longer loans"), 2, day(1))
     all.brill.ratify(2, day(1))
     person = each(copy all.ashby.director, copy all.secretary)
     person.open_tab(each("/", "/terms/1")).run_random_steps(60)

@@ -118,7 +118,7 @@ test "what was entered earlier keeps the name that it was entered under" {
   play(() => {
     all = found_consortium()
     term = all.brill.propose("Long loans")
-    all.set_number(term, 2, day(1))
+    all.set_required(term, 2, day(1))
     change_name(all.brill.director, "Bo Lindqvist")
     change_name(all.secretary, "Maud")
     all.brill.ratify(term, day(1))

@@ -91,19 +91,19 @@ test "a number is never backdated, and can be corrected today unless that would 
   play(() => {
     all = found_consortium()
     term = all.ashby.propose("Long loans")
-    expect all.set_number(term, 3, day(0)) fails e
+    expect all.set_required(term, 3, day(0)) fails e
       and e.message.starts_with("A number can't be backdated.")
-    all.set_number(term, 2, day(1))
-    all.set_number(term, 4, day(1))
+    all.set_required(term, 2, day(1))
+    all.set_required(term, 4, day(1))
 
     for member in [all.ashby, all.brill, all.corfe] { member.ratify(term, day(1)) }
-    all.set_number(term, 2, day(1))
-    all.set_number(term, 3, day(1))
-    expect all.set_number(term, 4, day(1)) fails e
+    all.set_required(term, 2, day(1))
+    all.set_required(term, 3, day(1))
+    expect all.set_required(term, 4, day(1)) fails e
       and e.message.starts_with("That would stop a term")
-    all.set_number(term, 4, day(2))
+    all.set_required(term, 4, day(2))
     wait(24h)
-    expect all.set_number(term, 2, day(1)) fails e
+    expect all.set_required(term, 2, day(1)) fails e
       and e.message.starts_with("A number can't be backdated.")
   })
 }
@@ -117,7 +117,7 @@ test "only the secretary sets a number, and not from a screen that's out of date
       and e.kind is :forbidden
 
     stale = basis(all.secretary, term)
-    all.set_number(term, 3, day(5))
+    all.set_required(term, 3, day(5))
     expect all.secretary.send(Server.numbers.set(stale, 2, day(1))) fails e
       and e.code == "changed_elsewhere"
   })

@@ -9,7 +9,7 @@ import ./fixtures {
 
 with scenarios, test_tabs
 
-fn enter_number(tab: BrowserTab, required: Int, starts: Date) {
+fn enter_requirement(tab: BrowserTab, required: Int, starts: Date) {
   tab.type("Ratifications needed", "{required}")
   tab.type("Applies from", "{starts}")
 }
@@ -171,7 +171,7 @@ test "a number that calls off a stop is previewed as that" {
   play(() => {
     all = found_consortium()
     term = all.add_term("Long loans", 2, [(all.ashby, 1), (all.brill, 1), (all.corfe, 1)])
-    all.set_number(term, 4, day(60))
+    all.set_required(term, 4, day(60))
 
     tab = all.secretary.open_tab("/terms/{term}")
     tab.click("Change the number")
@@ -189,7 +189,7 @@ test "a number that would stop the term today has no preview, and is refused" {
     term = all.add_term("Long loans", 2, [(all.ashby, 1), (all.brill, 1)])
     tab = all.secretary.open_tab("/terms/{term}")
     tab.click("Change the number")
-    enter_number(tab, 3, day(1))
+    enter_requirement(tab, 3, day(1))
     expect effect(tab).is_empty()
     tab.click("Save")
     expect tab.is_visible("That would stop a term that's in force today. Choose tomorrow or later.")
@@ -325,13 +325,13 @@ test "the form and the record name a number that a new one cancels" {
     all = found_consortium()
     term = all.add_term("Long loans", 2, [(all.ashby, 1), (all.brill, 1), (all.corfe, 1)])
     april_29 = 60
-    all.set_number(term, 4, day(april_29))
+    all.set_required(term, 4, day(april_29))
 
     tab = all.secretary.open_tab("/terms/{term}")
     tab.click("Change the number")
-    enter_number(tab, 3, day(april_29 + 1))
+    enter_requirement(tab, 3, day(april_29 + 1))
     expect canceled(tab).is_empty()
-    enter_number(tab, 3, day(2))
+    enter_requirement(tab, 3, day(2))
     expect canceled(tab) == ["This cancels the 4 scheduled for Apr 29, 2027."]
     tab.click("Save")
     expect tab.texts(css("#record p"))[..2] == [
@@ -346,23 +346,23 @@ test "a new number cancels each one that's scheduled for its own date or later" 
     all = found_consortium()
     (term, april_29, may_10) = (all.ashby.propose("Long loans"), 60, 71)
     for (required, starts) in [(2, 1), (3, april_29), (4, may_10)] {
-      all.set_number(term, required, day(starts))
+      all.set_required(term, required, day(starts))
     }
 
     tab = all.secretary.open_tab("/terms/{term}")
     tab.click("Change the number")
-    enter_number(tab, 2, day(april_29))
+    enter_requirement(tab, 2, day(april_29))
     expect canceled(tab)
       == ["This cancels the 3 scheduled for Apr 29, 2027 and the 4 scheduled for May 10, 2027."]
-    enter_number(tab, 2, day(april_29 + 1))
+    enter_requirement(tab, 2, day(april_29 + 1))
     expect canceled(tab) == ["This cancels the 4 scheduled for May 10, 2027."]
   })
 }
 
-type SmallNumber = Int where 2 <= it <= 4
+type SmallRequirement = Int where 2 <= it <= 4
 type DaysAhead = Int where 0 <= it <= 4
 
-data NewNumber { is_next_day: Bool, required: SmallNumber, ahead: DaysAhead }
+data NewRequirement { is_next_day: Bool, required: SmallRequirement, ahead: DaysAhead }
 
 fn in_words(scheduled: [(Int, Int)]) -> Text {
   parts = scheduled.map(((required, n)) => Text("the {required} scheduled for Mar {n}, 2027"))
@@ -372,7 +372,7 @@ fn in_words(scheduled: [(Int, Int)]) -> Text {
 
 // The model is a list of the numbers that are still to start, each with its day of March.
 test "every number that never gets to start is named once, in the form and on the record" (
-  entries: [NewNumber; 10],
+  entries: [NewRequirement; 10],
 ) {
   set_time_limit(5m)
   play(() => {
@@ -400,13 +400,13 @@ test "every number that never gets to start is named once, in the form and on th
 
       // The page is slow to test, so only the last one goes through the form.
       if at < entries.size - 1 {
-        all.set_number(term, entry.required, day(starts))
+        all.set_required(term, entry.required, day(starts))
         continue
       }
 
       tab = all.secretary.open_tab("/terms/{term}")
       tab.click("Change the number")
-      enter_number(tab, entry.required, day(starts))
+      enter_requirement(tab, entry.required, day(starts))
       if lost.is_empty() {
         expect canceled(tab).is_empty()
       } else {

@@ -48,7 +48,7 @@ test "a proposal that's being written survives a press of Escape" {
   })
 }
 
-type Interruption = escape | reload | other_screen | number | ratification | cancel
+type Interruption = escape | reload | other_screen | requirement | ratification | cancel
 
 test "wording that hasn't been saved can be had back after anything but Cancel" {
   set_time_limit(2m)
@@ -67,7 +67,7 @@ test "wording that hasn't been saved can be had back after anything but Cancel" 
         tab.visit("/libraries")
         tab.back()
       }
-      :number => all.set_number(term, 2, day(1))
+      :requirement => all.set_required(term, 2, day(1))
       :ratification => all.brill.ratify(term, day(1))
       :cancel => tab.click("Cancel")
     }
@@ -96,7 +96,7 @@ test "a term's first number fixes its wording, whenever it starts, but it can st
 
     tab.click("Reword")
     tab.type("Title", "No fees")
-    all.set_number(1, 2, day(32))
+    all.set_required(1, 2, day(32))
     wait(10s)
     tab.click("Save")
     expect tab.texts(css("h1")) == ["Four-week loans"]
@@ -116,7 +116,8 @@ test "a term's first number fixes its wording, whenever it starts, but it can st
 test "only a director proposes, and only the proposer's director amends" {
   play(() => {
     all = found_consortium()
-    (number, (clerk, _)) = (all.ashby.propose("Long loans"), invited("Di", :staff, all.ashby.id))
+    (term_number, (clerk, _)) =
+      (all.ashby.propose("Long loans"), invited("Di", :staff, all.ashby.id))
     for other in [copy clerk, copy all.secretary] {
       expect not other.open_tab("/terms").is_visible("Propose a term")
       expect other.send(Server.proposals.propose(worded("Mine"))) fails e
@@ -124,9 +125,9 @@ test "only a director proposes, and only the proposer's director amends" {
     }
 
     for other in [clerk, all.secretary, all.brill.director] {
-      expect not other.open_tab("/terms/{number}").is_visible("Reword")
-      seen = other.send(Server.terms.detail(number)).summary.term
-      rewording = Server.proposals.reword(number, Edit.of(seen.wording, worded("Mine")))
+      expect not other.open_tab("/terms/{term_number}").is_visible("Reword")
+      seen = other.send(Server.terms.detail(term_number)).summary.term
+      rewording = Server.proposals.reword(term_number, Edit.of(seen.wording, worded("Mine")))
       expect other.send(rewording) fails e and e.kind is :forbidden
       expect other.send(Server.proposals.retract(Seen.of(seen))) fails e and e.kind is :forbidden
     }
@@ -136,7 +137,7 @@ test "only a director proposes, and only the proposer's director amends" {
 test "a director can enter an agreement of 100 terms in a day, and the next has to wait" {
   play(() => {
     all = found_consortium()
-    for number in 1..=100 { _ = all.ashby.propose("Term {number}") }
+    for term_number in 1..=100 { _ = all.ashby.propose("Term {term_number}") }
     expect all.ashby.propose("One more") fails e
       and e.message == "You can propose up to 100 terms in 24 hours. Try again later."
     expect all.brill.propose("Brill's own") == 101

@@ -9,7 +9,7 @@ test "the record keeps every step, with who entered it and when" with scenarios,
     all.corfe.ratify(other, day(1))
     all.brill.ratify(term, day(5), "Minute 7")
     wait(24h)
-    all.set_number(term, 2, day(3))
+    all.set_required(term, 2, day(3))
     all.brill.withdraw(term, day(9))
     all.brill.take_back(term)
     all.brill.take_back(term)

@@ -67,8 +67,8 @@ test "the grid and each version's screen count only the pairs that it binds" {
     wait(24h * 9)
     tab = all.secretary.open_tab("/libraries")
     expect tab.texts(css(".pair-cell")).join("|") == "|1|1|0|1||1|0|1|1||0|0|0|0|"
-    for number in 1..=2 {
-      tab.visit("/terms/{number}")
+    for term_number in 1..=2 {
+      tab.visit("/terms/{term_number}")
       expect tab.texts(css("#versions li > div > *")) == [
         "Term 1: Three-week loans",
         "Binds 2 pairs today",
@@ -178,10 +178,10 @@ test "among rivals and their replacements, the last proposed binds, even after a
     (all, _) = two_versions()
     (ashby, brill, corfe) = (all.ashby, all.brill, all.corfe)
     for member in [ashby, brill] { member.ratify(2, day(10)) }
-    all.set_number(corfe.propose_replacement(1, "Five-week loans"), 2, day(1))
+    all.set_required(corfe.propose_replacement(1, "Five-week loans"), 2, day(1))
     for member in [brill, corfe] { member.ratify(3, day(15)) }
     ashby.ratify(3, day(20))
-    all.set_number(ashby.propose_replacement(2, "Six-week loans"), 2, day(1))
+    all.set_required(ashby.propose_replacement(2, "Six-week loans"), 2, day(1))
     for member in [ashby, corfe] { member.ratify(4, day(25)) }
 
     if each(false, true) {
@@ -250,7 +250,7 @@ test "no screen says that a replacement replaces anything once it's retracted" {
     (all, _) = two_versions(second_needs: none)
 
     // A number that's still to start gives it a card in "Coming up".
-    all.set_number(2, 2, day(5))
+    all.set_required(2, 2, day(5))
     is_retracted = each(false, true)
     if is_retracted { all.ashby.retract(2) }
 
@@ -277,7 +277,7 @@ test "nothing starts today that would move a pair today, even a pair of other li
     (all, dunmow) = two_versions(second_needs: 3)
     for member in [all.ashby, all.brill] { member.ratify(2, day(1)) }
     expect dunmow.ratify(2, day(1)) fails e and e.message == refusal
-    expect all.set_number(2, 2, day(1)) fails e and e.message == refusal
+    expect all.set_required(2, 2, day(1)) fails e and e.message == refusal
     dunmow.ratify(2, day(2))
 
     expect terms_between(all.ashby, all.brill, 1) == [1]
@@ -288,7 +288,7 @@ test "nothing starts today that would move a pair today, even a pair of other li
 
     // Nor does a pair go back in mid-day. Ratifying the earlier version moves nobody.
     wait(24h)
-    expect all.set_number(2, 4, day(2)) fails e
+    expect all.set_required(2, 4, day(2)) fails e
       and e.message
         == "Starting today would move Ashby and Brill from term 2 to term 1 in the middle of the day. Choose March 3, 2027 or later."
     dunmow.ratify(1, day(2))
@@ -306,9 +306,9 @@ test "a number can't stop a term today, even one that's replaced for every pair"
     for member in [all.ashby, all.brill, all.corfe] { member.ratify(2, day(2)) }
     wait(24h)
     expect all.secretary.send(Server.terms.list())[0].pairs == 0
-    expect all.set_number(1, 4, day(2)) fails e
+    expect all.set_required(1, 4, day(2)) fails e
       and e.message == "That would stop a term that's in force today. Choose tomorrow or later."
-    all.set_number(1, 4, day(3))
+    all.set_required(1, 4, day(3))
   })
 }
 

@@ -58,8 +58,8 @@ fn term_by(library_id: Str, title: Str) -> Term {
   }
 }
 
-fn director(user_id: Str, number: Int) -> Director {
-  Director { user_id, name: Name.of(user_id) else never, number }
+fn director(user_id: Str, director_number: Int) -> Director {
+  Director { user_id, name: Name.of(user_id) else never, number: director_number }
 }
 
 fn line(library_name: Name, take event: LibraryEvent, by: Str = "secretary") -> HistoryLine {
@@ -73,11 +73,11 @@ fn rename_ashby(edit db: State, by: Str = "secretary") {
   db.former_names.put("ashby", "ashby")
 }
 
-fn appoint_at_corfe(edit db: State, user_id: Str, number: Int = 1, by: Str = "secretary") {
+fn appoint_at_corfe(edit db: State, user_id: Str, director_number: Int = 1, by: Str = "secretary") {
   db.posts.put(user_id, Post { library_id: "corfe", is_director: true })
   db.history.put(
     db.next_line("corfe"),
-    line("Corfe", :appointed(director(user_id, number)), by: by),
+    line("Corfe", :appointed(director(user_id, director_number)), by: by),
   )
 }
 
@@ -182,11 +182,12 @@ test "each new row has the name that its signer has then" {
     (Signature { ..signed("ann"), name }, Signature { ..signed("secretary"), name })
   term = Term { ..term_by("ashby", "New"), proposed: ann }
   ratification = Decision { ..decision(:ratify, 1), signed: ann }
-  number = Requirement { ..requirement(2, 5), signed: secretary }
+  new_requirement = Requirement { ..requirement(2, 5), signed: secretary }
   disabling = HistoryLine { ..line("Ashby", :disabled(director("ann", 1))), signed: secretary }
   expect is_allowed("ann", db => db.terms.put(9, term)) == (name == "ann")
   expect is_allowed("ann", db => db.decisions.put((1, 0), ratification)) == (name == "ann")
-  expect is_allowed("secretary", db => db.requirements.put((4, 1), number)) == (name == "secretary")
+  expect is_allowed("secretary", db => db.requirements.put((4, 1), new_requirement))
+    == (name == "secretary")
   expect is_allowed("secretary", db => db.history.put(("ashby", 0), disabling))
     == (name == "secretary")
 }
@@ -201,8 +202,8 @@ test "a new name or title is legible, and one that's already saved may stay" {
   expect is_allowed("secretary", db => db.libraries.put("elm", Library { name })) == is_plain
   expect is_allowed("secretary", db => db.rename_library("ashby", name, signed("secretary")))
     == is_plain
-  for number in [1, 9] {
-    expect is_allowed("ann", db => db.terms.put(number, term_by("ashby", text))) == is_plain
+  for term_number in [1, 9] {
+    expect is_allowed("ann", db => db.terms.put(term_number, term_by("ashby", text))) == is_plain
   }
 
   var sample = sample_state()
@@ -312,12 +313,12 @@ test "a line in a history says what happened" {
 test "a line has the right names, and a new director doesn't get an earlier one's number" {
   var sample = sample_state()
   sample.history.insert(("corfe", 0), line("Corfe", :removed(director("di", 1))))
-  (library, name, number) = (each("Corfe", "Brill"), each("cy", "di"), each(1, 2, 3))
+  (library, name, director_number) = (each("Corfe", "Brill"), each("cy", "di"), each(1, 2, 3))
   expect is_allowed_from(sample, "secretary", db => {
     db.posts.put("cy", Post { library_id: "corfe", is_director: true })
-    who = Director { ..director(name, number), user_id: "cy" }
+    who = Director { ..director(name, director_number), user_id: "cy" }
     db.history.put(("corfe", 1), line(Name.of(library) else never, :appointed(who)))
-  }) == (library == "Corfe" and name == "cy" and number == 2)
+  }) == (library == "Corfe" and name == "cy" and director_number == 2)
 }
 
 // ## Directors: who is one, and what only they may do
@@ -332,9 +333,9 @@ test "only the secretary gives out positions, and never to themselves" {
 }
 
 test "a director proposes and amends only their own library's terms, and none is removed" {
-  (number, other) = (each(1, 9), each("bo", "cy", "secretary"))
-  expect is_allowed("ann", db => db.terms.put(number, term_by("ashby", "New")))
-  expect not is_allowed(other, db => db.terms.put(number, term_by("ashby", "New")))
+  (term_number, other) = (each(1, 9), each("bo", "cy", "secretary"))
+  expect is_allowed("ann", db => db.terms.put(term_number, term_by("ashby", "New")))
+  expect not is_allowed(other, db => db.terms.put(term_number, term_by("ashby", "New")))
   expect not is_allowed("bo", db => db.terms.put(1, term_by("brill", "New")))
   expect not is_allowed("ann", db => db.terms.remove(1))
 }
@@ -347,19 +348,19 @@ test "only a library's director decides for it, in their own name" {
 }
 
 test "a proposal or a decision has the number of the director who entered it" {
-  (number, director_number) = (each(1, 9), each(none, some(1), some(2)))
+  (term_number, director_number) = (each(1, 9), each(none, some(1), some(2)))
   term = Term { ..term_by("ashby", "New"), director_number }
   ratification = Decision { ..decision(:ratify, 1), director_number }
-  expect is_allowed("ann", db => db.terms.put(number, term)) == (director_number == 1)
+  expect is_allowed("ann", db => db.terms.put(term_number, term)) == (director_number == 1)
   expect is_allowed("ann", db => db.decisions.put((1, 0), ratification)) == (director_number == 1)
 }
 
 test "nobody proposes once they've reached the day's limit" {
   (earlier, age) = (each(99, 100), each(23h, 24h))
   var busy = State { names: sample_state().names, posts: sample_state().posts }
-  for number in 1..=earlier {
+  for term_number in 1..=earlier {
     proposed = Signature { user_id: "ann", at: now() - age }
-    busy.terms.insert(number, Term { ..term_by("ashby", "Old"), proposed })
+    busy.terms.insert(term_number, Term { ..term_by("ashby", "Old"), proposed })
   }
 
   expect is_allowed_from(busy, "ann", db => db.terms.put(101, term_by("ashby", "New")))
@@ -377,29 +378,30 @@ test "nobody decides once they've reached the day's limit, except to take someth
 // ## Proposals and replacements
 
 test "a proposal keeps the name and time of its making, and a retraction is final" {
-  (number, term) = (each(1, 9), term_by("ashby", "New"))
+  (term_number, term) = (each(1, 9), term_by("ashby", "New"))
   forged = each(signed("bo"), Signature { ..signed("ann"), at: now() - 24h })
-  expect is_allowed("ann", db => db.terms.put(number, term))
-  expect not is_allowed("ann", db => db.terms.put(number, Term { ..term, proposed: forged }))
+  expect is_allowed("ann", db => db.terms.put(term_number, term))
+  expect not is_allowed("ann", db => db.terms.put(term_number, Term { ..term, proposed: forged }))
   expect not is_allowed("ann", db => db.terms.put(3, term_by("ashby", "Free vans")))
 }
 
 test "a new term has a higher number than any before it" {
-  number = each(0, 5)
-  expect is_allowed("ann", db => db.terms.put(number, term_by("ashby", "New"))) == (number == 5)
+  term_number = each(0, 5)
+  expect is_allowed("ann", db => db.terms.put(term_number, term_by("ashby", "New")))
+    == (term_number == 5)
 }
 
-fn replacement(number: Int, original: Int) -> Term {
-  Term { ..term_by("ashby", "New"), replaces: Replaced { number, original } }
+fn replacement(term_number: Int, original: Int) -> Term {
+  Term { ..term_by("ashby", "New"), replaces: Replaced { number: term_number, original } }
 }
 
 test "a replacement names a term that has been ratified, and has the same original" {
   var sample = sample_state()
   sample.terms.insert(5, replacement(2, 2))
   sample.decisions.insert((5, 0), decision(:ratify, 9))
-  (number, original) = (each(1, 2, 5, 6, 99), each(1, 2, 5, 6, 99))
-  expect is_allowed_from(sample, "ann", db => db.terms.put(6, replacement(number, original)))
-    == (number is 2 | 5 and original == 2)
+  (term_number, original) = (each(1, 2, 5, 6, 99), each(1, 2, 5, 6, 99))
+  expect is_allowed_from(sample, "ann", db => db.terms.put(6, replacement(term_number, original)))
+    == (term_number is 2 | 5 and original == 2)
 }
 
 test "what a term replaces never changes" {
@@ -475,14 +477,17 @@ test "no number or decision moves a pair from one version to another today" {
     library_id: "brill",
   })
 
-  var numbered = copy sample, ratified = copy sample
-  numbered.requirements.insert((5, 0), requirement(2, 1))
+  var with_requirement = copy sample, ratified = copy sample
+  with_requirement.requirements.insert((5, 0), requirement(2, 1))
   ratified.decisions.insert((5, 1), decision(:ratify, 1))
 
   starts = each(1, 2)
   is_harmless = starts == 2 or not is_version
-  expect is_allowed_from(numbered, "ann", db => db.decisions.put((5, 1), decision(:ratify, starts)))
-    == is_harmless
+  expect is_allowed_from(
+    with_requirement,
+    "ann",
+    db => db.decisions.put((5, 1), decision(:ratify, starts)),
+  ) == is_harmless
   expect is_allowed_from(
     ratified,
     "secretary",

@@ -14,7 +14,7 @@ test "the list gives each term's status, its count and the reader's own standing
     }
 
     for term in terms[..4] {
-      all.set_number(term, 2, day(1))
+      all.set_required(term, 2, day(1))
       all.brill.ratify(term, day(1))
     }
 

@@ -24,7 +24,7 @@ type Who = Int where 0 <= it < 3
 type Which = Int where 0 <= it < 5
 type Original = Int where 0 <= it < 2
 type DaysAhead = Int where -1 <= it <= 3
-type SmallNumber = Int where 2 <= it <= 4
+type SmallRequirement = Int where 2 <= it <= 4
 
 // None of these has summer time.
 table Place  | zone_name: Str       | hours_ahead: Int {
@@ -37,7 +37,7 @@ type Move =
   | ratify(Which, Who, DaysAhead)
   | withdraw(Which, Who, DaysAhead)
   | take_back(Which, Who)
-  | set_number(Which, SmallNumber, DaysAhead)
+  | set_required(Which, SmallRequirement, DaysAhead)
   | reword(Original)
   | replace(Which)
   | move_to(Place)
@@ -72,7 +72,7 @@ fn Cell.missing(self, first: Int, second: Int) -> Int? {
 data Model {
   terms: List<List<Cell>> = List.filled(2, List.filled(last_day + 1, Cell {})),
   replaces: List<Int?> = [none, none],
-  numbered: Set<Int> = Set(),
+  with_requirement: Set<Int> = Set(),
   ratified: Set<Int> = Set(),
   today: Int = 1,
   place: Place = :utc,
@@ -106,7 +106,7 @@ fn Model.lacks_term_for(self, move: Move) -> Bool {
   move is :ratify(term, _, _)
       | :withdraw(term, _, _)
       | :take_back(term, _)
-      | :set_number(term, _, _)
+      | :set_required(term, _, _)
       | :replace(term)
     and term >= @terms.size
 }
@@ -146,16 +146,16 @@ fn Model.apply_to_one_term(edit self, move: Move) -> Bool {
       if since <= @today { return false }
       @set_ratified(term, who, since, not has_ratified)
     }
-    :set_number(term, required, ahead) => {
+    :set_required(term, required, ahead) => {
       cell = @terms[term][@today]
       if ahead < 0 or (ahead == 0 and cell.is_in_force() and cell.count() < required) {
         return false
       }
 
       for n in @today + ahead..=last_day { @terms[term][n].required = required }
-      @numbered.add(term)
+      @with_requirement.add(term)
     }
-    :reword(term) => return not @numbered.has(term) and not @ratified.has(term)
+    :reword(term) => return not @with_requirement.has(term) and not @ratified.has(term)
     :replace(term) => {
       if not @ratified.has(term) { return false }
       @terms.push(List.filled(last_day + 1, Cell {}))
@@ -263,8 +263,8 @@ fn send(all: Consortium, before: Model, move: Move) {
     :ratify(term, who, ahead) => all.member(who).ratify(term + 1, day(before.today + ahead))
     :withdraw(term, who, ahead) => all.member(who).withdraw(term + 1, day(before.today + ahead))
     :take_back(term, who) => all.member(who).take_back(term + 1)
-    :set_number(term, required, ahead) =>
-      all.set_number(term + 1, required, day(before.today + ahead))
+    :set_required(term, required, ahead) =>
+      all.set_required(term + 1, required, day(before.today + ahead))
     :reword(term) => {
       was = basis(all.ashby.director, term + 1).value.term.wording
       change = Edit.of(was, Wording { ..was, text: "{was.text} More." })
@@ -342,10 +342,10 @@ fn with_libraries_by_name(turn: Turn) -> Turn {
 // After this the first term is in force, and the second is due in three days. The third replaces
 // the first for one pair in two days, and the fourth, which would replace the third, is one short.
 const opening: [Move] = [
-  :reword(0), :set_number(0, 2, 0), :reword(0), :ratify(0, 0, 0), :ratify(0, 1, 0),
-  :ratify(0, 2, 1), :reword(1), :set_number(1, 2, 1), :reword(1), :ratify(1, 1, 3),
-  :ratify(1, 0, 0), :replace(0), :replace(2), :set_number(2, 2, 0), :ratify(2, 0, 0),
-  :ratify(2, 1, 0), :ratify(2, 1, 2), :replace(2), :set_number(3, 3, 0), :ratify(3, 0, 0),
+  :reword(0), :set_required(0, 2, 0), :reword(0), :ratify(0, 0, 0), :ratify(0, 1, 0),
+  :ratify(0, 2, 1), :reword(1), :set_required(1, 2, 1), :reword(1), :ratify(1, 1, 3),
+  :ratify(1, 0, 0), :replace(0), :replace(2), :set_required(2, 2, 0), :ratify(2, 0, 0),
+  :ratify(2, 1, 0), :ratify(2, 1, 2), :replace(2), :set_required(3, 3, 0), :ratify(3, 0, 0),
   :ratify(3, 1, 0),
 ]
 
@@ -355,7 +355,7 @@ test "the server accepts just what the model does, and its screens agree with it
   set_time_limit(5m)
   play(() => {
     all = found_consortium()
-    for number in 1..=2 { _ = all.ashby.propose("Term {number}") }
+    for term_number in 1..=2 { _ = all.ashby.propose("Term {term_number}") }
 
     // `past` has what a lookup showed at the end of each day, from day 1.
     var model = Model {}, past = List<List<Finding>>()

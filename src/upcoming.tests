@@ -14,7 +14,7 @@ test "what's coming up is listed by date, without today's or what was taken back
     all.ashby.withdraw(loans, day(20))
     all.corfe.ratify(loans, day(15))
     all.corfe.take_back(loans)
-    all.set_number(fines, 3, day(2))
+    all.set_required(fines, 3, day(2))
     all.corfe.ratify(fines, day(10))
 
     tab.reload()

@@ -16,7 +16,7 @@ fn wherever_shown(text: Clause, check: fn(BrowserTab, Str)) {
     _ = all.ashby.director.send(Server.proposals.propose(wording))
   }
 
-  all.set_number(1, 2, day(1))
+  all.set_required(1, 2, day(1))
   for member in [all.ashby, all.brill] { member.ratify(1, day(1)) }
   _ = all.ashby.propose_replacement(1, "No fines")
 
