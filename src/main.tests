@@ -1,7 +1,59 @@
-// What holds of every screen.
-import test_tabs { css }
-import server/scenarios
-import ./fixtures { day, found_consortium, play, signed_in }
+// The app as a whole.
+import test_tabs { BrowserTab, css, open_tab }
+import server/scenarios { Checkpoint, checkpoint }
+import ./fixtures { day, found_consortium, mailed_code, play, sign_in_by_form, signed_in }
+
+fn accept_invitation(tab: BrowserTab, name: Str, since: Checkpoint) {
+  tab.visit("/reset#{mailed_code(name, since)}")
+  tab.type("Password", "another-long-password")
+  tab.click("Set password")
+  tab.click("Sign in with it")
+  sign_in_by_form(tab, name, "another-long-password")
+}
+
+test "the example in README.md goes from an empty server to a term that binds"
+    with scenarios, test_tabs {
+  set_time_limit(2m)
+  play(() => {
+    (tab, since) = (open_tab("/"), checkpoint())
+    sign_in_by_form(tab, "secretary", "a-password")
+    tab.click("Libraries")
+    for library in ["Ashby", "Brill"] {
+      tab.type("New library", library)
+      tab.click("Add library")
+    }
+
+    tab.click("People")
+    for (name, library) in [("Ann", "Ashby"), ("Bo", "Brill")] {
+      tab.click("Invite someone")
+      tab.type("Their name", name)
+      tab.type("Their email", "{name.lower_ascii()}@example.com")
+      tab.type("Their position", "Director")
+      tab.type("Their library", library)
+      tab.click("Invite")
+    }
+
+    accept_invitation(tab, "ann", since)
+    tab.click("Terms")
+    tab.click("Propose a term")
+    tab.type("Title", "Six-week loans")
+    tab.type("Wording", "A book may be kept for six weeks.")
+    for button in ["Propose", "Ratify this term", "Ratify"] { tab.click(button) }
+
+    accept_invitation(tab, "bo", since)
+    for target in ["Terms", "Six-week loans", "Ratify this term", "Ratify", "Sign out"] {
+      tab.click(target)
+    }
+
+    sign_in_by_form(tab, "secretary", "a-password")
+    for target in ["Terms", "Six-week loans", "Set the number", "Save", "Look up"] {
+      tab.click(target)
+    }
+
+    expect tab.is_visible("1 term binds Ashby and Brill today, March 1, 2027.")
+    expect tab.texts(css("#binding .words")) == ["A book may be kept for six weeks."]
+  })
+}
 
 test "no screen panics, whatever a director or the secretary presses" with scenarios, test_tabs {
   set_time_limit(5m)
