@@ -1,7 +1,10 @@
 // The app as a whole.
 import test_tabs { BrowserTab, css, open_tab }
 import server/scenarios { Checkpoint, checkpoint }
-import ./fixtures { day, found_consortium, mailed_code, play, sign_in_by_form, signed_in }
+import ./fixtures { day, found_consortium, mailed_code, sign_in_by_form, signed_in }
+
+// `stet eval src/main.stet` starts its scene with a `play` that's declared in this file.
+fn play(scene: fn()) { fixtures.play(scene) }
 
 fn accept_invitation(tab: BrowserTab, name: Str, since: Checkpoint) {
   tab.visit("/reset#{mailed_code(name, since)}")
